@@ -1,0 +1,43 @@
+# Notes
+
+## Open questions
+The brief is silent on these. Each line says what the app does today.
+
+- **Does a job that needs another try keep its age?** It does, so it goes ahead of jobs that were listed after it. So does a waiting job that is edited.
+- **What is lost between two rooms that the manager hasn't measured?** Nothing, which is the safe guess. The conflict says that the loss is missing.
+- **Do two noisy neighbors add up?** No. The brief's rule is about pairs, so each neighbor is judged alone.
+- **May a researcher take their own job out of a confirmed session?** Yes, until it begins. They can then change its scores, and the manager has to confirm it again.
+- **What if a new loss would make two confirmed jobs clash?** It's refused, and names them. The manager takes one out of the session first.
+
+## Rules that must always hold
+Sharing a session
+- Two jobs never share a session in the same room.
+- Two jobs only share a session if each one's noise, less the loss between their rooms, is within the other's tolerance. Exactly at the tolerance is within it.
+- Jobs are placed oldest first, each in the earliest open session where it can coexist with the confirmed jobs and the older ones. A waiting job never moves a confirmed one.
+- Every open session that a job has to pass over has a conflict to name.
+
+Confirmed sessions
+- Only a manager confirms a session, and they confirm just the jobs and scores that they were shown.
+- Nobody changes a job's room, noise or tolerance while it's in a confirmed session.
+- Nothing is confirmed in a session that is closed or has begun.
+- A job is only marked finished, or as needing another try, once its session has begun.
+
+Who may see and do what
+- A **visitor** sees nothing but the sign-in form. People join by invitation.
+- A **researcher** sees the plan, the rooms, and everyone's jobs and scores. They list jobs in their own name, and edit, withdraw and report on their own.
+- A **manager** may also set up rooms, losses and the calendar, confirm sessions, and invite researchers. They may withdraw, take out or report on anyone's job, but never edit it.
+- An **admin** is a manager who also gives out roles.
+- A job's private notes are seen only by its researcher and the managers. Email addresses are seen only by managers.
+- A job is never deleted or handed to someone else, and its history is never rewritten.
+
+## Other rules that a user would notice
+- Noise, tolerance and loss are whole points from 0 to 100. A loss is the same in both directions.
+- Sessions are mornings and afternoons, Monday to Friday, by the lab's clock. A manager can close any of them, or open one at a weekend.
+- A session can be planned until it begins. If it wasn't confirmed by then, its jobs move on to later ones.
+- A newer job that fits a confirmed session is proposed for it, and the manager confirms the addition.
+- A job can have a "not before" date, up to a year ahead. It's locked along with the scores.
+- A confirmed job stays in its session until someone reports on it, however long ago that was.
+- A finished or withdrawn job stays that way. Listing it again makes a new job, at the back of the queue.
+- A room can be retired once it has no waiting or confirmed jobs. No two rooms have the same name.
+- A session with confirmed jobs can't be closed.
+- The jobs of someone whose account is disabled stay in the queue until a manager withdraws them.
