@@ -1,4 +1,5 @@
 // The lab's one law: when two jobs can share a session.
+import json { Json }
 
 // Rooms are numbered from 1, in the order that they were added.
 pub type RoomId = distinct Int
@@ -10,6 +11,8 @@ pub data Sound { room: RoomId, noise: Points, tolerance: Points }
 
 // The points of noise that are lost between rooms. Each pair is kept once, lower id first.
 pub data Losses { by_pair: Map<(RoomId, RoomId), Points> = Map() }
+
+pub Losses is Json
 
 fn pair(a: RoomId, b: RoomId) -> (RoomId, RoomId) {
   if Int(a) < Int(b) { (a, b) } else { (b, a) }

@@ -1,16 +1,23 @@
-// The lab's rooms. Everyone may read them, and only a manager may change them.
-import calls
+// The lab's rooms, and the noise that's lost between them. Everyone may read them, and only a
+// manager may change them.
+import calls { Edit }
 import unicode
 import server/backend { Staff, User }
-import ../share/noise { RoomId }
+import ../share/noise { Losses, Points, RoomId }
 import ./state { State }
 
 pub type RoomName = state.RoomName
 
-pub data Room { key id: RoomId, name: RoomName }
+pub data Room { key id: RoomId, name: RoomName, is_retired: Bool }
+pub data Building { rooms: List<Room>, losses: Losses }
 
-export query list(_user: User, db: State) -> List<Room> {
-  db.rooms.all().map(row => Room { id: row.key(), name: row.value().name })
+export query list(_user: User, db: State) -> Building {
+  rooms = db.rooms.all().map(row => {
+    saved = row.value()
+    Room { id: row.key(), name: saved.name, is_retired: saved.is_retired }
+  })
+
+  Building { rooms, losses: db.losses }
 }
 
 export mutation add(_manager: Staff, edit db: State, name: RoomName) -> RoomId {
@@ -20,11 +27,48 @@ export mutation add(_manager: Staff, edit db: State, name: RoomName) -> RoomId {
   id
 }
 
+export mutation rename(
+  _manager: Staff,
+  edit db: State,
+  id: RoomId,
+  change: Edit<RoomName>,
+) -> RoomName {
+  room = saved_room(db, id)
+  name = change.over(room.name)
+  check_name_is_free(db, id, name)
+  db.rooms.put(id, state.Room { ..room, name })
+  name
+}
+
+export mutation set_retired(_manager: Staff, edit db: State, id: RoomId, is_retired: Bool) {
+  room = saved_room(db, id)
+  db.rooms.put(id, state.Room { ..room, is_retired })
+}
+
+// A loss of none says that the pair hasn't been measured.
+export mutation set_loss(
+  _manager: Staff,
+  edit db: State,
+  from: RoomId,
+  to: RoomId,
+  change: Edit<Points?>,
+) -> Points? {
+  _ = (saved_room(db, from), saved_room(db, to))
+  if from == to { fail calls.invalid("A loss is between two different rooms.") }
+  loss = change.over(db.losses.between(from, to))
+  db.losses.set(from, to, loss)
+  loss
+}
+
+fn saved_room(db: State, id: RoomId) -> state.Room {
+  db.rooms.get(id) else fail calls.not_found("There's no such room.")
+}
+
 fn check_name_is_free(db: State, id: RoomId, name: Str) {
   for row in db.rooms.all() {
     taken = row.value().name
     if row.key() != id and unicode.name_key(taken) == unicode.name_key(name) {
-      fail calls.invalid("There's already a room called {taken}.", field: "name")
+      fail calls.invalid("There's already a room called {taken}.")
     }
   }
 }

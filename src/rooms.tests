@@ -1,6 +1,7 @@
 import test_tabs { css }
 import server/scenarios
 import ./account { joined, signed_in }
+import ./lab { anechoic, booth, open_lab, reverb }
 import ./main { play }
 
 test "a manager adds rooms, but not two with one name" with scenarios, test_tabs {
@@ -12,12 +13,67 @@ test "a manager adds rooms, but not two with one name" with scenarios, test_tabs
     }
 
     expect tab.is_visible("There's already a room called Anechoic.")
-    expect tab.texts(css(".room-name")) == ["Anechoic", "Reverb"]
+    expect tab.texts(css("td.room-name")) == ["Anechoic", "Reverb"]
   })
 }
 
-test "a researcher can't add a room" with scenarios {
+test "a loss shows in both directions, and can be changed or cleared" with scenarios, test_tabs {
   play(() => {
-    expect joined("ann").send(Server.rooms.add("Den")) fails e and e.kind is :forbidden
+    tab = open_lab().open_tab("/")
+    expect tab.texts(css(".loss")) == ["40", "20", "40", "Not set", "20", "Not set"]
+    expect tab.has_text(css(".alert"), "for 1 pair of rooms")
+
+    tab.click("Loss from Booth to Reverb")
+    tab.type("Points lost between them", "101")
+    tab.click("Save")
+    expect tab.is_visible("Enter a whole number from 0 to 100.")
+    tab.type("Points lost between them", "0")
+    tab.click("Save")
+    expect tab.texts(css(".loss")) == ["40", "20", "40", "0", "20", "0"]
+    expect tab.count(css(".alert")) == 0
+
+    tab.click("Loss from Anechoic to Reverb")
+    tab.type("Points lost between them", "")
+    tab.click("Save")
+    expect tab.texts(css(".loss")) == ["Not set", "20", "Not set", "0", "20", "0"]
+  })
+}
+
+test "a room is renamed, retired and brought back with its losses" with scenarios, test_tabs {
+  play(() => {
+    tab = open_lab().open_tab("/")
+    tab.click("Edit Booth")
+    tab.type("Name", "Studio")
+    tab.click("Save")
+    tab.click("Edit Studio")
+    tab.click("Retire room")
+    expect tab.texts(css(".loss")) == ["40", "40"]
+    tab.click("Bring back Studio")
+    expect tab.texts(css("td.room-name")) == ["Anechoic", "Reverb", "Studio"]
+    expect tab.texts(css(".loss")) == ["40", "20", "40", "Not set", "20", "Not set"]
+  })
+}
+
+test "a loss needs two real rooms, and doesn't undo another manager's" with scenarios {
+  play(() => {
+    mia = open_lab()
+    expect mia.send(Server.rooms.set_loss(booth, booth, Edit.of(none, 5))) fails e
+      and e.message == "A loss is between two different rooms."
+    expect mia.send(Server.rooms.set_loss(booth, RoomId(9), Edit.of(none, 5))) fails e
+      and e.kind is :not_found
+    expect mia.send(Server.rooms.set_loss(reverb, anechoic, Edit.of(35, 5))) fails _
+    expect mia.send(Server.rooms.list()).losses.between(anechoic, reverb) == 40
+  })
+}
+
+test "a researcher reads the losses, but can't change the lab" with scenarios, test_tabs {
+  play(() => {
+    (_, ann) = (open_lab(), joined("Ann"))
+    tab = ann.open_tab("/")
+    expect tab.is_disabled("Loss from Anechoic to Reverb") and not tab.is_visible("Add room")
+    expect ann.send(Server.rooms.add("Den")) fails e and e.kind is :forbidden
+    expect ann.send(Server.rooms.set_retired(booth, true)) fails e and e.kind is :forbidden
+    expect ann.send(Server.rooms.set_loss(anechoic, reverb, Edit.of(40, 99))) fails e
+      and e.kind is :forbidden
   })
 }

@@ -3,7 +3,7 @@
 import server/members
 import server/saved_state
 import server/store
-import ../share/noise { RoomId }
+import ../share/noise { Losses, RoomId }
 import ./roles { Role }
 
 // A form shows the message that follows each `where`.
@@ -13,12 +13,14 @@ pub type UserName = Text
 pub type RoomName = Text
   where not it.is_blank() and it.char_count() <= 40, "Enter a name of up to 40 characters."
 
-pub data Room { name: RoomName }
+// A room is never removed, since old jobs name it. A retired one takes no new jobs.
+pub data Room { name: RoomName, is_retired: Bool = false }
 
 pub type State {
   // By user id. Show these to others, and not email addresses.
   pub names: store.Table<Text, UserName> = store.Table(),
   pub rooms: store.Table<RoomId, Room> = store.Table(),
+  pub losses: Losses = Losses {},
 }
 
 pub State is store.Tables
@@ -44,13 +46,13 @@ pub State is saved_state.Stored {
   // This runs after every change, whichever mutation made it. If a rule is broken, nothing is
   // saved.
   fn rules(before: State, after: State, edit tx: saved_state.Tx) {
-    State { names, rooms } = after
+    State { names, rooms, losses } = after
     is_manager = tx.role >= Role.manager.rank()
 
     only_own_name = names.all_changes(before.names, (member_id, _, _) => member_id == tx.user_id)
     tx.guard_rule("only a manager can set someone else's name", only_own_name or is_manager)
 
-    is_same_lab = rooms.all_changes(before.rooms, (_, _, _) => false)
+    is_same_lab = rooms.all_changes(before.rooms, (_, _, _) => false) and losses == before.losses
     kept_lab = tx.keeps_rule("only a manager sets up the lab", is_manager or is_same_lab)
     proved require kept_lab
   }

@@ -18,4 +18,5 @@ test "only a manager can set someone else's name" {
 test "only a manager sets up the lab" {
   expect is_allowed("max", :manager, db => db.rooms.put(RoomId(9), Room { name: "Den" }))
   expect not is_allowed("ann", db => db.rooms.put(RoomId(9), Room { name: "Den" }))
+  expect not is_allowed("ann", db => db.losses.set(RoomId(1), RoomId(2), 99))
 }
