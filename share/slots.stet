@@ -1,0 +1,22 @@
+// Half-days. The planner counts them, and people know them by a date and a half.
+import time { Date }
+
+// Half-days since the start of 1970, up to the end of the year 9999.
+pub type Slot = Int where 0 <= it <= 5_865_793
+
+pub type Half = morning | afternoon
+
+pub fn slot_at(date: Date, half: Half) -> Slot? { Slot.of(date.day_number() * 2 + Int(half)) }
+pub fn date_of(slot: Slot) -> Date { Date.from_day_number(slot / 2) }
+pub fn half_of(slot: Slot) -> Half { if slot % 2 == 0 { :morning } else { :afternoon } }
+
+// These are the lab's own dates, so they read the same on the server and in every browser.
+const weekdays: [Str] = ["Mon", "Tue", "Wed", "Thu", "Fri", "Sat", "Sun"]
+
+// As in "Tue 2 Mar".
+pub fn day_name(date: Date) -> Text {
+  "{weekdays[date.weekday() - 1]} {date.day} {time.month_names[date.month - 1][..3]}"
+}
+
+// As in "Tue 2 Mar, morning".
+pub fn slot_name(slot: Slot) -> Text { "{day_name(date_of(slot))}, {half_of(slot).name}" }

@@ -1,0 +1,41 @@
+// When the lab is open, and which session its clock has reached.
+import time { Date, TimeOfDay }
+import tzdata
+import ../share/slots { Slot, date_of, slot_at }
+
+// The times are on the lab's clock. The morning lasts until the afternoon begins.
+pub data Hours {
+  zone: Text = "UTC",
+  morning: TimeOfDay = on_the_hour(9),
+  afternoon: TimeOfDay = on_the_hour(13),
+  closing: TimeOfDay = on_the_hour(17),
+}
+
+fn on_the_hour(hour: time.Hour) -> TimeOfDay { TimeOfDay { hour, minute: 0, second: 0, ms: 0 } }
+
+pub type Opening = open | closed(reason: Text)
+
+// `exceptions` has the sessions that a manager has opened or closed.
+pub data Calendar { hours: Hours = Hours {}, exceptions: Map<Slot, Opening> = Map() }
+
+pub fn Calendar.opening(self, slot: Slot) -> Opening {
+  @exceptions.get(slot) else if date_of(slot).weekday() <= 5 { :open } else { :closed("Weekend") }
+}
+
+pub fn Calendar.is_open(self, slot: Slot) -> Bool { @opening(slot) is :open }
+
+// Where the lab's clock stands. `next` is the first session that hasn't begun, whether or not it's
+// open, and `current` is the one whose hours these are.
+pub data LabTime { today: Date, next: Slot, current: Slot? }
+
+pub fn Calendar.time_at(self, now: Moment) -> LabTime {
+  zone = tzdata.load(@hours.zone) else panic("a zone is checked before it's saved")
+  wall = zone.to_local(now)
+  morning = slot_at(wall.date, :morning) else panic("the clock is set before 1970")
+  begun = [@hours.morning, @hours.afternoon].count(start => start <= wall.time)
+  LabTime {
+    today: wall.date,
+    next: morning + begun,
+    current: if begun > 0 and wall.time < @hours.closing { morning + begun - 1 } else { none },
+  }
+}
