@@ -1,0 +1,104 @@
+// Places waiting jobs in sessions. The plan is never saved. It's worked out afresh from the jobs,
+// so it can't fall out of step with them.
+import ../share/noise { Losses, Sound, can_share, clash }
+import ../share/slots { Slot }
+import ./calendar { Calendar }
+
+// Jobs are numbered from 1 as they're listed, so a lower number is an older job.
+pub type JobId = distinct Int
+
+// A waiting job, and the first session that it could be ready for.
+pub data Request { job: JobId, sound: Sound, from: Slot }
+
+pub data Place { job: JobId, sound: Sound, slot: Slot }
+
+// Returns the confirmed places, followed by one for each request. The queue is oldest first.
+pub fn plan(
+  confirmed: [Place],
+  queue: [Request],
+  calendar: Calendar,
+  losses: Losses,
+) -> List<Place> {
+  // Nobody is left out, and no confirmed job moves.
+  claim result.size == confirmed.size + queue.size
+  claim every i in 0..confirmed.size { result[i] == confirmed[i] }
+
+  // Each job gets the earliest session that those ahead of it have left.
+  claim every i in confirmed.size..result.size {
+    is_first_fit(result[i], queue[i - confirmed.size], result[..i], calendar, losses)
+  }
+
+  // The harm: a proposed job never spoils a job in its session, or is spoiled by one.
+  claim every i in confirmed.size..result.size {
+    every j in 0..result.size {
+      j == i
+        or result[j].slot != result[i].slot
+        or can_share(result[i].sound, result[j].sound, losses)
+    }
+  }
+
+  var places: List<Place> = copy confirmed
+  for request in queue { places.push(first_fit(request, places, calendar, losses)) }
+  places
+}
+
+spec fn fits(sound: Sound, slot: Int, ahead: [Place], losses: Losses) -> Bool {
+  every other in ahead { other.slot != slot or can_share(sound, other.sound, losses) }
+}
+
+spec fn is_first_fit(
+  place: Place,
+  request: Request,
+  ahead: [Place],
+  calendar: Calendar,
+  losses: Losses,
+) -> Bool {
+  place.job == request.job
+    and place.sound == request.sound
+    and place.slot >= request.from
+    and calendar.is_open(place.slot)
+    and fits(request.sound, place.slot, ahead, losses)
+    and every slot in request.from..place.slot {
+      not calendar.is_open(slot) or not fits(request.sound, slot, ahead, losses)
+    }
+}
+
+// The search ends, since only so many sessions are taken or closed.
+pub fn first_fit(request: Request, ahead: [Place], calendar: Calendar, losses: Losses) -> Place {
+  claim is_first_fit(result, request, ahead, calendar, losses)
+
+  blocked = blocked_slots(request.sound, ahead, losses)
+  var slot = request.from
+  while blocked.has(slot) or not calendar.is_open(slot) { slot += 1 }
+  Place { job: request.job, sound: request.sound, slot }
+}
+
+fn blocked_slots(sound: Sound, ahead: [Place], losses: Losses) -> Set<Int> {
+  claim every slot: Int { result.has(slot) == not fits(sound, slot, ahead, losses) }
+
+  var blocked = Set<Int>()
+  for other in ahead {
+    if clash(sound, other.sound, losses) is not none { blocked.add(other.slot) }
+  }
+
+  blocked
+}
+
+// The places that kept a request out of the sessions before `slot`.
+pub fn obstacles(request: Request, slot: Slot, ahead: [Place], losses: Losses) -> List<Place> {
+  // Nobody is blamed for a wait that they didn't cause.
+  claim every other in result {
+    ahead.has(other)
+      and request.from <= other.slot < slot
+      and not can_share(request.sound, other.sound, losses)
+  }
+
+  // Every session that it didn't fit has someone to name.
+  claim every passed in request.from..slot {
+    fits(request.sound, passed, ahead, losses) or any other in result { other.slot == passed }
+  }
+
+  ahead.filter(other => {
+    request.from <= other.slot < slot and clash(request.sound, other.sound, losses) is not none
+  })
+}
