@@ -8,7 +8,10 @@ pub type Half = morning | afternoon
 
 pub fn slot_at(date: Date, half: Half) -> Slot? { Slot.of(date.day_number() * 2 + Int(half)) }
 pub fn date_of(slot: Slot) -> Date { Date.from_day_number(slot / 2) }
-pub fn half_of(slot: Slot) -> Half { if slot % 2 == 0 { :morning } else { :afternoon } }
+
+pub fn half_of(slot: Slot) -> Half {
+  if slot % 2 == 0 { :morning } else { :afternoon }
+}
 
 // These are the lab's own dates, so they read the same on the server and in every browser.
 const weekdays: [Str] = ["Mon", "Tue", "Wed", "Thu", "Fri", "Sat", "Sun"]

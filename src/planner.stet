@@ -102,3 +102,27 @@ pub fn obstacles(request: Request, slot: Slot, ahead: [Place], losses: Losses) -
     request.from <= other.slot < slot and clash(request.sound, other.sound, losses) is not none
   })
 }
+
+pub spec fn are_at_peace(one: Place, other: Place, losses: Losses) -> Bool {
+  one.job == other.job or one.slot != other.slot or can_share(one.sound, other.sound, losses)
+}
+
+// Returns two jobs that have the same session and can't share it, if there are any.
+pub fn find_clash(places: [Place], losses: Losses) -> (Place, Place)? {
+  claim if result is some((one, other)) {
+    places.has(one) and places.has(other) and not are_at_peace(one, other, losses)
+  } else {
+    every one in places {
+      every other in places { are_at_peace(one, other, losses) }
+    }
+  }
+
+  for one in places {
+    for other in places {
+      is_pair = one.slot == other.slot and one.job != other.job
+      if is_pair and clash(one.sound, other.sound, losses) is not none { return (one, other) }
+    }
+  }
+
+  none
+}

@@ -4,6 +4,7 @@ import calls { Edit }
 import unicode
 import server/backend { Staff, User }
 import ../share/noise { Losses, Points, RoomId }
+import ../share/slots { slot_name }
 import ./state { State }
 
 pub type RoomName = state.RoomName
@@ -42,6 +43,11 @@ export mutation rename(
 
 export mutation set_retired(_manager: Staff, edit db: State, id: RoomId, is_retired: Bool) {
   room = saved_room(db, id)
+  open_jobs = db.count_open_jobs(id)
+  if is_retired and open_jobs > 0 {
+    fail calls.invalid("{room.name} still has {open_jobs.with_noun("job", "jobs")} to run.")
+  }
+
   db.rooms.put(id, state.Room { ..room, is_retired })
 }
 
@@ -57,6 +63,12 @@ export mutation set_loss(
   if from == to { fail calls.invalid("A loss is between two different rooms.") }
   loss = change.over(db.losses.between(from, to))
   db.losses.set(from, to, loss)
+  if db.find_clash() is some((one, other)) {
+    fail calls.invalid(
+      "With that loss, #{Int(one.job)} and #{Int(other.job)} would clash, and both are confirmed for {slot_name(one.slot)}. Take one of them out of that session first, or report on it."
+    )
+  }
+
   loss
 }
 

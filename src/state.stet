@@ -1,9 +1,15 @@
-// What the server saves, and the rules that it follows. Rows are held in memory, and each change is
-// synced to a log on disk before the reply is sent.
+// What the server saves. Rows are held in memory, and each change is synced to a log on disk before
+// the reply is sent. rules.stet has the rules that every change has to follow.
+part rules
+
+import time { Date }
 import server/members
 import server/saved_state
 import server/store
-import ../share/noise { Losses, RoomId }
+import ../share/noise { Losses, RoomId, Sound }
+import ../share/slots { Slot }
+import ./calendar { Calendar }
+import ./planner { JobId, Place, are_at_peace }
 import ./roles { Role }
 
 // A form shows the message that follows each `where`.
@@ -13,14 +19,72 @@ pub type UserName = Text
 pub type RoomName = Text
   where not it.is_blank() and it.char_count() <= 40, "Enter a name of up to 40 characters."
 
+pub type Title = Text
+  where not it.is_blank() and it.char_count() <= 80, "Enter a title of up to 80 characters."
+
+pub type Remark = Text where it.char_count() <= 300, "Keep this to 300 characters."
+
 // A room is never removed, since old jobs name it. A retired one takes no new jobs.
 pub data Room { name: RoomName, is_retired: Bool = false }
+
+// A job that the planner has only proposed for a session is still waiting.
+pub type Status = waiting | confirmed(slot: Slot) | finished | withdrawn
+
+pub data Job {
+  owner_id: Text,
+  title: Title,
+  sound: Sound,
+  not_before: Date? = none,
+  status: Status = :waiting,
+}
+
+pub data JobIndexes {
+  owner: store.Index<Text>,
+  waiting: store.Index<JobId>,
+  session: store.Index<Slot>,
+}
+
+pub JobIndexes is store.Indexes<JobId, Job> {
+  fn add_keys(edit self, id: JobId, job: Job) {
+    @owner.add(job.owner_id)
+    if job.status is :waiting { @waiting.add(id) }
+    if job.status is :confirmed(slot) { @session.add(slot) }
+  }
+}
+
+pub type Outcome = finished | another_try
+
+// How a job went in one session. It keeps the scores, which may be changed for the next try.
+pub data Report { slot: Slot, sound: Sound, outcome: Outcome, remark: Remark }
+
+pub type Happening =
+  | listed(Sound)
+  | rescored(Sound)
+  | confirmed(Slot)
+  | taken_out(Slot)
+  | reported(Report)
+  | withdrawn
+
+pub data Event { at: Moment, by_id: Text, what: Happening }
+
+pub data EventIndexes { session: store.Index<Slot> }
+
+pub EventIndexes is store.Indexes<(JobId, Int), Event> {
+  fn add_keys(edit self, _key: (JobId, Int), event: Event) {
+    if event.what is :reported(report) { @session.add(report.slot) }
+  }
+}
 
 pub type State {
   // By user id. Show these to others, and not email addresses.
   pub names: store.Table<Text, UserName> = store.Table(),
   pub rooms: store.Table<RoomId, Room> = store.Table(),
   pub losses: Losses = Losses {},
+  pub calendar: Calendar = Calendar {},
+  pub jobs: store.Table<JobId, Job, store.InMemory, JobIndexes> = store.Table(),
+
+  // Each job's events are numbered from 0.
+  pub history: store.Table<(JobId, Int), Event, store.InMemory, EventIndexes> = store.Table(),
 }
 
 pub State is store.Tables
@@ -32,28 +96,45 @@ pub const store_options: saved_state.Options = saved_state.Options {
   members: members.Options {
     token_transport: :cookie,
     names: :confirmed_emails,
-    // So that an admin who leaves can be removed by another. Any admin can then demote or disable
-    // the rest.
+    // So that an admin who leaves can be removed by another.
     top_role: Role.admin.rank(),
   },
 }
 
-pub State is saved_state.Stored {
-  keeps_members = true
-  keeps_jobs = true
-  staff_role = Role.manager.rank()  // The lowest rank for an export that takes `Staff`.
+pub fn State.record(edit self, tx: saved_state.Tx, id: JobId, take what: Happening) {
+  @history.insert((id, @history.count_under(id)), Event { at: tx.now, by_id: tx.user_id, what })
+}
 
-  // This runs after every change, whichever mutation made it. If a rule is broken, nothing is
-  // saved.
-  fn rules(before: State, after: State, edit tx: saved_state.Tx) {
-    State { names, rooms, losses } = after
-    is_manager = tx.role >= Role.manager.rank()
-
-    only_own_name = names.all_changes(before.names, (member_id, _, _) => member_id == tx.user_id)
-    tx.guard_rule("only a manager can set someone else's name", only_own_name or is_manager)
-
-    is_same_lab = rooms.all_changes(before.rooms, (_, _, _) => false) and losses == before.losses
-    kept_lab = tx.keeps_rule("only a manager sets up the lab", is_manager or is_same_lab)
-    proved require kept_lab
+// Every job that's in a confirmed session, and hasn't been reported on.
+pub fn State.confirmed_places(self) -> List<Place> {
+  claim every place in result { @place_of(place.job) == place }
+  claim every id: JobId {
+    if @place_of(id) is some(place) { result.has(place) }
   }
+
+  @jobs.all_by(it => it.session).keys().filter_map(id => @place_of(id))
+}
+
+pub fn State.place_of(self, id: JobId) -> Place? {
+  job = try @jobs.get(id)
+  :confirmed(slot) = job.status else return none
+  Place { job: id, sound: job.sound, slot }
+}
+
+// The brief's main rule, for the jobs that are saved as confirmed.
+pub spec fn State.is_peaceful(self) -> Bool {
+  every a: JobId {
+    every b: JobId {
+      if @place_of(a) is some(one) and @place_of(b) is some(other) {
+        are_at_peace(one, other, @losses)
+      }
+    }
+  }
+}
+
+// Returns two jobs that are confirmed for one session and can't share it, if there are any.
+pub fn State.find_clash(self) -> (Place, Place)? {
+  claim (result is none) == @is_peaceful()
+
+  planner.find_clash(@confirmed_places(), @losses)
 }

@@ -1,0 +1,113 @@
+// The rules about saved data. They run after every change, whichever mutation made it, and if one
+// is broken nothing is saved. Each `proved require` says that no mutation can break its rule.
+part of state
+
+pub State is saved_state.Stored {
+  keeps_members = true
+  keeps_jobs = true                 // These are the library's jobs, which send mail.
+  staff_role = Role.manager.rank()  // The lowest rank for an export that takes `Staff`.
+
+  fn rules(before: State, after: State, edit tx: saved_state.Tx) {
+    // A new table won't compile until it's listed here.
+    State { names, rooms, losses, calendar, jobs, history } = after
+    is_manager = tx.role >= Role.manager.rank()
+
+    only_own_name = names.all_changes(before.names, (member_id, _, _) => member_id == tx.user_id)
+    tx.guard_rule("only a manager can set someone else's name", only_own_name or is_manager)
+
+    is_same_lab = rooms.all_changes(before.rooms, (_, _, _) => false)
+      and losses == before.losses
+      and calendar == before.calendar
+    kept_lab = tx.keeps_rule("only a manager sets up the lab", is_manager or is_same_lab)
+    proved require kept_lab
+
+    is_own = jobs.all_changes(before.jobs, (_, was, job) => keeps_owner(was, job, tx.user_id))
+    kept_owner = tx.keeps_rule("a job is listed and edited only by its researcher", is_own)
+    proved require kept_owner
+
+    is_locked = jobs.all_changes(before.jobs, (_, was, job) => keeps_confirmed_scores(was, job))
+    kept_scores = tx.keeps_rule("a confirmed job's scores don't change", is_locked)
+    proved require kept_scores
+
+    is_permitted = jobs.all_changes(before.jobs, (_, was, job) => {
+      is_manager or is_researchers_step(was, job, tx.user_id)
+    })
+
+    kept_roles = tx.keeps_rule("only a manager confirms, or moves another's job", is_permitted)
+    proved require kept_roles
+
+    is_in_order = jobs.all_changes(before.jobs, (_, was, job) => {
+      is_next_step(was?.status, job?.status, before.calendar.time_at(tx.now).next)
+    })
+
+    tx.guard_rule("a job is confirmed before its session, and finished after", is_in_order)
+
+    is_fixed = history.all_old_rows(before.history, _ => false)
+    kept_history = tx.keeps_rule("the history is never rewritten", is_fixed)
+    proved require kept_history
+
+    // No mutation even tries to save a clash. `invariants` would refuse one too.
+    if not tx.skips_proof {
+      proved require if before.is_peaceful() { after.is_peaceful() }
+    }
+  }
+
+  // A new release also tests these on the rows that it starts with.
+  fn invariants(before: State, after: State, edit checks: saved_state.Checks) {
+    checks.guard_rule("confirmed jobs can share their session", after.find_clash() is none)
+
+    is_open = after.confirmed_places().all(place => after.calendar.is_open(place.slot))
+    checks.guard_rule("a closed session has no confirmed jobs", is_open)
+
+    has_room = after.jobs.all_changes(before.jobs, (_, _, job) => after.has_room_for(job))
+      and after.rooms.all_changes(before.rooms, (id, _, room) => {
+        room?.is_retired == false or (room is not none and after.count_open_jobs(id) == 0)
+      })
+
+    checks.guard_rule("a job that's still to run has a room that's in use", has_room)
+  }
+}
+
+// `was` is none for a job that's being listed, and `job` would be for one that's being deleted.
+fn keeps_owner(was: Job?, job: Job?, user_id: Str) -> Bool {
+  new_job = job else return false
+  old_job = was else return new_job.owner_id == user_id
+  is_edited = Job { ..new_job, status: old_job.status } != old_job
+  new_job.owner_id == old_job.owner_id and (old_job.owner_id == user_id or not is_edited)
+}
+
+// This also covers the change that confirms a job, and the one that takes it out.
+fn keeps_confirmed_scores(was: Job?, job: Job?) -> Bool {
+  (some(old_job), some(new_job)) = (was, job) else return true
+  is_confirmed = old_job.status is :confirmed(_) or new_job.status is :confirmed(_)
+  not is_confirmed or (new_job.sound == old_job.sound and new_job.not_before == old_job.not_before)
+}
+
+fn is_researchers_step(was: Job?, job: Job?, user_id: Str) -> Bool {
+  new_job = job else return false
+  new_job.owner_id == user_id
+    and (new_job.status is not :confirmed(_) or was?.status == new_job.status)
+}
+
+// `next` is the first session that hasn't begun.
+fn is_next_step(from: Status?, to: Status?, next: Slot) -> Bool {
+  match (from, to) {
+    (none | some(:confirmed(_)), some(:waiting)) => true
+    (some(:waiting), some(:withdrawn)) => true
+    (some(:waiting), some(:confirmed(slot))) => slot >= next
+    (some(:confirmed(slot)), some(:finished)) => slot < next
+    else => from == to
+  }
+}
+
+fn State.has_room_for(self, job: Job?) -> Bool {
+  saved = job else return true
+  room = @rooms.get(saved.sound.room) else return false
+  not room.is_retired or saved.status is :finished | :withdrawn
+}
+
+// How many jobs are waiting for this room, or confirmed in it.
+pub fn State.count_open_jobs(self, room: RoomId) -> Int {
+  @jobs.all_by(it => it.waiting).values().count(job => job.sound.room == room)
+    + @confirmed_places().count(place => place.sound.room == room)
+}
