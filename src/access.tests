@@ -15,6 +15,8 @@ test "each route keeps users apart" with scenarios {
     :shared("/_calls/account/join"),
     :shared("/_calls/reset/*"),
     :shared("/_calls/rooms/list"),
+    :shared("/_calls/job_file/get"),
+    :shared_input("/_calls/jobs/*", "room"),
   ])
 }
 

@@ -1,7 +1,10 @@
 // The lab that most scenes are played in.
-import calls { Edit }
+import calls { Edit, Seen }
 import server/scenarios { TestClient }
-import ../share/noise { RoomId }
+import ../share/noise { Points, RoomId }
+import ./job_file
+import ./jobs { Details, Standing }
+import ./planner { JobId }
 import ./people { invited }
 import ./rooms
 
@@ -17,4 +20,23 @@ pub fn open_lab() -> TestClient {
   _ = manager.send(Server.rooms.set_loss(anechoic, reverb, Edit.of(none, 40)))
   _ = manager.send(Server.rooms.set_loss(booth, anechoic, Edit.of(none, 20)))
   manager
+}
+
+pub fn details(title: jobs.Title, room: RoomId, noise: Points, tolerance: Points) -> Details {
+  Details { title, room, noise, tolerance, not_before: none }
+}
+
+pub fn list_job(
+  researcher: TestClient,
+  title: jobs.Title,
+  room: RoomId,
+  noise: Points,
+  tolerance: Points,
+) -> JobId {
+  researcher.send(Server.jobs.add(details(title, room, noise, tolerance)))
+}
+
+// The job as this person's screen would show it now.
+pub fn seen_job(person: TestClient, id: JobId) -> Seen<Standing> {
+  Seen.of(person.send(Server.job_file.get(id)).standing)
 }

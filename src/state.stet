@@ -101,6 +101,10 @@ pub const store_options: saved_state.Options = saved_state.Options {
   },
 }
 
+pub fn State.room_name(self, id: RoomId) -> Text {
+  @rooms.get(id)?.name else panic("a job's room is never removed")
+}
+
 pub fn State.record(edit self, tx: saved_state.Tx, id: JobId, take what: Happening) {
   @history.insert((id, @history.count_under(id)), Event { at: tx.now, by_id: tx.user_id, what })
 }

@@ -1,0 +1,89 @@
+// What researchers do with their jobs. access.stet says who may do each of these, and when.
+import calls { Edit, Seen }
+import time { Date }
+import server/backend { Tx, User }
+import ../share/noise { Points, RoomId, Sound }
+import ../share/slots { Slot, slot_name }
+import ./access
+import ./planner { JobId }
+import ./state { Job, State }
+
+pub type Title = state.Title
+
+// What a researcher fills in.
+pub data Details { title: Title, room: RoomId, noise: Points, tolerance: Points, not_before: Date? }
+
+pub fn Details.sound(self) -> Sound { Sound { room: @room, noise: @noise, tolerance: @tolerance } }
+
+pub fn details_of(job: Job) -> Details {
+  Sound { room, noise, tolerance } = job.sound
+  Details { title: job.title, room, noise, tolerance, not_before: job.not_before }
+}
+
+// A job as someone saw it when they pressed a button, which may have been a session or two ago.
+pub data Standing { key id: JobId, title: Text, confirmed_for: Slot? }
+
+pub fn standing_of(id: JobId, job: Job) -> Standing {
+  confirmed_for: Slot? = if job.status is :confirmed(slot) { slot } else { none }
+  Standing { id, title: job.title, confirmed_for }
+}
+
+export mutation add(user: User, edit db: State, edit tx: Tx, details: Details) -> JobId {
+  check_room(db, details.room)
+  check_date(db, details.not_before, tx.now)
+  (id, sound) = (JobId(db.jobs.size() + 1), details.sound())
+  job = Job { owner_id: user.id, title: details.title, sound, not_before: details.not_before }
+  db.jobs.insert(id, job)
+  db.record(tx, id, :listed(sound))
+  id
+}
+
+export mutation update(
+  user: User,
+  edit db: State,
+  edit tx: Tx,
+  id: JobId,
+  change: Edit<Details>,
+) -> Details {
+  job = access.job(db, user, id, :update, tx.now)
+  details = change.over(details_of(job))
+  (sound, not_before) = (details.sound(), details.not_before)
+  if job.status is :confirmed(slot) and (sound != job.sound or not_before != job.not_before) {
+    fail calls.invalid(
+      "This job is confirmed for {slot_name(slot)}, so its room, scores and date are locked."
+    )
+  }
+
+  check_room(db, details.room)
+  if not_before != job.not_before { check_date(db, not_before, tx.now) }
+  db.jobs.put(id, Job { ..job, title: details.title, sound, not_before })
+  if sound != job.sound { db.record(tx, id, :rescored(sound)) }
+  details
+}
+
+export mutation withdraw(user: User, edit db: State, edit tx: Tx, seen: Seen<Standing>) {
+  id = seen.value.id
+  job = access.job(db, user, id, :withdraw, tx.now)
+  seen.check_unchanged(standing_of(id, job))
+  db.jobs.put(id, Job { ..job, status: :withdrawn })
+  db.record(tx, id, :withdrawn)
+}
+
+fn check_room(db: State, id: RoomId) {
+  room = db.rooms.get(id) else fail calls.invalid("Choose one of the lab's rooms.", field: "room")
+  if room.is_retired {
+    fail calls.invalid("{room.name} has been retired. Choose another room.", field: "room")
+  }
+}
+
+fn check_date(db: State, not_before: Date?, now: Moment) {
+  date = not_before else return
+  days_ahead = time.days_between(db.calendar.time_at(now).today, date)
+  if days_ahead < 0 {
+    fail calls.invalid("That date has already passed.", field: "not_before")
+  }
+
+  if days_ahead > 366 {
+    fail calls.invalid("Choose a date within the next year.", field: "not_before")
+  }
+}

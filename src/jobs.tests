@@ -1,0 +1,76 @@
+import server/scenarios { anonymous, day, move_clock }
+import ./account { joined }
+import ./job_file
+import ./lab { anechoic, booth, details, list_job, open_lab, reverb, seen_job }
+import ./main { play }
+import ./rooms
+
+test "a researcher lists a job, edits it and withdraws it" with scenarios {
+  play(() => {
+    (_, ann) = (open_lab(), joined("Ann"))
+    id = list_job(ann, "Fan", reverb, 70, 60)
+    (was, wanted) = (details("Fan", reverb, 70, 60), details("Big fan", booth, 80, 50))
+    _ = ann.send(Server.jobs.update(id, Edit.of(was, wanted)))
+    file = ann.send(Server.job_file.get(id))
+    expect (file.details, file.room, file.researcher) == (wanted, "Booth", "Ann")
+
+    ann.send(Server.jobs.withdraw(seen_job(ann, id)))
+    expect ann.send(Server.jobs.update(id, Edit.of(wanted, was))) fails e
+      and e.message == "That job has been withdrawn."
+    expect anonymous().send(Server.job_file.get(id)) fails e and e.kind is :signed_out
+  })
+}
+
+test "a colleague can only read a job, and a manager can withdraw it but not edit it"
+    with scenarios {
+  play(() => {
+    (mia, ann, bo) = (open_lab(), joined("Ann"), joined("Bo"))
+    id = list_job(ann, "Fan", reverb, 70, 60)
+    offered = [ann, mia, bo].map(person => person.send(Server.job_file.get(id)).allowed)
+    expect offered == [[:update, :withdraw], [:withdraw], []]
+
+    change = Edit.of(details("Fan", reverb, 70, 60), details("Fan", reverb, 0, 100))
+    expect bo.send(Server.jobs.update(id, change)) fails e and e.message == "That isn't your job."
+    expect bo.send(Server.jobs.withdraw(seen_job(bo, id))) fails e and e.kind is :forbidden
+    expect mia.send(Server.jobs.update(id, change)) fails e
+      and e.message == "Only its researcher can edit a job."
+    mia.send(Server.jobs.withdraw(seen_job(mia, id)))
+  })
+}
+
+test "a job needs a room that's in use, and a room with jobs can't be retired" with scenarios {
+  play(() => {
+    (mia, ann) = (open_lab(), joined("Ann"))
+    id = list_job(ann, "Fan", booth, 70, 60)
+    expect mia.send(Server.rooms.set_retired(booth, true)) fails e
+      and e.message == "Booth still has 1 job to run."
+    ann.send(Server.jobs.withdraw(seen_job(ann, id)))
+    mia.send(Server.rooms.set_retired(booth, true))
+    expect list_job(ann, "Fan", booth, 70, 60) fails e
+      and e.message == "Booth has been retired. Choose another room."
+    expect list_job(ann, "Fan", RoomId(9), 70, 60) fails e and e.field == "room"
+  })
+}
+
+fn not_before(text: Str) -> Details {
+  Details { ..details("Fan", anechoic, 70, 60), not_before: Date.parse(text) }
+}
+
+test "a date is from today to a year ahead, and may be kept once it has passed" with scenarios {
+  play(() => {
+    (_, ann) = (open_lab(), joined("Ann"))
+    expect ann.send(Server.jobs.add(not_before("2027-02-28"))) fails e
+      and e.message == "That date has already passed."
+    for too_late in ["2028-03-02", "9999-12-31"] {
+      expect ann.send(Server.jobs.add(not_before(too_late))) fails e
+        and e.message == "Choose a date within the next year."
+    }
+
+    _ = ann.send(Server.jobs.add(not_before("2028-03-01")))
+    today = not_before("2027-03-01")
+    id = ann.send(Server.jobs.add(today))
+    move_clock(day * 2)
+    expect ann.send(Server.jobs.update(id, Edit.of(today, Details { ..today, noise: 5 }))).noise
+      == 5
+  })
+}
