@@ -1,29 +1,30 @@
 // All that's known about one job, for its own screen.
 import server/backend { Now, User }
 import ./access
-import ./access { JobAction, Stage }
-import ./account
+import ./access { JobAction }
+import ./cards { Card, card }
 import ./jobs { Details, Standing, details_of, standing_of }
 import ./planner { JobId }
+import ./schedule { Schedule }
 import ./state { State }
+import ./waits { Wait, wait_at }
 
+// Only a waiting job has a `wait`.
 pub data JobFile {
+  card: Card,
   standing: Standing,
   details: Details,
-  stage: Stage,
-  researcher: Text,
-  room: Text,
   allowed: List<JobAction>,
+  wait: Wait?,
 }
 
 export query get(user: User, db: State, now: Now, id: JobId) -> JobFile {
-  (job, clock) = (access.job_to_read(db, id), db.calendar.time_at(now))
+  (job, schedule) = (access.job_to_read(db, id), Schedule(db, now))
   JobFile {
+    card: card(db, user, schedule, id),
     standing: standing_of(id, job),
     details: details_of(job),
-    stage: access.stage_of(job, clock),
-    researcher: account.name_of(db, job.owner_id),
-    room: db.room_name(job.sound.room),
-    allowed: access.allowed(user, job, clock),
+    allowed: access.allowed(user, job, schedule.clock),
+    wait: schedule.position_of(id).map(position => wait_at(db, schedule, position)),
   }
 }

@@ -12,7 +12,7 @@ test "a researcher lists a job, edits it and withdraws it" with scenarios {
     (was, wanted) = (details("Fan", reverb, 70, 60), details("Big fan", booth, 80, 50))
     _ = ann.send(Server.jobs.update(id, Edit.of(was, wanted)))
     file = ann.send(Server.job_file.get(id))
-    expect (file.details, file.room, file.researcher) == (wanted, "Booth", "Ann")
+    expect (file.details, file.card.room, file.card.researcher) == (wanted, "Booth", "Ann")
 
     ann.send(Server.jobs.withdraw(seen_job(ann, id)))
     expect ann.send(Server.jobs.update(id, Edit.of(wanted, was))) fails e

@@ -2,11 +2,13 @@
 import calls { Edit, Seen }
 import server/scenarios { TestClient }
 import ../share/noise { Points, RoomId }
+import ../share/slots { slot_name }
 import ./job_file
 import ./jobs { Details, Standing }
 import ./planner { JobId }
 import ./people { invited }
 import ./rooms
+import ./waits
 
 pub const anechoic = RoomId(1)
 pub const reverb = RoomId(2)
@@ -39,4 +41,9 @@ pub fn list_job(
 // The job as this person's screen would show it now.
 pub fn seen_job(person: TestClient, id: JobId) -> Seen<Standing> {
   Seen.of(person.send(Server.job_file.get(id)).standing)
+}
+
+// Each waiting job and its session, oldest first, as in "Fan: Mon 1 Mar, afternoon".
+pub fn proposed(person: TestClient) -> List<Text> {
+  person.send(Server.waits.queue()).map(it => "{it.card.title}: {slot_name(it.wait.slot)}")
 }

@@ -1,0 +1,37 @@
+// The plan for the jobs that are saved, at one moment.
+import ../share/slots { Slot, slot_at }
+import ./calendar { LabTime }
+import ./planner { JobId, Place, Request }
+import ./state { Job, State }
+
+// `places` has those that are confirmed, and then one for each request in `queue`.
+pub data Schedule { clock: LabTime, queue: List<Request>, places: List<Place> }
+
+pub fn Schedule.new(db: State, now: Moment) -> Schedule {
+  clock = db.calendar.time_at(now)
+  queue = waiting_jobs(db, clock)
+  places = planner.plan(db.confirmed_places(), queue, db.calendar, db.losses)
+  Schedule { clock, queue, places }
+}
+
+// Oldest first, since the index is in the order of the jobs' numbers.
+fn waiting_jobs(db: State, clock: LabTime) -> List<Request> {
+  db.jobs.all_by(it => it.waiting).map(row => request_for(row.key(), row.value(), clock))
+}
+
+pub fn request_for(id: JobId, job: Job, clock: LabTime) -> Request {
+  ready: Slot = if job.not_before is some(date) { slot_at(date, :morning) else 0 } else { 0 }
+  Request { job: id, sound: job.sound, from: max(clock.next, ready) }
+}
+
+pub fn Schedule.proposed(self) -> [Place] { @places[@places.size - @queue.size..] }
+
+// The places that were taken before this one in the queue had its turn.
+pub fn Schedule.ahead_of(self, position: Int) -> [Place] {
+  @places[..@places.size - @queue.size + position]
+}
+
+// Counting from 0. Only a job that's waiting has one.
+pub fn Schedule.position_of(self, id: JobId) -> Int? { @queue.find_where(it => it.job == id) }
+
+pub fn Schedule.slot_of(self, id: JobId) -> Slot? { @places.first_where(it => it.job == id)?.slot }

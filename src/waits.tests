@@ -1,0 +1,75 @@
+// Scenes begin just after 09:00 on Monday 1 March, so the first session to plan is that afternoon.
+import calls { Edit }
+import server/scenarios { TestClient, move_clock }
+import ../share/slots { slot_name }
+import ./account { joined }
+import ./job_file
+import ./jobs { Details }
+import ./lab { anechoic, booth, details, list_job, open_lab, proposed, reverb }
+import ./main { play }
+import ./rooms
+
+fn conflicts(person: TestClient, id: JobId) -> List<Text> {
+  wait = person.send(Server.job_file.get(id)).wait else panic("it isn't waiting")
+  wait.conflicts.map(it => "{slot_name(it.slot)}: {it.title} {it.why}")
+}
+
+test "each session that a job passes over names its conflict, with the sums" with scenarios {
+  play(() => {
+    (_, ann) = (open_lab(), joined("Ann"))
+    _ = list_job(ann, "Horn", reverb, 95, 100)
+    _ = list_job(ann, "Watch", reverb, 0, 5)
+    _ = list_job(ann, "Shaker", reverb, 80, 8)
+    _ = list_job(ann, "Mic", anechoic, 0, 10)
+    late = list_job(ann, "Motor", anechoic, 50, 30)
+    expect conflicts(ann, late) == [
+      "Mon 1 Mar, afternoon: Horn would send 55 (95 less 40) to this job, which tolerates only 30.",
+      "Tue 2 Mar, morning: Watch would hear 10 (50 less 40) from this job, and tolerates only 5.",
+      "Tue 2 Mar, morning: Mic is using Anechoic.",
+      "Tue 2 Mar, afternoon: Shaker would hear 10 (50 less 40) from this job, and tolerates only 8. It also would send 40 (80 less 40) to this job, which tolerates only 30.",
+    ]
+
+    expect proposed(ann) == [
+      "Horn: Mon 1 Mar, afternoon",
+      "Watch: Tue 2 Mar, morning",
+      "Shaker: Tue 2 Mar, afternoon",
+      "Mic: Tue 2 Mar, morning",
+      "Motor: Wed 3 Mar, morning",
+    ]
+  })
+}
+
+test "a missing loss is named as the cause, and entering it ends the wait" with scenarios {
+  play(() => {
+    (mia, ann) = (open_lab(), joined("Ann"))
+    _ = list_job(ann, "Horn", reverb, 60, 100)
+    id = list_job(ann, "Voice", booth, 0, 30)
+    expect conflicts(ann, id)[0].contains("Horn would send all 60 (no loss entered) to this job")
+    _ = mia.send(Server.rooms.set_loss(reverb, booth, Edit.of(none, 30)))
+    expect conflicts(ann, id).is_empty() and proposed(ann)[1] == "Voice: Mon 1 Mar, afternoon"
+  })
+}
+
+test "a job waits for its date, and jobs move on when a session begins unconfirmed" with scenarios {
+  play(() => {
+    (_, ann) = (open_lab(), joined("Ann"))
+    tuesday = Date.parse("2027-03-02")
+    _ = ann.send(Server.jobs.add(Details { ..details("Held", booth, 0, 0), not_before: tuesday }))
+    _ = list_job(ann, "Ready", booth, 0, 0)
+    expect proposed(ann) == ["Held: Tue 2 Mar, morning", "Ready: Mon 1 Mar, afternoon"]
+    expect ann.send(Server.waits.queue()).map(it => it.wait.held_until) == [tuesday, none]
+
+    move_clock(4h)
+    expect proposed(ann) == ["Held: Tue 2 Mar, morning", "Ready: Tue 2 Mar, afternoon"]
+  })
+}
+
+test "the tenth job is older than the eleventh, and younger than the second" with scenarios {
+  play(() => {
+    (_, ann) = (open_lab(), joined("Ann"))
+    ids = List.filled_by(11, _ => list_job(ann, "Fan", booth, 0, 0))
+    queue = ann.send(Server.waits.queue())
+    expect queue.map(it => it.card.id) == ids
+    expect queue.map(it => it.wait.conflict_count) == [0, 1, 2, 3, 4, 5, 6, 7, 8, 9, 10]
+  })
+}
