@@ -6,7 +6,7 @@ import ./main { play }
 
 test "a manager adds rooms, but not two with one name" with scenarios, test_tabs {
   play(() => {
-    tab = signed_in("admin").open_tab("/")
+    tab = signed_in("admin").open_tab("/rooms")
     for name in ["Anechoic", "Reverb", "anechoic "] {
       tab.type("New room", name)
       tab.click("Add room")
@@ -19,7 +19,7 @@ test "a manager adds rooms, but not two with one name" with scenarios, test_tabs
 
 test "a loss shows in both directions, and can be changed or cleared" with scenarios, test_tabs {
   play(() => {
-    tab = open_lab().open_tab("/")
+    tab = open_lab().open_tab("/rooms")
     expect tab.texts(css(".loss")) == ["40", "20", "40", "Not set", "20", "Not set"]
     expect tab.has_text(css(".alert"), "for 1 pair of rooms")
 
@@ -41,7 +41,7 @@ test "a loss shows in both directions, and can be changed or cleared" with scena
 
 test "a room is renamed, retired and brought back with its losses" with scenarios, test_tabs {
   play(() => {
-    tab = open_lab().open_tab("/")
+    tab = open_lab().open_tab("/rooms")
     tab.click("Edit Booth")
     tab.type("Name", "Studio")
     tab.click("Save")
@@ -69,7 +69,7 @@ test "a loss needs two real rooms, and doesn't undo another manager's" with scen
 test "a researcher reads the losses, but can't change the lab" with scenarios, test_tabs {
   play(() => {
     (_, ann) = (open_lab(), joined("Ann"))
-    tab = ann.open_tab("/")
+    tab = ann.open_tab("/rooms")
     expect tab.is_disabled("Loss from Anechoic to Reverb") and not tab.is_visible("Add room")
     expect ann.send(Server.rooms.add("Den")) fails e and e.kind is :forbidden
     expect ann.send(Server.rooms.set_retired(booth, true)) fails e and e.kind is :forbidden

@@ -1,6 +1,7 @@
 // Scenes begin just after 09:00 on Monday 1 March, so the first session to plan is that afternoon.
 import calls { Edit }
-import server/scenarios { TestClient, move_clock }
+import test_tabs { css }
+import server/scenarios { TestClient, becomes_true, move_clock }
 import ../share/slots { slot_name }
 import ./account { joined }
 import ./job_file
@@ -71,5 +72,40 @@ test "the tenth job is older than the eleventh, and younger than the second" wit
     queue = ann.send(Server.waits.queue())
     expect queue.map(it => it.card.id) == ids
     expect queue.map(it => it.wait.conflict_count) == [0, 1, 2, 3, 4, 5, 6, 7, 8, 9, 10]
+  })
+}
+
+test "the queue follows other people's jobs, and a job's screen has all its conflicts"
+    with scenarios, test_tabs {
+  play(() => {
+    (_, ann, bo) = (open_lab(), joined("Ann"), joined("Bo"))
+    tab = ann.open_tab("/")
+    expect tab.is_visible("No jobs are waiting.")
+    _ = list_job(bo, "Horn", reverb, 95, 100)
+    _ = list_job(bo, "Watch", reverb, 0, 5)
+    _ = list_job(ann, "Motor", anechoic, 50, 30)
+    expect becomes_true(3s, () => tab.count(css(".job-row")) == 3)
+
+    expect tab.texts(css(".job-row small")) == ["Reverb · Bo", "Reverb · Bo", "Anechoic · You"]
+    expect tab.texts(css(".noise b")) == ["95", "0", "50"]
+    expect tab.texts(css(".tolerance b")) == ["100", "5", "30"]
+    expect tab.texts(css(".when"))
+      == ["Mon 1 Mar, afternoon", "Tue 2 Mar, morning", "Tue 2 Mar, afternoon"]
+    horn = "Needs quiet #1 Horn would send 55 (95 less 40) to this job, which tolerates only 30."
+    expect tab.texts(css(".reason")) == [
+      "Nothing is in its way. This is the next open session.",
+      "Same room #1 Horn is using Reverb.",
+      horn,
+      "And 1 more conflict.",
+    ]
+
+    tab.visit("/jobs/3")
+    expect tab.texts(css(".stats dd")) == ["Anechoic", "50", "30", "Tue 2 Mar, afternoon"]
+    expect tab.texts(css(".wait h3"))
+      == ["Mon 1 Mar, afternoon", "Tue 2 Mar, morning", "Tue 2 Mar, afternoon"]
+    expect tab.texts(css(".wait .reason"))
+      == [horn, "Too loud #2 Watch would hear 10 (50 less 40) from this job, and tolerates only 5."]
+    tab.visit("/jobs/4")
+    expect tab.is_visible("There's no such job.")
   })
 }

@@ -4,7 +4,9 @@ import calls { CallError }
 import site
 import ./layout { Lobby }
 import ./account_screen
+import ./job_screen
 import ./people_screen
+import ./queue_screen
 import ./reset_screens
 import ./rooms_screen
 import ./sign_in { SignInForm }

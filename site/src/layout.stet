@@ -33,6 +33,10 @@ pub view Shell(children: view()) in Layout {
       <a class="brand" href="/"><Icon name={icons.audio_waveform}/>"Loud & Quiet"</a>
       <nav>
         <a href="/" aria-current={if @section == "" { "page" }}>
+          <Icon name={icons.list_ordered}/>
+          "Queue"
+        </a>
+        <a href="/rooms" aria-current={if @section == "rooms" { "page" }}>
           <Icon name={icons.door_closed}/>
           "Rooms"
         </a>

@@ -8,7 +8,7 @@ import ../../src/rooms { Room }
 import ./layout { Shell }
 import ./room_forms { LossDialog, NewRoomForm, RoomDialog }
 
-view RoomsScreen() at "/" in Shell {
+view RoomsScreen() at "/rooms" in Shell {
   live building = await Server.rooms.list()
   live is_manager = await Server.account.is_manager()
   live in_use = @building.rooms.filter(room => not room.is_retired)

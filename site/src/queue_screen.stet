@@ -1,0 +1,33 @@
+// Every waiting job, oldest first, with where it's going and what holds it up.
+import ../../share/slots { slot_name }
+import ../../src/waits { QueuedJob }
+import ./job_parts { JobHeading, Scores }
+import ./layout { Shell }
+import ./wait_parts { BriefWait }
+
+view QueueScreen() at "/" in Shell {
+  live queue = await Server.waits.queue()
+
+  <title>"Queue"</title>
+  <header>
+    <hgroup>
+      <h1>"Queue"</h1>
+      <p>
+        "Oldest first, each job gets the earliest session that it can share. It stays here until a manager confirms it."
+      </p>
+    </hgroup>
+  </header>
+  if @queue.is_empty() { <p class="empty">"No jobs are waiting."</p> }
+  <ol class="job-rows">
+    for queued in @queue key queued.card.id row_height 80 { <QueueRow queued={queued}/> }
+  </ol>
+}
+
+pub view QueueRow(queued: QueuedJob) {
+  <li class="job-row">
+    <JobHeading card={queued.card}/>
+    <Scores noise={queued.card.noise} tolerance={queued.card.tolerance}/>
+    <span class="when">{slot_name(queued.wait.slot)}</span>
+    <div class="detail"><BriefWait wait={queued.wait}/></div>
+  </li>
+}

@@ -1,0 +1,69 @@
+// The pieces that say why a job is waiting.
+import icons { Icon }
+import ../../share/noise { Clash }
+import ../../share/slots { day_name, slot_name }
+import ../../src/waits { Conflict, Wait }
+import ./job_parts { JobLink }
+
+table clash_name(clash: Clash) -> Str {
+  :same_room    => "Same room"
+  :disturbs     => "Too loud"
+  :is_disturbed => "Needs quiet"
+  :both_ways    => "Both too loud"
+}
+
+pub view ConflictLine(conflict: Conflict) {
+  <p class="reason">
+    <span class="badge clash clash-{conflict.clash.name}">{clash_name(conflict.clash)}</span>
+    " "
+    <JobLink id={conflict.job} title={conflict.title}/>
+    " {conflict.why}"
+  </p>
+}
+
+// What the calendar adds to a wait, apart from other jobs.
+view Holds(wait: Wait) {
+  if wait.held_until is some(date) {
+    <p class="reason">
+      <Icon name={icons.calendar_clock}/>" It can't run before {day_name(date)}."
+    </p>
+  }
+  for closure in wait.closures key closure.slot {
+    <p class="reason">
+      <Icon name={icons.calendar_x}/>
+      " The lab is closed on {slot_name(closure.slot)}: {closure.reason}"
+    </p>
+  }
+  if wait.held_until is none and wait.closures.is_empty() and wait.conflict_count == 0 {
+    <p class="reason muted">"Nothing is in its way. This is the next open session."</p>
+  }
+}
+
+// For a list, which has only the first conflict.
+pub view BriefWait(wait: Wait) {
+  live more = wait.conflict_count - wait.conflicts.size
+
+  <Holds wait={wait}/>
+  for conflict in wait.conflicts { <ConflictLine conflict={conflict}/> }
+  if @more > 0 {
+    <p class="reason muted">"And {@more.with_noun("more conflict", "more conflicts")}."</p>
+  }
+}
+
+// Each session that the job has to pass over, and then the one that it fits.
+pub view FullWait(wait: Wait) {
+  live passed = Set.of(wait.conflicts.map(conflict => conflict.slot))
+
+  <Holds wait={wait}/>
+  <ol class="timeline wait">
+    for slot in @passed key slot {
+      <li>
+        <h3>{slot_name(slot)}</h3>
+        for conflict in wait.conflicts if conflict.slot == slot {
+          <ConflictLine conflict={conflict}/>
+        }
+      </li>
+    }
+    <li class="reached"><h3>{slot_name(wait.slot)}</h3><p>"It fits here."</p></li>
+  </ol>
+}
