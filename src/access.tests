@@ -16,7 +16,7 @@ test "each route keeps users apart" with scenarios {
     :shared("/_calls/reset/*"),
     :shared("/_calls/rooms/list"),
     :shared("/_calls/job_file/get"),
-    :shared("/_calls/waits/queue"),
+    :shared("/_calls/waits/*"),
     :shared_input("/_calls/jobs/*", "room"),
   ])
 }

@@ -28,6 +28,9 @@ pub fn Calendar.is_open(self, slot: Slot) -> Bool { @opening(slot) is :open }
 // open, and `current` is the one whose hours these are.
 pub data LabTime { today: Date, next: Slot, current: Slot? }
 
+// Nothing is arranged more than a year ahead, where a mistyped year would go unnoticed.
+pub fn LabTime.is_too_far(self, date: Date) -> Bool { time.days_between(@today, date) > 366 }
+
 pub fn Calendar.time_at(self, now: Moment) -> LabTime {
   zone = tzdata.load(@hours.zone) else panic("a zone is checked before it's saved")
   wall = zone.to_local(now)

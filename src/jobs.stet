@@ -78,12 +78,12 @@ fn check_room(db: State, id: RoomId) {
 
 fn check_date(db: State, not_before: Date?, now: Moment) {
   date = not_before else return
-  days_ahead = time.days_between(db.calendar.time_at(now).today, date)
-  if days_ahead < 0 {
+  clock = db.calendar.time_at(now)
+  if date < clock.today {
     fail calls.invalid("That date has already passed.", field: "not_before")
   }
 
-  if days_ahead > 366 {
+  if clock.is_too_far(date) {
     fail calls.invalid("Choose a date within the next year.", field: "not_before")
   }
 }

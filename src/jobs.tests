@@ -1,7 +1,8 @@
+import test_tabs { css }
 import server/scenarios { anonymous, day, move_clock }
 import ./account { joined }
 import ./job_file
-import ./lab { anechoic, booth, details, list_job, open_lab, reverb, seen_job }
+import ./lab { anechoic, booth, details, list_job, open_lab, proposed, reverb, seen_job }
 import ./main { play }
 import ./rooms
 
@@ -72,5 +73,51 @@ test "a date is from today to a year ahead, and may be kept once it has passed" 
     move_clock(day * 2)
     expect ann.send(Server.jobs.update(id, Edit.of(today, Details { ..today, noise: 5 }))).noise
       == 5
+  })
+}
+
+// ## Through the page
+
+test "the form says where a job would go, and refuses a score over 100" with scenarios, test_tabs {
+  play(() => {
+    (_, ann) = (open_lab(), joined("Ann"))
+    _ = list_job(ann, "Horn", reverb, 95, 100)
+    tab = ann.open_tab("/")
+    tab.click("List a job")
+    tab.type("Title", "Mic")
+    tab.type("Room", "Anechoic")
+    tab.type("Noise", "0")
+    tab.type("Tolerance", "55")
+    expect tab.texts(css(".forecast")) == ["Mon 1 Mar, afternoon"]
+    tab.type("Tolerance", "54")
+    expect tab.texts(css(".forecast")) == ["Tue 2 Mar, morning"]
+    expect tab.has_text(css(".reason"), "#1 Horn would send 55")
+    tab.type("Not before", "2027-03-04")
+    expect tab.texts(css(".forecast")) == ["Thu 4 Mar, morning"]
+
+    tab.type("Noise", "101")
+    tab.click("Add to the queue")
+    expect tab.is_visible("Enter a whole number from 0 to 100.")
+    tab.type("Noise", "7")
+    tab.click("Add to the queue")
+    expect tab.texts(css(".stats dd")) == ["Anechoic", "7", "54", "Thu 4 Mar, morning"]
+    expect tab.has_text(css(".reason"), "It can't run before Thu 4 Mar.")
+  })
+}
+
+test "an edited job keeps its place, and a withdrawn one gives it up" with scenarios, test_tabs {
+  play(() => {
+    (_, ann, bo) = (open_lab(), joined("Ann"), joined("Bo"))
+    _ = (list_job(ann, "Fan", reverb, 0, 100), list_job(bo, "Voice", booth, 0, 100))
+    expect not bo.open_tab("/jobs/1").is_visible("Edit")
+    tab = ann.open_tab("/jobs/1")
+    tab.click("Edit")
+    tab.type("Room", "Booth")
+    expect tab.texts(css(".forecast")) == ["Mon 1 Mar, afternoon"]
+    tab.click("Save")
+    expect proposed(ann) == ["Fan: Mon 1 Mar, afternoon", "Voice: Tue 2 Mar, morning"]
+    tab.click("Withdraw")
+    tab.click("Withdraw it")
+    expect tab.is_visible("Withdrawn") and proposed(ann) == ["Voice: Mon 1 Mar, afternoon"]
   })
 }

@@ -1,8 +1,9 @@
 // The plan for the jobs that are saved, at one moment.
+import time { Date }
 import ../share/slots { Slot, slot_at }
 import ./calendar { LabTime }
 import ./planner { JobId, Place, Request }
-import ./state { Job, State }
+import ./state { State }
 
 // `places` has those that are confirmed, and then one for each request in `queue`.
 pub data Schedule { clock: LabTime, queue: List<Request>, places: List<Place> }
@@ -16,12 +17,15 @@ pub fn Schedule.new(db: State, now: Moment) -> Schedule {
 
 // Oldest first, since the index is in the order of the jobs' numbers.
 fn waiting_jobs(db: State, clock: LabTime) -> List<Request> {
-  db.jobs.all_by(it => it.waiting).map(row => request_for(row.key(), row.value(), clock))
+  db.jobs.all_by(it => it.waiting).map(row => {
+    job = row.value()
+    Request { job: row.key(), sound: job.sound, from: first_chance(job.not_before, clock) }
+  })
 }
 
-pub fn request_for(id: JobId, job: Job, clock: LabTime) -> Request {
-  ready: Slot = if job.not_before is some(date) { slot_at(date, :morning) else 0 } else { 0 }
-  Request { job: id, sound: job.sound, from: max(clock.next, ready) }
+pub fn first_chance(not_before: Date?, clock: LabTime) -> Slot {
+  ready: Slot = if not_before is some(date) { slot_at(date, :morning) else 0 } else { 0 }
+  max(clock.next, ready)
 }
 
 pub fn Schedule.proposed(self) -> [Place] { @places[@places.size - @queue.size..] }

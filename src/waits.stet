@@ -4,9 +4,10 @@ import server/backend { Now, User }
 import ../share/noise { Clash, Losses, Sound, clash }
 import ../share/slots { Slot, date_of }
 import ./access
+import ./calendar { LabTime }
 import ./cards { Card, card }
 import ./planner { JobId, Place, Request }
-import ./schedule { Schedule }
+import ./schedule { Schedule, first_chance }
 import ./state { State }
 
 // Another job that has the session first. `why` goes on from that job's title.
@@ -35,15 +36,38 @@ export query queue(user: User, db: State, now: Now) -> List<QueuedJob> {
   })
 }
 
+// Where a job with these scores would go. If `id` is waiting, the job takes its turn in the queue,
+// and otherwise it goes last. There's no answer for a date that a job couldn't have.
+export query forecast(db: State, now: Now, sound: Sound, not_before: Date?, id: JobId?) -> Wait? {
+  schedule = Schedule(db, now)
+  if not_before is some(date) and schedule.clock.is_too_far(date) { return none }
+  job = id else JobId(db.jobs.size() + 1)
+  ahead = schedule.ahead_of(schedule.position_of(job) else schedule.queue.size)
+  request = Request { job, sound, from: first_chance(not_before, schedule.clock) }
+  slot = planner.first_fit(request, ahead, db.calendar, db.losses).slot
+  explain(db, schedule.clock, request, slot, ahead, limit: 3)
+}
+
 pub fn wait_at(db: State, schedule: Schedule, position: Int, limit: Int? = none) -> Wait {
   (request, slot) = (schedule.queue[position], schedule.proposed()[position].slot)
-  var obstacles = planner.obstacles(request, slot, schedule.ahead_of(position), db.losses)
+  explain(db, schedule.clock, request, slot, schedule.ahead_of(position), limit)
+}
+
+fn explain(
+  db: State,
+  clock: LabTime,
+  request: Request,
+  slot: Slot,
+  ahead: [Place],
+  limit: Int?,
+) -> Wait {
+  var obstacles = planner.obstacles(request, slot, ahead, db.losses)
   conflict_count = obstacles.size
   obstacles.sort_by(other => other.slot)
   obstacles.truncate(limit else conflict_count)
   Wait {
     slot,
-    held_until: if request.from > schedule.clock.next { date_of(request.from) } else { none },
+    held_until: if request.from > clock.next { date_of(request.from) } else { none },
     closures: closures(db, request, slot),
     conflicts: obstacles.map(other => conflict(db, request.sound, other)),
     conflict_count,

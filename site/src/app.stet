@@ -4,6 +4,7 @@ import calls { CallError }
 import site
 import ./layout { Lobby }
 import ./account_screen
+import ./job_form_screens
 import ./job_screen
 import ./people_screen
 import ./queue_screen

@@ -57,3 +57,7 @@ pub view StageBadge(stage: Stage) {
     {stage_name(stage)}
   </span>
 }
+
+pub view NewJobButton() {
+  <a class="button primary" href="/new"><Icon name={icons.plus}/>"List a job"</a>
+}

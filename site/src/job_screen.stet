@@ -2,6 +2,7 @@
 import ../../share/slots { slot_name }
 import ../../src/job_file
 import ../../src/planner { JobId }
+import ./job_buttons { WithdrawButton }
 import ./job_parts { StageBadge }
 import ./layout { Shell }
 import ./wait_parts { FullWait }
@@ -16,6 +17,8 @@ view JobScreen(id: Int) at "/jobs/{id}" in Shell {
       <h1>{@card.title}" "<StageBadge stage={@card.stage}/></h1>
       <p>"Job #{id}, listed by {@card.researcher}"</p>
     </hgroup>
+    if @file.allowed.has(:update) { <a class="button" href="/jobs/{id}/edit">"Edit"</a> }
+    if @file.allowed.has(:withdraw) { <WithdrawButton job={@file.standing}/> }
   </header>
   <dl class="stats">
     <div><dt>"Room"</dt><dd>{@card.room}</dd></div>

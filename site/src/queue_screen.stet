@@ -1,7 +1,7 @@
 // Every waiting job, oldest first, with where it's going and what holds it up.
 import ../../share/slots { slot_name }
 import ../../src/waits { QueuedJob }
-import ./job_parts { JobHeading, Scores }
+import ./job_parts { JobHeading, NewJobButton, Scores }
 import ./layout { Shell }
 import ./wait_parts { BriefWait }
 
@@ -16,6 +16,7 @@ view QueueScreen() at "/" in Shell {
         "Oldest first, each job gets the earliest session that it can share. It stays here until a manager confirms it."
       </p>
     </hgroup>
+    <NewJobButton/>
   </header>
   if @queue.is_empty() { <p class="empty">"No jobs are waiting."</p> }
   <ol class="job-rows">

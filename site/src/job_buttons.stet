@@ -1,0 +1,25 @@
+// The buttons that move a job on. Each sends the job as it was shown, so that an old screen can't
+// act on a job that has changed since.
+import calls
+import widgets/dialog
+import ../../src/jobs { Standing }
+
+pub view WithdrawButton(job: Standing) {
+  live decision = calls.deciding_on(job)
+
+  <button
+    on.click={
+      detail = "It leaves the queue for good, and loses its place."
+      if await dialog.confirm(
+        "Withdraw {job.title}?",
+        detail: detail,
+        accept: "Withdraw it",
+        is_destructive: true,
+      ) {
+        await Server.jobs.withdraw(@decision.seen)
+      }
+    }
+  >
+    "Withdraw"
+  </button>
+}

@@ -1,0 +1,155 @@
+// Listing a job, and editing one. Both forms say where the job would go as its scores are typed.
+import editing { Draft }
+import router
+import time { Date }
+import ../../share/noise { Sound }
+import ../../share/slots { slot_name }
+import ../../src/job_file
+import ../../src/jobs { Details }
+import ../../src/planner { JobId }
+import ../../src/rooms
+import ../../src/waits
+import ./layout { Field, Shell }
+import ./wait_parts { BriefWait }
+
+view NewJobScreen() at "/new" in Shell {
+  live building = await Server.rooms.list()
+  live in_use = @building.rooms.filter(room => not room.is_retired)
+  var draft = Draft<Details>.blank()
+
+  <title>"List a job"</title>
+  <h1>"List a job"</h1>
+  if @in_use.is_empty() {
+    <p class="empty">"A manager has to add a room before anyone can list a job."</p>
+  } else {
+    <div class="job-form">
+      <form
+        edits={edit @draft}
+        key={0}
+        on.submit={
+          id = await Server.jobs.add(form)
+          form.reset()
+          router.push("/jobs/{Int(id)}")
+        }
+      >
+        <JobFields draft={edit @draft} in_use={@in_use} is_locked={false}/>
+        <footer><button class="primary">"Add to the queue"</button></footer>
+      </form>
+      <Outlook draft={@draft} id={none}/>
+    </div>
+  }
+}
+
+view EditJobScreen(id: Int) at "/jobs/{id}/edit" in Shell {
+  live file = await Server.job_file.get(JobId(id))
+  live building = await Server.rooms.list()
+  live is_locked = @file.standing.confirmed_for is not none
+  var draft = Draft.of(@file.details)
+
+  // If the job is confirmed while this is open, scores that can no longer be saved are put back.
+  task restore_scores {
+    run while @is_locked
+
+    title = @draft.title.value() else @file.details.title
+    @draft.set(Details { ..@file.details, title })
+  }
+
+  <title>"Edit {@file.card.title}"</title>
+  <h1>"Edit job #{id}"</h1>
+  if not @file.allowed.has(:update) {
+    <p class="empty">"Only its researcher can edit a job, and only while it's still to run."</p>
+  } else {
+    <div class="job-form">
+      <form
+        edits={edit @draft}
+        key={id}
+        on.submit={
+          await Server.jobs.update(JobId(id), form)
+          router.push("/jobs/{id}")
+        }
+      >
+        <JobFields
+          draft={edit @draft}
+          in_use={@building.rooms.filter(room => not room.is_retired)}
+          is_locked={@is_locked}
+        />
+        <footer>
+          <button class="primary">"Save"</button>
+          <button type="button" on.click={router.push("/jobs/{id}")}>"Cancel"</button>
+        </footer>
+      </form>
+      if @file.standing.confirmed_for is some(slot) {
+        <p class="alert">
+          "This job is confirmed for {slot_name(slot)}, so its room, scores and date are locked. Other jobs were placed around them."
+        </p>
+      } else {
+        <Outlook draft={@draft} id={JobId(id)}/>
+      }
+    </div>
+  }
+}
+
+view JobFields(edit draft: Draft<Details>, in_use: List<rooms.Room>, is_locked: Bool) {
+  <Field label="Title" value={edit @draft.title} required autofocus autocomplete="off"/>
+  <div>
+    <label>
+      "Room"
+      <select value={edit @draft.room} disabled={is_locked} required>
+        <option value="">"Choose a room"</option>
+        for room in in_use { <option value="{Int(room.id)}">{room.name}</option> }
+      </select>
+    </label>
+  </div>
+  <div class="scores">
+    <div>
+      <Field
+        label="Noise"
+        inputmode="numeric"
+        value={edit @draft.noise}
+        disabled={is_locked}
+        required
+      />
+      <small>"How much it makes, from 0 for silent to 100."</small>
+    </div>
+    <div>
+      <Field
+        label="Tolerance"
+        inputmode="numeric"
+        value={edit @draft.tolerance}
+        disabled={is_locked}
+        required
+      />
+      <small>"The most that it can stand from another room, from 0 to 100."</small>
+    </div>
+  </div>
+  <div>
+    <Field label="Not before" type="date" value={edit @draft.not_before} disabled={is_locked}/>
+    <small>"Leave this blank if it's ready to run."</small>
+  </div>
+}
+
+// `id` is the job that's being edited, which keeps its place in the queue.
+view Outlook(draft: Draft<Details>, id: JobId?) {
+  <aside class="card stack" aria-live="polite">
+    <h2>"Where it would go"</h2>
+    if (draft.room.value(), draft.noise.value(), draft.tolerance.value())
+        is (some(room), some(noise), some(tolerance)) {
+      <Forecast
+        sound={Sound { room, noise, tolerance }}
+        not_before={draft.not_before.value() else none}
+        id={id}
+      />
+    } else {
+      <p class="muted">"Choose a room and enter both scores to see its session."</p>
+    }
+  </aside>
+}
+
+view Forecast(sound: Sound, not_before: Date?, id: JobId?) {
+  live answer = Server.waits.forecast(sound, not_before, id)
+
+  if @answer is some(some(wait)) {
+    <p class="forecast">{slot_name(wait.slot)}</p>
+    <BriefWait wait={wait}/>
+  }
+}
