@@ -3,6 +3,7 @@ import server/access_test { Customer }
 import server/scenarios { anonymous }
 import server/two_worlds
 import ./account { joined, signed_in }
+import ./lab { confirm_session, first_session, list_job }
 import ./main { play }
 import ./people { invited }
 import ./rooms
@@ -17,6 +18,7 @@ test "each route keeps users apart" with scenarios {
     :shared("/_calls/rooms/list"),
     :shared("/_calls/job_file/get"),
     :shared("/_calls/waits/*"),
+    :shared("/_calls/board/*"),
     :shared_input("/_calls/jobs/*", "room"),
   ])
 }
@@ -51,10 +53,16 @@ fn set_up_users(name: Str) -> Customer {
     (invited("clerk-{name}", :manager), invited("left-{name}", :manager))
   (room, next_door) = (admin.send(Server.rooms.add(name)), admin.send(Server.rooms.add("{name} 2")))
   _ = admin.send(Server.rooms.set_loss(room, next_door, Edit.of(none, 30)))
+  _ = (list_job(user, name, room, 0, 100), list_job(user, name, room, 0, 100))
+  confirm_session(admin, first_session)
   Customer {
     people: [user],
     staff: [copy admin, copy clerk],  // They may see every user's data.
-    staff_only: ["/_calls/people/*", "/_calls/rooms/* except /_calls/rooms/list"],
+    staff_only: [
+      "/_calls/confirming/*",
+      "/_calls/people/*",
+      "/_calls/rooms/* except /_calls/rooms/list",
+    ],
     refused: [(signed_out, "/_calls/account/my_name"), (clerk, only_for_admins)],
     leavers: [(leaver, admin.new_call(Server.people.set_disabled(leaver_id, true)))],
   }

@@ -69,6 +69,16 @@ export mutation withdraw(user: User, edit db: State, edit tx: Tx, seen: Seen<Sta
   db.record(tx, id, :withdrawn)
 }
 
+// Gives up a confirmed place before its session begins.
+export mutation take_out(user: User, edit db: State, edit tx: Tx, seen: Seen<Standing>) {
+  id = seen.value.id
+  job = access.job(db, user, id, :take_out, tx.now)
+  seen.check_unchanged(standing_of(id, job))
+  :confirmed(slot) = job.status else panic("only a confirmed job can be taken out")
+  db.jobs.put(id, Job { ..job, status: :waiting })
+  db.record(tx, id, :taken_out(slot))
+}
+
 fn check_room(db: State, id: RoomId) {
   room = db.rooms.get(id) else fail calls.invalid("Choose one of the lab's rooms.", field: "room")
   if room.is_retired {

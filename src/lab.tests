@@ -3,6 +3,8 @@ import calls { Edit, Seen }
 import server/scenarios { TestClient }
 import ../share/noise { Points, RoomId }
 import ../share/slots { slot_name }
+import ./board { Session }
+import ./confirming
 import ./job_file
 import ./jobs { Details, Standing }
 import ./planner { JobId }
@@ -47,3 +49,16 @@ pub fn seen_job(person: TestClient, id: JobId) -> Seen<Standing> {
 pub fn proposed(person: TestClient) -> List<Text> {
   person.send(Server.waits.queue()).map(it => "{it.card.title}: {slot_name(it.wait.slot)}")
 }
+
+// One of the next seven days' sessions, by a name such as "Mon 1 Mar, afternoon".
+pub fn session(person: TestClient, name: Str) -> Session {
+  days = person.send(Server.board.week(none)).days
+  sessions = days.map(day => copy day.morning) + days.map(day => copy day.afternoon)
+  copy (sessions.first_where(it => slot_name(it.slot) == name) else panic("not in this week"))
+}
+
+pub fn confirm_session(manager: TestClient, name: Str) {
+  manager.send(Server.confirming.confirm(Seen.of(session(manager, name).proposed)))
+}
+
+pub const first_session = "Mon 1 Mar, afternoon"

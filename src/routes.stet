@@ -3,6 +3,8 @@ import server/backend
 import server/http
 import ./account
 import ./account_mail
+import ./board
+import ./confirming
 import ./job_file
 import ./jobs
 import ./people
@@ -21,6 +23,8 @@ pub fn config() -> http.Config {
 // A file's add_routes serves its queries and mutations.
 pub fn add(edit router: backend.Router) {
   account.add_routes(edit router)
+  board.add_routes(edit router)
+  confirming.add_routes(edit router)
   job_file.add_routes(edit router)
   jobs.add_routes(edit router)
   people.add_routes(edit router)

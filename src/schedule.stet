@@ -28,6 +28,7 @@ pub fn first_chance(not_before: Date?, clock: LabTime) -> Slot {
   max(clock.next, ready)
 }
 
+pub fn Schedule.confirmed(self) -> [Place] { @places[..@places.size - @queue.size] }
 pub fn Schedule.proposed(self) -> [Place] { @places[@places.size - @queue.size..] }
 
 // The places that were taken before this one in the queue had its turn.

@@ -1,0 +1,51 @@
+// A manager confirms a session, or reopens it.
+import calls { Seen }
+import server/backend { Staff, Tx }
+import ../share/slots { Slot, slot_name }
+import ./access
+import ./planner { Place }
+import ./schedule { Schedule }
+import ./state { Job, State }
+
+// Some of a session's jobs, with their scores, as a manager saw them.
+pub data Lineup { key slot: Slot, places: List<Place> }
+
+pub fn lineup(places: [Place], slot: Slot) -> Lineup {
+  Lineup { slot, places: places.filter(place => place.slot == slot) }
+}
+
+// Confirms the jobs that are proposed for a session. `seen` is only compared with them.
+export mutation confirm(_manager: Staff, edit db: State, edit tx: Tx, seen: Seen<Lineup>) {
+  (slot, schedule) = (seen.value.slot, Schedule(db, tx.now))
+  if slot < schedule.clock.next {
+    fail calls.invalid("{slot_name(slot)} has begun, so its jobs have moved to later sessions.")
+  }
+
+  proposal = lineup(schedule.proposed(), slot)
+  if proposal.places.is_empty() {
+    fail calls.invalid("No jobs are waiting to be confirmed for {slot_name(slot)}.")
+  }
+
+  seen.check_unchanged(proposal, "That session's jobs have changed. Check them, and confirm again.")
+  for place in proposal.places {
+    job = access.job_to_read(db, place.job)
+    db.jobs.put(place.job, Job { ..job, status: :confirmed(slot) })
+    db.record(tx, place.job, :confirmed(slot))
+  }
+}
+
+// Returns all of a session's confirmed jobs to the queue.
+export mutation reopen(_manager: Staff, edit db: State, edit tx: Tx, seen: Seen<Lineup>) {
+  slot = seen.value.slot
+  if slot < db.calendar.time_at(tx.now).next {
+    fail calls.invalid("{slot_name(slot)} has begun, so report on its jobs instead.")
+  }
+
+  confirmed = lineup(db.confirmed_places(), slot)
+  seen.check_unchanged(confirmed, "That session's jobs have changed. Check them, and try again.")
+  for place in confirmed.places {
+    job = access.job_to_read(db, place.job)
+    db.jobs.put(place.job, Job { ..job, status: :waiting })
+    db.record(tx, place.job, :taken_out(slot))
+  }
+}
