@@ -3,8 +3,8 @@ import calls { Seen }
 import server/backend { Staff, Tx }
 import ../share/slots { Slot, slot_name }
 import ./access
-import ./planner { Place }
-import ./schedule { Schedule }
+import ./planner { JobId, Place }
+import ./schedule { Schedule, are_safe_to_confirm }
 import ./state { Job, State }
 
 // Some of a session's jobs, with their scores, as a manager saw them.
@@ -27,10 +27,26 @@ export mutation confirm(_manager: Staff, edit db: State, edit tx: Tx, seen: Seen
   }
 
   seen.check_unchanged(proposal, "That session's jobs have changed. Check them, and confirm again.")
-  for place in proposal.places {
+  book(edit db, tx, proposal.places)
+}
+
+fn book(edit db: State, tx: Tx, places: [Place]) {
+  proved require are_safe_to_confirm(places, db)
+  claim if (old db).is_peaceful() { db.is_peaceful() }
+
+  for place in places {
+    invariant every id: JobId {
+      db.jobs.row(id)?.sound == (old db).jobs.row(id)?.sound
+        and db.jobs.row(id)?.not_before == (old db).jobs.row(id)?.not_before
+    }
+
+    invariant every id: JobId {
+      if db.place_of(id) is some(booked) { (old db).place_of(id) == booked or places.has(booked) }
+    }
+
     job = access.job_to_read(db, place.job)
-    db.jobs.put(place.job, Job { ..job, status: :confirmed(slot) })
-    db.record(tx, place.job, :confirmed(slot))
+    db.jobs.put(place.job, Job { ..job, status: :confirmed(place.slot) })
+    db.record(tx, place.job, :confirmed(place.slot))
   }
 }
 

@@ -2,21 +2,40 @@
 import time { Date }
 import ../share/slots { Slot, slot_at }
 import ./calendar { LabTime }
-import ./planner { JobId, Place, Request }
+import ./planner { JobId, Place, Request, are_at_peace }
 import ./state { State }
 
 // `places` has those that are confirmed, and then one for each request in `queue`.
 pub data Schedule { clock: LabTime, queue: List<Request>, places: List<Place> }
 
 pub fn Schedule.new(db: State, now: Moment) -> Schedule {
+  claim result.queue.size <= result.places.size
+  claim are_safe_to_confirm(result.proposed(), db)
+
   clock = db.calendar.time_at(now)
   queue = waiting_jobs(db, clock)
   places = planner.plan(db.confirmed_places(), queue, db.calendar, db.losses)
   Schedule { clock, queue, places }
 }
 
+// These places have their jobs' saved scores, and clash with neither each other nor a confirmed
+// job.
+pub spec fn are_safe_to_confirm(places: [Place], db: State) -> Bool {
+  every place in places {
+    db.jobs.row(place.job)?.sound == place.sound
+      and every other in places { are_at_peace(place, other, db.losses) }
+      and every id: JobId {
+        if db.place_of(id) is some(other) {
+          are_at_peace(place, other, db.losses) and are_at_peace(other, place, db.losses)
+        }
+      }
+  }
+}
+
 // Oldest first, since the index is in the order of the jobs' numbers.
 fn waiting_jobs(db: State, clock: LabTime) -> List<Request> {
+  claim every request in result { db.jobs.row(request.job)?.sound == request.sound }
+
   db.jobs.all_by(it => it.waiting).map(row => {
     job = row.value()
     Request { job: row.key(), sound: job.sound, from: first_chance(job.not_before, clock) }
