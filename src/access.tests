@@ -3,7 +3,8 @@ import server/access_test { Customer }
 import server/scenarios { anonymous }
 import server/two_worlds
 import ./account { joined, signed_in }
-import ./lab { confirm_session, first_session, list_job }
+import ./jobs
+import ./lab { confirm_session, first_session, list_job, seen_job }
 import ./main { play }
 import ./people { invited }
 import ./rooms
@@ -53,7 +54,9 @@ fn set_up_users(name: Str) -> Customer {
     (invited("clerk-{name}", :manager), invited("left-{name}", :manager))
   (room, next_door) = (admin.send(Server.rooms.add(name)), admin.send(Server.rooms.add("{name} 2")))
   _ = admin.send(Server.rooms.set_loss(room, next_door, Edit.of(none, 30)))
-  _ = (list_job(user, name, room, 0, 100), list_job(user, name, room, 0, 100))
+  (job, _) = (list_job(user, name, room, 0, 100), list_job(user, name, room, 0, 100))
+  confirm_session(admin, first_session)
+  user.send(Server.jobs.take_out(seen_job(user, job)))
   confirm_session(admin, first_session)
   Customer {
     people: [user],

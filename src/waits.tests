@@ -79,7 +79,7 @@ test "the queue follows other people's jobs, and a job's screen has all its conf
     with scenarios, test_tabs {
   play(() => {
     (_, ann, bo) = (open_lab(), joined("Ann"), joined("Bo"))
-    tab = ann.open_tab("/")
+    tab = ann.open_tab("/queue")
     expect tab.is_visible("No jobs are waiting.")
     _ = list_job(bo, "Horn", reverb, 95, 100)
     _ = list_job(bo, "Watch", reverb, 0, 5)

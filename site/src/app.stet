@@ -7,6 +7,7 @@ import ./account_screen
 import ./job_form_screens
 import ./job_screen
 import ./people_screen
+import ./plan_screen
 import ./queue_screen
 import ./reset_screens
 import ./rooms_screen
@@ -23,6 +24,6 @@ view ErrorPage(error: CallError) at else in Lobby {
     <SignInForm/>
   } else {
     <h1>{error.message}</h1>
-    <a href="/">"Go to the start"</a>
+    <a href="/">"Go to the plan"</a>
   }
 }

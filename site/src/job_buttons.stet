@@ -23,3 +23,23 @@ pub view WithdrawButton(job: Standing) {
     "Withdraw"
   </button>
 }
+
+pub view TakeOutButton(job: Standing) {
+  live decision = calls.deciding_on(job)
+
+  <button
+    aria-label="Take {job.title} out of its session"
+    on.click={
+      detail = "It returns to its place in the queue, and a manager has to confirm it again. To keep it from being proposed for the same session, give it a later date."
+      if await dialog.confirm(
+        "Take {job.title} out of its session?",
+        detail: detail,
+        accept: "Take it out",
+      ) {
+        await Server.jobs.take_out(@decision.seen)
+      }
+    }
+  >
+    "Take out of session"
+  </button>
+}

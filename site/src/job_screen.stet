@@ -2,7 +2,7 @@
 import ../../share/slots { slot_name }
 import ../../src/job_file
 import ../../src/planner { JobId }
-import ./job_buttons { WithdrawButton }
+import ./job_buttons { TakeOutButton, WithdrawButton }
 import ./job_parts { StageBadge }
 import ./layout { Shell }
 import ./wait_parts { FullWait }
@@ -19,6 +19,7 @@ view JobScreen(id: Int) at "/jobs/{id}" in Shell {
     </hgroup>
     if @file.allowed.has(:update) { <a class="button" href="/jobs/{id}/edit">"Edit"</a> }
     if @file.allowed.has(:withdraw) { <WithdrawButton job={@file.standing}/> }
+    if @file.allowed.has(:take_out) { <TakeOutButton job={@file.standing}/> }
   </header>
   <dl class="stats">
     <div><dt>"Room"</dt><dd>{@card.room}</dd></div>

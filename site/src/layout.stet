@@ -24,7 +24,6 @@ pub view Layout(children: view()) {
 // Goes around the screens that need an account.
 pub view Shell(children: view()) in Layout {
   live name = await Server.account.my_name()
-  live section = router.segments().first() else ""
 
   task live { await Server.follow_changes() }
 
@@ -32,14 +31,9 @@ pub view Shell(children: view()) in Layout {
     <header>
       <a class="brand" href="/"><Icon name={icons.audio_waveform}/>"Loud & Quiet"</a>
       <nav>
-        <a href="/" aria-current={if @section == "" { "page" }}>
-          <Icon name={icons.list_ordered}/>
-          "Queue"
-        </a>
-        <a href="/rooms" aria-current={if @section == "rooms" { "page" }}>
-          <Icon name={icons.door_closed}/>
-          "Rooms"
-        </a>
+        <NavLink to="/" section=""><Icon name={icons.calendar_days}/>"Plan"</NavLink>
+        <NavLink to="/queue" section="queue"><Icon name={icons.list_ordered}/>"Queue"</NavLink>
+        <NavLink to="/rooms" section="rooms"><Icon name={icons.door_closed}/>"Rooms"</NavLink>
       </nav>
       <div class="row">
         <a class="me" href="/account" aria-label="Your account">
@@ -51,6 +45,13 @@ pub view Shell(children: view()) in Layout {
     </header>
     <main class="flow">children()</main>
   </div>
+}
+
+// `section` is the first part of the addresses that the link stands for.
+view NavLink(to: Href, section: Str, children: view()) {
+  <a href={to} aria-current={if (router.segments().first() else "") == section { "page" }}>
+    children()
+  </a>
 }
 
 // Goes around the screens that a visitor may see.

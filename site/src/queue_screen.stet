@@ -5,7 +5,7 @@ import ./job_parts { JobHeading, NewJobButton, Scores }
 import ./layout { Shell }
 import ./wait_parts { BriefWait }
 
-view QueueScreen() at "/" in Shell {
+view QueueScreen() at "/queue" in Shell {
   live queue = await Server.waits.queue()
 
   <title>"Queue"</title>

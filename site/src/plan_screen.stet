@@ -1,0 +1,88 @@
+// The next seven days, with the jobs in each morning and afternoon.
+import icons { Icon }
+import time { Date }
+import ../../share/slots { day_name, half_of, slot_name }
+import ../../src/account
+import ../../src/board { Day, Session }
+import ../../src/cards { Card }
+import ./job_parts { JobHeading, NewJobButton, Scores, StageBadge }
+import ./layout { Shell }
+import ./session_parts { ConfirmButton, SessionBadge }
+
+view PlanScreen(from: Date? = none) at "/" in Shell {
+  live week = await Server.board.week(from)
+  live is_manager = await Server.account.is_manager()
+  live first = from else @week.today
+  live last = @first.plus_days(6) else @first
+
+  <title>"Plan"</title>
+  <header>
+    <hgroup>
+      <h1>"Plan"</h1>
+      <p>"{day_name(@first)} to {day_name(@last)} {@last.year}"</p>
+    </hgroup>
+    <nav class="row" aria-label="Weeks">
+      <a class="button icon" href="/?from={@first.plus_days(-7) else @first}" aria-label="Earlier">
+        <Icon name={icons.chevron_left}/>
+      </a>
+      <a class="button" href="/">"Today"</a>
+      <a class="button icon" href="/?from={@first.plus_days(7) else @first}" aria-label="Later">
+        <Icon name={icons.chevron_right}/>
+      </a>
+    </nav>
+    <NewJobButton/>
+  </header>
+  <div class="days">
+    for day in @week.days {
+      <DayRow day={day} is_today={day.date == @week.today} is_manager={@is_manager}/>
+    }
+  </div>
+}
+
+view DayRow(day: Day, is_today: Bool, is_manager: Bool) {
+  <div class="day" class.today={is_today}>
+    <h2>
+      {day_name(day.date)}
+      if is_today { <small>" Today"</small> }
+    </h2>
+    <SessionCard session={day.morning} is_manager={is_manager}/>
+    <SessionCard session={day.afternoon} is_manager={is_manager}/>
+  </div>
+}
+
+view SessionCard(session: Session, is_manager: Bool) {
+  live is_confirmed = not session.confirmed.places.is_empty()
+
+  <article
+    class="session"
+    class.bare={session.cards.is_empty()}
+    class.closed={session.opening is :closed(_)}
+    class.confirmed={@is_confirmed}
+    aria-label={slot_name(session.slot)}
+  >
+    <header>
+      <h3>{half_of(session.slot).name}</h3>
+      <SessionBadge session={session}/>
+      if is_manager and not session.proposed.places.is_empty() {
+        <ConfirmButton proposed={session.proposed} is_addition={@is_confirmed} class="small"/>
+      }
+    </header>
+    if not session.cards.is_empty() {
+      <ul>
+        for card in session.cards {
+          // A badge marks only the jobs that differ from their session.
+          is_usual = card.stage is :confirmed or (card.stage is :waiting and not @is_confirmed)
+          <JobLine card={card} has_badge={not is_usual}/>
+        }
+      </ul>
+    }
+  </article>
+}
+
+view JobLine(card: Card, has_badge: Bool) {
+  <li>
+    <JobHeading card={card}/>
+    if has_badge { <StageBadge stage={card.stage}/> }
+    <Scores noise={card.noise} tolerance={card.tolerance}/>
+  </li>
+}

@@ -1,0 +1,44 @@
+// The pieces that show a session, and a manager's buttons for it.
+import calls
+import icons { Icon }
+import widgets/toasts
+import ../../share/slots { slot_name }
+import ../../src/board { Session }
+import ../../src/confirming { Lineup }
+
+pub view SessionBadge(session: Session) {
+  if session.opening is :closed(reason) {
+    <span class="state muted">"Closed: {reason}"</span>
+  } else if session.cards.is_empty() {
+    <span class="state muted">
+      if session.phase is :ahead { "Free" } else { "Not used" }
+    </span>
+  } else if session.phase is :under_way {
+    <span class="state badge success">"Under way"</span>
+  } else if session.phase is :over {
+    <span class="state badge">"Over"</span>
+  } else if session.confirmed.places.is_empty() {
+    <span class="state badge">"Proposed"</span>
+  } else {
+    <span class="state badge primary"><Icon name={icons.lock}/>"Confirmed"</span>
+  }
+}
+
+// It sends the jobs that are on the screen, and is refused if they've changed.
+pub view ConfirmButton(proposed: Lineup, is_addition: Bool, ...button) {
+  live decision = calls.deciding_on(proposed)
+  live name = slot_name(proposed.slot)
+  live count = proposed.places.size
+
+  <button
+    aria-label="Confirm {@name}"
+    on.click={
+      news = "{@name} is confirmed."
+      await Server.confirming.confirm(@decision.seen)
+      toasts.show(news, kind: :success)
+    }
+    ...
+  >
+    if is_addition { "Confirm {@count} more" } else { "Confirm {@count.with_noun("job", "jobs")}" }
+  </button>
+}
