@@ -1,12 +1,16 @@
 import calls { Edit }
+import time
 import server/access_test { Customer }
-import server/scenarios { anonymous }
+import server/scenarios { TestClient, anonymous, day, move_clock }
 import server/two_worlds
+import ../share/slots { slot_name }
 import ./account { joined, signed_in }
-import ./jobs
-import ./lab { confirm_session, first_session, list_job, seen_job }
+import ./job_file
+import ./jobs { Details }
+import ./lab { confirm_session, details, list_job, report_on, seen_job }
 import ./main { play }
 import ./people { invited }
+import ./planner { JobId }
 import ./rooms
 
 // This fails if a user can see or change what's another's, or use what's only for managers. It
@@ -52,12 +56,7 @@ fn set_up_users(name: Str) -> Customer {
   expect signed_out.post("/_calls/sign_out", "").status() == 204
   ((clerk, _), (leaver, leaver_id)) =
     (invited("clerk-{name}", :manager), invited("left-{name}", :manager))
-  (room, next_door) = (admin.send(Server.rooms.add(name)), admin.send(Server.rooms.add("{name} 2")))
-  _ = admin.send(Server.rooms.set_loss(room, next_door, Edit.of(none, 30)))
-  (job, _) = (list_job(user, name, room, 0, 100), list_job(user, name, room, 0, 100))
-  confirm_session(admin, first_session)
-  user.send(Server.jobs.take_out(seen_job(user, job)))
-  confirm_session(admin, first_session)
+  work_through_a_job(name, user, admin)
   Customer {
     people: [user],
     staff: [copy admin, copy clerk],  // They may see every user's data.
@@ -69,4 +68,26 @@ fn set_up_users(name: Str) -> Customer {
     refused: [(signed_out, "/_calls/account/my_name"), (clerk, only_for_admins)],
     leavers: [(leaver, admin.new_call(Server.people.set_disabled(leaver_id, true)))],
   }
+}
+
+// Sends the calls that the test can't make up by itself, and leaves a job at each stage.
+fn work_through_a_job(name: Str, user: TestClient, admin: TestClient) {
+  (room, next_door) = (admin.send(Server.rooms.add(name)), admin.send(Server.rooms.add("{name} 2")))
+  _ = admin.send(Server.rooms.set_loss(room, next_door, Edit.of(none, 30)))
+  (job, other) = (list_job(user, name, room, 0, 100), list_job(user, name, next_door, 0, 100))
+  confirm_job(admin, job)
+  user.send(Server.jobs.take_out(seen_job(user, other)))
+  confirm_job(admin, other)
+  move_clock(day)
+  report_on(user, job, :another_try)
+  confirm_job(admin, job)
+
+  // This one waits until June, so that it isn't confirmed along with the next user's.
+  later = Details { ..details(name, room, 0, 100), not_before: time.Date.parse("2027-06-01") }
+  _ = user.send(Server.jobs.add(later))
+}
+
+fn confirm_job(admin: TestClient, id: JobId) {
+  slot = admin.send(Server.job_file.get(id)).card.slot else panic("it has no session")
+  confirm_session(admin, slot_name(slot))
 }

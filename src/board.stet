@@ -2,21 +2,26 @@
 import calls
 import time { Date }
 import server/backend { Now, User }
+import ../share/noise { Sound }
 import ../share/slots { Slot, slot_at }
 import ./calendar { LabTime, Opening }
 import ./cards { Card, card }
 import ./confirming { Lineup, lineup }
 import ./schedule { Schedule }
-import ./state { State }
+import ./state { Outcome, State }
 
 pub type Phase = ahead | under_way | over
 
-// `cards` has the confirmed jobs, and then the proposed ones.
+// A job that has been reported on, with the room and the scores that it had in that session.
+pub data Attempt { card: Card, outcome: Outcome }
+
+// `cards` has the confirmed jobs, and then the proposed ones. A report moves one to `attempts`.
 pub data Session {
   key slot: Slot,
   phase: Phase,
   opening: Opening,
   cards: List<Card>,
+  attempts: List<Attempt>,
   confirmed: Lineup,
   proposed: Lineup,
 }
@@ -51,9 +56,22 @@ fn session_at(db: State, user: User, schedule: Schedule, slot: Slot) -> Session 
     phase: phase_of(slot, schedule.clock),
     opening: db.calendar.opening(slot),
     cards: lineup(schedule.places, slot).places.map(place => card(db, user, schedule, place.job)),
+    attempts: attempts_in(db, user, schedule, slot),
     confirmed: lineup(schedule.confirmed(), slot),
     proposed: lineup(schedule.proposed(), slot),
   }
+}
+
+fn attempts_in(db: State, user: User, schedule: Schedule, slot: Slot) -> List<Attempt> {
+  db.history.all_with_key(it => it.session, slot).map(row => {
+    :reported(report) = row.value().what else panic("the index has only reports")
+    Sound { room, noise, tolerance } = report.sound
+    latest = card(db, user, schedule, row.key().0)
+    Attempt {
+      card: Card { ..latest, room: db.room_name(room), noise, tolerance },
+      outcome: report.outcome,
+    }
+  })
 }
 
 fn phase_of(slot: Slot, clock: LabTime) -> Phase {

@@ -23,7 +23,7 @@ pub data Card {
 }
 
 pub fn card(db: State, user: User, schedule: Schedule, id: JobId) -> Card {
-  job = access.job_to_read(db, id)
+  job = db.job(id)
   Card {
     id,
     title: job.title,

@@ -2,7 +2,6 @@
 import calls { Seen }
 import server/backend { Staff, Tx }
 import ../share/slots { Slot, slot_name }
-import ./access
 import ./planner { JobId, Place }
 import ./schedule { Schedule, are_safe_to_confirm }
 import ./state { Job, State }
@@ -44,7 +43,7 @@ fn book(edit db: State, tx: Tx, places: [Place]) {
       if db.place_of(id) is some(booked) { (old db).place_of(id) == booked or places.has(booked) }
     }
 
-    job = access.job_to_read(db, place.job)
+    job = db.job(place.job)
     db.jobs.put(place.job, Job { ..job, status: :confirmed(place.slot) })
     db.record(tx, place.job, :confirmed(place.slot))
   }
@@ -60,7 +59,7 @@ export mutation reopen(_manager: Staff, edit db: State, edit tx: Tx, seen: Seen<
   confirmed = lineup(db.confirmed_places(), slot)
   seen.check_unchanged(confirmed, "That session's jobs have changed. Check them, and try again.")
   for place in confirmed.places {
-    job = access.job_to_read(db, place.job)
+    job = db.job(place.job)
     db.jobs.put(place.job, Job { ..job, status: :waiting })
     db.record(tx, place.job, :taken_out(slot))
   }

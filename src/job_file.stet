@@ -3,6 +3,7 @@ import server/backend { Now, User }
 import ./access
 import ./access { JobAction }
 import ./cards { Card, card }
+import ./history
 import ./jobs { Details, Standing, details_of, standing_of }
 import ./planner { JobId }
 import ./schedule { Schedule }
@@ -16,6 +17,7 @@ pub data JobFile {
   details: Details,
   allowed: List<JobAction>,
   wait: Wait?,
+  history: List<history.Entry>,
 }
 
 export query get(user: User, db: State, now: Now, id: JobId) -> JobFile {
@@ -26,5 +28,6 @@ export query get(user: User, db: State, now: Now, id: JobId) -> JobFile {
     details: details_of(job),
     allowed: access.allowed(user, job, schedule.clock),
     wait: schedule.position_of(id).map(position => wait_at(db, schedule, position)),
+    history: history.entries(db, id),
   }
 }

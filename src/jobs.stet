@@ -6,7 +6,7 @@ import ../share/noise { Points, RoomId, Sound }
 import ../share/slots { Slot, slot_name }
 import ./access
 import ./planner { JobId }
-import ./state { Job, State }
+import ./state { Job, Outcome, Remark, Report, State }
 
 pub type Title = state.Title
 
@@ -77,6 +77,23 @@ export mutation take_out(user: User, edit db: State, edit tx: Tx, seen: Seen<Sta
   :confirmed(slot) = job.status else panic("only a confirmed job can be taken out")
   db.jobs.put(id, Job { ..job, status: :waiting })
   db.record(tx, id, :taken_out(slot))
+}
+
+// A job that needs another try returns to the queue, where its number keeps its age.
+export mutation report(
+  user: User,
+  edit db: State,
+  edit tx: Tx,
+  seen: Seen<Standing>,
+  outcome: Outcome,
+  remark: Remark,
+) {
+  id = seen.value.id
+  job = access.job(db, user, id, :report, tx.now)
+  seen.check_unchanged(standing_of(id, job))
+  :confirmed(slot) = job.status else panic("only a confirmed job can be reported on")
+  db.jobs.put(id, Job { ..job, status: if outcome is :finished { :finished } else { :waiting } })
+  db.record(tx, id, :reported(Report { slot, sound: job.sound, outcome, remark }))
 }
 
 fn check_room(db: State, id: RoomId) {

@@ -10,6 +10,7 @@ import ./jobs { Details, Standing }
 import ./planner { JobId }
 import ./people { invited }
 import ./rooms
+import ./state { Outcome, Remark }
 import ./waits
 
 pub const anechoic = RoomId(1)
@@ -62,3 +63,7 @@ pub fn confirm_session(manager: TestClient, name: Str) {
 }
 
 pub const first_session = "Mon 1 Mar, afternoon"
+
+pub fn report_on(person: TestClient, id: JobId, outcome: Outcome, remark: Remark = "") {
+  person.send(Server.jobs.report(seen_job(person, id), outcome, remark))
+}

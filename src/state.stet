@@ -101,6 +101,9 @@ pub const store_options: saved_state.Options = saved_state.Options {
   },
 }
 
+// For an id that came from the saved data. One from a caller goes through access.stet.
+pub fn State.job(self, id: JobId) -> Job { @jobs.get(id) else panic("a job is never removed") }
+
 pub fn State.room_name(self, id: RoomId) -> Text {
   @rooms.get(id)?.name else panic("a job's room is never removed")
 }

@@ -3,7 +3,6 @@ import time { Date }
 import server/backend { Now, User }
 import ../share/noise { Clash, Losses, Sound, clash }
 import ../share/slots { Slot, date_of }
-import ./access
 import ./calendar { LabTime }
 import ./cards { Card, card }
 import ./planner { JobId, Place, Request }
@@ -97,7 +96,7 @@ fn conflict(db: State, sound: Sound, other: Place) -> Conflict {
     :both_ways => "{hears} It also {sends}"
   }
 
-  title = access.job_to_read(db, other.job).title
+  title = db.job(other.job).title
   Conflict { job: other.job, title, slot: other.slot, clash: kind, why }
 }
 

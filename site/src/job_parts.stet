@@ -3,6 +3,7 @@ import icons { Icon }
 import ../../src/access { Stage }
 import ../../src/cards { Card }
 import ../../src/planner { JobId }
+import ../../src/state { Outcome }
 
 pub view JobLink(id: JobId, title: Str) {
   <a class="job-link" href="/jobs/{Int(id)}"><span class="muted">"#{Int(id)} "</span>{title}</a>
@@ -56,6 +57,13 @@ pub view StageBadge(stage: Stage) {
   >
     {stage_name(stage)}
   </span>
+}
+
+pub view OutcomeBadge(outcome: Outcome) {
+  match outcome {
+    :finished => <span class="badge success">"Finished"</span>
+    :another_try => <span class="badge">"Needed another try"</span>
+  }
 }
 
 pub view NewJobButton() {

@@ -1,8 +1,10 @@
 // One job: where it stands, and why.
+import widgets/relative_time { RelativeTime }
 import ../../share/slots { slot_name }
+import ../../src/history { Entry }
 import ../../src/job_file
 import ../../src/planner { JobId }
-import ./job_buttons { TakeOutButton, WithdrawButton }
+import ./job_buttons { ReportButtons, TakeOutButton, WithdrawButton }
 import ./job_parts { StageBadge }
 import ./layout { Shell }
 import ./wait_parts { FullWait }
@@ -20,6 +22,7 @@ view JobScreen(id: Int) at "/jobs/{id}" in Shell {
     if @file.allowed.has(:update) { <a class="button" href="/jobs/{id}/edit">"Edit"</a> }
     if @file.allowed.has(:withdraw) { <WithdrawButton job={@file.standing}/> }
     if @file.allowed.has(:take_out) { <TakeOutButton job={@file.standing}/> }
+    if @file.allowed.has(:report) { <ReportButtons job={@file.standing}/> }
   </header>
   <dl class="stats">
     <div><dt>"Room"</dt><dd>{@card.room}</dd></div>
@@ -29,7 +32,22 @@ view JobScreen(id: Int) at "/jobs/{id}" in Shell {
       <div><dt>"Session"</dt><dd>{slot_name(slot)}</dd></div>
     }
   </dl>
-  if @file.wait is some(wait) {
-    <section><h2>"Why this session"</h2><FullWait wait={wait}/></section>
-  }
+  <div class="columns">
+    if @file.wait is some(wait) {
+      <section class="wide"><h2>"Why this session"</h2><FullWait wait={wait}/></section>
+    }
+    <section><h2>"History"</h2><History entries={@file.history}/></section>
+  </div>
+}
+
+view History(entries: List<Entry>) {
+  <ol class="timeline history">
+    for entry in entries {
+      <li>
+        <p>{entry.what}</p>
+        if not entry.remark.is_blank() { <p><q>{entry.remark}</q></p> }
+        <small class="muted">"{entry.by}, "<RelativeTime at={entry.at} is_past={true}/></small>
+      </li>
+    }
+  </ol>
 }

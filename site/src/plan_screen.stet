@@ -5,9 +5,9 @@ import ../../share/slots { day_name, half_of, slot_name }
 import ../../src/account
 import ../../src/board { Day, Session }
 import ../../src/cards { Card }
-import ./job_parts { JobHeading, NewJobButton, Scores, StageBadge }
+import ./job_parts { JobHeading, NewJobButton, OutcomeBadge, Scores, StageBadge }
 import ./layout { Shell }
-import ./session_parts { ConfirmButton, SessionBadge }
+import ./session_parts { ConfirmButton, SessionBadge, is_unused }
 
 view PlanScreen(from: Date? = none) at "/" in Shell {
   live week = await Server.board.week(from)
@@ -55,7 +55,7 @@ view SessionCard(session: Session, is_manager: Bool) {
 
   <article
     class="session"
-    class.bare={session.cards.is_empty()}
+    class.bare={is_unused(session)}
     class.closed={session.opening is :closed(_)}
     class.confirmed={@is_confirmed}
     aria-label={slot_name(session.slot)}
@@ -67,22 +67,27 @@ view SessionCard(session: Session, is_manager: Bool) {
         <ConfirmButton proposed={session.proposed} is_addition={@is_confirmed} class="small"/>
       }
     </header>
-    if not session.cards.is_empty() {
+    if not is_unused(session) {
       <ul>
         for card in session.cards {
           // A badge marks only the jobs that differ from their session.
           is_usual = card.stage is :confirmed or (card.stage is :waiting and not @is_confirmed)
-          <JobLine card={card} has_badge={not is_usual}/>
+          <JobLine card={card}>
+            if not is_usual { <StageBadge stage={card.stage}/> }
+          </JobLine>
+        }
+        for i, attempt in session.attempts key i {
+          <JobLine card={attempt.card}><OutcomeBadge outcome={attempt.outcome}/></JobLine>
         }
       </ul>
     }
   </article>
 }
 
-view JobLine(card: Card, has_badge: Bool) {
+view JobLine(card: Card, children: view()) {
   <li>
     <JobHeading card={card}/>
-    if has_badge { <StageBadge stage={card.stage}/> }
+    children()
     <Scores noise={card.noise} tolerance={card.tolerance}/>
   </li>
 }

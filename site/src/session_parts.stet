@@ -6,10 +6,14 @@ import ../../share/slots { slot_name }
 import ../../src/board { Session }
 import ../../src/confirming { Lineup }
 
+pub fn is_unused(session: Session) -> Bool {
+  session.cards.is_empty() and session.attempts.is_empty()
+}
+
 pub view SessionBadge(session: Session) {
   if session.opening is :closed(reason) {
     <span class="state muted">"Closed: {reason}"</span>
-  } else if session.cards.is_empty() {
+  } else if is_unused(session) {
     <span class="state muted">
       if session.phase is :ahead { "Free" } else { "Not used" }
     </span>
