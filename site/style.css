@@ -14,6 +14,8 @@
 h1, h2 { overflow-wrap: anywhere }
 h1 .badge { vertical-align: middle }
 .me { display: flex; align-items: center; gap: .5rem; color: inherit; text-decoration: none }
+.session-link { color: var(--primary-text); text-decoration: none }
+.session-link:hover { text-decoration: underline }
 
 /* A list of jobs, each with its scores, its session and a last column that varies. */
 .job-rows { margin-block: 0; padding: 0; list-style: none }

@@ -24,6 +24,7 @@ test "each route keeps users apart" with scenarios {
     :shared("/_calls/job_file/get"),
     :shared("/_calls/waits/*"),
     :shared("/_calls/board/*"),
+    :shared("/_calls/session_file/get"),
     :shared_input("/_calls/jobs/*", "room"),
   ])
 }

@@ -46,11 +46,11 @@ export query week(user: User, db: State, now: Now, from: Date?) -> Week {
   Week { today: schedule.clock.today, days }
 }
 
-fn off_the_calendar() -> calls.CallError {
+pub fn off_the_calendar() -> calls.CallError {
   calls.not_found("The calendar doesn't reach that date.")
 }
 
-fn session_at(db: State, user: User, schedule: Schedule, slot: Slot) -> Session {
+pub fn session_at(db: State, user: User, schedule: Schedule, slot: Slot) -> Session {
   Session {
     slot,
     phase: phase_of(slot, schedule.clock),

@@ -10,6 +10,7 @@ import ./jobs
 import ./people
 import ./reset
 import ./rooms
+import ./session_file
 import ./state { database }
 import ./waits
 
@@ -30,6 +31,7 @@ pub fn add(edit router: backend.Router) {
   people.add_routes(edit router)
   reset.add_routes(edit router)
   rooms.add_routes(edit router)
+  session_file.add_routes(edit router)
   waits.add_routes(edit router)
   backend.add_sign_out(edit router, database)
   router.background(() => account_mail.send_codes(database))

@@ -85,7 +85,7 @@ fn closures(db: State, request: Request, until: Slot) -> List<Closure> {
   found.sorted_by(closure => closure.slot)
 }
 
-fn conflict(db: State, sound: Sound, other: Place) -> Conflict {
+pub fn conflict(db: State, sound: Sound, other: Place) -> Conflict {
   kind = clash(sound, other.sound, db.losses) else panic("an obstacle is a job that clashes")
   hears = "would hear {level(sound, other.sound, db.losses)} from this job, and tolerates only {other.sound.tolerance}."
   sends = "would send {level(other.sound, sound, db.losses)} to this job, which tolerates only {sound.tolerance}."

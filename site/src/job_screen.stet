@@ -1,12 +1,12 @@
 // One job: where it stands, and why.
 import widgets/relative_time { RelativeTime }
-import ../../share/slots { slot_name }
 import ../../src/history { Entry }
 import ../../src/job_file
 import ../../src/planner { JobId }
 import ./job_buttons { ReportButtons, TakeOutButton, WithdrawButton }
 import ./job_parts { StageBadge }
 import ./layout { Shell }
+import ./session_parts { SessionLink }
 import ./wait_parts { FullWait }
 
 view JobScreen(id: Int) at "/jobs/{id}" in Shell {
@@ -29,7 +29,7 @@ view JobScreen(id: Int) at "/jobs/{id}" in Shell {
     <div><dt>"Noise"</dt><dd class="loud">"{@card.noise}"</dd></div>
     <div><dt>"Tolerance"</dt><dd class="quiet">"{@card.tolerance}"</dd></div>
     if @card.slot is some(slot) {
-      <div><dt>"Session"</dt><dd>{slot_name(slot)}</dd></div>
+      <div><dt>"Session"</dt><dd><SessionLink slot={slot}/></dd></div>
     }
   </dl>
   <div class="columns">

@@ -7,7 +7,7 @@ import ../../src/board { Day, Session }
 import ../../src/cards { Card }
 import ./job_parts { JobHeading, NewJobButton, OutcomeBadge, Scores, StageBadge }
 import ./layout { Shell }
-import ./session_parts { ConfirmButton, SessionBadge, is_unused }
+import ./session_parts { ConfirmButton, SessionBadge, address_of, is_unused }
 
 view PlanScreen(from: Date? = none) at "/" in Shell {
   live week = await Server.board.week(from)
@@ -61,7 +61,11 @@ view SessionCard(session: Session, is_manager: Bool) {
     aria-label={slot_name(session.slot)}
   >
     <header>
-      <h3>{half_of(session.slot).name}</h3>
+      <h3>
+        <a href={address_of(session.slot)}>
+          {half_of(session.slot).name}<Icon name={icons.chevron_right}/>
+        </a>
+      </h3>
       <SessionBadge session={session}/>
       if is_manager and not session.proposed.places.is_empty() {
         <ConfirmButton proposed={session.proposed} is_addition={@is_confirmed} class="small"/>

@@ -1,8 +1,8 @@
 // Every waiting job, oldest first, with where it's going and what holds it up.
-import ../../share/slots { slot_name }
 import ../../src/waits { QueuedJob }
 import ./job_parts { JobHeading, NewJobButton, Scores }
 import ./layout { Shell }
+import ./session_parts { SessionLink }
 import ./wait_parts { BriefWait }
 
 view QueueScreen() at "/queue" in Shell {
@@ -28,7 +28,7 @@ pub view QueueRow(queued: QueuedJob) {
   <li class="job-row">
     <JobHeading card={queued.card}/>
     <Scores noise={queued.card.noise} tolerance={queued.card.tolerance}/>
-    <span class="when">{slot_name(queued.wait.slot)}</span>
+    <span class="when"><SessionLink slot={queued.wait.slot}/></span>
     <div class="detail"><BriefWait wait={queued.wait}/></div>
   </li>
 }

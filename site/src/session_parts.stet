@@ -1,13 +1,20 @@
 // The pieces that show a session, and a manager's buttons for it.
 import calls
 import icons { Icon }
+import widgets/dialog
 import widgets/toasts
-import ../../share/slots { slot_name }
+import ../../share/slots { Slot, date_of, half_of, slot_name }
 import ../../src/board { Session }
 import ../../src/confirming { Lineup }
 
 pub fn is_unused(session: Session) -> Bool {
   session.cards.is_empty() and session.attempts.is_empty()
+}
+
+pub fn address_of(slot: Slot) -> Href { "/sessions/{date_of(slot)}/{half_of(slot).name}" }
+
+pub view SessionLink(slot: Slot) {
+  <a class="session-link" href={address_of(slot)}>{slot_name(slot)}</a>
 }
 
 pub view SessionBadge(session: Session) {
@@ -44,5 +51,25 @@ pub view ConfirmButton(proposed: Lineup, is_addition: Bool, ...button) {
     ...
   >
     if is_addition { "Confirm {@count} more" } else { "Confirm {@count.with_noun("job", "jobs")}" }
+  </button>
+}
+
+pub view ReopenButton(confirmed: Lineup) {
+  live decision = calls.deciding_on(confirmed)
+
+  <button
+    on.click={
+      detail =
+        "Its jobs return to their places in the queue, and their scores can be changed again."
+      if await dialog.confirm(
+        "Reopen {slot_name(confirmed.slot)}?",
+        detail: detail,
+        accept: "Reopen it",
+      ) {
+        await Server.confirming.reopen(@decision.seen)
+      }
+    }
+  >
+    "Reopen"
   </button>
 }

@@ -4,6 +4,7 @@ import ../../share/noise { Clash }
 import ../../share/slots { day_name, slot_name }
 import ../../src/waits { Conflict, Wait }
 import ./job_parts { JobLink }
+import ./session_parts { SessionLink }
 
 table clash_name(clash: Clash) -> Str {
   :same_room    => "Same room"
@@ -58,12 +59,12 @@ pub view FullWait(wait: Wait) {
   <ol class="timeline wait">
     for slot in @passed key slot {
       <li>
-        <h3>{slot_name(slot)}</h3>
+        <h3><SessionLink slot={slot}/></h3>
         for conflict in wait.conflicts if conflict.slot == slot {
           <ConflictLine conflict={conflict}/>
         }
       </li>
     }
-    <li class="reached"><h3>{slot_name(wait.slot)}</h3><p>"It fits here."</p></li>
+    <li class="reached"><h3><SessionLink slot={wait.slot}/></h3><p>"It fits here."</p></li>
   </ol>
 }

@@ -1,0 +1,91 @@
+// One session: its jobs, what each of them hears, and the jobs that it had no room for.
+import time { Date }
+import ../../share/slots { Half, slot_name }
+import ../../src/account
+import ../../src/cards { Card }
+import ../../src/session_file { KeptOut, Level }
+import ./job_parts { JobHeading, JobLink, OutcomeBadge, Scores, StageBadge }
+import ./layout { Shell }
+import ./session_parts { ConfirmButton, ReopenButton, SessionBadge, SessionLink, is_unused }
+import ./wait_parts { ConflictLine }
+
+view SessionScreen(date: Date, half: Half) at "/sessions/{date}/{half}" in Shell {
+  live file = await Server.session_file.get(date, half)
+  live is_manager = await Server.account.is_manager()
+  live session = @file.session
+  live is_confirmed = not @session.confirmed.places.is_empty()
+
+  <title>{slot_name(@session.slot)}</title>
+  <header>
+    <hgroup><h1>{slot_name(@session.slot)}</h1><p><SessionBadge session={@session}/></p></hgroup>
+    if @is_manager and @session.phase is :ahead {
+      if @is_confirmed { <ReopenButton confirmed={@session.confirmed}/> }
+      if not @session.proposed.places.is_empty() {
+        <ConfirmButton proposed={@session.proposed} is_addition={@is_confirmed} class="primary"/>
+      }
+    }
+  </header>
+  if is_unused(@session) { <p class="empty">"This session has no jobs."</p> }
+  <ul class="job-rows inside">
+    for card in @session.cards {
+      <li class="job-row">
+        <JobHeading card={card}/>
+        <Scores noise={card.noise} tolerance={card.tolerance}/>
+        <span class="when"><StageBadge stage={card.stage}/></span>
+        <Hearing card={card} level={@file.levels.first_where(it => it.listener == card.id)}/>
+      </li>
+    }
+    for i, attempt in @session.attempts key i {
+      <li class="job-row">
+        <JobHeading card={attempt.card}/>
+        <Scores noise={attempt.card.noise} tolerance={attempt.card.tolerance}/>
+        <span class="when"><OutcomeBadge outcome={attempt.outcome}/></span>
+      </li>
+    }
+  </ul>
+  if @file.kept_out_count > 0 {
+    <KeptOutList jobs={@file.kept_out} count={@file.kept_out_count}/>
+  }
+}
+
+// The gauge runs from 0 to 100. Its band is what the job tolerates, and its bar is what it hears.
+view Hearing(card: Card, level: Level?) {
+  <div class="detail">
+    <div class="gauge" aria-hidden="true">
+      <span class="band" style.width="{card.tolerance}%"></span>
+      <span class="heard" style.width="{level?.heard else 0}%"></span>
+    </div>
+    <p class="reason">
+      if level is some(loudest) {
+        "Hears {loudest.heard} from "
+        <JobLink id={loudest.source} title={loudest.source_title}/>
+        ", with {card.tolerance - loudest.heard} to spare."
+      } else {
+        "Hears nothing from the other rooms."
+      }
+    </p>
+  </div>
+}
+
+view KeptOutList(jobs: List<KeptOut>, count: Int) {
+  <section>
+    <h2>"Kept out of this session"</h2>
+    <ul class="job-rows outside">
+      for job in jobs key job.card.id {
+        <li class="job-row">
+          <JobHeading card={job.card}/>
+          <Scores noise={job.card.noise} tolerance={job.card.tolerance}/>
+          <span class="when">
+            if job.card.slot is some(slot) { <SessionLink slot={slot}/> }
+          </span>
+          <div class="detail">
+            for conflict in job.conflicts { <ConflictLine conflict={conflict}/> }
+          </div>
+        </li>
+      }
+    </ul>
+    if count > jobs.size {
+      <a href="/queue">"And {count - jobs.size} more in the queue"</a>
+    }
+  </section>
+}

@@ -1,0 +1,53 @@
+import test_tabs { css }
+import server/scenarios
+import ./account { joined }
+import ./lab { anechoic, booth, first_session, list_job, open_lab, reverb }
+import ./main { play }
+
+test "a session shows the loudest thing that each job hears, and who was kept out"
+    with scenarios, test_tabs {
+  play(() => {
+    (_, ann) = (open_lab(), joined("Ann"))
+    _ = list_job(ann, "Horn", reverb, 70, 100)
+    _ = list_job(ann, "Fan", anechoic, 10, 42)
+    _ = list_job(ann, "Mic", booth, 0, 5)
+    _ = list_job(ann, "Drill", booth, 60, 75)
+    _ = list_job(ann, "Bell", reverb, 0, 100)
+    tab = ann.open_tab("/sessions/2027-03-01/afternoon")
+
+    // Horn is louder than Drill, but Fan has a thicker wall on that side.
+    expect tab.texts(css(".inside .reason")) == [
+      "Hears 60 from #4 Drill, with 40 to spare.",
+      "Hears 40 from #4 Drill, with 2 to spare.",
+      "Hears 70 from #1 Horn, with 5 to spare.",
+    ]
+
+    expect tab.attribute(css(".inside li:nth-child(2) .band"), "style")?.contains("42%") == true
+    expect tab.attribute(css(".inside li:nth-child(2) .heard"), "style")?.contains("40%") == true
+    expect tab.texts(css(".outside .job-heading a")) == ["#3 Mic", "#5 Bell"]
+    expect tab.texts(css(".outside .reason")) == [
+      "Needs quiet #1 Horn would send all 70 (no loss entered) to this job, which tolerates only 5.",
+      "Same room #1 Horn is using Reverb.",
+    ]
+
+    expect tab.count(css("main button")) == 0
+    tab.visit("/sessions/2027-03-02/morning")
+    expect tab.texts(css(".reason")) == List.filled(2, Text("Hears nothing from the other rooms."))
+    tab.visit("/sessions/2027-03-02/afternoon")
+    expect tab.is_visible("This session has no jobs.")
+  })
+}
+
+test "a manager confirms a session from its screen, and reopens it" with scenarios, test_tabs {
+  play(() => {
+    mia = open_lab()
+    _ = list_job(mia, "Horn", reverb, 70, 100)
+    tab = mia.open_tab("/queue")
+    tab.click(first_session)
+    tab.click("Confirm {first_session}")
+    expect tab.texts(css("main .badge")) == ["Confirmed", "Confirmed"]
+    tab.click("Reopen")
+    tab.click("Reopen it")
+    expect tab.texts(css("main .badge")) == ["Proposed", "Proposed"]
+  })
+}
