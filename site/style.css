@@ -13,6 +13,7 @@
 
 h1, h2 { overflow-wrap: anywhere }
 h1 .badge { vertical-align: middle }
+.compact { max-width: 32rem }
 .me { display: flex; align-items: center; gap: .5rem; color: inherit; text-decoration: none }
 .session-link { color: var(--primary-text); text-decoration: none }
 .session-link:hover { text-decoration: underline }

@@ -63,6 +63,7 @@ fn set_up_users(name: Str) -> Customer {
     staff: [copy admin, copy clerk],  // They may see every user's data.
     staff_only: [
       "/_calls/confirming/*",
+      "/_calls/opening/*",
       "/_calls/people/*",
       "/_calls/rooms/* except /_calls/rooms/list",
     ],

@@ -4,7 +4,7 @@ import time { Date }
 import server/backend { Now, User }
 import ../share/noise { Sound }
 import ../share/slots { Slot, slot_at }
-import ./calendar { LabTime, Opening }
+import ./calendar { Hours, LabTime, Opening }
 import ./cards { Card, card }
 import ./confirming { Lineup, lineup }
 import ./schedule { Schedule }
@@ -27,7 +27,7 @@ pub data Session {
 }
 
 pub data Day { key date: Date, morning: Session, afternoon: Session }
-pub data Week { today: Date, days: List<Day> }
+pub data Week { today: Date, hours: Hours, days: List<Day> }
 
 // Seven days, which begin today unless `from` says otherwise.
 export query week(user: User, db: State, now: Now, from: Date?) -> Week {
@@ -43,7 +43,7 @@ export query week(user: User, db: State, now: Now, from: Date?) -> Week {
     }
   })
 
-  Week { today: schedule.clock.today, days }
+  Week { today: schedule.clock.today, hours: db.calendar.hours, days }
 }
 
 pub fn off_the_calendar() -> calls.CallError {

@@ -4,11 +4,14 @@ import tzdata
 import ../share/slots { Slot, date_of, slot_at }
 
 // The times are on the lab's clock. The morning lasts until the afternoon begins.
-pub data Hours {
-  zone: Text = "UTC",
-  morning: TimeOfDay = on_the_hour(9),
-  afternoon: TimeOfDay = on_the_hour(13),
-  closing: TimeOfDay = on_the_hour(17),
+pub data Hours { zone: Text, morning: TimeOfDay, afternoon: TimeOfDay, closing: TimeOfDay }
+  where @morning < @afternoon < @closing, "Each time has to be later than the one before it."
+
+const usual_hours = Hours {
+  zone: "UTC",
+  morning: on_the_hour(9),
+  afternoon: on_the_hour(13),
+  closing: on_the_hour(17),
 }
 
 fn on_the_hour(hour: time.Hour) -> TimeOfDay { TimeOfDay { hour, minute: 0, second: 0, ms: 0 } }
@@ -16,7 +19,7 @@ fn on_the_hour(hour: time.Hour) -> TimeOfDay { TimeOfDay { hour, minute: 0, seco
 pub type Opening = open | closed(reason: Text)
 
 // `exceptions` has the sessions that a manager has opened or closed.
-pub data Calendar { hours: Hours = Hours {}, exceptions: Map<Slot, Opening> = Map() }
+pub data Calendar { hours: Hours = usual_hours, exceptions: Map<Slot, Opening> = Map() }
 
 pub fn Calendar.opening(self, slot: Slot) -> Opening {
   @exceptions.get(slot) else if date_of(slot).weekday() <= 5 { :open } else { :closed("Weekend") }

@@ -2,7 +2,7 @@ import ../share/slots { slot_name }
 
 // The names of the next session and the current one, at a time in UTC.
 fn sessions_at(moment: Str, zone: Str = "UTC") -> (Text, Text?) {
-  calendar = Calendar { hours: Hours { zone } }
+  calendar = Calendar { hours: Hours { ..usual_hours, zone } }
   clock = calendar.time_at(time.parse(moment) else panic("not a time"))
   (slot_name(clock.next), clock.current.map(slot => slot_name(slot)))
 }

@@ -7,6 +7,7 @@ import ./board
 import ./confirming
 import ./job_file
 import ./jobs
+import ./opening
 import ./people
 import ./reset
 import ./rooms
@@ -28,6 +29,7 @@ pub fn add(edit router: backend.Router) {
   confirming.add_routes(edit router)
   job_file.add_routes(edit router)
   jobs.add_routes(edit router)
+  opening.add_routes(edit router)
   people.add_routes(edit router)
   reset.add_routes(edit router)
   rooms.add_routes(edit router)

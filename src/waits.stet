@@ -12,7 +12,8 @@ import ./state { State }
 // Another job that has the session first. `why` goes on from that job's title.
 pub data Conflict { key job: JobId, title: Text, slot: Slot, clash: Clash, why: Text }
 
-pub data Closure { slot: Slot, reason: Text }
+// A run of sessions that a manager has closed for one reason.
+pub data Closure { key first: Slot, last: Slot, reason: Text }
 
 // Why a job isn't in the very next session. `held_until` is a "not before" date that's still ahead.
 // `conflicts` may have just the first few, in the order of their sessions.
@@ -76,13 +77,16 @@ fn explain(
 // The sessions on the way that a manager has closed. Weekends go without saying.
 fn closures(db: State, request: Request, until: Slot) -> List<Closure> {
   var found = List<Closure>()
-  for slot, opening in db.calendar.exceptions {
-    if opening is :closed(reason) and request.from <= slot < until {
-      found.push(Closure { slot, reason })
+  for slot in request.from..until {
+    some(:closed(reason)) = db.calendar.exceptions.get(slot) else continue
+    if found.last() is some(run) and run.last + 1 == slot and run.reason == reason {
+      found[found.size - 1].last = slot
+    } else {
+      found.push(Closure { first: slot, last: slot, reason })
     }
   }
 
-  found.sorted_by(closure => closure.slot)
+  found
 }
 
 pub fn conflict(db: State, sound: Sound, other: Place) -> Conflict {

@@ -12,6 +12,7 @@ import ./queue_screen
 import ./reset_screens
 import ./rooms_screen
 import ./session_screen
+import ./settings_screen
 import ./sign_in { SignInForm }
 
 // The page's settings, which an ordinary app leaves as they are.

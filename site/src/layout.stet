@@ -24,6 +24,7 @@ pub view Layout(children: view()) {
 // Goes around the screens that need an account.
 pub view Shell(children: view()) in Layout {
   live name = await Server.account.my_name()
+  live is_manager = await Server.account.is_manager()
 
   task live { await Server.follow_changes() }
 
@@ -34,6 +35,11 @@ pub view Shell(children: view()) in Layout {
         <NavLink to="/" section=""><Icon name={icons.calendar_days}/>"Plan"</NavLink>
         <NavLink to="/queue" section="queue"><Icon name={icons.list_ordered}/>"Queue"</NavLink>
         <NavLink to="/rooms" section="rooms"><Icon name={icons.door_closed}/>"Rooms"</NavLink>
+        if @is_manager {
+          <NavLink to="/settings" section="settings">
+            <Icon name={icons.settings}/>"Settings"
+          </NavLink>
+        }
       </nav>
       <div class="row">
         <a class="me" href="/account" aria-label="Your account">

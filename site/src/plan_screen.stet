@@ -1,5 +1,6 @@
 // The next seven days, with the jobs in each morning and afternoon.
 import icons { Icon }
+import locale
 import time { Date }
 import ../../share/slots { day_name, half_of, slot_name }
 import ../../src/account
@@ -37,6 +38,9 @@ view PlanScreen(from: Date? = none) at "/" in Shell {
       <DayRow day={day} is_today={day.date == @week.today} is_manager={@is_manager}/>
     }
   </div>
+  <p class="muted hours">
+    "Sessions begin at {locale.time(@week.hours.morning)} and {locale.time(@week.hours.afternoon)}, {@week.hours.zone} time."
+  </p>
 }
 
 view DayRow(day: Day, is_today: Bool, is_manager: Bool) {

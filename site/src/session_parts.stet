@@ -6,6 +6,8 @@ import widgets/toasts
 import ../../share/slots { Slot, date_of, half_of, slot_name }
 import ../../src/board { Session }
 import ../../src/confirming { Lineup }
+import ../../src/opening
+import ./layout { Field }
 
 pub fn is_unused(session: Session) -> Bool {
   session.cards.is_empty() and session.attempts.is_empty()
@@ -72,4 +74,24 @@ pub view ReopenButton(confirmed: Lineup) {
   >
     "Reopen"
   </button>
+}
+
+pub view CloseButton(slot: Slot) {
+  var is_asking = false
+
+  <button on.click={@is_asking = true}>"Close this session"</button>
+  if @is_asking {
+    <dialog.Dialog aria-label="Close the lab" on.close={@is_asking = false}>
+      <form on.submit={await Server.opening.close(slot, form)}>
+        <h2>"Close {slot_name(slot)}"</h2>
+        <p class="muted">"Jobs that were proposed for it move to later sessions."</p>
+        <Field label="Reason" name="reason" required autofocus/>
+        <Field label="Stay closed through this day, if longer" name="through" type="date"/>
+        <footer>
+          <button class="primary">"Close it"</button>
+          <button type="button" on.click={@is_asking = false}>"Cancel"</button>
+        </footer>
+      </form>
+    </dialog.Dialog>
+  }
 }

@@ -3,10 +3,13 @@ import time { Date }
 import ../../share/slots { Half, slot_name }
 import ../../src/account
 import ../../src/cards { Card }
+import ../../src/opening
 import ../../src/session_file { KeptOut, Level }
 import ./job_parts { JobHeading, JobLink, OutcomeBadge, Scores, StageBadge }
 import ./layout { Shell }
-import ./session_parts { ConfirmButton, ReopenButton, SessionBadge, SessionLink, is_unused }
+import ./session_parts {
+  CloseButton, ConfirmButton, ReopenButton, SessionBadge, SessionLink, is_unused,
+}
 import ./wait_parts { ConflictLine }
 
 view SessionScreen(date: Date, half: Half) at "/sessions/{date}/{half}" in Shell {
@@ -19,7 +22,13 @@ view SessionScreen(date: Date, half: Half) at "/sessions/{date}/{half}" in Shell
   <header>
     <hgroup><h1>{slot_name(@session.slot)}</h1><p><SessionBadge session={@session}/></p></hgroup>
     if @is_manager and @session.phase is :ahead {
-      if @is_confirmed { <ReopenButton confirmed={@session.confirmed}/> }
+      if @session.opening is :closed(_) {
+        <button on.click={await Server.opening.open(@session.slot)}>"Open this session"</button>
+      } else if @is_confirmed {
+        <ReopenButton confirmed={@session.confirmed}/>
+      } else {
+        <CloseButton slot={@session.slot}/>
+      }
       if not @session.proposed.places.is_empty() {
         <ConfirmButton proposed={@session.proposed} is_addition={@is_confirmed} class="primary"/>
       }

@@ -29,10 +29,12 @@ view Holds(wait: Wait) {
       <Icon name={icons.calendar_clock}/>" It can't run before {day_name(date)}."
     </p>
   }
-  for closure in wait.closures key closure.slot {
+  for closure in wait.closures {
+    (first, last) = (slot_name(closure.first), slot_name(closure.last))
+    when: Text = if first == last { "on {first}" } else { "from {first} to {last}" }
     <p class="reason">
       <Icon name={icons.calendar_x}/>
-      " The lab is closed on {slot_name(closure.slot)}: {closure.reason}"
+      " The lab is closed {when}: {closure.reason}"
     </p>
   }
   if wait.held_until is none and wait.closures.is_empty() and wait.conflict_count == 0 {

@@ -1,0 +1,66 @@
+// A manager sets the lab's hours, and opens or closes sessions.
+import calls { Edit }
+import text_search
+import time { Date }
+import tzdata
+import server/backend { Staff, Tx }
+import ../share/slots { Slot, date_of, slot_at, slot_name }
+import ./calendar { Hours }
+import ./state { State }
+
+pub type Reason = Text
+  where not it.is_blank() and it.char_count() <= 60, "Give a reason, in up to 60 characters."
+
+export query hours(_manager: Staff, db: State) -> Hours { db.calendar.hours }
+
+export query zones(_manager: Staff, search: Text) -> List<Text> {
+  var found = tzdata.names().filter(name => text_search.contains(name.replace("_", " "), search))
+  found.truncate(12)
+  found
+}
+
+export mutation set_hours(_manager: Staff, edit db: State, change: Edit<Hours>) -> Hours {
+  hours = change.over(db.calendar.hours)
+  if tzdata.load(hours.zone) is none {
+    fail calls.invalid("Choose a time zone from the list.", field: "zone")
+  }
+
+  db.calendar.hours = hours
+  hours
+}
+
+export mutation open(_manager: Staff, edit db: State, edit tx: Tx, slot: Slot) {
+  check_is_ahead(db, slot, tx.now)
+  db.calendar.exceptions[slot] = :open
+}
+
+// Closes one session, or with `through`, every open one from it to the end of that day.
+export mutation close(
+  _manager: Staff,
+  edit db: State,
+  edit tx: Tx,
+  first: Slot,
+  reason: Reason,
+  through: Date?,
+) {
+  last: Slot = if through is some(date) { slot_at(date, :afternoon) else 0 } else { first }
+  if last < first {
+    fail calls.invalid("That's before this session.", field: "through")
+  }
+
+  check_is_ahead(db, first, tx.now)
+  check_is_ahead(db, last, tx.now)
+  for slot in first..=last {
+    if db.jobs.count_by(it => it.session, slot) > 0 {
+      fail calls.invalid("{slot_name(slot)} has confirmed jobs. Reopen it before you close it.")
+    }
+
+    if db.calendar.is_open(slot) { db.calendar.exceptions[slot] = :closed(reason) }
+  }
+}
+
+fn check_is_ahead(db: State, slot: Slot, now: Moment) {
+  clock = db.calendar.time_at(now)
+  if slot < clock.next { fail calls.invalid("{slot_name(slot)} has already begun.") }
+  if clock.is_too_far(date_of(slot)) { fail calls.invalid("Choose a date within the next year.") }
+}

@@ -1,0 +1,80 @@
+import test_tabs { css }
+import server/scenarios { wait }
+import ./account { joined }
+import ./lab { booth, confirm_session, first_session, list_job, open_lab, proposed, session }
+import ./main { play }
+
+test "closing the lab moves jobs on and tells them why, and a weekend can be opened"
+    with scenarios, test_tabs {
+  play(() => {
+    (mia, ann) = (open_lab(), joined("Ann"))
+    _ = (list_job(ann, "Fan", booth, 0, 0), list_job(ann, "Mic", booth, 0, 0))
+    tab = mia.open_tab("/sessions/2027-03-02/morning")
+    tab.click("Close this session")
+    tab.type("Reason", "Rewiring")
+    tab.type("Stay closed through this day, if longer", "2027-03-05")
+    tab.click("Close it")
+    expect tab.is_visible("Closed: Rewiring")
+    expect proposed(ann) == ["Fan: Mon 1 Mar, afternoon", "Mic: Mon 8 Mar, morning"]
+    expect ann.open_tab("/jobs/2").texts(css(".reason")) == [
+      "The lab is closed from Tue 2 Mar, morning to Fri 5 Mar, afternoon: Rewiring",
+      "Same room #1 Fan is using Booth.",
+    ]
+
+    tab.visit("/sessions/2027-03-06/afternoon")
+    tab.click("Open this session")
+    expect proposed(ann)[1] == "Mic: Sat 6 Mar, afternoon"
+  })
+}
+
+test "a session isn't closed by a researcher, or once it's confirmed or begun" with scenarios {
+  play(() => {
+    (mia, ann) = (open_lab(), joined("Ann"))
+    _ = (list_job(ann, "Fan", booth, 0, 0), list_job(ann, "Mic", booth, 0, 0))
+    confirm_session(mia, "Tue 2 Mar, morning")
+    first = session(mia, first_session).slot
+    refusals: [(Slot, Str, Str)] = [
+      (first - 1, "", "Mon 1 Mar, morning has already begun."),
+      (
+        first,
+        "2027-03-03",
+        "Tue 2 Mar, morning has confirmed jobs. Reopen it before you close it.",
+      ),
+      (first, "2027-02-28", "That's before this session."),
+      (first, "9999-12-31", "Choose a date within the next year."),
+    ]
+
+    for (slot, through, message) in refusals {
+      closing = Server.opening.close(slot, "Drill", Date.parse(through))
+      expect mia.send(closing) fails e and e.message == message
+    }
+
+    expect ann.send(Server.opening.close(first, "Nap", none)) fails e and e.kind is :forbidden
+    expect proposed(ann) == ["Fan: Mon 1 Mar, afternoon"]
+  })
+}
+
+test "the plan follows the hours and the time zone that a manager sets" with scenarios, test_tabs {
+  play(() => {
+    mia = open_lab()
+    _ = list_job(mia, "Fan", booth, 0, 0)
+    tab = mia.open_tab("/settings")
+    tab.type("Mornings begin", "14:00")
+    tab.click("Save")
+    expect tab.is_visible("Each time has to be later than the one before it.")
+    tab.type("Mornings begin", "10:00")
+    tab.click("Save")
+    expect proposed(mia) == ["Fan: Mon 1 Mar, morning"]
+
+    tab.type("Time zone", "Atlantis")
+    tab.click("Save")
+    expect tab.is_visible("Choose a time zone from the list.")
+    tab.type("Time zone", "tokyo")
+    wait(1s)
+    tab.click("Asia/Tokyo")
+    tab.click("Save")
+    expect proposed(mia) == ["Fan: Tue 2 Mar, morning"]
+    tab.visit("/")
+    expect tab.has_text(css(".hours"), "10:00") and tab.has_text(css(".hours"), "Asia/Tokyo time")
+  })
+}
