@@ -25,6 +25,9 @@ test "each route keeps users apart" with scenarios {
     :shared("/_calls/waits/*"),
     :shared("/_calls/board/*"),
     :shared("/_calls/session_file/get"),
+    :shared("/_calls/catalog/page"),
+    // A manager confirms a whole session, so one user's job can be confirmed along with another's.
+    :shared_reply("/_calls/agenda/*"),
     :shared_input("/_calls/jobs/*", "room"),
   ])
 }

@@ -3,7 +3,9 @@ import server/backend
 import server/http
 import ./account
 import ./account_mail
+import ./agenda
 import ./board
+import ./catalog
 import ./confirming
 import ./job_file
 import ./jobs
@@ -25,7 +27,9 @@ pub fn config() -> http.Config {
 // A file's add_routes serves its queries and mutations.
 pub fn add(edit router: backend.Router) {
   account.add_routes(edit router)
+  agenda.add_routes(edit router)
   board.add_routes(edit router)
+  catalog.add_routes(edit router)
   confirming.add_routes(edit router)
   job_file.add_routes(edit router)
   jobs.add_routes(edit router)

@@ -30,10 +30,14 @@ pub data QueuedJob { card: Card, wait: Wait }
 // Every waiting job, oldest first, with the first conflict that holds it up.
 export query queue(user: User, db: State, now: Now) -> List<QueuedJob> {
   schedule = Schedule(db, now)
-  List.filled_by(schedule.queue.size, position => QueuedJob {
+  List.filled_by(schedule.queue.size, position => queued_job(db, user, schedule, position))
+}
+
+pub fn queued_job(db: State, user: User, schedule: Schedule, position: Int) -> QueuedJob {
+  QueuedJob {
     card: card(db, user, schedule, schedule.queue[position].job),
     wait: wait_at(db, schedule, position, limit: 1),
-  })
+  }
 }
 
 // Where a job with these scores would go. If `id` is waiting, the job takes its turn in the queue,

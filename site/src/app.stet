@@ -6,6 +6,7 @@ import ./layout { Lobby }
 import ./account_screen
 import ./job_form_screens
 import ./job_screen
+import ./jobs_screen
 import ./people_screen
 import ./plan_screen
 import ./queue_screen

@@ -34,6 +34,7 @@ pub view Shell(children: view()) in Layout {
       <nav>
         <NavLink to="/" section=""><Icon name={icons.calendar_days}/>"Plan"</NavLink>
         <NavLink to="/queue" section="queue"><Icon name={icons.list_ordered}/>"Queue"</NavLink>
+        <NavLink to="/jobs" section="jobs"><Icon name={icons.flask_conical}/>"Jobs"</NavLink>
         <NavLink to="/rooms" section="rooms"><Icon name={icons.door_closed}/>"Rooms"</NavLink>
         if @is_manager {
           <NavLink to="/settings" section="settings">

@@ -20,3 +20,6 @@
   .day { grid-template-columns: minmax(0, 1fr); gap: .5rem }
   .day h2 small { display: inline }
 }
+
+.reports-due { padding: 0 1rem; border: 1px solid color-mix(in oklab, var(--loud) 35%, transparent); border-radius: var(--radius); background: color-mix(in oklab, var(--loud) 5%, transparent) }
+.reports-due summary { padding-block: .7rem; font-weight: 600 }

@@ -4,15 +4,18 @@ import locale
 import time { Date }
 import ../../share/slots { day_name, half_of, slot_name }
 import ../../src/account
+import ../../src/agenda { BookedJob }
 import ../../src/board { Day, Session }
 import ../../src/cards { Card }
 import ./job_parts { JobHeading, NewJobButton, OutcomeBadge, Scores, StageBadge }
+import ./jobs_screen { BookedRow }
 import ./layout { Shell }
 import ./session_parts { ConfirmButton, SessionBadge, address_of, is_unused }
 
 view PlanScreen(from: Date? = none) at "/" in Shell {
   live week = await Server.board.week(from)
   live is_manager = await Server.account.is_manager()
+  live to_report = await Server.agenda.to_report()
   live first = from else @week.today
   live last = @first.plus_days(6) else @first
 
@@ -33,6 +36,7 @@ view PlanScreen(from: Date? = none) at "/" in Shell {
     </nav>
     <NewJobButton/>
   </header>
+  if not @to_report.is_empty() { <ReportsDue jobs={@to_report}/> }
   <div class="days">
     for day in @week.days {
       <DayRow day={day} is_today={day.date == @week.today} is_manager={@is_manager}/>
@@ -41,6 +45,15 @@ view PlanScreen(from: Date? = none) at "/" in Shell {
   <p class="muted hours">
     "Sessions begin at {locale.time(@week.hours.morning)} and {locale.time(@week.hours.afternoon)}, {@week.hours.zone} time."
   </p>
+}
+
+view ReportsDue(jobs: List<BookedJob>) {
+  <details class="reports-due" open={jobs.size <= 3}>
+    <summary>"How did it go? {jobs.size.with_noun("job needs", "jobs need")} a report."</summary>
+    <ul class="job-rows">
+      for job in jobs key job.card.id { <BookedRow job={job}/> }
+    </ul>
+  </details>
 }
 
 view DayRow(day: Day, is_today: Bool, is_manager: Bool) {

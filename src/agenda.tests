@@ -1,0 +1,31 @@
+import test_tabs { css }
+import server/scenarios { move_clock }
+import ./account { joined }
+import ./lab { anechoic, booth, confirm_session, first_session, list_job, open_lab }
+import ./main { play }
+
+test "each person sees their own open jobs, and the reports that they could make"
+    with scenarios, test_tabs {
+  play(() => {
+    (mia, ann, bo) = (open_lab(), joined("Ann"), joined("Bo"))
+    _ = list_job(ann, "Fan", booth, 0, 100)
+    _ = list_job(bo, "Mic", anechoic, 0, 100)
+    _ = list_job(ann, "Horn", booth, 0, 100)
+    _ = list_job(bo, "Drill", booth, 0, 100)
+    _ = list_job(ann, "Bell", booth, 0, 100)
+    for name in [first_session, "Tue 2 Mar, morning"] { confirm_session(mia, name) }
+    move_clock(4h)
+
+    due = [ann, mia].map(person => person.open_tab("/").texts(css(".reports-due .job-link")))
+    expect due == [["#1 Fan"], ["#1 Fan", "#2 Mic"]]
+    expect mia.open_tab("/jobs").is_visible("You have no jobs waiting or confirmed.")
+
+    tab = ann.open_tab("/jobs")
+    expect tab.texts(css(".job-heading a")) == ["#1 Fan", "#3 Horn", "#5 Bell"]
+    expect tab.texts(css(".when")) == [first_session, "Tue 2 Mar, morning", "Wed 3 Mar, morning"]
+    expect tab.texts(css(".detail button")) == ["Finished", "Needs another try"]
+    tab.click("Mark Fan finished")
+    tab.click("Mark finished")
+    expect tab.texts(css(".job-heading a")) == ["#3 Horn", "#5 Bell"]
+  })
+}
