@@ -1,11 +1,12 @@
 // Who may do what to a job. The exports ask here, and don't test the user themselves. Everyone who
-// is signed in may read every job, and what's only for managers takes a `Staff`.
+// is signed in may read every job but for its notes, and what's only for managers takes a `Staff`.
 import calls
 import server/backend { User }
+import server/private_rows { Private }
 import ./calendar { LabTime }
 import ./planner { JobId }
 import ./roles { Role }
-import ./state { Job, State }
+import ./state { Job, Notes, State }
 
 // A job's status, as it looks at some time. A confirmed job is `due` once its session has begun.
 pub type Stage = waiting | confirmed | due | finished | withdrawn
@@ -19,7 +20,7 @@ pub fn stage_of(job: Job, clock: LabTime) -> Stage {
   }
 }
 
-pub type JobAction = update | withdraw | take_out | report
+pub type JobAction = update | annotate | withdraw | take_out | report
 type Relation = owner | manager | colleague
 
 fn relation(user: User, job: Job) -> Relation {
@@ -30,6 +31,8 @@ fn relation(user: User, job: Job) -> Relation {
 // Why the action is refused, or none if it's allowed. The first row that matches wins.
 table refusal(action: JobAction, who: Relation, stage: Stage) -> Str? {
   _         | :colleague | _          => "That isn't your job."
+  :annotate | :manager   | _          => "Only its researcher can write a job's notes."
+  :annotate | :owner     | _          => none
   :update   | :manager   | _          => "Only its researcher can edit a job."
   _         | _          | :finished  => "That job has already been marked finished."
   _         | _          | :withdrawn => "That job has been withdrawn."
@@ -58,4 +61,14 @@ pub fn job(db: State, user: User, id: JobId, action: JobAction, now: Moment) -> 
   stage = stage_of(saved, db.calendar.time_at(now))
   if refusal(action, relation(user, saved), stage) is some(reason) { fail calls.forbidden(reason) }
   saved
+}
+
+// The only way to look inside a job's notes. It returns none to anyone else.
+pub fn read_notes(user: User, stored: Private<Notes>) -> read Notes? {
+  from stored
+
+  claim (result is not none) == (stored.owner == user.id or user.role >= Role.manager.rank())
+
+  reader = if user.role >= Role.manager.rank() { stored.owner } else { user.id }
+  stored.read(private_rows.read_as(reader))
 }

@@ -28,7 +28,7 @@ test "a colleague can only read a job, and a manager can withdraw it but not edi
     (mia, ann, bo) = (open_lab(), joined("Ann"), joined("Bo"))
     id = list_job(ann, "Fan", reverb, 70, 60)
     offered = [ann, mia, bo].map(person => person.send(Server.job_file.get(id)).allowed)
-    expect offered == [[:update, :withdraw], [:withdraw], []]
+    expect offered == [[:update, :annotate, :withdraw], [:withdraw], []]
 
     change = Edit.of(details("Fan", reverb, 70, 60), details("Fan", reverb, 0, 100))
     expect bo.send(Server.jobs.update(id, change)) fails e and e.message == "That isn't your job."

@@ -9,6 +9,7 @@ import ./catalog
 import ./confirming
 import ./job_file
 import ./jobs
+import ./notes
 import ./opening
 import ./people
 import ./reset
@@ -33,6 +34,7 @@ pub fn add(edit router: backend.Router) {
   confirming.add_routes(edit router)
   job_file.add_routes(edit router)
   jobs.add_routes(edit router)
+  notes.add_routes(edit router)
   opening.add_routes(edit router)
   people.add_routes(edit router)
   reset.add_routes(edit router)

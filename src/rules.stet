@@ -9,7 +9,7 @@ pub State is saved_state.Stored {
 
   fn rules(before: State, after: State, edit tx: saved_state.Tx) {
     // A new table won't compile until it's listed here.
-    State { names, rooms, losses, calendar, jobs, history } = after
+    State { names, rooms, losses, calendar, jobs, notes, history } = after
     is_manager = tx.role >= Role.manager.rank()
 
     only_own_name = names.all_changes(before.names, (member_id, _, _) => member_id == tx.user_id)
@@ -41,6 +41,13 @@ pub State is saved_state.Stored {
     })
 
     tx.guard_rule("a job is confirmed before its session, and finished after", is_in_order)
+
+    only_own_notes = notes.all_changes(before.notes, (id, _, row) => {
+      jobs.get(id)?.owner_id == tx.user_id and row?.owner == tx.user_id
+    })
+
+    kept_notes = tx.keeps_rule("only its researcher writes a job's notes", only_own_notes)
+    proved require kept_notes
 
     is_fixed = history.all_old_rows(before.history, _ => false)
     kept_history = tx.keeps_rule("the history is never rewritten", is_fixed)

@@ -4,6 +4,7 @@ part rules
 
 import time { Date }
 import server/members
+import server/private_rows { Private }
 import server/saved_state
 import server/store
 import ../share/noise { Losses, RoomId, Sound }
@@ -23,6 +24,8 @@ pub type Title = Text
   where not it.is_blank() and it.char_count() <= 80, "Enter a title of up to 80 characters."
 
 pub type Remark = Text where it.char_count() <= 300, "Keep this to 300 characters."
+
+pub type NotesText = Text where it.char_count() <= 4_000, "Keep the notes to 4,000 characters."
 
 // A room is never removed, since old jobs name it. A retired one takes no new jobs.
 pub data Room { name: RoomName, is_retired: Bool = false }
@@ -51,6 +54,8 @@ pub JobIndexes is store.Indexes<JobId, Job> {
     if job.status is :confirmed(slot) { @session.add(slot) }
   }
 }
+
+pub data Notes { text: NotesText }
 
 pub type Outcome = finished | another_try
 
@@ -82,6 +87,7 @@ pub type State {
   pub losses: Losses = Losses {},
   pub calendar: Calendar = Calendar {},
   pub jobs: store.Table<JobId, Job, store.InMemory, JobIndexes> = store.Table(),
+  pub notes: store.Table<JobId, Private<Notes>> = store.Table(),
 
   // Each job's events are numbered from 0.
   pub history: store.Table<(JobId, Int), Event, store.InMemory, EventIndexes> = store.Table(),

@@ -84,6 +84,12 @@ test "a job is confirmed before its session begins, and finished after" {
   expect broken_by_status(2, :finished, after_session_began) == ""
 }
 
+test "only its researcher writes a job's notes" {
+  (writer, owner) = (each("ann", "bo", "mia"), each("ann", "bo", "mia"))
+  broken = broken_by(writer, db => db.notes.put(JobId(1), Private(owner, Notes { text: "Hm" })))
+  expect (broken == "") == (writer == "ann" and owner == "ann")
+}
+
 test "the history is never rewritten" {
   expect broken_by("mia", db => db.history.remove((JobId(2), 0))).contains("never rewritten")
 }

@@ -2,8 +2,10 @@
 import widgets/relative_time { RelativeTime }
 import ../../src/history { Entry }
 import ../../src/job_file
+import ../../src/notes
 import ../../src/planner { JobId }
 import ./job_buttons { ReportButtons, TakeOutButton, WithdrawButton }
+import ./job_notes { JobNotes }
 import ./job_parts { StageBadge }
 import ./layout { Shell }
 import ./session_parts { SessionLink }
@@ -11,6 +13,8 @@ import ./wait_parts { FullWait }
 
 view JobScreen(id: Int) at "/jobs/{id}" in Shell {
   live file = await Server.job_file.get(JobId(id))
+  live private_notes = await Server.notes.get(JobId(id))
+  live may_annotate = @file.allowed.has(:annotate)
   live card = @file.card
 
   <title>{@card.title}</title>
@@ -37,6 +41,9 @@ view JobScreen(id: Int) at "/jobs/{id}" in Shell {
       <section class="wide"><h2>"Why this session"</h2><FullWait wait={wait}/></section>
     }
     <section><h2>"History"</h2><History entries={@file.history}/></section>
+    if @private_notes is some(text) and (@may_annotate or not text.is_blank()) {
+      <JobNotes id={JobId(id)} text={text} may_edit={@may_annotate}/>
+    }
   </div>
 }
 

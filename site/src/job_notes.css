@@ -1,0 +1,1 @@
+.notes { white-space: pre-wrap; overflow-wrap: anywhere }
