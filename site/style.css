@@ -13,7 +13,6 @@
 
 h1, h2 { overflow-wrap: anywhere }
 h1 .badge { vertical-align: middle }
-.compact { max-width: 32rem }
 .me { display: flex; align-items: center; gap: .5rem; color: inherit; text-decoration: none }
 .session-link { color: var(--primary-text); text-decoration: none }
 .session-link:hover { text-decoration: underline }
@@ -36,6 +35,7 @@ h1 .badge { vertical-align: middle }
 }
 
 .reason { margin: 0; line-height: 1.6; overflow-wrap: anywhere }
+.reason .badge { vertical-align: baseline; padding-block: 0 }
 .reason svg { vertical-align: -.2em; color: var(--muted-foreground) }
 .clash-disturbs, .clash-both_ways { background: color-mix(in oklab, var(--loud) 10%, transparent); color: var(--loud) }
 .clash-is_disturbed { background: color-mix(in oklab, var(--quiet) 10%, transparent); color: var(--quiet) }
@@ -48,6 +48,15 @@ h1 .badge { vertical-align: middle }
 .timeline > li::after { inset: 1.15rem auto -.15rem .3rem; width: 2px; background: var(--border) }
 .timeline > .reached::before { border-color: var(--primary); background: var(--primary) }
 .timeline h3, .timeline p { margin: 0; font-size: inherit; overflow-wrap: anywhere }
+
+.losses th:not(:first-child) { text-align: center }
+
+.lobby { display: grid; gap: 1.25rem; max-width: 26rem; margin-inline: auto; padding: 12vh 1rem 2rem }
+.lobby h1 { font-size: 1.3rem }
+.welcome { display: grid; justify-items: center; gap: .25rem; text-align: center }
+.welcome p { margin: 0 }
+.welcome svg { width: 3rem; height: 3rem; color: var(--primary-text) }
+.welcome .name { font-size: 1.7rem; font-weight: 700; letter-spacing: -.02em }
 
 .sign-in { width: 100%; max-width: 24rem; margin-inline: auto }
 .signed-out { visibility: hidden }

@@ -16,8 +16,10 @@ test "each person sees their own open jobs, and the reports that they could make
     for name in [first_session, "Tue 2 Mar, morning"] { confirm_session(mia, name) }
     move_clock(4h)
 
-    due = [ann, mia].map(person => person.open_tab("/").texts(css(".reports-due .job-link")))
-    expect due == [["#1 Fan"], ["#1 Fan", "#2 Mic"]]
+    (bench, office) = (ann.open_tab("/"), mia.open_tab("/"))
+    office.click("How did it go? 2 jobs need a report.")
+    expect bench.texts(css(".reports-due .job-link")) == ["#1 Fan"]
+    expect office.texts(css(".reports-due .job-link")) == ["#1 Fan", "#2 Mic"]
     expect mia.open_tab("/jobs").is_visible("You have no jobs waiting or confirmed.")
 
     tab = ann.open_tab("/jobs")
@@ -26,6 +28,7 @@ test "each person sees their own open jobs, and the reports that they could make
     expect tab.texts(css(".detail button")) == ["Finished", "Needs another try"]
     tab.click("Mark Fan finished")
     tab.click("Mark finished")
+    expect tab.is_visible("Fan is finished.")
     expect tab.texts(css(".job-heading a")) == ["#3 Horn", "#5 Bell"]
   })
 }

@@ -1,7 +1,7 @@
 import calls { Edit }
 import test_tabs { BrowserTab, css }
 import server/scenarios { becomes_true, day, move_clock, wait }
-import ./account { joined }
+import ./account { joined, signed_in }
 import ./jobs
 import ./lab {
   anechoic, booth, confirm_session, details, first_session, list_job, open_lab, reverb,
@@ -32,6 +32,7 @@ test "the plan shows each job in its session, and a manager confirms one"
     expect office.texts(css(".session button")) == ["Confirm 2 jobs", "Confirm 1 job"]
 
     office.click("Confirm {first_session}")
+    expect office.is_visible("Mon 1 Mar, afternoon is confirmed.")
     expect becomes_true(3s, () => shown_in(bench, first_session)[0] == "Confirmed")
     _ = list_job(ann, "Drill", booth, 0, 100)
     expect becomes_true(3s, () => office.is_visible("Confirm 1 more"))
@@ -93,5 +94,17 @@ test "an open form is locked when its job is confirmed, until the job is taken o
     tab.click("Take it out")
     tab.click("Edit")
     expect not tab.is_disabled("Noise")
+  })
+}
+
+test "a new lab tells its manager where to begin, and a researcher why they can't"
+    with scenarios, test_tabs {
+  play(() => {
+    tab = signed_in("admin").open_tab("/")
+    tab.click("Add the rooms")
+    expect tab.is_visible("There are no rooms yet. A manager adds them here.")
+    expect joined("Ann")
+      .open_tab("/new")
+      .is_visible("A manager has to add a room before anyone can list a job.")
   })
 }

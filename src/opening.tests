@@ -58,7 +58,7 @@ test "the plan follows the hours and the time zone that a manager sets" with sce
   play(() => {
     mia = open_lab()
     _ = list_job(mia, "Fan", booth, 0, 0)
-    tab = mia.open_tab("/settings")
+    tab = mia.open_tab("/hours")
     tab.type("Mornings begin", "14:00")
     tab.click("Save")
     expect tab.is_visible("Each time has to be later than the one before it.")

@@ -23,7 +23,7 @@ test "a loss shows in both directions, and can be changed or cleared" with scena
     expect tab.texts(css(".loss")) == ["40", "20", "40", "Not set", "20", "Not set"]
     expect tab.has_text(css(".alert"), "for 1 pair of rooms")
 
-    tab.click("Loss from Booth to Reverb")
+    tab.click("Booth to Reverb: Not set")
     tab.type("Points lost between them", "101")
     tab.click("Save")
     expect tab.is_visible("Enter a whole number from 0 to 100.")
@@ -32,7 +32,7 @@ test "a loss shows in both directions, and can be changed or cleared" with scena
     expect tab.texts(css(".loss")) == ["40", "20", "40", "0", "20", "0"]
     expect tab.count(css(".alert")) == 0
 
-    tab.click("Loss from Anechoic to Reverb")
+    tab.click("Anechoic to Reverb: 40")
     tab.type("Points lost between them", "")
     tab.click("Save")
     expect tab.texts(css(".loss")) == ["Not set", "20", "Not set", "0", "20", "0"]
@@ -70,7 +70,7 @@ test "a researcher reads the losses, but can't change the lab" with scenarios, t
   play(() => {
     (_, ann) = (open_lab(), joined("Ann"))
     tab = ann.open_tab("/rooms")
-    expect tab.is_disabled("Loss from Anechoic to Reverb") and not tab.is_visible("Add room")
+    expect tab.is_disabled("Anechoic to Reverb: 40") and not tab.is_visible("Add room")
     expect ann.send(Server.rooms.add("Den")) fails e and e.kind is :forbidden
     expect ann.send(Server.rooms.set_retired(booth, true)) fails e and e.kind is :forbidden
     expect ann.send(Server.rooms.set_loss(anechoic, reverb, Edit.of(40, 99))) fails e

@@ -86,7 +86,7 @@ test "the queue follows other people's jobs, and a job's screen has all its conf
     _ = list_job(ann, "Motor", anechoic, 50, 30)
     expect becomes_true(3s, () => tab.count(css(".job-row")) == 3)
 
-    expect tab.texts(css(".job-row small")) == ["Reverb · Bo", "Reverb · Bo", "Anechoic · You"]
+    expect tab.texts(css(".job-heading small")) == ["Reverb · Bo", "Reverb · Bo", "Anechoic · You"]
     expect tab.texts(css(".noise b")) == ["95", "0", "50"]
     expect tab.texts(css(".tolerance b")) == ["100", "5", "30"]
     expect tab.texts(css(".when"))
@@ -98,6 +98,8 @@ test "the queue follows other people's jobs, and a job's screen has all its conf
       horn,
       "And 1 more conflict.",
     ]
+
+    expect tab.texts(css(".passed")) == List.filled(2, Text("Not Mon 1 Mar, afternoon:"))
 
     tab.visit("/jobs/3")
     expect tab.texts(css(".stats dd")) == ["Anechoic", "50", "30", "Tue 2 Mar, afternoon"]

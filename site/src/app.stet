@@ -2,8 +2,9 @@
 // import that file here.
 import calls { CallError }
 import site
-import ./layout { Lobby }
+import ./layout { Lobby, Welcome }
 import ./account_screen
+import ./hours_screen
 import ./job_form_screens
 import ./job_screen
 import ./jobs_screen
@@ -13,18 +14,17 @@ import ./queue_screen
 import ./reset_screens
 import ./rooms_screen
 import ./session_screen
-import ./settings_screen
 import ./sign_in { SignInForm }
 
 // The page's settings, which an ordinary app leaves as they are.
 const config = site.Config {}
 
 // This takes a screen's place if there's no such address, or if a query that the screen awaits is
-// refused.
+// refused. It then stays in that screen's layouts, so the sign-in form has to bring its own frame.
 view ErrorPage(error: CallError) at else in Lobby {
   // If a session has just ended, the layout is already offering a sign-in.
   if error.kind is :signed_out and not Server.session_ended {
-    <SignInForm/>
+    <Welcome><SignInForm/></Welcome>
   } else {
     <h1>{error.message}</h1>
     <a href="/">"Go to the plan"</a>

@@ -4,3 +4,4 @@
 small { display: block; margin-top: .3rem; color: var(--muted-foreground) }
 aside h2 { color: var(--muted-foreground); font-size: inherit; font-weight: 500 }
 .forecast { font-size: 1.4rem; font-weight: 650 }
+.reasons { display: grid; gap: .4rem }

@@ -150,6 +150,6 @@ view Forecast(sound: Sound, not_before: Date?, id: JobId?) {
 
   if @answer is some(some(wait)) {
     <p class="forecast">{slot_name(wait.slot)}</p>
-    <BriefWait wait={wait}/>
+    <div class="reasons"><BriefWait wait={wait}/></div>
   }
 }

@@ -8,8 +8,8 @@ import ../../src/planner { JobId }
 pub view JobNotes(id: JobId, text: NotesText, may_edit: Bool) {
   <section>
     <h2>"Private notes"</h2>
-    if may_edit { <NotesForm id={id} text={text}/> } else { <p class="notes">{text}</p> }
     <p class="muted"><Icon name={icons.lock}/>" Only its researcher and the managers see these."</p>
+    if may_edit { <NotesForm id={id} text={text}/> } else { <p class="notes">{text}</p> }
   </section>
 }
 
@@ -25,6 +25,6 @@ view NotesForm(id: JobId, text: NotesText) {
     }
   >
     <div><textarea aria-label="Private notes" value={edit @draft}></textarea></div>
-    <footer><button>"Save notes"</button></footer>
+    <div><button>"Save notes"</button></div>
   </form>
 }

@@ -14,3 +14,5 @@
 .tolerance { color: var(--quiet) }
 .bar { flex: 1; height: .35rem; border-radius: 1rem; background: color-mix(in oklab, currentColor 16%, transparent) }
 .bar > span { display: block; height: 100%; border-radius: inherit; background: currentColor }
+
+.key { display: flex; justify-content: end; gap: 1rem; max-width: none; font-size: .8rem }

@@ -35,6 +35,13 @@ pub view Scores(noise: Int, tolerance: Int) {
   </div>
 }
 
+pub view ScoresKey() {
+  <p class="key" aria-hidden="true">
+    <span class="loud"><Icon name={icons.volume_2}/>" Noise it makes"</span>
+    <span class="quiet"><Icon name={icons.ear}/>" Noise it tolerates"</span>
+  </p>
+}
+
 view Bar(points: Int) {
   <span class="bar"><span style.width="{points}%"></span></span>
   <b>"{points}"</b>

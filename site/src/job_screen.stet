@@ -38,13 +38,13 @@ view JobScreen(id: Int) at "/jobs/{id}" in Shell {
   </dl>
   <div class="columns">
     if @file.wait is some(wait) {
-      <section class="wide"><h2>"Why this session"</h2><FullWait wait={wait}/></section>
+      <section><h2>"Why this session"</h2><FullWait wait={wait}/></section>
     }
     <section><h2>"History"</h2><History entries={@file.history}/></section>
-    if @private_notes is some(text) and (@may_annotate or not text.is_blank()) {
-      <JobNotes id={JobId(id)} text={text} may_edit={@may_annotate}/>
-    }
   </div>
+  if @private_notes is some(text) and (@may_annotate or not text.is_blank()) {
+    <JobNotes id={JobId(id)} text={text} may_edit={@may_annotate}/>
+  }
 }
 
 view History(entries: List<Entry>) {

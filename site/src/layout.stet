@@ -37,9 +37,8 @@ pub view Shell(children: view()) in Layout {
         <NavLink to="/jobs" section="jobs"><Icon name={icons.flask_conical}/>"Jobs"</NavLink>
         <NavLink to="/rooms" section="rooms"><Icon name={icons.door_closed}/>"Rooms"</NavLink>
         if @is_manager {
-          <NavLink to="/settings" section="settings">
-            <Icon name={icons.settings}/>"Settings"
-          </NavLink>
+          <NavLink to="/hours" section="hours"><Icon name={icons.clock}/>"Hours"</NavLink>
+          <NavLink to="/people" section="people"><Icon name={icons.users}/>"People"</NavLink>
         }
       </nav>
       <div class="row">
@@ -62,7 +61,20 @@ view NavLink(to: Href, section: Str, children: view()) {
 }
 
 // Goes around the screens that a visitor may see.
-pub view Lobby(children: view()) in Layout { <main class="flow narrow">children()</main> }
+pub view Lobby(children: view()) in Layout { <Welcome>children()</Welcome> }
+
+pub view Welcome(children: view()) {
+  <main class="lobby">
+    <div class="welcome">
+      <Icon name={icons.audio_waveform}/>
+      <p class="name">
+        <span class="loud">"Loud Jobs"</span>" and "<span class="quiet">"Quiet Jobs"</span>
+      </p>
+      <p class="muted">"Who can share the acoustics lab, and when."</p>
+    </div>
+    children()
+  </main>
+}
 
 // An input and its label. If what's typed is refused, Stet puts the reason after the label, inside
 // the div.

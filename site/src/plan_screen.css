@@ -8,12 +8,13 @@
 .session.confirmed { border: 1px solid var(--primary); background: color-mix(in oklab, var(--primary) 4%, var(--card)) }
 .session.bare { border: 1px solid var(--border); background: none }
 .session.closed { border-color: transparent; background: repeating-linear-gradient(135deg, var(--muted) 0 6px, transparent 6px 12px) }
-.session header { display: flex; flex-wrap: wrap; align-items: center; gap: .25rem .6rem; min-height: 2rem }
-.session header :global(button) { margin-inline-start: auto }
+.heading { display: flex; flex-wrap: wrap; align-items: center; gap: .25rem .6rem; min-height: 2rem }
+.heading :global(button) { margin-inline-start: auto; border: 1px solid var(--primary); background: none; color: var(--primary-text) }
+.heading :global(button:hover) { background: var(--primary); color: var(--primary-foreground) }
 .session h3 { margin: 0; font-size: inherit; font-weight: 500; text-transform: capitalize }
 .session h3 a { display: flex; align-items: center; color: var(--primary-text); text-decoration: none }
 .session h3 a:hover { text-decoration: underline }
-.session ul { margin: .35rem 0 0; padding: 0; list-style: none }
+.session > ul { margin: .35rem 0 0; padding: 0; list-style: none }
 .session li { display: flex; align-items: center; gap: .75rem; margin: 0; padding-block: .5rem; border-top: 1px solid var(--border) }
 
 @media (width < 56rem) {

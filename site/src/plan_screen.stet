@@ -7,7 +7,8 @@ import ../../src/account
 import ../../src/agenda { BookedJob }
 import ../../src/board { Day, Session }
 import ../../src/cards { Card }
-import ./job_parts { JobHeading, NewJobButton, OutcomeBadge, Scores, StageBadge }
+import ../../src/rooms
+import ./job_parts { JobHeading, NewJobButton, OutcomeBadge, Scores, ScoresKey, StageBadge }
 import ./jobs_screen { BookedRow }
 import ./layout { Shell }
 import ./session_parts { ConfirmButton, SessionBadge, address_of, is_unused }
@@ -16,6 +17,7 @@ view PlanScreen(from: Date? = none) at "/" in Shell {
   live week = await Server.board.week(from)
   live is_manager = await Server.account.is_manager()
   live to_report = await Server.agenda.to_report()
+  live building = await Server.rooms.list()
   live first = from else @week.today
   live last = @first.plus_days(6) else @first
 
@@ -36,8 +38,10 @@ view PlanScreen(from: Date? = none) at "/" in Shell {
     </nav>
     <NewJobButton/>
   </header>
+  if @building.rooms.is_empty() { <FirstSteps is_manager={@is_manager}/> }
   if not @to_report.is_empty() { <ReportsDue jobs={@to_report}/> }
   <div class="days">
+    <ScoresKey/>
     for day in @week.days {
       <DayRow day={day} is_today={day.date == @week.today} is_manager={@is_manager}/>
     }
@@ -47,8 +51,26 @@ view PlanScreen(from: Date? = none) at "/" in Shell {
   </p>
 }
 
+view FirstSteps(is_manager: Bool) {
+  <div class="card stack">
+    <h2>"The lab has no rooms yet"</h2>
+    if is_manager {
+      <ol>
+        <li>
+          <a href="/rooms">"Add the rooms"</a>", and the noise that's lost between each pair."
+        </li>
+        <li><a href="/hours">"Set the hours"</a>" and the time zone."</li>
+        <li><a href="/people">"Invite the researchers"</a>", who list their own jobs."</li>
+      </ol>
+    } else {
+      <p>"Once a manager has added them, you can list your jobs."</p>
+    }
+  </div>
+}
+
+// A manager's list can be long, so it begins folded if it has other people's jobs.
 view ReportsDue(jobs: List<BookedJob>) {
-  <details class="reports-due" open={jobs.size <= 3}>
+  <details class="reports-due" open={jobs.all(job => job.card.is_mine)}>
     <summary>"How did it go? {jobs.size.with_noun("job needs", "jobs need")} a report."</summary>
     <ul class="job-rows">
       for job in jobs key job.card.id { <BookedRow job={job}/> }
@@ -77,7 +99,7 @@ view SessionCard(session: Session, is_manager: Bool) {
     class.confirmed={@is_confirmed}
     aria-label={slot_name(session.slot)}
   >
-    <header>
+    <div class="heading">
       <h3>
         <a href={address_of(session.slot)}>
           {half_of(session.slot).name}<Icon name={icons.chevron_right}/>
@@ -87,7 +109,7 @@ view SessionCard(session: Session, is_manager: Bool) {
       if is_manager and not session.proposed.places.is_empty() {
         <ConfirmButton proposed={session.proposed} is_addition={@is_confirmed} class="small"/>
       }
-    </header>
+    </div>
     if not is_unused(session) {
       <ul>
         for card in session.cards {

@@ -1,6 +1,6 @@
 // Every waiting job, oldest first, with where it's going and what holds it up.
 import ../../src/waits { QueuedJob }
-import ./job_parts { JobHeading, NewJobButton, Scores }
+import ./job_parts { JobHeading, NewJobButton, Scores, ScoresKey }
 import ./layout { Shell }
 import ./session_parts { SessionLink }
 import ./wait_parts { BriefWait }
@@ -12,13 +12,11 @@ view QueueScreen() at "/queue" in Shell {
   <header>
     <hgroup>
       <h1>"Queue"</h1>
-      <p>
-        "Oldest first, each job gets the earliest session that it can share. It stays here until a manager confirms it."
-      </p>
+      <p>"Oldest first, each job is proposed for the earliest session that it can share."</p>
     </hgroup>
     <NewJobButton/>
   </header>
-  if @queue.is_empty() { <p class="empty">"No jobs are waiting."</p> }
+  if @queue.is_empty() { <p class="empty">"No jobs are waiting."</p> } else { <ScoresKey/> }
   <ol class="job-rows">
     for queued in @queue key queued.card.id row_height 80 { <QueueRow queued={queued}/> }
   </ol>

@@ -63,7 +63,7 @@ view LossTable(in_use: List<Room>, losses: Losses, may_edit: Bool) {
         if other.id != row.id {
           <LossCell
             loss={losses.between(row.id, other.id)}
-            aria-label="Loss from {row.name} to {other.name}"
+            pair="{row.name} to {other.name}"
             disabled={not may_edit}
             on.click={@open_pair = (row.id, other.id)}
           />
@@ -87,9 +87,17 @@ view LossTable(in_use: List<Room>, losses: Losses, may_edit: Bool) {
 }
 
 // The better the wall, the deeper the cell's color.
-view LossCell(loss: Int?, ...button) {
-  <button class="plain loss" class.unmeasured={loss is none} style.--depth="{loss else 0}%" ...>
-    if loss is some(points) { "{points}" } else { "Not set" }
+view LossCell(loss: Int?, pair: Str, ...button) {
+  live shown: Text = if loss is some(points) { "{points}" } else { "Not set" }
+
+  <button
+    class="plain loss"
+    class.unmeasured={loss is none}
+    style.--depth="{loss else 0}%"
+    aria-label="{pair}: {@shown}"
+    ...
+  >
+    {@shown}
   </button>
 }
 

@@ -41,7 +41,10 @@ view SessionScreen(date: Date, half: Half) at "/sessions/{date}/{half}" in Shell
         <JobHeading card={card}/>
         <Scores noise={card.noise} tolerance={card.tolerance}/>
         <span class="when"><StageBadge stage={card.stage}/></span>
-        <Hearing card={card} level={@file.levels.first_where(it => it.listener == card.id)}/>
+        // The levels leave out jobs that have been reported on, so they'd then be too low.
+        if @session.attempts.is_empty() {
+          <Hearing card={card} level={@file.levels.first_where(it => it.listener == card.id)}/>
+        }
       </li>
     }
     for i, attempt in @session.attempts key i {

@@ -42,15 +42,20 @@ view Holds(wait: Wait) {
   }
 }
 
-// For a list, which has only the first conflict.
+// For a list, which has only the first few conflicts.
 pub view BriefWait(wait: Wait) {
   live more = wait.conflict_count - wait.conflicts.size
 
-  <Holds wait={wait}/>
-  for conflict in wait.conflicts { <ConflictLine conflict={conflict}/> }
+  for i, conflict in wait.conflicts {
+    if i == 0 or wait.conflicts[i - 1].slot != conflict.slot {
+      <small class="passed muted">"Not {slot_name(conflict.slot)}:"</small>
+    }
+    <ConflictLine conflict={conflict}/>
+  }
   if @more > 0 {
     <p class="reason muted">"And {@more.with_noun("more conflict", "more conflicts")}."</p>
   }
+  <Holds wait={wait}/>
 }
 
 // Each session that the job has to pass over, and then the one that it fits.

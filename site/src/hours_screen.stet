@@ -5,21 +5,20 @@ import widgets/toasts
 import ../../src/opening
 import ./layout { Field, Shell }
 
-view SettingsScreen() at "/settings" in Shell {
+view HoursScreen() at "/hours" in Shell {
   live hours = await Server.opening.hours()
   var draft = Draft.of(@hours)
   live zones = Server.opening.zones(@draft.zone.text())
 
-  <title>"Settings"</title>
+  <title>"Hours"</title>
   <header>
     <hgroup>
-      <h1>"Settings"</h1>
+      <h1>"Hours"</h1>
       <p>"A session can be confirmed until it begins, and reported on from then."</p>
     </hgroup>
-    <a class="button" href="/people">"People"</a>
   </header>
   <form
-    class="card compact"
+    class="card"
     edits={edit @draft}
     key={0}
     on.submit={
@@ -27,7 +26,6 @@ view SettingsScreen() at "/settings" in Shell {
       toasts.show("The lab's hours are saved.", kind: :success)
     }
   >
-    <h2>"Hours"</h2>
     <div>
       <label>
         "Time zone"

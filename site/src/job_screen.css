@@ -1,0 +1,1 @@
+.stats dd { font-size: 1.35rem }
