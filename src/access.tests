@@ -3,15 +3,19 @@ import time
 import server/access_test { Customer }
 import server/scenarios { TestClient, anonymous, day, move_clock }
 import server/two_worlds
+import ../share/noise { sound }
 import ../share/slots { slot_name }
 import ./account { joined, signed_in }
 import ./job_file
 import ./jobs { Details }
 import ./lab { confirm_session, details, list_job, report_on, seen_job }
 import ./main { play }
+import ./opening
 import ./people { invited }
 import ./planner { JobId }
 import ./rooms
+import ./session_file
+import ./waits
 
 // This fails if a user can see or change what's another's, or use what's only for managers. It
 // finds each export by itself. What the whole lab is meant to see is listed as shared.
@@ -40,11 +44,22 @@ test "only managers can tell what a researcher's email address is" with scenario
     (admin, (bo, _)) = (signed_in("admin"), invited("bo"))
     _ = worlds.secretly_either(
       owner: admin,
-      outsiders: [bo, anonymous()],
+      outsiders: [copy bo, anonymous()],
       () => admin.post_call(Server.people.invite("Ann", "ann@example.com", :researcher)),
       () => admin.post_call(Server.people.invite("Ann", "amy@example.com", :researcher)),
     )
+
+    try_wide_queries(bo)
+    _ = bo.post_call(Server.opening.open(0))
+    _ = bo.post_call(Server.opening.close(0, "Drill", none))
   })
+}
+
+// These take too many arguments for `two_worlds` to try every combination.
+pub fn try_wide_queries(outsider: TestClient) {
+  first_day = time.Date { year: 2027, month: 3, day: 1 }
+  _ = outsider.post_call(Server.session_file.get(first_day, :afternoon))
+  _ = outsider.post_call(Server.waits.forecast(sound(2, 100, 0), none, none))
 }
 
 // List what a lower role may use after `except`, so that a route that's added later is refused too.

@@ -1,6 +1,7 @@
 import test_tabs { css }
 import server/scenarios { anonymous }
 import server/two_worlds
+import ./access { try_wide_queries }
 import ./account { joined }
 import ./lab { list_job, open_lab, reverb }
 import ./main { play }
@@ -36,5 +37,6 @@ test "a colleague can't tell that a job has notes" with scenarios {
 
     // A right guess mustn't get a different refusal from a wrong one.
     _ = bo.post_call(Server.notes.save(id, Edit.of("For Acme.", "")))
+    try_wide_queries(bo)
   })
 }

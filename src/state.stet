@@ -129,6 +129,12 @@ pub fn State.confirmed_places(self) -> List<Place> {
 }
 
 pub fn State.place_of(self, id: JobId) -> Place? {
+  // `is_peaceful` sees jobs through this, so only these claims would notice a mistake in it.
+  claim (result is not none) == (@jobs.row(id)?.status is some(:confirmed(_)))
+  claim if result is some(place) and @jobs.row(id) is some(saved) {
+    place.job == id and place.sound == saved.sound and saved.status == :confirmed(place.slot)
+  }
+
   job = try @jobs.get(id)
   :confirmed(slot) = job.status else return none
   Place { job: id, sound: job.sound, slot }

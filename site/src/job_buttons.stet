@@ -34,7 +34,7 @@ pub view TakeOutButton(job: Standing) {
   <button
     aria-label="Take {job.title} out of its session"
     on.click={
-      detail = "It returns to its place in the queue, and a manager has to confirm it again. To keep it from being proposed for the same session, give it a later date."
+      detail = "It returns to its place in the queue, and a manager has to confirm it again. To keep it from being proposed for the same session, its researcher can give it a later date."
       if await dialog.confirm(
         "Take {job.title} out of its session?",
         detail: detail,
