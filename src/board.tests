@@ -28,6 +28,8 @@ test "the plan shows each job in its session, and a manager confirms one"
     expect shown_in(bench, "Tue 2 Mar, afternoon") == ["Free"]
     expect shown_in(bench, "Sat 6 Mar, morning") == ["Closed: Weekend"]
     expect bench.texts(css(".score b")) == ["95", "100", "60", "55", "0", "10"]
+    expect bench.count(css(".noise .bar > [style*=' 95%']")) == 1
+    expect bench.count(css(".tolerance .bar > [style*=' 55%']")) == 1
     expect bench.count(css(".session button")) == 0
     expect office.texts(css(".session button")) == ["Confirm 2 jobs", "Confirm 1 job"]
 

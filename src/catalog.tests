@@ -20,6 +20,9 @@ test "the table has every job, and can be sorted, filtered and searched" with sc
     views: [(Str, Str)] = [
       ("", "Pump mic Horn"),
       ("sort=title", "Horn mic Pump"),
+      ("sort=room", "mic Pump Horn"),
+      ("sort=researcher", "Horn mic Pump"),
+      ("sort=stage", "Horn Pump mic"),
       ("sort=noise", "mic Pump Horn"),
       ("sort=-tolerance", "Horn Pump mic"),
       ("filter=stage:withdrawn", "mic"),

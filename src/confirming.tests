@@ -127,3 +127,16 @@ test "a loss that confirmed jobs rely on can't be lowered until the session is r
     expect proposed(ann) == ["Horn: Mon 1 Mar, afternoon", "Fan: Tue 2 Mar, morning"]
   })
 }
+
+test "Reopen is refused if another job has been confirmed since the manager looked" with scenarios {
+  play(() => {
+    mia = open_lab()
+    _ = list_job(mia, "Horn", reverb, 0, 100)
+    confirm_session(mia, first_session)
+    seen = Seen.of(session(mia, first_session).confirmed)
+    _ = list_job(mia, "Fan", anechoic, 0, 100)
+    confirm_session(mia, first_session)
+    expect mia.send(Server.confirming.reopen(seen)) fails e and e.message.contains("have changed")
+    expect stages(mia) == ["Horn confirmed", "Fan confirmed"]
+  })
+}

@@ -27,6 +27,20 @@ test "closing the lab moves jobs on and tells them why, and a weekend can be ope
   })
 }
 
+test "a job's wait names each closure by its own reason" with scenarios, test_tabs {
+  play(() => {
+    mia = open_lab()
+    _ = list_job(mia, "Fan", booth, 0, 0)
+    first = session(mia, first_session).slot
+    mia.send(Server.opening.close(first, "Drill", none))
+    mia.send(Server.opening.close(first + 1, "Visit", none))
+    expect mia.open_tab("/jobs/1").texts(css(".reason")) == [
+      "The lab is closed on Mon 1 Mar, afternoon: Drill",
+      "The lab is closed on Tue 2 Mar, morning: Visit",
+    ]
+  })
+}
+
 test "a session isn't closed by a researcher, or once it's confirmed or begun" with scenarios {
   play(() => {
     (mia, ann) = (open_lab(), joined("Ann"))

@@ -43,6 +43,9 @@ test "a room is renamed, retired and brought back with its losses" with scenario
   play(() => {
     tab = open_lab().open_tab("/rooms")
     tab.click("Edit Booth")
+    tab.type("Name", "REVERB")
+    tab.click("Save")
+    expect tab.is_visible("There's already a room called Reverb.")
     tab.type("Name", "Studio")
     tab.click("Save")
     tab.click("Edit Studio")

@@ -51,3 +51,17 @@ test "a manager confirms a session from its screen, and reopens it" with scenari
     expect tab.texts(css("main .badge")) == ["Proposed", "Proposed"]
   })
 }
+
+test "nobody is kept out of a session that's closed or past, and a long list is cut short"
+    with scenarios, test_tabs {
+  play(() => {
+    mia = open_lab()
+    for _ in 0..24 { _ = list_job(mia, "Horn", reverb, 70, 100) }
+    tab = mia.open_tab("/sessions/2027-03-01/afternoon")
+    expect tab.count(css(".outside li")) == 20 and tab.is_visible("And 3 more in the queue")
+    for date in ["2027-03-01", "2027-03-06"] {
+      tab.visit("/sessions/{date}/morning")
+      expect tab.is_visible("This session has no jobs.") and tab.count(css(".outside")) == 0
+    }
+  })
+}
