@@ -14,6 +14,9 @@
 h1, h2 { overflow-wrap: anywhere }
 h1 .badge { vertical-align: middle }
 .me { display: flex; align-items: center; gap: .5rem; color: inherit; text-decoration: none }
+.brand { white-space: nowrap }
+@media (48rem <= width < 64rem) { .shell > header nav svg, .me .wide-only { display: none } }
+
 .session-link { color: var(--primary-text); text-decoration: none }
 .session-link:hover { text-decoration: underline }
 

@@ -16,6 +16,8 @@
 .session h3 a:hover { text-decoration: underline }
 .session > ul { margin: .35rem 0 0; padding: 0; list-style: none }
 .session li { display: flex; align-items: center; gap: .75rem; margin: 0; padding-block: .5rem; border-top: 1px solid var(--border) }
+.job { display: flex; flex: 1; flex-wrap: wrap; align-items: center; gap: .25rem .75rem; min-width: 0 }
+.job :global(.job-heading) { flex-basis: 12rem }
 
 @media (width < 56rem) {
   .day { grid-template-columns: minmax(0, 1fr); gap: .5rem }

@@ -129,8 +129,7 @@ view SessionCard(session: Session, is_manager: Bool) {
 
 view JobLine(card: Card, children: view()) {
   <li>
-    <JobHeading card={card}/>
-    children()
+    <div class="job"><JobHeading card={card}/>children()</div>
     <Scores noise={card.noise} tolerance={card.tolerance}/>
   </li>
 }
