@@ -7,6 +7,7 @@ The brief is silent on these. Each line says what the app does today.
 - **What is lost between two rooms that the manager hasn't measured?** Nothing, which is the safe guess. The conflict says that the loss is missing.
 - **Do two noisy neighbors add up?** No. The brief's rule is about pairs, so each neighbor is judged alone.
 - **May a researcher take their own job out of a confirmed session?** Yes, until it begins. They can then change its scores, and the manager has to confirm it again.
+- **Can a session be confirmed once it has begun?** No, even a minute late. Its proposed jobs move on, so that each gets a whole half-day.
 - **What if a new loss would make two confirmed jobs clash?** It's refused, and names them. The manager takes one out of the session first.
 
 ## Rules that must always hold
@@ -32,12 +33,13 @@ Who may see and do what
 
 ## Other rules that a user would notice
 - Noise, tolerance and loss are whole points from 0 to 100. A loss is the same in both directions.
-- Sessions are mornings and afternoons, Monday to Friday, by the lab's clock. A manager can close any of them, or open one at a weekend.
-- A session can be planned until it begins. If it wasn't confirmed by then, its jobs move on to later ones.
+- Sessions are mornings and afternoons, Monday to Friday, by the lab's clock. They begin at 09:00 and 13:00 UTC until a manager sets the hours. A manager can close any of them, or open one at a weekend, up to a year ahead.
+- A session can be confirmed or reopened until it begins. If it wasn't confirmed by then, its jobs move on to later ones.
 - A newer job that fits a confirmed session is proposed for it, and the manager confirms the addition.
 - A job can have a "not before" date, up to a year ahead. It's locked along with the scores.
 - A confirmed job stays in its session until someone reports on it, however long ago that was.
-- A finished or withdrawn job stays that way. Listing it again makes a new job, at the back of the queue.
+- A finished or withdrawn job stays that way. To run it again, list a new one, at the back of the queue.
+- A report can have a remark, which the whole lab sees. A job's private notes can be changed at any stage.
 - A room can be retired once it has no waiting or confirmed jobs. No two rooms have the same name.
 - A session with confirmed jobs can't be closed.
 - The jobs of someone whose account is disabled stay in the queue until a manager withdraws them.
