@@ -9,6 +9,7 @@ The brief is silent on these. Each line says what the app does today.
 - **May a researcher take their own job out of a confirmed session?** Yes, until it begins. They can then change its scores, and the manager has to confirm it again.
 - **Can a session be confirmed once it has begun?** No, even a minute late. Its proposed jobs move on, so that each gets a whole half-day.
 - **What if a new loss would make two confirmed jobs clash?** It's refused, and names them. The manager takes one out of the session first.
+- **What if new hours, or a new zone, put a session that has begun ahead of the clock again?** It can be planned again, so that a manager can mend a wrong zone. But once any job has been reported on in it, it has begun for good, and so has every session before it. That also holds if the server's own clock was wrong when the report was made.
 
 ## Rules that must always hold
 Sharing a session
@@ -20,7 +21,7 @@ Sharing a session
 Confirmed sessions
 - Only a manager confirms a session, and they confirm just the jobs and scores that they were shown.
 - Nobody changes a job's room, noise or tolerance while it's in a confirmed session.
-- Nothing is confirmed in a session that is closed or has begun.
+- Nothing is confirmed in a session that is closed, has begun or has been reported on.
 - A job is only marked finished, or as needing another try, once its session has begun.
 
 Who may see and do what

@@ -58,7 +58,7 @@ pub fn job_to_read(db: State, id: JobId) -> Job {
 // Returns the job if `user` may do `action` to it now. Otherwise the page shows why they may not.
 pub fn job(db: State, user: User, id: JobId, action: JobAction, now: Moment) -> Job {
   saved = job_to_read(db, id)
-  stage = stage_of(saved, db.calendar.time_at(now))
+  stage = stage_of(saved, db.clock(now))
   if refusal(action, relation(user, saved), stage) is some(reason) { fail calls.forbidden(reason) }
   saved
 }

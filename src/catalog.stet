@@ -24,7 +24,7 @@ pub data Row {
 pub Row is fields.Fields
 
 export query page(db: State, now: Now, query: Query) -> ServerPage<Row> {
-  clock = db.calendar.time_at(now)
+  clock = db.clock(now)
   (words, stages) = (query.search_words(), query.filter_values("stage"))
   var rows = db.jobs.all().map(saved => row_for(db, saved.key(), saved.value(), clock))
   rows.retain(row => stages.is_empty() or stages.has(row.stage.name))

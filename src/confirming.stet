@@ -52,7 +52,7 @@ fn book(edit db: State, tx: Tx, places: [Place]) {
 // Returns all of a session's confirmed jobs to the queue.
 export mutation reopen(_manager: Staff, edit db: State, edit tx: Tx, seen: Seen<Lineup>) {
   slot = seen.value.slot
-  if slot < db.calendar.time_at(tx.now).next {
+  if slot < db.clock(tx.now).next {
     fail calls.invalid("{slot_name(slot)} has begun, so report on its jobs instead.")
   }
 

@@ -105,7 +105,7 @@ fn check_room(db: State, id: RoomId) {
 
 fn check_date(db: State, not_before: Date?, now: Moment) {
   date = not_before else return
-  clock = db.calendar.time_at(now)
+  clock = db.clock(now)
   if date < clock.today {
     fail calls.invalid("That date has already passed.", field: "not_before")
   }

@@ -13,12 +13,16 @@ import server/http
 import server/private_rows
 import server/saved_state
 import ./access
+import ./calendar
 import ./people
 import ./routes
 import ./state { database }
 
 // Only this function can look inside saved notes. That doesn't cover a copy of their text.
 claim never uses private_rows.read_as except [access.read_notes]
+
+// All other code asks this function which sessions have begun, since it knows about the reports.
+claim never uses calendar.Calendar.time_at except [state.State.clock]
 
 fn main() {
   system.private_file_modes()  // so that this machine's other users can't read what it saves

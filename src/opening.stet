@@ -60,7 +60,7 @@ export mutation close(
 }
 
 fn check_is_ahead(db: State, slot: Slot, now: Moment) {
-  clock = db.calendar.time_at(now)
+  clock = db.clock(now)
   if slot < clock.next { fail calls.invalid("{slot_name(slot)} has already begun.") }
   if clock.is_too_far(date_of(slot)) { fail calls.invalid("Choose a date within the next year.") }
 }

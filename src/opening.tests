@@ -1,8 +1,14 @@
+import calls { Seen }
 import test_tabs { css }
-import server/scenarios { wait }
+import server/scenarios { move_clock, wait }
 import ./account { joined }
-import ./lab { booth, confirm_session, first_session, list_job, open_lab, proposed, session }
+import ./lab {
+  anechoic, booth, confirm_session, first_session, list_job, open_lab, proposed, report_on,
+  seen_job, session,
+}
 import ./main { play }
+import ./confirming
+import ./jobs
 
 test "closing the lab moves jobs on and tells them why, and a weekend can be opened"
     with scenarios, test_tabs {
@@ -90,5 +96,39 @@ test "the plan follows the hours and the time zone that a manager sets" with sce
     expect proposed(mia) == ["Fan: Tue 2 Mar, morning"]
     tab.visit("/")
     expect tab.has_text(css(".hours"), "10:00") and tab.has_text(css(".hours"), "Asia/Tokyo time")
+  })
+}
+
+test "new hours don't bring back a session that has been reported on" with scenarios {
+  (outcome, is_new_zone) = (each(state.Outcome.finished, :another_try), each(false, true))
+  play(() => {
+    (mia, ann) = (open_lab(), joined("Ann"))
+    (fan, bell) = (list_job(ann, "Fan", booth, 0, 0), list_job(ann, "Bell", anechoic, 0, 0))
+    confirm_session(mia, first_session)
+    move_clock(4h)
+    report_on(ann, fan, outcome)
+
+    // Either of these puts that afternoon's start ahead of the clock again.
+    was = mia.send(Server.opening.hours())
+    hours = if is_new_zone {
+      Hours { ..was, zone: "America/Los_Angeles" }
+    } else {
+      Hours { ..was, afternoon: time.TimeOfDay { ..was.afternoon, hour: 15 } }
+    }
+
+    _ = mia.send(Server.opening.set_hours(Edit.of(was, hours)))
+    _ = list_job(ann, "Mic", booth, 0, 0)
+    expect proposed(ann).all(line => not line.contains("Mon 1 Mar"))
+    expect confirm_session(mia, first_session) fails e and e.message.contains("has begun")
+
+    // The rest of that session has begun too.
+    held = session(mia, first_session)
+    expect mia.send(Server.confirming.reopen(Seen.of(held.confirmed))) fails e
+      and e.message.contains("has begun")
+    expect ann.send(Server.jobs.take_out(seen_job(ann, bell))) fails e
+      and e.message.contains("has begun")
+    report_on(ann, bell, :finished)
+    expect mia.send(Server.opening.close(held.slot, "Drill", none)) fails e
+      and e.message.contains("has already begun")
   })
 }

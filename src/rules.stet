@@ -37,7 +37,7 @@ pub State is saved_state.Stored {
     proved require kept_roles
 
     is_in_order = jobs.all_changes(before.jobs, (_, was, job) => {
-      is_next_step(was?.status, job?.status, before.calendar.time_at(tx.now).next)
+      is_next_step(was?.status, job?.status, before.clock(tx.now).next)
     })
 
     tx.guard_rule("a job is confirmed before its session, and finished after", is_in_order)

@@ -12,7 +12,7 @@ pub fn Schedule.new(db: State, now: Moment) -> Schedule {
   claim result.queue.size <= result.places.size
   claim are_safe_to_confirm(result.proposed(), db)
 
-  clock = db.calendar.time_at(now)
+  clock = db.clock(now)
   queue = waiting_jobs(db, clock)
   places = planner.plan(db.confirmed_places(), queue, db.calendar, db.losses)
   Schedule { clock, queue, places }

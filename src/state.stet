@@ -9,7 +9,7 @@ import server/saved_state
 import server/store
 import ../share/noise { Losses, RoomId, Sound }
 import ../share/slots { Slot }
-import ./calendar { Calendar }
+import ./calendar { Calendar, LabTime }
 import ./planner { JobId, Place, are_at_peace }
 import ./roles { Role }
 
@@ -116,6 +116,41 @@ pub fn State.room_name(self, id: RoomId) -> Text {
 
 pub fn State.record(edit self, tx: saved_state.Tx, id: JobId, take what: Happening) {
   @history.insert((id, @history.count_under(id)), Event { at: tx.now, by_id: tx.user_id, what })
+}
+
+// Where the lab's clock stands. New hours, a new zone or the end of summer time can turn it back,
+// but never into a session that has been reported on. The planner no longer sees the jobs that ran
+// there, and would give their rooms to others.
+pub fn State.clock(self, now: Moment) -> LabTime {
+  spec wall = @calendar.time_at(now)
+  claim every slot: Slot {
+    if @has_report(slot) { slot < result.next }
+  }
+
+  claim result.next == wall.next or (result.next > wall.next and @has_report(result.next - 1))
+  claim result.today == wall.today
+
+  clock = @calendar.time_at(now)
+  keys = @history.all_by(it => it.session).from(clock.next).keys()
+  prove every key: (JobId, Int) {
+    if @history.row(key)?.what is some(:reported(report)) and report.slot >= clock.next {
+      keys.has(key)
+    }
+  }
+
+  last = keys.filter_map(key => @session_reported_at(key)).max() else return clock
+  LabTime { ..clock, next: max(clock.next, last + 1) }
+}
+
+fn State.session_reported_at(self, key: (JobId, Int)) -> Slot? {
+  :reported(report) = (try @history.get(key)).what else return none
+  report.slot
+}
+
+pub spec fn State.has_report(self, slot: Int) -> Bool {
+  any key: (JobId, Int) {
+    @history.row(key)?.what is some(:reported(report)) and report.slot == slot
+  }
 }
 
 // Every job that's in a confirmed session, and hasn't been reported on.
