@@ -1,6 +1,7 @@
 // When the lab is open, and which session its clock has reached.
 import time { Date, TimeOfDay }
 import tzdata
+import zone { LocalTime }
 import ../share/slots { Slot, date_of, slot_at }
 
 // The times are on the lab's clock. The morning lasts until the afternoon begins.
@@ -25,7 +26,15 @@ pub fn Calendar.opening(self, slot: Slot) -> Opening {
   @exceptions.get(slot) else if date_of(slot).weekday() <= 5 { :open } else { :closed("Weekend") }
 }
 
-pub fn Calendar.is_open(self, slot: Slot) -> Bool { @opening(slot) is :open }
+pub fn Calendar.is_open(self, slot: Slot) -> Bool {
+  // The planner's claims see the calendar through this, so only these would notice a mistake in it.
+  claim if @exceptions.get(slot) is some(chosen) { result == (chosen is :open) }
+
+  // Day 0 was a Thursday, so days 2 and 3 of each week from then are the weekend.
+  claim if not @exceptions.has(slot) { result == (slot / 2 % 7 is not 2 | 3) }
+
+  @opening(slot) is :open
+}
 
 // Where the lab's clock stands. `next` is the first session that hasn't begun, whether or not it's
 // open, and `current` is the one whose hours these are.
@@ -35,13 +44,23 @@ pub data LabTime { today: Date, next: Slot, current: Slot? }
 pub fn LabTime.is_too_far(self, date: Date) -> Bool { time.days_between(@today, date) > 366 }
 
 pub fn Calendar.time_at(self, now: Moment) -> LabTime {
-  zone = tzdata.load(@hours.zone) else panic("a zone is checked before it's saved")
-  wall = zone.to_local(now)
+  lab_zone = tzdata.load(@hours.zone) else panic("a zone is checked before it's saved")
+  @hours.lab_time(lab_zone.to_local(now))
+}
+
+fn Hours.lab_time(self, wall: LocalTime) -> LabTime {
+  // A session has begun from the moment that the clock on the wall shows its start.
+  claim every slot: Slot {
+    (day, start) = (slot / 2, if slot % 2 == 0 { @morning } else { @afternoon })
+    today = wall.date.day_number()
+    (slot < result.next) == (day < today or (day == today and start <= wall.time))
+  }
+
   morning = slot_at(wall.date, :morning) else panic("the clock is set before 1970")
-  begun = [@hours.morning, @hours.afternoon].count(start => start <= wall.time)
+  begun = [@morning, @afternoon].count(start => start <= wall.time)
   LabTime {
     today: wall.date,
     next: morning + begun,
-    current: if begun > 0 and wall.time < @hours.closing { morning + begun - 1 } else { none },
+    current: if begun > 0 and wall.time < @closing { morning + begun - 1 } else { none },
   }
 }

@@ -46,7 +46,7 @@ spec fn fits(sound: Sound, slot: Int, ahead: [Place], losses: Losses) -> Bool {
   every other in ahead { other.slot != slot or can_share(sound, other.sound, losses) }
 }
 
-spec fn is_first_fit(
+pub spec fn is_first_fit(
   place: Place,
   request: Request,
   ahead: [Place],

@@ -115,6 +115,6 @@ fn State.has_room_for(self, job: Job?) -> Bool {
 
 // How many jobs are waiting for this room, or confirmed in it.
 pub fn State.count_open_jobs(self, room: RoomId) -> Int {
-  @jobs.all_by(it => it.waiting).values().count(job => job.sound.room == room)
+  @jobs.all_with_key(it => it.is_waiting, true).values().count(job => job.sound.room == room)
     + @confirmed_places().count(place => place.sound.room == room)
 }

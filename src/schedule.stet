@@ -1,21 +1,68 @@
 // The plan for the jobs that are saved, at one moment.
 import time { Date }
+import ../share/noise { can_share }
 import ../share/slots { Slot, slot_at }
 import ./calendar { LabTime }
-import ./planner { JobId, Place, Request, are_at_peace }
+import ./planner { JobId, Place, Request, are_at_peace, is_first_fit }
 import ./state { State }
 
 // `places` has those that are confirmed, and then one for each request in `queue`.
 pub data Schedule { clock: LabTime, queue: List<Request>, places: List<Place> }
 
 pub fn Schedule.new(db: State, now: Moment) -> Schedule {
-  claim result.queue.size <= result.places.size
+  claim result.clock == db.clock(now)
+  claim result.is_plan_for(db)
   claim are_safe_to_confirm(result.proposed(), db)
+
+  // The harm: a job never loses a session to a newer job that's only proposed, or for no reason.
+  claim every position, request in result.queue {
+    every slot in request.from..result.proposed()[position].slot {
+      not db.calendar.is_open(slot) or any other in result.places {
+        other.slot == slot
+          and not can_share(request.sound, other.sound, db.losses)
+          and (db.place_of(other.job) == other or Int(other.job) < Int(request.job))
+      }
+    }
+  }
 
   clock = db.clock(now)
   queue = waiting_jobs(db, clock)
   places = planner.plan(db.confirmed_places(), queue, db.calendar, db.losses)
   Schedule { clock, queue, places }
+}
+
+// The brief's plan: the confirmed jobs stay where they are, and each waiting job in turn, oldest
+// first, takes the earliest session that's left for it.
+pub spec fn Schedule.is_plan_for(self, db: State) -> Bool {
+  @queue.size <= @places.size
+    and @confirmed() == db.confirmed_places()
+    and is_queue(@queue, db, @clock)
+    and every position, request in @queue {
+      is_first_fit(@proposed()[position], request, @ahead_of(position), db.calendar, db.losses)
+    }
+}
+
+// Every waiting job and no other, oldest first, with its saved scores.
+spec fn is_queue(queue: [Request], db: State, clock: LabTime) -> Bool {
+  (every id: JobId {
+    if db.jobs.row(id)?.status is some(:waiting) {
+      any request in queue { request.job == id }
+    }
+  })
+    and (every request in queue {
+      db.jobs.row(request.job) is some(job)
+        and job.status is :waiting
+        and request.sound == job.sound
+        and is_first_chance(request.from, job.not_before, clock)
+    })
+    and every later in 0..queue.size {
+      every earlier in 0..later { Int(queue[earlier].job) < Int(queue[later].job) }
+    }
+}
+
+// The sessions from this one on are just those that haven't begun, and aren't before the date.
+pub spec fn is_first_chance(from: Slot, not_before: Date?, clock: LabTime) -> Bool {
+  from == if not_before is some(date) { max(clock.next, 2 * date.day_number()) } else { clock.next }
 }
 
 // These places have their jobs' saved scores, and clash with neither each other nor a confirmed
@@ -32,17 +79,18 @@ pub spec fn are_safe_to_confirm(places: [Place], db: State) -> Bool {
   }
 }
 
-// Oldest first, since the index is in the order of the jobs' numbers.
 fn waiting_jobs(db: State, clock: LabTime) -> List<Request> {
-  claim every request in result { db.jobs.row(request.job)?.sound == request.sound }
+  claim is_queue(result, db, clock)
 
-  db.jobs.all_by(it => it.waiting).map(row => {
-    job = row.value()
-    Request { job: row.key(), sound: job.sound, from: first_chance(job.not_before, clock) }
+  db.jobs.all_with_key(it => it.is_waiting, true).keys().map(id => {
+    job = db.job(id)
+    Request { job: id, sound: job.sound, from: first_chance(job.not_before, clock) }
   })
 }
 
 pub fn first_chance(not_before: Date?, clock: LabTime) -> Slot {
+  claim is_first_chance(result, not_before, clock)
+
   ready: Slot = if not_before is some(date) { slot_at(date, :morning) else 0 } else { 0 }
   max(clock.next, ready)
 }

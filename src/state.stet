@@ -43,14 +43,14 @@ pub data Job {
 
 pub data JobIndexes {
   owner: store.Index<Text>,
-  waiting: store.Index<JobId>,
+  is_waiting: store.Index<Bool>,
   session: store.Index<Slot>,
 }
 
 pub JobIndexes is store.Indexes<JobId, Job> {
-  fn add_keys(edit self, id: JobId, job: Job) {
+  fn add_keys(edit self, _id: JobId, job: Job) {
     @owner.add(job.owner_id)
-    if job.status is :waiting { @waiting.add(id) }
+    if job.status is :waiting { @is_waiting.add(true) }
     if job.status is :confirmed(slot) { @session.add(slot) }
   }
 }
