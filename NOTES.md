@@ -22,7 +22,7 @@ Confirmed sessions
 - Only a manager confirms a session, and they confirm just the jobs and scores that they were shown.
 - Nobody changes a job's room, noise or tolerance while it's in a confirmed session.
 - Nothing is confirmed in a session that is closed, has begun or has been reported on.
-- A job is only marked finished, or as needing another try, once its session has begun.
+- A job is only marked finished, or as needing another try, once its session has begun. It's only taken out before then.
 
 Who may see and do what
 - A **visitor** sees nothing but the sign-in form. People join by invitation.
@@ -31,6 +31,7 @@ Who may see and do what
 - An **admin** is a manager who also gives out roles.
 - A job's private notes are seen only by its researcher and the managers. Email addresses are seen only by managers.
 - A job is never deleted or handed to someone else, and its history is never rewritten.
+- Listing a job, changing its scores and each later step add one entry to its history, which says truly what happened, who did it and when. Nothing else adds one.
 
 ## Other rules that a user would notice
 - Noise, tolerance and loss are whole points from 0 to 100. A loss is the same in both directions.

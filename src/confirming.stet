@@ -4,7 +4,7 @@ import server/backend { Staff, Tx }
 import ../share/slots { Slot, slot_name }
 import ./planner { JobId, Place }
 import ./schedule { Schedule, are_safe_to_confirm }
-import ./state { Job, State }
+import ./state { Event, Happening, Job, State, Status }
 
 // Some of a session's jobs, with their scores, as a manager saw them.
 pub data Lineup { key slot: Slot, places: List<Place> }
@@ -26,26 +26,26 @@ export mutation confirm(_manager: Staff, edit db: State, edit tx: Tx, seen: Seen
   }
 
   seen.check_unchanged(proposal, "That session's jobs have changed. Check them, and confirm again.")
-  book(edit db, tx, proposal.places)
+  book(edit db, tx, proposal.places, slot)
 }
 
-fn book(edit db: State, tx: Tx, places: [Place]) {
-  proved require are_safe_to_confirm(places, db)
+fn book(edit db: State, tx: Tx, places: [Place], slot: Slot) {
+  proved require are_safe_to_confirm(places, db) and places.all_distinct(place => place.job)
+  proved require every place in places {
+    place.slot == slot and db.jobs.row(place.job)?.status is some(:waiting)
+  }
+
   claim if (old db).is_peaceful() { db.is_peaceful() }
+  claim every id: JobId {
+    db.jobs.row(id) == (old db).jobs.row(id) or (old db).jobs.row(id)?.status is some(:waiting)
+  }
 
-  for place in places {
-    invariant every id: JobId {
-      db.jobs.row(id)?.sound == (old db).jobs.row(id)?.sound
-        and db.jobs.row(id)?.not_before == (old db).jobs.row(id)?.not_before
-    }
+  spec ids = places.map(place => place.job)
+  claim are_moved(ids, :confirmed(slot), :confirmed(slot), tx, old db, db)
 
-    invariant every id: JobId {
-      if db.place_of(id) is some(booked) { (old db).place_of(id) == booked or places.has(booked) }
-    }
-
-    job = db.job(place.job)
-    db.jobs.put(place.job, Job { ..job, status: :confirmed(place.slot) })
-    db.record(tx, place.job, :confirmed(place.slot))
+  move_jobs(edit db, tx, places.map(place => place.job), :confirmed(slot), :confirmed(slot))
+  prove every id: JobId {
+    if db.place_of(id) is some(booked) { (old db).place_of(id) == booked or places.has(booked) }
   }
 }
 
@@ -58,9 +58,52 @@ export mutation reopen(_manager: Staff, edit db: State, edit tx: Tx, seen: Seen<
 
   confirmed = lineup(db.confirmed_places(), slot)
   seen.check_unchanged(confirmed, "That session's jobs have changed. Check them, and try again.")
-  for place in confirmed.places {
-    job = db.job(place.job)
-    db.jobs.put(place.job, Job { ..job, status: :waiting })
-    db.record(tx, place.job, :taken_out(slot))
+  ids = db.jobs.all_with_key(it => it.session, slot).keys()
+  move_jobs(edit db, tx, ids, :waiting, :taken_out(slot))
+}
+
+// Gives each of these jobs a new status, and one entry in its history.
+fn move_jobs(edit db: State, tx: Tx, ids: [JobId], status: Status, what: Happening) {
+  proved require ids.all_distinct(id => id)
+  claim are_moved(ids, status, what, tx, old db, db)
+
+  for done, id in ids {
+    invariant are_moved(ids[..done], status, what, tx, old db, db)
+
+    prove not ids[..done].has(id)
+    prove every other: JobId {
+      ids[..done + 1].has(other) == (other == id or ids[..done].has(other))
+    }
+
+    db.jobs.put(id, Job { ..db.job(id), status })
+    db.record(tx, id, what)
   }
+}
+
+// Just these jobs have changed, in their status alone, and each has gained just this entry.
+spec fn are_moved(
+  ids: [JobId],
+  status: Status,
+  what: Happening,
+  tx: Tx,
+  before: State,
+  after: State,
+) -> Bool {
+  (every id: JobId {
+    if ids.has(id) {
+      before.jobs.row(id) is some(job)
+        and after.jobs.row(id) == Job { ..job, status }
+        and after.entry_count(id) == before.entry_count(id) + 1
+    } else {
+      after.jobs.row(id) == before.jobs.row(id) and after.entry_count(id) == before.entry_count(id)
+    }
+  })
+    and every key: (JobId, Int) {
+      if ids.has(key.0) and key.1 == before.entry_count(key.0) {
+        before.history.row(key) is none
+          and after.history.row(key) == Event { at: tx.now, by_id: tx.user_id, what }
+      } else {
+        after.history.row(key) == before.history.row(key)
+      }
+    }
 }

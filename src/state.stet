@@ -115,8 +115,18 @@ pub fn State.room_name(self, id: RoomId) -> Text {
 }
 
 pub fn State.record(edit self, tx: saved_state.Tx, id: JobId, take what: Happening) {
+  spec key = (id, old @entry_count(id))
+  claim identical(self, State { ..old self, history: @history })
+  claim @history.differs_only_at(old @history, key) and (old @history).row(key) is none
+  claim @history.row(key) == Event { at: tx.now, by_id: tx.user_id, what }
+  claim every job: JobId {
+    @entry_count(job) == (old self).entry_count(job) + if job == id { 1 } else { 0 }
+  }
+
   @history.insert((id, @history.count_under(id)), Event { at: tx.now, by_id: tx.user_id, what })
 }
+
+pub spec fn State.entry_count(self, id: JobId) -> Int { @history.count_in(:under(id)) }
 
 // Where the lab's clock stands. New hours, a new zone or the end of summer time can turn it back,
 // but never into a session that has been reported on. The planner no longer sees the jobs that ran

@@ -1,6 +1,6 @@
 // These tests break each rule on purpose. The mutations never do, so nothing else would notice if a
 // rule were weakened or removed.
-import ../share/noise { one_wall, sound }
+import ../share/noise { Points, one_wall, sound }
 
 // The rules run at midnight before session 0, unless a test says otherwise.
 const after_session_began = Moment.epoch() + 10h
@@ -23,10 +23,18 @@ fn anns_lab() -> State {
 
 // Returns the name of the rule that this edit breaks, or "" if it's allowed. Mia is the manager.
 fn broken_by(user_id: Str, now: Moment = Moment.epoch(), make_edit: fn(edit State)) -> Text {
+  broken_in(anns_lab(), user_id, now, (db, _) => make_edit(edit db))
+}
+
+fn broken_in(
+  before: State,
+  user_id: Str,
+  now: Moment,
+  make_edit: fn(edit State, saved_state.Tx),
+) -> Text {
   role: Role = if user_id == "mia" { :manager } else { :researcher }
-  before = anns_lab()
   var after = copy before, tx = saved_state.fake_tx(user_id, now, role.rank())
-  make_edit(edit after)
+  make_edit(edit after, tx)
   saved_state.run_rules(before, after, edit tx)
   if tx.broken_rule is some(rule) { "{rule.text()}" } else { "" }
 }
@@ -34,6 +42,22 @@ fn broken_by(user_id: Str, now: Moment = Moment.epoch(), make_edit: fn(edit Stat
 fn change(edit db: State, id: Int, make_edit: fn(edit Job)) {
   _ = db.jobs.update(JobId(id), make_edit)
 }
+
+// The same, for a change that saves one job and adds these entries to its history.
+fn broken_by_step(
+  user_id: Str,
+  id: Int,
+  job: Job,
+  entries: [Happening],
+  now: Moment = Moment.epoch(),
+) -> Text {
+  broken_in(anns_lab(), user_id, now, (db, tx) => {
+    db.jobs.put(JobId(id), job)
+    for what in entries { db.record(tx, JobId(id), what) }
+  })
+}
+
+fn with_status(id: Int, status: Status) -> Job { Job { ..anns_lab().job(JobId(id)), status } }
 
 test "only a manager can set someone else's name" {
   expect broken_by(each("ann", "mia"), db => db.names.put("ann", "Ann")) == ""
@@ -51,7 +75,8 @@ test "only a manager sets up the lab" {
 test "a job is listed and edited only by its researcher, who can't delete it or give it away" {
   rule = "a job is listed and edited only by its researcher"
   anns = Job { owner_id: "ann", title: "Thud", sound: sound(1, 0, 0) }
-  expect broken_by("ann", db => db.jobs.put(JobId(each(1, 3)), anns)) == ""
+  expect broken_by_step("ann", 1, anns, [:rescored(anns.sound)]) == ""
+  expect broken_by_step("ann", 3, anns, [:listed(anns.sound)]) == ""
   expect broken_by(each("bo", "mia"), db => db.jobs.put(JobId(each(1, 3)), anns)) == rule
   expect broken_by("ann", db => db.jobs.remove(JobId(1))) == rule
   expect broken_by("ann", db => change(edit db, 1, job => { job.owner_id = "bo" })) == rule
@@ -66,9 +91,9 @@ test "a confirmed job's scores don't change, though its title may" {
 
 test "only a manager confirms a job, or moves someone else's" {
   rule = "only a manager confirms, or moves another's job"
-  expect broken_by("mia", db => change(edit db, 1, job => { job.status = :confirmed(0) })) == ""
+  expect broken_by_step("mia", 1, with_status(1, :confirmed(0)), [:confirmed(0)]) == ""
   expect broken_by("ann", db => change(edit db, 1, job => { job.status = :confirmed(0) })) == rule
-  expect broken_by("ann", db => change(edit db, 2, job => { job.status = :waiting })) == ""
+  expect broken_by_step("ann", 2, with_status(2, :waiting), [:taken_out(0)]) == ""
   expect broken_by("bo", db => change(edit db, 2, job => { job.status = :waiting })) == rule
 }
 
@@ -81,7 +106,140 @@ test "a job is confirmed before its session begins, and finished after" {
   expect broken_by_status(1, :confirmed(0), after_session_began) == rule
   expect broken_by_status(1, :finished, after_session_began) == rule
   expect broken_by_status(2, :finished, Moment.epoch()) == rule
-  expect broken_by_status(2, :finished, after_session_began) == ""
+  expect broken_by_step(
+    "mia",
+    2,
+    with_status(2, :finished),
+    [reported(:finished)],
+    after_session_began,
+  ) == ""
+}
+
+fn reported(outcome: Outcome, slot: Slot = 0, noise: Points = 0) -> Happening {
+  :reported(Report { slot, sound: sound(2, noise, 50), outcome, remark: "" })
+}
+
+test "a job that's finished or withdrawn stays that way" {
+  var before = anns_lab()
+  (from, to) =
+    (each(Status.finished, :withdrawn), each(Status.waiting, :confirmed(1), :finished, :withdrawn))
+  change(edit before, 1, job => { job.status = from })
+  broken = broken_in(before, "mia", Moment.epoch(), (db, _) => change(edit db, 1, job => {
+    job.status = to
+  }))
+
+  expect broken
+    == if from == to { "" } else { "a job is confirmed before its session, and finished after" }
+}
+
+test "a job is taken out before its session begins, and gets another try after" {
+  rule = "a job is taken out before its session, and reported on after"
+  (start, waiting) = (Moment.epoch() + 9h, with_status(2, :waiting))
+  expect broken_by_step("ann", 2, waiting, [:taken_out(0)], start - 1ms) == ""
+  expect broken_by_step("ann", 2, waiting, [:taken_out(0)], start) == rule
+  expect broken_by_step("ann", 2, waiting, [reported(:another_try)], start - 1ms) == rule
+  expect broken_by_step("ann", 2, waiting, [reported(:another_try)], start) == ""
+}
+
+test "nothing is confirmed in a session that has been reported on, even if the clock goes back" {
+  var before = anns_lab()
+  change(edit before, 2, job => { job.status = :finished })
+  before.record(saved_state.fake_tx("ann", after_session_began), JobId(2), reported(:finished))
+  slot = each(0, 1)
+  broken = broken_in(before, "mia", Moment.epoch(), (db, tx) => {
+    change(edit db, 1, job => { job.status = :confirmed(slot) })
+    db.record(tx, JobId(1), :confirmed(slot))
+  })
+
+  expect broken
+    == if slot == 0 { "a job is confirmed before its session, and finished after" } else { "" }
+}
+
+test "a new job can't jump the queue, or leave a gap for another to" {
+  job = with_status(1, :waiting)
+  expect broken_by_step("ann", each(-1, 0, 4), job, [:listed(job.sound)])
+    == "a new job takes the next number"
+}
+
+test "no step and no new score is left out of the history" {
+  rule = "a job's steps and scores go in its history"
+  hum = with_status(1, :waiting)
+  expect broken_by_step("ann", 3, hum, []) == rule
+  expect broken_by_step("ann", 1, Job { ..hum, sound: sound(1, 79, 100) }, []) == rule
+  expect broken_by_step("mia", 1, with_status(1, each(Status.withdrawn, :confirmed(0))), []) == rule
+  expect broken_by_step("ann", 2, with_status(2, :waiting), []) == rule
+  expect broken_by_step("ann", 2, with_status(2, :finished), [], after_session_began) == rule
+}
+
+test "an entry can't be put in someone else's name, or given another time" {
+  (by_id, at) = (each(Text("ann"), "mia"), each(Moment.epoch(), Moment.epoch() + 1ms))
+  broken = broken_by("mia", db => {
+    change(edit db, 1, job => { job.status = :withdrawn })
+    db.history.put((JobId(1), 0), Event { at, by_id, what: :withdrawn })
+  })
+
+  is_honest = by_id == "mia" and at == Moment.epoch()
+  expect broken == if is_honest { "" } else { "an entry says who made the change, and when" }
+}
+
+// A change to one of Ann's jobs, and the only entry that describes it.
+data Step { id: Int, job: Job, entry: Happening?, now: Moment = Moment.epoch() }
+
+fn honest_steps() -> List<Step> {
+  (hum, quieter) = (with_status(1, :waiting), sound(1, 79, 100))
+  [
+    Step { id: 3, job: hum, entry: :listed(hum.sound) },
+    Step { id: 1, job: Job { ..hum, title: "Drone" }, entry: none },
+    Step { id: 1, job: Job { ..hum, sound: quieter }, entry: :rescored(quieter) },
+    Step { id: 1, job: with_status(1, :withdrawn), entry: :withdrawn },
+    Step { id: 1, job: with_status(1, :confirmed(0)), entry: :confirmed(0) },
+    Step { id: 2, job: with_status(2, :waiting), entry: :taken_out(0) },
+    Step {
+      id: 2,
+      job: with_status(2, :finished),
+      entry: reported(:finished),
+      now: after_session_began,
+    },
+    Step {
+      id: 2,
+      job: with_status(2, :waiting),
+      entry: reported(:another_try),
+      now: after_session_began,
+    },
+  ]
+}
+
+test "a change takes the entry that describes it, once, and no other" {
+  near_misses: List<Happening> = [
+    :listed(sound(1, 0, 0)),
+    :rescored(sound(1, 80, 100)),
+    :confirmed(1),
+    :taken_out(1),
+    reported(:finished, slot: 1),
+    reported(:finished, noise: 1),
+  ]
+
+  for step in honest_steps() {
+    user_id = if step.job.status is :confirmed(_) { "mia" } else { "ann" }
+    for entry in honest_steps().filter_map(it => copy it.entry) + near_misses {
+      expect (broken_by_step(user_id, step.id, step.job, [entry], step.now) == "")
+        == (entry == step.entry)
+      expect broken_by_step(user_id, step.id, step.job, [entry, entry], step.now)
+        == "a job's next entry describes its change"
+    }
+  }
+}
+
+test "an entry can't hide a second change, or be about no job" {
+  rule = "a job's next entry describes its change"
+  both = Job { ..with_status(1, :withdrawn), sound: sound(1, 0, 0) }
+  expect broken_by_step("ann", 1, both, [each(Happening.withdrawn, :rescored(both.sound))]) == rule
+  expect broken_in(
+    anns_lab(),
+    "ann",
+    Moment.epoch(),
+    (db, tx) => db.record(tx, JobId(3), :withdrawn),
+  ) == rule
 }
 
 test "only its researcher writes a job's notes" {
@@ -96,8 +254,9 @@ test "the history is never rewritten" {
 
 test "a loss can't be lowered so far that confirmed jobs clash" {
   loss = each(29, 30)
-  broken = broken_by("mia", db => {
+  broken = broken_in(anns_lab(), "mia", Moment.epoch(), (db, tx) => {
     change(edit db, 1, job => { job.status = :confirmed(0) })
+    db.record(tx, JobId(1), :confirmed(0))
     db.losses.set(RoomId(1), RoomId(2), loss)
   })
 
@@ -109,6 +268,6 @@ test "a session or a room can't be taken away from the jobs that need it" {
   retired = Room { name: "Old", is_retired: true }
   expect broken_by("mia", db => db.rooms.put(RoomId(each(1, 2)), retired)).contains("has a room")
   expect broken_by("mia", db => db.rooms.put(RoomId(3), retired)) == ""
-  expect broken_by("ann", db => change(edit db, 1, job => { job.sound = sound(9, 0, 0) }))
-    .contains("has a room")
+  lost = Job { ..with_status(1, :waiting), sound: sound(9, 0, 0) }
+  expect broken_by_step("ann", 1, lost, [:rescored(lost.sound)]).contains("has a room")
 }
