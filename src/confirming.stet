@@ -15,7 +15,35 @@ pub fn lineup(places: [Place], slot: Slot) -> Lineup {
 
 // Confirms the jobs that are proposed for a session. `seen` is only compared with them.
 export mutation confirm(_manager: Staff, edit db: State, edit tx: Tx, seen: Seen<Lineup>) {
+  // It's refused unless the manager saw the plan as it stands, and never refused if they did.
+  spec chosen = seen.value.slot
+  spec shown = seen.value.places
+  spec proposed = lineup(Schedule(old db, old tx.now).proposed(), chosen).places
+  claim succeeds == (shown == proposed and not shown.is_empty())
+
+  // The jobs that they saw are confirmed, with the scores that they saw, and no others.
+  spec ids = shown.map(place => place.job)
+  claim if succeeds {
+    are_moved(ids, :confirmed(chosen), :confirmed(chosen), tx, old db, db)
+      and every place in shown { db.place_of(place.job) == place }
+  } else {
+    identical(db, old db)
+  }
+
+  // They were waiting, and the session is open and hasn't begun.
+  claim if succeeds {
+    chosen >= (old db).clock(tx.now).next
+      and db.calendar.is_open(chosen)
+      and every id in ids { (old db).jobs.row(id)?.status is some(:waiting) }
+  }
+
+  claim if (old db).is_peaceful() { db.is_peaceful() }
+
   (slot, schedule) = (seen.value.slot, Schedule(db, tx.now))
+  prove every place in schedule.proposed() {
+    place.slot >= schedule.clock.next and db.calendar.is_open(place.slot)
+  }
+
   if slot < schedule.clock.next {
     fail calls.invalid("{slot_name(slot)} has begun, so its jobs have moved to later sessions.")
   }
@@ -26,31 +54,27 @@ export mutation confirm(_manager: Staff, edit db: State, edit tx: Tx, seen: Seen
   }
 
   seen.check_unchanged(proposal, "That session's jobs have changed. Check them, and confirm again.")
-  book(edit db, tx, proposal.places, slot)
-}
-
-fn book(edit db: State, tx: Tx, places: [Place], slot: Slot) {
-  proved require are_safe_to_confirm(places, db) and places.all_distinct(place => place.job)
-  proved require every place in places {
-    place.slot == slot and db.jobs.row(place.job)?.status is some(:waiting)
-  }
-
-  claim if (old db).is_peaceful() { db.is_peaceful() }
-  claim every id: JobId {
-    db.jobs.row(id) == (old db).jobs.row(id) or (old db).jobs.row(id)?.status is some(:waiting)
-  }
-
-  spec ids = places.map(place => place.job)
-  claim are_moved(ids, :confirmed(slot), :confirmed(slot), tx, old db, db)
-
-  move_jobs(edit db, tx, places.map(place => place.job), :confirmed(slot), :confirmed(slot))
+  prove are_safe_to_confirm(proposal.places, db)
+  prove every id in ids { db.jobs.row(id)?.status is some(:waiting) }
+  move_jobs(edit db, tx, proposal.places.map(it => it.job), :confirmed(slot), :confirmed(slot))
   prove every id: JobId {
-    if db.place_of(id) is some(booked) { (old db).place_of(id) == booked or places.has(booked) }
+    if db.place_of(id) is some(booked) { (old db).place_of(id) == booked or shown.has(booked) }
   }
 }
 
 // Returns all of a session's confirmed jobs to the queue.
 export mutation reopen(_manager: Staff, edit db: State, edit tx: Tx, seen: Seen<Lineup>) {
+  // It moves the jobs that the manager saw, and no others.
+  claim if succeeds {
+    every id: JobId {
+      if any place in seen.value.places { place.job == id } {
+        db.jobs.row(id)?.status is some(:waiting)
+      } else {
+        db.jobs.row(id) == (old db).jobs.row(id)
+      }
+    }
+  }
+
   slot = seen.value.slot
   if slot < db.clock(tx.now).next {
     fail calls.invalid("{slot_name(slot)} has begun, so report on its jobs instead.")
@@ -89,15 +113,17 @@ spec fn are_moved(
   before: State,
   after: State,
 ) -> Bool {
-  (every id: JobId {
-    if ids.has(id) {
-      before.jobs.row(id) is some(job)
-        and after.jobs.row(id) == Job { ..job, status }
-        and after.entry_count(id) == before.entry_count(id) + 1
-    } else {
-      after.jobs.row(id) == before.jobs.row(id) and after.entry_count(id) == before.entry_count(id)
-    }
-  })
+  after.jobs.size() == before.jobs.size()
+    and (every id: JobId {
+      if ids.has(id) {
+        before.jobs.row(id) is some(job)
+          and after.jobs.row(id) == Job { ..job, status }
+          and after.entry_count(id) == before.entry_count(id) + 1
+      } else {
+        after.jobs.row(id) == before.jobs.row(id)
+          and after.entry_count(id) == before.entry_count(id)
+      }
+    })
     and every key: (JobId, Int) {
       if ids.has(key.0) and key.1 == before.entry_count(key.0) {
         before.history.row(key) is none

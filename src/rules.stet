@@ -95,9 +95,27 @@ pub State is saved_state.Stored {
       tx.keeps_rule("a job is taken out before its session, and reported on after", is_timely)
     proved require kept_times
 
-    // No mutation even tries to save a clash. `invariants` would refuse one too.
+    // No mutation even tries to save a clash, or a job in a closed session. `invariants` would
+    // refuse those too.
     if not tx.skips_proof {
       proved require if before.is_peaceful() { after.is_peaceful() }
+      proved require if before.keeps_closures() { after.keeps_closures() }
+
+      // `is_peaceful` forgets a job that has been reported on, so its session takes no more.
+      proved require every id: JobId {
+        if after.place_of(id) is some(place) and before.has_report(place.slot) {
+          before.place_of(id) == place
+        }
+      }
+
+      // The harms: two jobs are shown in one room at once, or a new job goes ahead of an old one.
+      proved require if before.is_peaceful() and before.keeps_used_rooms() {
+        after.keeps_used_rooms()
+      }
+
+      proved require if before.is_numbered() {
+        after.is_numbered() and lists_at_the_back(before, after)
+      }
     }
   }
 
@@ -115,6 +133,49 @@ pub State is saved_state.Stored {
 
     checks.guard_rule("a job that's still to run has a room that's in use", has_room)
   }
+}
+
+spec fn State.keeps_closures(self) -> Bool {
+  every id: JobId {
+    if @place_of(id) is some(place) { @calendar.is_open(place.slot) }
+  }
+}
+
+// A job that has been reported on had its room to itself in that session. Its neighbors' noise
+// isn't compared, since the losses may have been measured again since.
+spec fn State.keeps_used_rooms(self) -> Bool {
+  every key: (JobId, Int) {
+    if @history.row(key)?.what is some(:reported(report)) {
+      (every id: JobId {
+        if @place_of(id) is some(place) {
+          place.slot != report.slot or place.sound.room != report.sound.room
+        }
+      })
+        and every other_key: (JobId, Int) {
+          if other_key != key and @history.row(other_key)?.what is some(:reported(other)) {
+            other.slot != report.slot or other.sound.room != report.sound.room
+          }
+        }
+    }
+  }
+}
+
+spec fn State.is_numbered(self) -> Bool {
+  every id: JobId { @jobs.row(id) is none or Int(id) <= @jobs.size() }
+}
+
+spec fn lists_at_the_back(before: State, after: State) -> Bool {
+  every id: JobId {
+    if before.jobs.row(id) is none and after.jobs.row(id) is not none {
+      every older: JobId { before.jobs.row(older) is none or Int(older) < Int(id) }
+    }
+  }
+}
+
+// The proofs above go from one change to the next, and this is where they start.
+pub proof fn a_new_lab_is_in_order() {
+  spec lab = State {}
+  claim lab.is_peaceful() and lab.keeps_closures() and lab.keeps_used_rooms() and lab.is_numbered()
 }
 
 // `was` is none for a job that's being listed, and `job` would be for one that's being deleted.
