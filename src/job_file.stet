@@ -8,7 +8,7 @@ import ./jobs { Details, Standing, details_of, standing_of }
 import ./planner { JobId }
 import ./schedule { Schedule }
 import ./state { State }
-import ./waits { Wait, wait_at }
+import ./waits { Wait, explains_turn, wait_at }
 
 // Only a waiting job has a `wait`.
 pub data JobFile {
@@ -21,6 +21,18 @@ pub data JobFile {
 }
 
 export query get(user: User, db: State, now: Now, id: JobId) -> JobFile {
+  // A waiting job's screen has all of its conflicts.
+  spec plan = Schedule(db, now)
+  claim if succeeds {
+    (result.wait is not none) == (db.jobs.row(id)?.status is some(:waiting))
+  }
+
+  claim if succeeds and result.wait is some(wait) {
+    any position in 0..plan.queue.size {
+      plan.queue[position].job == id and explains_turn(wait, db, plan, position, none)
+    }
+  }
+
   (job, schedule) = (access.job_to_read(db, id), Schedule(db, now))
   JobFile {
     card: card(db, user, schedule, id),

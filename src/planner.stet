@@ -86,6 +86,10 @@ fn blocked_slots(sound: Sound, ahead: [Place], losses: Losses) -> Set<Int> {
 
 // The places that kept a request out of the sessions before `slot`.
 pub fn obstacles(request: Request, slot: Slot, ahead: [Place], losses: Losses) -> List<Place> {
+  claim result == ahead.filter(
+    other => request.from <= other.slot < slot and not can_share(request.sound, other.sound, losses)
+  )
+
   // Nobody is blamed for a wait that they didn't cause.
   claim every other in result {
     ahead.has(other)

@@ -104,6 +104,14 @@ pub fn Schedule.ahead_of(self, position: Int) -> [Place] {
 }
 
 // Counting from 0. Only a job that's waiting has one.
-pub fn Schedule.position_of(self, id: JobId) -> Int? { @queue.find_where(it => it.job == id) }
+pub fn Schedule.position_of(self, id: JobId) -> Int? {
+  claim if result is some(position) {
+    0 <= position < @queue.size and @queue[position].job == id
+  } else {
+    every request in @queue { request.job != id }
+  }
+
+  @queue.find_where(it => it.job == id)
+}
 
 pub fn Schedule.slot_of(self, id: JobId) -> Slot? { @places.first_where(it => it.job == id)?.slot }

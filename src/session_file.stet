@@ -1,14 +1,14 @@
 // All that's known about one session, for its own screen.
 import time { Date }
 import server/backend { Now, User }
-import ../share/noise { Points }
+import ../share/noise { Points, can_share }
 import ../share/slots { Half, Slot, slot_at }
 import ./board { Session, off_the_calendar, session_at }
 import ./cards { Card, card }
 import ./planner { JobId, Place, Request }
 import ./schedule { Schedule }
 import ./state { State }
-import ./waits { Conflict, conflict }
+import ./waits { Conflict, conflict, names }
 
 // The loudest thing that a job hears from the others in its session.
 pub data Level { listener: JobId, source: JobId, source_title: Text, heard: Points }
@@ -27,6 +27,18 @@ pub data SessionFile {
 const max_kept_out = 20
 
 export query get(user: User, db: State, now: Now, date: Date, half: Half) -> SessionFile {
+  // It counts every job that passes over this session, and tells why for the oldest 20.
+  claim if succeeds and Schedule(db, now) returns plan {
+    passing = range_list(0, plan.queue.size)
+      .filter(position => passes_over(db, plan, position, result.session.slot))
+    result.session.slot == 2 * date.day_number() + Int(half)
+      and result.kept_out_count == passing.size
+      and result.kept_out.size == min(passing.size, 20)
+      and every i, job in result.kept_out {
+        tells_why(job, db, plan, passing[i], result.session.slot)
+      }
+  }
+
   slot = slot_at(date, half) else fail off_the_calendar()
   schedule = Schedule(db, now)
   session = session_at(db, user, schedule, slot)
@@ -56,7 +68,30 @@ fn loudest(db: State, listener: Place, places: [Place]) -> Level? {
   }
 }
 
+// The job at this position in the queue was ready for the session, and has a later one.
+spec fn passes_over(db: State, schedule: Schedule, position: Int, slot: Slot) -> Bool {
+  0 <= position < schedule.queue.size <= schedule.places.size
+    and db.calendar.is_open(slot)
+    and schedule.queue[position].from <= slot < schedule.proposed()[position].slot
+}
+
+// It names just the jobs that are ahead of this one and clash with it there, and there's always
+// one.
+spec fn tells_why(job: KeptOut, db: State, schedule: Schedule, position: Int, slot: Slot) -> Bool {
+  request = schedule.queue[position]
+  blocking = schedule.ahead_of(position)
+    .filter(other => other.slot == slot and not can_share(request.sound, other.sound, db.losses))
+  job.card.id == request.job
+    and job.conflicts.size == blocking.size
+    and blocking.size > 0
+    and every i, named in job.conflicts { names(named, request.sound, blocking[i], db.losses) }
+}
+
 fn positions_kept_out(db: State, schedule: Schedule, slot: Slot) -> List<Int> {
+  proved require schedule.queue.size <= schedule.places.size
+  claim result == range_list(0, schedule.queue.size)
+    .filter(position => passes_over(db, schedule, position, slot))
+
   var positions = List<Int>()
   if not db.calendar.is_open(slot) { return positions }
   for position, request in schedule.queue {
@@ -67,6 +102,9 @@ fn positions_kept_out(db: State, schedule: Schedule, slot: Slot) -> List<Int> {
 }
 
 fn kept_out(db: State, user: User, schedule: Schedule, position: Int, slot: Slot) -> KeptOut {
+  proved require schedule.is_plan_for(db) and passes_over(db, schedule, position, slot)
+  claim tells_why(result, db, schedule, position, slot)
+
   request = Request { ..schedule.queue[position], from: slot }
   obstacles = planner.obstacles(request, slot + 1, schedule.ahead_of(position), db.losses)
   KeptOut {

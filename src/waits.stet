@@ -1,11 +1,11 @@
 // Names the conflict behind each wait.
 import time { Date }
 import server/backend { Now, User }
-import ../share/noise { Clash, Losses, Sound, clash }
+import ../share/noise { Clash, Losses, Sound, can_share, clash }
 import ../share/slots { Slot, date_of }
 import ./calendar { LabTime }
 import ./cards { Card, card }
-import ./planner { JobId, Place, Request }
+import ./planner { JobId, Place, Request, is_first_fit }
 import ./schedule { Schedule, first_chance }
 import ./state { State }
 
@@ -29,11 +29,20 @@ pub data QueuedJob { card: Card, wait: Wait }
 
 // Every waiting job, oldest first, with the first conflict that holds it up.
 export query queue(user: User, db: State, now: Now) -> List<QueuedJob> {
+  spec plan = Schedule(db, now)
+  claim succeeds and result.size == plan.queue.size
+  claim succeeds and every position, row in result {
+    row.card.id == plan.queue[position].job and explains_turn(row.wait, db, plan, position, 1)
+  }
+
   schedule = Schedule(db, now)
   List.filled_by(schedule.queue.size, position => queued_job(db, user, schedule, position))
 }
 
 pub fn queued_job(db: State, user: User, schedule: Schedule, position: Int) -> QueuedJob {
+  claim result.card.id == schedule.queue[position].job
+  claim explains_turn(result.wait, db, schedule, position, 1)
+
   QueuedJob {
     card: card(db, user, schedule, schedule.queue[position].job),
     wait: wait_at(db, schedule, position, limit: 1),
@@ -43,18 +52,79 @@ pub fn queued_job(db: State, user: User, schedule: Schedule, position: Int) -> Q
 // Where a job with these scores would go. If `id` is waiting, the job takes its turn in the queue,
 // and otherwise it goes last. There's no answer for a date that a job couldn't have.
 export query forecast(db: State, now: Now, sound: Sound, not_before: Date?, id: JobId?) -> Wait? {
+  spec plan = Schedule(db, now)
+  claim succeeds and (result is none) == (not_before is some(date) and plan.clock.is_too_far(date))
+  claim if succeeds and result is some(wait) {
+    turn = (if id is some(known) { plan.position_of(known) } else { none }) else plan.queue.size
+    wish = Request { job: JobId(0), sound, from: first_chance(not_before, plan.clock) }
+    place = Place { job: wish.job, sound, slot: wait.slot }
+    is_first_fit(place, wish, plan.ahead_of(turn), db.calendar, db.losses)
+      and explains(wait, sound, wish.from, plan.ahead_of(turn), db.losses, 3)
+  }
+
   schedule = Schedule(db, now)
   if not_before is some(date) and schedule.clock.is_too_far(date) { return none }
-  job = id else JobId(db.jobs.size() + 1)
-  ahead = schedule.ahead_of(schedule.position_of(job) else schedule.queue.size)
-  request = Request { job, sound, from: first_chance(not_before, schedule.clock) }
+  turn: Int? = if id is some(known) { schedule.position_of(known) } else { none }
+  ahead = schedule.ahead_of(turn else schedule.queue.size)
+  request = Request {
+    job: id else JobId(db.jobs.size() + 1),
+    sound,
+    from: first_chance(not_before, schedule.clock),
+  }
+
   slot = planner.first_fit(request, ahead, db.calendar, db.losses).slot
   explain(db, schedule.clock, request, slot, ahead, limit: 3)
 }
 
-pub fn wait_at(db: State, schedule: Schedule, position: Int, limit: Int? = none) -> Wait {
+pub fn wait_at(db: State, schedule: Schedule, position: Int, limit: Size? = none) -> Wait {
+  claim explains_turn(result, db, schedule, position, limit)
+
   (request, slot) = (schedule.queue[position], schedule.proposed()[position].slot)
   explain(db, schedule.clock, request, slot, schedule.ahead_of(position), limit)
+}
+
+// The wait of the job that has this position in the queue.
+pub spec fn explains_turn(
+  wait: Wait,
+  db: State,
+  schedule: Schedule,
+  position: Int,
+  limit: Int?,
+) -> Bool {
+  request = schedule.queue[position]
+  wait.slot == schedule.proposed()[position].slot
+    and explains(wait, request.sound, request.from, schedule.ahead_of(position), db.losses, limit)
+}
+
+// The wait counts every job ahead that clashes in a session on the way. It names the earliest of
+// them, up to the limit, and nobody else.
+spec fn explains(
+  wait: Wait,
+  sound: Sound,
+  from: Slot,
+  ahead: [Place],
+  losses: Losses,
+  limit: Int?,
+) -> Bool {
+  blocking = ahead.filter(
+    other => from <= other.slot < wait.slot and not can_share(sound, other.sound, losses)
+  )
+  wait.conflict_count == blocking.size
+    and wait.conflicts.size == min(blocking.size, limit else blocking.size)
+    and (every named in wait.conflicts {
+      any other in blocking { names(named, sound, other, losses) }
+    })
+    and every other in blocking {
+      (any named in wait.conflicts { names(named, sound, other, losses) })
+        or (wait.conflicts.size < blocking.size
+          and every named in wait.conflicts { named.slot <= other.slot })
+    }
+}
+
+pub spec fn names(named: Conflict, sound: Sound, other: Place, losses: Losses) -> Bool {
+  named.job == other.job
+    and named.slot == other.slot
+    and clash(sound, other.sound, losses) == named.clash
 }
 
 fn explain(
@@ -63,8 +133,11 @@ fn explain(
   request: Request,
   slot: Slot,
   ahead: [Place],
-  limit: Int?,
+  limit: Size?,
 ) -> Wait {
+  claim result.slot == slot
+    and explains(result, request.sound, request.from, ahead, db.losses, limit)
+
   var obstacles = planner.obstacles(request, slot, ahead, db.losses)
   conflict_count = obstacles.size
   obstacles.sort_by(other => other.slot)
@@ -94,6 +167,8 @@ fn closures(db: State, request: Request, until: Slot) -> List<Closure> {
 }
 
 pub fn conflict(db: State, sound: Sound, other: Place) -> Conflict {
+  claim names(result, sound, other, db.losses)
+
   kind = clash(sound, other.sound, db.losses) else panic("an obstacle is a job that clashes")
   hears = "would hear {level(sound, other.sound, db.losses)} from this job, and tolerates only {other.sound.tolerance}."
   sends = "would send {level(other.sound, sound, db.losses)} to this job, which tolerates only {sound.tolerance}."
