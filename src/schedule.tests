@@ -1,64 +1,116 @@
-// Compares the plan for saved jobs with a slow model, which fills one session at a time where the
-// planner takes one job at a time.
+// Compares the plan for saved jobs, and all that's said about it, with the model in model.tests.
+import server/backend { fake_user }
 import ../share/noise { Points, RoomId, Sound }
-import ./state { Job, Status }
+import ../share/slots { date_of, half_of }
+import ./agenda
+import ./job_file
+import ./model { Fate, Listing, Model, Scores, indexes, reasons_in, sitting_in }
+import ./session_file
+import ./state { Job, Room, Status }
+import ./waits
 
-type FewRooms = Int where 1 <= it <= 3
+type FewRooms = Int where 1 <= it <= 4
 type FewDays = Int where -2 <= it <= 8
+type FewSlots = Int where 14 <= it <= 26
 
 // A job's date is some days from today, and may have passed.
-data Drawn { room: FewRooms, noise: Points, tolerance: Points, days: FewDays?, fate: Fate }
+data Wish { room: FewRooms, noise: Points, tolerance: Points, days: FewDays? }
+data Drawn { wish: Wish, fate: DrawnFate }
 
+// Two cases wait, so that queues are long enough to matter.
+type DrawnFate = waits | waits_too | confirmed(FewDays) | finished | withdrawn
 type FewJobs = List<Drawn> where it.size <= 12
-type Fate = waits | confirmed(FewDays) | finished | withdrawn
+type Choice = open | drill | visit
+
+// `walls` has the loss for each pair of rooms, and `choices` the sessions that a manager has set.
+data Lab { jobs: FewJobs, walls: [Points?; 6], choices: List<(FewSlots, Choice)> }
+
+const pairs = [(1, 2), (3, 1), (1, 4), (2, 3), (4, 2), (3, 4)]
+const room_names: [Str] = ["Anechoic", "Reverb", "Booth", "Den"]
 
 // Ten in the morning on Thursday 8 January 1970, whose sessions are 14 and 15.
 const now = Moment.epoch() + 178h
 
-fn saved(drawn: Drawn) -> Job {
-  status: Status = match drawn.fate {
-    :waits => :waiting
-    :confirmed(offset) => :confirmed(15 + offset)
-    :finished => :finished
-    :withdrawn => :withdrawn
-  }
-
-  Job {
-    owner_id: "ann",
-    title: "Job",
-    sound: Sound { room: RoomId(drawn.room), noise: drawn.noise, tolerance: drawn.tolerance },
-    not_before: drawn.days.map(days => Date.from_day_number(7 + days)),
-    status,
-  }
+fn Wish.sound(self) -> Sound {
+  Sound { room: RoomId(@room), noise: @noise, tolerance: @tolerance }
 }
 
-// `wall` is the loss between rooms 1 and 2. The others have none.
-fn get_along(a: Drawn, b: Drawn, wall: Int) -> Bool {
-  loss = if a.room + b.room == 3 { wall } else { 0 }
-  a.room != b.room and a.noise <= b.tolerance + loss and b.noise <= a.tolerance + loss
+fn Wish.not_before(self) -> Date? { @days.map(days => Date.from_day_number(7 + days)) }
+
+fn Wish.scores(self) -> Scores {
+  Scores { room: @room, noise: @noise, tolerance: @tolerance, day: @days.map(days => 7 + days) }
 }
 
-fn model(jobs: [Drawn], wall: Int) -> List<Int?> {
-  var slots: List<Int?> =
-    jobs.map(job => if job.fate is :confirmed(n) { some(15 + n) } else { none })
-  for slot in 15..40 + 2 * jobs.size {
-    is_weekend = slot / 2 % 7 is 2 | 3
-    for i, job in jobs {
-      is_ready = job.fate is :waits and slots[i] is none and slot / 2 >= 7 + (job.days else 0)
-      fits = List.filled_by(jobs.size, j => slots[j] != slot or get_along(job, jobs[j], wall))
-      if is_ready and not is_weekend and not fits.has(false) { slots[i] = slot }
+fn set_up(lab: Lab) -> (State, Model) {
+  var db = State {}, model = Model { next: 15 }
+  for i, name in room_names { db.rooms.put(RoomId(i + 1), Room { name }) }
+  for i, (a, b) in pairs {
+    db.losses.set(RoomId(a), RoomId(b), lab.walls[i])
+    model.set_wall(a, b, lab.walls[i].map(loss => Int(loss)))
+  }
+
+  for (slot, choice) in lab.choices {
+    if db.calendar.exceptions.has(slot) { continue }
+    db.calendar.exceptions[slot] = if choice is :open { :open } else { :closed(choice.name) }
+    if choice is :open { model.opened.add(slot) } else { model.closed[slot] = choice.name }
+  }
+
+  for i, drawn in lab.jobs {
+    (status, fate): (Status, Fate) = match drawn.fate {
+      :waits | :waits_too => (:waiting, :waiting)
+      :confirmed(offset) => (:confirmed(15 + offset), :confirmed(15 + offset))
+      :finished => (:finished, :finished)
+      :withdrawn => (:withdrawn, :withdrawn)
     }
+
+    (sound, not_before) = (drawn.wish.sound(), drawn.wish.not_before())
+    owner_id: Text = if i % 2 == 0 { "ann" } else { "bo" }
+    db.jobs.put(JobId(i + 1), Job { owner_id, title: "Job", sound, not_before, status })
+    model.jobs.push(Listing { scores: drawn.wish.scores(), fate })
   }
 
-  slots
+  (db, model)
 }
 
-test "the plan matches a model that fills each session in turn" (jobs: FewJobs, wall: Points) {
-  var db = State {}
-  db.losses.set(RoomId(1), RoomId(2), wall)
-  for i, drawn in jobs { db.jobs.put(JobId(i + 1), saved(drawn)) }
+test "the plan matches a model that fills each session in turn" (lab: Lab) {
+  (db, model) = set_up(lab)
   schedule = Schedule(db, now)
   planned: List<Int?> =
-    List.filled_by(jobs.size, i => schedule.slot_of(JobId(i + 1)).map(it => Int(it)))
-  expect planned == model(jobs, wall)
+    List.filled_by(lab.jobs.size, i => schedule.slot_of(JobId(i + 1)).map(it => Int(it)))
+  expect planned == model.plan()
+}
+
+test "the queue, a job's screen and one's own list give the model's reasons" (lab: Lab) {
+  ((db, model), ann) = (set_up(lab), fake_user("ann"))
+  in_brief =
+    indexes(lab.jobs.size).filter_map(i => model.reasons(i, limit: 1).map(it => (i + 1, it)))
+  expect waits.queue(ann, db, now).map(row => (Int(row.card.id), reasons_in(row.wait))) == in_brief
+  expect agenda.mine(ann, db, now).waiting.map(row => (Int(row.card.id), reasons_in(row.wait)))
+    == in_brief.filter(((number, _)) => number % 2 == 1)
+  for i in 0..lab.jobs.size {
+    expect job_file.get(ann, db, now, JobId(i + 1)).wait.map(reasons_in) == model.reasons(i)
+  }
+}
+
+test "a session's screen has the model's jobs, levels and list of who was kept out" (lab: Lab) {
+  (db, model) = set_up(lab)
+  for slot in 13..30 {
+    file = session_file.get(fake_user("ann"), db, now, date_of(slot), half_of(slot))
+    expect sitting_in(file) == model.sitting(slot) and file.kept_out_count == file.kept_out.size
+  }
+}
+
+test "a forecast is what the job would get if it were saved" (lab: Lab, wish: Wish) {
+  (db, model) = set_up(lab)
+
+  // 0 stands for a new job. One that isn't waiting is forecast as a new one too.
+  for number in 0..=lab.jobs.size {
+    var saved = copy model
+    is_waiting = number > 0 and model.jobs[number - 1].fate is :waiting
+    listing = Listing { scores: wish.scores(), fate: :waiting }
+    if is_waiting { saved.jobs[number - 1] = listing } else { saved.jobs.push(listing) }
+    id: JobId? = if number > 0 { JobId(number) } else { none }
+    expect waits.forecast(db, now, wish.sound(), wish.not_before(), id).map(reasons_in)
+      == saved.reasons(if is_waiting { number - 1 } else { lab.jobs.size }, limit: 3)
+  }
 }
