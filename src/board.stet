@@ -3,7 +3,7 @@ import calls
 import time { Date }
 import server/backend { Now, User }
 import ../share/noise { Sound }
-import ../share/slots { Slot, slot_at }
+import ../share/slots { Slot, date_of, slot_at }
 import ./calendar { Hours, LabTime, Opening }
 import ./cards { Card, card }
 import ./confirming { Lineup, lineup }
@@ -33,11 +33,12 @@ pub data Week { today: Date, hours: Hours, days: List<Day> }
 export query week(user: User, db: State, now: Now, from: Date?) -> Week {
   schedule = Schedule(db, now)
   first = from else schedule.clock.today
+  start = slot_at(first, :morning) else fail off_the_calendar()
+  if first.plus_days(6) is none { fail off_the_calendar() }
   days = List.filled_by(7, offset => {
-    date = first.plus_days(offset) else fail off_the_calendar()
-    morning = slot_at(date, :morning) else fail off_the_calendar()
+    morning = start + 2 * offset
     Day {
-      date,
+      date: date_of(morning),
       morning: session_at(db, user, schedule, morning),
       afternoon: session_at(db, user, schedule, morning + 1),
     }

@@ -110,3 +110,10 @@ test "a new lab tells its manager where to begin, and a researcher why they can'
       .is_visible("A manager has to add a room before anyone can list a job.")
   })
 }
+
+test "a week can reach either end of the calendar, and no further" {
+  (ann, db, now) = (backend.fake_user("ann"), State {}, Moment.epoch())
+  expect week(ann, db, now, Date.parse("1970-01-01")).days[0].morning.slot == 0
+  expect week(ann, db, now, Date.parse("9999-12-25")).days[6].date == Date.parse("9999-12-31")
+  expect week(ann, db, now, Date.parse(each("1969-12-31", "9999-12-26"))) fails _
+}
