@@ -18,26 +18,41 @@ Sign in at http://127.0.0.1:8081, add the rooms and their losses, set the lab's 
 ## What's proved
 For every mutation, including any that's added later (src/rules.stet):
 - Jobs that are confirmed for one session are in different rooms, and each one's noise, less the loss, is within the other's tolerance. For confirming, that follows from the planner's proof. A new loss is checked on every call, and refused if it would cause a clash.
+- Nothing is confirmed for a session that has been reported on, whatever the hours become, so no two jobs are ever confirmed or reported in one room at once. A job that has been reported on no longer holds back a new loss.
+- A job is confirmed or taken out only before its session begins, and reported on only after. A finished or withdrawn job stays that way, and a closed session has no confirmed jobs.
 - A confirmed job's room, scores and date don't change.
 - Only a manager confirms a job, moves someone else's, or changes the rooms, the losses or the calendar.
-- Only its researcher edits a job or writes its notes. No job is deleted or changes hands, and no entry in its history is rewritten.
+- Only its researcher edits a job or writes its notes. No job is deleted or changes hands, and a new one is numbered after all the others.
+- Listing a job, changing its room or scores and each later step add one entry to its history, which describes that change and has its author and its time. No other entry is added, and none is rewritten.
 
-For the planner, given any queue (src/planner.stet):
-- Each job gets the earliest open session that it can share with the confirmed jobs and those ahead of it, and no confirmed job moves.
-- Each open session that a job passes over has a conflict to name, and each job that's named really clashes with it.
+For the plan, given any saved jobs (src/schedule.stet, src/planner.stet and src/calendar.stet):
+- The queue has every waiting job and no other, oldest first.
+- Each job gets the earliest open session that hasn't begun, isn't before its date, and that it can share with the confirmed jobs and the older ones. No confirmed job moves.
+- A job only passes over such an open session if a confirmed or an older job there clashes with it.
+- A session is open on a weekday, unless a manager has said otherwise. It has begun once the lab's clock shows its start, or it or a later one has been reported on.
 
-Only a job's researcher and the managers can open its saved notes (src/access.stet).
+For what people are told and can decide (src/waits.stet, src/job_file.stet, src/session_file.stet and src/confirming.stet):
+- The queue, a job's screen and the forecast give the planner's session, and count every conflict on the way. A job's screen names them all, and the others name the earliest. Each has the right job, session and kind of clash.
+- "Kept out" counts just the jobs that pass over a session. For the oldest 20, it names just the jobs that kept each one out.
+- Confirm books just the jobs and scores that the manager saw. It's accepted if, and only if, those are what the plan proposes and there's at least one. Reopen moves just the jobs that they saw.
 
-The proofs take the store and the sign-in code on trust, and don't show that a call ends or never panics.
+Only a job's researcher and the managers can open its saved notes (src/access.stet). For anyone else, the notes make no difference to the reply of any query in src/privacy.stet, which lists those that read the lab today, or of an attempt to save notes.
+
+The proofs take the store, the sign-in code and the time zones on trust, and don't show that a call ends or never panics. They stop at the server's replies, and say nothing of timing. Those about changes don't vouch for data that an earlier release saved. A start tests that for clashes, closed sessions and retired rooms, but not for its history, or for a room that was booked again after a report.
+
+## What's checked on every change
+These aren't proved, but a change that breaks one saves nothing.
+- A job that's still to run has a room that's in use.
+- Only a manager sets someone else's name.
 
 ## What's only tested
-- That the planner is given the queue oldest first, from the right session. A test compares the whole plan with a slow model.
-- Which sessions are open or have begun, and the lab's time zone.
-- That a job is confirmed before its session begins and finished after, that a closed session has no confirmed jobs, and that a retired room has no jobs to run. These are also checked on every change.
-- That a manager confirms just the jobs that they saw, and that allowed calls succeed.
-- That visitors see nothing, and that no reply gives a researcher someone else's notes or email address.
+- That each allowed call succeeds, and each other is refused with a reason. src/drawn_calls.tests plays drawn mixes of listing, editing, withdrawing, confirming, taking out, reopening, reporting, new losses, retired rooms, closures, new hours, stale screens, restarts and passing time. After each call, it compares the server with a model.
+- A conflict's sums, the closures and the date that a wait mentions, and what each job hears. src/schedule.tests compares those with a slow model, on drawn labs.
+- The jobs that the week's plan and a person's own lists show, and the details on each job's card.
+- What time it is in the lab's zone, the limit of a year ahead, and that no two rooms have one name.
+- That visitors see nothing, who may invite people and give out roles, and that no reply gives a researcher someone else's email address. Also that no other mutation gives away a job's notes.
 - Calls at the same time, lost replies and restarts.
-- Everything on the page, and the wording and sums of each conflict.
+- Everything on the page, and the wording of each conflict.
 
 The plan is worked out afresh for each query, in time that grows with the square of the queue. Reading a queue of 1,000 waiting jobs took 0.03 s, and one of 3,000 took 0.2 s.
 
@@ -45,7 +60,7 @@ The plan is worked out afresh for each query, in time that grows with the square
 - share/noise.stet says when two jobs can share a session, and src/planner.stet places them. Start there.
 - src/state.stet is what's saved, src/rules.stet is what every change has to keep, and src/access.stet says who may do what to a job.
 - src/routes.stet lists the files whose queries and mutations the page calls. The page is in site/src/, with a file for each screen.
-- The .tests files are beside what they test, and src/lab.tests has the lab that the scenes share.
+- The .tests files are beside what they test, and src/lab.tests has the lab that the scenes share. src/model.tests is a slow model of the plan, and src/ledger.tests is one of who may do what.
 
 The page uses Stet's look, data table, dialogs, toasts, tabs, combobox and icons. The week's plan and the queue are lists and not data tables, since their order is the planner's, and their rows hold cards and sentences. The table of losses doesn't use the data table's `grid`, which edits a row's fields, since its columns are rooms and each loss belongs to two rows.
 
