@@ -18,7 +18,7 @@ Sign in at http://127.0.0.1:8081, add the rooms and their losses, set the lab's 
 ## What's proved
 For every mutation, including any that's added later (src/rules.stet):
 - Jobs that are confirmed for one session are in different rooms, and each one's noise, less the loss, is within the other's tolerance. For confirming, that follows from the planner's proof. A new loss is checked on every call, and refused if it would cause a clash.
-- Nothing is confirmed for a session that has been reported on, whatever the hours become, so no two jobs are ever confirmed or reported in one room at once. A job that has been reported on no longer holds back a new loss.
+- Nothing is confirmed for a session that has been reported on, whatever the hours become, so no two jobs are ever confirmed or reported for the same room and session. A job that has been reported on no longer holds back a new loss.
 - A job is confirmed or taken out only before its session begins, and reported on only after. A finished or withdrawn job stays that way, and a closed session has no confirmed jobs.
 - A confirmed job's room, scores and date don't change.
 - Only a manager confirms a job, moves someone else's, or changes the rooms, the losses or the calendar.
@@ -46,7 +46,7 @@ These aren't proved, but a change that breaks one saves nothing.
 - Only a manager sets someone else's name.
 
 ## What's only tested
-- That each allowed call succeeds, and each other is refused with a reason. src/drawn_calls.tests plays drawn mixes of listing, editing, withdrawing, confirming, taking out, reopening, reporting, new losses, retired rooms, closures, new hours, stale screens, restarts and passing time. After each call, it compares the server with a model.
+- That each allowed call succeeds, and each other is refused without a server error. src/drawn_calls.tests plays drawn mixes of listing, editing, withdrawing, confirming, taking out, reopening, reporting, new losses, retired rooms, closures, new hours, stale screens, restarts and passing time. After each call, it compares the server with a model.
 - A conflict's sums, the closures and the date that a wait mentions, and what each job hears. src/schedule.tests compares those with a slow model, on drawn labs.
 - The jobs that the week's plan and a person's own lists show, and the details on each job's card.
 - What time it is in the lab's zone, the limit of a year ahead, and that no two rooms have one name.
