@@ -132,3 +132,32 @@ test "new hours don't bring back a session that has been reported on" with scena
       and e.message.contains("has already begun")
   })
 }
+
+test "new hours that would bring back a running session are refused, until it has begun by them too"
+    with scenarios {
+  is_new_zone = each(false, true)
+  play(() => {
+    (mia, ann) = (open_lab(), joined("Ann"))
+    fan = list_job(ann, "Fan", booth, 0, 0)
+    confirm_session(mia, first_session)
+    move_clock(5h)
+
+    // It's 14:00, and with either of these the afternoon begins an hour from now.
+    was = mia.send(Server.opening.hours())
+    hours = if is_new_zone {
+      Hours { ..was, zone: "America/Noronha" }
+    } else {
+      Hours { ..was, afternoon: time.TimeOfDay { ..was.afternoon, hour: 15 } }
+    }
+
+    saving = Server.opening.set_hours(Edit.of(was, hours))
+    expect mia.send(saving) fails e
+      and e.message.starts_with("With those hours, Mon 1 Mar, afternoon wouldn't have begun")
+    expect ann.send(Server.jobs.take_out(seen_job(ann, fan))) fails e
+      and e.message.contains("has begun")
+
+    move_clock(1h)
+    expect mia.send(saving) == hours
+    report_on(ann, fan, :finished)
+  })
+}
