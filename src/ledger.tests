@@ -106,6 +106,7 @@ fn Ledger.allows_manager(self, call: Call, screen: Ledger) -> Bool {
       )
     :close(slot) => slot >= next and @confirmed_in(slot).is_empty()
     :open(slot) => slot >= next
+    :set_hours(timetable) => @stays_begun(timetable)
     else => true
   }
 }
@@ -136,6 +137,15 @@ fn Ledger.stays_peaceful(self, from: Int, to: Int, loss: Int?) -> Bool {
     @confirmed_in(slot).all(other => {
       other == job or changed.get_along(changed.jobs[job].scores, changed.jobs[other].scores)
     })
+  })
+}
+
+fn Ledger.stays_begun(self, timetable: Timetable) -> Bool {
+  var changed = Ledger { ..self, timetable }
+  changed.pass(0)
+  indexes(@pages.size).all(job => {
+    slot = @session_of(job) else return true
+    slot >= @model.next or slot < changed.model.next
   })
 }
 

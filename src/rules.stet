@@ -53,6 +53,14 @@ pub State is saved_state.Stored {
       tx.keeps_rule("a job is confirmed before its session, and finished after", is_in_order)
     proved require kept_order
 
+    // Otherwise new hours would be a way around each rule that goes by `next`.
+    prove if before.has_report(next - 1) { after.has_report(next - 1) }
+    new_next = after.clock(tx.now).next
+    stays_begun =
+      before.confirmed_places().all(place => place.slot >= next or place.slot < new_next)
+    kept_begun = tx.keeps_rule("a confirmed session that has begun stays begun", stays_begun)
+    proved require kept_begun
+
     only_own_notes = notes.all_changes(before.notes, (id, _, row) => {
       jobs.get(id)?.owner_id == tx.user_id and row?.owner == tx.user_id
     })

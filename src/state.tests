@@ -155,6 +155,26 @@ test "nothing is confirmed in a session that has been reported on, even if the c
     == if slot == 0 { "a job is confirmed before its session, and finished after" } else { "" }
 }
 
+test "a confirmed session that has begun stays begun, though any other can be moved" {
+  (hour, is_confirmed) = (each(10, 11), each(false, true))
+  var before = anns_lab()
+  if not is_confirmed {
+    change(edit before, 2, job => { job.status = :waiting })
+  }
+
+  broken = broken_in(before, "mia", after_session_began, (db, _) => {
+    was = db.calendar.hours
+    db.calendar.hours = calendar.Hours { ..was, morning: time.TimeOfDay { ..was.morning, hour } }
+  })
+
+  expect broken
+    == if is_confirmed and hour == 11 {
+      "a confirmed session that has begun stays begun"
+    } else {
+      ""
+    }
+}
+
 test "a new job can't jump the queue, or leave a gap for another to" {
   job = with_status(1, :waiting)
   expect broken_by_step("ann", each(-1, 0, 4), job, [:listed(job.sound)])
