@@ -9,7 +9,7 @@ The brief is silent on these. Each line says what the app does today.
 - **May a researcher take their own job out of a confirmed session?** Yes, until it begins. They can then change its scores, and the manager has to confirm it again.
 - **Can a session be confirmed once it has begun?** No, even a minute late. Its proposed jobs move on, so that each gets a whole half-day.
 - **What if a new loss would make two confirmed jobs clash?** It's refused, and names them. The manager takes one out of the session first.
-- **What if new hours, or a new zone, put a session that has begun ahead of the clock again?** It can be planned again, so that a manager can mend a wrong zone. But once any job has been reported on in it, it has begun for good, and so has every session before it. That also holds if the server's own clock was wrong when the report was made.
+- **What if new hours, or a new zone, put a session that has begun ahead of the clock again?** If it has confirmed jobs, they're refused until its new start has passed or one of its jobs has been reported on. That also holds up a manager who is mending a wrong zone. If it has no jobs, it can be planned again. Once any job has been reported on in it, it has begun for good, and so has every session before it. That also holds if the server's own clock was wrong when the report was made.
 
 ## Rules that must always hold
 Sharing a session
@@ -23,6 +23,7 @@ Confirmed sessions
 - Nobody changes a job's room, noise or tolerance while it's in a confirmed session.
 - Nothing is confirmed in a session that is closed, has begun or has been reported on.
 - A job is only marked finished, or as needing another try, once its session has begun. It's only taken out before then.
+- A confirmed session that has begun stays begun, whatever the hours or the zone become.
 
 Who may see and do what
 - A **visitor** sees nothing but the sign-in form. People join by invitation.

@@ -20,6 +20,7 @@ For every mutation, including any that's added later (src/rules.stet):
 - Jobs that are confirmed for one session are in different rooms, and each one's noise, less the loss, is within the other's tolerance. For confirming, that follows from the planner's proof. A new loss is checked on every call, and refused if it would cause a clash.
 - Nothing is confirmed for a session that has been reported on, whatever the hours become, so no two jobs are ever confirmed or reported for the same room and session. A job that has been reported on no longer holds back a new loss.
 - A job is confirmed or taken out only before its session begins, and reported on only after. A finished or withdrawn job stays that way, and a closed session has no confirmed jobs.
+- No change, such as new hours or a new zone, puts a session that has begun with confirmed jobs ahead of the clock again. New hours are checked on every call, and refused if they would.
 - A confirmed job's room, scores and date don't change.
 - Only a manager confirms a job, moves someone else's, or changes the rooms, the losses or the calendar.
 - Only its researcher edits a job or writes its notes. No job is deleted or changes hands, and a new one is numbered after all the others.

@@ -19,13 +19,26 @@ export query zones(_manager: Staff, search: Text) -> List<Text> {
   found
 }
 
-export mutation set_hours(_manager: Staff, edit db: State, change: Edit<Hours>) -> Hours {
+export mutation set_hours(
+  _manager: Staff,
+  edit db: State,
+  edit tx: Tx,
+  change: Edit<Hours>,
+) -> Hours {
   hours = change.over(db.calendar.hours)
   if tzdata.load(hours.zone) is none {
     fail calls.invalid("Choose a time zone from the list.", field: "zone")
   }
 
+  old_next = db.clock(tx.now).next
   db.calendar.hours = hours
+  next = db.clock(tx.now).next
+  if db.confirmed_places().last_where(it => next <= it.slot < old_next) is some(place) {
+    fail calls.invalid(
+      "With those hours, {slot_name(place.slot)} wouldn't have begun yet, and its jobs may be running. Report on them first, or try again after its new start."
+    )
+  }
+
   hours
 }
 
