@@ -31,3 +31,14 @@ test "the lab is open on weekdays, unless a manager says otherwise" {
   calendar.exceptions[friday + 1] = :open
   expect List.filled_by(3, i => calendar.is_open(friday + i)) == [false, true, false]
 }
+
+test "a night session stays begun through the hour that's repeated when summer time ends" {
+  morning = TimeOfDay { hour: 1, minute: 30, second: 0, ms: 0 }
+  calendar = Calendar { hours: Hours { ..usual_hours, zone: "Europe/London", morning } }
+
+  // The clocks show 01:30 at 00:30 UTC, and go back from 02:00 to 01:00 half an hour later.
+  for (utc, next) in [("00:29", "morning"), ("00:30", "afternoon"), ("01:00", "afternoon")] {
+    clock = calendar.time_at(time.parse("2027-10-31T{utc}:00Z") else panic("not a time"))
+    expect slot_name(clock.next) == "Sun 31 Oct, {next}"
+  }
+}
