@@ -42,3 +42,29 @@ test "a night session stays begun through the hour that's repeated when summer t
     expect slot_name(clock.next) == "Sun 31 Oct, {next}"
   }
 }
+
+fn quarter_past(hour: time.Hour) -> TimeOfDay { TimeOfDay { ..on_the_hour(hour), minute: 15 } }
+
+test "in every zone, a session has begun from when the wall first shows its start, and not before" {
+  set_time_limit(2m)
+  new_year = time.parse("2027-01-01T00:00:00Z") else panic("not a time")
+  morning = quarter_past(each(23, 0, 1, 2, 3))
+  (afternoon, closing) = (TimeOfDay { ..morning, minute: 45 }, TimeOfDay { ..morning, minute: 50 })
+  for name in tzdata.names() {
+    lab_zone = tzdata.load(name) else panic("it's listed")
+    calendar = Calendar { hours: Hours { zone: name, morning, afternoon, closing } }
+    first = lab_zone.next_change(new_year) else continue
+
+    // Someone looks at the wall every quarter of an hour, around that year's two changes.
+    for change in [first, lab_zone.next_change(first) else first] {
+      var shown = 0
+      for quarter in -10..=10 {
+        now = change + 15m * quarter
+        wall = lab_zone.to_local(now)
+        begun = [morning, afternoon].count(start => start <= wall.time)
+        shown = max(shown, 2 * wall.date.day_number() + begun)
+        expect (name, now, Int(calendar.time_at(now).next)) == (name, now, shown)
+      }
+    }
+  }
+}
