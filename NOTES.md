@@ -37,6 +37,7 @@ Who may see and do what
 ## Other rules that a user would notice
 - Noise, tolerance and loss are whole points from 0 to 100. A loss is the same in both directions.
 - Sessions are mornings and afternoons, Monday to Friday, by the lab's clock. They begin at 09:00 and 13:00 UTC until a manager sets the hours. A manager can close any of them, or open one at a weekend, up to a year ahead.
+- When summer time ends, the lab's clock stands still through the hour that's repeated.
 - A session can be confirmed or reopened until it begins. If it wasn't confirmed by then, its jobs move on to later ones.
 - A newer job that fits a confirmed session is proposed for it, and the manager confirms the addition.
 - A job can have a "not before" date, up to a year ahead. It's locked along with the scores.

@@ -1,7 +1,7 @@
 // When the lab is open, and which session its clock has reached.
 import time { Date, TimeOfDay }
 import tzdata
-import zone { LocalTime }
+import zone { LocalTime, Zone }
 import ../share/slots { Slot, date_of, slot_at }
 
 // The times are on the lab's clock. The morning lasts until the afternoon begins.
@@ -45,7 +45,15 @@ pub fn LabTime.is_too_far(self, date: Date) -> Bool { time.days_between(@today, 
 
 pub fn Calendar.time_at(self, now: Moment) -> LabTime {
   lab_zone = tzdata.load(@hours.zone) else panic("a zone is checked before it's saved")
-  @hours.lab_time(lab_zone.to_local(now))
+  @hours.lab_time(latest_time_shown(lab_zone, now))
+}
+
+// When the clocks go back, this stands still until they catch up, so that no session begins twice.
+fn latest_time_shown(lab_zone: Zone, now: Moment) -> LocalTime {
+  wall = lab_zone.to_local(now)
+  change = lab_zone.previous_change(now + 1ms) else return wall
+  before = lab_zone.to_local(change - 1ms)
+  if (wall.date, wall.time) < (before.date, before.time) { before } else { wall }
 }
 
 fn Hours.lab_time(self, wall: LocalTime) -> LabTime {

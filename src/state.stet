@@ -128,9 +128,9 @@ pub fn State.record(edit self, tx: saved_state.Tx, id: JobId, take what: Happeni
 
 pub spec fn State.entry_count(self, id: JobId) -> Int { @history.count_in(:under(id)) }
 
-// Where the lab's clock stands. New hours, a new zone or the end of summer time can turn it back,
-// but never into a session that has been reported on. The planner no longer sees the jobs that ran
-// there, and would give their rooms to others.
+// Where the lab's clock stands. New hours or a new zone can turn it back, but never into a session
+// that has been reported on. The planner no longer sees the jobs that ran there, and would give
+// their rooms to others.
 pub fn State.clock(self, now: Moment) -> LabTime {
   spec wall = @calendar.time_at(now)
   claim every slot: Slot {
