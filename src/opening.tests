@@ -161,3 +161,19 @@ test "new hours that would bring back a running session are refused, until it ha
     report_on(ann, fan, :finished)
   })
 }
+
+test "the plan shows the right session as under way after its start is moved past a report"
+    with scenarios {
+  play(() => {
+    mia = open_lab()
+    (fan, _) = (list_job(mia, "Fan", booth, 0, 0), list_job(mia, "Bell", anechoic, 0, 0))
+    confirm_session(mia, first_session)
+    move_clock(5h)
+    report_on(mia, fan, :finished)
+    was = mia.send(Server.opening.hours())
+    hours = Hours { ..was, afternoon: time.TimeOfDay { ..was.afternoon, hour: 15 } }
+    _ = mia.send(Server.opening.set_hours(Edit.of(was, hours)))
+    expect session(mia, "Mon 1 Mar, morning").phase is :over
+    expect session(mia, first_session).phase is :under_way
+  })
+}
