@@ -140,6 +140,10 @@ pub fn State.clock(self, now: Moment) -> LabTime {
   claim result.next == wall.next or (result.next > wall.next and @has_report(result.next - 1))
   claim result.today == wall.today
 
+  // Only the last session to begin is under way, and it is until the wall clock has passed its end.
+  claim if result.current is some(slot) { slot == result.next - 1 }
+  claim (result.current is none) == (wall.current is none and result.next == wall.next)
+
   clock = @calendar.time_at(now)
   keys = @history.all_by(it => it.session).from(clock.next).keys()
   prove every key: (JobId, Int) {
