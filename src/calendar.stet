@@ -37,7 +37,7 @@ pub fn Calendar.is_open(self, slot: Slot) -> Bool {
 }
 
 // Where the lab's clock stands. `next` is the first session that hasn't begun, whether or not it's
-// open, and `current` is the one whose hours these are.
+// open, and `current` is the one that's under way.
 pub data LabTime { today: Date, next: Slot, current: Slot? }
 
 // Nothing is arranged more than a year ahead, where a mistyped year would go unnoticed.

@@ -152,8 +152,9 @@ pub fn State.clock(self, now: Moment) -> LabTime {
     }
   }
 
+  prove every key in keys { @session_reported_at(key) is some(slot) and slot >= clock.next }
   last = keys.filter_map(key => @session_reported_at(key)).max() else return clock
-  LabTime { ..clock, next: max(clock.next, last + 1) }
+  LabTime { ..clock, next: last + 1, current: last }
 }
 
 fn State.session_reported_at(self, key: (JobId, Int)) -> Slot? {
