@@ -1,5 +1,5 @@
 import test_tabs { css }
-import server/scenarios { move_clock }
+import server/scenarios { becomes_true, move_clock }
 import ./account { joined }
 import ./lab { anechoic, booth, confirm_session, first_session, list_job, open_lab }
 import ./main { play }
@@ -30,5 +30,21 @@ test "each person sees their own open jobs, and the reports that they could make
     tab.click("Mark finished")
     expect tab.is_visible("Fan is finished.")
     expect tab.texts(css(".job-heading a")) == ["#3 Horn", "#5 Bell"]
+  })
+}
+
+test "a manager can finish a report while a colleague's job comes due" with scenarios, test_tabs {
+  play(() => {
+    (mia, ann) = (open_lab(), joined("Ann"))
+    _ = (list_job(mia, "Fan", booth, 0, 0), list_job(ann, "Mic", booth, 0, 0))
+    for name in [first_session, "Tue 2 Mar, morning"] { confirm_session(mia, name) }
+    move_clock(23h)
+    tab = mia.open_tab("/")
+    tab.click("Mark Fan finished")
+    move_clock(1h)
+    expect becomes_true(5s, () => tab.has_text(css("summary"), "2 jobs need a report"))
+    expect tab.is_visible("Mark finished")
+    tab.click("Mark finished")
+    expect tab.is_visible("Fan is finished.")
   })
 }
