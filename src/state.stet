@@ -152,7 +152,10 @@ pub fn State.clock(self, now: Moment) -> LabTime {
     }
   }
 
-  prove every key in keys { @session_reported_at(key) is some(slot) and slot >= clock.next }
+  prove every key in keys {
+    @session_reported_at(key) is some(slot) and slot >= clock.next
+  }
+
   last = keys.filter_map(key => @session_reported_at(key)).max() else return clock
   LabTime { ..clock, next: last + 1, current: last }
 }

@@ -1,0 +1,64 @@
+// The screens follow the lab as it changes. That mustn't take away what someone is typing.
+import calls { Edit }
+import test_tabs { css }
+import server/scenarios { TestClient, move_clock, wait }
+import ./account { joined, signed_in }
+import ./lab {
+  anechoic, booth, confirm_session, first_session, list_job, open_lab, report_on, reverb,
+}
+import ./main { play }
+import ./planner { JobId }
+import ./rooms
+
+const remark = "A remark for the lab, if any"
+
+// The forms for jobs, rooms and sessions, with the button that opens each and one of its fields.
+table Form         | address: Str                   | opener: Str?             | field: Str                 | button: Str {
+  report_from_plan | "/"                            | "Mark Fan finished"      | remark                     | "Mark finished"
+  report_from_list | "/jobs"                        | "Mark Fan finished"      | remark                     | "Mark finished"
+  report_from_job  | "/jobs/1"                      | "Mark Fan finished"      | remark                     | "Mark finished"
+  notes            | "/jobs/1"                      | none                     | "Private notes"            | "Save notes"
+  edit_job         | "/jobs/4/edit"                 | none                     | "Title"                    | "Save"
+  new_job          | "/new"                         | none                     | "Title"                    | "Add to the queue"
+  closing          | "/sessions/2027-03-05/morning" | "Close this session"     | "Reason"                   | "Close it"
+  new_room         | "/rooms"                       | none                     | "New room"                 | "Add room"
+  room             | "/rooms"                       | "Edit Booth"             | "Name"                     | "Save"
+  loss             | "/rooms"                       | "Anechoic to Reverb: 40" | "Points lost between them" | "Save"
+}
+
+test "each form keeps its typing and its button while the lab changes around it"
+    with scenarios, test_tabs {
+  set_time_limit(2m)
+  form = Form.all[each(0..Form.all.size)]
+  play(() => {
+    (mia, ann, admin) = (open_lab(), joined("Ann"), signed_in("admin"))
+    _ = (list_job(mia, "Fan", booth, 0, 0), list_job(mia, "Bell", anechoic, 0, 0))
+    _ = (list_job(ann, "Mic", booth, 0, 0), list_job(mia, "Horn", booth, 0, 0))
+    for name in [first_session, "Tue 2 Mar, morning"] { confirm_session(mia, name) }
+    move_clock(4h)
+
+    tab = mia.open_tab(form.address)
+    if form.opener is some(opener) { tab.click(opener) }
+    tab.type(form.field, "55")
+    for change in Change.all {
+      make(change, ann, admin)
+      wait(5s)
+      expect (change, tab.is_visible(form.button)) == (change, true)
+      expect tab.value(form.field) == "55" and not tab.is_disabled(form.button)
+    }
+  })
+}
+
+type Change = new_job | new_room | new_loss | midnight | session_begins | report | confirmation
+
+fn make(change: Change, researcher: TestClient, manager: TestClient) {
+  match change {
+    :new_job => _ = list_job(researcher, "Drill", reverb, 0, 0)
+    :new_room => _ = manager.send(Server.rooms.add("Den"))
+    :new_loss => _ = manager.send(Server.rooms.set_loss(reverb, booth, Edit.of(none, 10)))
+    :midnight => move_clock(12h)
+    :session_begins => move_clock(8h)
+    :report => report_on(manager, JobId(2), :another_try)
+    :confirmation => confirm_session(manager, "Tue 2 Mar, afternoon")
+  }
+}
