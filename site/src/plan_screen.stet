@@ -68,9 +68,12 @@ view FirstSteps(is_manager: Bool) {
   </div>
 }
 
-// A manager's list can be long, so it begins folded if it has other people's jobs.
+// A manager's list can be long, so it begins folded if it has other people's jobs. It never folds
+// by itself, which would hide a report's dialog.
 view ReportsDue(jobs: List<BookedJob>) {
-  <details class="reports-due" open={jobs.all(job => job.card.is_mine)}>
+  var begins_open = jobs.all(job => job.card.is_mine)
+
+  <details class="reports-due" open={@begins_open}>
     <summary>"How did it go? {jobs.size.with_noun("job needs", "jobs need")} a report."</summary>
     <ul class="job-rows">
       for job in jobs key job.card.id { <BookedRow job={job}/> }
