@@ -80,3 +80,12 @@ test "a researcher reads the losses, but can't change the lab" with scenarios, t
       and e.kind is :forbidden
   })
 }
+
+test "a room isn't added twice because of a doubled space" with scenarios {
+  play(() => {
+    mia = open_lab()
+    _ = mia.send(Server.rooms.add("Big hall"))
+    expect mia.send(Server.rooms.add("Big  hall")) fails e
+      and e.message == "There's already a room called Big hall."
+  })
+}
