@@ -89,3 +89,40 @@ test "a room isn't added twice because of a doubled space" with scenarios {
       and e.message == "There's already a room called Big hall."
   })
 }
+
+// None of these changes what a screen shows, apart from the case.
+type Disguise = capitals | padded | doubled_space | tab | no_break_space | zero_width | soft_hyphen
+
+fn disguised(name: Str, disguise: Disguise) -> Text {
+  match disguise {
+    :capitals => unicode.upper(name)
+    :padded => " {name} "
+    :doubled_space => name.replace(" ", "  ")
+    :tab => name.replace(" ", "\t")
+    :no_break_space => name.replace(" ", "\u{a0}")
+    :zero_width => "\u{200b}{name}"
+    :soft_hyphen => name.replace("l", "l\u{ad}")
+  }
+}
+
+type FewDisguises = List<Disguise> where it.size <= 4
+
+test "a name is taken just if it looks like another room's" (
+  one: FewDisguises,
+  other: FewDisguises,
+) {
+  wanted = each("Big hall", "Bighall", "Big hall 2", "Bíg hall")
+  var saved = Text("Big hall"), typed = Text(wanted)
+  for disguise in one { saved = disguised(saved, disguise) }
+  for disguise in other { typed = disguised(typed, disguise) }
+
+  var db = State {}
+  db.rooms.put(RoomId(1), state.Room { name: saved })
+  if wanted == "Big hall" {
+    expect check_name_is_free(db, RoomId(2), typed) fails _
+  } else {
+    check_name_is_free(db, RoomId(2), typed)
+  }
+
+  check_name_is_free(db, RoomId(1), typed)
+}
