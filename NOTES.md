@@ -44,6 +44,6 @@ Who may see and do what
 - A confirmed job stays in its session until someone reports on it, however long ago that was.
 - A finished or withdrawn job stays that way. To run it again, list a new one, at the back of the queue.
 - A report can have a remark, which the whole lab sees. A job's private notes can be changed at any stage.
-- A room can be retired once it has no waiting or confirmed jobs. No two rooms have the same name.
+- A room can be retired once it has no waiting or confirmed jobs. No two rooms have the same name, ignoring case, extra spaces and invisible characters.
 - A session with confirmed jobs can't be closed.
 - The jobs of someone whose account is disabled stay in the queue until a manager withdraws them.

@@ -79,8 +79,18 @@ fn saved_room(db: State, id: RoomId) -> state.Room {
 fn check_name_is_free(db: State, id: RoomId, name: Str) {
   for row in db.rooms.all() {
     taken = row.value().name
-    if row.key() != id and unicode.name_key(taken) == unicode.name_key(name) {
+    if row.key() != id and look_of(taken) == look_of(name) {
       fail calls.invalid("There's already a room called {taken}.")
     }
   }
+}
+
+// A screen shows any run of spaces as one, and some characters not at all.
+fn look_of(name: Str) -> Text {
+  var visible = ""
+  for char in name.chars {
+    if not unicode.is_default_ignorable(char) { visible.push_char(char) }
+  }
+
+  unicode.name_key(unicode.words(visible).join(" "))
 }
