@@ -177,3 +177,9 @@ test "the plan shows the right session as under way after its start is moved pas
     expect session(mia, first_session).phase is :under_way
   })
 }
+
+test "a zone is offered when its name is typed as the list shows it" with scenarios {
+  play(() => {
+    expect open_lab().send(Server.opening.zones("New_York")) == ["America/New_York"]
+  })
+}
