@@ -183,3 +183,16 @@ test "a zone is offered when its name is typed as the list shows it" with scenar
     expect open_lab().send(Server.opening.zones("New_York")) == ["America/New_York"]
   })
 }
+
+test "every zone is offered for its own name, typed with underscores or with spaces"
+    with scenarios {
+  set_time_limit(2m)
+  play(() => {
+    mia = open_lab()
+    for name in tzdata.names() {
+      for typed in Set.of([copy name, name.replace("_", " ")]) {
+        expect (typed, mia.send(Server.opening.zones(typed)).has(name)) == (typed, true)
+      }
+    }
+  })
+}
