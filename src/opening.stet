@@ -14,7 +14,11 @@ pub type Reason = Text
 export query hours(_manager: Staff, db: State) -> Hours { db.calendar.hours }
 
 export query zones(_manager: Staff, search: Text) -> List<Text> {
-  var found = tzdata.names().filter(name => text_search.contains(name.replace("_", " "), search))
+  wanted = search.replace("_", " ")
+  var found = tzdata.names().filter(name => text_search.contains(name.replace("_", " "), wanted))
+
+  // A short name is part of many others, which would crowd it out.
+  found.sort_by(name => name.size > wanted.size)
   found.truncate(12)
   found
 }
