@@ -30,12 +30,12 @@ For the plan, given any saved jobs (src/schedule.stet, src/planner.stet and src/
 - The queue has every waiting job and no other, oldest first.
 - Each job gets the earliest open session that hasn't begun, isn't before its date, and that it can share with the confirmed jobs and the older ones. No confirmed job moves.
 - A job only passes over such an open session if a confirmed or an older job there clashes with it.
-- A session is open on a weekday, unless a manager has said otherwise. It has begun once the lab's clock shows its start, or it or a later one has been reported on.
+- A session is open on a weekday, unless a manager has said otherwise. It has begun once the lab's clock shows its start, or it or a later one has been reported on. Only the last one to begin is ever under way.
 
 For what people are told and can decide (src/waits.stet, src/job_file.stet, src/session_file.stet and src/confirming.stet):
-- The queue, a job's screen and the forecast give the planner's session, and count every conflict on the way. A job's screen names them all, and the others name the earliest. Each has the right job, session and kind of clash.
+- The queue, a job's screen and the forecast give the planner's session, and count every conflict on the way. A job's screen names them all, and the others name the earliest. Each has the right job's number, session and kind of clash. Their order and titles are only tested, as is that the forecast doesn't name one twice.
 - "Kept out" counts just the jobs that pass over a session. For the oldest 20, it names just the jobs that kept each one out.
-- Confirm books just the jobs and scores that the manager saw. It's accepted if, and only if, those are what the plan proposes and there's at least one. Reopen moves just the jobs that they saw.
+- Confirm books just the jobs and scores that the manager's page sends. It's accepted if, and only if, those are what the plan proposes and there's at least one. Reopen moves just the jobs that it sends. That those are the ones on the screen is only tested.
 
 Only a job's researcher and the managers can open its saved notes (src/access.stet). For anyone else, the notes make no difference to the reply of any query in src/privacy.stet, which lists those that read the lab today, or of an attempt to save notes.
 
@@ -53,9 +53,9 @@ These aren't proved, but a change that breaks one saves nothing.
 - What time it is in the lab's zone, that the end of summer time brings back no session, the limit of a year ahead, and that no two rooms have one name.
 - That visitors see nothing, who may invite people and give out roles, and that no reply gives a researcher someone else's email address. Also that no other mutation gives away a job's notes.
 - Calls at the same time, lost replies and restarts.
-- Everything on the page, and the wording of each conflict.
+- Everything on the page, and the wording of each conflict. src/interruptions.tests leaves the forms for jobs, rooms and sessions half typed while the lab changes.
 
-The plan is worked out afresh for each query, in time that grows with the square of the queue. Reading a queue of 1,000 waiting jobs took 0.03 s, and one of 3,000 took 0.2 s.
+The plan is worked out afresh for each query, in time that grows with the square of the queue. Reading a queue of 1,000 waiting jobs took 0.03 s, one of 3,000 took 0.2 s, and one of 20,000 took 5 s.
 
 ## Finding your way
 - share/noise.stet says when two jobs can share a session, and src/planner.stet places them. Start there.

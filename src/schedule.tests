@@ -3,6 +3,7 @@ import server/backend { fake_user }
 import ../share/noise { Points, RoomId, Sound }
 import ../share/slots { date_of, half_of }
 import ./agenda
+import ./board
 import ./job_file
 import ./model { Fate, Listing, Model, Scores, indexes, reasons_in, sitting_in }
 import ./session_file
@@ -97,6 +98,23 @@ test "a session's screen has the model's jobs, levels and list of who was kept o
   for slot in 13..30 {
     file = session_file.get(fake_user("ann"), db, now, date_of(slot), half_of(slot))
     expect sitting_in(file) == model.sitting(slot) and file.kept_out_count == file.kept_out.size
+  }
+}
+
+// Confirm and Reopen are proved of the lineups, but it's the cards that a manager reads.
+test "a session's cards show just the jobs and scores that Confirm and Reopen send" (lab: Lab) {
+  (db, _) = set_up(lab)
+  for day in board.week(fake_user("ann"), db, now, none).days {
+    for session in [day.morning, day.afternoon] {
+      sent = session.confirmed.places + session.proposed.places
+      expect session.cards.map(card => (card.id, copy card.room, card.noise, card.tolerance))
+        == sent.map(place => {
+          Sound { room, noise, tolerance } = place.sound
+          (place.job, Text(room_names[Int(room) - 1]), noise, tolerance)
+        })
+
+      expect sent.all(place => place.slot == session.slot)
+    }
   }
 }
 
