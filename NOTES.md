@@ -9,7 +9,10 @@ The brief is silent on these. Each line says what the app does today.
 - **May a researcher take their own job out of a confirmed session?** Yes, until it begins. They can then change its scores, and the manager has to confirm it again.
 - **Can a session be confirmed once it has begun?** No, even a minute late. Its proposed jobs move on, so that each gets a whole half-day.
 - **What if a new loss would make two confirmed jobs clash?** It's refused, and names them. The manager takes one out of the session first.
-- **What if new hours, or a new zone, put a session that has begun ahead of the clock again?** If it has confirmed jobs, they're refused until its new start has passed or one of its jobs has been reported on. That also holds up a manager who is mending a wrong zone. If it has no jobs, it can be planned again. Once any job has been reported on in it, it has begun for good, and so has every session before it. That also holds if the server's own clock was wrong when the report was made.
+- **What if new hours, or a new zone, put a session that has begun ahead of the clock again?** If it has confirmed jobs, they're refused until its new start has passed or one of its jobs has been reported on. That also holds up a manager who is mending a wrong zone. If it has no jobs, it can be planned again. Once any job has been reported on in it, it has begun for good, and so has every session before it.
+- **What if a job is reported on while the server's own clock is far ahead?** Every session up to that job's stays begun after the clock is put right, so nothing can be planned until then, and only a backup undoes it. The alternative is to give up just the session that was reported on.
+- **Is there a limit on one person's waiting jobs?** No. So a member with a script can list enough in a minute to make most screens take seconds for everyone, and a manager has to withdraw them one at a time.
+- **May two people have the same name?** Yes, and anyone can change theirs. The plan and the history show only today's names, so a researcher can make their jobs and entries look like someone else's. Who really made each is saved.
 
 ## Rules that must always hold
 Sharing a session
@@ -28,7 +31,7 @@ Confirmed sessions
 Who may see and do what
 - A **visitor** sees nothing but the sign-in form. People join by invitation.
 - A **researcher** sees the plan, the rooms, and everyone's jobs and scores. They list jobs in their own name, and edit, withdraw and report on their own.
-- A **manager** may also set up rooms, losses and the calendar, confirm sessions, and invite researchers. They may withdraw, take out or report on anyone's job, but never edit it.
+- A **manager** may also set up rooms, losses and the calendar, confirm sessions, and invite or disable researchers. They may withdraw, take out or report on anyone's job, but never edit it.
 - An **admin** is a manager who also gives out roles.
 - A job's private notes are seen only by its researcher and the managers. Email addresses are seen only by managers.
 - A job is never deleted or handed to someone else, and its history is never rewritten.
