@@ -1,10 +1,10 @@
 // The lab's rooms, and the noise that's lost between them. Everyone may read them, and only a
 // manager may change them.
 import calls { Edit }
-import unicode
 import server/backend { Staff, User }
 import ../share/noise { Losses, Points, RoomId }
 import ../share/slots { slot_name }
+import ./looks { look_of }
 import ./state { State }
 
 pub type RoomName = state.RoomName
@@ -83,14 +83,4 @@ fn check_name_is_free(db: State, id: RoomId, name: Str) {
       fail calls.invalid("There's already a room called {taken}.")
     }
   }
-}
-
-// A screen shows any run of spaces as one, and some characters not at all.
-fn look_of(name: Str) -> Text {
-  var visible = ""
-  for char in name.chars {
-    if not unicode.is_default_ignorable(char) { visible.push_char(char) }
-  }
-
-  unicode.name_key(unicode.words(visible).join(" "))
 }

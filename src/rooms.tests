@@ -1,4 +1,5 @@
 import test_tabs { css }
+import unicode
 import server/scenarios
 import ./account { joined, signed_in }
 import ./lab { anechoic, booth, open_lab, reverb }

@@ -15,6 +15,16 @@ pub State is saved_state.Stored {
     only_own_name = names.all_changes(before.names, (member_id, _, _) => member_id == tx.user_id)
     tx.guard_rule("only a manager can set someone else's name", only_own_name or is_manager)
 
+    // This isn't an invariant, since two people who already had one name keep it.
+    is_free = names.all_new_values(
+      before.names,
+      name => look_of(name),
+      look => names.count_by(it => it.look, look) == 1,
+    )
+
+    kept_names = tx.keeps_rule("nobody gets a name that someone else has", is_free)
+    proved require kept_names
+
     is_same_lab = rooms.all_changes(before.rooms, (_, _, _) => false)
       and losses == before.losses
       and calendar == before.calendar
@@ -124,6 +134,9 @@ pub State is saved_state.Stored {
       proved require if before.is_numbered() {
         after.is_numbered() and lists_at_the_back(before, after)
       }
+
+      // The harm: one person comes to pass for another.
+      proved require adds_no_namesakes(before, after)
     }
   }
 
@@ -176,6 +189,18 @@ spec fn lists_at_the_back(before: State, after: State) -> Bool {
   every id: JobId {
     if before.jobs.row(id) is none and after.jobs.row(id) is not none {
       every older: JobId { before.jobs.row(older) is none or Int(older) < Int(id) }
+    }
+  }
+}
+
+// Two people only have the very same name if each already had it, in some spelling.
+spec fn adds_no_namesakes(before: State, after: State) -> Bool {
+  every one, name in after.names.contents() {
+    every other, other_name in after.names.contents() {
+      if one != other and name == other_name {
+        before.names.contents().get(one) is some(was)
+          and (was == name or look_of(was) == look_of(name))
+      }
     }
   }
 }

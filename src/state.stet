@@ -10,6 +10,7 @@ import server/store
 import ../share/noise { Losses, RoomId, Sound }
 import ../share/slots { Slot }
 import ./calendar { Calendar, LabTime }
+import ./looks { look_of }
 import ./planner { JobId, Place, are_at_peace }
 import ./roles { Role }
 
@@ -26,6 +27,13 @@ pub type Title = Text
 pub type Remark = Text where it.char_count() <= 300, "Keep this to 300 characters."
 
 pub type NotesText = Text where it.char_count() <= 4_000, "Keep the notes to 4,000 characters."
+
+// This isn't unique, since an earlier release may have saved two people with one name.
+pub data NameIndexes { look: store.Index<Text> }
+
+pub NameIndexes is store.Indexes<Text, UserName> {
+  fn add_keys(edit self, _user_id: Text, name: UserName) { @look.add(look_of(name)) }
+}
 
 // A room is never removed, since old jobs name it. A retired one takes no new jobs.
 pub data Room { name: RoomName, is_retired: Bool = false }
@@ -82,7 +90,7 @@ pub EventIndexes is store.Indexes<(JobId, Int), Event> {
 
 pub type State {
   // By user id. Show these to others, and not email addresses.
-  pub names: store.Table<Text, UserName> = store.Table(),
+  pub names: store.Table<Text, UserName, store.InMemory, NameIndexes> = store.Table(),
   pub rooms: store.Table<RoomId, Room> = store.Table(),
   pub losses: Losses = Losses {},
   pub calendar: Calendar = Calendar {},

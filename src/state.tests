@@ -64,6 +64,25 @@ test "only a manager can set someone else's name" {
   expect broken_by("bo", db => db.names.put("ann", "Ann")).contains("someone else's name")
 }
 
+test "nobody gets a name that someone else has, though two who have one may keep it" {
+  var before = anns_lab()
+  for (id, name) in [("ann", "Ann"), ("bo", "Bo"), ("other-bo", "Bo")] {
+    before.names.put(id, name)
+  }
+
+  rule = "nobody gets a name that someone else has"
+  expect broken_by_names(before, [(each("bo", "new"), each("Ann", " a\u{200b}NN"))]) == rule
+  expect broken_by_names(before, [(each("ann", "new"), "Bo")]) == rule
+  expect broken_by_names(before, [("ann", "Cy"), ("new", "cy")]) == rule
+  expect broken_by_names(before, [("ann", "ANN"), ("bo", "BO"), ("new", "Cy")]) == ""
+}
+
+fn broken_by_names(before: State, names: [(Str, Str)]) -> Text {
+  broken_in(before, "mia", Moment.epoch(), (db, _) => {
+    for (id, name) in names { db.names.put(id, name) }
+  })
+}
+
 test "only a manager sets up the lab" {
   rule = "only a manager sets up the lab"
   expect broken_by("mia", db => db.rooms.put(RoomId(9), Room { name: "Den" })) == ""
