@@ -12,7 +12,6 @@ The brief is silent on these. Each line says what the app does today.
 - **What if new hours, or a new zone, put a session that has begun ahead of the clock again?** If it has confirmed jobs, they're refused until its new start has passed or one of its jobs has been reported on. That also holds up a manager who is mending a wrong zone. If it has no jobs, it can be planned again. Once any job has been reported on in it, it has begun for good, and so has every session before it.
 - **What if a job is reported on while the server's own clock is far ahead?** Every session up to that job's stays begun after the clock is put right, so nothing can be planned until then, and only a backup undoes it. The alternative is to give up just the session that was reported on.
 - **Is there a limit on one person's waiting jobs?** No. So a member with a script can list enough in a minute to make most screens take seconds for everyone, and a manager has to withdraw them one at a time.
-- **May two people have the same name?** Yes, and anyone can change theirs. The plan and the history show only today's names, so a researcher can make their jobs and entries look like someone else's. Who really made each is saved.
 
 ## Rules that must always hold
 Sharing a session
@@ -34,6 +33,7 @@ Who may see and do what
 - A **manager** may also set up rooms, losses and the calendar, confirm sessions, and invite or disable researchers. They may withdraw, take out or report on anyone's job, but never edit it.
 - An **admin** is a manager who also gives out roles.
 - A job's private notes are seen only by its researcher and the managers. Email addresses are seen only by managers.
+- Nobody can take, or be given, a name that someone else has.
 - A job is never deleted or handed to someone else, and its history is never rewritten.
 - Listing a job, changing its scores and each later step add one entry to its history, which says truly what happened, who did it and when. Nothing else adds one.
 
@@ -49,4 +49,8 @@ Who may see and do what
 - A report can have a remark, which the whole lab sees. A job's private notes can be changed at any stage.
 - A room can be retired once it has no waiting or confirmed jobs. No two rooms have the same name, ignoring case, extra spaces and invisible characters.
 - A session with confirmed jobs can't be closed.
+- People's names are compared as rooms' are. A change of name or an invitation that asks for someone else's is refused at the name's field, with "Someone here is already called Mia.", spelled as its holder wrote it. It saves and mails nothing.
+- Invited and disabled accounts hold their names. A name is free again once its holder takes another, or their invitation is deleted. The plan and the history show today's names.
+- Your own name is never in your way, in any spelling, and nor is an invited person's when their invitation is sent again. So two people who were saved with one name keep it until one of them changes it.
+- An admin who is added by ADMIN_EMAIL gets the first free name of "Admin", "Admin 2", "Admin 3" and so on.
 - The jobs of someone whose account is disabled stay in the queue until a manager withdraws them.

@@ -11,6 +11,8 @@ It's written in Stet. Its tests and `stet run --watch` need Node 22.15 or later,
 
 Sign in at http://127.0.0.1:8081, add the rooms and their losses, set the lab's hours, and invite people. With no mail settings, each invitation's link is printed in the terminal. The server also starts with no settings at all, but nobody can sign in until there's an admin. Any admin can demote or disable another.
 
+Nobody can take a name that someone else has, ignoring case, extra spaces and invisible characters. Letters from other alphabets that only look alike aren't caught, so "Mia" with a Cyrillic "а" counts as another name.
+
     stet prove              # proves the claims
     stet test --scripts     # runs the tests, and then the scripts in test/ on the built server
     stet accept             # records the saved types, after they change
@@ -25,6 +27,7 @@ For every mutation, including any that's added later (src/rules.stet):
 - Only a manager confirms a job, moves someone else's, or changes the rooms, the losses or the calendar.
 - Only its researcher edits a job or writes its notes. No job is deleted or changes hands, and a new one is numbered after all the others.
 - Listing a job, changing its room or scores and each later step add one entry to its history, which describes that change and has its author and its time. No other entry is added, and none is rewritten.
+- Nobody takes, or is given, a name that someone else has. Two people who already had one name may keep it. Which spellings count as one name is only tested.
 
 For the plan, given any saved jobs (src/schedule.stet, src/planner.stet and src/calendar.stet):
 - The queue has every waiting job and no other, oldest first.
@@ -39,7 +42,7 @@ For what people are told and can decide (src/waits.stet, src/job_file.stet, src/
 
 Only a job's researcher and the managers can open its saved notes (src/access.stet). For anyone else, the notes make no difference to the reply of any query in src/privacy.stet, which lists those that read the lab today, or of an attempt to save notes.
 
-The proofs take the store, the sign-in code and the time zones on trust, and don't show that a call ends or never panics. They stop at the server's replies, and say nothing of timing. Those about changes don't vouch for data that an earlier release saved. A start tests that for clashes, closed sessions and retired rooms, but not for its history, or for a room that was booked again after a report.
+The proofs take the store, the sign-in code and the time zones on trust, and don't show that a call ends or never panics. They stop at the server's replies, and say nothing of timing. Those about changes don't vouch for data that an earlier release saved. A start tests that for clashes, closed sessions and retired rooms, but not for its history, for a room that was booked again after a report, or for people who share a name.
 
 ## What's checked on every change
 These aren't proved, but a change that breaks one saves nothing.
@@ -72,5 +75,5 @@ For a hosting service, run `stet release --verify --target x86_64-linux-gnu` and
 - HOST=0.0.0.0 serves other machines, and PORT is 8080 by default. HOSTS lists the names that people call it by, separated by commas, such as notes.example.com or a router's nas.lan or nas.fritz.box. The server refuses any other, apart from an address or a local name such as localhost.
 - STET_BEHIND_PROXY=https says that a proxy in front of it handles TLS. With no proxy, as on a local network, set it to `none`. Passwords and cookies then travel unencrypted.
 - DATA is the folder that it saves in, which has to be on a disk that lasts. After the first start, set DATA_THERE=1, so that it won't start empty if that disk is missing. Back it up with `out/backup --from FOLDER --to NEW_FOLDER`, and never with cp.
-- ADMIN_EMAIL and ADMIN_PASSWORD add an admin. Use an address that's yours, since its mail can reset the password. If no admin can sign in, a new address adds another.
+- ADMIN_EMAIL and ADMIN_PASSWORD add an admin. Use an address that's yours, since its mail can reset the password. If no admin can sign in, a new address adds another. Each is called "Admin", or the first of "Admin 2", "Admin 3" and so on that's free.
 - SMTP is the mail relay's HOST:PORT, and SMTP_LOGIN is user:password@HOST if it needs a login. MAIL_FROM is the sender's address, and SITE_URL is where a mail's links lead.

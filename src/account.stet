@@ -1,8 +1,10 @@
 // Joining, signing in, and a user's own account.
 import calls { Edit }
+import error
 import server/backend { Password, Session, User }
 import ../share/joining { anyone_may_join }
 import ./account_mail
+import ./looks { look_of }
 import ./roles { Role }
 import ./state { database, State }
 
@@ -10,13 +12,23 @@ pub type UserName = state.UserName
 
 pub fn name_of(db: State, user_id: Str) -> Text { db.names.get(user_id) else "" }
 
+// Someone who already has the name may keep it, even if an earlier release let another have it too.
+pub fn set_name(edit db: State, user_id: Str, name: UserName) {
+  holders = db.names.all_with_key(it => it.look, look_of(name)).keys()
+  if not holders.has(user_id) and holders.first() is some(holder) {
+    fail calls.invalid("Someone here is already called {name_of(db, holder)}.", field: "name")
+  }
+
+  db.names.put(user_id, name)
+}
+
 export query my_name(user: User, db: State) -> UserName {
   db.names.get(user.id) else panic("every account is saved with a name")
 }
 
 export mutation rename(user: User, edit db: State, change: Edit<UserName>) -> UserName {
   name = change.over(my_name(user, db))
-  db.names.put(user.id, name)
+  set_name(edit db, user.id, name)
   name
 }
 
@@ -39,7 +51,10 @@ export mutation join(
   if not anyone_may_join { fail calls.forbidden("You need an invitation to join.") }
   account_mail.check_can_send()
   backend.sign_up_with_code(edit session, email, password, code, database, (draft, user) => {
-    draft.state.names.insert(user.id, name)
+    set_name(edit draft.state, user.id, name) catch refusal {
+      at_field = error.with_field(error.bad_request("the name is taken"), "name")
+      fail error.with_sentence(at_field, `{why}`, [("why", refusal.message)])
+    }
   })
 }
 

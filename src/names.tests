@@ -1,12 +1,14 @@
 // Each person has a name of their own.
 import calls { Edit }
+import tasks
 import test_tabs { css }
-import server/scenarios { TestClient, checkpoint, consistently }
-import ./account { joined, mailed_code }
+import server/scenarios { TestClient, anonymous, checkpoint, consistently, start }
+import ./account { joined, mailed_code, signed_in }
 import ./job_file
 import ./lab { list_job, open_lab, reverb }
 import ./main { play }
-import ./people
+import ./people { id_of }
+import ./reset
 
 fn name_of(person: TestClient) -> Text { person.send(Server.account.my_name()) }
 
@@ -53,5 +55,89 @@ test "a second Bo can't be invited, but an invitation can be sent again" with sc
     }
 
     expect everyone(mia) == ["Admin", "Ann", "Bo", "Bo Lund", "Mia"]
+  })
+}
+
+test "an invitation that's refused over a name leaves the earlier link working" with scenarios {
+  play(() => {
+    (mia, since) = (open_lab(), checkpoint())
+    invite(mia, "Cy", "cy@example.com")
+    code = mailed_code("cy", since)
+    expect invite(mia, "Mia", "cy@example.com") fails e and e.field == "name"
+    anonymous().send(Server.reset.set_password(code, "a-password"))
+    expect name_of(signed_in("cy")) == "Cy"
+  })
+}
+
+test "invited and disabled accounts hold their names, until they're given up" with scenarios {
+  play(() => {
+    (mia, ann, _) = (open_lab(), joined("Ann"), joined("Bo"))
+    invite(mia, "Cy", "cy@example.com")
+    mia.send(Server.people.set_disabled(id_of(mia, "bo"), true))
+    expect rename(ann, "Cy") fails e and e.message == "Someone here is already called Cy."
+    expect rename(ann, "Bo") fails e and e.message == "Someone here is already called Bo."
+
+    mia.send(Server.people.withdraw(id_of(mia, "cy")))
+    rename(ann, "Cy")
+    invite(mia, "Ann", "lee@example.com")
+    expect everyone(mia) == ["Admin", "Ann", "Bo", "Cy", "Mia"]
+  })
+}
+
+test "when two people ask for one name at once, just one of them gets it" with scenarios {
+  simulate(only: [], () => play(() => {
+    (ann, bo) = (joined("Ann"), joined("Bo"))
+    (anns, bos) = tasks.all(
+      () => ann.post_call(Server.account.rename(Edit.of("Ann", "Dee"))),
+      () => bo.post_call(Server.account.rename(Edit.of("Bo", "Dee"))),
+    )
+
+    is_anns = anns.status() == 200
+    (won, lost) = if is_anns { (anns, bos) } else { (bos, anns) }
+    expect won.status() == 200 and lost.contains("Someone here is already called Dee.")
+    expect "{name_of(ann)} and {name_of(bo)}" == if is_anns { "Dee and Bo" } else { "Ann and Dee" }
+  }))
+}
+
+test "an admin from ADMIN_EMAIL gets the first name that's free" with scenarios {
+  play(() => {
+    ann = joined("Ann")
+    rename(ann, "admin 2")
+    start(["ADMIN_EMAIL=third@example.com"])
+    expect name_of(signed_in("third")) == "Admin 3"
+
+    rename(ann, "Ann")
+    start(["ADMIN_EMAIL=second@example.com"])
+    expect name_of(signed_in("second")) == "Admin 2"
+  })
+}
+
+// ## Through the page
+
+test "a taken name is refused at the field of one's own name" with scenarios, test_tabs {
+  play(() => {
+    (_, ann, field) = (open_lab(), joined("Ann"), "Your name, as the lab sees it")
+    tab = ann.open_tab("/account")
+    tab.type(field, "mia")
+    tab.click("Save name")
+    expect tab.texts(css("fieldset[name=name] .field-error"))
+      == ["Someone here is already called Mia."]
+    expect tab.value(field) == "mia" and name_of(ann) == "Ann"
+
+    tab.type(field, "Mia Lee")
+    tab.click("Save name")
+    expect tab.count(css(".field-error")) == 0 and name_of(ann) == "Mia Lee"
+  })
+}
+
+test "a taken name is refused at the field of an invitation" with scenarios, test_tabs {
+  play(() => {
+    tab = open_lab().open_tab("/people")
+    tab.type("Their name", "mia")
+    tab.type("Their email", "lee@example.com")
+    tab.click("Invite")
+    expect tab.texts(css(".field-error")) == ["Someone here is already called Mia."]
+    expect tab.attribute("Their name", "aria-invalid") == "true"
+    expect tab.value("Their email") == "lee@example.com" and tab.count(css("ul.list li")) == 2
   })
 }

@@ -10,6 +10,7 @@ import server/password_reset
 import ./account
 import ./account { UserName }
 import ./account_mail
+import ./looks { look_of }
 import ./roles
 import ./roles { Role }
 import ./state { database, State }
@@ -22,8 +23,21 @@ pub fn add_first_admin() {
     "ADMIN_PASSWORD",
     database,
     Role.admin.rank(),
-    (draft, admin) => { draft.state.names.insert(admin.id, "Admin") },
+    (draft, admin) => {
+      draft.state.names.insert(admin.id, free_admin_name(draft.state))
+    },
   )
+}
+
+// The first of "Admin", "Admin 2", "Admin 3" and so on that nobody has.
+fn free_admin_name(db: State) -> UserName {
+  var name: UserName = "Admin", number = 1
+  while db.names.count_by(it => it.look, look_of(name)) > 0 {
+    number += 1
+    name = "Admin {number}"
+  }
+
+  name
 }
 
 pub data Person {
@@ -64,7 +78,7 @@ Invitation is backend.Change {
     if @role is not :researcher { roles.check_at_least(staff.role, :admin) }
     member = password_reset.invite(edit tx, @email, members.as_staff(staff), database)
     members.set_role(edit tx, member.id, @role.rank(), members.as_staff(staff), database)
-    db.names.put(member.id, @name)
+    account.set_name(edit db, member.id, @name)
   }
 }
 

@@ -53,7 +53,15 @@ view NameForm(name: account.UserName) {
       toasts.show("Your name is saved.", kind: :success)
     }
   >
-    <Field label="Your name, as the lab sees it" value={edit @draft} required autocomplete="name"/>
+    // A draft of one text has no field names, so this tells a refusal where to show.
+    <fieldset name="name">
+      <Field
+        label="Your name, as the lab sees it"
+        value={edit @draft}
+        required
+        autocomplete="name"
+      />
+    </fieldset>
     <button>"Save name"</button>
   </form>
 }
