@@ -53,6 +53,7 @@ These aren't proved, but a change that breaks one saves nothing.
 - That each allowed call succeeds, and each other is refused without a server error. src/drawn_calls.tests plays drawn mixes of listing, editing, withdrawing, confirming, taking out, reopening, reporting, new losses, retired rooms, closures, new hours, stale screens, restarts and passing time. After each call, it compares the server with a model.
 - A conflict's sums, the closures and the date that a wait mentions, and what each job hears. src/schedule.tests compares those with a slow model, on drawn labs.
 - The jobs that the week's plan and a person's own lists show, and the details on each job's card.
+- That a name is refused just when someone else has it, the words of that refusal, and the name that a new admin gets. src/drawn_names.tests compares those with a plain list of accounts.
 - What time it is in the lab's zone, that the end of summer time brings back no session, the limit of a year ahead, and that no two rooms have one name.
 - That visitors see nothing, who may invite people and give out roles, and that no reply gives a researcher someone else's email address. Also that no other mutation gives away a job's notes.
 - Calls at the same time, lost replies and restarts.

@@ -98,7 +98,7 @@ table Kind    | weight: F64 {
   set_hours   | 2.5
 }
 
-fn one_of<T: Copy>(edit rng: Rng, items: [T]) -> T {
+pub fn one_of<T: Copy>(edit rng: Rng, items: [T]) -> T {
   rng.choice(items) else panic("none to choose")
 }
 
