@@ -54,6 +54,16 @@ pub State is saved_state.Stored {
     kept_numbers = tx.keeps_rule("a new job takes the next number", is_numbered)
     proved require kept_numbers
 
+    // This only judges a job that becomes open, since someone who already has more keeps them.
+    is_within_limit = jobs.all_new_values(
+      before.jobs,
+      job => if job.is_open() { some(copy job.owner_id) } else { none },
+      owner => owner is not some(id) or jobs.count_by(it => it.open_owner, id) <= 200,
+    )
+
+    kept_limit = tx.keeps_rule("nobody goes over 200 waiting and confirmed jobs", is_within_limit)
+    proved require kept_limit
+
     next = before.clock(tx.now).next
     is_in_order = jobs.all_changes(before.jobs, (_, was, job) => {
       is_next_step(was?.status, job?.status, next)

@@ -49,8 +49,11 @@ pub data Job {
   status: Status = :waiting,
 }
 
+fn Job.is_open(self) -> Bool { @status is :waiting | :confirmed(_) }
+
 pub data JobIndexes {
   owner: store.Index<Text>,
+  open_owner: store.Index<Text>,
   is_waiting: store.Index<Bool>,
   session: store.Index<Slot>,
 }
@@ -58,6 +61,7 @@ pub data JobIndexes {
 pub JobIndexes is store.Indexes<JobId, Job> {
   fn add_keys(edit self, _id: JobId, job: Job) {
     @owner.add(job.owner_id)
+    if job.is_open() { @open_owner.add(job.owner_id) }
     if job.status is :waiting { @is_waiting.add(true) }
     if job.status is :confirmed(slot) { @session.add(slot) }
   }

@@ -200,6 +200,28 @@ test "a new job can't jump the queue, or leave a gap for another to" {
     == "a new job takes the next number"
 }
 
+test "nobody goes over 200 waiting and confirmed jobs, but they may keep and move more" {
+  (count, owner_id) = (each(199, 200, 205), each(Text("ann"), "bo"))
+  var before = anns_lab()
+  job = with_status(1, :waiting)
+  for id in 3..=count { before.jobs.put(JobId(id), job) }
+  before.jobs.put(JobId(count + 1), with_status(1, each(Status.finished, :withdrawn)))
+  listing = broken_in(before, owner_id, Moment.epoch(), (db, tx) => {
+    db.jobs.put(JobId(count + 2), Job { ..job, owner_id })
+    db.record(tx, JobId(count + 2), :listed(job.sound))
+  })
+
+  is_over = owner_id == "ann" and count >= 200
+  expect listing == if is_over { "nobody goes over 200 waiting and confirmed jobs" } else { "" }
+
+  taking_out = broken_in(before, "ann", Moment.epoch(), (db, tx) => {
+    db.jobs.put(JobId(2), with_status(2, :waiting))
+    db.record(tx, JobId(2), :taken_out(0))
+  })
+
+  expect taking_out == ""
+}
+
 test "no step and no new score is left out of the history" {
   rule = "a job's steps and scores go in its history"
   hum = with_status(1, :waiting)
