@@ -11,7 +11,6 @@ The brief is silent on these. Each line says what the app does today.
 - **What if a new loss would make two confirmed jobs clash?** It's refused, and names them. The manager takes one out of the session first.
 - **What if new hours, or a new zone, put a session that has begun ahead of the clock again?** If it has confirmed jobs, they're refused until its new start has passed or one of its jobs has been reported on. That also holds up a manager who is mending a wrong zone. If it has no jobs, it can be planned again. Once any job has been reported on in it, it has begun for good, and so has every session before it.
 - **What if a job is reported on while the server's own clock is far ahead?** Every session up to that job's stays begun after the clock is put right, so nothing can be planned until then, and only a backup undoes it. The alternative is to give up just the session that was reported on.
-- **Is there a limit on one person's waiting jobs?** No. So a member with a script can list enough in a minute to make most screens take seconds for everyone, and a manager has to withdraw them one at a time.
 
 ## Rules that must always hold
 Sharing a session
@@ -34,6 +33,7 @@ Who may see and do what
 - An **admin** is a manager who also gives out roles.
 - A job's private notes are seen only by its researcher and the managers. Email addresses are seen only by managers.
 - Nobody can take, or be given, a name that someone else has.
+- No change raises the number of one person's waiting and confirmed jobs to more than 200, whatever their role.
 - A job is never deleted or handed to someone else, and its history is never rewritten.
 - Listing a job, changing its scores and each later step add one entry to its history, which says truly what happened, who did it and when. Nothing else adds one.
 
@@ -46,6 +46,7 @@ Who may see and do what
 - A job can have a "not before" date, up to a year ahead. It's locked along with the scores.
 - A confirmed job stays in its session until someone reports on it, however long ago that was.
 - A finished or withdrawn job stays that way. To run it again, list a new one, at the back of the queue.
+- Someone who has 200 jobs waiting or confirmed can't list another, and is told "You can have at most 200 jobs waiting or confirmed. Finish or withdraw one first." The form keeps what they typed. The limit refuses nothing else, and someone who was saved with more keeps them all.
 - A report can have a remark, which the whole lab sees. A job's private notes can be changed at any stage.
 - A room can be retired once it has no waiting or confirmed jobs. No two rooms have the same name, ignoring case, extra spaces and invisible characters.
 - A session with confirmed jobs can't be closed.

@@ -27,6 +27,7 @@ For every mutation, including any that's added later (src/rules.stet):
 - Only a manager confirms a job, moves someone else's, or changes the rooms, the losses or the calendar.
 - Only its researcher edits a job or writes its notes. No job is deleted or changes hands, and a new one is numbered after all the others.
 - Listing a job, changing its room or scores and each later step add one entry to its history, which describes that change and has its author and its time. No other entry is added, and none is rewritten.
+- Nobody's waiting and confirmed jobs rise to more than 200. Someone who already had more keeps them.
 - Nobody takes, or is given, a name that someone else has. Two people who already had one name may keep it. Which spellings count as one name is only tested.
 
 For the plan, given any saved jobs (src/schedule.stet, src/planner.stet and src/calendar.stet):
@@ -42,7 +43,7 @@ For what people are told and can decide (src/waits.stet, src/job_file.stet, src/
 
 Only a job's researcher and the managers can open its saved notes (src/access.stet). For anyone else, the notes make no difference to the reply of any query in src/privacy.stet, which lists those that read the lab today, or of an attempt to save notes.
 
-The proofs take the store, the sign-in code and the time zones on trust, and don't show that a call ends or never panics. They stop at the server's replies, and say nothing of timing. Those about changes don't vouch for data that an earlier release saved. A start tests that for clashes, closed sessions and retired rooms, but not for its history, for a room that was booked again after a report, or for people who share a name.
+The proofs take the store, the sign-in code and the time zones on trust, and don't show that a call ends or never panics. They stop at the server's replies, and say nothing of timing. Those about changes don't vouch for data that an earlier release saved. A start tests that for clashes, closed sessions and retired rooms, but not for its history, for a room that was booked again after a report, for people who share a name, or for someone who has over 200 jobs.
 
 ## What's checked on every change
 These aren't proved, but a change that breaks one saves nothing.

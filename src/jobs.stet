@@ -8,6 +8,9 @@ import ./access
 import ./planner { JobId }
 import ./state { Job, Outcome, Remark, Report, State }
 
+// For each person, so that nobody can swamp the queue.
+const max_open_jobs = 200
+
 pub type Title = state.Title
 
 // What a researcher fills in.
@@ -29,6 +32,12 @@ pub fn standing_of(id: JobId, job: Job) -> Standing {
 }
 
 export mutation add(user: User, edit db: State, edit tx: Tx, details: Details) -> JobId {
+  if db.jobs.count_by(it => it.open_owner, user.id) >= max_open_jobs {
+    fail calls.invalid(
+      "You can have at most {max_open_jobs} jobs waiting or confirmed. Finish or withdraw one first."
+    )
+  }
+
   check_room(db, details.room)
   check_date(db, details.not_before, tx.now)
   (id, sound) = (JobId(db.jobs.size() + 1), details.sound())

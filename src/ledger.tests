@@ -81,7 +81,8 @@ fn Ledger.scored(self, jobs: [Int]) -> List<(Int, Int, Int, Int)> {
 pub fn Ledger.allows(self, who: Person, call: Call, screen: Ledger) -> Bool {
   next = @model.next
   match call {
-    :list(scores) => @is_in_use(scores.room) and @is_fair_date(scores.day)
+    :list(scores) =>
+      @is_in_use(scores.room) and @is_fair_date(scores.day) and @still_to_run(who) < 200
     :update(job, _, scores) => who == @pages[job].owner and @may_become(job, scores)
     :withdraw(job) => @may_move(who, job, screen) and @model.jobs[job].fate is :waiting
     :take_out(job) =>
@@ -113,6 +114,11 @@ fn Ledger.allows_manager(self, call: Call, screen: Ledger) -> Bool {
 
 fn Ledger.is_in_use(self, room: Int) -> Bool { 1 <= room <= 3 and not @retired.has(room) }
 fn Ledger.is_fair_date(self, day: Int?) -> Bool { 0 <= (day else @today()) - @today() <= 366 }
+
+fn Ledger.still_to_run(self, who: Person) -> Int {
+  indexes(@pages.size)
+    .count(job => @pages[job].owner == who and @model.jobs[job].fate is not :finished | :withdrawn)
+}
 
 fn Ledger.may_become(self, job: Int, scores: Scores) -> Bool {
   was = @model.jobs[job].scores

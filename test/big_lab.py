@@ -1,6 +1,7 @@
 #!/usr/bin/env python3
-"""Runs the built server with 20 rooms and 1,000 waiting jobs, and checks the plan that it gives."""
+"""Runs the built server with 20 rooms and five people's 200 waiting jobs each, and checks the plan."""
 
+import contextlib
 import http.client
 import itertools
 import json
@@ -10,9 +11,9 @@ import subprocess
 import time
 import uuid
 
-ROOMS, JOBS = 20, 1000
+ROOMS, PEOPLE, JOBS_EACH = 20, 5, 200
 PORT = int(os.environ["PORT"])
-ADMIN = {"email": "admin@example.com", "password": "a-long-password"}
+PASSWORD = "a-long-password"
 
 
 class Client:
@@ -37,27 +38,45 @@ class Client:
         return json.loads(body)
 
 
-def sign_in():
+def sign_in(email):
     for _ in range(300):
         try:
             client = Client()
-            client.call("account/sign_in", **ADMIN)
+            client.call("account/sign_in", email=email, password=PASSWORD)
             return client
         except ConnectionError:
             time.sleep(0.1)
     raise SystemExit("the server didn't start")
 
 
-def fill(client):
+@contextlib.contextmanager
+def server_with_admin(number):
+    """Starts the server with one more admin, who needs no invitation, and signs them in."""
+    email = f"admin{number}@example.com"
+    settings = {**os.environ, "ADMIN_EMAIL": email, "ADMIN_PASSWORD": PASSWORD}
+    server = subprocess.Popen([os.environ["PROGRAM"]], env=settings, stderr=subprocess.DEVNULL)
+    try:
+        client = sign_in(email)
+        yield client
+        client.connection.close()
+    finally:
+        server.terminate()
+        server.wait()
+
+
+def fill():
     draw = random.Random(1)
-    rooms = [client.call("rooms/add", name=f"Room {n}") for n in range(ROOMS)]
     losses, jobs = {}, {}
-    for a, b in itertools.combinations(rooms, 2):
-        losses[a, b] = losses[b, a] = draw.randint(10, 60)
-        client.call("rooms/set_loss", **{"from": a, "to": b, "change": {"now": losses[a, b]}})
-    for _ in range(JOBS):
-        job = {"room": draw.choice(rooms), "noise": draw.randint(0, 100), "tolerance": draw.randint(0, 100)}
-        jobs[client.call("jobs/add", details={"title": "A job", **job})] = job
+    with server_with_admin(0) as client:
+        rooms = [client.call("rooms/add", name=f"Room {n}") for n in range(ROOMS)]
+        for a, b in itertools.combinations(rooms, 2):
+            losses[a, b] = losses[b, a] = draw.randint(10, 60)
+            client.call("rooms/set_loss", **{"from": a, "to": b, "change": {"now": losses[a, b]}})
+    for person in range(PEOPLE):
+        with server_with_admin(person) as client:
+            for _ in range(JOBS_EACH):
+                job = {"room": draw.choice(rooms), "noise": draw.randint(0, 100), "tolerance": draw.randint(0, 100)}
+                jobs[client.call("jobs/add", details={"title": "A job", **job})] = job
     return losses, jobs
 
 
@@ -75,11 +94,6 @@ def check(client, losses, jobs):
     assert all(row["wait"]["slot"] == first or row["wait"]["conflicts"] for row in queue)
 
 
-settings = {"ADMIN_EMAIL": ADMIN["email"], "ADMIN_PASSWORD": ADMIN["password"]}
-server = subprocess.Popen([os.environ["PROGRAM"]], env={**os.environ, **settings}, stderr=subprocess.DEVNULL)
-try:
-    admin = sign_in()
-    check(admin, *fill(admin))
-finally:
-    server.terminate()
-    server.wait()
+lab = fill()
+with server_with_admin(0) as admin:
+    check(admin, *lab)
