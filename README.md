@@ -57,6 +57,7 @@ These aren't proved, but a change that breaks one saves nothing.
 - That a name is refused just when someone else has it, the words of that refusal, and the name that a new admin gets. src/drawn_names.tests compares those with a plain list of accounts.
 - What time it is in the lab's zone, that the end of summer time brings back no session, the limit of a year ahead, and that no two rooms have one name.
 - That visitors see nothing, who may invite people and give out roles, and that no reply gives a researcher someone else's email address. Also that no other mutation gives away a job's notes.
+- That a job is refused just at the limit of 200, and that the limit refuses nothing else. Also that older data opens with more, or with two people who have one name.
 - Calls at the same time, lost replies and restarts.
 - Everything on the page, and the wording of each conflict. src/interruptions.tests leaves the forms for jobs, rooms and sessions half typed while the lab changes.
 

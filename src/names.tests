@@ -12,15 +12,15 @@ import ./reset
 
 fn name_of(person: TestClient) -> Text { person.send(Server.account.my_name()) }
 
-fn rename(person: TestClient, name: Text) {
+pub fn rename(person: TestClient, name: Text) {
   _ = person.send(Server.account.rename(Edit.of(name_of(person), name)))
 }
 
-fn invite(manager: TestClient, name: Text, email: Text) {
+pub fn invite(manager: TestClient, name: Text, email: Text) {
   manager.send(Server.people.invite(name, email, :researcher))
 }
 
-fn everyone(manager: TestClient) -> List<Text> {
+pub fn everyone(manager: TestClient) -> List<Text> {
   manager.send(Server.people.list()).map(person => copy person.name).sorted()
 }
 
