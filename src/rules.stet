@@ -215,6 +215,16 @@ spec fn adds_no_namesakes(before: State, after: State) -> Bool {
   }
 }
 
+// The limit and its rule both count by this index, so neither would notice a mistake in it.
+pub proof fn the_limit_counts_the_right_jobs(db: State, owner_id: Text, id: JobId) {
+  claim if db.jobs.all_with_key(it => it.open_owner, owner_id).keys() returns counted {
+    counted.has(id)
+      == (db.jobs.row(id) is some(job)
+        and job.owner_id == owner_id
+        and job.status is not :finished | :withdrawn)
+  }
+}
+
 // The proofs above go from one change to the next, and this is where they start.
 pub proof fn a_new_lab_is_in_order() {
   spec lab = State {}
