@@ -1,16 +1,7 @@
 # Notes
 
 ## Open questions
-The brief is silent on these. Each line says what the app does today.
-
-- **Does a job that needs another try keep its age?** It does, so it goes ahead of jobs that were listed after it. So does a waiting job that is edited.
-- **What is lost between two rooms that the manager hasn't measured?** Nothing, which is the safe guess. The conflict says that the loss is missing.
-- **Do two noisy neighbors add up?** No. The brief's rule is about pairs, so each neighbor is judged alone.
-- **May a researcher take their own job out of a confirmed session?** Yes, until it begins. They can then change its scores, and the manager has to confirm it again.
-- **Can a session be confirmed once it has begun?** No, even a minute late. Its proposed jobs move on, so that each gets a whole half-day.
-- **What if a new loss would make two confirmed jobs clash?** It's refused, and names them. The manager takes one out of the session first.
-- **What if new hours, or a new zone, put a session that has begun ahead of the clock again?** If it has confirmed jobs, they're refused until its new start has passed or one of its jobs has been reported on. That also holds up a manager who is mending a wrong zone. If it has no jobs, it can be planned again. Once any job has been reported on in it, it has begun for good, and so has every session before it.
-- **What if a job is reported on while the server's own clock is far ahead?** Every session up to that job's stays begun after the clock is put right, so nothing can be planned until then, and only a backup undoes it. The alternative is to give up just the session that was reported on.
+None.
 
 ## Rules that must always hold
 Sharing a session
@@ -39,9 +30,16 @@ Who may see and do what
 
 ## Other rules that a user would notice
 - Noise, tolerance and loss are whole points from 0 to 100. A loss is the same in both directions.
+- Nothing is lost between two rooms that the manager hasn't measured, and the conflict says that the loss is missing.
+- Two noisy neighbors don't add up. Each is judged alone.
+- A new loss that would make two confirmed jobs clash is refused, and names them. The manager takes one out of the session first.
+- A job that needs another try keeps its age, so it goes ahead of jobs that were listed after it. So does a waiting job that is edited.
 - Sessions are mornings and afternoons, Monday to Friday, by the lab's clock. They begin at 09:00 and 13:00 UTC until a manager sets the hours. A manager can close any of them, or open one at a weekend, up to a year ahead.
+- New hours, or a new zone, can put a session that has begun ahead of the clock again. If it has confirmed jobs, the change is refused until its new start has passed or one of its jobs has been reported on, even for a manager who is mending a wrong zone. If it has no jobs, it can be planned again.
+- Once any job has been reported on in a session, it has begun for good, and so has every session before it. That holds even if the server's own clock was far ahead at the time, since giving a used room to another job would be worse.
 - When summer time ends, the lab's clock stands still through the hour that's repeated.
-- A session can be confirmed or reopened until it begins. If it wasn't confirmed by then, its jobs move on to later ones.
+- A session can be confirmed or reopened until it begins, and not even a minute later. If it wasn't confirmed by then, its jobs move on to later ones, so that each gets a whole half-day.
+- A researcher may take their own job out of a confirmed session until it begins. They can then change its scores, and the manager has to confirm it again.
 - A newer job that fits a confirmed session is proposed for it, and the manager confirms the addition.
 - A job can have a "not before" date, up to a year ahead. It's locked along with the scores.
 - A confirmed job stays in its session until someone reports on it, however long ago that was.

@@ -2,7 +2,7 @@
 
 A work planner for an acoustics lab. Researchers list jobs with a room, a noise score and a tolerance, and a manager enters the noise that's lost between rooms. The app proposes the earliest half-day session for each job, oldest first, and names the conflict behind each wait. The manager confirms sessions, and researchers mark their jobs finished or as needing another try.
 
-[SPEC.md](SPEC.md) is the brief, and [NOTES.md](NOTES.md) has the lab's rules and the open questions.
+[SPEC.md](SPEC.md) is the brief, and [NOTES.md](NOTES.md) has the lab's rules.
 
 ## Starting it
 It's written in Stet. Its tests and `stet run --watch` need Node 22.15 or later, and test/big_lab.py needs Python 3.
@@ -27,8 +27,8 @@ For every mutation, including any that's added later (src/rules.stet):
 - Only a manager confirms a job, moves someone else's, or changes the rooms, the losses or the calendar.
 - Only its researcher edits a job or writes its notes. No job is deleted or changes hands, and a new one is numbered after all the others.
 - Listing a job, changing its room or scores and each later step add one entry to its history, which describes that change and has its author and its time. No other entry is added, and none is rewritten.
-- Nobody's waiting and confirmed jobs rise to more than 200. Someone who already had more keeps them.
-- Nobody takes, or is given, a name that someone else has. Two people who already had one name may keep it. Which spellings count as one name is only tested.
+- No change raises the number of one person's waiting and confirmed jobs to more than 200.
+- Nobody takes, or is given, a name that someone else has. Which spellings count as one name is only tested.
 
 For the plan, given any saved jobs (src/schedule.stet, src/planner.stet and src/calendar.stet):
 - The queue has every waiting job and no other, oldest first.
@@ -61,7 +61,7 @@ These aren't proved, but a change that breaks one saves nothing.
 - Calls at the same time, lost replies and restarts.
 - Everything on the page, and the wording of each conflict. src/interruptions.tests leaves the forms for jobs, rooms and sessions half typed while the lab changes.
 
-The plan is worked out afresh for each query, in time that grows with the square of the queue. Reading a queue of 1,000 waiting jobs took 0.03 s, one of 3,000 took 0.2 s, and one of 20,000 took 5 s.
+The plan is worked out afresh for each query, in time that grows with the square of the queue. Reading a queue of 1,000 waiting jobs took 0.03 s, one of 3,000 took 0.2 s, and one of 20,000 took 5 s. The limit is on each person's jobs, so those take at least 5, 15 and 100 people.
 
 ## Finding your way
 - share/noise.stet says when two jobs can share a session, and src/planner.stet places them. Start there.
@@ -73,6 +73,8 @@ The page uses Stet's look, data table, dialogs, toasts, tabs, combobox and icons
 
 ## Putting it online
 Stet's pages are experimental.
+
+**The server's clock has to be right,** since it decides which sessions have begun. While it's ahead, sessions begin early, so they can't be confirmed, and their jobs can be reported on before they've run. One such report leaves that job's session, and every one before it, begun for good. Putting the clock right doesn't undo that: jobs can only be planned for later sessions, however far off those are, unless you restore a backup from before the report. While the clock is behind, jobs are placed in sessions that have really passed.
 
 For a hosting service, run `stet release --verify --target x86_64-linux-gnu` and then `stet deploy docker`, which adds a Dockerfile and out/backup. Ship everything in out/, and give it these settings. `stet doc DEPLOY BACKUPS` has the rest.
 - HOST=0.0.0.0 serves other machines, and PORT is 8080 by default. HOSTS lists the names that people call it by, separated by commas, such as notes.example.com or a router's nas.lan or nas.fritz.box. The server refuses any other, apart from an address or a local name such as localhost.
