@@ -52,6 +52,7 @@ export mutation join(
   account_mail.check_can_send()
   backend.sign_up_with_code(edit session, email, password, code, database, (draft, user) => {
     set_name(edit draft.state, user.id, name) catch refusal {
+      // A sign-up can only fail with an Error, which this has the page show in the same way.
       at_field = error.with_field(error.bad_request("the name is taken"), "name")
       fail error.with_sentence(at_field, `{why}`, [("why", refusal.message)])
     }
