@@ -7,22 +7,25 @@ None.
 Sharing a session
 - Two jobs never share a session in the same room.
 - Two jobs only share a session if each one's noise, less the loss between their rooms, is within the other's tolerance. Exactly at the tolerance is within it.
-- Jobs are placed oldest first, each in the earliest open session where it can coexist with the confirmed jobs and the older ones. A waiting job never moves a confirmed one.
-- Every open session that a job has to pass over has a conflict to name.
+- Nobody has two attended jobs proposed or confirmed for one session. An unattended job may run beside any of theirs.
+- No job is proposed or confirmed for a session in which its researcher is away, even an unattended one.
+- Jobs are placed oldest first, each in the earliest open session where its researcher isn't away, and it can coexist with the confirmed jobs and the older ones. A waiting job never moves a confirmed one.
+- Every open session that a job has to pass over has either an absence or a conflict to name, and never both.
 
 Confirmed sessions
 - Only a manager confirms a session, and they confirm just the jobs and scores that they were shown.
-- Nobody changes a job's room, noise or tolerance while it's in a confirmed session.
+- Nobody changes a job's room, noise, tolerance or tick while it's in a confirmed session. The tick counts as a score everywhere.
 - Nothing is confirmed in a session that is closed, has begun or has been reported on.
 - A job is only marked finished, or as needing another try, once its session has begun. It's only taken out before then.
 - A confirmed session that has begun stays begun, whatever the hours or the zone become.
 
 Who may see and do what
 - A **visitor** sees nothing but the sign-in form. People join by invitation.
-- A **researcher** sees the plan, the rooms, and everyone's jobs and scores. They list jobs in their own name, and edit, withdraw and report on their own.
+- A **researcher** sees the plan, the rooms, who's away when, and everyone's jobs and scores. They list jobs in their own name, and edit, withdraw and report on their own.
 - A **manager** may also set up rooms, losses and the calendar, confirm sessions, and invite or disable researchers. They may withdraw, take out or report on anyone's job, but never edit it.
 - An **admin** is a manager who also gives out roles.
 - A job's private notes are seen only by its researcher and the managers. Email addresses are seen only by managers.
+- Only that person and the managers can enter or cancel an absence, or learn its reason.
 - Nobody can take, or be given, a name that someone else has.
 - No change raises the number of one person's waiting and confirmed jobs to more than 200, whatever their role.
 - A job is never deleted or handed to someone else, and its history is never rewritten.
@@ -32,6 +35,9 @@ Who may see and do what
 - Noise, tolerance and loss are whole points from 0 to 100. A loss is the same in both directions.
 - Nothing is lost between two rooms that the manager hasn't measured, and the conflict says that the loss is missing.
 - Two noisy neighbors don't add up. Each is judged alone.
+- A job is attended if "I have to be in the room" is ticked, as it is on a new job's form. Jobs that were saved before there was a tick are unattended.
+- Two attended jobs of one person's have a "Same person" conflict, as in "#1 Fan needs Ann in Reverb.", unless they also clash over room or noise. Then they have just that conflict.
+- The history says "attended" with an attended job's scores, and "unattended" only in the entry that unticks it.
 - A new loss that would make two confirmed jobs clash is refused, and names them. The manager takes one out of the session first.
 - A job that needs another try keeps its age, so it goes ahead of jobs that were listed after it. So does a waiting job that is edited.
 - Sessions are mornings and afternoons, Monday to Friday, by the lab's clock. They begin at 09:00 and 13:00 UTC until a manager sets the hours. A manager can close any of them, or open one at a weekend, up to a year ahead.
@@ -48,6 +54,14 @@ Who may see and do what
 - A report can have a remark, which the whole lab sees. A job's private notes can be changed at any stage.
 - A room can be retired once it has no waiting or confirmed jobs. No two rooms have the same name, ignoring case, extra spaces and invisible characters.
 - A session with confirmed jobs can't be closed.
+- An absence runs from a first session through a last, and covers all between, including any that's opened later. Either end may be a closed session. It may have a reason, of up to 60 characters.
+- An absence is refused if its first session has begun, if its last is before its first or more than a year ahead, or if it overlaps another of that person's. The form says why, and keeps its typing.
+- Before saving, the form names that person's confirmed jobs in those sessions. Saving takes just those out, with the usual history entries, by whoever saved. If they're no longer the jobs that it named, nothing is saved. A job with a new title is still the same job.
+- Jobs keep their age through an absence, and newer jobs may use the sessions that they leave.
+- An absence can't be edited. It can be cancelled, as a whole, until its last session has begun. That moves no confirmed job, and confirms none again.
+- Away lists everyone's absences, soonest first, each until its last session has ended. The plan and a session's screen say who's away in each open session, even a past one.
+- A wait names each absence that covers an open session that the job passed over. The job has no conflicts in those sessions, and isn't among their "Kept out".
+- A manager can enter an absence for an invited or a disabled person too. Deleting an invitation deletes that person's absences.
 - People's names are compared as rooms' are. A change of name or an invitation that asks for someone else's is refused at the name's field, with "Someone here is already called Mia.", spelled as its holder wrote it. It saves and mails nothing.
 - Invited and disabled accounts hold their names. A name is free again once its holder takes another, or their invitation is deleted. The plan and the history show today's names.
 - Your own name is never in your way, in any spelling, and nor is an invited person's when their invitation is sent again. So two people who were saved with one name keep it until one of them changes it.
