@@ -6,8 +6,9 @@ pub type RoomId = distinct Int
 
 pub type Points = Int where 0 <= it <= 100, "Enter a whole number from 0 to 100."
 
-// All that decides which other jobs a job can run beside. The app calls these its scores.
-pub data Sound { room: RoomId, noise: Points, tolerance: Points }
+// What decides which other jobs a job can run beside. The app calls these its scores. A job is
+// attended if its researcher has to be in the room.
+pub data Sound { room: RoomId, noise: Points, tolerance: Points, is_attended: Bool = false }
 
 // The points of noise that are lost between rooms. Each pair is kept once, lower id first.
 pub data Losses { by_pair: Map<(RoomId, RoomId), Points> = Map() }
@@ -42,18 +43,21 @@ pub fn Losses.heard(self, source: Sound, room: RoomId) -> Points {
 }
 
 // Why a job can't run beside another, from the first one's side.
-pub type Clash = same_room | disturbs | is_disturbed | both_ways
+pub type Clash = same_room | disturbs | is_disturbed | both_ways | same_person
 
 // The rule as the brief words it. Only claims use this, so that a slip in the code can't change it.
-pub spec fn can_share(a: Sound, b: Sound, losses: Losses) -> Bool {
+pub spec fn can_share(a: Sound, b: Sound, have_one_owner: Bool, losses: Losses) -> Bool {
   loss = losses.between(a.room, b.room) else 0
-  a.room != b.room and a.noise - loss <= b.tolerance and b.noise - loss <= a.tolerance
+  a.room != b.room
+    and a.noise - loss <= b.tolerance
+    and b.noise - loss <= a.tolerance
+    and not (have_one_owner and a.is_attended and b.is_attended)
 }
 
 // Returns none if the two jobs can share a session.
-pub fn clash(job: Sound, other: Sound, losses: Losses) -> Clash? {
-  claim (result is none) == can_share(job, other, losses)
-  claim (result is none) == can_share(other, job, losses)
+pub fn clash(job: Sound, other: Sound, have_one_owner: Bool, losses: Losses) -> Clash? {
+  claim (result is none) == can_share(job, other, have_one_owner, losses)
+  claim (result is none) == can_share(other, job, have_one_owner, losses)
 
   // An unmeasured wall is never trusted to stop anything.
   claim if result is none and losses.between(job.room, other.room) is none {
@@ -68,16 +72,22 @@ pub fn clash(job: Sound, other: Sound, losses: Losses) -> Clash? {
       and (result is some(:is_disturbed | :both_ways)) == (other.noise - loss > job.tolerance)
   }
 
+  // A person is only blamed if two people could have run these jobs together.
+  claim (result == :same_person)
+    == (can_share(job, other, false, losses) and not can_share(job, other, have_one_owner, losses))
+
   if job.room == other.room { return :same_room }
-  clash_through_wall(
+  clash_between_rooms(
     disturbs: losses.heard(job, other.room) > other.tolerance,
     is_disturbed: losses.heard(other, job.room) > job.tolerance,
+    need_one_person: have_one_owner and job.is_attended and other.is_attended,
   )
 }
 
-table clash_through_wall(disturbs: Bool, is_disturbed: Bool) -> Clash? {
-  true  | true  => :both_ways
-  true  | false => :disturbs
-  false | true  => :is_disturbed
-  false | false => none
+table clash_between_rooms(disturbs: Bool, is_disturbed: Bool, need_one_person: Bool) -> Clash? {
+  true  | true  | _     => :both_ways
+  true  | false | _     => :disturbs
+  false | true  | _     => :is_disturbed
+  false | false | true  => :same_person
+  false | false | false => none
 }

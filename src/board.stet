@@ -66,10 +66,10 @@ pub fn session_at(db: State, user: User, schedule: Schedule, slot: Slot) -> Sess
 fn attempts_in(db: State, user: User, schedule: Schedule, slot: Slot) -> List<Attempt> {
   db.history.all_with_key(it => it.session, slot).map(row => {
     :reported(report) = row.value().what else panic("the index has only reports")
-    Sound { room, noise, tolerance } = report.sound
+    Sound { room, noise, tolerance, is_attended } = report.sound
     latest = card(db, user, schedule, row.key().0)
     Attempt {
-      card: Card { ..latest, room: db.room_name(room), noise, tolerance },
+      card: Card { ..latest, room: db.room_name(room), noise, tolerance, is_attended },
       outcome: report.outcome,
     }
   })

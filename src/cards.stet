@@ -18,6 +18,7 @@ pub data Card {
   room: Text,
   noise: Points,
   tolerance: Points,
+  is_attended: Bool,
   stage: Stage,
   slot: Slot?,
 }
@@ -32,6 +33,7 @@ pub fn card(db: State, user: User, schedule: Schedule, id: JobId) -> Card {
     room: db.room_name(job.sound.room),
     noise: job.sound.noise,
     tolerance: job.sound.tolerance,
+    is_attended: job.sound.is_attended,
     stage: access.stage_of(job, schedule.clock),
     slot: schedule.slot_of(id),
   }

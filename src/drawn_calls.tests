@@ -12,7 +12,7 @@ import ./calendar { Hours }
 import ./confirming { Lineup }
 import ./job_file
 import ./jobs { Details, Standing }
-import ./lab { open_lab }
+import ./lab { id_of, open_lab }
 import ./ledger { Call, Ledger, Person, Timetable }
 import ./main { play }
 import ./model { Scores, indexes, reasons_in, sitting_in }
@@ -39,6 +39,7 @@ fn play_drawn_calls(seed: Int, count: Int) -> Set<(Kind, Bool)> {
   play(() => {
     mia = open_lab()
     var clients: List<TestClient> = [joined("Ann"), joined("Bo"), mia]
+    ids = Person.all.map(person => id_of(mia, person.shown))
     var rng = random.new(seed), ledger = Ledger(), old_screen = Ledger()
     for _ in 0..count {
       if rng.chance(0.2) { old_screen = ledger }
@@ -63,7 +64,7 @@ fn play_drawn_calls(seed: Int, count: Int) -> Set<(Kind, Bool)> {
       is_allowed = ledger.allows(who, call, screen)
 
       // A 500 would mean that only the saved rules had stopped it.
-      status = send(clients[Int(who)], call, ledger, screen).status()
+      status = send(clients[Int(who)], call, ledger, screen, ids).status()
       expect if is_allowed { status == 200 } else { status is 400 | 403 | 409 | 422 }
       if is_allowed { ledger.apply(who, call) }
       tried.add((kind, is_allowed))
@@ -124,6 +125,7 @@ fn draw_call(edit rng: Rng, kind: Kind, screen: Ledger) -> Call {
         Scores { ..was, room: other.room },
         Scores { ..was, noise: other.noise },
         Scores { ..was, tolerance: other.tolerance },
+        Scores { ..was, is_attended: other.is_attended },
         Scores { ..was, day: other.day },
       ])
 
@@ -154,6 +156,7 @@ fn draw_scores(edit rng: Rng, screen: Ledger) -> Scores {
     room: if rng.chance(0.05) { 4 } else { rng.between(1, 3) },
     noise: 20 * rng.between(0, 5),
     tolerance: 20 * rng.between(0, 5),
+    is_attended: rng.chance(0.6),
     day: if rng.chance(0.25) { screen.today() + days } else { none },
   }
 }
@@ -171,7 +174,8 @@ fn draw_caller(edit rng: Rng, call: Call, screen: Ledger) -> Person {
 }
 
 // A decision carries what was on `screen`, which may be out of date. A form's never is.
-fn send(client: TestClient, call: Call, ledger: Ledger, screen: Ledger) -> Reply {
+// `ids` has each person's.
+fn send(client: TestClient, call: Call, ledger: Ledger, screen: Ledger, ids: [Text]) -> Reply {
   match call {
     :list(scores) => client.post_call(Server.jobs.add(details("Job", scores)))
     :update(job, title, scores) => {
@@ -185,10 +189,10 @@ fn send(client: TestClient, call: Call, ledger: Ledger, screen: Ledger) -> Reply
       client.post_call(Server.jobs.report(seen_job(screen, job), outcome, ""))
     }
     :confirm(slot) => client.post_call(
-      Server.confirming.confirm(seen_lineup(screen, slot, screen.proposed_for(slot)))
+      Server.confirming.confirm(seen_lineup(screen, slot, screen.proposed_for(slot), ids))
     )
     :reopen(slot) => client.post_call(
-      Server.confirming.reopen(seen_lineup(screen, slot, screen.confirmed_in(slot)))
+      Server.confirming.reopen(seen_lineup(screen, slot, screen.confirmed_in(slot), ids))
     )
     :set_loss(from, to, loss) => {
       change = Edit.of(points(ledger.model.walls.get((from, to))), points(loss))
@@ -208,12 +212,13 @@ fn send(client: TestClient, call: Call, ledger: Ledger, screen: Ledger) -> Reply
 fn points(loss: Int?) -> Points? { Points.of(try loss) }
 
 fn details(title: Text, scores: Scores) -> Details {
-  Scores { room, noise, tolerance, day } = scores
+  Scores { room, noise, tolerance, is_attended, day } = scores
   Details {
     title,
     room: RoomId(room),
     noise,
     tolerance,
+    is_attended,
     not_before: day.map(it => Date.from_day_number(it)),
   }
 }
@@ -227,10 +232,11 @@ fn seen_job(screen: Ledger, job: Int) -> Seen<Standing> {
   Seen.of(Standing { id: JobId(job + 1), title: screen.pages[job].title, confirmed_for })
 }
 
-fn seen_lineup(screen: Ledger, slot: Int, jobs: [Int]) -> Seen<Lineup> {
+fn seen_lineup(screen: Ledger, slot: Int, jobs: [Int], ids: [Text]) -> Seen<Lineup> {
   places = jobs.map(job => {
-    Scores { room, noise, tolerance, .. } = screen.model.jobs[job].scores
-    Place { job: JobId(job + 1), sound: Sound { room: RoomId(room), noise, tolerance }, slot }
+    Scores { room, noise, tolerance, is_attended, .. } = screen.model.jobs[job].scores
+    sound = Sound { room: RoomId(room), noise, tolerance, is_attended }
+    Place { job: JobId(job + 1), owner_id: ids[Int(screen.pages[job].owner)], sound, slot }
   })
 
   Seen.of(Lineup { slot, places })
@@ -268,6 +274,10 @@ fn compare_session(client: TestClient, ledger: Ledger, slot: Int) {
   used = file.session.cards.map(card => copy card.room)
     + file.session.attempts.map(it => copy it.card.room)
   expect Set.of(used).size == used.size
+
+  // Nor does it need one person in two.
+  needed = file.session.cards.filter(card => card.is_attended).map(card => copy card.researcher)
+  expect Set.of(needed).size == needed.size
 }
 
 fn compare_job(client: TestClient, who: Person, ledger: Ledger, job: Int) {

@@ -14,13 +14,22 @@ const max_open_jobs = 200
 pub type Title = state.Title
 
 // What a researcher fills in.
-pub data Details { title: Title, room: RoomId, noise: Points, tolerance: Points, not_before: Date? }
+pub data Details {
+  title: Title,
+  room: RoomId,
+  noise: Points,
+  tolerance: Points,
+  is_attended: Bool = false,
+  not_before: Date?,
+}
 
-pub fn Details.sound(self) -> Sound { Sound { room: @room, noise: @noise, tolerance: @tolerance } }
+pub fn Details.sound(self) -> Sound {
+  Sound { room: @room, noise: @noise, tolerance: @tolerance, is_attended: @is_attended }
+}
 
 pub fn details_of(job: Job) -> Details {
-  Sound { room, noise, tolerance } = job.sound
-  Details { title: job.title, room, noise, tolerance, not_before: job.not_before }
+  Sound { room, noise, tolerance, is_attended } = job.sound
+  Details { title: job.title, room, noise, tolerance, is_attended, not_before: job.not_before }
 }
 
 // A job as someone saw it when they pressed a button, which may have been a session or two ago.

@@ -27,6 +27,12 @@ pub fn open_lab() -> TestClient {
   manager
 }
 
+pub fn id_of(manager: TestClient, name: Str) -> Text {
+  manager.send(Server.people.list()).first_where(it => it.name == name)?.id
+    else panic("no such person")
+}
+
+// These jobs are unattended, so one person's can share a session.
 pub fn details(title: jobs.Title, room: RoomId, noise: Points, tolerance: Points) -> Details {
   Details { title, room, noise, tolerance, not_before: none }
 }

@@ -70,10 +70,10 @@ pub fn Ledger.proposed_for(self, slot: Int) -> List<Int> {
   @model.sitting(slot).proposed.map(number => number - 1)
 }
 
-fn Ledger.scored(self, jobs: [Int]) -> List<(Int, Int, Int, Int)> {
+fn Ledger.scored(self, jobs: [Int]) -> List<(Int, Int, Int, Int, Bool)> {
   jobs.map(job => {
-    Scores { room, noise, tolerance, .. } = @model.jobs[job].scores
-    (job, room, noise, tolerance)
+    Scores { room, noise, tolerance, is_attended, .. } = @model.jobs[job].scores
+    (job, room, noise, tolerance, is_attended)
   })
 }
 
@@ -141,7 +141,7 @@ fn Ledger.stays_peaceful(self, from: Int, to: Int, loss: Int?) -> Bool {
   indexes(@pages.size).all(job => {
     slot = @session_of(job) else return true
     @confirmed_in(slot).all(other => {
-      other == job or changed.get_along(changed.jobs[job].scores, changed.jobs[other].scores)
+      other == job or changed.get_along(changed.jobs[job], changed.jobs[other])
     })
   })
 }
@@ -159,7 +159,7 @@ fn Ledger.stays_begun(self, timetable: Timetable) -> Bool {
 pub fn Ledger.apply(edit self, who: Person, call: Call) {
   match call {
     :list(scores) => {
-      @model.jobs.push(Listing { scores, fate: :waiting })
+      @model.jobs.push(Listing { owner: who.shown, scores, fate: :waiting })
       @pages.push(Page { owner: who, title: "Job", story: ["{who.shown} Listed"] })
     }
     :update(job, title, scores) => {

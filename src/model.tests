@@ -5,9 +5,9 @@ import ./session_file { SessionFile }
 import ./waits { Conflict, Wait }
 
 // Sessions count half-days from Thursday 1 January 1970, and `day` is a "not before" date's number.
-pub data Scores { room: Int, noise: Int, tolerance: Int, day: Int? }
+pub data Scores { room: Int, noise: Int, tolerance: Int, is_attended: Bool, day: Int? }
 pub type Fate = waiting | confirmed(Int) | finished | withdrawn
-pub data Listing { scores: Scores, fate: Fate }
+pub data Listing { owner: Text, scores: Scores, fate: Fate }
 
 // A job's number is one more than its index. `walls` has each pair of rooms both ways round,
 // `closed` has a manager's reasons, and `next` is the first session that hasn't begun.
@@ -34,7 +34,9 @@ fn Model.heard(self, source: Scores, listener: Scores) -> Int {
   max(0, source.noise - (@walls.get((source.room, listener.room)) else 0))
 }
 
-pub fn Model.get_along(self, a: Scores, b: Scores) -> Bool {
+pub fn Model.get_along(self, one: Listing, other: Listing) -> Bool {
+  (a, b) = (one.scores, other.scores)
+  if a.is_attended and b.is_attended and one.owner == other.owner { return false }
   a.room != b.room and @heard(a, b) <= b.tolerance and @heard(b, a) <= a.tolerance
 }
 
@@ -50,7 +52,7 @@ pub fn Model.plan(self) -> List<Int?> {
     for i, job in @jobs {
       if slots[i] is not none or not @is_ready(job, slot) or not @is_open(slot) { continue }
       neighbors = indexes(@jobs.size).filter(j => slots[j] == slot)
-      if neighbors.all(j => @get_along(job.scores, @jobs[j].scores)) { slots[i] = slot }
+      if neighbors.all(j => @get_along(job, @jobs[j])) { slots[i] = slot }
     }
 
     slot += 1
@@ -95,14 +97,16 @@ fn Model.blames(self, index: Int, slot: Int, plan: [Int?]) -> List<Blame> {
   ahead = there.filter(j => @jobs[j].fate is not :waiting)
     + there.filter(j => @jobs[j].fate is :waiting and j < index)
   mine = @jobs[index].scores
-  ahead.filter(j => not @get_along(mine, @jobs[j].scores)).map(j => {
+  ahead.filter(j => not @get_along(@jobs[index], @jobs[j])).map(j => {
     theirs = @jobs[j].scores
     (outward, inward) = (@excess(mine, theirs), @excess(theirs, mine))
     if mine.room == theirs.room {
       return Blame { job: j + 1, slot, clash: :same_room, sums: [] }
     }
 
-    clash: Clash = if inward.is_empty() {
+    clash: Clash = if inward.is_empty() and outward.is_empty() {
+      :same_person
+    } else if inward.is_empty() {
       :disturbs
     } else if outward.is_empty() {
       :is_disturbed

@@ -1,6 +1,6 @@
 // Places waiting jobs in sessions. The plan is never saved. It's worked out afresh from the jobs,
 // so it can't fall out of step with them.
-import ../share/noise { Losses, Sound, can_share, clash }
+import ../share/noise { Clash, Losses, Sound, can_share, clash }
 import ../share/slots { Slot }
 import ./calendar { Calendar }
 
@@ -8,9 +8,17 @@ import ./calendar { Calendar }
 pub type JobId = distinct Int
 
 // A waiting job, and the first session that it could be ready for.
-pub data Request { job: JobId, sound: Sound, from: Slot }
+pub data Request { job: JobId, owner_id: Text, sound: Sound, from: Slot }
 
-pub data Place { job: JobId, sound: Sound, slot: Slot }
+pub data Place { job: JobId, owner_id: Text, sound: Sound, slot: Slot }
+
+pub spec fn Request.can_join(self, other: Place, losses: Losses) -> Bool {
+  can_share(@sound, other.sound, @owner_id == other.owner_id, losses)
+}
+
+pub fn Request.clash_with(self, other: Place, losses: Losses) -> Clash? {
+  clash(@sound, other.sound, @owner_id == other.owner_id, losses)
+}
 
 // Returns the confirmed places, followed by one for each request. The queue is oldest first.
 pub fn plan(
@@ -33,7 +41,12 @@ pub fn plan(
     every j in 0..result.size {
       j == i
         or result[j].slot != result[i].slot
-        or can_share(result[i].sound, result[j].sound, losses)
+        or can_share(
+          result[i].sound,
+          result[j].sound,
+          result[i].owner_id == result[j].owner_id,
+          losses,
+        )
     }
   }
 
@@ -42,8 +55,8 @@ pub fn plan(
   places
 }
 
-spec fn fits(sound: Sound, slot: Int, ahead: [Place], losses: Losses) -> Bool {
-  every other in ahead { other.slot != slot or can_share(sound, other.sound, losses) }
+spec fn fits(request: Request, slot: Int, ahead: [Place], losses: Losses) -> Bool {
+  every other in ahead { other.slot != slot or request.can_join(other, losses) }
 }
 
 pub spec fn is_first_fit(
@@ -54,12 +67,13 @@ pub spec fn is_first_fit(
   losses: Losses,
 ) -> Bool {
   place.job == request.job
+    and place.owner_id == request.owner_id
     and place.sound == request.sound
     and place.slot >= request.from
     and calendar.is_open(place.slot)
-    and fits(request.sound, place.slot, ahead, losses)
+    and fits(request, place.slot, ahead, losses)
     and every slot in request.from..place.slot {
-      not calendar.is_open(slot) or not fits(request.sound, slot, ahead, losses)
+      not calendar.is_open(slot) or not fits(request, slot, ahead, losses)
     }
 }
 
@@ -67,18 +81,18 @@ pub spec fn is_first_fit(
 pub fn first_fit(request: Request, ahead: [Place], calendar: Calendar, losses: Losses) -> Place {
   claim is_first_fit(result, request, ahead, calendar, losses)
 
-  blocked = blocked_slots(request.sound, ahead, losses)
+  blocked = blocked_slots(request, ahead, losses)
   var slot = request.from
   while blocked.has(slot) or not calendar.is_open(slot) { slot += 1 }
-  Place { job: request.job, sound: request.sound, slot }
+  Place { job: request.job, owner_id: request.owner_id, sound: request.sound, slot }
 }
 
-fn blocked_slots(sound: Sound, ahead: [Place], losses: Losses) -> Set<Int> {
-  claim every slot: Int { result.has(slot) == not fits(sound, slot, ahead, losses) }
+fn blocked_slots(request: Request, ahead: [Place], losses: Losses) -> Set<Int> {
+  claim every slot: Int { result.has(slot) == not fits(request, slot, ahead, losses) }
 
   var blocked = Set<Int>()
   for other in ahead {
-    if clash(sound, other.sound, losses) is not none { blocked.add(other.slot) }
+    if request.clash_with(other, losses) is not none { blocked.add(other.slot) }
   }
 
   blocked
@@ -87,28 +101,28 @@ fn blocked_slots(sound: Sound, ahead: [Place], losses: Losses) -> Set<Int> {
 // The places that kept a request out of the sessions before `slot`.
 pub fn obstacles(request: Request, slot: Slot, ahead: [Place], losses: Losses) -> List<Place> {
   claim result == ahead.filter(
-    other => request.from <= other.slot < slot and not can_share(request.sound, other.sound, losses)
+    other => request.from <= other.slot < slot and not request.can_join(other, losses)
   )
 
   // Nobody is blamed for a wait that they didn't cause.
   claim every other in result {
-    ahead.has(other)
-      and request.from <= other.slot < slot
-      and not can_share(request.sound, other.sound, losses)
+    ahead.has(other) and request.from <= other.slot < slot and not request.can_join(other, losses)
   }
 
   // Every session that it didn't fit has someone to name.
   claim every passed in request.from..slot {
-    fits(request.sound, passed, ahead, losses) or any other in result { other.slot == passed }
+    fits(request, passed, ahead, losses) or any other in result { other.slot == passed }
   }
 
   ahead.filter(other => {
-    request.from <= other.slot < slot and clash(request.sound, other.sound, losses) is not none
+    request.from <= other.slot < slot and request.clash_with(other, losses) is not none
   })
 }
 
 pub spec fn are_at_peace(one: Place, other: Place, losses: Losses) -> Bool {
-  one.job == other.job or one.slot != other.slot or can_share(one.sound, other.sound, losses)
+  one.job == other.job
+    or one.slot != other.slot
+    or can_share(one.sound, other.sound, one.owner_id == other.owner_id, losses)
 }
 
 // Returns two jobs that have the same session and can't share it, if there are any.
@@ -123,8 +137,9 @@ pub fn find_clash(places: [Place], losses: Losses) -> (Place, Place)? {
 
   for one in places {
     for other in places {
-      is_pair = one.slot == other.slot and one.job != other.job
-      if is_pair and clash(one.sound, other.sound, losses) is not none { return (one, other) }
+      if one.slot != other.slot or one.job == other.job { continue }
+      have_one_owner = one.owner_id == other.owner_id
+      if clash(one.sound, other.sound, have_one_owner, losses) is not none { return (one, other) }
     }
   }
 

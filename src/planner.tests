@@ -1,11 +1,16 @@
 import time { Date }
-import ../share/noise { Points, one_wall, sound }
+import ../share/noise { Points, attended, one_wall, sound }
 import ../share/slots { slot_at }
 
 const monday = slot_at(Date { year: 2027, month: 3, day: 1 }, :morning) else panic("in range")
 
 fn requests(sounds: [Sound]) -> List<Request> {
-  List.filled_by(sounds.size, i => Request { job: JobId(i + 1), sound: sounds[i], from: monday })
+  List.filled_by(sounds.size, i => Request {
+    job: JobId(i + 1),
+    owner_id: "ann",
+    sound: sounds[i],
+    from: monday,
+  })
 }
 
 // How many half-days after Monday morning each job is placed.
@@ -30,19 +35,38 @@ test "a queue for one room skips the weekend" {
 }
 
 test "a confirmed job keeps its session from an older one, and takes a neighbor that fits" {
-  confirmed = [Place { job: JobId(9), sound: sound(1, 90, 100), slot: monday }]
+  confirmed = [Place { job: JobId(9), owner_id: "bo", sound: sound(1, 90, 100), slot: monday }]
   expect delays([sound(2, 0, 59), sound(2, 0, 60)], confirmed) == [1, 0]
+}
+
+test "one person's attended jobs take turns, and an unattended one runs beside them" {
+  (fan, mic) = (attended(sound(1, 0, 100)), attended(sound(2, 0, 100)))
+  expect delays([fan, mic, sound(3, 0, 100)]) == [0, 1, 0]
+  owner_id = each(Text("ann"), "bo")
+  confirmed = [Place { job: JobId(9), owner_id, sound: fan, slot: monday }]
+  expect delays([mic], confirmed) == [if owner_id == "ann" { 1 } else { 0 }]
 }
 
 type FewRooms = Int where 1 <= it <= 4
 type FewSlots = Int where 0 <= it <= 12
 
-data Drawn { room: FewRooms, noise: Points, tolerance: Points, delay: FewSlots }
+data Drawn {
+  room: FewRooms,
+  noise: Points,
+  tolerance: Points,
+  is_anns: Bool,
+  is_attended: Bool,
+  delay: FewSlots,
+}
 
 test "confirming any session leaves every job where it was" (drawn: List<Drawn>, chosen: FewSlots) {
   queue = List.filled_by(drawn.size, i => Request {
     job: JobId(i + 1),
-    sound: sound(drawn[i].room, drawn[i].noise, drawn[i].tolerance),
+    owner_id: if drawn[i].is_anns { "ann" } else { "bo" },
+    sound: Sound {
+      ..sound(drawn[i].room, drawn[i].noise, drawn[i].tolerance),
+      is_attended: drawn[i].is_attended,
+    },
     from: monday + drawn[i].delay,
   })
 

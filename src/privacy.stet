@@ -93,7 +93,7 @@ pub fn hidden_from_forecast(
 ) -> ProofOnly<Bool> fails nothing {
   claim result
 
-  spy.learns_nothing(db => waits.forecast(db, spy.now, sound, not_before, id))
+  spy.learns_nothing(db => waits.forecast(spy.user, db, spy.now, sound, not_before, id))
 }
 
 // An Edit is compared with what's saved, so this is where a colleague could test a guess.

@@ -1,6 +1,5 @@
 // The plan for the jobs that are saved, at one moment.
 import time { Date }
-import ../share/noise { can_share }
 import ../share/slots { Slot, slot_at }
 import ./calendar { LabTime }
 import ./planner { JobId, Place, Request, are_at_peace, is_first_fit }
@@ -19,7 +18,7 @@ pub fn Schedule.new(db: State, now: Moment) -> Schedule {
     every slot in request.from..result.proposed()[position].slot {
       not db.calendar.is_open(slot) or any other in result.places {
         other.slot == slot
-          and not can_share(request.sound, other.sound, db.losses)
+          and not request.can_join(other, db.losses)
           and (db.place_of(other.job) == other or Int(other.job) < Int(request.job))
       }
     }
@@ -42,7 +41,7 @@ pub spec fn Schedule.is_plan_for(self, db: State) -> Bool {
     }
 }
 
-// Every waiting job and no other, oldest first, with its saved scores.
+// Every waiting job and no other, oldest first, with its saved owner and scores.
 spec fn is_queue(queue: [Request], db: State, clock: LabTime) -> Bool {
   (every id: JobId {
     if db.jobs.row(id)?.status is some(:waiting) {
@@ -52,6 +51,7 @@ spec fn is_queue(queue: [Request], db: State, clock: LabTime) -> Bool {
     and (every request in queue {
       db.jobs.row(request.job) is some(job)
         and job.status is :waiting
+        and request.owner_id == job.owner_id
         and request.sound == job.sound
         and is_first_chance(request.from, job.not_before, clock)
     })
@@ -65,11 +65,12 @@ pub spec fn is_first_chance(from: Slot, not_before: Date?, clock: LabTime) -> Bo
   from == if not_before is some(date) { max(clock.next, 2 * date.day_number()) } else { clock.next }
 }
 
-// These places have their jobs' saved scores, and clash with neither each other nor a confirmed
-// job.
+// These places have their jobs' saved owners and scores, and clash with neither each other nor a
+// confirmed job.
 pub spec fn are_safe_to_confirm(places: [Place], db: State) -> Bool {
   every place in places {
     db.jobs.row(place.job)?.sound == place.sound
+      and db.jobs.row(place.job)?.owner_id == place.owner_id
       and every other in places { are_at_peace(place, other, db.losses) }
       and every id: JobId {
         if db.place_of(id) is some(other) {
@@ -84,7 +85,12 @@ fn waiting_jobs(db: State, clock: LabTime) -> List<Request> {
 
   db.jobs.all_with_key(it => it.is_waiting, true).keys().map(id => {
     job = db.job(id)
-    Request { job: id, sound: job.sound, from: first_chance(job.not_before, clock) }
+    Request {
+      job: id,
+      owner_id: job.owner_id,
+      sound: job.sound,
+      from: first_chance(job.not_before, clock),
+    }
   })
 }
 

@@ -15,7 +15,7 @@ type FewDays = Int where -2 <= it <= 8
 type FewSlots = Int where 14 <= it <= 26
 
 // A job's date is some days from today, and may have passed.
-data Wish { room: FewRooms, noise: Points, tolerance: Points, days: FewDays? }
+data Wish { room: FewRooms, noise: Points, tolerance: Points, is_attended: Bool, days: FewDays? }
 data Drawn { wish: Wish, fate: DrawnFate }
 
 // Two cases wait, so that queues are long enough to matter.
@@ -33,13 +33,19 @@ const room_names: [Str] = ["Anechoic", "Reverb", "Booth", "Den"]
 const now = Moment.epoch() + 178h
 
 fn Wish.sound(self) -> Sound {
-  Sound { room: RoomId(@room), noise: @noise, tolerance: @tolerance }
+  Sound { room: RoomId(@room), noise: @noise, tolerance: @tolerance, is_attended: @is_attended }
 }
 
 fn Wish.not_before(self) -> Date? { @days.map(days => Date.from_day_number(7 + days)) }
 
 fn Wish.scores(self) -> Scores {
-  Scores { room: @room, noise: @noise, tolerance: @tolerance, day: @days.map(days => 7 + days) }
+  Scores {
+    room: @room,
+    noise: @noise,
+    tolerance: @tolerance,
+    is_attended: @is_attended,
+    day: @days.map(days => 7 + days),
+  }
 }
 
 fn set_up(lab: Lab) -> (State, Model) {
@@ -67,7 +73,7 @@ fn set_up(lab: Lab) -> (State, Model) {
     (sound, not_before) = (drawn.wish.sound(), drawn.wish.not_before())
     owner_id: Text = if i % 2 == 0 { "ann" } else { "bo" }
     db.jobs.put(JobId(i + 1), Job { owner_id, title: "Job", sound, not_before, status })
-    model.jobs.push(Listing { scores: drawn.wish.scores(), fate })
+    model.jobs.push(Listing { owner: owner_id, scores: drawn.wish.scores(), fate })
   }
 
   (db, model)
@@ -107,10 +113,12 @@ test "a session's cards show just the jobs and scores that Confirm and Reopen se
   for day in board.week(fake_user("ann"), db, now, none).days {
     for session in [day.morning, day.afternoon] {
       sent = session.confirmed.places + session.proposed.places
-      expect session.cards.map(card => (card.id, copy card.room, card.noise, card.tolerance))
+      expect session.cards.map(
+        card => (card.id, copy card.room, card.noise, card.tolerance, card.is_attended)
+      )
         == sent.map(place => {
-          Sound { room, noise, tolerance } = place.sound
-          (place.job, Text(room_names[Int(room) - 1]), noise, tolerance)
+          Sound { room, noise, tolerance, is_attended } = place.sound
+          (place.job, Text(room_names[Int(room) - 1]), noise, tolerance, is_attended)
         })
 
       expect sent.all(place => place.slot == session.slot)
@@ -121,14 +129,16 @@ test "a session's cards show just the jobs and scores that Confirm and Reopen se
 test "a forecast is what the job would get if it were saved" (lab: Lab, wish: Wish) {
   (db, model) = set_up(lab)
 
-  // 0 stands for a new job. One that isn't waiting is forecast as a new one too.
+  // 0 stands for a new job. One that isn't waiting is forecast as a new one of Ann's too.
   for number in 0..=lab.jobs.size {
     var saved = copy model
     is_waiting = number > 0 and model.jobs[number - 1].fate is :waiting
-    listing = Listing { scores: wish.scores(), fate: :waiting }
+    owner: Text = if is_waiting { model.jobs[number - 1].owner } else { "ann" }
+    listing = Listing { owner, scores: wish.scores(), fate: :waiting }
     if is_waiting { saved.jobs[number - 1] = listing } else { saved.jobs.push(listing) }
     id: JobId? = if number > 0 { JobId(number) } else { none }
-    expect waits.forecast(db, now, wish.sound(), wish.not_before(), id).map(reasons_in)
+    expect waits.forecast(fake_user("ann"), db, now, wish.sound(), wish.not_before(), id)
+        .map(reasons_in)
       == saved.reasons(if is_waiting { number - 1 } else { lab.jobs.size }, limit: 3)
   }
 }

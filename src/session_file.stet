@@ -1,7 +1,7 @@
 // All that's known about one session, for its own screen.
 import time { Date }
 import server/backend { Now, User }
-import ../share/noise { Points, can_share }
+import ../share/noise { Points }
 import ../share/slots { Half, Slot, slot_at }
 import ./board { Session, off_the_calendar, session_at }
 import ./cards { Card, card }
@@ -80,11 +80,11 @@ spec fn passes_over(db: State, schedule: Schedule, position: Int, slot: Slot) ->
 spec fn tells_why(job: KeptOut, db: State, schedule: Schedule, position: Int, slot: Slot) -> Bool {
   request = schedule.queue[position]
   blocking = schedule.ahead_of(position)
-    .filter(other => other.slot == slot and not can_share(request.sound, other.sound, db.losses))
+    .filter(other => other.slot == slot and not request.can_join(other, db.losses))
   job.card.id == request.job
     and job.conflicts.size == blocking.size
     and blocking.size > 0
-    and every i, named in job.conflicts { names(named, request.sound, blocking[i], db.losses) }
+    and every i, named in job.conflicts { names(named, request, blocking[i], db.losses) }
 }
 
 fn positions_kept_out(db: State, schedule: Schedule, slot: Slot) -> List<Int> {
@@ -109,6 +109,6 @@ fn kept_out(db: State, user: User, schedule: Schedule, position: Int, slot: Slot
   obstacles = planner.obstacles(request, slot + 1, schedule.ahead_of(position), db.losses)
   KeptOut {
     card: card(db, user, schedule, request.job),
-    conflicts: obstacles.map(other => conflict(db, request.sound, other)),
+    conflicts: obstacles.map(other => conflict(db, request, other)),
   }
 }

@@ -197,12 +197,15 @@ pub fn State.place_of(self, id: JobId) -> Place? {
   // `is_peaceful` sees jobs through this, so only these claims would notice a mistake in it.
   claim (result is not none) == (@jobs.row(id)?.status is some(:confirmed(_)))
   claim if result is some(place) and @jobs.row(id) is some(saved) {
-    place.job == id and place.sound == saved.sound and saved.status == :confirmed(place.slot)
+    place.job == id
+      and place.owner_id == saved.owner_id
+      and place.sound == saved.sound
+      and saved.status == :confirmed(place.slot)
   }
 
   job = try @jobs.get(id)
   :confirmed(slot) = job.status else return none
-  Place { job: id, sound: job.sound, slot }
+  Place { job: id, owner_id: job.owner_id, sound: job.sound, slot }
 }
 
 // The brief's main rule, for the jobs that are saved as confirmed.

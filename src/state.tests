@@ -1,6 +1,6 @@
 // These tests break each rule on purpose. The mutations never do, so nothing else would notice if a
 // rule were weakened or removed.
-import ../share/noise { Points, one_wall, sound }
+import ../share/noise { Points, attended, one_wall, sound }
 
 // The rules run at midnight before session 0, unless a test says otherwise.
 const after_session_began = Moment.epoch() + 10h
@@ -103,7 +103,7 @@ test "a job is listed and edited only by its researcher, who can't delete it or 
 
 test "a confirmed job's scores don't change, though its title may" {
   rule = "a confirmed job's scores don't change"
-  rescored = each(sound(3, 0, 50), sound(2, 1, 50), sound(2, 0, 51))
+  rescored = each(sound(3, 0, 50), sound(2, 1, 50), sound(2, 0, 51), attended(sound(2, 0, 50)))
   expect broken_by("ann", db => change(edit db, 2, job => { job.sound = rescored })) == rule
   expect broken_by("ann", db => change(edit db, 2, job => { job.title = "Fizz" })) == ""
 }
@@ -227,6 +227,7 @@ test "no step and no new score is left out of the history" {
   hum = with_status(1, :waiting)
   expect broken_by_step("ann", 3, hum, []) == rule
   expect broken_by_step("ann", 1, Job { ..hum, sound: sound(1, 79, 100) }, []) == rule
+  expect broken_by_step("ann", 1, Job { ..hum, sound: attended(hum.sound) }, []) == rule
   expect broken_by_step("mia", 1, with_status(1, each(Status.withdrawn, :confirmed(0))), []) == rule
   expect broken_by_step("ann", 2, with_status(2, :waiting), []) == rule
   expect broken_by_step("ann", 2, with_status(2, :finished), [], after_session_began) == rule
@@ -322,6 +323,23 @@ test "a loss can't be lowered so far that confirmed jobs clash" {
   })
 
   expect broken == if loss == 29 { "confirmed jobs can share their session" } else { "" }
+}
+
+test "nobody has two attended jobs confirmed for one session" {
+  var before = anns_lab()
+  (is_attended, owner_id) = (each(false, true), each(Text("ann"), "bo"))
+  change(edit before, 2, job => { job.sound.is_attended = true })
+  change(edit before, 1, job => {
+    (job.sound.is_attended, job.owner_id) = (is_attended, owner_id)
+  })
+
+  broken = broken_in(before, "mia", Moment.epoch(), (db, tx) => {
+    change(edit db, 1, job => { job.status = :confirmed(0) })
+    db.record(tx, JobId(1), :confirmed(0))
+  })
+
+  is_needed_twice = is_attended and owner_id == "ann"
+  expect broken == if is_needed_twice { "confirmed jobs can share their session" } else { "" }
 }
 
 test "a session or a room can't be taken away from the jobs that need it" {

@@ -1,8 +1,9 @@
 // Names the conflict behind each wait.
 import time { Date }
 import server/backend { Now, User }
-import ../share/noise { Clash, Losses, Sound, can_share, clash }
+import ../share/noise { Clash, Losses, Sound }
 import ../share/slots { Slot, date_of }
+import ./account
 import ./calendar { LabTime }
 import ./cards { Card, card }
 import ./planner { JobId, Place, Request, is_first_fit }
@@ -50,16 +51,25 @@ pub fn queued_job(db: State, user: User, schedule: Schedule, position: Int) -> Q
 }
 
 // Where a job with these scores would go. If `id` is waiting, the job takes its turn in the queue,
-// and otherwise it goes last. There's no answer for a date that a job couldn't have.
-export query forecast(db: State, now: Now, sound: Sound, not_before: Date?, id: JobId?) -> Wait? {
+// and otherwise it's the user's own and goes last. There's no answer for a date that a job couldn't
+// have.
+export query forecast(
+  user: User,
+  db: State,
+  now: Now,
+  sound: Sound,
+  not_before: Date?,
+  id: JobId?,
+) -> Wait? {
   spec plan = Schedule(db, now)
   claim succeeds and (result is none) == (not_before is some(date) and plan.clock.is_too_far(date))
   claim if succeeds and result is some(wait) {
     turn = (if id is some(known) { plan.position_of(known) } else { none }) else plan.queue.size
-    wish = Request { job: JobId(0), sound, from: first_chance(not_before, plan.clock) }
-    place = Place { job: wish.job, sound, slot: wait.slot }
+    owner_id = plan.queue.get(turn)?.owner_id else user.id
+    wish = Request { job: JobId(0), owner_id, sound, from: first_chance(not_before, plan.clock) }
+    place = Place { job: wish.job, owner_id, sound, slot: wait.slot }
     is_first_fit(place, wish, plan.ahead_of(turn), db.calendar, db.losses)
-      and explains(wait, sound, wish.from, plan.ahead_of(turn), db.losses, 3)
+      and explains(wait, wish, plan.ahead_of(turn), db.losses, 3)
   }
 
   schedule = Schedule(db, now)
@@ -68,6 +78,7 @@ export query forecast(db: State, now: Now, sound: Sound, not_before: Date?, id: 
   ahead = schedule.ahead_of(turn else schedule.queue.size)
   request = Request {
     job: id else JobId(db.jobs.size() + 1),
+    owner_id: if turn is some(position) { schedule.queue[position].owner_id } else { user.id },
     sound,
     from: first_chance(not_before, schedule.clock),
   }
@@ -93,38 +104,37 @@ pub spec fn explains_turn(
 ) -> Bool {
   request = schedule.queue[position]
   wait.slot == schedule.proposed()[position].slot
-    and explains(wait, request.sound, request.from, schedule.ahead_of(position), db.losses, limit)
+    and explains(wait, request, schedule.ahead_of(position), db.losses, limit)
 }
 
 // The wait counts every job ahead that clashes in a session on the way. It names the earliest of
 // them, up to the limit, and nobody else.
 spec fn explains(
   wait: Wait,
-  sound: Sound,
-  from: Slot,
+  request: Request,
   ahead: [Place],
   losses: Losses,
   limit: Int?,
 ) -> Bool {
   blocking = ahead.filter(
-    other => from <= other.slot < wait.slot and not can_share(sound, other.sound, losses)
+    other => request.from <= other.slot < wait.slot and not request.can_join(other, losses)
   )
   wait.conflict_count == blocking.size
     and wait.conflicts.size == min(blocking.size, limit else blocking.size)
     and (every named in wait.conflicts {
-      any other in blocking { names(named, sound, other, losses) }
+      any other in blocking { names(named, request, other, losses) }
     })
     and every other in blocking {
-      (any named in wait.conflicts { names(named, sound, other, losses) })
+      (any named in wait.conflicts { names(named, request, other, losses) })
         or (wait.conflicts.size < blocking.size
           and every named in wait.conflicts { named.slot <= other.slot })
     }
 }
 
-pub spec fn names(named: Conflict, sound: Sound, other: Place, losses: Losses) -> Bool {
+pub spec fn names(named: Conflict, request: Request, other: Place, losses: Losses) -> Bool {
   named.job == other.job
     and named.slot == other.slot
-    and clash(sound, other.sound, losses) == named.clash
+    and request.clash_with(other, losses) == named.clash
 }
 
 fn explain(
@@ -135,8 +145,7 @@ fn explain(
   ahead: [Place],
   limit: Size?,
 ) -> Wait {
-  claim result.slot == slot
-    and explains(result, request.sound, request.from, ahead, db.losses, limit)
+  claim result.slot == slot and explains(result, request, ahead, db.losses, limit)
 
   var obstacles = planner.obstacles(request, slot, ahead, db.losses)
   conflict_count = obstacles.size
@@ -146,7 +155,7 @@ fn explain(
     slot,
     held_until: if request.from > clock.next { date_of(request.from) } else { none },
     closures: closures(db, request, slot),
-    conflicts: obstacles.map(other => conflict(db, request.sound, other)),
+    conflicts: obstacles.map(other => conflict(db, request, other)),
     conflict_count,
   }
 }
@@ -166,10 +175,11 @@ fn closures(db: State, request: Request, until: Slot) -> List<Closure> {
   found
 }
 
-pub fn conflict(db: State, sound: Sound, other: Place) -> Conflict {
-  claim names(result, sound, other, db.losses)
+pub fn conflict(db: State, request: Request, other: Place) -> Conflict {
+  claim names(result, request, other, db.losses)
 
-  kind = clash(sound, other.sound, db.losses) else panic("an obstacle is a job that clashes")
+  sound = request.sound
+  kind = request.clash_with(other, db.losses) else panic("an obstacle is a job that clashes")
   hears = "would hear {level(sound, other.sound, db.losses)} from this job, and tolerates only {other.sound.tolerance}."
   sends = "would send {level(other.sound, sound, db.losses)} to this job, which tolerates only {sound.tolerance}."
   why: Text = match kind {
@@ -177,6 +187,8 @@ pub fn conflict(db: State, sound: Sound, other: Place) -> Conflict {
     :disturbs => hears
     :is_disturbed => sends
     :both_ways => "{hears} It also {sends}"
+    :same_person =>
+      "needs {account.name_of(db, other.owner_id)} in {db.room_name(other.sound.room)}."
   }
 
   title = db.job(other.job).title

@@ -11,6 +11,7 @@ table clash_name(clash: Clash) -> Str {
   :disturbs     => "Too loud"
   :is_disturbed => "Needs quiet"
   :both_ways    => "Both too loud"
+  :same_person  => "Same person"
 }
 
 pub view ConflictLine(conflict: Conflict) {
