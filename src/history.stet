@@ -9,21 +9,28 @@ pub data Entry { key number: Int, at: Moment, by: Text, what: Text, remark: Text
 
 // Newest first.
 pub fn entries(db: State, id: JobId) -> List<Entry> {
-  db.history.all().under(id).reversed().map(row => {
+  var story = List<Entry>(), was_attended = false
+  for row in db.history.all().under(id) {
     event = row.value()
-    Entry {
+    story.push(Entry {
       number: row.key().1,
       at: event.at,
       by: account.name_of(db, event.by_id),
-      what: describe(db, event.what),
+      what: describe(db, event.what, was_attended),
       remark: if event.what is :reported(report) { copy report.remark } else { "" },
-    }
-  })
+    })
+
+    if event.what is :listed(sound) | :rescored(sound) { was_attended = sound.is_attended }
+  }
+
+  story.reversed()
 }
 
-fn describe(db: State, what: Happening) -> Text {
+fn describe(db: State, what: Happening, was_attended: Bool) -> Text {
   match what {
     :listed(sound) => "Listed for {scores(db, sound)}"
+    :rescored(sound) if was_attended and not sound.is_attended =>
+      "Changed to {scores(db, sound)}, unattended"
     :rescored(sound) => "Changed to {scores(db, sound)}"
     :confirmed(slot) => "Confirmed for {slot_name(slot)}"
     :taken_out(slot) => "Taken out of {slot_name(slot)}"
@@ -34,5 +41,6 @@ fn describe(db: State, what: Happening) -> Text {
 }
 
 fn scores(db: State, sound: Sound) -> Text {
-  "{db.room_name(sound.room)}, noise {sound.noise}, tolerance {sound.tolerance}"
+  tick = if sound.is_attended { ", attended" } else { "" }
+  "{db.room_name(sound.room)}, noise {sound.noise}, tolerance {sound.tolerance}{tick}"
 }

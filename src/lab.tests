@@ -11,7 +11,7 @@ import ./planner { JobId }
 import ./people { invited }
 import ./rooms
 import ./state { Outcome, Remark }
-import ./waits
+import ./waits { Wait }
 
 pub const anechoic = RoomId(1)
 pub const reverb = RoomId(2)
@@ -45,6 +45,28 @@ pub fn list_job(
   tolerance: Points,
 ) -> JobId {
   researcher.send(Server.jobs.add(details(title, room, noise, tolerance)))
+}
+
+pub fn list_attended(
+  researcher: TestClient,
+  title: jobs.Title,
+  room: RoomId,
+  noise: Points = 0,
+  tolerance: Points = 100,
+) -> JobId {
+  researcher.send(Server.jobs.add(Details {
+    ..details(title, room, noise, tolerance),
+    is_attended: true,
+  }))
+}
+
+pub fn set_attended(researcher: TestClient, id: JobId, is_attended: Bool) {
+  was = researcher.send(Server.job_file.get(id)).details
+  _ = researcher.send(Server.jobs.update(id, Edit.of(was, Details { ..was, is_attended })))
+}
+
+pub fn wait_of(person: TestClient, id: JobId) -> Wait {
+  person.send(Server.job_file.get(id)).wait else panic("it isn't waiting")
 }
 
 // The job as this person's screen would show it now.

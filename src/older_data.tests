@@ -1,4 +1,6 @@
-// Data from a release that let people share a name, and list any number of jobs.
+// Data from a release that let people share a name and list any number of jobs, and that knew
+// nothing of who has to be in a room.
+import time { Date }
 import server/members
 import server/password_reset
 import server/private_rows { Private }
@@ -6,27 +8,42 @@ import server/rules
 import server/saved_state
 import server/scenarios { main_host, start }
 import server/store
-import ../share/noise { Losses, RoomId, Sound }
+import ../share/noise { Losses, Points, RoomId }
+import ../share/slots { slot_at }
 import ./account { signed_in }
 import ./calendar { Calendar }
+import ./job_file
 import ./job_limit { expect_no_more, keep_jobs_open, list_jobs }
 import ./jobs
-import ./lab { booth, proposed, seen_job }
+import ./lab { anechoic, booth, first_session, proposed, reverb, seen_job, session, set_attended }
 import ./main { play }
 import ./names { everyone, invite, rename }
 import ./people { invited }
 import ./planner { JobId }
-import ./state { Event, Job, Notes, Room, UserName }
+import ./state { Notes, Room, Status, UserName }
 
-// The same tables as State, with no rules.
+data OlderSound { room: RoomId, noise: Points, tolerance: Points }
+
+data OlderJob {
+  owner_id: Text,
+  title: Text,
+  sound: OlderSound,
+  not_before: Date? = none,
+  status: Status,
+}
+
+type OlderHappening = listed(OlderSound)
+data OlderEvent { at: Moment, by_id: Text, what: OlderHappening }
+
+// The tables that State had then, with no rules.
 type OlderState {
   names: store.Table<Text, UserName> = store.Table(),
   rooms: store.Table<RoomId, Room> = store.Table(),
   losses: Losses = Losses {},
   calendar: Calendar = Calendar {},
-  jobs: store.Table<JobId, Job> = store.Table(),
+  jobs: store.Table<JobId, OlderJob> = store.Table(),
   notes: store.Table<JobId, Private<Notes>> = store.Table(),
-  history: store.Table<(JobId, Int), Event> = store.Table(),
+  history: store.Table<(JobId, Int), OlderEvent> = store.Table(),
 }
 
 OlderState is store.Tables
@@ -40,9 +57,9 @@ OlderState is saved_state.Stored {
 
 const older_database = saved_state.Database<OlderState>.new()
 
-// Starts the server on a lab where Ann has 205 waiting jobs, and two people are called Bo. A
-// second Ann has been invited.
-fn start_on_older_data() {
+// Starts the server on a lab where Ann has these jobs, and two people are called Bo. A second Ann
+// has been invited.
+fn start_on_older_data(anns_jobs: [(RoomId, Status)]) {
   main_host().run_function(() => {
     with saved_state.Store = older_database.open_in("older", state.store_options) {
       password = members.hash_password("a-password", older_database)
@@ -57,7 +74,7 @@ fn start_on_older_data() {
             older_database,
           )
           db.names.put(member.id, name)
-          if who == "ann" { add_jobs(edit db, member.id, tx.now) }
+          if who == "ann" { add_jobs(edit db, member.id, anns_jobs, tx.now) }
         }
 
         guest = password_reset.invite(
@@ -76,19 +93,22 @@ fn start_on_older_data() {
   start(["DATA=older"])
 }
 
-fn add_jobs(edit db: OlderState, owner_id: Str, now: Moment) {
-  db.rooms.put(booth, Room { name: "Booth" })
-  sound = Sound { room: booth, noise: 0, tolerance: 100 }
-  for id in 1..=205 {
-    db.jobs.insert(JobId(id), Job { owner_id, title: "Fan", sound })
-    db.history.insert((JobId(id), 0), Event { at: now, by_id: owner_id, what: :listed(sound) })
+fn add_jobs(edit db: OlderState, owner_id: Str, listed: [(RoomId, Status)], now: Moment) {
+  for (id, name) in [(anechoic, "Anechoic"), (reverb, "Reverb"), (booth, "Booth")] {
+    db.rooms.put(id, Room { name })
+  }
+
+  for i, (room, status) in listed {
+    (id, sound) = (JobId(i + 1), OlderSound { room, noise: 0, tolerance: 100 })
+    db.jobs.insert(id, OlderJob { owner_id, title: "Fan", sound, status })
+    db.history.insert((id, 0), OlderEvent { at: now, by_id: owner_id, what: :listed(sound) })
   }
 }
 
 test "someone who was saved with 205 jobs keeps them, and lists again once they have 199"
     with scenarios {
   play(() => {
-    start_on_older_data()
+    start_on_older_data(List.filled(205, (booth, Status.waiting)))
     ((mia, _), ann) = (invited("Mia", :manager), signed_in("ann"))
     expect proposed(ann).size == 205
     keep_jobs_open(mia, ann)
@@ -105,7 +125,7 @@ test "someone who was saved with 205 jobs keeps them, and lists again once they 
 test "two people who were saved with one name keep it, until one of them changes it"
     with scenarios {
   play(() => {
-    start_on_older_data()
+    start_on_older_data(List.filled(205, (booth, Status.waiting)))
     (admin, bo, lund) = (signed_in("admin"), signed_in("bo"), signed_in("lund"))
     for person in [bo, lund] { list_jobs(person, 1) }
     for spelling in ["Bo", "BO"] { rename(lund, spelling) }
@@ -115,5 +135,32 @@ test "two people who were saved with one name keep it, until one of them changes
 
     rename(lund, "Bo Lund")
     expect rename(lund, "BO") fails e and e.message == "Someone here is already called Bo."
+  })
+}
+
+test "older jobs are unattended, so their plan stays as it was until they're ticked"
+    with scenarios {
+  play(() => {
+    slot = slot_at(Date { year: 2027, month: 3, day: 1 }, :afternoon) else panic("in range")
+    start_on_older_data([
+      (reverb, :confirmed(slot)),
+      (anechoic, :confirmed(slot)),
+      (reverb, :waiting),
+      (anechoic, :waiting),
+    ])
+
+    ann = signed_in("ann")
+    for id in 1..=4 {
+      file = ann.send(Server.job_file.get(JobId(id)))
+      expect not file.card.is_attended and not file.details.is_attended
+    }
+
+    expect session(ann, first_session).cards.map(card => card.stage) == [:confirmed, :confirmed]
+    together = List.filled(2, Text("Fan: Tue 2 Mar, morning"))
+    expect proposed(ann) == together
+    set_attended(ann, JobId(3), true)
+    expect proposed(ann) == together
+    set_attended(ann, JobId(4), true)
+    expect proposed(ann) == ["Fan: Tue 2 Mar, morning", "Fan: Tue 2 Mar, afternoon"]
   })
 }

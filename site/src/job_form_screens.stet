@@ -15,7 +15,7 @@ import ./wait_parts { BriefWait }
 view NewJobScreen() at "/new" in Shell {
   live building = await Server.rooms.list()
   live in_use = @building.rooms.filter(room => not room.is_retired)
-  var draft = Draft<Details>.blank()
+  var draft = Draft<Details>.blank().preset((edit new) => new.is_attended.set(true))
 
   <title>"List a job"</title>
   <h1>"List a job"</h1>
@@ -123,6 +123,13 @@ view JobFields(edit draft: Draft<Details>, in_use: List<rooms.Room>, is_locked: 
     </div>
   </div>
   <div>
+    <label>
+      <input type="checkbox" checked={edit @draft.is_attended} disabled={is_locked}/>
+      "I have to be in the room"
+    </label>
+    <small>"Two jobs that both need you are never given the same session."</small>
+  </div>
+  <div>
     <Field label="Not before" type="date" value={edit @draft.not_before} disabled={is_locked}/>
     <small>"Leave this blank if it's ready to run."</small>
   </div>
@@ -132,10 +139,10 @@ view JobFields(edit draft: Draft<Details>, in_use: List<rooms.Room>, is_locked: 
 view Outlook(draft: Draft<Details>, id: JobId?) {
   <aside class="card stack" aria-live="polite">
     <h2>"Where it would go"</h2>
-    if (draft.room.value(), draft.noise.value(), draft.tolerance.value())
-        is (some(room), some(noise), some(tolerance)) {
+    if (draft.room.value(), draft.noise.value(), draft.tolerance.value(), draft.is_attended.value())
+        is (some(room), some(noise), some(tolerance), some(is_attended)) {
       <Forecast
-        sound={Sound { room, noise, tolerance }}
+        sound={Sound { room, noise, tolerance, is_attended }}
         not_before={draft.not_before.value() else none}
         id={id}
       />

@@ -16,6 +16,7 @@ pub view JobHeading(card: Card) {
     <small>
       "{card.room} · "
       if card.is_mine { <strong>"You"</strong> } else { {card.researcher} }
+      if card.is_attended { " · Attended" }
     </small>
   </div>
 }

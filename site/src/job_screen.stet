@@ -22,6 +22,9 @@ view JobScreen(id: Int) at "/jobs/{id}" in Shell {
     <hgroup>
       <h1>{@card.title}" "<StageBadge stage={@card.stage}/></h1>
       <p>"Job #{id}, listed by {@card.researcher}"</p>
+      if @card.is_attended {
+        <p>"Attended: {@card.researcher} has to be in the room."</p>
+      }
     </hgroup>
     if @file.allowed.has(:update) { <a class="button" href="/jobs/{id}/edit">"Edit"</a> }
     if @file.allowed.has(:withdraw) { <WithdrawButton job={@file.standing}/> }
