@@ -6,6 +6,11 @@ pub type Slot = Int where 0 <= it <= 5_865_793
 
 pub type Half = morning | afternoon
 
+// Every session from the first through the last, whether or not it's open.
+pub data Span { key first: Slot, last: Slot } where first <= last
+
+pub fn Span.covers(self, slot: Int) -> Bool { @first <= slot <= @last }
+
 pub fn slot_at(date: Date, half: Half) -> Slot? { Slot.of(date.day_number() * 2 + Int(half)) }
 pub fn date_of(slot: Slot) -> Date { Date.from_day_number(slot / 2) }
 
@@ -23,3 +28,9 @@ pub fn day_name(date: Date) -> Text {
 
 // As in "Tue 2 Mar, morning".
 pub fn slot_name(slot: Slot) -> Text { "{day_name(date_of(slot))}, {half_of(slot).name}" }
+
+// As in "from Mon 1 Mar, afternoon through Wed 3 Mar, morning".
+pub fn span_name(span: Span) -> Text {
+  (first, last) = (slot_name(span.first), slot_name(span.last))
+  if span.first == span.last { "on {first}" } else { "from {first} through {last}" }
+}

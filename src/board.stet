@@ -1,9 +1,11 @@
 // The plan, laid out by session.
 import calls
 import time { Date }
+import unicode
 import server/backend { Now, User }
 import ../share/noise { Sound }
 import ../share/slots { Slot, date_of, slot_at }
+import ./account
 import ./calendar { Hours, LabTime, Opening }
 import ./cards { Card, card }
 import ./confirming { Lineup, lineup }
@@ -16,10 +18,12 @@ pub type Phase = ahead | under_way | over
 pub data Attempt { card: Card, outcome: Outcome }
 
 // `cards` has the confirmed jobs, and then the proposed ones. A report moves one to `attempts`.
+// `away` has people's names, if the session is open.
 pub data Session {
   key slot: Slot,
   phase: Phase,
   opening: Opening,
+  away: List<Text>,
   cards: List<Card>,
   attempts: List<Attempt>,
   confirmed: Lineup,
@@ -56,11 +60,22 @@ pub fn session_at(db: State, user: User, schedule: Schedule, slot: Slot) -> Sess
     slot,
     phase: phase_of(slot, schedule.clock),
     opening: db.calendar.opening(slot),
+    away: if db.calendar.is_open(slot) { away_in(db, slot) } else { [] },
     cards: lineup(schedule.places, slot).places.map(place => card(db, user, schedule, place.job)),
     attempts: attempts_in(db, user, schedule, slot),
     confirmed: lineup(schedule.confirmed(), slot),
     proposed: lineup(schedule.proposed(), slot),
   }
+}
+
+fn away_in(db: State, slot: Slot) -> List<Text> {
+  db.absences
+    .all_by(it => it.last)
+    .from(slot)
+    .values()
+    .filter(absence => absence.span.covers(slot))
+    .map(absence => account.name_of(db, absence.person_id))
+    .sorted_by(name => unicode.lower(name))
 }
 
 fn attempts_in(db: State, user: User, schedule: Schedule, slot: Slot) -> List<Attempt> {

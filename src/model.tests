@@ -9,6 +9,8 @@ pub data Scores { room: Int, noise: Int, tolerance: Int, is_attended: Bool, day:
 pub type Fate = waiting | confirmed(Int) | finished | withdrawn
 pub data Listing { owner: Text, scores: Scores, fate: Fate }
 
+pub data Trip { person: Text, first: Int, last: Int }
+
 // A job's number is one more than its index. `walls` has each pair of rooms both ways round,
 // `closed` has a manager's reasons, and `next` is the first session that hasn't begun.
 pub data Model {
@@ -17,6 +19,7 @@ pub data Model {
   walls: Map<(Int, Int), Int> = Map(),
   closed: Map<Int, Text> = Map(),
   opened: Set<Int> = Set(),
+  trips: List<Trip> = [],
 }
 
 pub fn Model.set_wall(edit self, a: Int, b: Int, loss: Int?) {
@@ -44,6 +47,10 @@ fn Model.is_ready(self, job: Listing, slot: Int) -> Bool {
   job.fate is :waiting and slot >= @next and slot / 2 >= (job.scores.day else 0)
 }
 
+pub fn Model.is_away(self, person: Str, slot: Int) -> Bool {
+  @trips.any(trip => trip.person == person and trip.first <= slot and slot <= trip.last)
+}
+
 // Each job's session, which is none if it's finished or withdrawn.
 pub fn Model.plan(self) -> List<Int?> {
   var slots = @jobs.map(job => if job.fate is :confirmed(slot) { some(slot) } else { none })
@@ -51,6 +58,7 @@ pub fn Model.plan(self) -> List<Int?> {
   while indexes(@jobs.size).any(i => @jobs[i].fate is :waiting and slots[i] is none) {
     for i, job in @jobs {
       if slots[i] is not none or not @is_ready(job, slot) or not @is_open(slot) { continue }
+      if @is_away(job.owner, slot) { continue }
       neighbors = indexes(@jobs.size).filter(j => slots[j] == slot)
       if neighbors.all(j => @get_along(job, @jobs[j])) { slots[i] = slot }
     }
@@ -71,6 +79,7 @@ pub data Reasons {
   slot: Int,
   held_until: Int?,
   closed: List<(Int, Text)>,
+  trips: List<Trip>,
   blames: List<Blame>,
   count: Int,
 }
@@ -81,11 +90,16 @@ pub fn Model.reasons(self, index: Int, limit: Int = 999) -> Reasons? {
   if job.fate is not :waiting { return none }
   slot = plan[index] else panic("a waiting job has a session")
   passed = indexes(slot - @next).map(i => @next + i).filter(it => @is_ready(job, it))
-  blames = passed.flat_map(it => @blames(index, it, plan))
+  blames = passed.filter(it => not @is_away(job.owner, it)).flat_map(it => @blames(index, it, plan))
+  trips = @trips.filter(trip => {
+    trip.person == job.owner and passed.any(it => @is_open(it) and trip.first <= it <= trip.last)
+  })
+
   Reasons {
     slot,
     held_until: if @is_ready(job, @next) { none } else { job.scores.day },
     closed: passed.filter_map(it => @closed.get(it).map(reason => (it, Text(reason)))),
+    trips: trips.sorted_by(trip => trip.first),
     blames: copy blames[..min(limit, blames.size)],
     count: blames.size,
   }
@@ -132,6 +146,7 @@ pub data Sitting {
   proposed: List<Int>,
   levels: List<(Int, Int)>,
   kept_out: List<(Int, List<Blame>)>,
+  away: List<Text>,
 }
 
 pub fn Model.sitting(self, slot: Int) -> Sitting {
@@ -144,11 +159,14 @@ pub fn Model.sitting(self, slot: Int) -> Sitting {
 
   kept_out = indexes(@jobs.size)
     .filter(i => @is_open(slot) and @is_ready(@jobs[i], slot) and (plan[i] else 0) > slot)
+    .filter(i => not @is_away(@jobs[i].owner, slot))
+  away = @trips.filter(trip => @is_open(slot) and trip.first <= slot <= trip.last)
   Sitting {
     confirmed: there.filter(i => @jobs[i].fate is not :waiting).map(i => i + 1),
     proposed: there.filter(i => @jobs[i].fate is :waiting).map(i => i + 1),
     levels: levels.filter(((_, heard)) => heard > 0),
     kept_out: kept_out.map(i => (i + 1, @blames(i, slot, plan))),
+    away: away.map(trip => copy trip.person).sorted(),
   }
 }
 
@@ -159,6 +177,11 @@ pub fn reasons_in(wait: Wait) -> Reasons {
     held_until: wait.held_until.map(date => Int(date.day_number())),
     closed: wait.closures.flat_map(run => {
       indexes(run.last - run.first + 1).map(i => (run.first + i, copy run.reason))
+    }),
+    trips: wait.absences.map(it => Trip {
+      person: wait.researcher,
+      first: it.first,
+      last: it.last,
     }),
     blames: wait.conflicts.map(blame_in),
     count: wait.conflict_count,
@@ -177,5 +200,6 @@ pub fn sitting_in(file: SessionFile) -> Sitting {
     proposed: file.session.proposed.places.map(place => Int(place.job)),
     levels: file.levels.map(level => (Int(level.listener), Int(level.heard))).sorted(),
     kept_out: file.kept_out.map(job => (Int(job.card.id), job.conflicts.map(blame_in))),
+    away: file.session.away,
   }
 }

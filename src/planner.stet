@@ -1,14 +1,20 @@
 // Places waiting jobs in sessions. The plan is never saved. It's worked out afresh from the jobs,
 // so it can't fall out of step with them.
 import ../share/noise { Clash, Losses, Sound, can_share, clash }
-import ../share/slots { Slot }
+import ../share/slots { Slot, Span }
 import ./calendar { Calendar }
 
 // Jobs are numbered from 1 as they're listed, so a lower number is an older job.
 pub type JobId = distinct Int
 
-// A waiting job, and the first session that it could be ready for.
-pub data Request { job: JobId, owner_id: Text, sound: Sound, from: Slot }
+// Each session in which one person is away, with the absence that covers it. All of their requests
+// share one.
+pub type Diary = Frozen<Map<Int, Span>>
+
+// A waiting job, the first session that it could be ready for, and its researcher's time away.
+pub data Request { job: JobId, owner_id: Text, sound: Sound, from: Slot, diary: Diary }
+
+pub fn Request.is_away(self, slot: Int) -> Bool { @diary.has(slot) }
 
 pub data Place { job: JobId, owner_id: Text, sound: Sound, slot: Slot }
 
@@ -71,19 +77,20 @@ pub spec fn is_first_fit(
     and place.sound == request.sound
     and place.slot >= request.from
     and calendar.is_open(place.slot)
+    and not request.is_away(place.slot)
     and fits(request, place.slot, ahead, losses)
     and every slot in request.from..place.slot {
-      not calendar.is_open(slot) or not fits(request, slot, ahead, losses)
+      not calendar.is_open(slot) or request.is_away(slot) or not fits(request, slot, ahead, losses)
     }
 }
 
-// The search ends, since only so many sessions are taken or closed.
+// The search ends, since only so many sessions are taken, closed or spent away.
 pub fn first_fit(request: Request, ahead: [Place], calendar: Calendar, losses: Losses) -> Place {
   claim is_first_fit(result, request, ahead, calendar, losses)
 
   blocked = blocked_slots(request, ahead, losses)
   var slot = request.from
-  while blocked.has(slot) or not calendar.is_open(slot) { slot += 1 }
+  while blocked.has(slot) or request.is_away(slot) or not calendar.is_open(slot) { slot += 1 }
   Place { job: request.job, owner_id: request.owner_id, sound: request.sound, slot }
 }
 
@@ -98,25 +105,35 @@ fn blocked_slots(request: Request, ahead: [Place], losses: Losses) -> Set<Int> {
   blocked
 }
 
-// The places that kept a request out of the sessions before `slot`.
+// The places that kept a request out of the sessions before `slot`. Nobody kept it out of one
+// that its researcher is away for.
 pub fn obstacles(request: Request, slot: Slot, ahead: [Place], losses: Losses) -> List<Place> {
-  claim result == ahead.filter(
-    other => request.from <= other.slot < slot and not request.can_join(other, losses)
-  )
+  claim result == ahead.filter(other => request.is_held_up_by(other, slot, losses))
 
   // Nobody is blamed for a wait that they didn't cause.
   claim every other in result {
-    ahead.has(other) and request.from <= other.slot < slot and not request.can_join(other, losses)
+    ahead.has(other)
+      and request.from <= other.slot < slot
+      and not request.is_away(other.slot)
+      and not request.can_join(other, losses)
   }
 
-  // Every session that it didn't fit has someone to name.
+  // Every session that it didn't fit has an absence or someone to name.
   claim every passed in request.from..slot {
-    fits(request, passed, ahead, losses) or any other in result { other.slot == passed }
+    fits(request, passed, ahead, losses)
+      or request.is_away(passed)
+      or any other in result { other.slot == passed }
   }
 
   ahead.filter(other => {
-    request.from <= other.slot < slot and request.clash_with(other, losses) is not none
+    request.from <= other.slot < slot
+      and request.clash_with(other, losses) is not none
+      and not request.is_away(other.slot)
   })
+}
+
+pub spec fn Request.is_held_up_by(self, other: Place, until: Int, losses: Losses) -> Bool {
+  @from <= other.slot < until and not @is_away(other.slot) and not @can_join(other, losses)
 }
 
 pub spec fn are_at_peace(one: Place, other: Place, losses: Losses) -> Bool {

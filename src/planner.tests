@@ -4,12 +4,18 @@ import ../share/slots { slot_at }
 
 const monday = slot_at(Date { year: 2027, month: 3, day: 1 }, :morning) else panic("in range")
 
+// Away for each of these, which count half-days after Monday morning.
+fn away_for(days: [FewSlots]) -> Diary {
+  Frozen.of(Map.of(days, it => (Int(monday + it), Span { first: monday + it, last: monday + it })))
+}
+
 fn requests(sounds: [Sound]) -> List<Request> {
   List.filled_by(sounds.size, i => Request {
     job: JobId(i + 1),
     owner_id: "ann",
     sound: sounds[i],
     from: monday,
+    diary: away_for([]),
   })
 }
 
@@ -59,7 +65,11 @@ data Drawn {
   delay: FewSlots,
 }
 
-test "confirming any session leaves every job where it was" (drawn: List<Drawn>, chosen: FewSlots) {
+test "confirming any session leaves every job where it was" (
+  drawn: List<Drawn>,
+  chosen: FewSlots,
+  away: List<FewSlots>,
+) {
   queue = List.filled_by(drawn.size, i => Request {
     job: JobId(i + 1),
     owner_id: if drawn[i].is_anns { "ann" } else { "bo" },
@@ -68,6 +78,7 @@ test "confirming any session leaves every job where it was" (drawn: List<Drawn>,
       is_attended: drawn[i].is_attended,
     },
     from: monday + drawn[i].delay,
+    diary: away_for(if drawn[i].is_anns { away } else { [] }),
   })
 
   before = plan([], queue, Calendar {}, one_wall())

@@ -2,7 +2,7 @@
 import time { Date }
 import ../share/slots { Slot, slot_at }
 import ./calendar { LabTime }
-import ./planner { JobId, Place, Request, are_at_peace, is_first_fit }
+import ./planner { Diary, JobId, Place, Request, are_at_peace, is_first_fit }
 import ./state { State }
 
 // `places` has those that are confirmed, and then one for each request in `queue`.
@@ -16,11 +16,13 @@ pub fn Schedule.new(db: State, now: Moment) -> Schedule {
   // The harm: a job never loses a session to a newer job that's only proposed, or for no reason.
   claim every position, request in result.queue {
     every slot in request.from..result.proposed()[position].slot {
-      not db.calendar.is_open(slot) or any other in result.places {
-        other.slot == slot
-          and not request.can_join(other, db.losses)
-          and (db.place_of(other.job) == other or Int(other.job) < Int(request.job))
-      }
+      not db.calendar.is_open(slot)
+        or db.is_away(request.owner_id, slot)
+        or any other in result.places {
+          other.slot == slot
+            and not request.can_join(other, db.losses)
+            and (db.place_of(other.job) == other or Int(other.job) < Int(request.job))
+        }
     }
   }
 
@@ -41,7 +43,7 @@ pub spec fn Schedule.is_plan_for(self, db: State) -> Bool {
     }
 }
 
-// Every waiting job and no other, oldest first, with its saved owner and scores.
+// Every waiting job and no other, oldest first, with its saved scores and time away.
 spec fn is_queue(queue: [Request], db: State, clock: LabTime) -> Bool {
   (every id: JobId {
     if db.jobs.row(id)?.status is some(:waiting) {
@@ -54,6 +56,7 @@ spec fn is_queue(queue: [Request], db: State, clock: LabTime) -> Bool {
         and request.owner_id == job.owner_id
         and request.sound == job.sound
         and is_first_chance(request.from, job.not_before, clock)
+        and db.is_diary_of(job.owner_id, request.diary)
     })
     and every later in 0..queue.size {
       every earlier in 0..later { Int(queue[earlier].job) < Int(queue[later].job) }
@@ -66,11 +69,12 @@ pub spec fn is_first_chance(from: Slot, not_before: Date?, clock: LabTime) -> Bo
 }
 
 // These places have their jobs' saved owners and scores, and clash with neither each other nor a
-// confirmed job.
+// confirmed job. No owner is away for theirs.
 pub spec fn are_safe_to_confirm(places: [Place], db: State) -> Bool {
   every place in places {
     db.jobs.row(place.job)?.sound == place.sound
       and db.jobs.row(place.job)?.owner_id == place.owner_id
+      and not db.is_away(place.owner_id, place.slot)
       and every other in places { are_at_peace(place, other, db.losses) }
       and every id: JobId {
         if db.place_of(id) is some(other) {
@@ -83,13 +87,18 @@ pub spec fn are_safe_to_confirm(places: [Place], db: State) -> Bool {
 fn waiting_jobs(db: State, clock: LabTime) -> List<Request> {
   claim is_queue(result, db, clock)
 
-  db.jobs.all_with_key(it => it.is_waiting, true).keys().map(id => {
+  ids = db.jobs.all_with_key(it => it.is_waiting, true).keys()
+  owners = Set.of(ids.map(id => db.job(id).owner_id))
+  var diaries = Map<Text, Diary>()
+  for owner_id in owners { diaries[owner_id] = db.diary_of(owner_id) }
+  ids.map(id => {
     job = db.job(id)
     Request {
       job: id,
       owner_id: job.owner_id,
       sound: job.sound,
       from: first_chance(job.not_before, clock),
+      diary: diaries.get(job.owner_id) else panic("each owner has one"),
     }
   })
 }

@@ -1,13 +1,13 @@
 // Compares the plan for saved jobs, and all that's said about it, with the model in model.tests.
 import server/backend { fake_user }
 import ../share/noise { Points, RoomId, Sound }
-import ../share/slots { date_of, half_of }
+import ../share/slots { Span, date_of, half_of }
 import ./agenda
 import ./board
 import ./job_file
-import ./model { Fate, Listing, Model, Scores, indexes, reasons_in, sitting_in }
+import ./model { Fate, Listing, Model, Scores, Trip, indexes, reasons_in, sitting_in }
 import ./session_file
-import ./state { Job, Room, Status }
+import ./state { Absence, Job, Room, Status }
 import ./waits
 
 type FewRooms = Int where 1 <= it <= 4
@@ -23,8 +23,18 @@ type DrawnFate = waits | waits_too | confirmed(FewDays) | finished | withdrawn
 type FewJobs = List<Drawn> where it.size <= 12
 type Choice = open | drill | visit
 
+type FewMore = Int where 0 <= it <= 5
+
+// An absence may have begun, and may have just closed sessions.
+data DrawnTrip { is_anns: Bool, first: FewSlots, more: FewMore }
+
 // `walls` has the loss for each pair of rooms, and `choices` the sessions that a manager has set.
-data Lab { jobs: FewJobs, walls: [Points?; 6], choices: List<(FewSlots, Choice)> }
+data Lab {
+  jobs: FewJobs,
+  walls: [Points?; 6],
+  choices: List<(FewSlots, Choice)>,
+  trips: List<DrawnTrip>,
+}
 
 const pairs = [(1, 2), (3, 1), (1, 4), (2, 3), (4, 2), (3, 4)]
 const room_names: [Str] = ["Anechoic", "Reverb", "Booth", "Den"]
@@ -60,6 +70,18 @@ fn set_up(lab: Lab) -> (State, Model) {
     if db.calendar.exceptions.has(slot) { continue }
     db.calendar.exceptions[slot] = if choice is :open { :open } else { :closed(choice.name) }
     if choice is :open { model.opened.add(slot) } else { model.closed[slot] = choice.name }
+  }
+
+  for name in ["ann", "bo"] { db.names.put(name, name) }
+  for i, drawn in lab.trips {
+    (person, first, last) =
+      (if drawn.is_anns { "ann" } else { "bo" }, drawn.first, drawn.first + drawn.more)
+    if model.trips.any(it => it.person == person and it.first <= last and first <= it.last) {
+      continue
+    }
+
+    db.absences.put("{i}", Absence { person_id: person, span: Span { first, last } })
+    model.trips.push(Trip { person, first, last })
   }
 
   for i, drawn in lab.jobs {

@@ -27,7 +27,8 @@ pub data SessionFile {
 const max_kept_out = 20
 
 export query get(user: User, db: State, now: Now, date: Date, half: Half) -> SessionFile {
-  // It counts every job that passes over this session, and tells why for the oldest 20.
+  // It counts every job that passes over this session while its researcher is here, and tells why
+  // for the oldest 20.
   claim if succeeds and Schedule(db, now) returns plan {
     passing = range_list(0, plan.queue.size)
       .filter(position => passes_over(db, plan, position, result.session.slot))
@@ -68,10 +69,12 @@ fn loudest(db: State, listener: Place, places: [Place]) -> Level? {
   }
 }
 
-// The job at this position in the queue was ready for the session, and has a later one.
+// The job at this position in the queue was ready for the session, as was its researcher, and has
+// a later one.
 spec fn passes_over(db: State, schedule: Schedule, position: Int, slot: Slot) -> Bool {
   0 <= position < schedule.queue.size <= schedule.places.size
     and db.calendar.is_open(slot)
+    and not schedule.queue[position].is_away(slot)
     and schedule.queue[position].from <= slot < schedule.proposed()[position].slot
 }
 
@@ -95,6 +98,7 @@ fn positions_kept_out(db: State, schedule: Schedule, slot: Slot) -> List<Int> {
   var positions = List<Int>()
   if not db.calendar.is_open(slot) { return positions }
   for position, request in schedule.queue {
+    if request.is_away(slot) { continue }
     if request.from <= slot < schedule.proposed()[position].slot { positions.push(position) }
   }
 

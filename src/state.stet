@@ -8,10 +8,10 @@ import server/private_rows { Private }
 import server/saved_state
 import server/store
 import ../share/noise { Losses, RoomId, Sound }
-import ../share/slots { Slot }
+import ../share/slots { Slot, Span }
 import ./calendar { Calendar, LabTime }
 import ./looks { look_of }
-import ./planner { JobId, Place, are_at_peace }
+import ./planner { Diary, JobId, Place, are_at_peace }
 import ./roles { Role }
 
 // A form shows the message that follows each `where`.
@@ -92,6 +92,18 @@ pub EventIndexes is store.Indexes<(JobId, Int), Event> {
   }
 }
 
+// An absence is never edited, and it's removed if it's cancelled.
+pub data Absence { person_id: Text, span: Span }
+
+pub data AbsenceIndexes { person: store.Index<Text>, last: store.Index<Slot> }
+
+pub AbsenceIndexes is store.Indexes<Text, Absence> {
+  fn add_keys(edit self, _id: Text, absence: Absence) {
+    @person.add(absence.person_id)
+    @last.add(absence.span.last)
+  }
+}
+
 pub type State {
   // By user id. Show these to others, and not email addresses.
   pub names: store.Table<Text, UserName, store.InMemory, NameIndexes> = store.Table(),
@@ -103,6 +115,7 @@ pub type State {
 
   // Each job's events are numbered from 0.
   pub history: store.Table<(JobId, Int), Event, store.InMemory, EventIndexes> = store.Table(),
+  pub absences: store.Table<Text, Absence, store.InMemory, AbsenceIndexes> = store.Table(),
 }
 
 pub State is store.Tables
@@ -121,6 +134,10 @@ pub const store_options: saved_state.Options = saved_state.Options {
 
 // For an id that came from the saved data. One from a caller goes through access.stet.
 pub fn State.job(self, id: JobId) -> Job { @jobs.get(id) else panic("a job is never removed") }
+
+pub fn State.absence(self, id: Str) -> Absence {
+  @absences.get(id) else panic("the index has only saved absences")
+}
 
 pub fn State.room_name(self, id: RoomId) -> Text {
   @rooms.get(id)?.name else panic("a job's room is never removed")
@@ -180,6 +197,45 @@ fn State.session_reported_at(self, key: (JobId, Int)) -> Slot? {
 pub spec fn State.has_report(self, slot: Int) -> Bool {
   any key: (JobId, Int) {
     @history.row(key)?.what is some(:reported(report)) and report.slot == slot
+  }
+}
+
+pub spec fn State.is_away(self, person_id: Text, slot: Int) -> Bool {
+  any id: Text {
+    @absences.row(id) is some(absence)
+      and absence.person_id == person_id
+      and absence.span.first <= slot <= absence.span.last
+  }
+}
+
+pub fn State.time_away(self, person_id: Text) -> List<Span> {
+  claim every span: Span {
+    result.has(span) == any id: Text { @absences.row(id) == Absence { person_id, span } }
+  }
+
+  @absences.all_with_key(it => it.person, person_id).keys().map(id => @absence(id).span)
+}
+
+pub fn State.diary_of(self, person_id: Text) -> Diary {
+  claim @is_diary_of(person_id, result)
+
+  var diary = Map<Int, Span>()
+  for span in @time_away(person_id) {
+    for slot in span.first..=span.last { diary[slot] = span }
+  }
+
+  Frozen.of(diary)
+}
+
+// It has just the sessions that this person is away for, each with an absence of theirs.
+pub spec fn State.is_diary_of(self, person_id: Text, diary: Diary) -> Bool {
+  every slot: Int {
+    if diary.get(slot) is some(span) {
+      span.first <= slot <= span.last
+        and any id: Text { @absences.row(id) == Absence { person_id, span } }
+    } else {
+      not @is_away(person_id, slot)
+    }
   }
 }
 

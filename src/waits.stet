@@ -1,8 +1,8 @@
-// Names the conflict behind each wait.
+// Names the conflict or the absence behind each wait.
 import time { Date }
 import server/backend { Now, User }
 import ../share/noise { Clash, Losses, Sound }
-import ../share/slots { Slot, date_of }
+import ../share/slots { Slot, Span, date_of }
 import ./account
 import ./calendar { LabTime }
 import ./cards { Card, card }
@@ -17,11 +17,14 @@ pub data Conflict { key job: JobId, title: Text, slot: Slot, clash: Clash, why: 
 pub data Closure { key first: Slot, last: Slot, reason: Text }
 
 // Why a job isn't in the very next session. `held_until` is a "not before" date that's still ahead.
-// `conflicts` may have just the first few, in the order of their sessions.
+// `conflicts` may have just the first few, in the order of their sessions. `absences` are the
+// researcher's, and has all that made it pass over an open session.
 pub data Wait {
   slot: Slot,
   held_until: Date?,
   closures: List<Closure>,
+  researcher: Text,
+  absences: List<Span>,
   conflicts: List<Conflict>,
   conflict_count: Int,
 }
@@ -66,21 +69,25 @@ export query forecast(
   claim if succeeds and result is some(wait) {
     turn = (if id is some(known) { plan.position_of(known) } else { none }) else plan.queue.size
     owner_id = plan.queue.get(turn)?.owner_id else user.id
-    wish = Request { job: JobId(0), owner_id, sound, from: first_chance(not_before, plan.clock) }
+    (from, diary) = (first_chance(not_before, plan.clock), db.diary_of(owner_id))
+    wish = Request { job: JobId(0), owner_id, sound, from, diary }
     place = Place { job: wish.job, owner_id, sound, slot: wait.slot }
     is_first_fit(place, wish, plan.ahead_of(turn), db.calendar, db.losses)
       and explains(wait, wish, plan.ahead_of(turn), db.losses, 3)
+      and names_absences(wait.absences, wish, wait.slot, db)
   }
 
   schedule = Schedule(db, now)
   if not_before is some(date) and schedule.clock.is_too_far(date) { return none }
   turn: Int? = if id is some(known) { schedule.position_of(known) } else { none }
   ahead = schedule.ahead_of(turn else schedule.queue.size)
+  owner_id: Text = if turn is some(position) { schedule.queue[position].owner_id } else { user.id }
   request = Request {
     job: id else JobId(db.jobs.size() + 1),
-    owner_id: if turn is some(position) { schedule.queue[position].owner_id } else { user.id },
+    owner_id,
     sound,
     from: first_chance(not_before, schedule.clock),
+    diary: db.diary_of(owner_id),
   }
 
   slot = planner.first_fit(request, ahead, db.calendar, db.losses).slot
@@ -105,10 +112,23 @@ pub spec fn explains_turn(
   request = schedule.queue[position]
   wait.slot == schedule.proposed()[position].slot
     and explains(wait, request, schedule.ahead_of(position), db.losses, limit)
+    and names_absences(wait.absences, request, wait.slot, db)
 }
 
-// The wait counts every job ahead that clashes in a session on the way. It names the earliest of
-// them, up to the limit, and nobody else.
+// These are just the absences that cover an open session on the way.
+spec fn names_absences(named: [Span], request: Request, until: Slot, db: State) -> Bool {
+  (every span in named {
+    any slot in request.from..until {
+      db.calendar.is_open(slot) and request.diary.get(slot) == span
+    }
+  })
+    and every slot in request.from..until {
+      if db.calendar.is_open(slot) and request.diary.get(slot) is some(span) { named.has(span) }
+    }
+}
+
+// The wait counts every job ahead that clashes in a session on the way, unless the researcher is
+// away for it. It names the earliest of them, up to the limit, and nobody else.
 spec fn explains(
   wait: Wait,
   request: Request,
@@ -116,9 +136,7 @@ spec fn explains(
   losses: Losses,
   limit: Int?,
 ) -> Bool {
-  blocking = ahead.filter(
-    other => request.from <= other.slot < wait.slot and not request.can_join(other, losses)
-  )
+  blocking = ahead.filter(other => request.is_held_up_by(other, wait.slot, losses))
   wait.conflict_count == blocking.size
     and wait.conflicts.size == min(blocking.size, limit else blocking.size)
     and (every named in wait.conflicts {
@@ -146,6 +164,7 @@ fn explain(
   limit: Size?,
 ) -> Wait {
   claim result.slot == slot and explains(result, request, ahead, db.losses, limit)
+  claim names_absences(result.absences, request, slot, db)
 
   var obstacles = planner.obstacles(request, slot, ahead, db.losses)
   conflict_count = obstacles.size
@@ -155,6 +174,8 @@ fn explain(
     slot,
     held_until: if request.from > clock.next { date_of(request.from) } else { none },
     closures: closures(db, request, slot),
+    researcher: account.name_of(db, request.owner_id),
+    absences: absences(db, request, slot),
     conflicts: obstacles.map(other => conflict(db, request, other)),
     conflict_count,
   }
@@ -170,6 +191,18 @@ fn closures(db: State, request: Request, until: Slot) -> List<Closure> {
     } else {
       found.push(Closure { first: slot, last: slot, reason })
     }
+  }
+
+  found
+}
+
+fn absences(db: State, request: Request, until: Slot) -> List<Span> {
+  claim names_absences(result, request, until, db)
+
+  var found = List<Span>()
+  for slot in request.from..until {
+    span = request.diary.get(slot) else continue
+    if found.last() != span and db.calendar.is_open(slot) { found.push(span) }
   }
 
   found
