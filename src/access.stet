@@ -1,12 +1,13 @@
-// Who may do what to a job. The exports ask here, and don't test the user themselves. Everyone who
-// is signed in may read every job but for its notes, and what's only for managers takes a `Staff`.
+// Who may do what to a job or an absence. The exports ask here, and don't test the user themselves.
+// Everyone who is signed in may read every job but for its notes, and every absence but for its
+// reason. What's only for managers takes a `Staff`.
 import calls
 import server/backend { User }
 import server/private_rows { Private }
 import ./calendar { LabTime }
 import ./planner { JobId }
 import ./roles { Role }
-import ./state { Job, Notes, State }
+import ./state { Job, State }
 
 // A job's status, as it looks at some time. A confirmed job is `due` once its session has begun.
 pub type Stage = waiting | confirmed | due | finished | withdrawn
@@ -63,8 +64,20 @@ pub fn job(db: State, user: User, id: JobId, action: JobAction, now: Moment) -> 
   saved
 }
 
-// The only way to look inside a job's notes. It returns none to anyone else.
-pub fn read_notes(user: User, stored: Private<Notes>) -> read Notes? {
+// Whether `user` may enter and cancel this person's absences.
+pub fn may_plan_for(user: User, person_id: Str) -> Bool {
+  user.id == person_id or user.role >= Role.manager.rank()
+}
+
+pub fn check_may_plan_for(user: User, person_id: Str) {
+  if not may_plan_for(user, person_id) {
+    fail calls.forbidden("Only a manager can enter or cancel someone else's absence.")
+  }
+}
+
+// The only way to look inside a job's notes or an absence's reason. It returns none to anyone but
+// their owner and the managers.
+pub fn read_private<T>(user: User, stored: Private<T>) -> read T? {
   from stored
 
   claim (result is not none) == (stored.owner == user.id or user.role >= Role.manager.rank())

@@ -1,14 +1,16 @@
-import calls { Edit }
+import calls { Edit, Seen }
 import time
 import server/access_test { Customer }
 import server/scenarios { TestClient, anonymous, day, move_clock }
 import server/two_worlds
 import ../share/noise { sound }
-import ../share/slots { slot_name }
+import ../share/slots { Slot, slot_name }
 import ./account { joined, signed_in }
+import ./away { at, go_away, own_period }
+import ./confirming
 import ./job_file
 import ./jobs { Details }
-import ./lab { confirm_session, details, list_job, report_on, seen_job }
+import ./lab { confirm_session, details, first_session, list_job, report_on, seen_job, session }
 import ./main { play }
 import ./opening
 import ./people { invited }
@@ -28,11 +30,13 @@ test "each route keeps users apart" with scenarios {
     :shared("/_calls/job_file/get"),
     :shared("/_calls/waits/*"),
     :shared("/_calls/board/*"),
+    :shared("/_calls/away/list"),
     :shared("/_calls/session_file/get"),
     :shared("/_calls/catalog/page"),
     // A manager confirms a whole session, so one user's job can be confirmed along with another's.
     :shared_reply("/_calls/agenda/*"),
     :shared_input("/_calls/jobs/*", "room"),
+    :shared_input("/_calls/away/enter", "reason"),
   ])
 }
 
@@ -60,6 +64,9 @@ pub fn try_wide_queries(outsider: TestClient) {
   first_day = time.Date { year: 2027, month: 3, day: 1 }
   _ = outsider.post_call(Server.session_file.get(first_day, :afternoon))
   _ = outsider.post_call(Server.waits.forecast(sound(2, 100, 0), none, none))
+  _ = go_away(outsider, own_period(outsider, at("03-01", :afternoon), at("03-02", :morning)))
+  lineup = session(outsider, first_session).proposed
+  _ = outsider.post_call(Server.confirming.confirm(Seen.of(lineup)))
 }
 
 // List what a lower role may use after `except`, so that a route that's added later is refused too.
@@ -101,13 +108,20 @@ fn work_through_a_job(name: Str, user: TestClient, admin: TestClient) {
   move_clock(day)
   report_on(user, job, :another_try)
   confirm_job(admin, job)
+  _ = user.send(Server.away.displaced(own_period(user, slot_of(admin, job), slot_of(admin, job))))
+  _ = go_away(user, own_period(user, at("05-03", :morning), at("05-03", :afternoon)), name)
+  trip = go_away(user, own_period(user, at("05-04", :afternoon), at("05-05", :morning)), name)
+  user.send(Server.away.cancel(trip))
 
   // This one waits until June, so that it isn't confirmed along with the next user's.
   later = Details { ..details(name, room, 0, 100), not_before: time.Date.parse("2027-06-01") }
   _ = user.send(Server.jobs.add(later))
 }
 
+fn slot_of(admin: TestClient, id: JobId) -> Slot {
+  admin.send(Server.job_file.get(id)).card.slot else panic("it has no session")
+}
+
 fn confirm_job(admin: TestClient, id: JobId) {
-  slot = admin.send(Server.job_file.get(id)).card.slot else panic("it has no session")
-  confirm_session(admin, slot_name(slot))
+  confirm_session(admin, slot_name(slot_of(admin, id)))
 }

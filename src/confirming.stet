@@ -4,7 +4,7 @@ import server/backend { Staff, Tx }
 import ../share/slots { Slot, slot_name }
 import ./planner { JobId, Place }
 import ./schedule { Schedule, are_safe_to_confirm }
-import ./state { Event, Happening, Job, State, Status }
+import ./state { Happening, Job, State, Status }
 
 // Some of a session's jobs, with their scores, as a manager saw them.
 pub data Lineup { key slot: Slot, places: List<Place> }
@@ -24,7 +24,7 @@ export mutation confirm(_manager: Staff, edit db: State, edit tx: Tx, seen: Seen
   // The jobs that they saw are confirmed, with the scores that they saw, and no others.
   spec ids = shown.map(place => place.job)
   claim if succeeds {
-    are_moved(ids, :confirmed(chosen), :confirmed(chosen), tx, old db, db)
+    are_moved(ids, :confirmed(chosen), tx, old db, db)
       and every place in shown { db.place_of(place.job) == place }
   } else {
     identical(db, old db)
@@ -56,7 +56,7 @@ export mutation confirm(_manager: Staff, edit db: State, edit tx: Tx, seen: Seen
   seen.check_unchanged(proposal, "That session's jobs have changed. Check them, and confirm again.")
   prove are_safe_to_confirm(proposal.places, db)
   prove every id in ids { db.jobs.row(id)?.status is some(:waiting) }
-  move_jobs(edit db, tx, proposal.places.map(it => it.job), :confirmed(slot), :confirmed(slot))
+  move_jobs(edit db, tx, proposal.places.map(it => it.job), :confirmed(slot))
   prove every id: JobId {
     if db.place_of(id) is some(booked) { (old db).place_of(id) == booked or shown.has(booked) }
   }
@@ -83,36 +83,37 @@ export mutation reopen(_manager: Staff, edit db: State, edit tx: Tx, seen: Seen<
   confirmed = lineup(db.confirmed_places(), slot)
   seen.check_unchanged(confirmed, "That session's jobs have changed. Check them, and try again.")
   ids = db.jobs.all_with_key(it => it.session, slot).keys()
-  move_jobs(edit db, tx, ids, :waiting, :taken_out(slot))
+  move_jobs(edit db, tx, ids, :waiting)
 }
 
-// Gives each of these jobs a new status, and one entry in its history.
-fn move_jobs(edit db: State, tx: Tx, ids: [JobId], status: Status, what: Happening) {
+// Confirms each of these jobs or takes it out, with one entry in its history.
+pub fn move_jobs(edit db: State, tx: Tx, ids: [JobId], status: Status) {
   proved require ids.all_distinct(id => id)
-  claim are_moved(ids, status, what, tx, old db, db)
+  claim are_moved(ids, status, tx, old db, db)
 
   for done, id in ids {
-    invariant are_moved(ids[..done], status, what, tx, old db, db)
+    invariant are_moved(ids[..done], status, tx, old db, db)
 
     prove not ids[..done].has(id)
     prove every other: JobId {
       ids[..done + 1].has(other) == (other == id or ids[..done].has(other))
     }
 
-    db.jobs.put(id, Job { ..db.job(id), status })
+    job = db.job(id)
+    what: Happening = match (job.status, status) {
+      (:waiting, :confirmed(slot)) => :confirmed(slot)
+      (:confirmed(slot), :waiting) => :taken_out(slot)
+      else => panic("a job is only confirmed while it waits, and taken out while it's confirmed")
+    }
+
+    db.jobs.put(id, Job { ..job, status })
     db.record(tx, id, what)
   }
 }
 
-// Just these jobs have changed, in their status alone, and each has gained just this entry.
-spec fn are_moved(
-  ids: [JobId],
-  status: Status,
-  what: Happening,
-  tx: Tx,
-  before: State,
-  after: State,
-) -> Bool {
+// Just these jobs have changed, in their status alone, and each has gained just the entry that says
+// so.
+pub spec fn are_moved(ids: [JobId], status: Status, tx: Tx, before: State, after: State) -> Bool {
   after.jobs.size() == before.jobs.size()
     and (every id: JobId {
       if ids.has(id) {
@@ -127,7 +128,14 @@ spec fn are_moved(
     and every key: (JobId, Int) {
       if ids.has(key.0) and key.1 == before.entry_count(key.0) {
         before.history.row(key) is none
-          and after.history.row(key) == Event { at: tx.now, by_id: tx.user_id, what }
+          and after.history.row(key) is some(event)
+          and event.at == tx.now
+          and event.by_id == tx.user_id
+          and match status {
+            :confirmed(slot) => event.what == :confirmed(slot)
+            else =>
+              event.what is :taken_out(slot) and before.jobs.row(key.0)?.status == :confirmed(slot)
+          }
       } else {
         after.history.row(key) == before.history.row(key)
       }

@@ -19,8 +19,9 @@ import ./privacy
 import ./routes
 import ./state { database }
 
-// Only this function can look inside saved notes. That doesn't cover a copy of their text.
-claim never uses private_rows.read_as except [access.read_notes]
+// Only this function can look inside saved notes and reasons. That doesn't cover a copy of their
+// text.
+claim never uses private_rows.read_as except [access.read_private]
 
 // All other code asks this function which sessions have begun, since it knows about the reports.
 claim never uses calendar.Calendar.time_at except [state.State.clock]

@@ -13,7 +13,7 @@ pub type NotesText = state.NotesText
 export query get(user: User, db: State, id: JobId) -> NotesText? {
   job = access.job_to_read(db, id)
   stored = db.notes.get(id) else Private(job.owner_id, Notes { text: "" })
-  access.read_notes(user, stored)?.text
+  access.read_private(user, stored)?.text
 }
 
 export mutation save(

@@ -4,6 +4,7 @@ import server/http
 import ./account
 import ./account_mail
 import ./agenda
+import ./away
 import ./board
 import ./catalog
 import ./confirming
@@ -29,6 +30,7 @@ pub fn config() -> http.Config {
 pub fn add(edit router: backend.Router) {
   account.add_routes(edit router)
   agenda.add_routes(edit router)
+  away.add_routes(edit router)
   board.add_routes(edit router)
   catalog.add_routes(edit router)
   confirming.add_routes(edit router)

@@ -9,7 +9,7 @@ pub State is saved_state.Stored {
 
   fn rules(before: State, after: State, edit tx: saved_state.Tx) {
     // A new table won't compile until it's listed here.
-    State { names, rooms, losses, calendar, jobs, notes, history, absences: _ } = after
+    State { names, rooms, losses, calendar, jobs, notes, history, absences, reasons } = after
     is_manager = tx.role >= Role.manager.rank()
 
     only_own_name = names.all_changes(before.names, (member_id, _, _) => member_id == tx.user_id)
@@ -123,11 +123,43 @@ pub State is saved_state.Stored {
       tx.keeps_rule("a job is taken out before its session, and reported on after", is_timely)
     proved require kept_times
 
-    // No mutation even tries to save a clash, or a job in a closed session. `invariants` would
-    // refuse those too.
+    is_theirs = absences.all_changes(before.absences, (_, was, absence) => {
+      is_manager or (is_own_absence(was, tx.user_id) and is_own_absence(absence, tx.user_id))
+    })
+
+    kept_absences = tx.keeps_rule("only a manager enters or cancels another's absence", is_theirs)
+    proved require kept_absences
+
+    // Someone whose invitation is deleted has no name, and their absences go whenever they were.
+    is_ahead = absences.all_changes(before.absences, (_, was, absence) => match (was, absence) {
+      (none, some(entered)) => entered.span.first >= next
+      (some(cancelled), none) => cancelled.span.last >= next or not names.has(cancelled.person_id)
+      else => was == absence
+    })
+
+    kept_ahead =
+      tx.keeps_rule("an absence is entered in time, and cancelled whole and in time", is_ahead)
+    proved require kept_ahead
+
+    // A reason's owner is who may read it.
+    is_attached = reasons.all_changes(before.reasons, (id, _, reason) => {
+      before.absences.has(id) != absences.has(id) and reason?.owner == absences.get(id)?.person_id
+    })
+      and absences.all_changes(
+        before.absences,
+        (id, _, absence) => absence is not none or not reasons.has(id),
+      )
+
+    kept_reasons =
+      tx.keeps_rule("a reason comes and goes with its absence, and is that person's", is_attached)
+    proved require kept_reasons
+
+    // No mutation even tries to save a clash, or a job in a closed session or an absence.
+    // `invariants` would refuse those too.
     if not tx.skips_proof {
       proved require if before.is_peaceful() { after.is_peaceful() }
       proved require if before.keeps_closures() { after.keeps_closures() }
+      proved require if before.keeps_absences() { after.keeps_absences() }
 
       // `is_peaceful` forgets a job that has been reported on, so its session takes no more.
       proved require every id: JobId {
@@ -144,6 +176,9 @@ pub State is saved_state.Stored {
       proved require if before.is_numbered() {
         after.is_numbered() and lists_at_the_back(before, after)
       }
+
+      // The harm: one person is expected in two rooms at once.
+      proved require if before.is_peaceful() { after.needs_nobody_twice() }
 
       // The harm: one person comes to pass for another.
       proved require adds_no_namesakes(before, after)
@@ -163,12 +198,71 @@ pub State is saved_state.Stored {
       })
 
     checks.guard_rule("a job that's still to run has a room that's in use", has_room)
+
+    is_present = after.jobs.all_changes(before.jobs, (id, _, _) => {
+      place = after.place_of(id) else return true
+      not after.time_away(place.owner_id).any(span => span.covers(place.slot))
+    })
+      and after.absences.all_new_values(
+        before.absences,
+        absence => absence,
+        absence => {
+          not after.confirmed_places()
+            .any(place => place.owner_id == absence.person_id and absence.span.covers(place.slot))
+        },
+      )
+
+    checks.guard_rule("no job is confirmed while its researcher is away", is_present)
+
+    is_apart = after.absences.all_new_values(
+      before.absences,
+      absence => absence,
+      absence => {
+        Span { first, last } = absence.span
+        after.time_away(absence.person_id)
+            .count(other => other.first <= last and first <= other.last)
+          == 1
+      },
+    )
+
+    checks.guard_rule("one person's absences don't overlap", is_apart)
+
+    is_known = after.absences.all_new_values(
+      before.absences,
+      absence => copy absence.person_id,
+      id => after.names.has(id),
+    )
+      and after.names.all_changes(before.names, (id, _, name) => {
+        name is not none or after.absences.count_by(it => it.person, id) == 0
+      })
+
+    checks.guard_rule("an absence is of someone in the lab", is_known)
   }
 }
 
 spec fn State.keeps_closures(self) -> Bool {
   every id: JobId {
     if @place_of(id) is some(place) { @calendar.is_open(place.slot) }
+  }
+}
+
+spec fn State.keeps_absences(self) -> Bool {
+  every id: JobId {
+    if @place_of(id) is some(place) { not @is_away(place.owner_id, place.slot) }
+  }
+}
+
+spec fn State.needs_nobody_twice(self) -> Bool {
+  every a: JobId {
+    every b: JobId {
+      if a != b
+          and @jobs.row(a) is some(one)
+          and @jobs.row(b) is some(other)
+          and one.status is :confirmed(_)
+          and one.status == other.status {
+        one.owner_id != other.owner_id or not one.sound.is_attended or not other.sound.is_attended
+      }
+    }
   }
 }
 
@@ -229,6 +323,7 @@ pub proof fn the_limit_counts_the_right_jobs(db: State, owner_id: Text, id: JobI
 pub proof fn a_new_lab_is_in_order() {
   spec lab = State {}
   claim lab.is_peaceful() and lab.keeps_closures() and lab.keeps_used_rooms() and lab.is_numbered()
+  claim lab.keeps_absences()
 }
 
 // `was` is none for a job that's being listed, and `job` would be for one that's being deleted.
@@ -250,6 +345,11 @@ fn is_researchers_step(was: Job?, job: Job?, user_id: Str) -> Bool {
   new_job = job else return false
   new_job.owner_id == user_id
     and (new_job.status is not :confirmed(_) or was?.status == new_job.status)
+}
+
+fn is_own_absence(row: Absence?, user_id: Str) -> Bool {
+  absence = row else return true
+  absence.person_id == user_id
 }
 
 // `next` is the first session that hasn't begun.

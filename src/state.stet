@@ -28,6 +28,8 @@ pub type Remark = Text where it.char_count() <= 300, "Keep this to 300 character
 
 pub type NotesText = Text where it.char_count() <= 4_000, "Keep the notes to 4,000 characters."
 
+pub type ExcuseText = Text where it.char_count() <= 60, "Keep the reason to 60 characters."
+
 // This isn't unique, since an earlier release may have saved two people with one name.
 pub data NameIndexes { look: store.Index<Text> }
 
@@ -104,6 +106,9 @@ pub AbsenceIndexes is store.Indexes<Text, Absence> {
   }
 }
 
+// Why someone is away.
+pub data Excuse { text: ExcuseText }
+
 pub type State {
   // By user id. Show these to others, and not email addresses.
   pub names: store.Table<Text, UserName, store.InMemory, NameIndexes> = store.Table(),
@@ -116,6 +121,9 @@ pub type State {
   // Each job's events are numbered from 0.
   pub history: store.Table<(JobId, Int), Event, store.InMemory, EventIndexes> = store.Table(),
   pub absences: store.Table<Text, Absence, store.InMemory, AbsenceIndexes> = store.Table(),
+
+  // By the absence's id, if it has a reason.
+  pub reasons: store.Table<Text, Private<Excuse>> = store.Table(),
 }
 
 pub State is store.Tables
@@ -137,6 +145,11 @@ pub fn State.job(self, id: JobId) -> Job { @jobs.get(id) else panic("a job is ne
 
 pub fn State.absence(self, id: Str) -> Absence {
   @absences.get(id) else panic("the index has only saved absences")
+}
+
+pub fn State.remove_absence(edit self, id: Str) {
+  @absences.remove(id)
+  @reasons.remove(id)
 }
 
 pub fn State.room_name(self, id: RoomId) -> Text {

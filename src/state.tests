@@ -350,3 +350,87 @@ test "a session or a room can't be taken away from the jobs that need it" {
   lost = Job { ..with_status(1, :waiting), sound: sound(9, 0, 0) }
   expect broken_by_step("ann", 1, lost, [:rescored(lost.sound)]).contains("has a room")
 }
+
+// ## Time away
+
+fn away(person_id: Text, first: Slot, last: Slot) -> Absence {
+  Absence { person_id, span: Span { first, last } }
+}
+
+// Ann is away for sessions 2 and 3, which are the next day's, and has given a reason.
+fn broken_with_trip(
+  user_id: Str,
+  now: Moment = Moment.epoch(),
+  make_edit: fn(edit State, saved_state.Tx),
+) -> Text {
+  var before = anns_lab()
+  for (id, name) in [("ann", "Ann"), ("bo", "Bo")] { before.names.put(id, name) }
+  before.absences.put("trip", away("ann", 2, 3))
+  before.reasons.put("trip", Private("ann", Excuse { text: "Hospital" }))
+  broken_in(before, user_id, now, make_edit)
+}
+
+fn broken_by_absence(user_id: Str, absence: Absence, now: Moment = Moment.epoch()) -> Text {
+  broken_with_trip(user_id, now, (db, _) => db.absences.put("new", absence))
+}
+
+test "only that person or a manager enters or cancels an absence" {
+  user_id = each("ann", "bo", "mia")
+  rule = if user_id == "bo" { "only a manager enters or cancels another's absence" } else { "" }
+  expect broken_by_absence(user_id, away("ann", 4, 4)) == rule
+  expect broken_with_trip(user_id, (db, _) => db.remove_absence("trip")) == rule
+}
+
+test "an absence is entered before it begins, and cancelled whole before its last session does" {
+  rule = "an absence is entered in time, and cancelled whole and in time"
+  (first_begins, last_begins) = (Moment.epoch() + 9h, Moment.epoch() + 37h)
+  expect broken_by_absence("bo", away("bo", 0, 5), first_begins - 1ms) == ""
+  expect broken_by_absence("bo", away("bo", 0, 5), first_begins) == rule
+  expect broken_with_trip("ann", last_begins - 1ms, (db, _) => db.remove_absence("trip")) == ""
+  expect broken_with_trip("ann", last_begins, (db, _) => db.remove_absence("trip")) == rule
+  expect broken_with_trip("ann", (db, _) => db.absences.put("trip", away("ann", 2, 2))) == rule
+}
+
+test "a reason is its absence's person's, and isn't changed or left behind" {
+  rule = "a reason comes and goes with its absence, and is that person's"
+  owner = each("ann", "mia")
+  reason = Private(owner, Excuse { text: "Dentist" })
+  entering = broken_with_trip("mia", (db, _) => {
+    db.absences.put("new", away("ann", 4, 4))
+    db.reasons.put("new", reason)
+  })
+
+  expect entering == if owner == "ann" { "" } else { rule }
+  expect broken_with_trip("bo", (db, _) => db.reasons.put(each("trip", "none"), reason)) == rule
+  expect broken_with_trip("bo", (db, _) => db.reasons.remove("trip")) == rule
+  expect broken_with_trip("ann", (db, _) => db.absences.remove("trip")) == rule
+}
+
+test "no job is confirmed while its researcher is away, whichever comes first" {
+  rule = "no job is confirmed while its researcher is away"
+  expect broken_by_absence("mia", away("ann", 0, 1)) == rule
+  expect broken_by_absence("mia", away("bo", 0, 1)) == ""
+  slot = each(1, 2, 3, 8)
+  confirming = broken_with_trip("mia", (db, tx) => {
+    change(edit db, 1, job => { job.status = :confirmed(slot) })
+    db.record(tx, JobId(1), :confirmed(slot))
+  })
+
+  expect confirming == if slot is 2 | 3 { rule } else { "" }
+}
+
+test "one person's absences may touch, but not overlap" {
+  for (first, last) in [(1, 2), (3, 4), (2, 3), (3, 3), (1, 4)] {
+    expect broken_by_absence("ann", away("ann", first, last))
+      == "one person's absences don't overlap"
+    expect broken_by_absence("bo", away("bo", first, last)) == ""
+  }
+
+  expect broken_by_absence("ann", each(away("ann", 1, 1), away("ann", 4, 9))) == ""
+}
+
+test "an absence is of someone in the lab" {
+  rule = "an absence is of someone in the lab"
+  expect broken_by_absence("mia", away("nobody", 4, 4)) == rule
+  expect broken_with_trip("mia", (db, _) => db.names.remove("ann")) == rule
+}

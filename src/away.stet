@@ -1,0 +1,145 @@
+// People enter and cancel their time away. Everyone may see who's away, but not why.
+import calls { Seen }
+import time { Date }
+import unicode
+import server/backend { Now, Tx, User }
+import server/private_rows { Private }
+import ../share/slots { Half, Slot, Span, slot_at, slot_name, span_name }
+import ./access
+import ./account
+import ./calendar { LabTime }
+import ./confirming { are_moved, move_jobs }
+import ./planner { JobId }
+import ./state { Absence, Excuse, ExcuseText, State }
+
+// Who would be away, and when.
+pub data Period {
+  person_id: Text,
+  first_day: Date,
+  first_half: Half,
+  last_day: Date,
+  last_half: Half,
+}
+
+// What someone fills in.
+pub data Leave { period: Period, reason: ExcuseText }
+
+// `reason` is none if there isn't one, or it isn't this user's to read.
+pub data Row { key id: Text, person: Text, span: Span, reason: Text?, may_cancel: Bool }
+
+pub data Person { key id: Text, name: Text }
+
+// Those whose absences this user may enter: themselves, and then any others by name.
+export query people(user: User, db: State) -> List<Person> {
+  db.names.all()
+    .map(row => Person { id: row.key(), name: row.value() })
+    .filter(person => access.may_plan_for(user, person.id))
+    .sorted_by(person => (person.id != user.id, unicode.lower(person.name)))
+}
+
+// Every absence that isn't over, soonest first.
+export query list(user: User, db: State, now: Now) -> List<Row> {
+  clock = db.clock(now)
+  ids = db.absences.all_by(it => it.last).from(clock.current else clock.next).keys()
+  ids.map(id => row_for(db, user, id, clock)).sorted_by(row => row.span.first)
+}
+
+fn row_for(db: State, user: User, id: Text, clock: LabTime) -> Row {
+  absence = db.absence(id)
+  Row {
+    id,
+    person: account.name_of(db, absence.person_id),
+    span: absence.span,
+    reason: reason_for(db, user, id),
+    may_cancel: access.may_plan_for(user, absence.person_id) and absence.span.last >= clock.next,
+  }
+}
+
+fn reason_for(db: State, user: User, id: Text) -> Text? {
+  stored = try db.reasons.get(id)
+  access.read_private(user, stored)?.text
+}
+
+pub data DisplacedJob { key id: JobId, title: Text, slot: Slot }
+
+// The confirmed jobs that `enter` would take out. There are none if it would refuse this period.
+export query displaced(user: User, db: State, now: Now, period: Period) -> List<DisplacedJob> {
+  span = free_span(db, user, period, now) catch _ { return [] }
+  confirmed_in(db, period.person_id, span).map(id => {
+    slot = db.place_of(id)?.slot else panic("it's confirmed")
+    DisplacedJob { id, title: db.job(id).title, slot }
+  })
+}
+
+// Saves an absence, and takes out the confirmed jobs that it covers. `named` is only compared with
+// them.
+export mutation enter(
+  user: User,
+  edit db: State,
+  edit tx: Tx,
+  named: Seen<List<JobId>>,
+  leave: Leave,
+) -> Text {
+  person_id = leave.period.person_id
+  span = free_span(db, user, leave.period, tx.now)
+  ids = confirmed_in(db, person_id, span)
+  named.check_unchanged(
+    ids,
+    "The confirmed jobs in those sessions have changed. Check them, and save again.",
+  )
+
+  move_jobs(edit db, tx, ids, :waiting)
+  id = tx.new_id()
+  db.absences.insert(id, Absence { person_id, span })
+  if not leave.reason.is_blank() {
+    db.reasons.insert(id, Private(person_id, Excuse { text: leave.reason }))
+  }
+
+  id
+}
+
+// An absence is never edited, so its id says all that the user saw.
+export mutation cancel(user: User, edit db: State, edit tx: Tx, id: Text) {
+  absence = db.absences.get(id) else fail calls.not_found("That absence has been cancelled.")
+  access.check_may_plan_for(user, absence.person_id)
+  if absence.span.last < db.clock(tx.now).next {
+    fail calls.invalid("That absence's last session has begun, so it can't be cancelled.")
+  }
+
+  db.remove_absence(id)
+}
+
+// Returns the period's sessions, if this user may enter it now. Otherwise the form shows why not.
+fn free_span(db: State, user: User, period: Period, now: Moment) -> Span {
+  access.check_may_plan_for(user, period.person_id)
+  name = db.names.get(period.person_id)
+    else fail calls.invalid("Choose someone in the lab.", field: "period.person_id")
+  clock = db.clock(now)
+  first = slot_at(period.first_day, period.first_half)
+    else fail calls.invalid("That date has already passed.", field: "period.first_day")
+  if first < clock.next {
+    fail calls.invalid("{slot_name(first)} has already begun.", field: "period.first_day")
+  }
+
+  too_early = calls.invalid("The last session is before the first.", field: "period.last_day")
+  last = slot_at(period.last_day, period.last_half) else fail too_early
+  if last < first { fail too_early }
+  if clock.is_too_far(period.last_day) {
+    fail calls.invalid("Choose a date within the next year.", field: "period.last_day")
+  }
+
+  if db.time_away(period.person_id).first_where(it => it.first <= last and first <= it.last)
+      is some(other) {
+    fail calls.invalid("{name} is already away {span_name(other)}.")
+  }
+
+  Span { first, last }
+}
+
+// Oldest first.
+fn confirmed_in(db: State, person_id: Text, span: Span) -> List<JobId> {
+  db.jobs
+    .all_with_key(it => it.open_owner, person_id)
+    .keys()
+    .filter(id => db.job(id).status is :confirmed(slot) and span.covers(slot))
+}
