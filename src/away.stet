@@ -1,5 +1,6 @@
 // People enter and cancel their time away. Everyone may see who's away, but not why.
 import calls { Seen }
+import fields
 import time { Date }
 import unicode
 import server/backend { Now, Tx, User }
@@ -26,6 +27,8 @@ pub data Leave { period: Period, reason: ExcuseText }
 
 // `reason` is none if there isn't one, or it isn't this user's to read.
 pub data Row { key id: Text, person: Text, span: Span, reason: Text?, may_cancel: Bool }
+
+pub Row is fields.Fields
 
 pub data Person { key id: Text, name: Text }
 
@@ -62,8 +65,10 @@ fn reason_for(db: State, user: User, id: Text) -> Text? {
 
 pub data DisplacedJob { key id: JobId, title: Text, slot: Slot }
 
-// The confirmed jobs that `enter` would take out. There are none if it would refuse this period.
-export query displaced(user: User, db: State, now: Now, period: Period) -> List<DisplacedJob> {
+// The confirmed jobs that `enter` would take out. There are none if it would refuse this period, or
+// the form doesn't have a whole one yet.
+export query displaced(user: User, db: State, now: Now, typed: Period?) -> List<DisplacedJob> {
+  period = typed else return []
   span = free_span(db, user, period, now) catch _ { return [] }
   confirmed_in(db, period.person_id, span).map(id => {
     slot = db.place_of(id)?.slot else panic("it's confirmed")

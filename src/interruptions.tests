@@ -3,6 +3,7 @@ import calls { Edit }
 import test_tabs { css }
 import server/scenarios { TestClient, move_clock, wait }
 import ./account { joined, signed_in }
+import ./away { go_away, own_period, wednesday_morning }
 import ./lab {
   anechoic, booth, confirm_session, first_session, list_job, open_lab, report_on, reverb,
 }
@@ -12,7 +13,8 @@ import ./rooms
 
 const remark = "A remark for the lab, if any"
 
-// The forms for jobs, rooms and sessions, with the button that opens each and one of its fields.
+// The forms for jobs, rooms, sessions and absences, with the button that opens each and one of its
+// fields.
 table Form         | address: Str                   | opener: Str?             | field: Str                 | button: Str {
   report_from_plan | "/"                            | "Mark Fan finished"      | remark                     | "Mark finished"
   report_from_list | "/jobs"                        | "Mark Fan finished"      | remark                     | "Mark finished"
@@ -24,6 +26,7 @@ table Form         | address: Str                   | opener: Str?             |
   new_room         | "/rooms"                       | none                     | "New room"                 | "Add room"
   room             | "/rooms"                       | "Edit Booth"             | "Name"                     | "Save"
   loss             | "/rooms"                       | "Anechoic to Reverb: 40" | "Points lost between them" | "Save"
+  absence          | "/away"                        | "Enter time away"        | "Reason, if any"           | "Save"
 }
 
 test "each form keeps its typing and its button while the lab changes around it"
@@ -49,7 +52,15 @@ test "each form keeps its typing and its button while the lab changes around it"
   })
 }
 
-type Change = new_job | new_room | new_loss | midnight | session_begins | report | confirmation
+type Change =
+  | new_job
+  | new_room
+  | new_loss
+  | midnight
+  | session_begins
+  | report
+  | confirmation
+  | absence
 
 fn make(change: Change, researcher: TestClient, manager: TestClient) {
   match change {
@@ -60,5 +71,7 @@ fn make(change: Change, researcher: TestClient, manager: TestClient) {
     :session_begins => move_clock(8h)
     :report => report_on(manager, JobId(2), :another_try)
     :confirmation => confirm_session(manager, "Tue 2 Mar, afternoon")
+    :absence =>
+      _ = go_away(researcher, own_period(researcher, wednesday_morning, wednesday_morning))
   }
 }

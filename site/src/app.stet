@@ -4,6 +4,7 @@ import calls { CallError }
 import site
 import ./layout { Lobby, Welcome }
 import ./account_screen
+import ./away_screen
 import ./hours_screen
 import ./job_form_screens
 import ./job_screen

@@ -35,6 +35,7 @@ pub view Shell(children: view()) in Layout {
         <NavLink to="/" section=""><Icon name={icons.calendar_days}/>"Plan"</NavLink>
         <NavLink to="/queue" section="queue"><Icon name={icons.list_ordered}/>"Queue"</NavLink>
         <NavLink to="/jobs" section="jobs"><Icon name={icons.flask_conical}/>"Jobs"</NavLink>
+        <NavLink to="/away" section="away"><Icon name={icons.plane}/>"Away"</NavLink>
         <NavLink to="/rooms" section="rooms"><Icon name={icons.door_closed}/>"Rooms"</NavLink>
         if @is_manager {
           <NavLink to="/hours" section="hours"><Icon name={icons.clock}/>"Hours"</NavLink>

@@ -11,7 +11,7 @@ import ../../src/rooms
 import ./job_parts { JobHeading, NewJobButton, OutcomeBadge, Scores, ScoresKey, StageBadge }
 import ./jobs_screen { BookedRow }
 import ./layout { Shell }
-import ./session_parts { ConfirmButton, SessionBadge, address_of, is_unused }
+import ./session_parts { ConfirmButton, SessionBadge, WhoIsAway, address_of, is_unused }
 
 view PlanScreen(from: Date? = none) at "/" in Shell {
   live week = await Server.board.week(from)
@@ -113,6 +113,7 @@ view SessionCard(session: Session, is_manager: Bool) {
         <ConfirmButton proposed={session.proposed} is_addition={@is_confirmed} class="small"/>
       }
     </div>
+    <WhoIsAway session={session}/>
     if not is_unused(session) {
       <ul>
         for card in session.cards {

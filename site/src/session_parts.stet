@@ -37,6 +37,12 @@ pub view SessionBadge(session: Session) {
   }
 }
 
+pub view WhoIsAway(session: Session) {
+  if not session.away.is_empty() {
+    <p class="away reason muted"><Icon name={icons.plane}/>" Away: {session.away.join(", ")}"</p>
+  }
+}
+
 // It sends the jobs that are on the screen, and is refused if they've changed.
 pub view ConfirmButton(proposed: Lineup, is_addition: Bool, ...button) {
   live decision = calls.deciding_on(proposed)

@@ -8,7 +8,7 @@ import ../../src/session_file { KeptOut, Level }
 import ./job_parts { JobHeading, JobLink, OutcomeBadge, Scores, StageBadge }
 import ./layout { Shell }
 import ./session_parts {
-  CloseButton, ConfirmButton, ReopenButton, SessionBadge, SessionLink, is_unused,
+  CloseButton, ConfirmButton, ReopenButton, SessionBadge, SessionLink, WhoIsAway, is_unused,
 }
 import ./wait_parts { ConflictLine }
 
@@ -34,6 +34,7 @@ view SessionScreen(date: Date, half: Half) at "/sessions/{date}/{half}" in Shell
       }
     }
   </header>
+  <WhoIsAway session={@session}/>
   if is_unused(@session) { <p class="empty">"This session has no jobs."</p> }
   <ul class="job-rows inside">
     for card in @session.cards {

@@ -1,7 +1,7 @@
 // The pieces that say why a job is waiting.
 import icons { Icon }
 import ../../share/noise { Clash }
-import ../../share/slots { day_name, slot_name }
+import ../../share/slots { day_name, slot_name, span_name }
 import ../../src/waits { Conflict, Wait }
 import ./job_parts { JobLink }
 import ./session_parts { SessionLink }
@@ -23,7 +23,7 @@ pub view ConflictLine(conflict: Conflict) {
   </p>
 }
 
-// What the calendar adds to a wait, apart from other jobs.
+// What the calendar and the researcher's absences add to a wait, apart from other jobs.
 view Holds(wait: Wait) {
   if wait.held_until is some(date) {
     <p class="reason">
@@ -38,7 +38,13 @@ view Holds(wait: Wait) {
       " The lab is closed {when}: {closure.reason}"
     </p>
   }
-  if wait.held_until is none and wait.closures.is_empty() and wait.conflict_count == 0 {
+  for span in wait.absences {
+    <p class="reason"><Icon name={icons.plane}/>" {wait.researcher} is away {span_name(span)}."</p>
+  }
+  if wait.held_until is none
+      and wait.closures.is_empty()
+      and wait.absences.is_empty()
+      and wait.conflict_count == 0 {
     <p class="reason muted">"Nothing is in its way. This is the next open session."</p>
   }
 }
