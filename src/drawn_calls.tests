@@ -8,6 +8,7 @@ import ../share/noise { Points, RoomId, Sound }
 import ../share/slots { date_of, half_of }
 import ./access { JobAction, Stage }
 import ./account { joined, signed_in }
+import ./away { Leave, period }
 import ./calendar { Hours }
 import ./confirming { Lineup }
 import ./job_file
@@ -15,7 +16,7 @@ import ./jobs { Details, Standing }
 import ./lab { id_of, open_lab }
 import ./ledger { Call, Ledger, Person, Timetable }
 import ./main { play }
-import ./model { Scores, indexes, reasons_in, sitting_in }
+import ./model { Scores, Trip, indexes, reasons_in, sitting_in }
 import ./opening
 import ./planner { JobId, Place }
 import ./rooms
@@ -41,6 +42,7 @@ fn play_drawn_calls(seed: Int, count: Int) -> Set<(Kind, Bool)> {
     var clients: List<TestClient> = [joined("Ann"), joined("Bo"), mia]
     ids = Person.all.map(person => id_of(mia, person.shown))
     var rng = random.new(seed), ledger = Ledger(), old_screen = Ledger()
+    var absence_ids = List<Text>()
     for _ in 0..count {
       if rng.chance(0.2) { old_screen = ledger }
       if rng.chance(0.15) {
@@ -59,18 +61,27 @@ fn play_drawn_calls(seed: Int, count: Int) -> Set<(Kind, Bool)> {
 
       screen = if rng.chance(0.2) { copy old_screen } else { copy ledger }
       kind: Kind = if screen.pages.is_empty() { :list } else { draw_kind(edit rng) }
+      if kind is :cancel and screen.entered.is_empty() { continue }
       call = draw_call(edit rng, kind, screen)
       who = draw_caller(edit rng, call, screen)
       is_allowed = ledger.allows(who, call, screen)
 
       // A 500 would mean that only the saved rules had stopped it.
-      status = send(clients[Int(who)], call, ledger, screen, ids).status()
-      expect if is_allowed { status == 200 } else { status is 400 | 403 | 409 | 422 }
+      reply = send(clients[Int(who)], call, ledger, screen, ids, absence_ids)
+      status = reply.status()
+      if call is :cancel(absence) and ledger.entered[absence] is none {
+        expect status == 404
+      } else {
+        expect if is_allowed { status == 200 } else { status is 400 | 403 | 409 | 422 }
+      }
+
+      if is_allowed and call is :go_away(_, _, _) { absence_ids.push(reply.text_at("")) }
       if is_allowed { ledger.apply(who, call) }
       tried.add((kind, is_allowed))
 
       reader = one_of(edit rng, Person.all)
       compare_queue(clients[Int(reader)], ledger)
+      compare_absences(clients[Int(reader)], reader, ledger)
       compare_session(clients[Int(reader)], ledger, ledger.model.next + rng.between(-2, 2))
       if job_in(call) is some(job) { compare_job(clients[Int(reader)], reader, ledger, job) }
     }
@@ -97,6 +108,8 @@ table Kind    | weight: F64 {
   close       | 1.5
   open        | 1.5
   set_hours   | 2.5
+  go_away     | 4.0
+  cancel      | 2.5
 }
 
 pub fn one_of<T: Copy>(edit rng: Rng, items: [T]) -> T {
@@ -146,6 +159,15 @@ fn draw_call(edit rng: Rng, kind: Kind, screen: Ledger) -> Call {
     :open => :open(slot)
     :set_hours =>
       :set_hours(Timetable { offset: one_of(edit rng, [0, 0, -11, 14]), is_late: rng.chance(0.5) })
+    :go_away => {
+      first = slot - rng.between(0, 1)
+      :go_away(
+        screen.pages[job].owner,
+        first,
+        first + one_of(edit rng, [-1, 0, 0, 1, 2, 3, 6, 740]),
+      )
+    }
+    :cancel => :cancel(max(0, screen.entered.size - rng.between(1, 3)))
   }
 }
 
@@ -170,12 +192,20 @@ fn job_in(call: Call) -> Int? {
 
 fn draw_caller(edit rng: Rng, call: Call, screen: Ledger) -> Person {
   if call is :list(_) or rng.chance(0.3) { return one_of(edit rng, Person.all) }
+  if call is :go_away(person, _, _) { return person }
   if job_in(call) is some(job) { screen.pages[job].owner } else { :mia }
 }
 
 // A decision carries what was on `screen`, which may be out of date. A form's never is.
-// `ids` has each person's.
-fn send(client: TestClient, call: Call, ledger: Ledger, screen: Ledger, ids: [Text]) -> Reply {
+// `ids` has each person's, and `absence_ids` has one for each absence that was ever saved.
+fn send(
+  client: TestClient,
+  call: Call,
+  ledger: Ledger,
+  screen: Ledger,
+  ids: [Text],
+  absence_ids: [Text],
+) -> Reply {
   match call {
     :list(scores) => client.post_call(Server.jobs.add(details("Job", scores)))
     :update(job, title, scores) => {
@@ -206,6 +236,12 @@ fn send(client: TestClient, call: Call, ledger: Ledger, screen: Ledger, ids: [Te
       change = Edit.of(hours_of(ledger.timetable), hours_of(timetable))
       client.post_call(Server.opening.set_hours(change))
     }
+    :go_away(person, first, last) => {
+      named = Seen.of(screen.booked_for(person, first, last).map(job => JobId(job + 1)))
+      leave = Leave { period: period(ids[Int(person)], first, last), reason: "Trip" }
+      client.post_call(Server.away.enter(named, leave))
+    }
+    :cancel(absence) => client.post_call(Server.away.cancel(absence_ids[absence]))
   }
 }
 
@@ -263,6 +299,19 @@ fn compare_queue(client: TestClient, ledger: Ledger) {
     == expected
 }
 
+fn compare_absences(client: TestClient, who: Person, ledger: Ledger) {
+  rows = client.send(Server.away.list())
+  shown = rows.map(row => Trip { person: row.person, first: row.span.first, last: row.span.last })
+  expect shown == ledger.model.trips
+    .filter(trip => not ledger.is_over(trip.last))
+    .sorted_by(trip => (trip.first, trip.last))
+  for row in rows {
+    is_trusted = who is :mia or who.shown == row.person
+    expect row.reason == if is_trusted { some(Text("Trip")) } else { none }
+    expect row.may_cancel == (is_trusted and row.span.last >= ledger.model.next)
+  }
+}
+
 fn compare_session(client: TestClient, ledger: Ledger, slot: Int) {
   file = client.send(Server.session_file.get(date_of(slot), half_of(slot)))
   expect sitting_in(file) == ledger.model.sitting(slot)
@@ -275,9 +324,10 @@ fn compare_session(client: TestClient, ledger: Ledger, slot: Int) {
     + file.session.attempts.map(it => copy it.card.room)
   expect Set.of(used).size == used.size
 
-  // Nor does it need one person in two.
+  // Nor does it need one person in two, or someone who's away.
   needed = file.session.cards.filter(card => card.is_attended).map(card => copy card.researcher)
   expect Set.of(needed).size == needed.size
+  expect file.session.cards.all(card => not file.session.away.has(card.researcher))
 }
 
 fn compare_job(client: TestClient, who: Person, ledger: Ledger, job: Int) {

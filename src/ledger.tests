@@ -1,6 +1,6 @@
 // A model of the whole lab: who may do what and when, and what each call then changes. Like
 // model.tests, it's written from the brief and NOTES.md, and calls none of the server's code.
-import ./model { Listing, Model, Scores, indexes }
+import ./model { Listing, Model, Scores, Trip, indexes }
 
 // Mia is the manager.
 pub table Person | shown: Str {
@@ -12,7 +12,7 @@ pub table Person | shown: Str {
 // `offset` is the zone's, in hours. If `is_late`, sessions begin at 11 and 15, and not at 9 and 13.
 pub data Timetable { offset: Int, is_late: Bool }
 
-// Jobs go by their indexes.
+// Jobs go by their indexes, and absences by theirs in `entered`.
 pub type Call =
   | list(Scores)
   | update(job: Int, title: Text, scores: Scores)
@@ -26,11 +26,14 @@ pub type Call =
   | close(slot: Int)
   | open(slot: Int)
   | set_hours(Timetable)
+  | go_away(person: Person, first: Int, last: Int)
+  | cancel(absence: Int)
 
 // `story` has who made each entry in the job's history, and its first word.
 pub data Page { owner: Person, title: Text, story: List<Text> }
 
-// `hour` counts from 1970 in UTC, and `reports` has each one's session and job.
+// `hour` counts from 1970 in UTC, and `reports` has each one's session and job. `entered` has
+// every absence that was ever saved, or none once it's cancelled.
 pub data Ledger {
   model: Model,
   hour: Int,
@@ -38,6 +41,7 @@ pub data Ledger {
   pages: List<Page> = [],
   retired: Set<Int> = Set(),
   reports: List<(Int, Int)> = [],
+  entered: List<Trip?> = [],
 }
 
 // The lab that `open_lab` makes, at nine on the morning of Monday 1 March 2027.
@@ -51,11 +55,18 @@ pub fn Ledger.new() -> Ledger {
 
 pub fn Ledger.today(self) -> Int { (@hour + @timetable.offset) / 24 }
 
+fn Ledger.hour_of_day(self) -> Int { (@hour + @timetable.offset) % 24 }
+fn Ledger.starts(self) -> List<Int> { if @timetable.is_late { [11, 15] } else { [9, 13] } }
+
 pub fn Ledger.pass(edit self, hours: Int) {
   @hour += hours
-  starts = if @timetable.is_late { [11, 15] } else { [9, 13] }
-  @model.next = 2 * @today() + starts.count(start => start <= (@hour + @timetable.offset) % 24)
+  @model.next = 2 * @today() + @starts().count(start => start <= @hour_of_day())
   for (slot, _) in @reports { @model.next = max(@model.next, slot + 1) }
+}
+
+// A session ends when a later one begins, and an afternoon at five.
+pub fn Ledger.is_over(self, slot: Int) -> Bool {
+  slot < @model.next - 1 or (slot / 2, 17) <= (@today(), @hour_of_day())
 }
 
 pub fn Ledger.session_of(self, job: Int) -> Int? {
@@ -64,6 +75,12 @@ pub fn Ledger.session_of(self, job: Int) -> Int? {
 
 pub fn Ledger.confirmed_in(self, slot: Int) -> List<Int> {
   indexes(@pages.size).filter(job => @session_of(job) == slot)
+}
+
+pub fn Ledger.booked_for(self, person: Person, first: Int, last: Int) -> List<Int> {
+  indexes(@pages.size).filter(job => {
+    @pages[job].owner == person and @session_of(job) is some(slot) and first <= slot <= last
+  })
 }
 
 pub fn Ledger.proposed_for(self, slot: Int) -> List<Int> {
@@ -89,6 +106,14 @@ pub fn Ledger.allows(self, who: Person, call: Call, screen: Ledger) -> Bool {
       @may_move(who, job, screen) and @session_of(job) is some(slot) and slot >= next
     :report(job, _) =>
       @may_move(who, job, screen) and @session_of(job) is some(slot) and slot < next
+    :go_away(person, first, last) => (who is :mia or who == person)
+      and next <= first <= last
+      and last / 2 - @today() <= 366
+      and indexes(last - first + 1).all(i => not @model.is_away(person.shown, first + i))
+      and @booked_for(person, first, last) == screen.booked_for(person, first, last)
+    :cancel(absence) => @entered[absence] is some(trip)
+      and (who is :mia or who.shown == trip.person)
+      and trip.last >= next
     else => who is :mia and @allows_manager(call, screen)
   }
 }
@@ -195,7 +220,14 @@ pub fn Ledger.apply(edit self, who: Person, call: Call) {
       @timetable = timetable
       @pass(0)
     }
+    :go_away(person, first, last) => {
+      @move(who, @booked_for(person, first, last), :waiting, "Taken")
+      @entered.push(Trip { person: person.shown, first, last })
+    }
+    :cancel(absence) => @entered[absence] = none
   }
+
+  @model.trips = @entered.filter_map(trip => copy trip)
 }
 
 fn Ledger.move(edit self, who: Person, jobs: [Int], fate: model.Fate, word: Str) {

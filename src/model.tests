@@ -141,11 +141,13 @@ fn Model.excess(self, source: Scores, listener: Scores) -> List<Int> {
 }
 
 // A session's screen. Jobs go by their numbers, and `levels` has the loudest that each one hears.
+// `kept_out` has the oldest 20.
 pub data Sitting {
   confirmed: List<Int>,
   proposed: List<Int>,
   levels: List<(Int, Int)>,
   kept_out: List<(Int, List<Blame>)>,
+  kept_out_count: Int,
   away: List<Text>,
 }
 
@@ -165,7 +167,8 @@ pub fn Model.sitting(self, slot: Int) -> Sitting {
     confirmed: there.filter(i => @jobs[i].fate is not :waiting).map(i => i + 1),
     proposed: there.filter(i => @jobs[i].fate is :waiting).map(i => i + 1),
     levels: levels.filter(((_, heard)) => heard > 0),
-    kept_out: kept_out.map(i => (i + 1, @blames(i, slot, plan))),
+    kept_out: kept_out[..min(20, kept_out.size)].map(i => (i + 1, @blames(i, slot, plan))),
+    kept_out_count: kept_out.size,
     away: away.map(trip => copy trip.person).sorted(),
   }
 }
@@ -200,6 +203,7 @@ pub fn sitting_in(file: SessionFile) -> Sitting {
     proposed: file.session.proposed.places.map(place => Int(place.job)),
     levels: file.levels.map(level => (Int(level.listener), Int(level.heard))).sorted(),
     kept_out: file.kept_out.map(job => (Int(job.card.id), job.conflicts.map(blame_in))),
+    kept_out_count: file.kept_out_count,
     away: file.session.away,
   }
 }
