@@ -1,7 +1,9 @@
 #!/usr/bin/env python3
-"""Runs the built server with 20 rooms and five people's 200 waiting jobs each, and checks the plan."""
+"""Runs the built server on 20 rooms and 15 people, each with 200 jobs and 20 absences, and checks the plan."""
 
+import collections
 import contextlib
+import datetime
 import http.client
 import itertools
 import json
@@ -11,7 +13,7 @@ import subprocess
 import time
 import uuid
 
-ROOMS, PEOPLE, JOBS_EACH = 20, 5, 200
+ROOMS, PEOPLE, JOBS_EACH, ABSENCES_EACH = 20, 15, 200, 20
 PORT = int(os.environ["PORT"])
 PASSWORD = "a-long-password"
 
@@ -64,9 +66,23 @@ def server_with_admin(number):
         server.wait()
 
 
+def go_away(client, draw):
+    """Enters absences of one to three days, and returns each one's first and last session."""
+    person_id, spans = client.call("away/people")[0]["id"], []
+    today = int(time.time()) // 86_400
+    for week in range(ABSENCES_EACH):
+        first = today + 2 + 7 * week + draw.randint(0, 3)
+        last = first + draw.randint(0, 2)
+        dates = [str(datetime.date(1970, 1, 1) + datetime.timedelta(day)) for day in (first, last)]
+        period = {"first_day": dates[0], "first_half": "morning", "last_day": dates[1], "last_half": "afternoon"}
+        client.call("away/enter", named=[], leave={"period": {"person_id": person_id, **period}, "reason": ""})
+        spans.append({"first": 2 * first, "last": 2 * last + 1})
+    return spans
+
+
 def fill():
     draw = random.Random(1)
-    losses, jobs = {}, {}
+    losses, jobs, absences = {}, {}, {}
     with server_with_admin(0) as client:
         rooms = [client.call("rooms/add", name=f"Room {n}") for n in range(ROOMS)]
         for a, b in itertools.combinations(rooms, 2):
@@ -76,22 +92,37 @@ def fill():
         with server_with_admin(person) as client:
             for _ in range(JOBS_EACH):
                 job = {"room": draw.choice(rooms), "noise": draw.randint(0, 100), "tolerance": draw.randint(0, 100)}
-                jobs[client.call("jobs/add", details={"title": "A job", **job})] = job
-    return losses, jobs
+                job["is_attended"] = draw.random() < 0.7
+                jobs[client.call("jobs/add", details={"title": "A job", **job})] = {"person": person, **job}
+            absences[person] = go_away(client, draw)
+    return losses, jobs, absences
 
 
-def check(client, losses, jobs):
+def is_open(slot):
+    return slot // 2 % 7 not in (2, 3)
+
+
+def check(client, losses, jobs, absences):
     started = time.monotonic()
     queue = client.call("waits/queue")
     print(f"The queue of {len(queue)} jobs took {time.monotonic() - started:.2f} s.")
     assert [row["card"]["id"] for row in queue] == sorted(jobs)
-    for one, other in itertools.permutations(queue, 2):
-        if one["wait"]["slot"] == other["wait"]["slot"]:
+    sessions = collections.defaultdict(list)
+    for row in queue:
+        sessions[row["wait"]["slot"]].append(row)
+    for rows in sessions.values():
+        for one, other in itertools.permutations(rows, 2):
             a, b = jobs[one["card"]["id"]], jobs[other["card"]["id"]]
             assert a["room"] != b["room"], (one, other)
             assert a["noise"] - losses[a["room"], b["room"]] <= b["tolerance"], (one, other)
-    first = queue[0]["wait"]["slot"]
-    assert all(row["wait"]["slot"] == first or row["wait"]["conflicts"] for row in queue)
+            assert a["person"] != b["person"] or not (a["is_attended"] and b["is_attended"]), (one, other)
+    first = min(sessions)
+    for row in queue:
+        wait, spans = row["wait"], absences[jobs[row["card"]["id"]]["person"]]
+        assert not any(span["first"] <= wait["slot"] <= span["last"] for span in spans), row
+        passed = [span for span in spans if span["last"] < wait["slot"]]
+        assert wait["absences"] == [it for it in passed if any(map(is_open, range(it["first"], it["last"] + 1)))], row
+        assert wait["slot"] == first or wait["conflicts"] or wait["absences"], row
 
 
 lab = fill()
