@@ -85,6 +85,29 @@ export mutation enter(
   named: Seen<List<JobId>>,
   leave: Leave,
 ) -> Text {
+  // It saves the absence that was typed, and touches no other.
+  spec typed = leave.period
+  spec first = 2 * typed.first_day.day_number() + Int(typed.first_half)
+  spec last = 2 * typed.last_day.day_number() + Int(typed.last_half)
+  claim if succeeds {
+    db.absences.differs_only_at((old db).absences, result)
+      and (old db).absences.row(result) is none
+      and db.absences.row(result) is some(saved)
+      and saved.person_id == typed.person_id
+      and saved.span.first == first
+      and saved.span.last == last
+  }
+
+  // It takes out the jobs that the form named, which are just that person's in those sessions.
+  claim if succeeds {
+    are_moved(named.value, :waiting, tx, old db, db) and every id: JobId {
+      named.value.has(id)
+        == ((old db).place_of(id) is some(place)
+          and place.owner_id == typed.person_id
+          and first <= place.slot <= last)
+    }
+  }
+
   person_id = leave.period.person_id
   span = free_span(db, user, leave.period, tx.now)
   ids = confirmed_in(db, person_id, span)
@@ -105,6 +128,11 @@ export mutation enter(
 
 // An absence is never edited, so its id says all that the user saw.
 export mutation cancel(user: User, edit db: State, edit tx: Tx, id: Text) {
+  // It moves no job, and touches no other absence.
+  claim identical(db, State { ..old db, absences: db.absences, reasons: db.reasons })
+  claim db.absences.differs_only_at((old db).absences, id)
+  claim if succeeds { db.absences.row(id) is none }
+
   absence = db.absences.get(id) else fail calls.not_found("That absence has been cancelled.")
   access.check_may_plan_for(user, absence.person_id)
   if absence.span.last < db.clock(tx.now).next {
@@ -143,8 +171,20 @@ fn free_span(db: State, user: User, period: Period, now: Moment) -> Span {
 
 // Oldest first.
 fn confirmed_in(db: State, person_id: Text, span: Span) -> List<JobId> {
-  db.jobs
-    .all_with_key(it => it.open_owner, person_id)
-    .keys()
-    .filter(id => db.job(id).status is :confirmed(slot) and span.covers(slot))
+  claim result.all_distinct(id => id)
+  claim every id: JobId {
+    result.has(id)
+      == (db.place_of(id) is some(place)
+        and place.owner_id == person_id
+        and span.covers(place.slot))
+  }
+
+  var found = List<JobId>()
+  open_jobs = db.jobs.all_with_key(it => it.open_owner, person_id).keys()
+  prove every id in open_jobs { db.jobs.row(id)?.owner_id == person_id }
+  for id in open_jobs {
+    if db.job(id).status is :confirmed(slot) and span.covers(slot) { found.push(id) }
+  }
+
+  found
 }

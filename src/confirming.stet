@@ -38,6 +38,7 @@ export mutation confirm(_manager: Staff, edit db: State, edit tx: Tx, seen: Seen
   }
 
   claim if (old db).is_peaceful() { db.is_peaceful() }
+  claim if (old db).keeps_absences() { db.keeps_absences() }
 
   (slot, schedule) = (seen.value.slot, Schedule(db, tx.now))
   prove every place in schedule.proposed() {

@@ -56,7 +56,10 @@ pub fn Ledger.new() -> Ledger {
 pub fn Ledger.today(self) -> Int { (@hour + @timetable.offset) / 24 }
 
 fn Ledger.hour_of_day(self) -> Int { (@hour + @timetable.offset) % 24 }
-fn Ledger.starts(self) -> List<Int> { if @timetable.is_late { [11, 15] } else { [9, 13] } }
+
+fn Ledger.starts(self) -> List<Int> {
+  if @timetable.is_late { [11, 15] } else { [9, 13] }
+}
 
 pub fn Ledger.pass(edit self, hours: Int) {
   @hour += hours

@@ -1,5 +1,5 @@
-// Proves that a job's notes, and whether it has any, make no difference to what the rest of the lab
-// is told. Nothing calls this code.
+// Proves that a job's notes or an absence's reason, and whether there are any, make no difference
+// to what the rest of the lab is told. Nothing calls this code.
 import calls { Edit }
 import time { Date }
 import extra/data_table { Query }
@@ -9,6 +9,7 @@ import ../share/noise { Sound }
 import ../share/slots { Half }
 import ./account
 import ./agenda
+import ./away { Period }
 import ./board
 import ./catalog
 import ./job_file
@@ -17,11 +18,16 @@ import ./planner { JobId }
 import ./roles { Role }
 import ./rooms
 import ./session_file
-import ./state { Notes, NotesText, State }
+import ./state { Excuse, ExcuseText, Notes, NotesText, State }
 import ./waits
 
-// Someone who wants to know whether a job's notes are `one` or `other`. With none, it has no notes.
-pub data Spy { user: User, now: Now, db: State, job: JobId, one: NotesText?, other: NotesText? }
+// Someone who wants to know whether a secret is `one` or `other`.
+pub data Spy { user: User, now: Now, db: State, one: Guess, other: Guess, about: Secret }
+
+pub type Secret = notes(JobId) | reason(absence_id: Text)
+
+// With none, the job has no notes, or the absence has no reason.
+pub data Guess { notes: NotesText?, reason: ExcuseText? }
 
 // There's one of these for each query that reads the lab, and that a researcher can call. They take
 // too long to prove as one function.
@@ -41,6 +47,24 @@ pub fn hidden_from_to_report(spy: Spy) -> ProofOnly<Bool> fails nothing {
   claim result
 
   spy.learns_nothing(db => agenda.to_report(spy.user, db, spy.now))
+}
+
+pub fn hidden_from_absences(spy: Spy) -> ProofOnly<Bool> fails nothing {
+  claim result
+
+  spy.learns_nothing(db => away.list(spy.user, db, spy.now))
+}
+
+pub fn hidden_from_people(spy: Spy) -> ProofOnly<Bool> fails nothing {
+  claim result
+
+  spy.learns_nothing(db => away.people(spy.user, db))
+}
+
+pub fn hidden_from_displaced(spy: Spy, period: Period?) -> ProofOnly<Bool> fails nothing {
+  claim result
+
+  spy.learns_nothing(db => away.displaced(spy.user, db, spy.now, period))
 }
 
 pub fn hidden_from_week(spy: Spy, from: Date?) -> ProofOnly<Bool> fails nothing {
@@ -110,21 +134,30 @@ pub fn hidden_from_a_guess(spy: Spy, tx: Tx, id: JobId, guess: Edit<NotesText>) 
 }
 
 fn Spy.learns_nothing<T, E>(self, call: fn(State) -> T fails E) -> ProofOnly<Bool> {
-  job = @db.jobs.get(@job) else return proof_only(true)
+  owner_id = @owner_id() else return proof_only(true)
 
   // This doesn't ask access.stet, or a mistake there would change the rule along with the code.
-  if @user.id == job.owner_id or @user.role >= Role.manager.rank() { return proof_only(true) }
-  one = reply(with_notes(@db, @job, job.owner_id, @one), call)
-  other = reply(with_notes(@db, @job, job.owner_id, @other), call)
+  if @user.id == owner_id or @user.role >= Role.manager.rank() { return proof_only(true) }
+  one = reply(@lab_with(owner_id, @one), call)
+  other = reply(@lab_with(owner_id, @other), call)
   proof_only(identical(one, other))
 }
 
-fn with_notes(db: State, id: JobId, owner_id: Str, notes_text: NotesText?) -> State {
-  var lab = copy db
-  if notes_text is some(text) {
-    lab.notes.put(id, Private(owner_id, Notes { text }))
-  } else {
-    lab.notes.remove(id)
+fn Spy.owner_id(self) -> Text? {
+  match @about {
+    :notes(id) => @db.jobs.get(id)?.owner_id
+    :reason(id) => @db.absences.get(id)?.person_id
+  }
+}
+
+fn Spy.lab_with(self, owner_id: Str, guess: Guess) -> State {
+  var lab = copy @db
+  match @about {
+    :notes(id) if guess.notes is some(text) => lab.notes.put(id, Private(owner_id, Notes { text }))
+    :notes(id) => lab.notes.remove(id)
+    :reason(id) if guess.reason is some(text) =>
+      lab.reasons.put(id, Private(owner_id, Excuse { text }))
+    :reason(id) => lab.reasons.remove(id)
   }
 
   lab

@@ -246,7 +246,7 @@ spec fn State.keeps_closures(self) -> Bool {
   }
 }
 
-spec fn State.keeps_absences(self) -> Bool {
+pub spec fn State.keeps_absences(self) -> Bool {
   every id: JobId {
     if @place_of(id) is some(place) { not @is_away(place.owner_id, place.slot) }
   }

@@ -26,6 +26,21 @@ pub fn Schedule.new(db: State, now: Moment) -> Schedule {
     }
   }
 
+  // The harm: someone is expected in two rooms at once, or while they're away.
+  claim every one in result.proposed() {
+    db.jobs.row(one.job) is some(job)
+      and not db.is_away(job.owner_id, one.slot)
+      and every other in result.places {
+        if other.job != one.job
+            and other.slot == one.slot
+            and db.jobs.row(other.job) is some(beside) {
+          beside.owner_id != job.owner_id
+            or not beside.sound.is_attended
+            or not job.sound.is_attended
+        }
+      }
+  }
+
   clock = db.clock(now)
   queue = waiting_jobs(db, clock)
   places = planner.plan(db.confirmed_places(), queue, db.calendar, db.losses)
@@ -90,7 +105,12 @@ fn waiting_jobs(db: State, clock: LabTime) -> List<Request> {
   ids = db.jobs.all_with_key(it => it.is_waiting, true).keys()
   owners = Set.of(ids.map(id => db.job(id).owner_id))
   var diaries = Map<Text, Diary>()
-  for owner_id in owners { diaries[owner_id] = db.diary_of(owner_id) }
+  for owner_id in owners {
+    invariant every person_id, diary in diaries { db.is_diary_of(person_id, diary) }
+
+    diaries[owner_id] = db.diary_of(owner_id)
+  }
+
   ids.map(id => {
     job = db.job(id)
     Request {

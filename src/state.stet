@@ -233,11 +233,26 @@ pub fn State.diary_of(self, person_id: Text) -> Diary {
   claim @is_diary_of(person_id, result)
 
   var diary = Map<Int, Span>()
-  for span in @time_away(person_id) {
-    for slot in span.first..=span.last { diary[slot] = span }
+  spans = @time_away(person_id)
+  for done, span in spans {
+    invariant is_filled_from(diary, spans, done)
+
+    for slot in span.first..=span.last {
+      invariant is_filled_from(diary, spans, done)
+      invariant every earlier in span.first..slot { diary.has(earlier) }
+
+      diary[slot] = span
+    }
   }
 
   Frozen.of(diary)
+}
+
+// Each entry is one of these spans and covers its session, and the first few have all of theirs.
+spec fn is_filled_from(diary: Map<Int, Span>, spans: [Span], done: Int) -> Bool {
+  (every slot, span in diary { span.covers(slot) and spans.has(span) }) and every i in 0..done {
+    every slot in spans[i].first..=spans[i].last { diary.has(slot) }
+  }
 }
 
 // It has just the sessions that this person is away for, each with an absence of theirs.

@@ -70,7 +70,7 @@ export query forecast(
     turn = (if id is some(known) { plan.position_of(known) } else { none }) else plan.queue.size
     owner_id = plan.queue.get(turn)?.owner_id else user.id
     (from, diary) = (first_chance(not_before, plan.clock), db.diary_of(owner_id))
-    wish = Request { job: JobId(0), owner_id, sound, from, diary }
+    wish = Request { job: id else JobId(db.jobs.size() + 1), owner_id, sound, from, diary }
     place = Place { job: wish.job, owner_id, sound, slot: wait.slot }
     is_first_fit(place, wish, plan.ahead_of(turn), db.calendar, db.losses)
       and explains(wait, wish, plan.ahead_of(turn), db.losses, 3)
