@@ -1,7 +1,7 @@
 // Names the conflict or the absence behind each wait.
 import time { Date }
 import server/backend { Now, User }
-import ../share/noise { Clash, Losses, Sound }
+import ../share/noise { Clash, Losses, Sound, clash }
 import ../share/slots { Slot, Span, date_of }
 import ./account
 import ./calendar { LabTime }
@@ -152,7 +152,7 @@ spec fn explains(
 pub spec fn names(named: Conflict, request: Request, other: Place, losses: Losses) -> Bool {
   named.job == other.job
     and named.slot == other.slot
-    and request.clash_with(other, losses) == named.clash
+    and clash(request.sound, other.sound, request.owner_id == other.owner_id, losses) == named.clash
 }
 
 fn explain(
