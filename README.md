@@ -1,6 +1,6 @@
 # Loud Jobs and Quiet Jobs
 
-A work planner for an acoustics lab. Researchers list jobs with a room, a noise score and a tolerance, and a manager enters the noise that's lost between rooms. The app proposes the earliest half-day session for each job, oldest first, and names the conflict behind each wait. The manager confirms sessions, and researchers mark their jobs finished or as needing another try.
+A work planner for an acoustics lab. Researchers list jobs with a room, a noise score and a tolerance, and a manager enters the noise that's lost between rooms. The app proposes the earliest half-day session for each job, oldest first, and names the conflict behind each wait. It never needs one person in two rooms at once, and plans around the time away that people enter. The manager confirms sessions, and researchers mark their jobs finished or as needing another try.
 
 [SPEC.md](SPEC.md) is the brief, and [NOTES.md](NOTES.md) has the lab's rules.
 
@@ -20,61 +20,70 @@ Nobody can take a name that someone else has, ignoring case, extra spaces and in
 ## What's proved
 For every mutation, including any that's added later (src/rules.stet):
 - Jobs that are confirmed for one session are in different rooms, and each one's noise, less the loss, is within the other's tolerance. For confirming, that follows from the planner's proof. A new loss is checked on every call, and refused if it would cause a clash.
+- Nobody has two attended jobs confirmed for one session, and no job is confirmed for a session that its researcher is away for.
 - Nothing is confirmed for a session that has been reported on, whatever the hours become, so no two jobs are ever confirmed or reported for the same room and session. A job that has been reported on no longer holds back a new loss.
 - A job is confirmed or taken out only before its session begins, and reported on only after. A finished or withdrawn job stays that way, and a closed session has no confirmed jobs.
 - No change, such as new hours or a new zone, puts a session that has begun with confirmed jobs ahead of the clock again. New hours are checked on every call, and refused if they would.
-- A confirmed job's room, scores and date don't change.
+- A confirmed job's room, scores, tick and date don't change.
 - Only a manager confirms a job, moves someone else's, or changes the rooms, the losses or the calendar.
 - Only its researcher edits a job or writes its notes. No job is deleted or changes hands, and a new one is numbered after all the others.
-- Listing a job, changing its room or scores and each later step add one entry to its history, which describes that change and has its author and its time. No other entry is added, and none is rewritten.
+- Listing a job, changing its room, scores or tick, and each later step add one entry to its history, which describes that change and has its author and its time. No other entry is added, and none is rewritten.
 - No change raises the number of one person's waiting and confirmed jobs to more than 200.
+- Only that person or a manager enters or cancels an absence. It's entered before its first session begins, and never edited. It's only removed before its last session begins, or along with that person's name, as when their invitation is deleted. Its reason is saved as that person's, and goes when it does.
 - Nobody takes, or is given, a name that someone else has. Which spellings count as one name is only tested.
 
-For the plan, given any saved jobs (src/schedule.stet, src/planner.stet and src/calendar.stet):
+For the plan, given any saved jobs and absences (src/schedule.stet, src/planner.stet and src/calendar.stet):
 - The queue has every waiting job and no other, oldest first.
-- Each job gets the earliest open session that hasn't begun, isn't before its date, and that it can share with the confirmed jobs and the older ones. No confirmed job moves.
-- A job only passes over such an open session if a confirmed or an older job there clashes with it.
+- Each job gets the earliest open session that hasn't begun, isn't before its date, that its researcher isn't away for, and that it can share with the confirmed jobs and the older ones. No confirmed job moves.
+- No attended job is proposed for a session that has another attended job of that person's. The conflict is "Same person" just when the two jobs' rooms and noise would allow it.
+- A job only passes over an open session that it's ready for if its researcher is away, or a confirmed or an older job there clashes with it.
 - A session is open on a weekday, unless a manager has said otherwise. It has begun once the lab's clock shows its start, or it or a later one has been reported on. Only the last one to begin is ever under way.
 
-For what people are told and can decide (src/waits.stet, src/job_file.stet, src/session_file.stet and src/confirming.stet):
-- The queue, a job's screen and the forecast give the planner's session, and count every conflict on the way. A job's screen names them all, and the others name the earliest. Each has the right job's number, session and kind of clash. Their order and titles are only tested, as is that the forecast doesn't name one twice.
-- "Kept out" counts just the jobs that pass over a session. For the oldest 20, it names just the jobs that kept each one out.
+For what people are told and can decide (src/waits.stet, src/job_file.stet, src/session_file.stet, src/confirming.stet and src/away.stet):
+- The queue, a job's screen and the forecast give the planner's session, and count every conflict on the way, but none in a session that the researcher is away for. A job's screen names them all, and the others name the earliest. Each has the right job's number, session and kind of clash. Their order and titles are only tested, as is that the forecast doesn't name one twice.
+- Each of those waits names an absence for every open session on the way that the researcher is away for, and names only absences of theirs that cover such a session. Their order and the person's name are only tested.
+- "Kept out" counts just the jobs that pass over a session while their researcher isn't away. For the oldest 20, it names just the jobs that kept each one out.
 - Confirm books just the jobs and scores that the manager's page sends. It's accepted if, and only if, those are what the plan proposes and there's at least one. Reopen moves just the jobs that it sends. That those are the ones on the screen is only tested.
+- Saving an absence saves the sessions that were sent, and takes out just the jobs that the form sends, each with its entry. It's only accepted if those are all of that person's confirmed jobs in those sessions. That the form shows those jobs is only tested. Cancelling an absence changes no job.
 
-Only a job's researcher and the managers can open its saved notes (src/access.stet). For anyone else, the notes make no difference to the reply of any query in src/privacy.stet, which lists those that read the lab today, or of an attempt to save notes.
+Only a job's researcher and the managers can open its saved notes, and only the person who's away and the managers can open an absence's reason (src/access.stet). For anyone else, the notes and the reason make no difference to the reply of any query in src/privacy.stet, which lists those that read the lab today, or of an attempt to save notes.
 
-The proofs take the store, the sign-in code and the time zones on trust, and don't show that a call ends or never panics. They stop at the server's replies, and say nothing of timing. Those about changes don't vouch for data that an earlier release saved. A start tests that for clashes, closed sessions and retired rooms, but not for its history, for a room that was booked again after a report, for people who share a name, or for someone who has over 200 jobs.
+The proofs take the store, the sign-in code and the time zones on trust, and don't show that a call ends or never panics. They stop at the server's replies, and say nothing of timing. Those about changes don't vouch for data that an earlier release saved. A start tests that for clashes, closed sessions, absences and retired rooms, but not for its history, for a room that was booked again after a report, for people who share a name, or for someone who has over 200 jobs.
 
 ## What's checked on every change
 These aren't proved, but a change that breaks one saves nothing.
 - A job that's still to run has a room that's in use.
 - Only a manager sets someone else's name.
+- One person's absences don't overlap, and each absence is of someone who has an account or an invitation.
 
 ## What's only tested
-- That each allowed call succeeds, and each other is refused without a server error. src/drawn_calls.tests plays drawn mixes of listing, editing, withdrawing, confirming, taking out, reopening, reporting, new losses, retired rooms, closures, new hours, stale screens, restarts and passing time. After each call, it compares the server with a model.
+- That each allowed call succeeds, and each other is refused without a server error. src/drawn_calls.tests plays drawn mixes of listing, editing, withdrawing, confirming, taking out, reopening, reporting, new losses, retired rooms, closures, new hours, absences, cancellations, stale screens, restarts and passing time. After each call, it compares the server with a model.
 - A conflict's sums, the closures and the date that a wait mentions, and what each job hears. src/schedule.tests compares those with a slow model, on drawn labs.
 - The jobs that the week's plan and a person's own lists show, and the details on each job's card.
+- Which absences Away lists and in what order, who a session says is away, and that a person and the managers do get the reason.
 - That a name is refused just when someone else has it, the words of that refusal, and the name that a new admin gets. src/drawn_names.tests compares those with a plain list of accounts.
 - What time it is in the lab's zone, that the end of summer time brings back no session, the limit of a year ahead, and that no two rooms have one name.
-- That visitors see nothing, who may invite people and give out roles, and that no reply gives a researcher someone else's email address. Also that no other mutation gives away a job's notes.
-- That a job is refused just at the limit of 200, and that the limit refuses nothing else. Also that older data opens with more, or with two people who have one name.
+- That visitors see nothing, who may invite people and give out roles, and that no reply gives a researcher someone else's email address. Also that no other mutation gives away a job's notes or an absence's reason.
+- That a job is refused just at the limit of 200, and that the limit refuses nothing else. Also that older data opens with more, or with two people who have one name, and that its jobs are unattended.
 - Calls at the same time, lost replies and restarts.
-- Everything on the page, and the wording of each conflict. src/interruptions.tests leaves the forms for jobs, rooms and sessions half typed while the lab changes.
+- Everything on the page, and the wording of each conflict. src/interruptions.tests leaves the forms for jobs, rooms, sessions and absences half typed while the lab changes.
 
-The plan is worked out afresh for each query, in time that grows with the square of the queue. Reading a queue of 1,000 waiting jobs took 0.03 s, one of 3,000 took 0.2 s, and one of 20,000 took 5 s. The limit is on each person's jobs, so those take at least 5, 15 and 100 people.
+The plan is worked out afresh for each query, in time that grows with the square of the queue. Reading a queue of 3,000 waiting jobs, which takes at least 15 people, took 0.25 s with 20 absences each. Each wait names all of its absences, so with a separate one for everyone in every session of the year ahead, the server took 0.45 s.
 
 ## Finding your way
 - share/noise.stet says when two jobs can share a session, and src/planner.stet places them. Start there.
-- src/state.stet is what's saved, src/rules.stet is what every change has to keep, and src/access.stet says who may do what to a job.
+- src/state.stet is what's saved, src/rules.stet is what every change has to keep, and src/access.stet says who may do what to a job or an absence.
 - src/routes.stet lists the files whose queries and mutations the page calls. The page is in site/src/, with a file for each screen.
 - The .tests files are beside what they test, and src/lab.tests has the lab that the scenes share. src/model.tests is a slow model of the plan, and src/ledger.tests is one of who may do what.
 
-The page uses Stet's look, data table, dialogs, toasts, tabs, combobox and icons. The week's plan and the queue are lists and not data tables, since their order is the planner's, and their rows hold cards and sentences. The table of losses doesn't use the data table's `grid`, which edits a row's fields, since its columns are rooms and each loss belongs to two rows.
+The page uses Stet's look, data table, dialogs, toasts, tabs, combobox and icons. The week's plan and the queue are lists and not data tables, since their order is the planner's, and their rows hold cards and sentences. The table of losses doesn't use the data table's `grid`, which edits a row's fields, since its columns are rooms and each loss belongs to two rows. A manager picks who's away from a plain select and not the combobox's `SelectField`, which is for more options than a lab has people.
 
 ## Putting it online
 Stet's pages are experimental.
 
 **The server's clock has to be right,** since it decides which sessions have begun. While it's ahead, sessions begin early, so they can't be confirmed, and their jobs can be reported on before they've run. One such report leaves that job's session, and every one before it, begun for good. Putting the clock right doesn't undo that: jobs can only be planned for later sessions, however far off those are, unless you restore a backup from before the report. While the clock is behind, jobs are placed in sessions that have really passed.
+
+**A release from before attended jobs and absences can't read the data that this one saves.** Take a backup before you upgrade, if you may need to go back.
 
 For a hosting service, run `stet release --verify --target x86_64-linux-gnu` and then `stet deploy docker`, which adds a Dockerfile and out/backup. Ship everything in out/, and give it these settings. `stet doc DEPLOY BACKUPS` has the rest.
 - HOST=0.0.0.0 serves other machines, and PORT is 8080 by default. HOSTS lists the names that people call it by, separated by commas, such as notes.example.com or a router's nas.lan or nas.fritz.box. The server refuses any other, apart from an address or a local name such as localhost.
