@@ -111,7 +111,7 @@ pub fn Ledger.allows(self, who: Person, call: Call, screen: Ledger) -> Bool {
       @may_move(who, job, screen) and @session_of(job) is some(slot) and slot < next
     :go_away(person, first, last) => (who is :mia or who == person)
       and next <= first <= last
-      and last / 2 - @today() <= 366
+      and @is_within_year(last)
       and indexes(last - first + 1).all(i => not @model.is_away(person.shown, first + i))
       and @booked_for(person, first, last) == screen.booked_for(person, first, last)
     :cancel(absence) => @entered[absence] is some(trip)
@@ -133,14 +133,15 @@ fn Ledger.allows_manager(self, call: Call, screen: Ledger) -> Bool {
       or not @model.jobs.any(
         job => job.scores.room == room and job.fate is :waiting | :confirmed(_)
       )
-    :close(slot) => slot >= next and @confirmed_in(slot).is_empty()
-    :open(slot) => slot >= next
+    :close(slot) => slot >= next and @is_within_year(slot) and @confirmed_in(slot).is_empty()
+    :open(slot) => slot >= next and @is_within_year(slot)
     :set_hours(timetable) => @stays_begun(timetable)
     else => true
   }
 }
 
 fn Ledger.is_in_use(self, room: Int) -> Bool { 1 <= room <= 3 and not @retired.has(room) }
+fn Ledger.is_within_year(self, slot: Int) -> Bool { slot / 2 - @today() <= 366 }
 fn Ledger.is_fair_date(self, day: Int?) -> Bool { 0 <= (day else @today()) - @today() <= 366 }
 
 fn Ledger.still_to_run(self, who: Person) -> Int {
