@@ -75,6 +75,7 @@ The plan is worked out afresh for each query, in time that grows with the square
 - src/state.stet is what's saved, src/rules.stet is what every change has to keep, and src/access.stet says who may do what to a job or an absence.
 - src/routes.stet lists the files whose queries and mutations the page calls. The page is in site/src/, with a file for each screen.
 - The .tests files are beside what they test, and src/lab.tests has the lab that the scenes share. src/model.tests is a slow model of the plan, and src/ledger.tests is one of who may do what.
+- test/ has the scripts that run the built server. test/play.sh starts its browser through dev/chromium, which says why.
 
 The page uses Stet's look, data table, dialogs, toasts, tabs, combobox and icons. The week's plan and the queue are lists and not data tables, since their order is the planner's, and their rows hold cards and sentences. The table of losses doesn't use the data table's `grid`, which edits a row's fields, since its columns are rooms and each loss belongs to two rows. A manager picks who's away from a plain select and not the combobox's `SelectField`, which is for more options than a lab has people.
 
