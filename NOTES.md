@@ -1,7 +1,8 @@
 # Notes
 
 ## Open questions
-None.
+- **Should a copy of a colleague's job have its notes?** "Copy a job" says that a copy starts with the original's notes, and that anyone may copy any job. But notes are seen only by the job's researcher and the managers, and the copy's owner would read them. So that rule wins: a researcher's copy of someone else's job starts with no notes, and the form says so. Sharing a rig's set-up with the lab would need notes that aren't private.
+- **Should a manager's copy of someone else's job have its notes?** It does, since they may read them. They're then the notes of the manager's own job, so that person can still read them if they stop being a manager.
 
 ## Rules that must always hold
 Sharing a session
@@ -24,12 +25,16 @@ Who may see and do what
 - A **researcher** sees the plan, the rooms, who's away when, and everyone's jobs and scores. They list jobs in their own name, and edit, withdraw and report on their own.
 - A **manager** may also set up rooms, losses and the calendar, confirm sessions, and invite or disable researchers. They may withdraw, take out or report on anyone's job, but never edit it.
 - An **admin** is a manager who also gives out roles.
-- A job's private notes are seen only by its researcher and the managers. Email addresses are seen only by managers.
+- A job's private notes are seen only by its researcher and the managers, and nobody else gets them by copying it. Email addresses are seen only by managers.
 - Only that person and the managers can enter or cancel an absence, or learn its reason.
 - Nobody can take, or be given, a name that someone else has.
 - No change raises the number of one person's waiting and confirmed jobs to more than 200, whatever their role.
 - A job is never deleted or handed to someone else, and its history is never rewritten.
 - Listing a job, changing its scores and each later step add one entry to its history, which says truly what happened, who did it and when. Nothing else adds one.
+
+Copying a job
+- Copying never changes the original: its stage, its session, its scores, its notes or its history.
+- One save lists one whole copy, or nothing.
 
 ## Other rules that a user would notice
 - Noise, tolerance and loss are whole points from 0 to 100. A loss is the same in both directions.
@@ -49,7 +54,10 @@ Who may see and do what
 - A newer job that fits a confirmed session is proposed for it, and the manager confirms the addition.
 - A job can have a "not before" date, up to a year ahead. It's locked along with the scores.
 - A confirmed job stays in its session until someone reports on it, however long ago that was.
-- A finished or withdrawn job stays that way. To run it again, list a new one, at the back of the queue.
+- A finished or withdrawn job stays that way. To run it again, copy it or list a new one, at the back of the queue.
+- Anyone who is signed in can copy any job, at any stage. The form starts with its title, room, scores, tick and date, and all can be changed. A retired room is left blank, and so is a date before today by the lab's clock. Once it's open, the form doesn't follow edits to the original.
+- A copy is an ordinary new job of whoever saves it, and is refused as one would be. It goes to the back of the queue, and its history is just "Listed".
+- A copy starts with the original's notes as they are when it's saved, if whoever saves it may read them then. After that, each job's notes are its own.
 - Someone who has 200 jobs waiting or confirmed can't list another, and is told "You can have at most 200 jobs waiting or confirmed. Finish or withdraw one first." The form keeps what they typed. The limit refuses nothing else, and someone who was saved with more keeps them all.
 - A report can have a remark, which the whole lab sees. A job's private notes can be changed at any stage.
 - A room can be retired once it has no waiting or confirmed jobs. No two rooms have the same name, ignoring case, extra spaces and invisible characters.
@@ -61,6 +69,7 @@ Who may see and do what
 - An absence can't be edited. It can be cancelled, as a whole, until its last session has begun. That moves no confirmed job, and confirms none again.
 - Away lists everyone's absences, soonest first, each until its last session has ended. The plan and a session's screen say who's away in each open session, even a past one.
 - A wait names each absence that covers an open session that the job passed over. The job has no conflicts in those sessions, and isn't among their "Kept out".
+- Every wait gives its date, its closures and its absences before its conflicts.
 - A manager can enter an absence for an invited or a disabled person too. Deleting an invitation deletes that person's absences.
 - People's names are compared as rooms' are. A change of name or an invitation that asks for someone else's is refused at the name's field, with "Someone here is already called Mia.", spelled as its holder wrote it. It saves and mails nothing.
 - Invited and disabled accounts hold their names. A name is free again once its holder takes another, or their invitation is deleted. The plan and the history show today's names.
