@@ -45,6 +45,7 @@ h1 .badge { vertical-align: middle }
 
 /* Steps down a line, for a job's wait and its history. */
 .timeline { padding: 0; list-style: none }
+.reason + .timeline { margin-top: 1rem }
 .timeline > li { position: relative; display: grid; gap: .2rem; margin: 0; padding: 0 0 1rem 1.5rem }
 .timeline > li::before, .timeline > li:not(:last-child)::after { content: ""; position: absolute; box-sizing: border-box }
 .timeline > li::before { inset: .3rem auto auto 0; width: .7rem; height: .7rem; border: 2px solid var(--input); border-radius: 50% }

@@ -2,9 +2,12 @@
 import test_tabs { BrowserTab, css }
 import server/scenarios { TestClient, becomes_true, wait }
 import ./account { joined }
-import ./away { booked_lab, go_away, monday_afternoon, own_period, wednesday_morning }
+import ./away {
+  booked_lab, go_away, monday_afternoon, own_period, tuesday_morning, wednesday_morning,
+}
 import ./lab { confirm_session, first_session, list_attended, list_job, open_lab, proposed, reverb }
 import ./main { play }
+import ./opening
 
 fn open_form(client: TestClient) -> BrowserTab {
   tab = client.open_tab("/away")
@@ -145,5 +148,44 @@ test "the form says why an absence is refused, and keeps its typing" with scenar
     tab.click("Save")
     wait(20s)
     expect tab.count(css("dialog")) == 0 and tab.count(css("tbody tr")) == 2
+  })
+}
+
+test "a wait gives its absence before the heading of a session that has a conflict"
+    with scenarios, test_tabs {
+  play(() => {
+    (_, ann) = (open_lab(), joined("Ann"))
+    _ = go_away(ann, own_period(ann, monday_afternoon, monday_afternoon))
+    _ = (list_attended(ann, "Fan", reverb), list_attended(ann, "Mic", reverb))
+    tab = ann.open_tab("/queue")
+    expect tab.texts(css(".when")) == ["Tue 2 Mar, morning", "Tue 2 Mar, afternoon"]
+    away = "Ann is away on Mon 1 Mar, afternoon."
+    expect tab.texts(css(".detail"))[0] == away
+    expect tab.texts(css(".detail > *"))[1..]
+      == [away, "Not Tue 2 Mar, morning:", "Same room #1 Fan is using Reverb."]
+  })
+}
+
+test "the forecast gives the date, the closures and the absences before the conflicts"
+    with scenarios, test_tabs {
+  play(() => {
+    (mia, ann) = (open_lab(), joined("Ann"))
+    for title in ["Fan", "Mic", "Bell"] { _ = list_attended(mia, title, reverb) }
+    mia.send(Server.opening.close(tuesday_morning, "Drill", none))
+    _ = go_away(ann, own_period(ann, wednesday_morning, wednesday_morning))
+    tab = ann.open_tab("/new")
+    for (field, text) in [
+      ("Room", "Reverb"), ("Noise", "0"), ("Tolerance", "100"), ("Not before", "2027-03-02"),
+    ] {
+      tab.type(field, text)
+    }
+
+    expect tab.texts(css(".reasons > *")) == [
+      "It can't run before Tue 2 Mar.",
+      "The lab is closed on Tue 2 Mar, morning: Drill",
+      "Ann is away on Wed 3 Mar, morning.",
+      "Not Tue 2 Mar, afternoon:",
+      "Same room #2 Mic is using Reverb.",
+    ]
   })
 }

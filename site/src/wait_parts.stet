@@ -53,6 +53,7 @@ view Holds(wait: Wait) {
 pub view BriefWait(wait: Wait) {
   live more = wait.conflict_count - wait.conflicts.size
 
+  <Holds wait={wait}/>
   for i, conflict in wait.conflicts {
     if i == 0 or wait.conflicts[i - 1].slot != conflict.slot {
       <small class="passed muted">"Not {slot_name(conflict.slot)}:"</small>
@@ -62,7 +63,6 @@ pub view BriefWait(wait: Wait) {
   if @more > 0 {
     <p class="reason muted">"And {@more.with_noun("more conflict", "more conflicts")}."</p>
   }
-  <Holds wait={wait}/>
 }
 
 // Each session that the job has to pass over, and then the one that it fits.
