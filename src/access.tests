@@ -8,6 +8,7 @@ import ../share/slots { Slot, slot_name }
 import ./account { joined, signed_in }
 import ./away { at, go_away, own_period }
 import ./confirming
+import ./copying
 import ./job_file
 import ./jobs { Details }
 import ./lab { confirm_session, details, first_session, list_job, report_on, seen_job, session }
@@ -36,6 +37,9 @@ test "each route keeps users apart" with scenarios {
     // A manager confirms a whole session, so one user's job can be confirmed along with another's.
     :shared_reply("/_calls/agenda/*"),
     :shared_input("/_calls/jobs/*", "room"),
+    // Anyone may copy any job. notes.tests checks that its notes stay private.
+    :shared_input("/_calls/copying/add", "original"),
+    :shared_input("/_calls/copying/add", "room"),
     :shared_input("/_calls/away/enter", "reason"),
   ])
 }
@@ -113,9 +117,10 @@ fn work_through_a_job(name: Str, user: TestClient, admin: TestClient) {
   trip = go_away(user, own_period(user, at("05-04", :afternoon), at("05-05", :morning)), name)
   user.send(Server.away.cancel(trip))
 
-  // This one waits until June, so that it isn't confirmed along with the next user's.
+  // These wait until June, so that they aren't confirmed along with the next user's.
   later = Details { ..details(name, room, 0, 100), not_before: time.Date.parse("2027-06-01") }
   _ = user.send(Server.jobs.add(later))
+  _ = user.send(Server.copying.add(job, later))
 }
 
 fn slot_of(admin: TestClient, id: JobId) -> Slot {

@@ -3,7 +3,8 @@ import server/scenarios { anonymous }
 import server/two_worlds
 import ./access { try_wide_queries }
 import ./account { joined }
-import ./lab { list_job, open_lab, reverb }
+import ./copying
+import ./lab { details, list_job, open_lab, reverb }
 import ./main { play }
 
 test "a researcher writes notes, a manager reads them, and a colleague can do neither"
@@ -38,5 +39,9 @@ test "a colleague can't tell that a job has notes" with scenarios {
     // A right guess mustn't get a different refusal from a wrong one.
     _ = bo.post_call(Server.notes.save(id, Edit.of("For Acme.", "")))
     try_wide_queries(bo)
+
+    // His copy is his own job, so he can read whatever notes it starts with.
+    own = bo.send(Server.copying.add(id, details("Fan", reverb, 50, 100)))
+    _ = bo.send(Server.notes.get(own))
   })
 }

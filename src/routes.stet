@@ -8,6 +8,7 @@ import ./away
 import ./board
 import ./catalog
 import ./confirming
+import ./copying
 import ./job_file
 import ./jobs
 import ./notes
@@ -34,6 +35,7 @@ pub fn add(edit router: backend.Router) {
   board.add_routes(edit router)
   catalog.add_routes(edit router)
   confirming.add_routes(edit router)
+  copying.add_routes(edit router)
   job_file.add_routes(edit router)
   jobs.add_routes(edit router)
   notes.add_routes(edit router)

@@ -1,0 +1,86 @@
+import calls { Edit }
+import tasks
+import time
+import server/scenarios { TestClient, stored_rows }
+import ../share/noise { RoomId }
+import ./account { joined }
+import ./job_file
+import ./job_limit { list_jobs }
+import ./lab { anechoic, booth, details, list_job, open_lab, reverb }
+import ./main { play }
+import ./notes { NotesText }
+
+pub fn notes_of(person: TestClient, number: Int) -> NotesText? {
+  person.send(Server.notes.get(JobId(number)))
+}
+
+pub fn write_notes(researcher: TestClient, number: Int, text: NotesText) {
+  was = notes_of(researcher, number) else panic("it isn't theirs")
+  _ = researcher.send(Server.notes.save(JobId(number), Edit.of(was, text)))
+}
+
+// Returns Mia, Ann and Bo. Job 1 is Ann's Fan, and has notes.
+pub fn lab_with_notes() -> (TestClient, TestClient, TestClient) {
+  (mia, ann, bo) = (open_lab(), joined("Ann"), joined("Bo"))
+  _ = list_job(ann, "Fan", reverb, 70, 60)
+  write_notes(ann, 1, "Mic at 1 m")
+  (mia, ann, bo)
+}
+
+fn copy_job(person: TestClient, number: Int, room: RoomId = anechoic) -> Int {
+  Int(person.send(Server.copying.add(JobId(number), details("Copy", room, 0, 100))))
+}
+
+test "a copy has the notes if it's the researcher's or a manager's, and not if it's a colleague's"
+    with scenarios {
+  play(() => {
+    (mia, ann, bo) = lab_with_notes()
+    before = ann.send(Server.job_file.get(JobId(1)))
+    expect [ann, mia, bo].map(person => copy_job(person, 1)) == [2, 3, 4]
+    expect (notes_of(ann, 2), notes_of(mia, 3)) == ("Mic at 1 m", "Mic at 1 m")
+    expect (notes_of(bo, 4), notes_of(mia, 4)) == ("", "")
+
+    // Each copy's notes are its new owner's, and a copy of a copy is no way to them.
+    expect (notes_of(ann, 3), notes_of(bo, 2), notes_of(bo, 3)) == (none, none, none)
+    expect notes_of(bo, copy_job(bo, 3)) == ""
+    write_notes(mia, 3, "Mic at 3 m")
+    expect notes_of(ann, 1) == "Mic at 1 m" and ann.send(Server.job_file.get(JobId(1))) == before
+  })
+}
+
+test "a copy is refused as a new job is, and then saves nothing" with scenarios {
+  play(() => {
+    (_, ann, _) = lab_with_notes()
+
+    // This is the number that the copy itself would get.
+    expect copy_job(ann, 2) fails e and e.message == "There's no such job."
+    expect copy_job(ann, 1, RoomId(9)) fails e and e.field == "room"
+    late = Details { ..details("Copy", booth, 0, 100), not_before: time.Date.parse("2027-02-28") }
+    expect ann.send(Server.copying.add(JobId(1), late)) fails e and e.field == "not_before"
+    list_jobs(ann, 199)
+    expect copy_job(ann, 1) fails e and e.message.starts_with("You can have at most 200 jobs")
+    expect ["jobs", "history", "notes"].map(name => stored_rows(name).size) == [200, 200, 1]
+  })
+}
+
+test "copies that are saved as the notes change each get a number, and the old notes or the new"
+    with scenarios {
+  play(() => {
+    (mia, ann, bo) = lab_with_notes()
+    simulate(only: [], () => {
+      (own, managers, colleagues, _) = tasks.all(
+        () => copy_job(ann, 1),
+        () => copy_job(mia, 1),
+        () => copy_job(bo, 1),
+        () => write_notes(ann, 1, "Mic at 2 m"),
+      )
+
+      expect [own, managers, colleagues].sorted() == [2, 3, 4]
+      for number in [own, managers] {
+        expect notes_of(mia, number) is some("Mic at 1 m" | "Mic at 2 m")
+      }
+
+      expect (notes_of(bo, colleagues), notes_of(ann, 1)) == ("", "Mic at 2 m")
+    })
+  })
+}
