@@ -19,12 +19,13 @@ import ./planner { JobId }
 import ./rooms
 import ./session_file
 import ./waits
+import ./agenda
 
 // This fails if a user can see or change what's another's, or use what's only for managers. It
 // finds each export by itself. What the whole lab is meant to see is listed as shared.
 test "each route keeps users apart" with scenarios {
   set_time_limit(5m)
-  access_test.run(play, set_up_users, [
+  access_test.run(play_with_confirmed_jobs, set_up_users, [
     :shared("/_calls/account/join"),
     :shared("/_calls/reset/*"),
     :shared("/_calls/rooms/list"),
@@ -79,10 +80,28 @@ const only_for_admins = """
   /_calls/people/set_disabled
   """
 
+// The test won't try Confirm as a user whose id is in a later call of the set-up's, and Confirm has
+// the id of each job's researcher. So the set-up can only confirm once, and the jobs that are to be
+// reported on are confirmed here, before it.
+fn play_with_confirmed_jobs(scene: fn()) {
+  play(() => {
+    admin = signed_in("admin")
+    for name in access_test.names {
+      user = joined(name)
+      for number in 3..=4 {
+        _ = list_job(user, name, admin.send(Server.rooms.add("{name} {number}")), 0, 100)
+      }
+    }
+
+    confirm_session(admin, first_session)
+    scene()
+  })
+}
+
 // This is called for each of two users, on one server. If the test can't make an export work, it
 // prints a line to add here, and a release waits for that.
 fn set_up_users(name: Str) -> Customer {
-  (user, signed_out, admin) = (joined(name), joined("old-{name}"), signed_in("admin"))
+  (user, signed_out, admin) = (signed_in(name), joined("old-{name}"), signed_in("admin"))
   expect signed_out.post("/_calls/sign_out", "").status() == 204
   ((clerk, _), (leaver, leaver_id)) =
     (invited("clerk-{name}", :manager), invited("left-{name}", :manager))
@@ -103,19 +122,21 @@ fn set_up_users(name: Str) -> Customer {
 
 // Sends the calls that the test can't make up by itself, and leaves a job at each stage.
 fn work_through_a_job(name: Str, user: TestClient, admin: TestClient) {
+  move_clock(day)  // so that each user has a session of their own
   (room, next_door) = (admin.send(Server.rooms.add(name)), admin.send(Server.rooms.add("{name} 2")))
   _ = admin.send(Server.rooms.set_loss(room, next_door, Edit.of(none, 30)))
   (job, other) = (list_job(user, name, room, 0, 100), list_job(user, name, next_door, 0, 100))
-  confirm_job(admin, job)
-  user.send(Server.jobs.take_out(seen_job(user, other)))
-  confirm_job(admin, other)
-  move_clock(day)
-  report_on(user, job, :another_try)
-  confirm_job(admin, job)
-  _ = user.send(Server.away.displaced(own_period(user, slot_of(admin, job), slot_of(admin, job))))
+  slot = slot_of(admin, job)
+  _ = user.send(Server.away.displaced(own_period(user, slot, slot)))
   _ = go_away(user, own_period(user, at("05-03", :morning), at("05-03", :afternoon)), name)
   trip = go_away(user, own_period(user, at("05-04", :afternoon), at("05-05", :morning)), name)
   user.send(Server.away.cancel(trip))
+  report_on(user, user.send(Server.agenda.to_report())[0].card.id, :another_try)
+
+  // No call after this may have the user's id in it, as those about absences do.
+  confirm_session(admin, slot_name(slot))
+  user.send(Server.jobs.take_out(seen_job(user, other)))
+  user.send(Server.jobs.withdraw(seen_job(user, other)))
 
   // These wait until June, so that they aren't confirmed along with the next user's.
   later = Details { ..details(name, room, 0, 100), not_before: time.Date.parse("2027-06-01") }
@@ -125,8 +146,4 @@ fn work_through_a_job(name: Str, user: TestClient, admin: TestClient) {
 
 fn slot_of(admin: TestClient, id: JobId) -> Slot {
   admin.send(Server.job_file.get(id)).card.slot else panic("it has no session")
-}
-
-fn confirm_job(admin: TestClient, id: JobId) {
-  confirm_session(admin, slot_name(slot_of(admin, id)))
 }
