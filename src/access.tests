@@ -6,6 +6,7 @@ import server/two_worlds
 import ../share/noise { sound }
 import ../share/slots { Slot, slot_name }
 import ./account { joined, signed_in }
+import ./agenda
 import ./away { at, go_away, own_period }
 import ./confirming
 import ./copying
@@ -19,7 +20,6 @@ import ./planner { JobId }
 import ./rooms
 import ./session_file
 import ./waits
-import ./agenda
 
 // This fails if a user can see or change what's another's, or use what's only for managers. It
 // finds each export by itself. What the whole lab is meant to see is listed as shared.
@@ -39,6 +39,7 @@ test "each route keeps users apart" with scenarios {
     :shared_reply("/_calls/agenda/*"),
     :shared_input("/_calls/jobs/*", "room"),
     // Anyone may copy any job. notes.tests checks that its notes stay private.
+    :shared("/_calls/copying/start"),
     :shared_input("/_calls/copying/add", "original"),
     :shared_input("/_calls/copying/add", "room"),
     :shared_input("/_calls/away/enter", "reason"),

@@ -22,6 +22,7 @@ table Form         | address: Str                   | opener: Str?             |
   notes            | "/jobs/1"                      | none                     | "Private notes"            | "Save notes"
   edit_job         | "/jobs/4/edit"                 | none                     | "Title"                    | "Save"
   new_job          | "/new"                         | none                     | "Title"                    | "Add to the queue"
+  copy_job         | "/jobs/2"                      | "Copy"                   | "Title"                    | "Add to the queue"
   closing          | "/sessions/2027-03-05/morning" | "Close this session"     | "Reason"                   | "Close it"
   new_room         | "/rooms"                       | none                     | "New room"                 | "Add room"
   room             | "/rooms"                       | "Edit Booth"             | "Name"                     | "Save"

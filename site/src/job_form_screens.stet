@@ -1,9 +1,10 @@
-// Listing a job, and editing one. Both forms say where the job would go as its scores are typed.
+// Listing, copying and editing a job. Each form says where it would go as its scores are typed.
 import editing { Draft }
 import router
 import time { Date }
 import ../../share/noise { Sound }
 import ../../share/slots { slot_name }
+import ../../src/copying { Original }
 import ../../src/job_file
 import ../../src/jobs { Details }
 import ../../src/planner { JobId }
@@ -14,11 +15,35 @@ import ./wait_parts { BriefWait }
 
 view NewJobScreen() at "/new" in Shell {
   live building = await Server.rooms.list()
-  live in_use = @building.rooms.filter(room => not room.is_retired)
-  var draft = Draft<Details>.blank().preset((edit new) => new.is_attended.set(true))
 
   <title>"List a job"</title>
   <h1>"List a job"</h1>
+  <NewJobForm building={@building} original={none}/>
+}
+
+view CopyJobScreen(id: Int) at "/jobs/{id}/copy" in Shell {
+  live original = await Server.copying.start(JobId(id))
+  live building = await Server.rooms.list()
+
+  <title>"Copy {@original.title}"</title>
+  <hgroup>
+    <h1>"Copy job #{id}"</h1>
+    if @original.gets_notes {
+      <p>"The copy is a new job of yours. It starts with the original's private notes."</p>
+    } else {
+      <p>"The copy is a new job of yours. It starts with no notes, since the original's are private."</p>
+    }
+  </hgroup>
+  <NewJobForm building={@building} original={@original}/>
+}
+
+view NewJobForm(building: rooms.Building, original: Original?) {
+  live in_use = building.rooms.filter(room => not room.is_retired)
+
+  // So that an edit to the original can't change scores that the person has already checked.
+  var as_opened = original
+  var draft = Draft<Details>.blank().preset((edit new) => fill_in(edit new, @as_opened))
+
   if @in_use.is_empty() {
     <p class="empty">"A manager has to add a room before anyone can list a job."</p>
   } else {
@@ -27,7 +52,11 @@ view NewJobScreen() at "/new" in Shell {
         edits={edit @draft}
         key={0}
         on.submit={
-          id = await Server.jobs.add(form)
+          id = if original is some(job) {
+            await Server.copying.add(job.id, form)
+          } else {
+            await Server.jobs.add(form)
+          }
           form.reset()
           router.push("/jobs/{Int(id)}")
         }
@@ -38,6 +67,16 @@ view NewJobScreen() at "/new" in Shell {
       <Outlook draft={@draft} id={none}/>
     </div>
   }
+}
+
+fn fill_in(edit draft: Draft<Details>, original: Original?) {
+  draft.is_attended.set(original?.is_attended else true)
+  job = original else return
+  draft.title.set(job.title)
+  if job.room is some(room) { draft.room.set(room) }
+  draft.noise.set(job.noise)
+  draft.tolerance.set(job.tolerance)
+  draft.not_before.set(job.not_before)
 }
 
 view EditJobScreen(id: Int) at "/jobs/{id}/edit" in Shell {

@@ -27,6 +27,7 @@ view JobScreen(id: Int) at "/jobs/{id}" in Shell {
       }
     </hgroup>
     if @file.allowed.has(:update) { <a class="button" href="/jobs/{id}/edit">"Edit"</a> }
+    <a class="button" href="/jobs/{id}/copy">"Copy"</a>
     if @file.allowed.has(:withdraw) { <WithdrawButton job={@file.standing}/> }
     if @file.allowed.has(:take_out) { <TakeOutButton job={@file.standing}/> }
     if @file.allowed.has(:report) { <ReportButtons job={@file.standing}/> }
