@@ -1,14 +1,17 @@
 import calls { Edit }
 import tasks
 import time
-import server/scenarios { TestClient, stored_rows }
+import server/scenarios { TestClient, move_clock, stored_rows }
 import ../share/noise { RoomId }
 import ./account { joined }
+import ./board
+import ./calendar { Hours }
 import ./job_file
 import ./job_limit { list_jobs }
 import ./lab { anechoic, booth, details, list_job, open_lab, reverb }
 import ./main { play }
 import ./notes { NotesText }
+import ./opening
 
 pub fn notes_of(person: TestClient, number: Int) -> NotesText? {
   person.send(Server.notes.get(JobId(number)))
@@ -60,6 +63,22 @@ test "a copy is refused as a new job is, and then saves nothing" with scenarios 
     list_jobs(ann, 199)
     expect copy_job(ann, 1) fails e and e.message.starts_with("You can have at most 200 jobs")
     expect ["jobs", "history", "notes"].map(name => stored_rows(name).size) == [200, 200, 1]
+  })
+}
+
+test "the form keeps a date until that day is over in the lab's zone" with scenarios {
+  play(() => {
+    (mia, ann) = (open_lab(), joined("Ann"))
+    monday = time.Date.parse("2027-03-01")
+    id = ann.send(Server.jobs.add(Details { ..details("Fan", booth, 0, 100), not_before: monday }))
+    hours = mia.send(Server.board.week(none)).hours
+    _ = mia.send(Server.opening.set_hours(Edit.of(hours, Hours { ..hours, zone: "Asia/Tokyo" })))
+
+    // It's now just after 18:00 there, and Monday has 15 hours to go in UTC.
+    move_clock(5h)
+    expect ann.send(Server.copying.start(id)).not_before == monday
+    move_clock(1h)
+    expect ann.send(Server.copying.start(id)).not_before is none
   })
 }
 

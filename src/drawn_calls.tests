@@ -11,12 +11,14 @@ import ./account { joined, signed_in }
 import ./away { Leave, period }
 import ./calendar { Hours }
 import ./confirming { Lineup }
+import ./copying
 import ./job_file
 import ./jobs { Details, Standing }
 import ./lab { id_of, open_lab }
 import ./ledger { Call, Ledger, Person, Timetable }
 import ./main { play }
 import ./model { Scores, Trip, indexes, reasons_in, sitting_in }
+import ./notes
 import ./opening
 import ./planner { JobId, Place }
 import ./rooms
@@ -97,6 +99,8 @@ fn play_drawn_calls(seed: Int, count: Int) -> Set<(Kind, Bool)> {
 
 table Kind    | weight: F64 {
   list        | 5.0
+  repeat      | 2.5
+  annotate    | 2.5
   update      | 4.0
   withdraw    | 1.0
   take_out    | 2.0
@@ -144,6 +148,12 @@ fn draw_call(edit rng: Rng, kind: Kind, screen: Ledger) -> Call {
 
       :update(job, one_of(edit rng, [Text("Job"), "Task"]), scores)
     }
+    :repeat => {
+      original = one_of(edit rng, all)
+      (was, other) = (screen.model.jobs[original].scores, draw_scores(edit rng, screen))
+      :repeat(original, one_of(edit rng, [was, other]))
+    }
+    :annotate => :annotate(one_of(edit rng, all), "Mic at {rng.between(1, 99)} m")
     :withdraw => :withdraw(one_of(edit rng, all))
     :take_out => :take_out(job)
     :report => :report(job, rng.chance(0.6))
@@ -186,12 +196,13 @@ fn draw_scores(edit rng: Rng, screen: Ledger) -> Scores {
 fn job_in(call: Call) -> Int? {
   match call {
     :update(job, _, _) | :withdraw(job) | :take_out(job) | :report(job, _) => job
+    :repeat(job, _) | :annotate(job, _) => job
     else => none
   }
 }
 
 fn draw_caller(edit rng: Rng, call: Call, screen: Ledger) -> Person {
-  if call is :list(_) or rng.chance(0.3) { return one_of(edit rng, Person.all) }
+  if call is :list(_) | :repeat(_, _) or rng.chance(0.3) { return one_of(edit rng, Person.all) }
   if call is :go_away(person, _, _) { return person }
   if job_in(call) is some(job) { screen.pages[job].owner } else { :mia }
 }
@@ -208,6 +219,10 @@ fn send(
 ) -> Reply {
   match call {
     :list(scores) => client.post_call(Server.jobs.add(details("Job", scores)))
+    :repeat(job, scores) =>
+      client.post_call(Server.copying.add(JobId(job + 1), details("Job", scores)))
+    :annotate(job, text) =>
+      client.post_call(Server.notes.save(JobId(job + 1), Edit.of(ledger.pages[job].notes, text)))
     :update(job, title, scores) => {
       change = Edit.of(saved_details(ledger, job), details(title, scores))
       client.post_call(Server.jobs.update(JobId(job + 1), change))
@@ -345,6 +360,15 @@ fn compare_job(client: TestClient, who: Person, ledger: Ledger, job: Int) {
   expect file.wait.map(reasons_in) == ledger.model.reasons(job)
   expect file.history.reversed().map(entry => "{entry.by} {entry.what.cut(' ').0}")
     == ledger.pages[job].story
+  expect client.send(Server.notes.get(JobId(job + 1))) == ledger.notes_for(who, job)
+
+  form = client.send(Server.copying.start(JobId(job + 1)))
+  Details { title, noise, tolerance, is_attended, .. } = saved_details(ledger, job)
+  expect (form.title, form.noise, form.tolerance, form.is_attended)
+    == (title, noise, tolerance, is_attended)
+  expect (form.room.map(it => Int(it)), form.not_before.map(it => Int(it.day_number())))
+    == ledger.offered(job)
+  expect form.gets_notes == (ledger.notes_for(who, job) is not none)
 
   // The page offers just what would be allowed.
   offers: [(JobAction, Call)] = [

@@ -15,6 +15,8 @@ pub data Timetable { offset: Int, is_late: Bool }
 // Jobs go by their indexes, and absences by theirs in `entered`.
 pub type Call =
   | list(Scores)
+  | repeat(job: Int, scores: Scores)
+  | annotate(job: Int, notes: Text)
   | update(job: Int, title: Text, scores: Scores)
   | withdraw(job: Int)
   | take_out(job: Int)
@@ -30,7 +32,7 @@ pub type Call =
   | cancel(absence: Int)
 
 // `story` has who made each entry in the job's history, and its first word.
-pub data Page { owner: Person, title: Text, story: List<Text> }
+pub data Page { owner: Person, title: Text, story: List<Text>, notes: Text = "" }
 
 // `hour` counts from 1970 in UTC, and `reports` has each one's session and job. `entered` has
 // every absence that was ever saved, or none once it's cancelled.
@@ -90,6 +92,17 @@ pub fn Ledger.proposed_for(self, slot: Int) -> List<Int> {
   @model.sitting(slot).proposed.map(number => number - 1)
 }
 
+pub fn Ledger.notes_for(self, who: Person, job: Int) -> Text? {
+  if who is :mia or who == @pages[job].owner { @pages[job].notes } else { none }
+}
+
+// The room and the day that a copy's form starts with.
+pub fn Ledger.offered(self, job: Int) -> (Int?, Int?) {
+  Scores { room, day, .. } = @model.jobs[job].scores
+  has_passed = day is some(date) and date < @today()
+  (if @retired.has(room) { none } else { room }, if has_passed { none } else { day })
+}
+
 fn Ledger.scored(self, jobs: [Int]) -> List<(Int, Int, Int, Int, Bool)> {
   jobs.map(job => {
     Scores { room, noise, tolerance, is_attended, .. } = @model.jobs[job].scores
@@ -101,8 +114,9 @@ fn Ledger.scored(self, jobs: [Int]) -> List<(Int, Int, Int, Int, Bool)> {
 pub fn Ledger.allows(self, who: Person, call: Call, screen: Ledger) -> Bool {
   next = @model.next
   match call {
-    :list(scores) =>
+    :list(scores) | :repeat(_, scores) =>
       @is_in_use(scores.room) and @is_fair_date(scores.day) and @still_to_run(who) < 200
+    :annotate(job, _) => who == @pages[job].owner
     :update(job, _, scores) => who == @pages[job].owner and @may_become(job, scores)
     :withdraw(job) => @may_move(who, job, screen) and @model.jobs[job].fate is :waiting
     :take_out(job) =>
@@ -191,6 +205,11 @@ pub fn Ledger.apply(edit self, who: Person, call: Call) {
       @model.jobs.push(Listing { owner: who.shown, scores, fate: :waiting })
       @pages.push(Page { owner: who, title: "Job", story: ["{who.shown} Listed"] })
     }
+    :repeat(job, scores) => {
+      @apply(who, :list(scores))
+      @pages[@pages.size - 1].notes = @notes_for(who, job) else ""
+    }
+    :annotate(job, notes) => @pages[job].notes = notes
     :update(job, title, scores) => {
       is_rescored = Scores { ..@model.jobs[job].scores, day: scores.day } != scores
       if is_rescored { @pages[job].story.push("{who.shown} Changed") }
