@@ -12,7 +12,9 @@ import ./agenda
 import ./away { Period }
 import ./board
 import ./catalog
+import ./copying
 import ./job_file
+import ./jobs { Details }
 import ./notes
 import ./planner { JobId }
 import ./roles { Role }
@@ -79,6 +81,12 @@ pub fn hidden_from_catalog(spy: Spy, query: Query) -> ProofOnly<Bool> fails noth
   spy.learns_nothing(db => catalog.page(db, spy.now, query))
 }
 
+pub fn hidden_from_copy_form(spy: Spy, id: JobId) -> ProofOnly<Bool> fails nothing {
+  claim result
+
+  spy.learns_nothing(db => copying.start(spy.user, db, spy.now, id))
+}
+
 pub fn hidden_from_job_file(spy: Spy, id: JobId) -> ProofOnly<Bool> fails nothing {
   claim result
 
@@ -130,6 +138,20 @@ pub fn hidden_from_a_guess(spy: Spy, tx: Tx, id: JobId, guess: Edit<NotesText>) 
 
     // allow(lost-edit): only the reply is compared.
     notes.save(spy.user, edit draft, edit draft_tx, id, guess)
+  })
+}
+
+// A copy is the spy's own job, so they can read whatever notes it starts with.
+pub fn hidden_from_a_copy(spy: Spy, tx: Tx, id: JobId, details: Details) -> ProofOnly<Bool>
+    fails nothing {
+  claim result
+
+  spy.learns_nothing(db => {
+    var draft = copy db, draft_tx = copy tx
+
+    // allow(lost-edit): only the replies are compared.
+    own = copying.add(spy.user, edit draft, edit draft_tx, id, details)
+    (own, notes.get(spy.user, draft, own))
   })
 }
 

@@ -31,7 +31,9 @@ view CopyJobScreen(id: Int) at "/jobs/{id}/copy" in Shell {
     if @original.gets_notes {
       <p>"The copy is a new job of yours. It starts with the original's private notes."</p>
     } else {
-      <p>"The copy is a new job of yours. It starts with no notes, since the original's are private."</p>
+      <p>
+        "The copy is a new job of yours. It starts with no notes, since the original's are private."
+      </p>
     }
   </hgroup>
   <NewJobForm building={@building} original={@original}/>
