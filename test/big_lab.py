@@ -16,6 +16,7 @@ import uuid
 ROOMS, PEOPLE, JOBS_EACH, ABSENCES_EACH = 20, 15, 200, 20
 PORT = int(os.environ["PORT"])
 PASSWORD = "a-long-password"
+LONGEST_NOTES = "\N{STUDIO MICROPHONE}" * 4_000
 
 
 class Client:
@@ -80,6 +81,14 @@ def go_away(client, draw):
     return spans
 
 
+def copy_with_notes(client, original, details):
+    client.call("notes/save", id=original, change={"was": "", "now": LONGEST_NOTES})
+    assert client.call("copying/start", id=original)["gets_notes"]
+    number = client.call("copying/add", original=original, details=details)
+    assert client.call("notes/get", id=number) == LONGEST_NOTES
+    return number
+
+
 def fill():
     draw = random.Random(1)
     losses, jobs, absences = {}, {}, {}
@@ -90,10 +99,15 @@ def fill():
             client.call("rooms/set_loss", **{"from": a, "to": b, "change": {"now": losses[a, b]}})
     for person in range(PEOPLE):
         with server_with_admin(person) as client:
-            for _ in range(JOBS_EACH):
+            for count in range(JOBS_EACH):
                 job = {"room": draw.choice(rooms), "noise": draw.randint(0, 100), "tolerance": draw.randint(0, 100)}
                 job["is_attended"] = draw.random() < 0.7
-                jobs[client.call("jobs/add", details={"title": "A job", **job})] = {"person": person, **job}
+                details = {"title": "A job", **job}
+                if count % 2 == 0:
+                    number = client.call("jobs/add", details=details)
+                else:
+                    number = copy_with_notes(client, number, details)
+                jobs[number] = {"person": person, **job}
             absences[person] = go_away(client, draw)
     return losses, jobs, absences
 
