@@ -1,6 +1,6 @@
 # Loud Jobs and Quiet Jobs
 
-A work planner for an acoustics lab. Researchers list jobs with a room, a noise score and a tolerance, and a manager enters the noise that's lost between rooms. The app proposes the earliest half-day session for each job, oldest first, and names the conflict behind each wait. It never needs one person in two rooms at once, and plans around the time away that people enter. The manager confirms sessions, and researchers mark their jobs finished or as needing another try.
+A work planner for an acoustics lab. Researchers list jobs with a room, a noise score and a tolerance, and a manager enters the noise that's lost between rooms. The app proposes the earliest half-day session for each job, oldest first, and names the conflict behind each wait. It never needs one person in two rooms at once, and plans around the time away that people enter. The manager confirms sessions, and researchers mark their jobs finished or as needing another try. Anyone can copy a job to run it again.
 
 [SPEC.md](SPEC.md) is the brief, and [NOTES.md](NOTES.md) has the lab's rules.
 
@@ -46,7 +46,11 @@ For what people are told and can decide (src/waits.stet, src/job_file.stet, src/
 - Confirm books just the jobs and scores that the manager's page sends. It's accepted if, and only if, those are what the plan proposes and there's at least one. Reopen moves just the jobs that it sends. That those are the ones on the screen is only tested.
 - Saving an absence saves the sessions that were sent, and takes out just the jobs that the form sends, each with its entry. It's only accepted if those are all of that person's confirmed jobs in those sessions. That the form shows those jobs is only tested. Cancelling an absence changes no job.
 
-Only a job's researcher and the managers can open its saved notes, and only the person who's away and the managers can open an absence's reason (src/access.stet). For anyone else, the notes and the reason make no difference to the reply of any query in src/privacy.stet, which lists those that read the lab today, or of an attempt to save notes.
+For a copy (src/copying.stet):
+- Saving it lists one waiting job of that person's, with the details that were sent and one history entry, or else changes nothing. No other job, the original included, has its stage, confirmed session, scores, notes or history changed.
+- It gets the original's notes, as they are then, if that person is its researcher or a manager. Anyone else's copy is given none.
+
+Only a job's researcher and the managers can open its saved notes, and only the person who's away and the managers can open an absence's reason (src/access.stet). For anyone else, the notes and the reason make no difference to the reply of any query in src/privacy.stet, which lists those that read the lab today, or of an attempt to save notes or to copy a job, or to that copy's notes.
 
 The proofs take the store, the sign-in code and the time zones on trust, and don't show that a call ends or never panics. They stop at the server's replies, and say nothing of timing. Those about changes don't vouch for data that an earlier release saved. A start tests that for clashes, closed sessions, absences and retired rooms, but not for its history, for a room that was booked again after a report, for people who share a name, or for someone who has over 200 jobs.
 
@@ -57,8 +61,9 @@ These aren't proved, but a change that breaks one saves nothing.
 - One person's absences don't overlap, and each absence is of someone who has an account or an invitation.
 
 ## What's only tested
-- That each allowed call succeeds, and each other is refused without a server error. src/drawn_calls.tests plays drawn mixes of listing, editing, withdrawing, confirming, taking out, reopening, reporting, new losses, retired rooms, closures, new hours, absences, cancellations, stale screens, restarts and passing time. After each call, it compares the server with a model.
+- That each allowed call succeeds, and each other is refused without a server error. src/drawn_calls.tests plays drawn mixes of listing, copying, editing, writing notes, withdrawing, confirming, taking out, reopening, reporting, new losses, retired rooms, closures, new hours, absences, cancellations, stale screens, restarts and passing time. After each call, it compares the server with a model.
 - A conflict's sums, the closures and the date that a wait mentions, and what each job hears. src/schedule.tests compares those with a slow model, on drawn labs.
+- What a copy's form starts with, that a copy is refused just when a new job would be, and that it leaves the original's proposed session alone.
 - The jobs that the week's plan and a person's own lists show, and the details on each job's card.
 - Which absences Away lists and in what order, who a session says is away, and that a person and the managers do get the reason.
 - That a name is refused just when someone else has it, the words of that refusal, and the name that a new admin gets. src/drawn_names.tests compares those with a plain list of accounts.
