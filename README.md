@@ -18,41 +18,53 @@ Nobody can take a name that someone else has, ignoring case, extra spaces and in
     stet accept             # records the saved types, after they change
 
 ## What's proved
-For every mutation, including any that's added later (src/rules.stet):
-- Jobs that are confirmed for one session are in different rooms, and each one's noise, less the loss, is within the other's tolerance. For confirming, that follows from the planner's proof. A new loss is checked on every call, and refused if it would cause a clash.
+A job's *scores* are its room, its noise, its tolerance and whether it's *attended*, which means that its researcher has to be in the room. Its *date* is the day that it can't run before. To *report* on a job is to mark it finished or as needing another try.
+
+For every change to the saved data, including any kind that's added later (src/rules.stet):
+- Jobs that are confirmed for one session are in different rooms, and each one's noise, less the loss, is within the other's tolerance. A new loss is checked on every call, and refused if it would break that. A job that has been reported on no longer counts.
 - Nobody has two attended jobs confirmed for one session, and no job is confirmed for a session that its researcher is away for.
-- Nothing is confirmed for a session that has been reported on, whatever the hours become, so no two jobs are ever confirmed or reported for the same room and session. A job that has been reported on no longer holds back a new loss.
+- Once a job has been reported on, nothing more is confirmed for its session, whatever the hours become. So no room is booked twice for one session.
 - A job is confirmed or taken out only before its session begins, and reported on only after. A finished or withdrawn job stays that way, and a closed session has no confirmed jobs.
-- No change, such as new hours or a new zone, puts a session that has begun with confirmed jobs ahead of the clock again. New hours are checked on every call, and refused if they would.
-- A confirmed job's room, scores, tick and date don't change.
-- Only a manager confirms a job, moves someone else's, or changes the rooms, the losses or the calendar.
+- A session that has begun with confirmed jobs stays begun. New hours or a new zone are checked on every call, and refused if they would undo that.
+- A confirmed job's scores and date don't change.
+- Only a manager confirms a job, or changes the rooms, the losses or the calendar. Only a manager withdraws, takes out or reports on someone else's job.
 - Only its researcher edits a job or writes its notes. No job is deleted or changes hands, and a new one is numbered after all the others.
-- Listing a job, changing its room, scores or tick, and each later step add one entry to its history, which describes that change and has its author and its time. No other entry is added, and none is rewritten.
+- Listing, changing the scores of, confirming, taking out, reporting on or withdrawing a job adds one entry to its history, which records that change, who made it and when. No other entry is added, and none is rewritten.
 - No change raises the number of one person's waiting and confirmed jobs to more than 200.
-- Only that person or a manager enters or cancels an absence. It's entered before its first session begins, and never edited. It's only removed before its last session begins, or along with that person's name, as when their invitation is deleted. Its reason is saved as that person's, and goes when it does.
-- Nobody takes, or is given, a name that someone else has. Which spellings count as one name is only tested.
+- Only the person who's away, or a manager, enters or cancels an absence. It's entered before its first session begins, and never edited. It's only removed before its last session begins, or along with that person, as when their invitation is deleted. Its reason is saved as that person's, and is removed with it.
+- Nobody takes, or is given, a name that someone else has. Which spellings count as one name is only tested, and some invisible characters get past it ([REVIEWS.md](REVIEWS.md)).
+
+Those rules are about what's saved. That an edit, a report, a loss, a closure or new hours are saved just as they were entered is only tested.
 
 For the plan, given any saved jobs and absences (src/schedule.stet, src/planner.stet and src/calendar.stet):
 - The queue has every waiting job and no other, oldest first.
 - Each job gets the earliest open session that hasn't begun, isn't before its date, that its researcher isn't away for, and that it can share with the confirmed jobs and the older ones. No confirmed job moves.
-- No attended job is proposed for a session that has another attended job of that person's. The conflict is "Same person" just when the two jobs' rooms and noise would allow it.
+- No attended job is proposed for a session that has another attended job of that person's. The conflict is "Same person" just when the two jobs' rooms and noise would have let them share.
 - A job only passes over an open session that it's ready for if its researcher is away, or a confirmed or an older job there clashes with it.
-- A session is open on a weekday, unless a manager has said otherwise. It has begun once the lab's clock shows its start, or it or a later one has been reported on. Only the last one to begin is ever under way.
+- A session is open on a weekday and closed at a weekend, unless a manager has said otherwise. It has begun once the lab's clock shows its start, or a job in it or in a later session has been reported on.
 
 For what people are told and can decide (src/waits.stet, src/job_file.stet, src/session_file.stet, src/confirming.stet and src/away.stet):
-- The queue, a job's screen and the forecast give the planner's session, and count every conflict on the way, but none in a session that the researcher is away for. A job's screen names them all, and the others name the earliest. Each has the right job's number, session and kind of clash. Their order and titles are only tested, as is that the forecast doesn't name one twice.
-- Each of those waits names an absence for every open session on the way that the researcher is away for, and names only absences of theirs that cover such a session. Their order and the person's name are only tested.
-- "Kept out" counts just the jobs that pass over a session while their researcher isn't away. For the oldest 20, it names just the jobs that kept each one out.
-- Confirm books just the jobs and scores that the manager's page sends. It's accepted if, and only if, those are what the plan proposes and there's at least one. Reopen moves just the jobs that it sends. That those are the ones on the screen is only tested.
-- Saving an absence saves the sessions that were sent, and takes out just the jobs that the form sends, each with its entry. It's only accepted if those are all of that person's confirmed jobs in those sessions. That the form shows those jobs is only tested. Cancelling an absence changes no job.
+- A waiting job's *wait* is shown in the queue, under "Why this session" on its screen, and under "Where it would go" on a job's form. It gives the planner's session, and counts every conflict on the way there, leaving out sessions that the researcher is away for.
+- A job's screen names all of those conflicts, and the queue and the form name the earliest. Each has the right job's number, session and kind of clash. Their order and titles are only tested, as is that the form doesn't name one twice.
+- A wait names just those of the researcher's absences that cover an open session on the way. Their order and the person's name are only tested.
+- A session's "Kept out" counts just the jobs that pass over it while their researcher isn't away. For the oldest 20, it names just the jobs that kept each one out.
+- Confirm books just the jobs and scores that the manager's page sends. It's accepted if, and only if, those are what the plan proposes and there's at least one. Reopen moves just the jobs that the page sends.
+- Saving an absence saves the sessions that the form sends, and takes out just the jobs that it sends, each with a history entry. It's only accepted if those are all of that person's confirmed jobs in those sessions. Cancelling an absence changes no saved job.
+
+That the page sends the same jobs that it shows is only tested. So is a job's session wherever else it's shown, including the week's plan and the "Session" at the top of a job's screen.
 
 For a copy (src/copying.stet):
 - Saving it lists one waiting job of that person's, with the details that were sent and one history entry, or else changes nothing. No other job, the original included, has its stage, confirmed session, scores, notes or history changed.
 - It gets the original's notes, as they are then, if that person is its researcher or a manager. Anyone else's copy is given none.
 
-Only a job's researcher and the managers can open its saved notes, and only the person who's away and the managers can open an absence's reason (src/access.stet). For anyone else, the notes and the reason make no difference to the reply of any query in src/privacy.stet, which lists those that read the lab today, or of an attempt to save notes or to copy a job, or to that copy's notes.
+For what's private (src/access.stet and src/privacy.stet):
+- Only a job's researcher and the managers can open its notes. The notes on a manager's copy are that manager's own, even if they're later demoted.
+- Only the person who's away and the managers can open an absence's reason.
+- Nobody else learns anything of those notes or reasons by reading the lab, trying to save notes or copying a job. A query that's added later isn't covered until it's listed in src/privacy.stet.
 
-The proofs take the store, the sign-in code and the time zones on trust, and don't show that a call ends or never panics. They stop at the server's replies, and say nothing of timing. Those about changes don't vouch for data that an earlier release saved. A start tests that for clashes, closed sessions, absences and retired rooms, but not for its history, for a room that was booked again after a report, for people who share a name, or for someone who has over 200 jobs.
+The proofs take the store, the sign-in code and the time zones on trust, and don't show that a call ends or never panics. They stop at the server's replies, and say nothing of timing.
+
+The proofs about changes don't vouch for data that an earlier release saved. When the server starts, it checks that data for confirmed jobs that clash or are in a closed session or an absence, and for jobs still to run in a retired room. It doesn't check the history, or look for a room that was booked again after a report, people who share a name, or someone who has over 200 jobs.
 
 ## What's checked on every change
 These aren't proved, but a change that breaks one saves nothing.
@@ -64,14 +76,14 @@ These aren't proved, but a change that breaks one saves nothing.
 - That each allowed call succeeds, and each other is refused without a server error. src/drawn_calls.tests plays drawn mixes of listing, copying, editing, writing notes, withdrawing, confirming, taking out, reopening, reporting, new losses, retired rooms, closures, new hours, absences, cancellations, stale screens, restarts and passing time. After each call, it compares the server with a model.
 - A conflict's sums, the closures and the date that a wait mentions, and what each job hears. src/schedule.tests compares those with a slow model, on drawn labs.
 - What a copy's form starts with, that a copy is refused just when a new job would be, and that it leaves the original's proposed session alone.
-- The jobs that the week's plan and a person's own lists show, and the details on each job's card.
+- The jobs that the week's plan and a person's own lists show, the details on each job's card, and whether a session is shown as under way or over.
 - Which absences Away lists and in what order, who a session says is away, and that a person and the managers do get the reason.
 - That a name is refused just when someone else has it, the words of that refusal, and the name that a new admin gets. src/drawn_names.tests compares those with a plain list of accounts.
 - What time it is in the lab's zone, that the end of summer time brings back no session, the limit of a year ahead, and that no two rooms have one name.
 - That visitors see nothing, who may invite people and give out roles, and that no reply gives a researcher someone else's email address. Also that no other mutation gives away a job's notes or an absence's reason.
 - That a job is refused just at the limit of 200, and that the limit refuses nothing else. Also that older data opens with more, or with two people who have one name, and that its jobs are unattended.
 - Calls at the same time, lost replies and restarts.
-- Everything on the page, and the wording of each conflict. src/interruptions.tests leaves the forms for jobs, rooms, sessions and absences half typed while the lab changes.
+- Everything on the page, and the wording of each conflict and history entry. src/interruptions.tests leaves the forms for jobs, rooms, sessions and absences half typed while the lab changes.
 
 The plan is worked out afresh for each query, in time that grows with the square of the queue. Reading a queue of 3,000 waiting jobs, which takes at least 15 people, took 0.25 s with 20 absences each. Each wait names all of its absences, so with a separate one for everyone in every session of the year ahead, the server took 0.45 s.
 
