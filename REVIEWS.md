@@ -28,3 +28,27 @@ Each of these was seen, and may be what you want.
 6. **A lost reply and then a reload can lead to two copies.** Ann changes a copy's noise to 5 and saves. The reply is lost, and she reloads. The copy is listed, but she gets the form again, with the original's noise of 70 and "your text may not have been saved". Saving that lists a second copy, with 70.
 7. **A disabled person's jobs keep their sessions** (in NOTES.md). After Ann is disabled, her job is still proposed and keeps Bo's waiting. The queue doesn't say that she's gone.
 8. **Letters that only look alike make another name** (in README.md). Bo can be "Mia" with a Cyrillic "а". Full-width "Ｍｉａ" is accepted too.
+
+## 2027-01-09, of 84bba42
+No new bug was found. This looked where the review above didn't. No code has changed since that one, so its bug and its questions are still open.
+
+### What was tried
+- **Upgrades:** data that 0b1c271 and 6e39280 saved, opened by this release, with their pages still open. Jobs, notes, history, rooms, people, sign-ins and an unused invitation were all kept. The old pages' saves were refused as out of date, and the old servers wouldn't start on the new data.
+- **Accounts:** invitations that were sent again, expired, disabled or deleted, odd addresses, an old reset link, and ADMIN_EMAIL naming a member. Two admins demoted each other at once, 60 times, and one was always left. A mail relay refused some addresses, deferred others, and was down until after a restart.
+- **The built page, in Chromium:** half-typed dates, odd numbers as losses, markup in titles and notes, leaving unsaved notes, and two tabs on one job's notes. Also signing out or losing a session on a shared computer, plain http on a local name, searching and paging both tables, 40 rooms, and scrolling through a queue of 150 at two widths. In scenes, two managers edited the hours, and one loss, at once.
+- **Size:** 30,000 withdrawn jobs and 3,000 waiting ones. With the queue open in 15 people's tabs, a save was answered at once, and an edit reached every tab within 3 s. All 384 sessions were then confirmed, and a year's absence took out one person's 200 jobs.
+- **The data folder:** reached through a link, missing, in use by another server, and with each of the store's files cut short. No loss went unreported.
+
+Backups weren't tried, since `stet deploy docker`, which makes out/backup, needs a tool that wasn't installed.
+
+### For the owner to decide
+Each of these was seen, and may be what you want.
+1. **A disabled admin's invitations still work.** Eve, an admin, invites "Sam" as an admin, at an address of her choice. Another admin then disables her. Sam's link still sets a password, and Sam reads Ann's private notes and disables the first admin. People lists Sam as "admin, invited", but doesn't say who invited him. So removing an admin also means checking every invitation.
+2. **A long closure can only be undone a session at a time.** Mia closes Mon 1 Mar, afternoon, through 3 Dec where she meant 3 Mar. It's saved with no warning, and Ann's job moves to 6 Dec. Putting that right takes "Open this session" on 394 separate screens.
+3. **An invitation that can't be delivered looks as if it was sent.** When the relay refuses the address, or can't take one such as josé@example.com, Invite succeeds and the person is listed as invited. Only the server's log says that the mail was given up on. An expired invitation is also listed like any other.
+4. **Searching Away for a date finds nothing.** With Ann away on "Tue 12 Jan", searching for "12 Jan" or "Jan" gives "No results", which can read as nobody being away then. The box just says "Search", and only finds names and reasons.
+5. **A forgotten report holds up a corrected loss** (in NOTES.md). Two jobs shared a session eight days ago, and nobody reported on them. Mia's new loss of 20, in place of 40, is refused until one is reported on, and new jobs are still paired by 40. The refusal first suggests taking one out, which can't be done by then.
+6. **A confirmed job can be retitled with no trace.** After Mia confirms Fan, Ann calls it "Shotgun". Its scores are locked, but its history now reads as if Mia had confirmed Shotgun.
+7. **Two noisy neighbors don't add up** (in NOTES.md). Mic tolerates 30, and gets 30 from each of two jobs. All three share a session, whose screen names only one: "Hears 30 from #1 Fan, with 0 to spare."
+8. **A slow server clock books sessions that have begun** (in README.md). At 14:00, with the clock two hours behind, Mia can confirm that afternoon for a job that was listed at 14:00. Once the clock is right, it needs a report.
+9. **Look-alikes from the first release stay** (README.md says so of people). After the upgrade, Ann and "ann" both keep their names, and the job form offers two rooms that both read "Reverb". The start isn't refused, and a manager can rename the room but not the person.
