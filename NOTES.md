@@ -1,8 +1,7 @@
 # Notes
 
 ## Open questions
-- **Should a copy of a colleague's job have its notes?** "Copy a job" says that a copy starts with the original's notes, and that anyone may copy any job. But notes are seen only by the job's researcher and the managers, and the copy's owner would read them. So that rule wins: a researcher's copy of someone else's job starts with no notes, and the form says so. Sharing a rig's set-up with the lab would need notes that aren't private.
-- **Should a manager's copy of someone else's job have its notes?** It does, since they may read them. They're then the notes of the manager's own job, so that person can still read them if they stop being a manager.
+None.
 
 ## Rules that must always hold
 Sharing a session
@@ -35,6 +34,8 @@ Who may see and do what
 Copying a job
 - Copying never changes the original: its stage, its session, its scores, its notes or its history.
 - One save lists one whole copy, or nothing.
+- A researcher's copy of someone else's job starts with no notes, and the form says so.
+- A manager's copy of someone else's job starts with its notes. They're then the notes of the manager's own job, so that person can still read them if they stop being a manager.
 
 ## Other rules that a user would notice
 - Noise, tolerance and loss are whole points from 0 to 100. A loss is the same in both directions.
