@@ -26,6 +26,7 @@ Who may see and do what
 - An **admin** is a manager who also gives out roles.
 - A job's private notes are seen only by its researcher and the managers, and nobody else gets them by copying it. Email addresses are seen only by managers.
 - Only that person and the managers can enter or cancel an absence, or learn its reason.
+- Once someone is disabled or demoted, no invitation that they were the last to send can be accepted.
 - Nobody can take, or be given, a name that someone else has.
 - No change raises the number of one person's waiting and confirmed jobs to more than 200, whatever their role.
 - A job is never deleted or handed to someone else, and its history is never rewritten.
@@ -72,6 +73,8 @@ Copying a job
 - A wait names each absence that covers an open session that the job passed over. The job has no conflicts in those sessions, and isn't among their "Kept out".
 - Every wait gives its date, its closures and its absences before its conflicts.
 - A manager can enter an absence for an invited or a disabled person too. Deleting an invitation deletes that person's absences.
+- Disabling or demoting someone deletes each unaccepted invitation that they were the last to send, just as Delete does. An admin who becomes a manager is demoted, and enabling or promoting them again brings none back. Accounts that were accepted stay.
+- People says who last sent each unaccepted invitation. Changing an invited person's role, or their asking for a new link, isn't sending it.
 - People's names are compared as rooms' are. A change of name or an invitation that asks for someone else's is refused at the name's field, with "Someone here is already called Mia.", spelled as its holder wrote it. It saves and mails nothing.
 - Invited and disabled accounts hold their names. A name is free again once its holder takes another, or their invitation is deleted. The plan and the history show today's names.
 - Your own name is never in your way, in any spelling, and nor is an invited person's when their invitation is sent again. So two people who were saved with one name keep it until one of them changes it.

@@ -11,6 +11,8 @@ It's written in Stet. Its tests and `stet run --watch` need Node 22.15 or later,
 
 Sign in at http://127.0.0.1:8081, add the rooms and their losses, set the lab's hours, and invite people. With no mail settings, each invitation's link is printed in the terminal. The server also starts with no settings at all, but nobody can sign in until there's an admin. Any admin can demote or disable another.
 
+Disabling or demoting someone deletes the unaccepted invitations that they were the last to send, and People says who sent each. That has two limits, so look through People when someone leaves. An account that has been accepted stays, whoever invited it. So does an invitation from a release that didn't record senders, which People lists with no sender until it's sent again.
+
 Nobody can take a name that someone else has, ignoring case, extra spaces and invisible characters. Letters from other alphabets that only look alike aren't caught, so "Mia" with a Cyrillic "а" counts as another name.
 
     stet prove              # proves the claims
@@ -70,6 +72,7 @@ The proofs about changes don't vouch for data that an earlier release saved. Whe
 These aren't proved, but a change that breaks one saves nothing.
 - A job that's still to run has a room that's in use.
 - Only a manager sets someone else's name.
+- An unaccepted invitation's sender, if it has one, is a manager or an admin who isn't disabled.
 - One person's absences don't overlap, and each absence is of someone who has an account or an invitation.
 
 ## What's only tested
@@ -79,6 +82,7 @@ These aren't proved, but a change that breaks one saves nothing.
 - The jobs that the week's plan and a person's own lists show, the details on each job's card, and whether a session is shown as under way or over.
 - Which absences Away lists and in what order, who a session says is away, and that a person and the managers do get the reason.
 - That a name is refused just when someone else has it, the words of that refusal, and the name that a new admin gets. src/drawn_names.tests compares those with a plain list of accounts.
+- That disabling or demoting someone deletes just the unaccepted invitations that they last sent, and which links then work. src/drawn_invitations.tests compares those, and the senders that People gives, with a plain list of accounts.
 - What time it is in the lab's zone, that the end of summer time brings back no session, the limit of a year ahead, and that no two rooms have one name.
 - That visitors see nothing, who may invite people and give out roles, and that no reply gives a researcher someone else's email address. Also that no other mutation gives away a job's notes or an absence's reason.
 - That a job is refused just at the limit of 200, and that the limit refuses nothing else. Also that older data opens with more, or with two people who have one name, and that its jobs are unattended.
@@ -101,7 +105,7 @@ Stet's pages are experimental.
 
 **The server's clock has to be right,** since it decides which sessions have begun. While it's ahead, sessions begin early, so they can't be confirmed, and their jobs can be reported on before they've run. One such report leaves that job's session, and every one before it, begun for good. Putting the clock right doesn't undo that: jobs can only be planned for later sessions, however far off those are, unless you restore a backup from before the report. While the clock is behind, jobs are placed in sessions that have really passed.
 
-**A release from before attended jobs and absences can't read the data that this one saves.** Take a backup before you upgrade, if you may need to go back.
+**A release from before invitations had senders can't read the data that this one saves.** Take a backup before you upgrade, if you may need to go back.
 
 For a hosting service, run `stet release --verify --target x86_64-linux-gnu` and then `stet deploy docker`, which adds a Dockerfile and out/backup. Ship everything in out/, and give it these settings. `stet doc DEPLOY BACKUPS` has the rest.
 - HOST=0.0.0.0 serves other machines, and PORT is 8080 by default. HOSTS lists the names that people call it by, separated by commas, such as notes.example.com or a router's nas.lan or nas.fritz.box. The server refuses any other, apart from an address or a local name such as localhost.

@@ -67,8 +67,10 @@ test "a link works until it's used, replaced or deleted, or its sender is disabl
       }
 
       listed = admin.send(Server.people.list()).filter(it => it.name != "Admin")
-      expect listed.map(it => (copy it.name, it.is_invited)).sorted()
-        == accounts.map((who, held) => (copy who, held.pending is not none)).sorted()
+      expect listed.map(it => (copy it.name, it.is_invited, it.invited_by else "")).sorted()
+        == accounts
+          .map((who, held) => (copy who, held.pending is not none, held.pending?.sender else ""))
+          .sorted()
     }
 
     for link in 0..codes.size { follow(edit accounts, codes, link) }

@@ -10,6 +10,7 @@ import server/compression
 import server/config
 import server/earlier_pages
 import server/http
+import server/members
 import server/private_rows
 import server/saved_state
 import ./access
@@ -25,6 +26,10 @@ claim never uses private_rows.read_as except [access.read_private]
 
 // All other code asks this function which sessions have begun, since it knows about the reports.
 claim never uses calendar.Calendar.time_at except [state.State.clock]
+
+// Only these take away someone's place, since they also delete the invitations that the person sent.
+claim never uses members.disable except [people.set_disabled]
+claim never uses members.set_role except [people.set_role, people.Invitation.save]
 
 fn main() {
   system.private_file_modes()  // so that this machine's other users can't read what it saves

@@ -1,12 +1,12 @@
 // Data from a release that let people share a name and list any number of jobs, and that knew
-// nothing of who has to be in a room.
+// nothing of who has to be in a room, or who sent an invitation.
 import time { Date }
 import server/members
 import server/password_reset
 import server/private_rows { Private }
 import server/rules
 import server/saved_state
-import server/scenarios { main_host, start }
+import server/scenarios { TestClient, main_host, start }
 import server/store
 import ../share/noise { Losses, Points, RoomId }
 import ../share/slots { slot_at }
@@ -18,8 +18,9 @@ import ./jobs
 import ./lab { anechoic, booth, first_session, proposed, reverb, seen_job, session, set_attended }
 import ./main { play }
 import ./names { everyone, invite, rename }
-import ./people { invited }
+import ./people { id_of, invited }
 import ./planner { JobId }
+import ./roles { Role }
 import ./state { Notes, Room, Status, UserName }
 
 data OlderSound { room: RoomId, noise: Points, tolerance: Points }
@@ -60,16 +61,36 @@ const older_database = saved_state.Database<OlderState>.new()
 // Starts the server on a lab where Ann has these jobs, and two people are called Bo. A second Ann
 // has been invited.
 fn start_on_older_data(anns_jobs: [(RoomId, Status)]) {
+  start_on_older_lab(
+    [("ann", "Ann", :researcher), ("bo", "Bo", :researcher), ("lund", "Bo", :researcher)],
+    guests_name: "Ann",
+    anns_jobs: anns_jobs,
+  )
+}
+
+// Each account has the start of its email address, and a name. The guest is lee@example.com.
+fn start_on_older_lab(
+  accounts: [(Str, Str, Role)],
+  guests_name: Str,
+  anns_jobs: [(RoomId, Status)] = [],
+) {
   main_host().run_function(() => {
     with saved_state.Store = older_database.open_in("older", state.store_options) {
       password = members.hash_password("a-password", older_database)
       older_database.change(rules.no_caller(), (db, tx) => {
-        for (who, name) in [("ann", "Ann"), ("bo", "Bo"), ("lund", "Bo")] {
+        for (who, name, role) in accounts {
           member = members.add_account(edit tx, "{who}@example.com", password, older_database)
           members.confirm_address(
             edit tx,
             member.id,
             member.name,
+            members.allowed_by_app(),
+            older_database,
+          )
+          members.set_role(
+            edit tx,
+            member.id,
+            role.rank(),
             members.allowed_by_app(),
             older_database,
           )
@@ -83,7 +104,7 @@ fn start_on_older_data(anns_jobs: [(RoomId, Status)]) {
           members.allowed_by_app(),
           older_database,
         )
-        db.names.put(guest.id, "Ann")
+        db.names.put(guest.id, guests_name)
       })
 
       older_database.close()
@@ -163,4 +184,21 @@ test "older jobs are unattended, so their plan stays as it was until they're tic
     set_attended(ann, JobId(4), true)
     expect proposed(ann) == ["Fan: Tue 2 Mar, morning", "Fan: Tue 2 Mar, afternoon"]
   })
+}
+
+test "an older invitation has no sender, so disabling whoever sent it doesn't delete it"
+    with scenarios {
+  play(() => {
+    start_on_older_lab([("eve", "Eve", :admin)], guests_name: "Sam")
+    admin = signed_in("admin")
+    admin.send(Server.people.set_disabled(id_of(admin, "eve"), true))
+    expect invitations(admin) == [("Sam", none)]
+    invite(admin, "Sam", "lee@example.com")
+    expect invitations(admin) == [("Sam", "Admin")]
+  })
+}
+
+fn invitations(manager: TestClient) -> List<(Text, Text?)> {
+  everybody = manager.send(Server.people.list())
+  everybody.filter(it => it.is_invited).map(it => (copy it.name, copy it.invited_by))
 }

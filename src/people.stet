@@ -40,12 +40,14 @@ fn free_admin_name(db: State) -> UserName {
   name
 }
 
+// `invited_by` is the name of whoever last sent an invitation that's still to be accepted.
 pub data Person {
   key id: Text,
   name: Text,
   email: Text,
   role: Role,
   is_invited: Bool,
+  invited_by: Text?,
   is_disabled: Bool,
   may_change: Bool,
 }
@@ -57,11 +59,14 @@ export query list(staff: Staff) -> List<Person> {
     email: member.name,
     role: roles.with_rank(member.role),
     is_invited: member.invited,
+    invited_by: if member.invited { sender_of(database.state(), member.id) } else { none },
     is_disabled: member.disabled,
     may_change: member.role < staff.role
       or (member.role == staff.role and staff.role >= Role.admin.rank() and member.id != staff.id),
   })
 }
+
+fn sender_of(db: State, id: Str) -> Text? { account.name_of(db, try db.senders.get(id)) }
 
 // Adds a member, and mails them a link. Until they've used it, inviting them again sends a new one.
 // Checking the mail settings needs a port, which a transaction can't use. So this returns `After`,
@@ -79,6 +84,7 @@ Invitation is backend.Change {
     member = password_reset.invite(edit tx, @email, members.as_staff(staff), database)
     members.set_role(edit tx, member.id, @role.rank(), members.as_staff(staff), database)
     account.set_name(edit db, member.id, @name)
+    db.senders.put(member.id, staff.id)
   }
 }
 
@@ -87,26 +93,39 @@ Invitation is backend.Change {
 export mutation withdraw(staff: Staff, edit db: State, edit tx: Tx, id: Text) {
   members.withdraw_invitation(edit tx, id, members.as_staff(staff), database)
   db.names.remove(id)
+  db.senders.remove(id)
   for absence_id in db.absences.all_with_key(it => it.person, id).keys() {
     db.remove_absence(absence_id)
   }
 }
 
-export mutation set_role(staff: Staff, edit _db: State, edit tx: Tx, id: Text, role: Role) {
+// Otherwise someone could keep a way back in, by inviting an address of their own.
+fn withdraw_sent_by(staff: Staff, edit db: State, edit tx: Tx, sender_id: Text) {
+  for id in db.senders.all().keys() {
+    if db.senders.get(id) == sender_id and tx.members.get(id)?.invited == true {
+      withdraw(staff, edit db, edit tx, id)
+    }
+  }
+}
+
+export mutation set_role(staff: Staff, edit db: State, edit tx: Tx, id: Text, role: Role) {
   roles.check_at_least(staff.role, :admin)
+  is_demoted = tx.members.get(id) is some(member) and role.rank() < member.role
   members.set_role(edit tx, id, role.rank(), members.as_staff(staff), database)
+  if is_demoted { withdraw_sent_by(staff, edit db, edit tx, id) }
 }
 
 // For someone who has left. They're signed out and can't sign in, and their rows stay.
 export mutation set_disabled(
   staff: Staff,
-  edit _db: State,
+  edit db: State,
   edit tx: Tx,
   id: Text,
   is_disabled: Bool,
 ) {
   if is_disabled {
     members.disable(edit tx, id, members.as_staff(staff), database)
+    withdraw_sent_by(staff, edit db, edit tx, id)
   } else {
     members.enable(edit tx, id, members.as_staff(staff), database)
   }

@@ -9,7 +9,8 @@ pub State is saved_state.Stored {
 
   fn rules(before: State, after: State, edit tx: saved_state.Tx) {
     // A new table won't compile until it's listed here.
-    State { names, rooms, losses, calendar, jobs, notes, history, absences, reasons } = after
+    State { names, rooms, losses, calendar, jobs, notes, history, absences, reasons, senders } =
+      after
     is_manager = tx.role >= Role.manager.rank()
 
     only_own_name = names.all_changes(before.names, (member_id, _, _) => member_id == tx.user_id)
@@ -24,6 +25,16 @@ pub State is saved_state.Stored {
 
     kept_names = tx.keeps_rule("nobody gets a name that someone else has", is_free)
     proved require kept_names
+
+    // This looks at every row, since a change to an account changes none of them.
+    is_vouched_for = senders.all().to_list().all(((id, sender_id)) => {
+      tx.members.get(id)?.invited == false
+        or (tx.members.get(sender_id) is some(sender)
+          and not sender.disabled
+          and sender.role >= Role.manager.rank())
+    })
+
+    tx.guard_rule("an invitation's sender can still invite people", is_vouched_for)
 
     is_same_lab = rooms.all_changes(before.rooms, (_, _, _) => false)
       and losses == before.losses

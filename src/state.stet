@@ -124,6 +124,10 @@ pub type State {
 
   // By the absence's id, if it has a reason.
   pub reasons: store.Table<Text, Private<Excuse>> = store.Table(),
+
+  // By user id, the id of whoever last sent that person's invitation. A row means nothing once
+  // they've accepted, and an earlier release's invitations have none.
+  pub senders: store.Table<Text, Text> = store.Table(),
 }
 
 pub State is store.Tables

@@ -83,6 +83,12 @@ fn broken_by_names(before: State, names: [(Str, Str)]) -> Text {
   })
 }
 
+// A fake Tx has no accounts, so nobody here can invite people.
+test "an invitation's sender can still invite people" {
+  expect broken_by("mia", db => db.senders.put("sam", "eve"))
+    == "an invitation's sender can still invite people"
+}
+
 test "only a manager sets up the lab" {
   rule = "only a manager sets up the lab"
   expect broken_by("mia", db => db.rooms.put(RoomId(9), Room { name: "Den" })) == ""

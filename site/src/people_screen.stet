@@ -46,6 +46,7 @@ view PersonRow(person: Person, is_admin: Bool) {
       <small>
         {person.role.name}
         if person.is_invited { ", invited" }
+        if person.invited_by is some(sender) { " by {sender}" }
       </small>
     </div>
     if person.may_change {
