@@ -1,11 +1,16 @@
 // A job's form, when the job is confirmed while someone is typing in it.
+import random { Rng }
 import test_tabs { BrowserTab, css }
+import time { Date }
 import server/scenarios { TestClient, becomes_true, wait }
+import ../share/noise { RoomId }
 import ./account { joined }
+import ./drawn_calls { one_of }
 import ./job_file
 import ./jobs { Details }
 import ./lab {
-  confirm_session, details, first_session, list_attended, list_job, open_lab, reverb, seen_job,
+  confirm_session, details, first_session, list_attended, list_job, open_lab, proposed, reverb,
+  seen_job,
 }
 import ./main { play }
 import ./planner { JobId }
@@ -75,4 +80,95 @@ test "Cancel discards a tick that can't be saved, and a new title alone still sa
     expect tab.texts(css("h1")) == ["Old fan Confirmed"]
     expect saved(ann) == Details { ..was, title: "Old fan" }
   })
+}
+
+type Step = enter | confirm_or_take_out | save
+
+test "Save either saves all that was typed, or is refused and keeps it in the form" (seed: u32)
+    with scenarios, test_tabs {
+  set_time_limit(2m)
+  play(() => {
+    (mia, ann) = (open_lab(), joined("Ann"))
+    id = list_job(ann, "Fan", reverb, 70, 60)
+    tab = ann.open_tab("/jobs/1/edit")
+    var rng = random.new(seed), was = saved(ann), typed = saved(ann), is_confirmed = false
+    for _ in 0..40 {
+      match one_of(edit rng, [Step.enter, :enter, :confirm_or_take_out, :save]) {
+        :enter => {
+          field = if is_confirmed { Field.title } else { one_of(edit rng, Field.all) }
+          enter(tab, edit typed, field, rng.between(1, 3))
+        }
+        :confirm_or_take_out => {
+          if is_confirmed {
+            mia.send(Server.jobs.take_out(seen_job(mia, id)))
+          } else {
+            confirm_session(mia, proposed(mia)[0].cut_text(": ").1 else panic("it has a session"))
+          }
+
+          is_confirmed = not is_confirmed
+          wait(3s)
+        }
+        :save => {
+          tab.click("Save")
+          if is_confirmed and Details { ..typed, title: was.title } != was {
+            expect tab.has_text(css(".form-error"), "so its room, scores and date are locked.")
+          } else {
+            was = typed
+            tab.click("Edit")
+          }
+
+          wait(1s)
+        }
+      }
+
+      expect saved(ann) == was and in_form(tab) == typed
+    }
+  })
+}
+
+type Field = title | room | noise | tolerance | tick | date
+
+fn enter(tab: BrowserTab, edit typed: Details, field: Field, choice: Int) {
+  match field {
+    :title => {
+      typed.title = "Fan {choice}"
+      tab.type("Title", typed.title)
+    }
+    :room => {
+      typed.room = RoomId(choice)
+      tab.type("Room", ["Anechoic", "Reverb", "Booth"][choice - 1])
+    }
+    :noise => {
+      typed.noise = 60 + 10 * choice
+      tab.type("Noise", "{typed.noise}")
+    }
+    :tolerance => {
+      typed.tolerance = 50 + 10 * choice
+      tab.type("Tolerance", "{typed.tolerance}")
+    }
+    :tick => {
+      typed.is_attended = not typed.is_attended
+      tab.click(tick)
+    }
+    :date => {
+      text = ["", "2027-03-03", "2027-03-04"][choice - 1]
+      typed.not_before = Date.parse(text)
+      tab.type("Not before", text)
+    }
+  }
+}
+
+fn in_form(tab: BrowserTab) -> Details {
+  Details {
+    title: tab.value("Title"),
+    room: RoomId(number_in(tab, "Room")),
+    noise: number_in(tab, "Noise"),
+    tolerance: number_in(tab, "Tolerance"),
+    is_attended: tab.is_checked(tick),
+    not_before: Date.parse(tab.value("Not before")),
+  }
+}
+
+fn number_in(tab: BrowserTab, field: Str) -> Int {
+  tab.value(field).to_int() else panic("it holds a number")
 }
