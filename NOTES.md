@@ -15,6 +15,7 @@ Sharing a session
 Confirmed sessions
 - Only a manager confirms a session, and they confirm just the jobs and scores that they were shown.
 - Nobody changes a job's room, noise, tolerance or tick while it's in a confirmed session. The tick counts as a score everywhere.
+- Save on a job's form never succeeds while dropping a change that was typed there.
 - Nothing is confirmed in a session that is closed, has begun or has been reported on.
 - A job is only marked finished, or as needing another try, once its session has begun. It's only taken out before then.
 - A confirmed session that has begun stays begun, whatever the hours or the zone become.
@@ -53,6 +54,7 @@ Copying a job
 - When summer time ends, the lab's clock stands still through the hour that's repeated.
 - A session can be confirmed or reopened until it begins, and not even a minute later. If it wasn't confirmed by then, its jobs move on to later ones, so that each gets a whole half-day.
 - A researcher may take their own job out of a confirmed session until it begins. They can then change its scores, and the manager has to confirm it again.
+- If a job is confirmed while its form is open, the form locks its room, scores and date as they were typed, and says so above the fields. If any of them was changed, or half typed, Save is refused and saves nothing, not even the title, until the job is taken out. Cancel discards the changes. A new title alone still saves.
 - A newer job that fits a confirmed session is proposed for it, and the manager confirms the addition.
 - A job can have a "not before" date, up to a year ahead. It's locked along with the scores.
 - A confirmed job stays in its session until someone reports on it, however long ago that was.

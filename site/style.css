@@ -17,6 +17,9 @@ h1 .badge { vertical-align: middle }
 .brand { white-space: nowrap }
 @media (48rem <= width < 64rem) { .shell > header nav svg, .me .wide-only { display: none } }
 
+/* On a phone, a refusal would otherwise be scrolled to a place behind the bottom bar. */
+.form-error { scroll-margin-bottom: 4.5rem }
+
 .session-link { color: var(--primary-text); text-decoration: none }
 .session-link:hover { text-decoration: underline }
 

@@ -98,11 +98,11 @@ test "the tick goes in the history, and is locked while its job is confirmed"
       "Hum: Tue 2 Mar, morning",
     ]
 
-    // A tick that can no longer be saved is put back.
+    // A tick that can no longer be saved stays in the form.
     tab.click("Edit")
     tab.click(tick)
     confirm_session(mia, first_session)
-    expect becomes_true(3s, () => tab.is_disabled(tick)) and not tab.is_checked(tick)
+    expect becomes_true(3s, () => tab.is_disabled(tick)) and tab.is_checked(tick)
     expect set_attended(ann, mic, true) fails e and e.message.contains("locked")
     expect set_attended(ann, fan, false) fails e and e.message.contains("locked")
 

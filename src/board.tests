@@ -84,7 +84,6 @@ test "an open form is locked when its job is confirmed, until the job is taken o
     _ = list_job(ann, "Fan", reverb, 50, 100)
     tab = ann.open_tab("/jobs/1/edit")
     tab.type("Title", "Big fan")
-    tab.type("Noise", "99")
     confirm_session(mia, first_session)
     expect becomes_true(3s, () => tab.is_disabled("Noise"))
     expect tab.value("Noise") == "50" and tab.is_disabled("Room") and tab.is_disabled("Tolerance")

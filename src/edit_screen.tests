@@ -45,6 +45,8 @@ test "a score that was typed before its job was confirmed is kept, and refused u
 
     tab.click("Save")
     expect tab.texts(css(".form-error")) == [locked] and tab.value("Noise") == "95"
+    refusal = tab.bounding_box(css(".form-error"))
+    expect refusal.y + refusal.height <= tab.bounding_box(css("header nav")).y
     expect saved(ann) == details("Fan", reverb, 70, 60)
 
     other_tab = ann.open_tab("/jobs/1")
@@ -79,6 +81,28 @@ test "Cancel discards a tick that can't be saved, and a new title alone still sa
     tab.click("Save")
     expect tab.texts(css("h1")) == ["Old fan Confirmed"]
     expect saved(ann) == Details { ..was, title: "Old fan" }
+  })
+}
+
+test "a score or a date that's half typed when its job is confirmed is refused in the same words"
+    with scenarios, test_tabs {
+  set_time_limit(2m)
+  field = each("Room", "Noise", "Tolerance", "Not before")
+  play(() => {
+    (mia, ann) = (open_lab(), joined("Ann"))
+    _ = list_job(ann, "Fan", reverb, 70, 60)
+    tab = ann.open_tab("/jobs/1/edit")
+    tab.type("Title", "Big fan")
+    match field {
+      "Room" => tab.type(field, "Choose a room")
+      "Not before" => tab.press_in(field, "3")
+      else => tab.type(field, "")
+    }
+
+    confirm_under(tab, mia)
+    tab.click("Save")
+    expect tab.texts(css(".form-error")) == [locked]
+    expect saved(ann) == details("Fan", reverb, 70, 60)
   })
 }
 

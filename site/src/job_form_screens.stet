@@ -1,9 +1,11 @@
 // Listing, copying and editing a job. Each form says where it would go as its scores are typed.
+import browser
+import calls
 import editing { Draft }
 import router
 import time { Date }
 import ../../share/noise { Sound }
-import ../../share/slots { slot_name }
+import ../../share/slots { Slot, slot_name }
 import ../../src/copying { Original }
 import ../../src/job_file
 import ../../src/jobs { Details }
@@ -85,26 +87,26 @@ view EditJobScreen(id: Int) at "/jobs/{id}/edit" in Shell {
   live file = await Server.job_file.get(JobId(id))
   live building = await Server.rooms.list()
   live is_locked = @file.standing.confirmed_for is not none
+
+  // A change that was typed before the lock stays in this, so that the server refuses to save it.
   var draft = Draft.of(@file.details)
-
-  // If the job is confirmed while this is open, scores that can no longer be saved are put back.
-  task restore_scores {
-    run while @is_locked
-
-    title = @draft.title.value() else @file.details.title
-    @draft.set(Details { ..@file.details, title })
-  }
 
   <title>"Edit {@file.card.title}"</title>
   <h1>"Edit job #{id}"</h1>
   if not @file.allowed.has(:update) {
     <p class="empty">"Only its researcher can edit a job, and only while it's still to run."</p>
   } else {
+    if @file.standing.confirmed_for is some(slot) {
+      <p class="alert">"{lock_notice(slot)} Other jobs were placed around them."</p>
+    }
     <div class="job-form">
       <form
         edits={edit @draft}
         key={id}
         on.submit={
+          if @file.standing.confirmed_for is some(slot) and has_unfinished_score(@draft) {
+            fail calls.invalid(lock_notice(slot))
+          }
           await Server.jobs.update(JobId(id), form)
           router.push("/jobs/{id}")
         }
@@ -119,15 +121,23 @@ view EditJobScreen(id: Int) at "/jobs/{id}/edit" in Shell {
           <button type="button" on.click={router.push("/jobs/{id}")}>"Cancel"</button>
         </footer>
       </form>
-      if @file.standing.confirmed_for is some(slot) {
-        <p class="alert">
-          "This job is confirmed for {slot_name(slot)}, so its room, scores and date are locked. Other jobs were placed around them."
-        </p>
-      } else {
-        <Outlook draft={@draft} id={JobId(id)}/>
-      }
+      if not @is_locked { <Outlook draft={@draft} id={JobId(id)}/> }
     </div>
   }
+}
+
+fn lock_notice(slot: Slot) -> Text {
+  "This job is confirmed for {slot_name(slot)}, so its room, scores and date are locked."
+}
+
+// Such an entry can't be sent for the server to refuse, or mended while it's locked. A half-typed
+// date isn't even in the draft, and the browser doesn't check a field that's disabled.
+fn has_unfinished_score(draft: Draft<Details>) -> Bool {
+  date_field = document.get_element_by_id("not-before")?.as<HTMLInputElement>()
+  draft.room.value() is none
+    or draft.noise.value() is none
+    or draft.tolerance.value() is none
+    or date_field?.validity.bad_input == true
 }
 
 view JobFields(edit draft: Draft<Details>, in_use: List<rooms.Room>, is_locked: Bool) {
@@ -171,7 +181,7 @@ view JobFields(edit draft: Draft<Details>, in_use: List<rooms.Room>, is_locked: 
     <small>"Two jobs that both need you are never given the same session."</small>
   </div>
   <div>
-    <Field label="Not before" type="date" value={edit @draft.not_before} disabled={is_locked}/>
+    <Field id="not-before" label="Not before" type="date" value={edit @draft.not_before} disabled={is_locked}/>
     <small>"Leave this blank if it's ready to run."</small>
   </div>
 }
