@@ -27,7 +27,8 @@ claim never uses private_rows.read_as except [access.read_private]
 // All other code asks this function which sessions have begun, since it knows about the reports.
 claim never uses calendar.Calendar.time_at except [state.State.clock]
 
-// Only these take away someone's place, since they also delete the invitations that the person sent.
+// Only these take away someone's place, since they also delete the invitations that the person
+// sent.
 claim never uses members.disable except [people.set_disabled]
 claim never uses members.set_role except [people.set_role, people.Invitation.save]
 

@@ -1,5 +1,5 @@
 // A manager sets the lab's hours, and opens or closes sessions.
-import calls { Edit }
+import calls { Edit, Seen }
 import text_search
 import time { Date }
 import tzdata
@@ -49,6 +49,41 @@ export mutation set_hours(
 export mutation open(_manager: Staff, edit db: State, edit tx: Tx, slot: Slot) {
   check_is_ahead(db, slot, tx.now)
   db.calendar.exceptions[slot] = :open
+}
+
+// Opens `first` and each later session, to the end of that day, that a manager closed for the same
+// reason. `reason` is only compared with the one that's saved.
+export mutation open_through(
+  _manager: Staff,
+  edit db: State,
+  edit tx: Tx,
+  first: Slot,
+  reason: Seen<Text>,
+  through: Date,
+) {
+  spec was = (old db).calendar
+  spec clock = (old db).clock(old tx.now)
+  claim succeeds
+    == (was.exceptions.get(first) == :closed(reason.value)
+      and clock.next <= first
+      and first / 2 <= through.day_number() <= clock.today.day_number() + 366)
+  claim every slot: Slot {
+    is_asked_for = first <= slot and slot / 2 <= through.day_number()
+    if succeeds and is_asked_for and was.exceptions.get(slot) == :closed(reason.value) {
+      db.calendar.is_open(slot)
+    } else {
+      db.calendar.exceptions.get(slot) == was.exceptions.get(slot)
+    }
+  }
+
+  // The harms: a job moves, or the lab is opened on a weekend that nobody chose to open.
+  claim identical(db, State { ..old db, calendar: db.calendar }) and db.calendar.hours == was.hours
+  claim every slot: Slot {
+    if not was.exceptions.has(slot) { db.calendar.is_open(slot) == was.is_open(slot) }
+  }
+
+  check_is_ahead(db, first, tx.now)
+  db.calendar.exceptions[first] = :open
 }
 
 // Closes one session, or with `through`, every open one from it to the end of that day.

@@ -181,7 +181,13 @@ view JobFields(edit draft: Draft<Details>, in_use: List<rooms.Room>, is_locked: 
     <small>"Two jobs that both need you are never given the same session."</small>
   </div>
   <div>
-    <Field id="not-before" label="Not before" type="date" value={edit @draft.not_before} disabled={is_locked}/>
+    <Field
+      id="not-before"
+      label="Not before"
+      type="date"
+      value={edit @draft.not_before}
+      disabled={is_locked}
+    />
     <small>"Leave this blank if it's ready to run."</small>
   </div>
 }
