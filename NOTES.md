@@ -20,6 +20,9 @@ Confirmed sessions
 - A job is only marked finished, or as needing another try, once its session has begun. It's only taken out before then.
 - A confirmed session that has begun stays begun, whatever the hours or the zone become.
 
+Closures
+- Opening a closure changes no session outside the days asked for, and none that was closed for another reason.
+
 Who may see and do what
 - A **visitor** sees nothing but the sign-in form. People join by invitation.
 - A **researcher** sees the plan, the rooms, who's away when, and everyone's jobs and scores. They list jobs in their own name, and edit, withdraw and report on their own.
@@ -66,6 +69,7 @@ Copying a job
 - A report can have a remark, which the whole lab sees. A job's private notes can be changed at any stage.
 - A room can be retired once it has no waiting or confirmed jobs. No two rooms have the same name, ignoring case, extra spaces and invisible characters.
 - A session with confirmed jobs can't be closed.
+- On a session that a manager has closed, any manager can choose "Open through…" and a day. That opens it and each later session, through the end of that day, that a manager closed with the same reason, letter for letter. Other closures and ordinary weekends stay closed, and no confirmed job moves. Its dates are refused as a closure's are, and it's refused if the session's reason is no longer the one that was shown.
 - An absence runs from a first session through a last, and covers all between, including any that's opened later. Either end may be a closed session. It may have a reason, of up to 60 characters.
 - An absence is refused if its first session has begun, if its last is before its first or more than a year ahead, or if it overlaps another of that person's. The form says why, and keeps its typing.
 - Before saving, the form names that person's confirmed jobs in those sessions. Saving takes just those out, with the usual history entries, by whoever saved. If they're no longer the jobs that it named, nothing is saved. A job with a new title is still the same job.

@@ -55,6 +55,10 @@ For what people are told and can decide (src/waits.stet, src/job_file.stet, src/
 
 That the page sends the same jobs that it shows is only tested. So is a job's session wherever else it's shown, including the week's plan and the "Session" at the top of a job's screen.
 
+For "Open through…" (src/opening.stet):
+- It opens just those sessions, from the chosen one through the end of the chosen day, that a manager closed with the reason that the page sends. It changes nothing else, so no confirmed job moves and no ordinary weekend is opened.
+- A manager's call is accepted if, and only if, the chosen session was closed with that reason and hasn't begun, and the day is neither before it nor over 366 days ahead.
+
 For a copy (src/copying.stet):
 - Saving it lists one waiting job of that person's, with the details that were sent and one history entry, or else changes nothing. No other job, the original included, has its stage, confirmed session, scores, notes or history changed.
 - It gets the original's notes, as they are then, if that person is its researcher or a manager. Anyone else's copy is given none.
@@ -76,7 +80,7 @@ These aren't proved, but a change that breaks one saves nothing.
 - One person's absences don't overlap, and each absence is of someone who has an account or an invitation.
 
 ## What's only tested
-- That each allowed call succeeds, and each other is refused without a server error. src/drawn_calls.tests plays drawn mixes of listing, copying, editing, writing notes, withdrawing, confirming, taking out, reopening, reporting, new losses, retired rooms, closures, new hours, absences, cancellations, stale screens, restarts and passing time. After each call, it compares the server with a model.
+- That each allowed call succeeds, and each other is refused without a server error. src/drawn_calls.tests plays drawn mixes of listing, copying, editing, writing notes, withdrawing, confirming, taking out, reopening, reporting, new losses, retired rooms, closing and opening runs of sessions, new hours, absences, cancellations, stale screens, restarts and passing time. After each call, it compares the server with a model.
 - A conflict's sums, the closures and the date that a wait mentions, and what each job hears. src/schedule.tests compares those with a slow model, on drawn labs.
 - What a copy's form starts with, that a copy is refused just when a new job would be, and that it leaves the original's proposed session alone.
 - The jobs that the week's plan and a person's own lists show, the details on each job's card, and whether a session is shown as under way or over.

@@ -4,7 +4,7 @@ import server/access_test { Customer }
 import server/scenarios { TestClient, anonymous, day, move_clock }
 import server/two_worlds
 import ../share/noise { sound }
-import ../share/slots { Slot, slot_name }
+import ../share/slots { Slot, date_of, slot_name }
 import ./account { joined, signed_in }
 import ./agenda
 import ./away { at, go_away, own_period }
@@ -62,6 +62,7 @@ test "only managers can tell what a researcher's email address is" with scenario
     try_wide_queries(bo)
     _ = bo.post_call(Server.opening.open(0))
     _ = bo.post_call(Server.opening.close(0, "Drill", none))
+    _ = bo.post_call(Server.opening.open_through(0, Seen.of(Text("Drill")), date_of(0)))
   })
 }
 

@@ -26,6 +26,12 @@ pub fn Calendar.opening(self, slot: Slot) -> Opening {
   @exceptions.get(slot) else if date_of(slot).weekday() <= 5 { :open } else { :closed("Weekend") }
 }
 
+// This is none for an ordinary weekend, which no manager closed.
+pub fn Calendar.reason_closed(self, slot: Slot) -> Text? {
+  :closed(reason) = (try @exceptions.get(slot)) else return none
+  reason
+}
+
 pub fn Calendar.is_open(self, slot: Slot) -> Bool {
   // The planner's claims see the calendar through this, so only these would notice a mistake in it.
   claim if @exceptions.get(slot) is some(chosen) { result == (chosen is :open) }

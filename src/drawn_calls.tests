@@ -97,23 +97,24 @@ fn play_drawn_calls(seed: Int, count: Int) -> Set<(Kind, Bool)> {
   tried
 }
 
-table Kind    | weight: F64 {
-  list        | 5.0
-  repeat      | 2.5
-  annotate    | 2.5
-  update      | 4.0
-  withdraw    | 1.0
-  take_out    | 2.0
-  report      | 6.0
-  confirm     | 7.0
-  reopen      | 1.5
-  set_loss    | 4.0
-  set_retired | 1.0
-  close       | 1.5
-  open        | 1.5
-  set_hours   | 2.5
-  go_away     | 4.0
-  cancel      | 2.5
+table Kind     | weight: F64 {
+  list         | 5.0
+  repeat       | 2.5
+  annotate     | 2.5
+  update       | 4.0
+  withdraw     | 1.0
+  take_out     | 2.0
+  report       | 6.0
+  confirm      | 7.0
+  reopen       | 1.5
+  set_loss     | 4.0
+  set_retired  | 1.0
+  close        | 2.5
+  open         | 1.5
+  open_through | 2.0
+  set_hours    | 2.5
+  go_away      | 4.0
+  cancel       | 2.5
 }
 
 pub fn one_of<T: Copy>(edit rng: Rng, items: [T]) -> T {
@@ -165,8 +166,16 @@ fn draw_call(edit rng: Rng, kind: Kind, screen: Ledger) -> Call {
       one_of(edit rng, [none, some(0), 20, 40, 60, 100]),
     )
     :set_retired => :set_retired(rng.between(1, 3), rng.chance(0.5))
-    :close => :close(slot)
+    :close => {
+      // A manager may give the reason that an ordinary weekend shows.
+      reason = one_of(edit rng, [Text("Drill"), "Drill", "Weekend"])
+      :close(slot, reason, if rng.chance(0.5) { draw_last_day(edit rng, slot) } else { none })
+    }
     :open => :open(slot)
+    :open_through => {
+      first = one_of(edit rng, screen.model.closed.keys().filter(it => it >= near - 1) + [slot])
+      :open_through(first, draw_last_day(edit rng, first))
+    }
     :set_hours =>
       :set_hours(Timetable { offset: one_of(edit rng, [0, 0, -11, 14]), is_late: rng.chance(0.5) })
     :go_away => {
@@ -179,6 +188,10 @@ fn draw_call(edit rng: Rng, kind: Kind, screen: Ledger) -> Call {
     }
     :cancel => :cancel(max(0, screen.entered.size - rng.between(1, 3)))
   }
+}
+
+fn draw_last_day(edit rng: Rng, first: Int) -> Int {
+  first / 2 + one_of(edit rng, [-1, 0, 0, 1, 2, 7, 370])
 }
 
 // Scores go in steps of 20, so that a noise is often exactly at a tolerance. There's no room 4.
@@ -245,7 +258,13 @@ fn send(
     }
     :set_retired(room, is_retired) =>
       client.post_call(Server.rooms.set_retired(RoomId(room), is_retired))
-    :close(slot) => client.post_call(Server.opening.close(slot, "Drill", none))
+    :close(slot, reason, last_day) => client.post_call(
+      Server.opening.close(slot, reason, last_day.map(it => Date.from_day_number(it)))
+    )
+    :open_through(slot, last_day) => {
+      reason = Seen.of(screen.model.closed.get(slot) else Text("Weekend"))
+      client.post_call(Server.opening.open_through(slot, reason, Date.from_day_number(last_day)))
+    }
     :open(slot) => client.post_call(Server.opening.open(slot))
     :set_hours(timetable) => {
       change = Edit.of(hours_of(ledger.timetable), hours_of(timetable))
@@ -330,6 +349,8 @@ fn compare_absences(client: TestClient, who: Person, ledger: Ledger) {
 fn compare_session(client: TestClient, ledger: Ledger, slot: Int) {
   file = client.send(Server.session_file.get(date_of(slot), half_of(slot)))
   expect sitting_in(file) == ledger.model.sitting(slot)
+  expect (file.session.opening is :open) == ledger.model.is_open(slot)
+  expect file.reason_closed == ledger.model.closed.get(slot)
   expect (file.session.phase is :ahead) == (slot >= ledger.model.next)
   expect file.session.attempts.map(attempt => Int(attempt.card.id) - 1)
     == ledger.reports.filter(report => report.0 == slot).map(report => report.1).sorted()

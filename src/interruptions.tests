@@ -3,11 +3,12 @@ import calls { Edit }
 import test_tabs { css }
 import server/scenarios { TestClient, move_clock, wait }
 import ./account { joined, signed_in }
-import ./away { go_away, own_period, wednesday_morning }
+import ./away { at, go_away, own_period, wednesday_morning }
 import ./lab {
   anechoic, booth, confirm_session, first_session, list_job, open_lab, report_on, reverb,
 }
 import ./main { play }
+import ./opening
 import ./planner { JobId }
 import ./rooms
 
@@ -24,6 +25,7 @@ table Form         | address: Str                   | opener: Str?             |
   new_job          | "/new"                         | none                     | "Title"                    | "Add to the queue"
   copy_job         | "/jobs/2"                      | "Copy"                   | "Title"                    | "Add to the queue"
   closing          | "/sessions/2027-03-05/morning" | "Close this session"     | "Reason"                   | "Close it"
+  open_through     | "/sessions/2027-03-08/morning" | "Open through…"          | "Last day to open"         | "Open them"
   new_room         | "/rooms"                       | none                     | "New room"                 | "Add room"
   room             | "/rooms"                       | "Edit Booth"             | "Name"                     | "Save"
   loss             | "/rooms"                       | "Anechoic to Reverb: 40" | "Points lost between them" | "Save"
@@ -39,16 +41,18 @@ test "each form keeps its typing and its button while the lab changes around it"
     _ = (list_job(mia, "Fan", booth, 0, 0), list_job(mia, "Bell", anechoic, 0, 0))
     _ = (list_job(ann, "Mic", booth, 0, 0), list_job(mia, "Horn", booth, 0, 0))
     for name in [first_session, "Tue 2 Mar, morning"] { confirm_session(mia, name) }
+    mia.send(Server.opening.close(at("03-08", :morning), "Rewiring", none))
     move_clock(4h)
 
     tab = mia.open_tab(form.address)
     if form.opener is some(opener) { tab.click(opener) }
-    tab.type(form.field, "55")
+    typed = if form is :open_through { "2027-03-09" } else { "55" }
+    tab.type(form.field, typed)
     for change in Change.all {
       make(change, ann, admin)
       wait(5s)
       expect (change, tab.is_visible(form.button)) == (change, true)
-      expect tab.value(form.field) == "55" and not tab.is_disabled(form.button)
+      expect tab.value(form.field) == typed and not tab.is_disabled(form.button)
     }
   })
 }

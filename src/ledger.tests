@@ -25,8 +25,9 @@ pub type Call =
   | reopen(slot: Int)
   | set_loss(from: Int, to: Int, loss: Int?)
   | set_retired(room: Int, is_retired: Bool)
-  | close(slot: Int)
+  | close(slot: Int, reason: Text, last_day: Int?)
   | open(slot: Int)
+  | open_through(slot: Int, last_day: Int)
   | set_hours(Timetable)
   | go_away(person: Person, first: Int, last: Int)
   | cancel(absence: Int)
@@ -147,8 +148,12 @@ fn Ledger.allows_manager(self, call: Call, screen: Ledger) -> Bool {
       or not @model.jobs.any(
         job => job.scores.room == room and job.fate is :waiting | :confirmed(_)
       )
-    :close(slot) => slot >= next and @is_within_year(slot) and @confirmed_in(slot).is_empty()
+    :close(slot, _, last_day) => @is_fair_run(slot, last_day)
+      and run(slot, last_day).all(it => @confirmed_in(it).is_empty())
     :open(slot) => slot >= next and @is_within_year(slot)
+    :open_through(slot, last_day) => @is_fair_run(slot, last_day)
+      and @model.closed.has(slot)
+      and @model.closed.get(slot) == screen.model.closed.get(slot)
     :set_hours(timetable) => @stays_begun(timetable)
     else => true
   }
@@ -157,6 +162,17 @@ fn Ledger.allows_manager(self, call: Call, screen: Ledger) -> Bool {
 fn Ledger.is_in_use(self, room: Int) -> Bool { 1 <= room <= 3 and not @retired.has(room) }
 fn Ledger.is_within_year(self, slot: Int) -> Bool { slot / 2 - @today() <= 366 }
 fn Ledger.is_fair_date(self, day: Int?) -> Bool { 0 <= (day else @today()) - @today() <= 366 }
+
+fn Ledger.is_fair_run(self, first: Int, last_day: Int?) -> Bool {
+  day = last_day else first / 2
+  first >= @model.next and first / 2 <= day and @is_within_year(2 * day)
+}
+
+// One session, or each from it to the end of that day.
+fn run(first: Int, last_day: Int?) -> List<Int> {
+  day = last_day else return [first]
+  indexes(2 * day + 2 - first).map(i => first + i)
+}
 
 fn Ledger.still_to_run(self, who: Person) -> Int {
   indexes(@pages.size)
@@ -234,7 +250,13 @@ pub fn Ledger.apply(edit self, who: Person, call: Call) {
     } else {
       _ = @retired.swap_remove(room)
     }
-    :close(slot) => if @model.is_open(slot) { @model.closed[slot] = "Drill" }
+    :close(first, reason, last_day) => for slot in run(first, last_day) {
+      if @model.is_open(slot) { @model.closed[slot] = reason }
+    }
+    :open_through(first, last_day) => {
+      alike = run(first, last_day).filter(it => @model.closed.get(it) == @model.closed.get(first))
+      for slot in alike { @apply(who, :open(slot)) }
+    }
     :open(slot) => {
       _ = @model.closed.swap_remove(slot)
       @model.opened.add(slot)

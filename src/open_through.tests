@@ -1,12 +1,13 @@
 // Opening a long closure from one screen.
+import calls { Seen }
 import test_tabs { css }
 import time { Date }
-import server/scenarios { TestClient }
+import server/scenarios { TestClient, move_clock, wait }
 import ../share/slots { Slot, date_of, half_of }
-import ./account { joined }
+import ./account { joined, signed_in }
 import ./away { at, monday_afternoon }
 import ./calendar { Opening }
-import ./lab { booth, list_job, open_lab, proposed }
+import ./lab { booth, confirm_session, list_job, open_lab, proposed, session }
 import ./main { play }
 import ./opening
 import ./session_file
@@ -15,6 +16,11 @@ const last_day = "Last day to open"
 
 fn opening_of(person: TestClient, slot: Slot) -> Opening {
   person.send(Server.session_file.get(date_of(slot), half_of(slot))).session.opening
+}
+
+fn open_through(person: TestClient, first: Slot, reason: Text, day: Str) {
+  through = Date.parse(day) else panic("not a date")
+  person.send(Server.opening.open_through(first, Seen.of(reason), through))
 }
 
 test "a closure that was mistyped is opened through a day, and other closures stay"
@@ -27,6 +33,8 @@ test "a closure that was mistyped is opened through a day, and other closures st
     _ = list_job(ann, "Fan", booth, 0, 0)
     expect proposed(ann) == ["Fan: Mon 6 Dec, morning"]
     expect not ann.open_tab("/sessions/2027-03-04/morning").is_visible("Open through…")
+    expect open_through(ann, at("03-04", :morning), "Rewiring", "2027-03-04") fails e
+      and e.kind is :forbidden
 
     tab = mia.open_tab("/sessions/2027-03-04/morning")
     tab.click("Open through…")
@@ -55,5 +63,59 @@ test "a closure that was mistyped is opened through a day, and other closures st
     ]
 
     for (slot, opening) in afterwards { expect (slot, opening_of(ann, slot)) == (slot, opening) }
+  })
+}
+
+test "an ordinary weekend isn't opened with a closure, even one whose reason is Weekend"
+    with scenarios, test_tabs {
+  play(() => {
+    (mia, saturday) = (open_lab(), at("03-06", :morning))
+    mia.send(Server.opening.close(at("03-05", :morning), "Weekend", Date.parse("2027-03-08")))
+    tab = mia.open_tab("/sessions/2027-03-06/morning")
+    expect tab.is_visible("Open this session") and not tab.is_visible("Open through…")
+    expect open_through(mia, saturday, "Weekend", "2027-03-08") fails e
+      and e.message == "This session isn't one that a manager has closed."
+
+    open_through(mia, at("03-05", :morning), "Weekend", "2027-03-08")
+    expect opening_of(mia, saturday) == :closed("Weekend")
+    expect opening_of(mia, at("03-08", :afternoon)) == :open
+  })
+}
+
+test "opening a closure moves no confirmed job, and is refused from a session that has begun"
+    with scenarios {
+  play(() => {
+    mia = open_lab()
+    mia.send(Server.opening.close(monday_afternoon, "Rewiring", Date.parse("2027-03-03")))
+    _ = (list_job(mia, "Fan", booth, 0, 0), list_job(mia, "Mic", booth, 0, 0))
+    confirm_session(mia, "Thu 4 Mar, morning")
+    move_clock(4h)
+    expect open_through(mia, monday_afternoon, "Rewiring", "2027-03-05") fails e
+      and e.message == "Mon 1 Mar, afternoon has already begun."
+
+    open_through(mia, at("03-02", :morning), "Rewiring", "2027-03-05")
+    expect proposed(mia) == ["Mic: Tue 2 Mar, morning"]
+    expect session(mia, "Thu 4 Mar, morning").cards.map(card => card.stage) == [:confirmed]
+  })
+}
+
+test "a screen that's out of date doesn't open a closure that has another reason"
+    with scenarios, test_tabs {
+  play(() => {
+    (mia, admin, tuesday) = (open_lab(), signed_in("admin"), at("03-02", :morning))
+    mia.send(Server.opening.close(tuesday, "Rewiring", none))
+    tab = mia.open_tab("/sessions/2027-03-02/morning")
+    tab.click("Open through…")
+    tab.type(last_day, "2027-03-05")
+    tab.hide()
+    admin.send(Server.opening.open(tuesday))
+    admin.send(Server.opening.close(tuesday, "Floors", none))
+    expect open_through(mia, tuesday, "Rewiring", "2027-03-05") fails e
+      and e.message == "This session's reason has changed. Check it, and try again."
+
+    tab.show()
+    wait(1s)
+    tab.click("Open them")
+    expect tab.has_text(css("dialog"), "changed") and opening_of(mia, tuesday) == :closed("Floors")
   })
 }

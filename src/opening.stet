@@ -82,8 +82,21 @@ export mutation open_through(
     if not was.exceptions.has(slot) { db.calendar.is_open(slot) == was.is_open(slot) }
   }
 
-  check_is_ahead(db, first, tx.now)
-  db.calendar.exceptions[first] = :open
+  last = last_session(db, first, through, tx.now)
+  saved = db.calendar.reason_closed(first)
+    else fail calls.invalid("This session isn't one that a manager has closed.")
+  reason.check_unchanged(saved, "This session's reason has changed. Check it, and try again.")
+  for slot in first..=last {
+    invariant every other: Slot {
+      if first <= other < slot and was.exceptions.get(other) == :closed(saved) {
+        db.calendar.exceptions.get(other) == :open
+      } else {
+        db.calendar.exceptions.get(other) == was.exceptions.get(other)
+      }
+    }
+
+    if db.calendar.reason_closed(slot) == saved { db.calendar.exceptions[slot] = :open }
+  }
 }
 
 // Closes one session, or with `through`, every open one from it to the end of that day.
@@ -95,13 +108,7 @@ export mutation close(
   reason: Reason,
   through: Date?,
 ) {
-  last: Slot = if through is some(date) { slot_at(date, :afternoon) else 0 } else { first }
-  if last < first {
-    fail calls.invalid("That's before this session.", field: "through")
-  }
-
-  check_is_ahead(db, first, tx.now)
-  check_is_ahead(db, last, tx.now)
+  last = last_session(db, first, through, tx.now)
   for slot in first..=last {
     if db.jobs.count_by(it => it.session, slot) > 0 {
       fail calls.invalid("{slot_name(slot)} has confirmed jobs. Reopen it before you close it.")
@@ -109,6 +116,16 @@ export mutation close(
 
     if db.calendar.is_open(slot) { db.calendar.exceptions[slot] = :closed(reason) }
   }
+}
+
+// Returns the last session of a run, if a manager may close or open all of it now.
+fn last_session(db: State, first: Slot, through: Date?, now: Moment) -> Slot {
+  too_early = calls.invalid("That's before this session.", field: "through")
+  last = if through is some(date) { slot_at(date, :afternoon) else fail too_early } else { first }
+  if last < first { fail too_early }
+  check_is_ahead(db, first, now)
+  check_is_ahead(db, last, now)
+  last
 }
 
 fn check_is_ahead(db: State, slot: Slot, now: Moment) {

@@ -16,9 +16,11 @@ pub data Level { listener: JobId, source: JobId, source_title: Text, heard: Poin
 // A waiting job that would have had this session, if not for its conflicts there.
 pub data KeptOut { card: Card, conflicts: List<Conflict> }
 
-// A job that hears nothing has no level. `kept_out` has the oldest few.
+// A job that hears nothing has no level. `kept_out` has the oldest few. There's only a
+// `reason_closed` if a manager has closed the session.
 pub data SessionFile {
   session: Session,
+  reason_closed: Text?,
   levels: List<Level>,
   kept_out: List<KeptOut>,
   kept_out_count: Int,
@@ -47,6 +49,7 @@ export query get(user: User, db: State, now: Now, date: Date, half: Half) -> Ses
   positions = positions_kept_out(db, schedule, slot)
   SessionFile {
     session,
+    reason_closed: db.calendar.reason_closed(slot),
     levels: places.filter_map(place => loudest(db, place, places)),
     kept_out: positions[..min(positions.size, max_kept_out)].map(
       position => kept_out(db, user, schedule, position, slot)

@@ -101,3 +101,26 @@ pub view CloseButton(slot: Slot) {
     </dialog.Dialog>
   }
 }
+
+// It sends the reason that's on the screen, and is refused if that has changed.
+pub view OpenThroughButton(slot: Slot, reason: Text) {
+  var is_asking = false
+  live decision = calls.deciding_on(reason)
+
+  <button on.click={@is_asking = true}>"Open through…"</button>
+  if @is_asking {
+    <dialog.Dialog aria-label="Open the lab" on.close={@is_asking = false}>
+      <form on.submit={await Server.opening.open_through(slot, @decision.seen, form)}>
+        <h2>"Open from {slot_name(slot)}"</h2>
+        <p class="muted">
+          "This opens the sessions that were closed for “{reason}”. Other closures and ordinary weekends stay closed."
+        </p>
+        <Field label="Last day to open" name="through" type="date" required autofocus/>
+        <footer>
+          <button class="primary">"Open them"</button>
+          <button type="button" on.click={@is_asking = false}>"Cancel"</button>
+        </footer>
+      </form>
+    </dialog.Dialog>
+  }
+}

@@ -8,7 +8,7 @@ import ../../src/session_file { KeptOut, Level }
 import ./job_parts { JobHeading, JobLink, OutcomeBadge, Scores, StageBadge }
 import ./layout { Shell }
 import ./session_parts {
-  CloseButton, ConfirmButton, ReopenButton, SessionBadge, SessionLink, WhoIsAway, is_unused,
+  CloseButton, ConfirmButton, OpenThroughButton, ReopenButton, SessionBadge, SessionLink, WhoIsAway, is_unused,
 }
 import ./wait_parts { ConflictLine }
 
@@ -24,6 +24,9 @@ view SessionScreen(date: Date, half: Half) at "/sessions/{date}/{half}" in Shell
     if @is_manager and @session.phase is :ahead {
       if @session.opening is :closed(_) {
         <button on.click={await Server.opening.open(@session.slot)}>"Open this session"</button>
+        if @file.reason_closed is some(reason) {
+          <OpenThroughButton slot={@session.slot} reason={reason}/>
+        }
       } else if @is_confirmed {
         <ReopenButton confirmed={@session.confirmed}/>
       } else {
