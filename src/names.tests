@@ -5,10 +5,11 @@ import test_tabs { css }
 import server/scenarios { TestClient, anonymous, checkpoint, consistently, start }
 import ./account { joined, mailed_code, signed_in }
 import ./job_file
-import ./lab { list_job, open_lab, reverb }
+import ./lab { booth, list_job, open_lab, reverb }
 import ./main { play }
 import ./people { id_of }
 import ./reset
+import ./rooms
 
 fn name_of(person: TestClient) -> Text { person.send(Server.account.my_name()) }
 
@@ -109,6 +110,56 @@ test "an admin from ADMIN_EMAIL gets the first name that's free" with scenarios 
     rename(ann, "Ann")
     start(["ADMIN_EMAIL=second@example.com"])
     expect name_of(signed_in("second")) == "Admin 2"
+  })
+}
+
+// ## Hidden characters
+
+pub const unordinary = "Use ordinary letters, digits and punctuation."
+
+const disguises: List<Text> = [
+  "Mia\u{fffc}",
+  "Mia\u{fff9}",
+  "Mia\u{2800}",
+  "Mia\u{0}",
+  "Mia\u{7f}",
+  "\u{202e}aiM\u{202c}",
+  "\u{2800}",
+  "\u{3164}",
+  "M\u{200b}ia",
+]
+
+test "hidden characters are refused in a person's name, an invitation's and a room's"
+    with scenarios {
+  play(() => {
+    (mia, bo) = (open_lab(), joined("Bo"))
+    since = checkpoint()
+    for name in disguises {
+      expect rename(bo, name) fails e and e.message == unordinary and e.field == "name"
+      expect invite(mia, name, "lee@example.com") fails e
+        and e.message == unordinary
+        and e.field == "name"
+    }
+
+    expect rename(bo, "M\u{200d}ia") fails e and e.message == "Someone here is already called Mia."
+    expect consistently(20s, () => since.outgoing_calls("MAIL").is_empty())
+    expect everyone(mia) == ["Admin", "Bo", "Mia"]
+
+    expect mia.send(Server.rooms.add("Reverb\u{2800}")) fails e and e.message == unordinary
+    expect mia.send(Server.rooms.rename(booth, Edit.of("Booth", "Reverb\u{2800}"))) fails e
+      and e.message == unordinary
+  })
+}
+
+test "a name may be in any alphabet" with scenarios {
+  play(() => {
+    (mia, bo) = (open_lab(), joined("Bo"))
+    for name in ["Zoë O’Neil-Ray", "李明", "प्रिया", "علی\u{200c}رضا"] {
+      rename(bo, name)
+      expect name_of(bo) == name
+    }
+
+    _ = mia.send(Server.rooms.add("Lab 2 (A+B)"))
   })
 }
 
