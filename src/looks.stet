@@ -1,4 +1,4 @@
-// When two rooms, or two people, count as having the same name.
+// What a room or a person may be called, and when two of them count as having the same name.
 import unicode
 
 // Two names are the same if they have one look. A screen shows any run of spaces as one, and some
@@ -10,4 +10,26 @@ pub fn look_of(name: Str) -> Text {
   }
 
   unicode.name_key(unicode.words(visible).join(" "))
+}
+
+// Whether this may be a new name. It lists what's allowed, since no list of the characters that
+// hide or reorder text would be complete. A few letters are blank, so those don't count as showing.
+pub fn is_ordinary(name: Str) -> Bool {
+  var has_one_that_shows = false
+  for char in name.chars {
+    if not is_allowed(char) { return false }
+    is_letter_or_digit = unicode.is_letter(char) or unicode.is_digit(char)
+    if is_letter_or_digit and not unicode.is_default_ignorable(char) { has_one_that_shows = true }
+  }
+
+  has_one_that_shows
+}
+
+// Some alphabets need the two joiners. A label's first letter says that it's a letter's, a mark's
+// or punctuation's.
+fn is_allowed(char: Char) -> Bool {
+  category = unicode.category(char)
+  char is ' '..='~' | '\u{200c}' | '\u{200d}'
+    or category is :decimal_number | :space_separator
+    or category.label[0] is 'L' | 'M' | 'P'
 }

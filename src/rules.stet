@@ -26,6 +26,12 @@ pub State is saved_state.Stored {
     kept_names = tx.keeps_rule("nobody gets a name that someone else has", is_free)
     proved require kept_names
 
+    // Nor is this, since a name that an earlier release saved stays.
+    are_ordinary = names.all_new_values(before.names, name => name, name => is_ordinary(name))
+      and rooms.all_new_values(before.rooms, room => copy room.name, name => is_ordinary(name))
+    kept_letters = tx.keeps_rule("a new name has only ordinary characters", are_ordinary)
+    proved require kept_letters
+
     // This looks at every row, since a change to an account changes none of them.
     is_vouched_for = senders.all().to_list().all(((id, sender_id)) => {
       tx.members.get(id)?.invited == false

@@ -10,7 +10,7 @@ import server/store
 import ../share/noise { Losses, RoomId, Sound }
 import ../share/slots { Slot, Span }
 import ./calendar { Calendar, LabTime }
-import ./looks { look_of }
+import ./looks { is_ordinary, look_of }
 import ./planner { Diary, JobId, Place, are_at_peace }
 import ./roles { Role }
 

@@ -77,6 +77,17 @@ test "nobody gets a name that someone else has, though two who have one may keep
   expect broken_by_names(before, [("ann", "ANN"), ("bo", "BO"), ("new", "Cy")]) == ""
 }
 
+test "a new name has only ordinary characters, though a saved one may stay" {
+  (rule, odd) = ("a new name has only ordinary characters", Text("Den\u{2800}"))
+  expect broken_by("mia", db => db.names.put("bo", odd)) == rule
+  expect broken_by("mia", db => db.rooms.put(RoomId(each(3, 4)), Room { name: odd })) == rule
+
+  var before = anns_lab()
+  before.rooms.put(RoomId(3), Room { name: odd })
+  retired = Room { name: odd, is_retired: true }
+  expect broken_in(before, "mia", Moment.epoch(), (db, _) => db.rooms.put(RoomId(3), retired)) == ""
+}
+
 fn broken_by_names(before: State, names: [(Str, Str)]) -> Text {
   broken_in(before, "mia", Moment.epoch(), (db, _) => {
     for (id, name) in names { db.names.put(id, name) }
