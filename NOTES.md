@@ -32,6 +32,7 @@ Who may see and do what
 - Only that person and the managers can enter or cancel an absence, or learn its reason.
 - Once someone is disabled or demoted, no invitation that they were the last to send can be accepted.
 - Nobody can take, or be given, a name that someone else has.
+- A new name, a person's or a room's, has only the characters that README.md lists.
 - No change raises the number of one person's waiting and confirmed jobs to more than 200, whatever their role.
 - A job is never deleted or handed to someone else, and its history is never rewritten.
 - Listing a job, changing its scores and each later step add one entry to its history, which says truly what happened, who did it and when. Nothing else adds one.
@@ -82,7 +83,8 @@ Copying a job
 - Disabling or demoting someone deletes each unaccepted invitation that they were the last to send, just as Delete does. An admin who becomes a manager is demoted, and enabling or promoting them again brings none back. Accounts that were accepted stay.
 - People says who last sent each unaccepted invitation. Changing an invited person's role, or their asking for a new link, isn't sending it.
 - People's names are compared as rooms' are. A change of name or an invitation that asks for someone else's is refused at the name's field, with "Someone here is already called Mia.", spelled as its holder wrote it. It saves and mails nothing.
+- A name with other characters gets "Use ordinary letters, digits and punctuation.", whether or not it's also taken, and saves and mails nothing. A digit is a decimal one, so "²" and "Ⅲ" are refused, as are tabs. Saving a name exactly as it already is, or sending an invitation again with it, isn't a new name.
 - Invited and disabled accounts hold their names. A name is free again once its holder takes another, or their invitation is deleted. The plan and the history show today's names.
-- Your own name is never in your way, in any spelling, and nor is an invited person's when their invitation is sent again. So two people who were saved with one name keep it until one of them changes it.
+- Your own name is never in your way, in any spelling that's allowed, and nor is an invited person's when their invitation is sent again. So two people who were saved with one name keep it until one of them changes it.
 - An admin who is added by ADMIN_EMAIL gets the first free name of "Admin", "Admin 2", "Admin 3" and so on.
 - The jobs of someone whose account is disabled stay in the queue until a manager withdraws them.

@@ -13,7 +13,9 @@ Sign in at http://127.0.0.1:8081, add the rooms and their losses, set the lab's 
 
 Disabling or demoting someone deletes the unaccepted invitations that they were the last to send, and People says who sent each. That has two limits, so look through People when someone leaves. An account that has been accepted stays, whoever invited it. So does an invitation from a release that didn't record senders, which People lists with no sender until it's sent again.
 
-Nobody can take a name that someone else has, ignoring case, extra spaces and invisible characters. Letters from other alphabets that only look alike aren't caught, so "Mia" with a Cyrillic "а" counts as another name.
+A new name, a person's or a room's, may have only letters, marks, digits, punctuation and spaces of any alphabet, ASCII symbols, and the joiners U+200C and U+200D. It must have a letter or a digit that shows, by Unicode's list of invisible characters. Nobody can take a name that someone else has, ignoring case, extra spaces and those invisible characters, and the same goes for rooms.
+
+That doesn't catch names that only look alike. "Mia" with a Cyrillic "а" counts as another name, and so does "Mia" with a mark or a letter that's faint or blank in the reader's font. Names that were saved before this rule stay as they are, hidden characters included, until they're changed.
 
     stet prove              # proves the claims
     stet test --scripts     # runs the tests, and then the scripts in test/ on the built server
@@ -34,7 +36,8 @@ For every change to the saved data, including any kind that's added later (src/r
 - Listing, changing the scores of, confirming, taking out, reporting on or withdrawing a job adds one entry to its history, which records that change, who made it and when. No other entry is added, and none is rewritten.
 - No change raises the number of one person's waiting and confirmed jobs to more than 200.
 - Only the person who's away, or a manager, enters or cancels an absence. It's entered before its first session begins, and never edited. It's only removed before its last session begins, or along with that person, as when their invitation is deleted. Its reason is saved as that person's, and is removed with it.
-- Nobody takes, or is given, a name that someone else has. Which spellings count as one name is only tested, and some invisible characters get past it ([REVIEWS.md](REVIEWS.md)).
+- Nobody takes, or is given, a name that someone else has. Which spellings count as one name is only tested.
+- No person or room gets a new name that fails the check for ordinary characters, which is made on every call. Which characters pass it is only tested, on every code point.
 
 Those rules are about what's saved. That an edit, a report, a loss, a closure or new hours are saved just as they were entered is only tested.
 
@@ -70,7 +73,7 @@ For what's private (src/access.stet and src/privacy.stet):
 
 The proofs take the store, the sign-in code and the time zones on trust, and don't show that a call ends or never panics. They stop at the server's replies, and say nothing of timing.
 
-The proofs about changes don't vouch for data that an earlier release saved. When the server starts, it checks that data for confirmed jobs that clash or are in a closed session or an absence, and for jobs still to run in a retired room. It doesn't check the history, or look for a room that was booked again after a report, people who share a name, or someone who has over 200 jobs.
+The proofs about changes don't vouch for data that an earlier release saved. When the server starts, it checks that data for confirmed jobs that clash or are in a closed session or an absence, and for jobs still to run in a retired room. It doesn't check the history, or look for a room that was booked again after a report, people who share a name, hidden characters in a name, or someone who has over 200 jobs.
 
 ## What's checked on every change
 These aren't proved, but a change that breaks one saves nothing.
@@ -85,7 +88,7 @@ These aren't proved, but a change that breaks one saves nothing.
 - What a copy's form starts with, that a copy is refused just when a new job would be, and that it leaves the original's proposed session alone.
 - The jobs that the week's plan and a person's own lists show, the details on each job's card, and whether a session is shown as under way or over.
 - Which absences Away lists and in what order, who a session says is away, and that a person and the managers do get the reason.
-- That a name is refused just when someone else has it, the words of that refusal, and the name that a new admin gets. src/drawn_names.tests compares those with a plain list of accounts.
+- That an ordinary name is refused just when someone else has it, the words of that refusal, and the name that a new admin gets. src/drawn_names.tests compares those with a plain list of accounts.
 - That disabling or demoting someone deletes just the unaccepted invitations that they last sent, and which links then work. src/drawn_invitations.tests compares those, and the senders that People gives, with a plain list of accounts.
 - What time it is in the lab's zone, that the end of summer time brings back no session, the limit of a year ahead, and that no two rooms have one name.
 - That visitors see nothing, who may invite people and give out roles, and that no reply gives a researcher someone else's email address. Also that no other mutation gives away a job's notes or an absence's reason.

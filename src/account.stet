@@ -4,7 +4,7 @@ import error
 import server/backend { Password, Session, User }
 import ../share/joining { anyone_may_join }
 import ./account_mail
-import ./looks { look_of }
+import ./looks { is_ordinary, look_of, ordinary_only }
 import ./roles { Role }
 import ./state { database, State }
 
@@ -12,8 +12,13 @@ pub type UserName = state.UserName
 
 pub fn name_of(db: State, user_id: Str) -> Text { db.names.get(user_id) else "" }
 
-// Someone who already has the name may keep it, even if an earlier release let another have it too.
+// Someone who already has the name may keep it, even if only an earlier release would have let
+// them.
 pub fn set_name(edit db: State, user_id: Str, name: UserName) {
+  if db.names.get(user_id) != name and not is_ordinary(name) {
+    fail calls.invalid(ordinary_only, field: "name")
+  }
+
   holders = db.names.all_with_key(it => it.look, look_of(name)).keys()
   if not holders.has(user_id) and holders.first() is some(holder) {
     fail calls.invalid("Someone here is already called {name_of(db, holder)}.", field: "name")
@@ -53,7 +58,7 @@ export mutation join(
   backend.sign_up_with_code(edit session, email, password, code, database, (draft, user) => {
     set_name(edit draft.state, user.id, name) catch refusal {
       // A sign-up can only fail with an Error, which this has the page show in the same way.
-      at_field = error.with_field(error.bad_request("the name is taken"), "name")
+      at_field = error.with_field(error.bad_request("the name is refused"), "name")
       fail error.with_sentence(at_field, `{why}`, [("why", refusal.message)])
     }
   })

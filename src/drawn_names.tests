@@ -6,6 +6,7 @@ import server/scenarios { TestClient, start }
 import ./account { joined, signed_in }
 import ./drawn_calls { one_of }
 import ./main { play }
+import ./names { unordinary }
 import ./people { id_of }
 
 // Each row has the spellings of one name, so the model needn't compare any text.
@@ -13,12 +14,15 @@ const spellings: List<List<Text>> = [
   ["Admin", "ADMIN"],
   ["Admin 2", "admin  2", "Admin\u{a0}2"],
   ["Admin 3", " admin 3 "],
-  ["Ann", "A\u{200b}nn"],
-  ["Bo", "bo\u{ad}"],
+  ["Ann", "A\u{200d}nn", "A\u{200b}nn"],
+  ["Bo", "bo\u{3164}", "bo\u{ad}"],
   ["Zoë", "ZOE\u{308}"],
   ["Zoe"],
   ["Admin2"],
 ]
+
+// These are refused even if the name is free.
+const odd_spellings: List<Text> = ["A\u{200b}nn", "bo\u{ad}"]
 
 // `name` is a row of `spellings`. Accounts go by the start of their email address.
 data Spelled { name: Int, text: Text }
@@ -28,7 +32,7 @@ fn spelled(name: Int) -> Spelled { Spelled { name, text: spellings[name][0] } }
 
 type Step = rename | invite | delete_invitation | set_disabled | add_admin
 
-test "a name is refused just when another account has it" (seed: u32) with scenarios {
+test "an ordinary name is refused just when another account has it" (seed: u32) with scenarios {
   set_time_limit(2m)
   play(() => {
     (admin, ann, _) = (signed_in("admin"), joined("Ann"), joined("Bo"))
@@ -71,6 +75,11 @@ test "a name is refused just when another account has it" (seed: u32) with scena
 }
 
 fn ask_for(edit accounts: Accounts, who: Str, wanted: Spelled, call: fn() fails calls.CallError) {
+  if odd_spellings.has(wanted.text) {
+    expect call() fails e and e.message == unordinary
+    return
+  }
+
   for other, held in accounts {
     if other != who and held.name == wanted.name {
       expect call() fails e and e.message == "Someone here is already called {held.text}."

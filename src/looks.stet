@@ -12,6 +12,8 @@ pub fn look_of(name: Str) -> Text {
   unicode.name_key(unicode.words(visible).join(" "))
 }
 
+pub const ordinary_only = "Use ordinary letters, digits and punctuation."
+
 // Whether this may be a new name. It lists what's allowed, since no list of the characters that
 // hide or reorder text would be complete. A few letters are blank, so those don't count as showing.
 pub fn is_ordinary(name: Str) -> Bool {

@@ -29,7 +29,7 @@ test "a researcher can't pass as the manager, but can respell their own name" wi
   play(() => {
     (_, ann, bo) = (open_lab(), joined("Ann"), joined("Bo"))
     id = list_job(ann, "Fan", reverb, 50, 100)
-    for name in ["Mia", "mia", " MIA ", "M\u{200b}ia"] {
+    for name in ["Mia", "mia", " MIA ", "M\u{200c}ia"] {
       expect rename(ann, name) fails e and e.message == "Someone here is already called Mia."
     }
 

@@ -1,5 +1,6 @@
-// Data from a release that let people share a name and list any number of jobs, and that knew
-// nothing of who has to be in a room, or who sent an invitation.
+// Data from a release that let people share a name, hide characters in one and list any number of
+// jobs, and that knew nothing of who has to be in a room, or who sent an invitation.
+import calls { Edit }
 import time { Date }
 import server/members
 import server/password_reset
@@ -15,12 +16,15 @@ import ./calendar { Calendar }
 import ./job_file
 import ./job_limit { expect_no_more, keep_jobs_open, list_jobs }
 import ./jobs
-import ./lab { anechoic, booth, first_session, proposed, reverb, seen_job, session, set_attended }
+import ./lab {
+  anechoic, booth, first_session, list_job, proposed, reverb, seen_job, session, set_attended,
+}
 import ./main { play }
-import ./names { everyone, invite, rename }
+import ./names { everyone, invite, rename, unordinary }
 import ./people { id_of, invited }
 import ./planner { JobId }
 import ./roles { Role }
+import ./rooms
 import ./state { Notes, Room, Status, UserName }
 
 data OlderSound { room: RoomId, noise: Points, tolerance: Points }
@@ -73,11 +77,16 @@ fn start_on_older_lab(
   accounts: [(Str, Str, Role)],
   guests_name: Str,
   anns_jobs: [(RoomId, Status)] = [],
+  reverbs_name: Str = "Reverb",
 ) {
   main_host().run_function(() => {
     with saved_state.Store = older_database.open_in("older", state.store_options) {
       password = members.hash_password("a-password", older_database)
       older_database.change(rules.no_caller(), (db, tx) => {
+        for (id, name) in [(anechoic, "Anechoic"), (reverb, reverbs_name), (booth, "Booth")] {
+          db.rooms.put(id, Room { name })
+        }
+
         for (who, name, role) in accounts {
           member = members.add_account(edit tx, "{who}@example.com", password, older_database)
           members.confirm_address(
@@ -115,10 +124,6 @@ fn start_on_older_lab(
 }
 
 fn add_jobs(edit db: OlderState, owner_id: Str, listed: [(RoomId, Status)], now: Moment) {
-  for (id, name) in [(anechoic, "Anechoic"), (reverb, "Reverb"), (booth, "Booth")] {
-    db.rooms.put(id, Room { name })
-  }
-
   for i, (room, status) in listed {
     (id, sound) = (JobId(i + 1), OlderSound { room, noise: 0, tolerance: 100 })
     db.jobs.insert(id, OlderJob { owner_id, title: "Fan", sound, status })
@@ -183,6 +188,30 @@ test "older jobs are unattended, so their plan stays as it was until they're tic
     expect proposed(ann) == together
     set_attended(ann, JobId(4), true)
     expect proposed(ann) == ["Fan: Tue 2 Mar, morning", "Fan: Tue 2 Mar, afternoon"]
+  })
+}
+
+test "older names with hidden characters stay, and can be used and changed" with scenarios {
+  play(() => {
+    (disguise, odd_room) = (Text("Mia\u{2800}"), Text("Reverb\u{1}"))
+    start_on_older_lab(
+      [("mia", "Mia", :manager), ("bo", disguise, :researcher)],
+      guests_name: "Sam\u{fffc}",
+      reverbs_name: odd_room,
+    )
+
+    (mia, bo) = (signed_in("mia"), signed_in("bo"))
+    card = bo.send(Server.job_file.get(list_job(bo, "Fan", reverb, 0, 0))).card
+    expect (card.researcher, card.room) == (disguise, odd_room)
+
+    // Saving a name as it is doesn't make it a new one.
+    rename(bo, disguise)
+    invite(mia, "Sam\u{fffc}", "lee@example.com")
+    _ = mia.send(Server.rooms.rename(reverb, Edit.of(odd_room, odd_room)))
+
+    rename(bo, "Bo")
+    expect rename(bo, disguise) fails e and e.message == unordinary
+    expect mia.send(Server.rooms.rename(reverb, Edit.of(odd_room, "Reverb"))) == "Reverb"
   })
 }
 

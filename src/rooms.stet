@@ -4,7 +4,7 @@ import calls { Edit }
 import server/backend { Staff, User }
 import ../share/noise { Losses, Points, RoomId }
 import ../share/slots { slot_name }
-import ./looks { look_of }
+import ./looks { is_ordinary, look_of, ordinary_only }
 import ./state { State }
 
 pub type RoomName = state.RoomName
@@ -23,6 +23,7 @@ export query list(_user: User, db: State) -> Building {
 
 export mutation add(_manager: Staff, edit db: State, name: RoomName) -> RoomId {
   id = RoomId(db.rooms.size() + 1)
+  if not is_ordinary(name) { fail calls.invalid(ordinary_only) }
   check_name_is_free(db, id, name)
   db.rooms.insert(id, state.Room { name })
   id
@@ -36,6 +37,7 @@ export mutation rename(
 ) -> RoomName {
   room = saved_room(db, id)
   name = change.over(room.name)
+  if name != room.name and not is_ordinary(name) { fail calls.invalid(ordinary_only) }
   check_name_is_free(db, id, name)
   db.rooms.put(id, state.Room { ..room, name })
   name
