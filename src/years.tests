@@ -1,10 +1,27 @@
 // A session's name has its year, unless that's the present one by the lab's clock.
-import test_tabs { css }
-import server/scenarios { day, move_clock }
+import calls { Edit, Seen }
+import test_tabs { BrowserTab, css }
+import time { Date }
+import server/scenarios { Reply, TestClient, becomes_true, day, move_clock, wait }
+import ../share/slots { Slot, date_of, half_of }
 import ./account { joined, signed_in }
-import ./away { at, go_away, monday_afternoon, own_period }
-import ./lab { booth, confirm_session, first_session, list_job, open_lab, reverb }
+import ./away { Leave, at, go_away, monday_afternoon, own_period }
+import ./board { Session }
+import ./calendar { Hours }
+import ./confirming
+import ./job_file
+import ./jobs { Details }
+import ./lab {
+  anechoic, booth, confirm_session, details, first_session, list_job, open_lab, report_on, reverb,
+  seen_job,
+}
 import ./main { play }
+import ./model { indexes }
+import ./opening
+import ./planner { JobId }
+import ./rooms
+import ./session_file
+import ./state { Outcome }
 
 test "next year's sessions have their year, and so do this year's once it's over"
     with scenarios, test_tabs {
@@ -29,5 +46,161 @@ test "next year's sessions have their year, and so do this year's once it's over
     expect later.texts(css(".history p"))[0] == "Confirmed for Mon 1 Mar 2027, afternoon"
     later.visit("/queue")
     expect later.texts(css(".when")) == ["Thu 2 Mar, morning"]
+  })
+}
+
+// ## Every screen and refusal
+
+const monday = at("01-03", :morning, 2028)
+
+// Returns the manager of a lab in Kiritimati, where it's 23:00 on 31 Dec 2027, and 09:00 in UTC.
+// Fan and Horn are confirmed for Monday morning. Mic waits for them, a closure and an absence.
+fn new_years_eve() -> TestClient {
+  move_clock(day * 305)
+  mia = open_lab()
+  hours = mia.send(Server.opening.hours())
+  _ = mia.send(Server.opening.set_hours(Edit.of(hours, Hours {
+    ..hours,
+    zone: "Pacific/Kiritimati",
+  })))
+
+  for (title, room) in [("Fan", reverb), ("Horn", anechoic), ("Mic", reverb)] {
+    job = Details { ..details(title, room, 50, 10), not_before: date_of(monday) }
+    _ = mia.send(Server.jobs.add(job))
+  }
+
+  mia.send(Server.confirming.confirm(Seen.of(session_at(mia, monday).proposed)))
+  mia.send(Server.opening.close(monday + 1, "Rewiring", date_of(monday + 2)))
+  _ = go_away(mia, own_period(mia, monday + 4, monday + 5))
+  mia
+}
+
+fn session_at(person: TestClient, slot: Slot) -> Session {
+  person.send(Server.session_file.get(date_of(slot), half_of(slot))).session
+}
+
+// The text has to name a day in January, and each that it names has to have just this year.
+fn expect_year(text: Str, year: Int?) {
+  words = text.replace(",", " ").replace(".", " ").words().list()
+  named = indexes(words.size).filter(i => words[i].starts_with("Jan"))
+  years = named.map(i => words.get(i + 1)?.to_int())
+  expect (text, Set.of(years)) == (text, Set.of([year]))
+}
+
+// The heading of a week always ends with its year.
+fn expect_on_screen(tab: BrowserTab, year: Int?) {
+  expect_year("{tab.title()} {tab.screen().replace("Mon 3 Jan to Sun 9 Jan 2028", "")}", year)
+}
+
+test "every screen and dialog gives the year until it begins in the lab" with scenarios, test_tabs {
+  set_time_limit(2m)
+  year = each(some(2028), none)
+  play(() => {
+    mia = new_years_eve()
+    if year is none { move_clock(1h) }
+    tab = mia.open_tab("/")
+    screens: [(Str, Str?)] = [
+      ("/queue", none),
+      ("/jobs", none),
+      ("/jobs/1", none),
+      ("/jobs/1/edit", none),
+      ("/jobs/3", none),
+      ("/jobs/3/edit", none),
+      ("/jobs/3/copy", none),
+      ("/away", "Cancel"),
+      ("/sessions/2028-01-03/morning", "Reopen"),
+      ("/sessions/2028-01-03/afternoon", "Open through…"),
+      ("/sessions/2028-01-07/morning", "Close this session"),
+      ("/?from=2028-01-03", "Confirm 1 job"),
+    ]
+
+    for (address, button) in screens {
+      tab.visit(address)
+      expect_on_screen(tab, year)
+      label = button else continue
+      tab.click(css("button", text: label))
+      expect_on_screen(tab, year)
+    }
+
+    tab.visit("/away")
+    tab.click("Enter time away")
+    for field in ["First day", "Last day"] { tab.type(field, "2028-01-03") }
+    expect_year(tab.texts(css(".displaced li")).join(" "), year)
+  })
+}
+
+test "a screen that's left open follows the lab into the new year" with scenarios, test_tabs {
+  play(() => {
+    tab = new_years_eve().open_tab("/jobs/1")
+    expect tab.is_visible("Mon 3 Jan 2028, morning")
+    move_clock(1h)
+    expect becomes_true(10s, () => tab.is_visible("Mon 3 Jan, morning"))
+    expect_on_screen(tab, none)
+  })
+}
+
+test "every refusal gives the year of a session that's ahead, until that year begins in the lab"
+    with scenarios {
+  year = each(some(2028), none)
+  play(() => {
+    mia = new_years_eve()
+    if year is none { move_clock(1h) }
+    fan = mia.send(Server.job_file.get(JobId(1))).details
+    overlapping = Leave { period: own_period(mia, monday + 4, monday + 4), reason: "" }
+    for reply in [
+      mia.post_call(Server.jobs.update(JobId(1), Edit.of(fan, Details { ..fan, noise: 0 }))),
+      mia.post_call(Server.rooms.set_loss(anechoic, reverb, Edit.of(40, 0))),
+      mia.post_call(Server.opening.close(monday, "Drill", none)),
+      mia.post_call(Server.confirming.confirm(Seen.of(session_at(mia, monday).proposed))),
+      mia.post_call(Server.away.enter(Seen.of(List<JobId>()), overlapping)),
+    ] {
+      expect_year(reply.body, year)
+    }
+  })
+}
+
+test "the history and every refusal give the year of a session that has begun, once it's last year"
+    with scenarios {
+  year = each(none, some(2028))
+  play(() => {
+    before = new_years_eve()
+    before.send(Server.jobs.take_out(seen_job(before, JobId(1))))
+    before.send(Server.confirming.confirm(Seen.of(session_at(before, monday).proposed)))
+    move_clock(day * 366)  // to 23:00 on 31 Dec 2028
+    if year is not none { move_clock(1h) }
+
+    mia = signed_in("mia")
+    (held, late) = (session_at(mia, monday), own_period(mia, monday, monday))
+    for reply in [
+      mia.post_call(Server.opening.open(monday)),
+      mia.post_call(Server.confirming.confirm(Seen.of(held.proposed))),
+      mia.post_call(Server.confirming.reopen(Seen.of(held.confirmed))),
+      mia.post_call(Server.away.enter(Seen.of(List<JobId>()), Leave { period: late, reason: "" })),
+    ] {
+      expect_year(reply.body, year)
+    }
+
+    for (id, outcome) in [(JobId(1), Outcome.finished), (JobId(2), Outcome.another_try)] {
+      report_on(mia, id, outcome)
+      story = mia.send(Server.job_file.get(id)).history
+      for entry in story[..story.size - 1] { expect_year(entry.what, year) }
+    }
+  })
+}
+
+test "hours that would bring back last year's session name it by the clock that the lab keeps"
+    with scenarios {
+  play(() => {
+    move_clock(day * 305)
+    mia = open_lab()
+    _ = list_job(mia, "Fan", booth, 0, 0)
+    confirm_session(mia, "Fri 31 Dec, afternoon")
+    move_clock(13h)
+    utc = mia.send(Server.opening.hours())
+    east = Hours { ..utc, zone: "Asia/Tokyo" }
+    _ = mia.send(Server.opening.set_hours(Edit.of(utc, east)))
+    west = Hours { ..utc, zone: "Pacific/Pago_Pago" }
+    expect mia.send(Server.opening.set_hours(Edit.of(east, west))) fails e
+      and e.message.starts_with("With those hours, Fri 31 Dec 2027, afternoon wouldn't")
   })
 }
