@@ -55,6 +55,7 @@ Copying a job
 - Sessions are mornings and afternoons, Monday to Friday, by the lab's clock. They begin at 09:00 and 13:00 UTC until a manager sets the hours. A manager can close any of them, or open one at a weekend, up to a year ahead.
 - New hours, or a new zone, can put a session that has begun ahead of the clock again. If it has confirmed jobs, the change is refused until its new start has passed or one of its jobs has been reported on, even for a manager who is mending a wrong zone. If it has no jobs, it can be planned again.
 - Once any job has been reported on in a session, it has begun for good, and so has every session before it. That holds even if the server's own clock was far ahead at the time, since giving a used room to another job would be worse.
+- A session or a "not before" date is named with its year unless that's the present year by the lab's clock, as in "Thu 2 Mar 2028, morning". That goes for refusals, the history and the plan's days too. A week's heading always ends with its year.
 - When summer time ends, the lab's clock stands still through the hour that's repeated.
 - A session can be confirmed or reopened until it begins, and not even a minute later. If it wasn't confirmed by then, its jobs move on to later ones, so that each gets a whole half-day.
 - A researcher may take their own job out of a confirmed session until it begins. They can then change its scores, and the manager has to confirm it again.

@@ -95,6 +95,7 @@ These aren't proved, but a change that breaks one saves nothing.
 - That a job is refused just at the limit of 200, and that the limit refuses nothing else. Also that older data opens with more, or with two people who have one name, and that its jobs are unattended.
 - Calls at the same time, lost replies and restarts.
 - That Save on a job's form saves all that was typed or nothing, whenever the job is confirmed or taken out (src/edit_screen.tests).
+- That a session or a date is named with its year, unless that's the lab's present one (src/years.tests).
 - Everything on the page, and the wording of each conflict and history entry. src/interruptions.tests leaves the forms for jobs, rooms, sessions and absences half typed while the lab changes.
 
 The plan is worked out afresh for each query, in time that grows with the square of the queue. Reading a queue of 3,000 waiting jobs, which takes at least 15 people, took 0.25 s with 20 absences each. Each wait names all of its absences, so with a separate one for everyone in every session of the year ahead, the server took 0.45 s.

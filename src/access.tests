@@ -12,7 +12,9 @@ import ./confirming
 import ./copying
 import ./job_file
 import ./jobs { Details }
-import ./lab { confirm_session, details, first_session, list_job, report_on, seen_job, session }
+import ./lab {
+  confirm_session, details, first_session, list_job, opening_day, report_on, seen_job, session,
+}
 import ./main { play }
 import ./opening
 import ./people { invited }
@@ -136,7 +138,7 @@ fn work_through_a_job(name: Str, user: TestClient, admin: TestClient) {
   report_on(user, user.send(Server.agenda.to_report())[0].card.id, :another_try)
 
   // No call after this may have the user's id in it, as those about absences do.
-  confirm_session(admin, slot_name(slot))
+  confirm_session(admin, slot_name(slot, opening_day))
   user.send(Server.jobs.take_out(seen_job(user, other)))
   user.send(Server.jobs.withdraw(seen_job(user, other)))
 

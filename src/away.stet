@@ -151,7 +151,10 @@ fn free_span(db: State, user: User, period: Period, now: Moment) -> Span {
   first = slot_at(period.first_day, period.first_half)
     else fail calls.invalid("That date has already passed.", field: "period.first_day")
   if first < clock.next {
-    fail calls.invalid("{slot_name(first)} has already begun.", field: "period.first_day")
+    fail calls.invalid(
+      "{slot_name(first, clock.today)} has already begun.",
+      field: "period.first_day",
+    )
   }
 
   too_early = calls.invalid("The last session is before the first.", field: "period.last_day")
@@ -163,7 +166,7 @@ fn free_span(db: State, user: User, period: Period, now: Moment) -> Span {
 
   if db.time_away(period.person_id).first_where(it => it.first <= last and first <= it.last)
       is some(other) {
-    fail calls.invalid("{name} is already away {span_name(other)}.")
+    fail calls.invalid("{name} is already away {span_name(other, clock.today)}.")
   }
 
   Span { first, last }

@@ -9,8 +9,8 @@ import ./attended { busy_lab, fan, mic }
 import ./job_file
 import ./jobs { Details }
 import ./lab {
-  confirm_session, details, first_session, id_of, list_attended, list_job, open_lab, proposed,
-  reverb, seen_job, session, wait_of,
+  confirm_session, details, first_session, id_of, list_attended, list_job, open_lab, opening_day,
+  proposed, reverb, seen_job, session, wait_of,
 }
 import ./main { play }
 import ./names { invite }
@@ -44,11 +44,11 @@ pub fn go_away(client: TestClient, period: Period, reason: ExcuseText = "") -> T
 }
 
 fn listed(client: TestClient) -> List<Text> {
-  client.send(Server.away.list()).map(row => "{row.person} {span_name(row.span)}")
+  client.send(Server.away.list()).map(row => "{row.person} {span_name(row.span, opening_day)}")
 }
 
 fn absences_named(client: TestClient, id: JobId) -> List<Text> {
-  wait_of(client, id).absences.map(span_name)
+  wait_of(client, id).absences.map(span => span_name(span, opening_day))
 }
 
 fn last_entry(client: TestClient, id: JobId) -> Text {
@@ -215,7 +215,8 @@ test "an absence reaches as far as a closure may, and has to be someone's" with 
 
     expect go_away(mia, Period { ..year, person_id: "nobody" }) fails e and e.kind is :invalid
     _ = (go_away(mia, year, "é".repeat(60)), list_attended(mia, "Fan", reverb))
-    expect proposed(mia) == ["Fan: Thu 2 Mar, morning"] and ExcuseText.of("é".repeat(61)) is none
+    expect proposed(mia) == ["Fan: Thu 2 Mar 2028, morning"]
+      and ExcuseText.of("é".repeat(61)) is none
   })
 }
 

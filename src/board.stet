@@ -33,6 +33,9 @@ pub data Session {
 pub data Day { key date: Date, morning: Session, afternoon: Session }
 pub data Week { today: Date, hours: Hours, days: List<Day> }
 
+// The date by the lab's clock, which a page needs in order to name a session.
+export query today(_user: User, db: State, now: Now) -> Date { db.clock(now).today }
+
 // Seven days, which begin today unless `from` says otherwise.
 export query week(user: User, db: State, now: Now, from: Date?) -> Week {
   schedule = Schedule(db, now)

@@ -4,7 +4,7 @@ import ../share/slots { slot_name }
 fn sessions_at(moment: Str, zone: Str = "UTC") -> (Text, Text?) {
   calendar = Calendar { hours: Hours { ..usual_hours, zone } }
   clock = calendar.time_at(time.parse(moment) else panic("not a time"))
-  (slot_name(clock.next), clock.current.map(slot => slot_name(slot)))
+  (slot_name(clock.next, clock.today), clock.current.map(slot => slot_name(slot, clock.today)))
 }
 
 test "a session can be planned until the moment that it begins" {
@@ -12,7 +12,7 @@ test "a session can be planned until the moment that it begins" {
   expect sessions_at("2027-03-01T09:00:00Z") == ("Mon 1 Mar, afternoon", "Mon 1 Mar, morning")
   expect sessions_at("2027-03-01T13:00:00Z") == ("Tue 2 Mar, morning", "Mon 1 Mar, afternoon")
   expect sessions_at("2027-03-01T17:00:00Z") == ("Tue 2 Mar, morning", none)
-  expect sessions_at("2027-12-31T23:59:59Z") == ("Sat 1 Jan, morning", none)
+  expect sessions_at("2027-12-31T23:59:59Z") == ("Sat 1 Jan 2028, morning", none)
 }
 
 test "sessions follow the lab's clock, through a change to summer time" {
@@ -39,7 +39,7 @@ test "a night session stays begun through the hour that's repeated when summer t
   // The clocks show 01:30 at 00:30 UTC, and go back from 02:00 to 01:00 half an hour later.
   for (utc, next) in [("00:29", "morning"), ("00:30", "afternoon"), ("01:00", "afternoon")] {
     clock = calendar.time_at(time.parse("2027-10-31T{utc}:00Z") else panic("not a time"))
-    expect slot_name(clock.next) == "Sun 31 Oct, {next}"
+    expect slot_name(clock.next, clock.today) == "Sun 31 Oct, {next}"
   }
 }
 

@@ -45,13 +45,14 @@ export mutation confirm(_manager: Staff, edit db: State, edit tx: Tx, seen: Seen
     place.slot >= schedule.clock.next and db.calendar.is_open(place.slot)
   }
 
+  name = slot_name(slot, schedule.clock.today)
   if slot < schedule.clock.next {
-    fail calls.invalid("{slot_name(slot)} has begun, so its jobs have moved to later sessions.")
+    fail calls.invalid("{name} has begun, so its jobs have moved to later sessions.")
   }
 
   proposal = lineup(schedule.proposed(), slot)
   if proposal.places.is_empty() {
-    fail calls.invalid("No jobs are waiting to be confirmed for {slot_name(slot)}.")
+    fail calls.invalid("No jobs are waiting to be confirmed for {name}.")
   }
 
   seen.check_unchanged(proposal, "That session's jobs have changed. Check them, and confirm again.")
@@ -76,9 +77,9 @@ export mutation reopen(_manager: Staff, edit db: State, edit tx: Tx, seen: Seen<
     }
   }
 
-  slot = seen.value.slot
-  if slot < db.clock(tx.now).next {
-    fail calls.invalid("{slot_name(slot)} has begun, so report on its jobs instead.")
+  (slot, clock) = (seen.value.slot, db.clock(tx.now))
+  if slot < clock.next {
+    fail calls.invalid("{slot_name(slot, clock.today)} has begun, so report on its jobs instead.")
   }
 
   confirmed = lineup(db.confirmed_places(), slot)

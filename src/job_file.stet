@@ -40,6 +40,6 @@ export query get(user: User, db: State, now: Now, id: JobId) -> JobFile {
     details: details_of(job),
     allowed: access.allowed(user, job, schedule.clock),
     wait: schedule.position_of(id).map(position => wait_at(db, schedule, position)),
-    history: history.entries(db, id),
+    history: history.entries(db, id, schedule.clock.today),
   }
 }

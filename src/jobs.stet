@@ -67,9 +67,8 @@ export mutation update(
   details = change.over(details_of(job))
   (sound, not_before) = (details.sound(), details.not_before)
   if job.status is :confirmed(slot) and (sound != job.sound or not_before != job.not_before) {
-    fail calls.invalid(
-      "This job is confirmed for {slot_name(slot)}, so its room, scores and date are locked."
-    )
+    name = slot_name(slot, db.clock(tx.now).today)
+    fail calls.invalid("This job is confirmed for {name}, so its room, scores and date are locked.")
   }
 
   check_room(db, details.room)

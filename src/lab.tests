@@ -1,5 +1,6 @@
 // The lab that most scenes are played in.
 import calls { Edit, Seen }
+import time { Date }
 import server/scenarios { TestClient }
 import ../share/noise { Points, RoomId }
 import ../share/slots { slot_name }
@@ -12,6 +13,9 @@ import ./people { invited }
 import ./rooms
 import ./state { Outcome, Remark }
 import ./waits { Wait }
+
+// Each scene begins on this day.
+pub const opening_day = Date { year: 2027, month: 3, day: 1 }
 
 pub const anechoic = RoomId(1)
 pub const reverb = RoomId(2)
@@ -76,14 +80,16 @@ pub fn seen_job(person: TestClient, id: JobId) -> Seen<Standing> {
 
 // Each waiting job and its session, oldest first, as in "Fan: Mon 1 Mar, afternoon".
 pub fn proposed(person: TestClient) -> List<Text> {
-  person.send(Server.waits.queue()).map(it => "{it.card.title}: {slot_name(it.wait.slot)}")
+  person.send(Server.waits.queue())
+    .map(it => "{it.card.title}: {slot_name(it.wait.slot, opening_day)}")
 }
 
 // One of the next seven days' sessions, by a name such as "Mon 1 Mar, afternoon".
 pub fn session(person: TestClient, name: Str) -> Session {
   days = person.send(Server.board.week(none)).days
   sessions = days.map(day => copy day.morning) + days.map(day => copy day.afternoon)
-  copy (sessions.first_where(it => slot_name(it.slot) == name) else panic("not in this week"))
+  copy (sessions.first_where(it => slot_name(it.slot, opening_day) == name)
+    else panic("not in this week"))
 }
 
 pub fn confirm_session(manager: TestClient, name: Str) {

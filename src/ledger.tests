@@ -148,8 +148,8 @@ fn Ledger.allows_manager(self, call: Call, screen: Ledger) -> Bool {
       or not @model.jobs.any(
         job => job.scores.room == room and job.fate is :waiting | :confirmed(_)
       )
-    :close(slot, _, last_day) => @is_fair_run(slot, last_day)
-      and run(slot, last_day).all(it => @confirmed_in(it).is_empty())
+    :close(slot, _, last_day) =>
+      @is_fair_run(slot, last_day) and run(slot, last_day).all(it => @confirmed_in(it).is_empty())
     :open(slot) => slot >= next and @is_within_year(slot)
     :open_through(slot, last_day) => @is_fair_run(slot, last_day)
       and @model.closed.has(slot)

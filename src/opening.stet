@@ -34,12 +34,12 @@ export mutation set_hours(
     fail calls.invalid("Choose a time zone from the list.", field: "zone")
   }
 
-  old_next = db.clock(tx.now).next
+  old_clock = db.clock(tx.now)
   db.calendar.hours = hours
   next = db.clock(tx.now).next
-  if db.confirmed_places().last_where(it => next <= it.slot < old_next) is some(place) {
+  if db.confirmed_places().last_where(it => next <= it.slot < old_clock.next) is some(place) {
     fail calls.invalid(
-      "With those hours, {slot_name(place.slot)} wouldn't have begun yet, and its jobs may be running. Report on them first, or try again after its new start."
+      "With those hours, {slot_name(place.slot, old_clock.today)} wouldn't have begun yet, and its jobs may be running. Report on them first, or try again after its new start."
     )
   }
 
@@ -111,7 +111,8 @@ export mutation close(
   last = last_session(db, first, through, tx.now)
   for slot in first..=last {
     if db.jobs.count_by(it => it.session, slot) > 0 {
-      fail calls.invalid("{slot_name(slot)} has confirmed jobs. Reopen it before you close it.")
+      name = slot_name(slot, db.clock(tx.now).today)
+      fail calls.invalid("{name} has confirmed jobs. Reopen it before you close it.")
     }
 
     if db.calendar.is_open(slot) { db.calendar.exceptions[slot] = :closed(reason) }
@@ -130,6 +131,9 @@ fn last_session(db: State, first: Slot, through: Date?, now: Moment) -> Slot {
 
 fn check_is_ahead(db: State, slot: Slot, now: Moment) {
   clock = db.clock(now)
-  if slot < clock.next { fail calls.invalid("{slot_name(slot)} has already begun.") }
+  if slot < clock.next {
+    fail calls.invalid("{slot_name(slot, clock.today)} has already begun.")
+  }
+
   if clock.is_too_far(date_of(slot)) { fail calls.invalid("Choose a date within the next year.") }
 }

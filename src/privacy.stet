@@ -69,6 +69,12 @@ pub fn hidden_from_displaced(spy: Spy, period: Period?) -> ProofOnly<Bool> fails
   spy.learns_nothing(db => away.displaced(spy.user, db, spy.now, period))
 }
 
+pub fn hidden_from_today(spy: Spy) -> ProofOnly<Bool> fails nothing {
+  claim result
+
+  spy.learns_nothing(db => board.today(spy.user, db, spy.now))
+}
+
 pub fn hidden_from_week(spy: Spy, from: Date?) -> ProofOnly<Bool> fails nothing {
   claim result
 

@@ -1,7 +1,7 @@
 // The lab's rooms, and the noise that's lost between them. Everyone may read them, and only a
 // manager may change them.
 import calls { Edit }
-import server/backend { Staff, User }
+import server/backend { Staff, Tx, User }
 import ../share/noise { Losses, Points, RoomId }
 import ../share/slots { slot_name }
 import ./looks { is_ordinary, look_of, ordinary_only }
@@ -57,6 +57,7 @@ export mutation set_retired(_manager: Staff, edit db: State, id: RoomId, is_reti
 export mutation set_loss(
   _manager: Staff,
   edit db: State,
+  edit tx: Tx,
   from: RoomId,
   to: RoomId,
   change: Edit<Points?>,
@@ -66,8 +67,9 @@ export mutation set_loss(
   loss = change.over(db.losses.between(from, to))
   db.losses.set(from, to, loss)
   if db.find_clash() is some((one, other)) {
+    name = slot_name(one.slot, db.clock(tx.now).today)
     fail calls.invalid(
-      "With that loss, #{Int(one.job)} and #{Int(other.job)} would clash, and both are confirmed for {slot_name(one.slot)}. Take one of them out of that session first, or report on it."
+      "With that loss, #{Int(one.job)} and #{Int(other.job)} would clash, and both are confirmed for {name}. Take one of them out of that session first, or report on it."
     )
   }
 

@@ -5,12 +5,14 @@ import server/scenarios { TestClient, becomes_true, move_clock }
 import ../share/slots { slot_name }
 import ./account { joined }
 import ./jobs { Details }
-import ./lab { anechoic, booth, details, list_job, open_lab, proposed, reverb, wait_of }
+import ./lab {
+  anechoic, booth, details, list_job, open_lab, opening_day, proposed, reverb, wait_of,
+}
 import ./main { play }
 import ./rooms
 
 fn conflicts(person: TestClient, id: JobId) -> List<Text> {
-  wait_of(person, id).conflicts.map(it => "{slot_name(it.slot)}: {it.title} {it.why}")
+  wait_of(person, id).conflicts.map(it => "{slot_name(it.slot, opening_day)}: {it.title} {it.why}")
 }
 
 test "each session that a job passes over names its conflict, with the sums" with scenarios {

@@ -1,8 +1,7 @@
 // A session's name has its year, unless that's the present one by the lab's clock.
 import calls { Edit, Seen }
 import test_tabs { BrowserTab, css }
-import time { Date }
-import server/scenarios { Reply, TestClient, becomes_true, day, move_clock, wait }
+import server/scenarios { Reply, TestClient, becomes_true, day, move_clock, wait, wait }
 import ../share/slots { Slot, date_of, half_of }
 import ./account { joined, signed_in }
 import ./away { Leave, at, go_away, monday_afternoon, own_period }
@@ -41,6 +40,7 @@ test "next year's sessions have their year, and so do this year's once it's over
     _ = list_job(bo, "Drill", booth, 0, 100)
     confirm_session(mia, first_session)
     move_clock(day * 308)  // to Mon 3 Jan 2028
+    wait(2s)               // since pages share the date, which may be a second old
     later = signed_in("bo").open_tab("/jobs/2")
     expect later.texts(css(".stats .session-link")) == ["Mon 1 Mar 2027, afternoon"]
     expect later.texts(css(".history p"))[0] == "Confirmed for Mon 1 Mar 2027, afternoon"

@@ -9,7 +9,7 @@ import ../../src/away { DisplacedJob, Leave, Person }
 import ./layout { Field }
 
 // `people` begins with the user, and only a manager's has anyone else.
-pub view AwayDialog(people: List<Person>, on.close) {
+pub view AwayDialog(people: List<Person>, today: Date, on.close) {
   var draft = Draft<Leave>.blank().preset((edit new) => {
     new.period.person_id.set(people[0].id)
     new.period.first_half.set(:morning)
@@ -57,7 +57,7 @@ pub view AwayDialog(people: List<Person>, on.close) {
         <small>"Only the person who's away and the managers see it."</small>
       </div>
       <div aria-live="polite">
-        if not @named.is_empty() { <Displaced jobs={@named}/> }
+        if not @named.is_empty() { <Displaced jobs={@named} today={today}/> }
       </div>
       <footer>
         <button class="primary">"Save"</button>
@@ -79,12 +79,12 @@ view SessionFields(which: Str, edit day: Draft<Date>, edit half: Draft<Half>) {
   </div>
 }
 
-view Displaced(jobs: List<DisplacedJob>) {
+view Displaced(jobs: List<DisplacedJob>, today: Date) {
   <div class="alert warning displaced">
     <p>"Saving takes these confirmed jobs out of their sessions:"</p>
     <ul>
       for job in jobs {
-        <li>"#{Int(job.id)} {job.title}, on {slot_name(job.slot)}"</li>
+        <li>"#{Int(job.id)} {job.title}, on {slot_name(job.slot, today)}"</li>
       }
     </ul>
   </div>

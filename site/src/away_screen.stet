@@ -1,15 +1,18 @@
 // Everyone's absences that aren't over, soonest first.
 import icons { Icon }
+import time { Date }
 import extra/data_table { DataTable }
 import widgets/dialog
 import ../../share/slots { slot_name, span_name }
 import ../../src/away { Row }
+import ../../src/board
 import ./away_form { AwayDialog }
 import ./layout { Shell }
 
 view AwayScreen() at "/away" in Shell {
   live absences = await Server.away.list()
   live people = await Server.away.people()
+  live today = await Server.board.today()
   var is_entering = false
 
   <title>"Away"</title>
@@ -22,13 +25,13 @@ view AwayScreen() at "/away" in Shell {
       <Icon name={icons.plus}/>"Enter time away"
     </button>
   </header>
-  <Absences absences={@absences}/>
+  <Absences absences={@absences} today={@today}/>
   if @is_entering {
-    <AwayDialog people={@people} on.close={@is_entering = false}/>
+    <AwayDialog people={@people} today={@today} on.close={@is_entering = false}/>
   }
 }
 
-view Absences(absences: List<Row>) {
+view Absences(absences: List<Row>, today: Date) {
   live columns = [
     data_table.column("person", "Who", sortable: false, cell_class: "wrap"),
     data_table.column("from", "From", has_data: false),
@@ -41,17 +44,17 @@ view Absences(absences: List<Row>) {
   <DataTable table={@table} label="Absences" empty="Nobody has any time away ahead.">
     view cell(row, field) {
       match field {
-        "from" => "{slot_name(row.span.first)}"
-        "through" => "{slot_name(row.span.last)}"
-        "actions" => if row.may_cancel { <CancelButton absence={row}/> }
+        "from" => "{slot_name(row.span.first, today)}"
+        "through" => "{slot_name(row.span.last, today)}"
+        "actions" => if row.may_cancel { <CancelButton absence={row} today={today}/> }
         else => "{@table.cell_text(row, field)}"
       }
     }
   </DataTable>
 }
 
-view CancelButton(absence: Row) {
-  live name = "{absence.person}'s absence {span_name(absence.span)}"
+view CancelButton(absence: Row, today: Date) {
+  live name = "{absence.person}'s absence {span_name(absence.span, today)}"
 
   <button
     class="small"

@@ -6,6 +6,7 @@ import router
 import time { Date }
 import ../../share/noise { Sound }
 import ../../share/slots { Slot, slot_name }
+import ../../src/board
 import ../../src/copying { Original }
 import ../../src/job_file
 import ../../src/jobs { Details }
@@ -17,15 +18,17 @@ import ./wait_parts { BriefWait }
 
 view NewJobScreen() at "/new" in Shell {
   live building = await Server.rooms.list()
+  live today = await Server.board.today()
 
   <title>"List a job"</title>
   <h1>"List a job"</h1>
-  <NewJobForm building={@building} original={none}/>
+  <NewJobForm building={@building} original={none} today={@today}/>
 }
 
 view CopyJobScreen(id: Int) at "/jobs/{id}/copy" in Shell {
   live original = await Server.copying.start(JobId(id))
   live building = await Server.rooms.list()
+  live today = await Server.board.today()
 
   <title>"Copy {@original.title}"</title>
   <hgroup>
@@ -38,10 +41,10 @@ view CopyJobScreen(id: Int) at "/jobs/{id}/copy" in Shell {
       </p>
     }
   </hgroup>
-  <NewJobForm building={@building} original={@original}/>
+  <NewJobForm building={@building} original={@original} today={@today}/>
 }
 
-view NewJobForm(building: rooms.Building, original: Original?) {
+view NewJobForm(building: rooms.Building, original: Original?, today: Date) {
   live in_use = building.rooms.filter(room => not room.is_retired)
 
   // So that an edit to the original can't change scores that the person has already checked.
@@ -68,7 +71,7 @@ view NewJobForm(building: rooms.Building, original: Original?) {
         <JobFields draft={edit @draft} in_use={@in_use} is_locked={false}/>
         <footer><button class="primary">"Add to the queue"</button></footer>
       </form>
-      <Outlook draft={@draft} id={none}/>
+      <Outlook draft={@draft} id={none} today={today}/>
     </div>
   }
 }
@@ -86,6 +89,7 @@ fn fill_in(edit draft: Draft<Details>, original: Original?) {
 view EditJobScreen(id: Int) at "/jobs/{id}/edit" in Shell {
   live file = await Server.job_file.get(JobId(id))
   live building = await Server.rooms.list()
+  live today = await Server.board.today()
   live is_locked = @file.standing.confirmed_for is not none
 
   // A change that was typed before the lock stays in this, so that the server refuses to save it.
@@ -97,7 +101,7 @@ view EditJobScreen(id: Int) at "/jobs/{id}/edit" in Shell {
     <p class="empty">"Only its researcher can edit a job, and only while it's still to run."</p>
   } else {
     if @file.standing.confirmed_for is some(slot) {
-      <p class="alert">"{lock_notice(slot)} Other jobs were placed around them."</p>
+      <p class="alert">"{lock_notice(slot, @today)} Other jobs were placed around them."</p>
     }
     <div class="job-form">
       <form
@@ -105,7 +109,7 @@ view EditJobScreen(id: Int) at "/jobs/{id}/edit" in Shell {
         key={id}
         on.submit={
           if @file.standing.confirmed_for is some(slot) and has_unfinished_score(@draft) {
-            fail calls.invalid(lock_notice(slot))
+            fail calls.invalid(lock_notice(slot, @today))
           }
           await Server.jobs.update(JobId(id), form)
           router.push("/jobs/{id}")
@@ -121,13 +125,15 @@ view EditJobScreen(id: Int) at "/jobs/{id}/edit" in Shell {
           <button type="button" on.click={router.push("/jobs/{id}")}>"Cancel"</button>
         </footer>
       </form>
-      if not @is_locked { <Outlook draft={@draft} id={JobId(id)}/> }
+      if not @is_locked {
+        <Outlook draft={@draft} id={JobId(id)} today={@today}/>
+      }
     </div>
   }
 }
 
-fn lock_notice(slot: Slot) -> Text {
-  "This job is confirmed for {slot_name(slot)}, so its room, scores and date are locked."
+fn lock_notice(slot: Slot, today: Date) -> Text {
+  "This job is confirmed for {slot_name(slot, today)}, so its room, scores and date are locked."
 }
 
 // Such an entry can't be sent for the server to refuse, or mended while it's locked. A half-typed
@@ -193,7 +199,7 @@ view JobFields(edit draft: Draft<Details>, in_use: List<rooms.Room>, is_locked: 
 }
 
 // `id` is the job that's being edited, which keeps its place in the queue.
-view Outlook(draft: Draft<Details>, id: JobId?) {
+view Outlook(draft: Draft<Details>, id: JobId?, today: Date) {
   <aside class="card stack" aria-live="polite">
     <h2>"Where it would go"</h2>
     if (draft.room.value(), draft.noise.value(), draft.tolerance.value(), draft.is_attended.value())
@@ -202,6 +208,7 @@ view Outlook(draft: Draft<Details>, id: JobId?) {
         sound={Sound { room, noise, tolerance, is_attended }}
         not_before={draft.not_before.value() else none}
         id={id}
+        today={today}
       />
     } else {
       <p class="muted">"Choose a room and enter both scores to see its session."</p>
@@ -209,11 +216,11 @@ view Outlook(draft: Draft<Details>, id: JobId?) {
   </aside>
 }
 
-view Forecast(sound: Sound, not_before: Date?, id: JobId?) {
+view Forecast(sound: Sound, not_before: Date?, id: JobId?, today: Date) {
   live answer = Server.waits.forecast(sound, not_before, id)
 
   if @answer is some(some(wait)) {
-    <p class="forecast">{slot_name(wait.slot)}</p>
-    <div class="reasons"><BriefWait wait={wait}/></div>
+    <p class="forecast">{slot_name(wait.slot, today)}</p>
+    <div class="reasons"><BriefWait wait={wait} today={today}/></div>
   }
 }

@@ -1,5 +1,6 @@
 // One job: where it stands, and why.
 import widgets/relative_time { RelativeTime }
+import ../../src/board
 import ../../src/history { Entry }
 import ../../src/job_file
 import ../../src/notes
@@ -14,6 +15,7 @@ import ./wait_parts { FullWait }
 view JobScreen(id: Int) at "/jobs/{id}" in Shell {
   live file = await Server.job_file.get(JobId(id))
   live private_notes = await Server.notes.get(JobId(id))
+  live today = await Server.board.today()
   live may_annotate = @file.allowed.has(:annotate)
   live card = @file.card
 
@@ -37,12 +39,12 @@ view JobScreen(id: Int) at "/jobs/{id}" in Shell {
     <div><dt>"Noise"</dt><dd class="loud">"{@card.noise}"</dd></div>
     <div><dt>"Tolerance"</dt><dd class="quiet">"{@card.tolerance}"</dd></div>
     if @card.slot is some(slot) {
-      <div><dt>"Session"</dt><dd><SessionLink slot={slot}/></dd></div>
+      <div><dt>"Session"</dt><dd><SessionLink slot={slot} today={@today}/></dd></div>
     }
   </dl>
   <div class="columns">
     if @file.wait is some(wait) {
-      <section><h2>"Why this session"</h2><FullWait wait={wait}/></section>
+      <section><h2>"Why this session"</h2><FullWait wait={wait} today={@today}/></section>
     }
     <section><h2>"History"</h2><History entries={@file.history}/></section>
   </div>

@@ -1,9 +1,11 @@
 // A person's own open jobs, and a table of everyone's.
 import calls
+import time { Date }
 import extra/data_table { DataTable, FilterOption, Query }
 import widgets/tabs
 import ../../src/access { Stage }
 import ../../src/agenda { Agenda, BookedJob }
+import ../../src/board
 import ../../src/catalog
 import ./job_buttons { ReportButtons }
 import ./job_parts { JobHeading, NewJobButton, Scores, StageBadge, stage_name }
@@ -22,6 +24,7 @@ view JobsScreen(
   edit page_size: Int = 25,
 ) at "/jobs" in Shell {
   live own = await Server.agenda.mine()
+  live today = await Server.board.today()
   live query = Query {
     search: @search,
     filter: @filter,
@@ -45,7 +48,7 @@ view JobsScreen(
   </tabs.Tabs>
   <tabs.Panel id="scope">
     match @show {
-      :mine => <OwnJobs own={@own}/>
+      :mine => <OwnJobs own={@own} today={@today}/>
       :everyone => <AllJobs
         query={@query}
         on.query={(@search, @filter, @sort, @page, @page_size) = value.parts()}
@@ -54,30 +57,30 @@ view JobsScreen(
   </tabs.Panel>
 }
 
-view OwnJobs(own: Agenda) {
+view OwnJobs(own: Agenda, today: Date) {
   if own.booked.is_empty() and own.waiting.is_empty() {
     <p class="empty">"You have no jobs waiting or confirmed."</p>
   }
   if not own.booked.is_empty() {
     <h2>"In confirmed sessions"</h2>
     <ul class="job-rows">
-      for job in own.booked key job.card.id { <BookedRow job={job}/> }
+      for job in own.booked key job.card.id { <BookedRow job={job} today={today}/> }
     </ul>
   }
   if not own.waiting.is_empty() {
     <h2>"Waiting for a manager to confirm"</h2>
     <ul class="job-rows">
-      for queued in own.waiting key queued.card.id { <QueueRow queued={queued}/> }
+      for queued in own.waiting key queued.card.id { <QueueRow queued={queued} today={today}/> }
     </ul>
   }
 }
 
-pub view BookedRow(job: BookedJob) {
+pub view BookedRow(job: BookedJob, today: Date) {
   <li class="job-row">
     <JobHeading card={job.card}/>
     <Scores noise={job.card.noise} tolerance={job.card.tolerance}/>
     <span class="when">
-      if job.card.slot is some(slot) { <SessionLink slot={slot}/> }
+      if job.card.slot is some(slot) { <SessionLink slot={slot} today={today}/> }
     </span>
     <div class="detail row">
       if job.card.stage is :due {

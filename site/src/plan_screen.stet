@@ -2,7 +2,7 @@
 import icons { Icon }
 import locale
 import time { Date }
-import ../../share/slots { day_name, half_of, slot_name }
+import ../../share/slots { day_name, half_of, slot_name, week_name }
 import ../../src/account
 import ../../src/agenda { BookedJob }
 import ../../src/board { Day, Session }
@@ -25,7 +25,7 @@ view PlanScreen(from: Date? = none) at "/" in Shell {
   <header>
     <hgroup>
       <h1>"Plan"</h1>
-      <p>"{day_name(@first)} to {day_name(@last)} {@last.year}"</p>
+      <p>{week_name(@first, @last)}</p>
     </hgroup>
     <nav class="row" aria-label="Weeks">
       <a class="button icon" href="/?from={@first.plus_days(-7) else @first}" aria-label="Earlier">
@@ -39,11 +39,11 @@ view PlanScreen(from: Date? = none) at "/" in Shell {
     <NewJobButton/>
   </header>
   if @building.rooms.is_empty() { <FirstSteps is_manager={@is_manager}/> }
-  if not @to_report.is_empty() { <ReportsDue jobs={@to_report}/> }
+  if not @to_report.is_empty() { <ReportsDue jobs={@to_report} today={@week.today}/> }
   <div class="days">
     <ScoresKey/>
     for day in @week.days {
-      <DayRow day={day} is_today={day.date == @week.today} is_manager={@is_manager}/>
+      <DayRow day={day} is_manager={@is_manager} today={@week.today}/>
     }
   </div>
   <p class="muted hours">
@@ -70,29 +70,31 @@ view FirstSteps(is_manager: Bool) {
 
 // A manager's list can be long, so it begins folded if it has other people's jobs. It never folds
 // by itself, which would hide a report's dialog.
-view ReportsDue(jobs: List<BookedJob>) {
+view ReportsDue(jobs: List<BookedJob>, today: Date) {
   var begins_open = jobs.all(job => job.card.is_mine)
 
   <details class="reports-due" open={@begins_open}>
     <summary>"How did it go? {jobs.size.with_noun("job needs", "jobs need")} a report."</summary>
     <ul class="job-rows">
-      for job in jobs key job.card.id { <BookedRow job={job}/> }
+      for job in jobs key job.card.id { <BookedRow job={job} today={today}/> }
     </ul>
   </details>
 }
 
-view DayRow(day: Day, is_today: Bool, is_manager: Bool) {
-  <div class="day" class.today={is_today}>
+view DayRow(day: Day, is_manager: Bool, today: Date) {
+  live is_today = day.date == today
+
+  <div class="day" class.today={@is_today}>
     <h2>
-      {day_name(day.date)}
-      if is_today { <small>" Today"</small> }
+      {day_name(day.date, today)}
+      if @is_today { <small>" Today"</small> }
     </h2>
-    <SessionCard session={day.morning} is_manager={is_manager}/>
-    <SessionCard session={day.afternoon} is_manager={is_manager}/>
+    <SessionCard session={day.morning} is_manager={is_manager} today={today}/>
+    <SessionCard session={day.afternoon} is_manager={is_manager} today={today}/>
   </div>
 }
 
-view SessionCard(session: Session, is_manager: Bool) {
+view SessionCard(session: Session, is_manager: Bool, today: Date) {
   live is_confirmed = not session.confirmed.places.is_empty()
 
   <article
@@ -100,7 +102,7 @@ view SessionCard(session: Session, is_manager: Bool) {
     class.bare={is_unused(session)}
     class.closed={session.opening is :closed(_)}
     class.confirmed={@is_confirmed}
-    aria-label={slot_name(session.slot)}
+    aria-label={slot_name(session.slot, today)}
   >
     <div class="heading">
       <h3>
@@ -110,7 +112,12 @@ view SessionCard(session: Session, is_manager: Bool) {
       </h3>
       <SessionBadge session={session}/>
       if is_manager and not session.proposed.places.is_empty() {
-        <ConfirmButton proposed={session.proposed} is_addition={@is_confirmed} class="small"/>
+        <ConfirmButton
+          proposed={session.proposed}
+          is_addition={@is_confirmed}
+          today={today}
+          class="small"
+        />
       }
     </div>
     <WhoIsAway session={session}/>

@@ -1,6 +1,7 @@
 // The pieces that show a session, and a manager's buttons for it.
 import calls
 import icons { Icon }
+import time { Date }
 import widgets/dialog
 import widgets/toasts
 import ../../share/slots { Slot, date_of, half_of, slot_name }
@@ -15,8 +16,8 @@ pub fn is_unused(session: Session) -> Bool {
 
 pub fn address_of(slot: Slot) -> Href { "/sessions/{date_of(slot)}/{half_of(slot).name}" }
 
-pub view SessionLink(slot: Slot) {
-  <a class="session-link" href={address_of(slot)}>{slot_name(slot)}</a>
+pub view SessionLink(slot: Slot, today: Date) {
+  <a class="session-link" href={address_of(slot)}>{slot_name(slot, today)}</a>
 }
 
 pub view SessionBadge(session: Session) {
@@ -44,9 +45,9 @@ pub view WhoIsAway(session: Session) {
 }
 
 // It sends the jobs that are on the screen, and is refused if they've changed.
-pub view ConfirmButton(proposed: Lineup, is_addition: Bool, ...button) {
+pub view ConfirmButton(proposed: Lineup, is_addition: Bool, today: Date, ...button) {
   live decision = calls.deciding_on(proposed)
-  live name = slot_name(proposed.slot)
+  live name = slot_name(proposed.slot, today)
   live count = proposed.places.size
 
   <button
@@ -62,7 +63,7 @@ pub view ConfirmButton(proposed: Lineup, is_addition: Bool, ...button) {
   </button>
 }
 
-pub view ReopenButton(confirmed: Lineup) {
+pub view ReopenButton(confirmed: Lineup, today: Date) {
   live decision = calls.deciding_on(confirmed)
 
   <button
@@ -70,7 +71,7 @@ pub view ReopenButton(confirmed: Lineup) {
       detail =
         "Its jobs return to their places in the queue, and their scores can be changed again."
       if await dialog.confirm(
-        "Reopen {slot_name(confirmed.slot)}?",
+        "Reopen {slot_name(confirmed.slot, today)}?",
         detail: detail,
         accept: "Reopen it",
       ) {
@@ -82,14 +83,14 @@ pub view ReopenButton(confirmed: Lineup) {
   </button>
 }
 
-pub view CloseButton(slot: Slot) {
+pub view CloseButton(slot: Slot, today: Date) {
   var is_asking = false
 
   <button on.click={@is_asking = true}>"Close this session"</button>
   if @is_asking {
     <dialog.Dialog aria-label="Close the lab" on.close={@is_asking = false}>
       <form on.submit={await Server.opening.close(slot, form)}>
-        <h2>"Close {slot_name(slot)}"</h2>
+        <h2>"Close {slot_name(slot, today)}"</h2>
         <p class="muted">"Jobs that were proposed for it move to later sessions."</p>
         <Field label="Reason" name="reason" required autofocus/>
         <Field label="Stay closed through this day, if longer" name="through" type="date"/>
@@ -103,7 +104,7 @@ pub view CloseButton(slot: Slot) {
 }
 
 // It sends the reason that's on the screen, and is refused if that has changed.
-pub view OpenThroughButton(slot: Slot, reason: Text) {
+pub view OpenThroughButton(slot: Slot, reason: Text, today: Date) {
   var is_asking = false
   live decision = calls.deciding_on(reason)
 
@@ -111,7 +112,7 @@ pub view OpenThroughButton(slot: Slot, reason: Text) {
   if @is_asking {
     <dialog.Dialog aria-label="Open the lab" on.close={@is_asking = false}>
       <form on.submit={await Server.opening.open_through(slot, @decision.seen, form)}>
-        <h2>"Open from {slot_name(slot)}"</h2>
+        <h2>"Open from {slot_name(slot, today)}"</h2>
         <p class="muted">
           "This opens the sessions that were closed for “{reason}”. Other closures and ordinary weekends stay closed."
         </p>

@@ -2,38 +2,48 @@
 import time { Date }
 import ../../share/slots { Half, slot_name }
 import ../../src/account
+import ../../src/board
 import ../../src/cards { Card }
 import ../../src/opening
 import ../../src/session_file { KeptOut, Level }
 import ./job_parts { JobHeading, JobLink, OutcomeBadge, Scores, StageBadge }
 import ./layout { Shell }
 import ./session_parts {
-  CloseButton, ConfirmButton, OpenThroughButton, ReopenButton, SessionBadge, SessionLink, WhoIsAway, is_unused,
+  CloseButton, ConfirmButton, OpenThroughButton, ReopenButton, SessionBadge, SessionLink, WhoIsAway,
+  is_unused,
 }
 import ./wait_parts { ConflictLine }
 
 view SessionScreen(date: Date, half: Half) at "/sessions/{date}/{half}" in Shell {
   live file = await Server.session_file.get(date, half)
   live is_manager = await Server.account.is_manager()
+  live today = await Server.board.today()
   live session = @file.session
   live is_confirmed = not @session.confirmed.places.is_empty()
 
-  <title>{slot_name(@session.slot)}</title>
+  <title>{slot_name(@session.slot, @today)}</title>
   <header>
-    <hgroup><h1>{slot_name(@session.slot)}</h1><p><SessionBadge session={@session}/></p></hgroup>
+    <hgroup>
+      <h1>{slot_name(@session.slot, @today)}</h1><p><SessionBadge session={@session}/></p>
+    </hgroup>
     if @is_manager and @session.phase is :ahead {
       if @session.opening is :closed(_) {
         <button on.click={await Server.opening.open(@session.slot)}>"Open this session"</button>
         if @file.reason_closed is some(reason) {
-          <OpenThroughButton slot={@session.slot} reason={reason}/>
+          <OpenThroughButton slot={@session.slot} reason={reason} today={@today}/>
         }
       } else if @is_confirmed {
-        <ReopenButton confirmed={@session.confirmed}/>
+        <ReopenButton confirmed={@session.confirmed} today={@today}/>
       } else {
-        <CloseButton slot={@session.slot}/>
+        <CloseButton slot={@session.slot} today={@today}/>
       }
       if not @session.proposed.places.is_empty() {
-        <ConfirmButton proposed={@session.proposed} is_addition={@is_confirmed} class="primary"/>
+        <ConfirmButton
+          proposed={@session.proposed}
+          is_addition={@is_confirmed}
+          today={@today}
+          class="primary"
+        />
       }
     }
   </header>
@@ -60,7 +70,7 @@ view SessionScreen(date: Date, half: Half) at "/sessions/{date}/{half}" in Shell
     }
   </ul>
   if @file.kept_out_count > 0 {
-    <KeptOutList jobs={@file.kept_out} count={@file.kept_out_count}/>
+    <KeptOutList jobs={@file.kept_out} count={@file.kept_out_count} today={@today}/>
   }
 }
 
@@ -83,7 +93,7 @@ view Hearing(card: Card, level: Level?) {
   </div>
 }
 
-view KeptOutList(jobs: List<KeptOut>, count: Int) {
+view KeptOutList(jobs: List<KeptOut>, count: Int, today: Date) {
   <section>
     <h2>"Kept out of this session"</h2>
     <ul class="job-rows outside">
@@ -92,7 +102,7 @@ view KeptOutList(jobs: List<KeptOut>, count: Int) {
           <JobHeading card={job.card}/>
           <Scores noise={job.card.noise} tolerance={job.card.tolerance}/>
           <span class="when">
-            if job.card.slot is some(slot) { <SessionLink slot={slot}/> }
+            if job.card.slot is some(slot) { <SessionLink slot={slot} today={today}/> }
           </span>
           <div class="detail">
             for conflict in job.conflicts { <ConflictLine conflict={conflict}/> }

@@ -1,5 +1,6 @@
 // The pieces that say why a job is waiting.
 import icons { Icon }
+import time { Date }
 import ../../share/noise { Clash }
 import ../../share/slots { day_name, slot_name, span_name }
 import ../../src/waits { Conflict, Wait }
@@ -24,14 +25,14 @@ pub view ConflictLine(conflict: Conflict) {
 }
 
 // What the calendar and the researcher's absences add to a wait, apart from other jobs.
-view Holds(wait: Wait) {
+view Holds(wait: Wait, today: Date) {
   if wait.held_until is some(date) {
     <p class="reason">
-      <Icon name={icons.calendar_clock}/>" It can't run before {day_name(date)}."
+      <Icon name={icons.calendar_clock}/>" It can't run before {day_name(date, today)}."
     </p>
   }
   for closure in wait.closures {
-    (first, last) = (slot_name(closure.first), slot_name(closure.last))
+    (first, last) = (slot_name(closure.first, today), slot_name(closure.last, today))
     when: Text = if first == last { "on {first}" } else { "from {first} to {last}" }
     <p class="reason">
       <Icon name={icons.calendar_x}/>
@@ -39,7 +40,9 @@ view Holds(wait: Wait) {
     </p>
   }
   for span in wait.absences {
-    <p class="reason"><Icon name={icons.plane}/>" {wait.researcher} is away {span_name(span)}."</p>
+    <p class="reason">
+      <Icon name={icons.plane}/>" {wait.researcher} is away {span_name(span, today)}."
+    </p>
   }
   if wait.held_until is none
       and wait.closures.is_empty()
@@ -50,13 +53,13 @@ view Holds(wait: Wait) {
 }
 
 // For a list, which has only the first few conflicts.
-pub view BriefWait(wait: Wait) {
+pub view BriefWait(wait: Wait, today: Date) {
   live more = wait.conflict_count - wait.conflicts.size
 
-  <Holds wait={wait}/>
+  <Holds wait={wait} today={today}/>
   for i, conflict in wait.conflicts {
     if i == 0 or wait.conflicts[i - 1].slot != conflict.slot {
-      <small class="passed muted">"Not {slot_name(conflict.slot)}:"</small>
+      <small class="passed muted">"Not {slot_name(conflict.slot, today)}:"</small>
     }
     <ConflictLine conflict={conflict}/>
   }
@@ -66,19 +69,21 @@ pub view BriefWait(wait: Wait) {
 }
 
 // Each session that the job has to pass over, and then the one that it fits.
-pub view FullWait(wait: Wait) {
+pub view FullWait(wait: Wait, today: Date) {
   live passed = Set.of(wait.conflicts.map(conflict => conflict.slot))
 
-  <Holds wait={wait}/>
+  <Holds wait={wait} today={today}/>
   <ol class="timeline wait">
     for slot in @passed key slot {
       <li>
-        <h3><SessionLink slot={slot}/></h3>
+        <h3><SessionLink slot={slot} today={today}/></h3>
         for conflict in wait.conflicts if conflict.slot == slot {
           <ConflictLine conflict={conflict}/>
         }
       </li>
     }
-    <li class="reached"><h3><SessionLink slot={wait.slot}/></h3><p>"It fits here."</p></li>
+    <li class="reached">
+      <h3><SessionLink slot={wait.slot} today={today}/></h3><p>"It fits here."</p>
+    </li>
   </ol>
 }
