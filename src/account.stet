@@ -20,6 +20,10 @@ pub fn set_name(edit db: State, user_id: Str, name: UserName) {
   }
 
   holders = db.names.all_with_key(it => it.look, look_of(name)).keys()
+  prove every id: Text {
+    holders.has(id) == (db.names.row(id) is some(held) and look_of(held) == look_of(name))
+  }
+
   if not holders.has(user_id) and holders.first() is some(holder) {
     fail calls.invalid("Someone here is already called {name_of(db, holder)}.", field: "name")
   }

@@ -10,7 +10,7 @@ import server/password_reset
 import ./account
 import ./account { UserName }
 import ./account_mail
-import ./looks { look_of }
+import ./looks { is_ordinary, look_of }
 import ./roles
 import ./roles { Role }
 import ./state { database, State }
@@ -37,6 +37,7 @@ fn free_admin_name(db: State) -> UserName {
     name = "Admin {number}"
   }
 
+  if not is_ordinary(name) { panic("it has only letters, digits and a space") }
   name
 }
 
@@ -102,10 +103,36 @@ export mutation withdraw(staff: Staff, edit db: State, edit tx: Tx, id: Text) {
 // Otherwise someone could keep a way back in, by inviting an address of their own.
 fn withdraw_sent_by(staff: Staff, edit db: State, edit tx: Tx, sender_id: Text) {
   for id in db.senders.all().keys() {
+    invariant only_removes_people(old db, db)
+
     if db.senders.get(id) == sender_id and tx.members.get(id)?.invited == true {
       withdraw(staff, edit db, edit tx, id)
     }
   }
+}
+
+// Some people have gone, with their absences and the reasons for those. Nothing else has changed.
+spec fn only_removes_people(before: State, after: State) -> Bool {
+  identical(after, State {
+    ..before,
+    names: after.names,
+    senders: after.senders,
+    absences: after.absences,
+    reasons: after.reasons,
+  })
+    and (every id: Text {
+      after.names.row(id) is none or after.names.row(id) == before.names.row(id)
+    })
+    and every id: Text {
+      if after.absences.row(id) == before.absences.row(id) {
+        identical(after.reasons.row(id), before.reasons.row(id))
+      } else {
+        before.absences.row(id) is some(absence)
+          and after.names.row(absence.person_id) is none
+          and after.absences.row(id) is none
+          and after.reasons.row(id) is none
+      }
+    }
 }
 
 export mutation set_role(staff: Staff, edit db: State, edit tx: Tx, id: Text, role: Role) {
