@@ -59,7 +59,7 @@ Copying a job
 - When summer time ends, the lab's clock stands still through the hour that's repeated.
 - A session can be confirmed or reopened until it begins, and not even a minute later. If it wasn't confirmed by then, its jobs move on to later ones, so that each gets a whole half-day.
 - A researcher may take their own job out of a confirmed session until it begins. They can then change its scores, and the manager has to confirm it again.
-- If a job is confirmed while its form is open, the form locks its room, scores and date as they were typed, and says so above the fields. If any of them was changed, or half typed, Save is refused and saves nothing, not even the title, until the job is taken out. Cancel discards the changes. A new title alone still saves.
+- If a job is confirmed while its form is open, the form locks its room, scores and date as they were typed, and says so above the fields. If any of them was changed, or half typed, Save is refused and saves nothing, not even the title, until the job is taken out. Cancel discards the changes, and a reload fills the locked fields from what's saved. A new title alone still saves.
 - A newer job that fits a confirmed session is proposed for it, and the manager confirms the addition.
 - A job can have a "not before" date, up to a year ahead. It's locked along with the scores.
 - A confirmed job stays in its session until someone reports on it, however long ago that was.

@@ -103,6 +103,7 @@ The plan is worked out afresh for each query, in time that grows with the square
 ## Finding your way
 - share/noise.stet says when two jobs can share a session, and src/planner.stet places them. Start there.
 - src/state.stet is what's saved, src/rules.stet is what every change has to keep, and src/access.stet says who may do what to a job or an absence.
+- share/slots.stet names sessions and dates, given the lab's date, which a screen gets from `board.today`. src/looks.stet says what a person or a room may be called.
 - src/routes.stet lists the files whose queries and mutations the page calls. The page is in site/src/, with a file for each screen.
 - The .tests files are beside what they test, and src/lab.tests has the lab that the scenes share. src/model.tests is a slow model of the plan, and src/ledger.tests is one of who may do what.
 - test/ has the scripts that run the built server. test/play.sh starts its browser through dev/chromium, which says why.

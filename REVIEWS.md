@@ -1,4 +1,5 @@
 # Reviews
+The first review's bug has since been fixed, and so have points 1 and 2 of each review. The owner chose to leave the other points as they are.
 
 ## 2027-01-09, of f0aba6c
 One bug was found. Nothing wrong was seen in the plan, in the lock on confirmed scores, or in who can read notes.
