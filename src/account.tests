@@ -1,5 +1,5 @@
 // Scenes get their users from `joined`, `signed_in` and `join_by_form`, and from people.tests.
-import test_tabs { BrowserTab, open_tab }
+import test_tabs { BrowserTab, css, open_tab }
 import server/scenarios {
   Checkpoint, Reply, TestClient, anonymous, as_user, becomes_true, checkpoint, last_as_reply,
 }
@@ -88,5 +88,23 @@ test "someone corrects their own name" with scenarios, test_tabs {
     tab.type("Your name, as the lab sees it", "Ann Lee")
     tab.click("Save name")
     expect ann.send(Server.account.my_name()) == "Ann Lee"
+  })
+}
+
+test "a visitor can only sign in, and a call to join is refused" with scenarios, test_tabs {
+  play(() => {
+    tab = open_tab("/")
+    expect tab.texts(css(".sign-in :is(label, button, a, p)")) == [
+      "Email",
+      "Password",
+      "Sign in",
+      "Forgot your password?",
+      "New here? Ask the lab manager for an invitation.",
+    ]
+
+    expect (tab.count(css("input")), tab.count(css("button, a"))) == (2, 2)
+    joining = Server.account.join("Cy", "cy@example.com", "a-password", none)
+    expect anonymous().post_call(joining).status() == 403
+    expect anonymous().send(joining) fails e and e.message == "You need an invitation to join."
   })
 }

@@ -5,9 +5,12 @@ import ./account { joined }
 import ./away {
   booked_lab, go_away, monday_afternoon, own_period, tuesday_morning, wednesday_morning,
 }
-import ./lab { confirm_session, first_session, list_attended, list_job, open_lab, proposed, reverb }
+import ./lab {
+  confirm_session, first_session, id_of, list_attended, list_job, open_lab, proposed, reverb,
+}
 import ./main { play }
 import ./opening
+import ./people
 
 fn open_form(client: TestClient) -> BrowserTab {
   tab = client.open_tab("/away")
@@ -187,5 +190,16 @@ test "the forecast gives the date, the closures and the absences before the conf
       "Not Tue 2 Mar, afternoon:",
       "Same room #2 Mic is using Reverb.",
     ]
+  })
+}
+
+test "a manager is offered herself first, and then everyone by name, even if invited or disabled"
+    with scenarios, test_tabs {
+  play(() => {
+    (mia, _, _) = (open_lab(), joined("Ann"), joined("Bo"))
+    mia.send(Server.people.invite("cy", "cy@example.com", :researcher))
+    mia.send(Server.people.set_disabled(id_of(mia, "Bo"), true))
+    expect open_form(mia).texts(css("dialog form > div:first-of-type option"))
+      == ["Mia", "Admin", "Ann", "Bo", "cy"]
   })
 }

@@ -3,15 +3,16 @@ import tasks
 import time
 import server/scenarios { TestClient, move_clock, stored_rows }
 import ../share/noise { RoomId }
-import ./account { joined }
+import ./account { joined, signed_in }
 import ./board
 import ./calendar { Hours }
 import ./job_file
 import ./job_limit { list_jobs }
-import ./lab { anechoic, booth, details, list_job, open_lab, reverb }
+import ./lab { anechoic, booth, details, id_of, list_job, open_lab, reverb }
 import ./main { play }
 import ./notes { NotesText }
 import ./opening
+import ./people
 
 pub fn notes_of(person: TestClient, number: Int) -> NotesText? {
   person.send(Server.notes.get(JobId(number)))
@@ -101,5 +102,19 @@ test "copies that are saved as the notes change each get a number, and the old n
 
       expect (notes_of(bo, colleagues), notes_of(ann, 1)) == ("", "Mic at 2 m")
     })
+  })
+}
+
+test "a manager who is demoted keeps the notes on her copy, and her next copy has none"
+    with scenarios {
+  play(() => {
+    (mia, ann, admin) = (open_lab(), joined("Ann"), signed_in("admin"))
+    _ = list_job(ann, "Fan", reverb, 0, 100)
+    write_notes(ann, 1, "For Acme")
+    expect copy_job(mia, 1) == 2
+    admin.send(Server.people.set_role(id_of(admin, "Mia"), :researcher))
+    expect copy_job(mia, 1) == 3
+    expect (notes_of(mia, 1), notes_of(mia, 2), notes_of(mia, 3)) == (none, "For Acme", "")
+    expect notes_of(ann, 2) is none
   })
 }

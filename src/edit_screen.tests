@@ -106,6 +106,31 @@ test "a score or a date that's half typed when its job is confirmed is refused i
   })
 }
 
+test "a reload keeps a new title, and only quotes a score that can't be saved"
+    with scenarios, test_tabs {
+  play(() => {
+    (mia, ann) = (open_lab(), joined("Ann"))
+    _ = list_job(ann, "Fan", reverb, 70, 60)
+    tab = ann.open_tab("/jobs/1")
+    tab.click("Edit")
+    tab.type("Title", "Big fan")
+    tab.type("Noise", "95")
+    confirm_under(tab, mia)
+    tab.click("Save")
+    expect tab.texts(css(".form-error")) == [locked]
+
+    tab.reload()
+    expect (tab.value("Title"), tab.value("Noise")) == ("Big fan", "70")
+      and tab.is_disabled("Noise")
+    expect tab.has_text(css("#notices"), "95")
+    tab.click("Save")
+    expect tab.texts(css("h1")) == ["Big fan Confirmed"]
+    expect saved(ann) == details("Big fan", reverb, 70, 60)
+    expect tab.texts(css(".history p"))
+      == ["Confirmed for Mon 1 Mar, afternoon", "Listed for Reverb, noise 70, tolerance 60"]
+  })
+}
+
 type Step = enter | confirm_or_take_out | save
 
 test "Save either saves all that was typed, or is refused and keeps it in the form" (seed: u32)

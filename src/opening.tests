@@ -2,6 +2,7 @@ import calls { Seen }
 import test_tabs { css }
 import server/scenarios { move_clock, wait }
 import ./account { joined }
+import ./away { at }
 import ./lab {
   anechoic, booth, confirm_session, first_session, list_job, open_lab, proposed, report_on,
   seen_job, session,
@@ -71,6 +72,23 @@ test "a session isn't closed by a researcher, or once it's confirmed or begun" w
 
     expect ann.send(Server.opening.close(first, "Nap", none)) fails e and e.kind is :forbidden
     expect proposed(ann) == ["Fan: Mon 1 Mar, afternoon"]
+  })
+}
+
+test "a session can be closed or opened up to a year ahead, and no further"
+    with scenarios, test_tabs {
+  play(() => {
+    (mia, first) = (open_lab(), at("03-01", :morning, 2028))
+    too_far = "Choose a date within the next year."
+    expect mia.send(Server.opening.close(first, "Floors", Date.parse("2028-03-02"))) fails e
+      and e.message == too_far
+    mia.send(Server.opening.close(first, "Floors", Date.parse("2028-03-01")))
+
+    tab = mia.open_tab("/sessions/2028-03-01/afternoon")
+    expect tab.texts(css("hgroup > *")) == ["Wed 1 Mar 2028, afternoon", "Closed: Floors"]
+    expect tab.texts(css("main button")) == ["Open this session", "Open through…"]
+    expect mia.send(Server.opening.open(at("03-04", :morning, 2028))) fails e
+      and e.message == too_far
   })
 }
 

@@ -2,7 +2,10 @@ import test_tabs { css }
 import unicode
 import server/scenarios
 import ./account { joined, signed_in }
-import ./lab { anechoic, booth, open_lab, reverb }
+import ./jobs
+import ./lab {
+  anechoic, booth, confirm_session, first_session, list_job, open_lab, reverb, seen_job,
+}
 import ./main { play }
 
 test "a manager adds rooms, but not two with one name" with scenarios, test_tabs {
@@ -55,6 +58,25 @@ test "a room is renamed, retired and brought back with its losses" with scenario
     tab.click("Bring back Studio")
     expect tab.texts(css("td.room-name")) == ["Anechoic", "Reverb", "Studio"]
     expect tab.texts(css(".loss")) == ["40", "20", "40", "Not set", "20", "Not set"]
+  })
+}
+
+test "a room is retired once its jobs have gone, and keeps its name" with scenarios, test_tabs {
+  play(() => {
+    (mia, ann) = (open_lab(), joined("Ann"))
+    (fan, mic) = (list_job(ann, "Fan", booth, 0, 100), list_job(ann, "Mic", booth, 0, 100))
+    confirm_session(mia, first_session)
+    expect mia.send(Server.rooms.set_retired(booth, true)) fails e
+      and e.message == "Booth still has 2 jobs to run."
+
+    ann.send(Server.jobs.take_out(seen_job(ann, fan)))
+    for id in [fan, mic] { ann.send(Server.jobs.withdraw(seen_job(ann, id))) }
+    mia.send(Server.rooms.set_retired(booth, true))
+    expect ann.open_tab("/jobs/1").texts(css(".stats dd")) == ["Booth", "0", "100"]
+    expect mia.send(Server.rooms.add("booth")) fails e
+      and e.message == "There's already a room called Booth."
+    expect mia.send(Server.rooms.add("Lab ²")) fails e
+      and e.message == "Use ordinary letters, digits and punctuation."
   })
 }
 

@@ -1,7 +1,9 @@
 import test_tabs { css }
-import server/scenarios
+import server/scenarios { move_clock }
 import ./account { joined }
-import ./lab { anechoic, booth, first_session, list_job, open_lab, reverb }
+import ./lab {
+  anechoic, booth, confirm_session, first_session, list_job, open_lab, report_on, reverb,
+}
 import ./main { play }
 
 test "a session shows the loudest thing that each job hears, and who was kept out"
@@ -63,5 +65,26 @@ test "nobody is kept out of a session that's closed or past, and a long list is 
       tab.visit("/sessions/{date}/morning")
       expect tab.is_visible("This session has no jobs.") and tab.count(css(".outside")) == 0
     }
+  })
+}
+
+test "a session that's under way lists its reports last, and no longer says what each job hears"
+    with scenarios, test_tabs {
+  play(() => {
+    (mia, ann, bo) = (open_lab(), joined("Ann"), joined("Bo"))
+    fan = list_job(ann, "Fan", reverb, 70, 60)
+    _ = (list_job(bo, "Mic", anechoic, 0, 30), list_job(bo, "Horn", reverb, 0, 100))
+    confirm_session(mia, first_session)
+    move_clock(5h)
+    report_on(ann, fan, :another_try)
+
+    tab = ann.open_tab("/sessions/2027-03-01/afternoon")
+    expect tab.texts(css("hgroup > *")) == [first_session, "Under way"]
+    expect tab.texts(css(".inside :is(.job-link, .when)"))
+      == ["#2 Mic", "Needs a report", "#1 Fan", "Needed another try"]
+    expect not tab.screen().contains("Hears") and not tab.screen().contains("Kept out")
+    tab.visit("/queue")
+    expect tab.texts(css(".job-heading a, .when"))
+      == ["#1 Fan", "Tue 2 Mar, morning", "#3 Horn", "Tue 2 Mar, afternoon"]
   })
 }

@@ -4,7 +4,9 @@ import test_tabs { css }
 import server/scenarios { TestClient, becomes_true, move_clock }
 import ../share/slots { slot_name }
 import ./account { joined }
+import ./away { at, go_away, own_period }
 import ./jobs { Details }
+import ./opening
 import ./lab {
   anechoic, booth, details, list_job, open_lab, opening_day, proposed, reverb, wait_of,
 }
@@ -109,5 +111,30 @@ test "the queue follows other people's jobs, and a job's screen has all its conf
       == [horn, "Too loud #2 Watch would hear 10 (50 less 40) from this job, and tolerates only 5."]
     tab.visit("/jobs/4")
     expect tab.is_visible("There's no such job.")
+  })
+}
+
+test "a wait gives its date, each run of a closure and its absence, in that order"
+    with scenarios, test_tabs {
+  play(() => {
+    (mia, ann) = (open_lab(), joined("Ann"))
+    mia.send(Server.opening.close(at("03-04", :morning), "Floors", Date.parse("2027-03-09")))
+    thursday = Date.parse("2027-03-04")
+    _ = ann.send(Server.jobs.add(Details {
+      ..details("Fan", reverb, 0, 100),
+      not_before: thursday,
+    }))
+
+    _ = go_away(ann, own_period(ann, at("03-10", :morning), at("03-10", :afternoon)))
+    for address in ["/queue", "/jobs/1"] {
+      tab = ann.open_tab(address)
+      expect tab.texts(css(".when, .stats .session-link")) == ["Thu 11 Mar, morning"]
+      expect tab.texts(css(".reason")) == [
+        "It can't run before Thu 4 Mar.",
+        "The lab is closed from Thu 4 Mar, morning to Fri 5 Mar, afternoon: Floors",
+        "The lab is closed from Mon 8 Mar, morning to Tue 9 Mar, afternoon: Floors",
+        "Ann is away from Wed 10 Mar, morning through Wed 10 Mar, afternoon.",
+      ]
+    }
   })
 }
