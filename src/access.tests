@@ -5,7 +5,6 @@ import server/scenarios { TestClient, anonymous, day, move_clock }
 import server/two_worlds
 import ../share/noise { sound }
 import ../share/slots { Slot, date_of, slot_name }
-import ./account { joined, signed_in }
 import ./agenda
 import ./away { at, go_away, own_period }
 import ./confirming
@@ -13,11 +12,12 @@ import ./copying
 import ./job_file
 import ./jobs { Details }
 import ./lab {
-  confirm_session, details, first_session, list_job, opening_day, report_on, seen_job, session,
+  confirm_session, details, first_session, id_of, joined, list_job, opening_day, report_on,
+  seen_job, session, signed_in,
 }
 import ./main { play }
 import ./opening
-import ./people { invited }
+import ./people
 import ./planner { JobId }
 import ./rooms
 import ./session_file
@@ -53,7 +53,7 @@ test "each route keeps users apart" with scenarios {
 test "only managers can tell what a researcher's email address is" with scenarios {
   set_time_limit(5m)
   two_worlds.run(play, worlds => {
-    (admin, (bo, _)) = (signed_in("admin"), invited("bo"))
+    (admin, bo) = (signed_in("admin"), joined("bo"))
     _ = worlds.secretly_either(
       owner: admin,
       outsiders: [copy bo, anonymous()],
@@ -107,8 +107,8 @@ fn play_with_confirmed_jobs(scene: fn()) {
 fn set_up_users(name: Str) -> Customer {
   (user, signed_out, admin) = (signed_in(name), joined("old-{name}"), signed_in("admin"))
   expect signed_out.post("/_calls/sign_out", "").status() == 204
-  ((clerk, _), (leaver, leaver_id)) =
-    (invited("clerk-{name}", :manager), invited("left-{name}", :manager))
+  (clerk, leaver) = (joined("clerk-{name}", :manager), joined("left-{name}", :manager))
+  leaver_id = id_of(admin, "left-{name}")
   work_through_a_job(name, user, admin)
   Customer {
     people: [user],

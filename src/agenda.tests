@@ -1,7 +1,6 @@
 import test_tabs { css }
 import server/scenarios { becomes_true, move_clock }
-import ./account { joined }
-import ./lab { anechoic, booth, confirm_session, first_session, list_job, open_lab }
+import ./lab { anechoic, booth, confirm_session, first_session, joined, list_job, open_lab }
 import ./main { play }
 
 test "each person sees their own open jobs, and the reports that they could make"

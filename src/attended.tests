@@ -1,14 +1,13 @@
 // A job is attended if its researcher has to be in the room.
 import calls { Edit, Seen }
 import test_tabs { css }
-import server/scenarios { TestClient, becomes_true, wait }
-import ./account { joined }
+import server/scenarios { TestClient, becomes_true }
 import ./board { shown_in }
 import ./confirming
 import ./jobs
 import ./lab {
-  anechoic, booth, confirm_session, first_session, list_attended, open_lab, proposed, reverb,
-  seen_job, session, set_attended, wait_of,
+  anechoic, booth, confirm_session, first_session, joined, list_attended, open_lab, proposed,
+  reverb, seen_job, session, set_attended, wait_of,
 }
 import ./main { play }
 import ./planner { JobId }

@@ -1,19 +1,17 @@
 // Scenes begin just after 09:00 on Monday 1 March, so the first session to plan is that afternoon.
 import tasks
-import server/scenarios { TestClient, anonymous, day, kill, move_clock, start, stored_rows }
+import server/scenarios { TestClient, anonymous, day, move_clock, stored_rows }
 import server/two_worlds
 import ../share/slots { date_of, half_of }
 import ./access { try_wide_queries }
-import ./account { joined, signed_in }
 import ./attended { busy_lab, fan, mic }
 import ./job_file
 import ./jobs { Details }
 import ./lab {
-  confirm_session, details, first_session, id_of, list_attended, list_job, open_lab, opening_day,
-  proposed, reverb, seen_job, session, wait_of,
+  confirm_session, details, first_session, id_of, invite, joined, list_attended, list_job, open_lab,
+  opening_day, proposed, restart, reverb, session, wait_of,
 }
 import ./main { play }
-import ./names { invite }
 import ./opening
 import ./people
 import ./session_file
@@ -198,11 +196,6 @@ test "an absence covers a session that's opened later, and a bad one is refused"
   })
 }
 
-fn restart() {
-  kill()
-  start([])
-}
-
 test "an absence reaches as far as a closure may, and has to be someone's" with scenarios {
   play(() => {
     mia = open_lab()
@@ -241,7 +234,7 @@ test "an absence can be cancelled until its last session begins, and is listed u
 test "deleting an invitation deletes that person's absences, even one that's over" with scenarios {
   play(() => {
     mia = open_lab()
-    invite(mia, "Cy", "cy@example.com")
+    _ = invite(mia, "Cy")
     for (name, slot) in [
       ("Cy", monday_afternoon),
       ("Cy", wednesday_morning),

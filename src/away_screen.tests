@@ -1,12 +1,12 @@
 // Time away, through the page.
 import test_tabs { BrowserTab, css }
 import server/scenarios { TestClient, becomes_true, wait }
-import ./account { joined }
 import ./away {
   booked_lab, go_away, monday_afternoon, own_period, tuesday_morning, wednesday_morning,
 }
 import ./lab {
-  confirm_session, first_session, id_of, list_attended, list_job, open_lab, proposed, reverb,
+  confirm_session, first_session, id_of, invite, joined, list_attended, list_job, open_lab,
+  proposed, reverb,
 }
 import ./main { play }
 import ./opening
@@ -197,7 +197,7 @@ test "a manager is offered herself first, and then everyone by name, even if inv
     with scenarios, test_tabs {
   play(() => {
     (mia, _, _) = (open_lab(), joined("Ann"), joined("Bo"))
-    mia.send(Server.people.invite("cy", "cy@example.com", :researcher))
+    _ = invite(mia, "cy")
     mia.send(Server.people.set_disabled(id_of(mia, "Bo"), true))
     expect open_form(mia).texts(css("dialog form > div:first-of-type option"))
       == ["Mia", "Admin", "Ann", "Bo", "cy"]

@@ -1,10 +1,10 @@
 import calls { Edit }
 import test_tabs { BrowserTab, css }
 import server/scenarios { becomes_true, day, move_clock, wait }
-import ./account { joined, signed_in }
 import ./jobs
 import ./lab {
-  anechoic, booth, confirm_session, details, first_session, list_job, open_lab, reverb,
+  anechoic, booth, confirm_session, details, first_session, joined, list_job, open_lab, reverb,
+  signed_in,
 }
 import ./main { play }
 

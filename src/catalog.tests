@@ -1,8 +1,7 @@
 import test_tabs { css }
 import server/scenarios { wait }
-import ./account { joined }
 import ./jobs
-import ./lab { anechoic, booth, list_job, open_lab, reverb, seen_job }
+import ./lab { anechoic, booth, joined, list_job, open_lab, reverb, seen_job }
 import ./main { play }
 
 test "the table has every job, and can be sorted, filtered and searched" with scenarios, test_tabs {

@@ -1,11 +1,10 @@
 import calls { Edit }
 import time
 import server/scenarios { TestClient, move_clock }
-import ./account { joined }
 import ./jobs { Details }
 import ./lab {
-  anechoic, booth, confirm_session, details, first_session, list_job, open_lab, proposed, reverb,
-  seen_job, session,
+  anechoic, booth, confirm_session, details, first_session, joined, list_job, open_lab, proposed,
+  reverb, seen_job, session,
 }
 import ./main { play }
 import ./rooms

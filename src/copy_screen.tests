@@ -2,15 +2,14 @@
 import calls { Edit }
 import test_tabs { BrowserTab, css }
 import time { Date }
-import server/scenarios { TestClient, day, kill, move_clock, start, stored_rows, wait }
-import ./account { joined }
+import server/scenarios { TestClient, day, move_clock, stored_rows, wait }
 import ./copying { lab_with_notes, notes_of, write_notes }
 import ./job_file { JobFile }
 import ./job_limit { list_jobs }
 import ./jobs { Details }
 import ./lab {
-  booth, confirm_session, details, first_session, list_attended, open_lab, proposed, report_on,
-  reverb, seen_job,
+  booth, confirm_session, details, first_session, joined, list_attended, open_lab, proposed,
+  report_on, restart, reverb, seen_job,
 }
 import ./main { play }
 import ./planner { JobId }
@@ -66,8 +65,7 @@ test "a copy starts as the original, and with its notes as they are when it's sa
     tab.type("Private notes", "Mic at 4 m")
     tab.click("Save notes")
 
-    kill()
-    start([])
+    restart()
     expect [1, 3, 4].map(number => notes_of(ann, number))
       == ["Mic at 1 m", "Mic at 2 m", "Mic at 4 m"]
     expect file_of(ann, 3).details == details("Fan", reverb, 70, 60)

@@ -3,12 +3,11 @@ import tasks
 import time
 import server/scenarios { TestClient, move_clock, stored_rows }
 import ../share/noise { RoomId }
-import ./account { joined, signed_in }
 import ./board
 import ./calendar { Hours }
 import ./job_file
 import ./job_limit { list_jobs }
-import ./lab { anechoic, booth, details, id_of, list_job, open_lab, reverb }
+import ./lab { anechoic, booth, details, id_of, joined, list_job, open_lab, reverb, signed_in }
 import ./main { play }
 import ./notes { NotesText }
 import ./opening

@@ -3,18 +3,17 @@
 import calls { Edit, Seen }
 import random { Rng }
 import time { Date, TimeOfDay }
-import server/scenarios { Reply, TestClient, kill, move_clock, start }
+import server/scenarios { Reply, TestClient, move_clock }
 import ../share/noise { Points, RoomId, Sound }
 import ../share/slots { date_of, half_of }
 import ./access { JobAction, Stage }
-import ./account { joined, signed_in }
 import ./away { Leave, period }
 import ./calendar { Hours }
 import ./confirming { Lineup }
 import ./copying
 import ./job_file
 import ./jobs { Details, Standing }
-import ./lab { id_of, open_lab }
+import ./lab { id_of, joined, open_lab, restart, signed_in }
 import ./ledger { Call, Ledger, Person, Timetable }
 import ./main { play }
 import ./model { Scores, Trip, indexes, reasons_in, sitting_in }
@@ -56,10 +55,7 @@ fn play_drawn_calls(seed: Int, count: Int) -> Set<(Kind, Bool)> {
         if ledger.hour % 168 < hours { clients = Person.all.map(it => signed_in(it.shown)) }
       }
 
-      if rng.chance(0.01) {
-        kill()
-        start([])
-      }
+      if rng.chance(0.01) { restart() }
 
       screen = if rng.chance(0.2) { copy old_screen } else { copy ledger }
       kind: Kind = if screen.pages.is_empty() { :list } else { draw_kind(edit rng) }

@@ -1,12 +1,11 @@
 // Plays drawn invitations, roles and disablings on the real server. Each link has to work just when
 // a plain list of accounts says that it does.
-import random { Rng }
-import server/scenarios { kill, start }
-import ./account { signed_in }
+import random
+import server/scenarios
 import ./drawn_calls { one_of }
-import ./invitations { accept, send_invitation }
+import ./lab { accept, id_of, invite, joined, restart, signed_in }
 import ./main { play }
-import ./people { id_of, invited }
+import ./people
 import ./roles { Role }
 
 // `link` is an index in the list of mailed codes.
@@ -28,7 +27,7 @@ test "a link works until it's used, replaced or deleted, or its sender is disabl
   play(() => {
     var rng = random.new(seed), accounts = Accounts(), codes = List<Text>()
     for who in senders {
-      _ = invited(who, :admin)
+      _ = joined(who, :admin)
       accounts[who] = Account { role: :admin }
     }
 
@@ -39,7 +38,7 @@ test "a link works until it's used, replaced or deleted, or its sender is disabl
       match one_of(edit rng, Step.all[..] + [Step.invite, :invite, :set_role]) {
         :invite => if may_invite(accounts[sender], accounts.get(guest), role) {
           accounts[guest] = Account { role, pending: Pending { sender, link: codes.size } }
-          codes.push(send_invitation(signed_in(sender), guest, role))
+          codes.push(invite(signed_in(sender), guest, role))
         }
         :set_role => {
           who = if accounts.has(guest) and rng.chance(0.3) { guest } else { sender }
@@ -60,10 +59,7 @@ test "a link works until it's used, replaced or deleted, or its sender is disabl
         :follow_link => if not codes.is_empty() {
           follow(edit accounts, codes, rng.below(codes.size))
         }
-        :restart => {
-          kill()
-          start([])
-        }
+        :restart => restart()
       }
 
       listed = admin.send(Server.people.list()).filter(it => it.name != "Admin")

@@ -1,13 +1,13 @@
 // Plays drawn changes of name, invitations and new admins on the real server. Each has to succeed
 // just when a plain list of accounts says that the name is free.
 import calls { Edit }
-import random { Rng }
-import server/scenarios { TestClient, start }
-import ./account { joined, signed_in }
+import random
+import server/scenarios { start }
+import ./account
 import ./drawn_calls { one_of }
+import ./lab { id_of, joined, own_name, signed_in, unordinary }
 import ./main { play }
-import ./names { unordinary }
-import ./people { id_of }
+import ./people
 
 // Each row has the spellings of one name, so the model needn't compare any text.
 const spellings: List<List<Text>> = [
@@ -47,8 +47,7 @@ test "an ordinary name is refused just when another account has it" (seed: u32) 
         :rename => {
           who = one_of(edit rng, [Text("admin"), "ann"])
           client = if who == "ann" { copy ann } else { copy admin }
-          change: Edit<account.UserName> =
-            Edit.of(client.send(Server.account.my_name()), wanted.text)
+          change: Edit<account.UserName> = Edit.of(own_name(client), wanted.text)
           ask_for(edit accounts, who, wanted, () => {
             _ = client.send(Server.account.rename(change))
           })

@@ -1,16 +1,15 @@
 // A job's form, when the job is confirmed while someone is typing in it.
-import random { Rng }
+import random
 import test_tabs { BrowserTab, css }
 import time { Date }
 import server/scenarios { TestClient, becomes_true, wait }
 import ../share/noise { RoomId }
-import ./account { joined }
 import ./drawn_calls { one_of }
 import ./job_file
 import ./jobs { Details }
 import ./lab {
-  confirm_session, details, first_session, list_attended, list_job, open_lab, proposed, reverb,
-  seen_job,
+  confirm_session, details, first_session, joined, list_attended, list_job, open_lab, proposed,
+  reverb, seen_job,
 }
 import ./main { play }
 import ./planner { JobId }

@@ -2,10 +2,9 @@
 import calls { Edit }
 import test_tabs { css }
 import server/scenarios { day, move_clock }
-import ./account { joined }
 import ./jobs
 import ./lab {
-  confirm_session, details, first_session, list_job, open_lab, proposed, report_on, reverb,
+  confirm_session, details, first_session, joined, list_job, open_lab, proposed, report_on, reverb,
   seen_job,
 }
 import ./main { play }

@@ -1,11 +1,11 @@
 // The screens follow the lab as it changes. That mustn't take away what someone is typing.
 import calls { Edit }
-import test_tabs { css }
+import test_tabs
 import server/scenarios { TestClient, move_clock, wait }
-import ./account { joined, signed_in }
 import ./away { at, go_away, own_period, wednesday_morning }
 import ./lab {
-  anechoic, booth, confirm_session, first_session, list_job, open_lab, report_on, reverb,
+  anechoic, booth, confirm_session, first_session, joined, list_job, open_lab, report_on, reverb,
+  signed_in,
 }
 import ./main { play }
 import ./opening

@@ -3,12 +3,11 @@ import calls { Edit, Seen }
 import tasks
 import test_tabs { css }
 import server/scenarios { TestClient, day, move_clock, stored_rows, wait }
-import ./account { joined, signed_in }
 import ./confirming
 import ./jobs
 import ./lab {
-  booth, confirm_session, details, first_session, list_job, open_lab, proposed, report_on, seen_job,
-  session,
+  booth, confirm_session, details, first_session, joined, list_job, open_lab, proposed, report_on,
+  seen_job, session, signed_in,
 }
 import ./main { play }
 import ./planner { JobId }

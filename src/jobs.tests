@@ -1,8 +1,7 @@
 import test_tabs { css }
 import server/scenarios { anonymous, day, move_clock }
-import ./account { joined }
 import ./job_file
-import ./lab { anechoic, booth, details, list_job, open_lab, proposed, reverb, seen_job }
+import ./lab { anechoic, booth, details, joined, list_job, open_lab, proposed, reverb, seen_job }
 import ./main { play }
 import ./rooms
 

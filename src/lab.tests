@@ -1,18 +1,30 @@
-// The lab that most scenes are played in.
+// Every helper that scenes share. A scene is `play(() => …)`, from main.tests, and begins just
+// after 09:00 UTC on Monday 1 March 2027.
+//
+// `Server.FILE.NAME(…)` makes the call that the page would. A client's `send` sends it and returns
+// the result, or fails as it would on the page. `post_call` returns the whole reply.
 import calls { Edit, Seen }
+import test_tabs { BrowserTab }
 import time { Date }
-import server/scenarios { TestClient }
+import server/scenarios {
+  Checkpoint, TestClient, anonymous, as_user, becomes_true, checkpoint, kill, last_as_reply, start,
+}
 import ../share/noise { Points, RoomId }
 import ../share/slots { slot_name }
+import ./account
 import ./board { Session }
 import ./confirming
 import ./job_file
 import ./jobs { Details, Standing }
+import ./people
 import ./planner { JobId }
-import ./people { invited }
+import ./reset
+import ./roles { Role }
 import ./rooms
 import ./state { Outcome, Remark }
 import ./waits { Wait }
+
+// ## The lab
 
 // Each scene begins on this day.
 pub const opening_day = Date { year: 2027, month: 3, day: 1 }
@@ -24,17 +36,84 @@ pub const booth = RoomId(3)
 // Returns the manager of a lab with three rooms. Anechoic and Reverb lose 40 points between them,
 // Anechoic and Booth lose 20, and nobody has measured Reverb and Booth.
 pub fn open_lab() -> TestClient {
-  (manager, _) = invited("Mia", :manager)
+  manager = joined("Mia", :manager)
   for name in ["Anechoic", "Reverb", "Booth"] { _ = manager.send(Server.rooms.add(name)) }
   _ = manager.send(Server.rooms.set_loss(anechoic, reverb, Edit.of(none, 40)))
   _ = manager.send(Server.rooms.set_loss(booth, anechoic, Edit.of(none, 20)))
   manager
 }
 
-pub fn id_of(manager: TestClient, name: Str) -> Text {
-  manager.send(Server.people.list()).first_where(it => it.name == name)?.id
+pub fn restart() {
+  kill()
+  start([])
+}
+
+// ## People
+//
+// `who` is the start of someone's email address, in either case, so "Ann" is ann@example.com.
+// That's also their name, unless a test gives them another.
+
+// The settings in `play` add an admin, who is `signed_in("admin")`.
+pub fn signed_in(who: Str) -> TestClient {
+  signing_in = Server.account.sign_in("{who}@example.com", "a-password")
+  as_user(who).with_login(anonymous().post_call(signing_in))
+}
+
+pub fn sign_in_by_form(tab: BrowserTab, who: Str, password: Str) {
+  tab.type("Email", "{who}@example.com")
+  tab.type("Password", password)
+  tab.click("Sign in")
+}
+
+// Returns someone new, who has accepted the admin's invitation and signed in.
+pub fn joined(who: Str, role: Role = :researcher) -> TestClient {
+  expect accept(invite(signed_in("admin"), who, role))
+  signed_in(who)
+}
+
+// Returns the code in the link that's mailed.
+pub fn invite(sender: TestClient, who: Str, role: Role = :researcher, name: Str? = none) -> Text {
+  since = checkpoint()
+  sender.send(Server.people.invite(name else who, email_of(who), role))
+  mailed_code(who, since)
+}
+
+// Returns whether the link worked.
+pub fn accept(code: Text) -> Bool {
+  status = anonymous().post_call(Server.reset.set_password(code, "a-password")).status()
+  expect status < 500
+  status == 200
+}
+
+// Returns the code at the end of the link that begins the newest mail to them.
+pub fn mailed_code(who: Str, since: Checkpoint) -> Text {
+  to_them: Text = "MAIL {email_of(who)}"
+  expect becomes_true(20s, () => not since.outgoing_calls(to_them).is_empty())
+  link = copy last_as_reply(since.outgoing_calls(to_them)).body.lines()[0]
+  Text(link.cut('#').1 else panic("the link has no code"))
+}
+
+fn email_of(who: Str) -> Text { "{who.lower_ascii()}@example.com" }
+
+pub fn id_of(manager: TestClient, who: Str) -> Text {
+  manager.send(Server.people.list()).first_where(it => it.email == email_of(who))?.id
     else panic("no such person")
 }
+
+pub fn own_name(person: TestClient) -> Text { person.send(Server.account.my_name()) }
+
+pub fn rename(person: TestClient, name: Text) {
+  _ = person.send(Server.account.rename(Edit.of(own_name(person), name)))
+}
+
+// The names on People, sorted.
+pub fn everyone(manager: TestClient) -> List<Text> {
+  manager.send(Server.people.list()).map(person => copy person.name).sorted()
+}
+
+pub const unordinary = "Use ordinary letters, digits and punctuation."
+
+// ## Jobs
 
 // These jobs are unattended, so one person's can share a session.
 pub fn details(title: jobs.Title, room: RoomId, noise: Points, tolerance: Points) -> Details {

@@ -2,28 +2,16 @@
 import calls { Edit }
 import tasks
 import test_tabs { css }
-import server/scenarios { TestClient, anonymous, checkpoint, consistently, start }
-import ./account { joined, mailed_code, signed_in }
+import server/scenarios { checkpoint, consistently, start }
+import ./account
 import ./job_file
-import ./lab { booth, list_job, open_lab, reverb }
+import ./lab {
+  accept, booth, everyone, id_of, invite, joined, list_job, open_lab, own_name, rename, reverb,
+  signed_in, unordinary,
+}
 import ./main { play }
-import ./people { id_of }
-import ./reset
+import ./people
 import ./rooms
-
-fn name_of(person: TestClient) -> Text { person.send(Server.account.my_name()) }
-
-pub fn rename(person: TestClient, name: Text) {
-  _ = person.send(Server.account.rename(Edit.of(name_of(person), name)))
-}
-
-pub fn invite(manager: TestClient, name: Text, email: Text) {
-  manager.send(Server.people.invite(name, email, :researcher))
-}
-
-pub fn everyone(manager: TestClient) -> List<Text> {
-  manager.send(Server.people.list()).map(person => copy person.name).sorted()
-}
 
 test "a researcher can't pass as the manager, but can respell their own name" with scenarios {
   play(() => {
@@ -36,7 +24,7 @@ test "a researcher can't pass as the manager, but can respell their own name" wi
     file = bo.send(Server.job_file.get(id))
     expect file.card.researcher == "Ann" and file.history.map(entry => copy entry.by) == ["Ann"]
     rename(ann, "ANN")
-    expect name_of(ann) == "ANN"
+    expect own_name(ann) == "ANN"
   })
 }
 
@@ -44,43 +32,36 @@ test "a second Bo can't be invited, but an invitation can be sent again" with sc
   play(() => {
     (mia, _, _) = (open_lab(), joined("Ann"), joined("Bo"))
     since = checkpoint()
-    expect invite(mia, "bo", "lund@example.com") fails e
+    expect invite(mia, "lund", name: "bo") fails e
       and e.message == "Someone here is already called Bo."
     expect consistently(20s, () => since.outgoing_calls("MAIL").is_empty())
     expect everyone(mia) == ["Admin", "Ann", "Bo", "Mia"]
 
-    for _ in 0..2 {
-      sent = checkpoint()
-      invite(mia, "Bo Lund", "lund@example.com")
-      _ = mailed_code("lund", sent)
-    }
-
+    for _ in 0..2 { _ = invite(mia, "lund", name: "Bo Lund") }
     expect everyone(mia) == ["Admin", "Ann", "Bo", "Bo Lund", "Mia"]
   })
 }
 
 test "an invitation that's refused over a name leaves the earlier link working" with scenarios {
   play(() => {
-    (mia, since) = (open_lab(), checkpoint())
-    invite(mia, "Cy", "cy@example.com")
-    code = mailed_code("cy", since)
-    expect invite(mia, "Mia", "cy@example.com") fails e and e.field == "name"
-    anonymous().send(Server.reset.set_password(code, "a-password"))
-    expect name_of(signed_in("cy")) == "Cy"
+    mia = open_lab()
+    code = invite(mia, "Cy")
+    expect invite(mia, "cy", name: "Mia") fails e and e.field == "name"
+    expect accept(code) and own_name(signed_in("cy")) == "Cy"
   })
 }
 
 test "invited and disabled accounts hold their names, until they're given up" with scenarios {
   play(() => {
     (mia, ann, _) = (open_lab(), joined("Ann"), joined("Bo"))
-    invite(mia, "Cy", "cy@example.com")
+    _ = invite(mia, "Cy")
     mia.send(Server.people.set_disabled(id_of(mia, "bo"), true))
     expect rename(ann, "Cy") fails e and e.message == "Someone here is already called Cy."
     expect rename(ann, "Bo") fails e and e.message == "Someone here is already called Bo."
 
     mia.send(Server.people.withdraw(id_of(mia, "cy")))
     rename(ann, "Cy")
-    invite(mia, "Ann", "lee@example.com")
+    _ = invite(mia, "lee", name: "Ann")
     expect everyone(mia) == ["Admin", "Ann", "Bo", "Cy", "Mia"]
   })
 }
@@ -96,7 +77,8 @@ test "when two people ask for one name at once, just one of them gets it" with s
     is_anns = anns.status() == 200
     (won, lost) = if is_anns { (anns, bos) } else { (bos, anns) }
     expect won.status() == 200 and lost.contains("Someone here is already called Dee.")
-    expect "{name_of(ann)} and {name_of(bo)}" == if is_anns { "Dee and Bo" } else { "Ann and Dee" }
+    expect "{own_name(ann)} and {own_name(bo)}"
+      == if is_anns { "Dee and Bo" } else { "Ann and Dee" }
   }))
 }
 
@@ -105,17 +87,15 @@ test "an admin from ADMIN_EMAIL gets the first name that's free" with scenarios 
     ann = joined("Ann")
     rename(ann, "admin 2")
     start(["ADMIN_EMAIL=third@example.com"])
-    expect name_of(signed_in("third")) == "Admin 3"
+    expect own_name(signed_in("third")) == "Admin 3"
 
     rename(ann, "Ann")
     start(["ADMIN_EMAIL=second@example.com"])
-    expect name_of(signed_in("second")) == "Admin 2"
+    expect own_name(signed_in("second")) == "Admin 2"
   })
 }
 
 // ## Hidden characters
-
-pub const unordinary = "Use ordinary letters, digits and punctuation."
 
 const disguises: List<Text> = [
   "Mia\u{fffc}",
@@ -136,7 +116,7 @@ test "hidden characters are refused in a person's name, an invitation's and a ro
     since = checkpoint()
     for name in disguises {
       expect rename(bo, name) fails e and e.message == unordinary and e.field == "name"
-      expect invite(mia, name, "lee@example.com") fails e
+      expect invite(mia, "lee", name: name) fails e
         and e.message == unordinary
         and e.field == "name"
     }
@@ -156,7 +136,7 @@ test "a name may be in any alphabet" with scenarios {
     (mia, bo) = (open_lab(), joined("Bo"))
     for name in ["Zoë O’Neil-Ray", "李明", "प्रिया", "علی\u{200c}رضا"] {
       rename(bo, name)
-      expect name_of(bo) == name
+      expect own_name(bo) == name
     }
 
     _ = mia.send(Server.rooms.add("Lab 2 (A+B)"))
@@ -173,11 +153,11 @@ test "a taken name is refused at the field of one's own name" with scenarios, te
     tab.click("Save name")
     expect tab.texts(css("fieldset[name=name] .field-error"))
       == ["Someone here is already called Mia."]
-    expect tab.value(field) == "mia" and name_of(ann) == "Ann"
+    expect tab.value(field) == "mia" and own_name(ann) == "Ann"
 
     tab.type(field, "Mia Lee")
     tab.click("Save name")
-    expect tab.count(css(".field-error")) == 0 and name_of(ann) == "Mia Lee"
+    expect tab.count(css(".field-error")) == 0 and own_name(ann) == "Mia Lee"
   })
 }
 

@@ -2,9 +2,8 @@ import test_tabs { css }
 import server/scenarios { anonymous }
 import server/two_worlds
 import ./access { try_wide_queries }
-import ./account { joined }
 import ./copying
-import ./lab { details, list_job, open_lab, reverb }
+import ./lab { details, joined, list_job, open_lab, reverb }
 import ./main { play }
 
 test "a researcher writes notes, a manager reads them, and a colleague can do neither"

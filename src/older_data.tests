@@ -11,17 +11,16 @@ import server/scenarios { TestClient, main_host, start }
 import server/store
 import ../share/noise { Losses, Points, RoomId }
 import ../share/slots { slot_at }
-import ./account { signed_in }
 import ./calendar { Calendar }
 import ./job_file
 import ./job_limit { expect_no_more, keep_jobs_open, list_jobs }
 import ./jobs
 import ./lab {
-  anechoic, booth, first_session, list_job, proposed, reverb, seen_job, session, set_attended,
+  anechoic, booth, everyone, first_session, id_of, invite, joined, list_job, proposed, rename,
+  reverb, seen_job, session, set_attended, signed_in, unordinary,
 }
 import ./main { play }
-import ./names { everyone, invite, rename, unordinary }
-import ./people { id_of, invited }
+import ./people
 import ./planner { JobId }
 import ./roles { Role }
 import ./rooms
@@ -135,7 +134,7 @@ test "someone who was saved with 205 jobs keeps them, and lists again once they 
     with scenarios {
   play(() => {
     start_on_older_data(List.filled(205, (booth, Status.waiting)))
-    ((mia, _), ann) = (invited("Mia", :manager), signed_in("ann"))
+    (mia, ann) = (joined("Mia", :manager), signed_in("ann"))
     expect proposed(ann).size == 205
     keep_jobs_open(mia, ann)
     for id in 1..=6 {
@@ -155,7 +154,7 @@ test "two people who were saved with one name keep it, until one of them changes
     (admin, bo, lund) = (signed_in("admin"), signed_in("bo"), signed_in("lund"))
     for person in [bo, lund] { list_jobs(person, 1) }
     for spelling in ["Bo", "BO"] { rename(lund, spelling) }
-    invite(admin, "Ann", "lee@example.com")
+    _ = invite(admin, "lee", name: "Ann")
     expect everyone(admin) == ["Admin", "Ann", "Ann", "BO", "Bo"]
     expect rename(admin, "bo") fails e and e.field == "name"
 
@@ -206,7 +205,7 @@ test "older names with hidden characters stay, and can be used and changed" with
 
     // Saving a name as it is doesn't make it a new one.
     rename(bo, disguise)
-    invite(mia, "Sam\u{fffc}", "lee@example.com")
+    _ = invite(mia, "lee", name: "Sam\u{fffc}")
     _ = mia.send(Server.rooms.rename(reverb, Edit.of(odd_room, odd_room)))
 
     rename(bo, "Bo")
@@ -222,7 +221,7 @@ test "an older invitation has no sender, so disabling whoever sent it doesn't de
     admin = signed_in("admin")
     admin.send(Server.people.set_disabled(id_of(admin, "eve"), true))
     expect invitations(admin) == [("Sam", none)]
-    invite(admin, "Sam", "lee@example.com")
+    _ = invite(admin, "lee", name: "Sam")
     expect invitations(admin) == [("Sam", "Admin")]
   })
 }

@@ -4,10 +4,9 @@ import test_tabs { css }
 import time { Date }
 import server/scenarios { TestClient, move_clock, wait }
 import ../share/slots { Slot, date_of, half_of }
-import ./account { joined, signed_in }
 import ./away { at, monday_afternoon }
 import ./calendar { Opening }
-import ./lab { booth, confirm_session, list_job, open_lab, proposed, session }
+import ./lab { booth, confirm_session, joined, list_job, open_lab, proposed, session, signed_in }
 import ./main { play }
 import ./opening
 import ./session_file

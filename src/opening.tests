@@ -1,10 +1,9 @@
 import calls { Seen }
 import test_tabs { css }
 import server/scenarios { move_clock, wait }
-import ./account { joined }
 import ./away { at }
 import ./lab {
-  anechoic, booth, confirm_session, first_session, list_job, open_lab, proposed, report_on,
+  anechoic, booth, confirm_session, first_session, joined, list_job, open_lab, proposed, report_on,
   seen_job, session,
 }
 import ./main { play }

@@ -1,10 +1,10 @@
 import test_tabs { css }
 import unicode
 import server/scenarios
-import ./account { joined, signed_in }
 import ./jobs
 import ./lab {
-  anechoic, booth, confirm_session, first_session, list_job, open_lab, reverb, seen_job,
+  anechoic, booth, confirm_session, first_session, joined, list_job, open_lab, reverb, seen_job,
+  signed_in,
 }
 import ./main { play }
 

@@ -1,8 +1,7 @@
 import test_tabs { css }
 import server/scenarios { move_clock }
-import ./account { joined }
 import ./lab {
-  anechoic, booth, confirm_session, first_session, list_job, open_lab, report_on, reverb,
+  anechoic, booth, confirm_session, first_session, joined, list_job, open_lab, report_on, reverb,
 }
 import ./main { play }
 

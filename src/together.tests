@@ -3,14 +3,13 @@ import calls { Edit, Seen }
 import tasks
 import test_tabs { css }
 import server/scenarios { anonymous, kill, move_clock, power_loss, start, wait }
-import ./account { joined, signed_in }
 import ./board
 import ./confirming
 import ./job_file
 import ./jobs
 import ./lab {
-  anechoic, confirm_session, details, first_session, list_job, open_lab, proposed, reverb, seen_job,
-  session,
+  anechoic, confirm_session, details, first_session, joined, list_job, open_lab, proposed, reverb,
+  seen_job, session, signed_in,
 }
 import ./main { play }
 import ./rooms

@@ -3,13 +3,12 @@ import calls { Edit }
 import test_tabs { css }
 import server/scenarios { TestClient, becomes_true, move_clock }
 import ../share/slots { slot_name }
-import ./account { joined }
 import ./away { at, go_away, own_period }
 import ./jobs { Details }
-import ./opening
 import ./lab {
-  anechoic, booth, details, list_job, open_lab, opening_day, proposed, reverb, wait_of,
+  anechoic, booth, details, joined, list_job, open_lab, opening_day, proposed, reverb, wait_of,
 }
+import ./opening
 import ./main { play }
 import ./rooms
 

@@ -1,9 +1,8 @@
 // A session's name has its year, unless that's the present one by the lab's clock.
 import calls { Edit, Seen }
 import test_tabs { BrowserTab, css }
-import server/scenarios { Reply, TestClient, becomes_true, day, move_clock, wait, wait }
+import server/scenarios { TestClient, becomes_true, day, move_clock, wait }
 import ../share/slots { Slot, date_of, half_of }
-import ./account { joined, signed_in }
 import ./away { Leave, at, go_away, monday_afternoon, own_period }
 import ./board { Session }
 import ./calendar { Hours }
@@ -11,8 +10,8 @@ import ./confirming
 import ./job_file
 import ./jobs { Details }
 import ./lab {
-  anechoic, booth, confirm_session, details, first_session, list_job, open_lab, report_on, reverb,
-  seen_job,
+  anechoic, booth, confirm_session, details, first_session, joined, list_job, open_lab, report_on,
+  reverb, seen_job, signed_in,
 }
 import ./main { play }
 import ./model { indexes }
