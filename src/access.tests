@@ -4,16 +4,17 @@ import server/access_test { Customer }
 import server/scenarios { TestClient, anonymous, day, move_clock }
 import server/two_worlds
 import ../share/noise { sound }
-import ../share/slots { Slot, date_of, slot_name }
+import ../share/slots { Slot, date_of }
 import ./agenda
-import ./away { at, go_away, own_period }
+import ./away
+import ./board
 import ./confirming
 import ./copying
 import ./job_file
 import ./jobs { Details }
 import ./lab {
-  confirm_session, details, first_session, id_of, joined, list_job, opening_day, report_on,
-  seen_job, session, signed_in,
+  confirm_session, details, go_away, id_of, joined, list_job, monday_afternoon, own_period,
+  report_on, seen_job, session, signed_in, slot_on, tuesday_morning,
 }
 import ./main { play }
 import ./opening
@@ -62,6 +63,7 @@ test "only managers can tell what a researcher's email address is" with scenario
     )
 
     try_wide_queries(bo)
+    _ = bo.post_call(Server.people.withdraw(id_of(admin, "bo")))
     _ = bo.post_call(Server.opening.open(0))
     _ = bo.post_call(Server.opening.close(0, "Drill", none))
     _ = bo.post_call(Server.opening.open_through(0, Seen.of(Text("Drill")), date_of(0)))
@@ -73,8 +75,8 @@ pub fn try_wide_queries(outsider: TestClient) {
   first_day = time.Date { year: 2027, month: 3, day: 1 }
   _ = outsider.post_call(Server.session_file.get(first_day, :afternoon))
   _ = outsider.post_call(Server.waits.forecast(sound(2, 100, 0), none, none))
-  _ = go_away(outsider, own_period(outsider, at("03-01", :afternoon), at("03-02", :morning)))
-  lineup = session(outsider, first_session).proposed
+  _ = go_away(outsider, own_period(outsider, monday_afternoon, tuesday_morning))
+  lineup = session(outsider, monday_afternoon).proposed
   _ = outsider.post_call(Server.confirming.confirm(Seen.of(lineup)))
 }
 
@@ -97,7 +99,7 @@ fn play_with_confirmed_jobs(scene: fn()) {
       }
     }
 
-    confirm_session(admin, first_session)
+    confirm_session(admin, monday_afternoon)
     scene()
   })
 }
@@ -132,13 +134,21 @@ fn work_through_a_job(name: Str, user: TestClient, admin: TestClient) {
   (job, other) = (list_job(user, name, room, 0, 100), list_job(user, name, next_door, 0, 100))
   slot = slot_of(admin, job)
   _ = user.send(Server.away.displaced(own_period(user, slot, slot)))
-  _ = go_away(user, own_period(user, at("05-03", :morning), at("05-03", :afternoon)), name)
-  trip = go_away(user, own_period(user, at("05-04", :afternoon), at("05-05", :morning)), name)
+  _ = go_away(
+    user,
+    own_period(user, slot_on("05-03", :morning), slot_on("05-03", :afternoon)),
+    name,
+  )
+  trip =
+    go_away(user, own_period(user, slot_on("05-04", :afternoon), slot_on("05-05", :morning)), name)
   user.send(Server.away.cancel(trip))
   report_on(user, user.send(Server.agenda.to_report())[0].card.id, :another_try)
 
+  // The test repeats this call, and so finds a session that's still ahead to try Reopen on.
+  _ = admin.send(Server.board.week(none))
+
   // No call after this may have the user's id in it, as those about absences do.
-  confirm_session(admin, slot_name(slot, opening_day))
+  confirm_session(admin, slot)
   user.send(Server.jobs.take_out(seen_job(user, other)))
   user.send(Server.jobs.withdraw(seen_job(user, other)))
 

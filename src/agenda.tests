@@ -1,6 +1,9 @@
 import test_tabs { css }
 import server/scenarios { becomes_true, move_clock }
-import ./lab { anechoic, booth, confirm_session, first_session, joined, list_job, open_lab }
+import ./lab {
+  anechoic, booth, confirm_session, first_session, joined, list_job, monday_afternoon, open_lab,
+  tuesday_morning,
+}
 import ./main { play }
 
 test "each person sees their own open jobs, and the reports that they could make"
@@ -12,7 +15,7 @@ test "each person sees their own open jobs, and the reports that they could make
     _ = list_job(ann, "Horn", booth, 0, 100)
     _ = list_job(bo, "Drill", booth, 0, 100)
     _ = list_job(ann, "Bell", booth, 0, 100)
-    for name in [first_session, "Tue 2 Mar, morning"] { confirm_session(mia, name) }
+    for slot in [monday_afternoon, tuesday_morning] { confirm_session(mia, slot) }
     move_clock(4h)
 
     (bench, office) = (ann.open_tab("/"), mia.open_tab("/"))
@@ -36,7 +39,7 @@ test "a manager can finish a report while a colleague's job comes due" with scen
   play(() => {
     (mia, ann) = (open_lab(), joined("Ann"))
     _ = (list_job(mia, "Fan", booth, 0, 0), list_job(ann, "Mic", booth, 0, 0))
-    for name in [first_session, "Tue 2 Mar, morning"] { confirm_session(mia, name) }
+    for slot in [monday_afternoon, tuesday_morning] { confirm_session(mia, slot) }
     move_clock(23h)
     tab = mia.open_tab("/")
     tab.click("Mark Fan finished")

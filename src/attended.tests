@@ -2,12 +2,11 @@
 import calls { Edit, Seen }
 import test_tabs { css }
 import server/scenarios { TestClient, becomes_true }
-import ./board { shown_in }
 import ./confirming
 import ./jobs
 import ./lab {
-  anechoic, booth, confirm_session, first_session, joined, list_attended, open_lab, proposed,
-  reverb, seen_job, session, set_attended, wait_of,
+  anechoic, booth, confirm_session, first_session, joined, list_attended, monday_afternoon,
+  open_lab, proposed, reverb, seen_job, session, set_attended, shown_in, wait_of,
 }
 import ./main { play }
 import ./planner { JobId }
@@ -100,7 +99,7 @@ test "the tick goes in the history, and is locked while its job is confirmed"
     // A tick that can no longer be saved stays in the form.
     tab.click("Edit")
     tab.click(tick)
-    confirm_session(mia, first_session)
+    confirm_session(mia, monday_afternoon)
     expect becomes_true(3s, () => tab.is_disabled(tick)) and tab.is_checked(tick)
     expect set_attended(ann, mic, true) fails e and e.message.contains("locked")
     expect set_attended(ann, fan, false) fails e and e.message.contains("locked")
@@ -125,7 +124,7 @@ test "a clash over noise hides one over a person, and the manager confirms the t
     expect wait_of(ann, quiet).conflicts.map(it => it.clash) == [:same_person]
 
     ann.send(Server.jobs.withdraw(seen_job(ann, quiet)))
-    seen = Seen.of(session(mia, first_session).proposed)
+    seen = Seen.of(session(mia, monday_afternoon).proposed)
     set_attended(ann, drill, false)
     expect mia.send(Server.confirming.confirm(seen)) fails e and e.message.contains("have changed")
   })

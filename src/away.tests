@@ -1,45 +1,20 @@
-// Scenes begin just after 09:00 on Monday 1 March, so the first session to plan is that afternoon.
 import tasks
 import server/scenarios { TestClient, anonymous, day, move_clock, stored_rows }
 import server/two_worlds
-import ../share/slots { date_of, half_of }
+import ../share/slots { date_of }
 import ./access { try_wide_queries }
 import ./attended { busy_lab, fan, mic }
 import ./job_file
 import ./jobs { Details }
 import ./lab {
-  confirm_session, details, first_session, id_of, invite, joined, list_attended, list_job, open_lab,
-  opening_day, proposed, restart, reverb, session, wait_of,
+  confirm_session, details, go_away, id_of, invite, joined, list_attended, list_job,
+  monday_afternoon, open_lab, opening_day, own_period, period, proposed, restart, reverb, session,
+  slot_on, tuesday_afternoon, tuesday_morning, wait_of, wednesday_morning,
 }
 import ./main { play }
 import ./opening
 import ./people
 import ./session_file
-
-// A session in 2027, such as `at("03-01", :afternoon)`.
-pub fn at(date: Str, half: Half, year: Int = 2027) -> Slot {
-  slot_at(Date.parse("{year}-{date}") else panic("not a date"), half) else panic("in range")
-}
-
-pub fn period(person_id: Text, first: Slot, last: Slot) -> Period {
-  Period {
-    person_id,
-    first_day: date_of(first),
-    first_half: half_of(first),
-    last_day: date_of(last),
-    last_half: half_of(last),
-  }
-}
-
-pub fn own_period(client: TestClient, first: Slot, last: Slot) -> Period {
-  period(client.send(Server.away.people())[0].id, first, last)
-}
-
-// Saves it from a form that's up to date.
-pub fn go_away(client: TestClient, period: Period, reason: ExcuseText = "") -> Text {
-  named = client.send(Server.away.displaced(period)).map(job => job.id)
-  client.send(Server.away.enter(Seen.of(named), Leave { period, reason }))
-}
 
 fn listed(client: TestClient) -> List<Text> {
   client.send(Server.away.list()).map(row => "{row.person} {span_name(row.span, opening_day)}")
@@ -53,10 +28,6 @@ fn last_entry(client: TestClient, id: JobId) -> Text {
   entry = copy client.send(Server.job_file.get(id)).history[0]
   "{entry.by}: {entry.what}"
 }
-
-pub const monday_afternoon = at("03-01", :afternoon)
-pub const tuesday_morning = at("03-02", :morning)
-pub const wednesday_morning = at("03-03", :morning)
 
 test "an absence leaves its sessions to newer jobs, and cancelling it moves no confirmed one"
     with scenarios {
@@ -72,9 +43,9 @@ test "an absence leaves its sessions to newer jobs, and cancelling it moves no c
     expect [ann, mia, bo].map(it => copy it.send(Server.away.list())[0].reason)
       == [some(Text("Hospital")), "Hospital", none]
 
-    confirm_session(mia, first_session)
+    confirm_session(mia, monday_afternoon)
     ann.send(Server.away.cancel(id))
-    expect session(bo, first_session).cards.map(card => (copy card.title, card.stage))
+    expect session(bo, monday_afternoon).cards.map(card => (copy card.title, card.stage))
       == [("Drill", :confirmed)]
     expect proposed(bo) == ["Fan: Tue 2 Mar, morning"]
     expect listed(bo).is_empty() and stored_rows("reasons").is_empty()
@@ -85,9 +56,7 @@ test "an absence leaves its sessions to newer jobs, and cancelling it moves no c
 // Returns Mia and Ann, once all four jobs in `busy_lab` are confirmed.
 pub fn booked_lab() -> (TestClient, TestClient) {
   (mia, ann, _) = busy_lab()
-  for name in [first_session, "Tue 2 Mar, morning", "Tue 2 Mar, afternoon"] {
-    confirm_session(mia, name)
-  }
+  for slot in [monday_afternoon, tuesday_morning, tuesday_afternoon] { confirm_session(mia, slot) }
 
   (mia, ann)
 }
@@ -138,7 +107,7 @@ test "when a job is confirmed as its researcher goes away, just one of the two h
   simulate(only: [], () => play(() => {
     (mia, ann) = (open_lab(), joined("Ann"))
     _ = list_attended(ann, "Fan", reverb)
-    seen = Seen.of(session(mia, first_session).proposed)
+    seen = Seen.of(session(mia, monday_afternoon).proposed)
     leave = Leave {
       period: period(id_of(mia, "Ann"), monday_afternoon, monday_afternoon),
       reason: "",
@@ -166,8 +135,8 @@ test "an absence covers a session that's opened later, and a bad one is refused"
   play(() => {
     (mia, ann, bo) = (open_lab(), joined("Ann"), joined("Bo"))
     ann_id = id_of(mia, "Ann")
-    id = go_away(ann, period(ann_id, at("03-05", :afternoon), at("03-08", :morning)))
-    mia.send(Server.opening.open(at("03-06", :morning)))
+    id = go_away(ann, period(ann_id, slot_on("03-05", :afternoon), slot_on("03-08", :morning)))
+    mia.send(Server.opening.open(slot_on("03-06", :morning)))
     _ = ann.send(Server.jobs.add(Details {
       ..details("Fan", reverb, 0, 100),
       is_attended: true,
@@ -178,15 +147,23 @@ test "an absence covers a session that's opened later, and a bad one is refused"
     expect proposed(ann) == ["Fan: Mon 8 Mar, afternoon"]
     weekend = "from Fri 5 Mar, afternoon through Mon 8 Mar, morning"
     for (first, last, why) in [
-      (at("03-01", :morning), at("03-01", :morning), Text("Mon 1 Mar, morning has already begun.")),
-      (at("03-03", :afternoon), wednesday_morning, "The last session is before the first."),
-      (at("03-15", :morning), at("03-06", :morning, 2028), "Choose a date within the next year."),
-      (at("03-08", :morning), at("03-08", :afternoon), "Ann is already away {weekend}."),
+      (
+        slot_on("03-01", :morning),
+        slot_on("03-01", :morning),
+        Text("Mon 1 Mar, morning has already begun."),
+      ),
+      (slot_on("03-03", :afternoon), wednesday_morning, "The last session is before the first."),
+      (
+        slot_on("03-15", :morning),
+        slot_on("03-06", :morning, 2028),
+        "Choose a date within the next year.",
+      ),
+      (slot_on("03-08", :morning), slot_on("03-08", :afternoon), "Ann is already away {weekend}."),
     ] {
       expect go_away(ann, period(ann_id, first, last)) fails e and e.message == why
     }
 
-    _ = go_away(ann, period(ann_id, at("03-08", :afternoon), at("03-08", :afternoon)))
+    _ = go_away(ann, period(ann_id, slot_on("03-08", :afternoon), slot_on("03-08", :afternoon)))
     if restarts { restart() }
     expect go_away(bo, period(ann_id, tuesday_morning, tuesday_morning)) fails e
       and e.kind is :forbidden
@@ -199,7 +176,7 @@ test "an absence covers a session that's opened later, and a bad one is refused"
 test "an absence reaches as far as a closure may, and has to be someone's" with scenarios {
   play(() => {
     mia = open_lab()
-    year = period(id_of(mia, "Mia"), monday_afternoon, at("03-01", :afternoon, 2028))
+    year = period(id_of(mia, "Mia"), monday_afternoon, slot_on("03-01", :afternoon, 2028))
     for date in ["0001-01-01", "1969-12-31", "2028-03-02", "9999-12-31"] {
       odd_day = Date.parse(date) else panic("it's a date")
       expect go_away(mia, Period { ..year, first_day: odd_day }) fails e and e.kind is :invalid
@@ -218,7 +195,7 @@ test "an absence can be cancelled until its last session begins, and is listed u
   play(() => {
     (mia, ann) = (open_lab(), joined("Ann"))
     _ = go_away(mia, period(id_of(mia, "Mia"), tuesday_morning, tuesday_morning))
-    id = go_away(ann, period(id_of(mia, "Ann"), monday_afternoon, at("03-02", :afternoon)))
+    id = go_away(ann, period(id_of(mia, "Ann"), monday_afternoon, tuesday_afternoon))
     move_clock(day)
     expect ann.send(Server.away.list()).map(row => (copy row.person, row.may_cancel))
       == [("Ann", true), ("Mia", false)]
@@ -227,7 +204,7 @@ test "an absence can be cancelled until its last session begins, and is listed u
       == [("Ann", false)]
     expect mia.send(Server.away.cancel(id)) fails e and e.message.contains("has begun")
     move_clock(4h)
-    expect listed(ann).is_empty() and session(ann, "Tue 2 Mar, morning").away == ["Ann", "Mia"]
+    expect listed(ann).is_empty() and session(ann, tuesday_morning).away == ["Ann", "Mia"]
   })
 }
 

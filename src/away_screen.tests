@@ -1,12 +1,10 @@
 // Time away, through the page.
 import test_tabs { BrowserTab, css }
 import server/scenarios { TestClient, becomes_true, wait }
-import ./away {
-  booked_lab, go_away, monday_afternoon, own_period, tuesday_morning, wednesday_morning,
-}
+import ./away { booked_lab }
 import ./lab {
-  confirm_session, first_session, id_of, invite, joined, list_attended, list_job, open_lab,
-  proposed, reverb,
+  confirm_session, go_away, id_of, invite, joined, list_attended, list_job, monday_afternoon,
+  open_lab, own_period, proposed, reverb, tuesday_morning, wednesday_morning,
 }
 import ./main { play }
 import ./opening
@@ -97,13 +95,13 @@ test "a job that's confirmed while the form is open stops the first Save"
     tab = open_form(ann)
     type_dates(tab, ["2027-03-01", "afternoon", "2027-03-01", "afternoon"])
     if is_heard_of {
-      confirm_session(mia, first_session)
+      confirm_session(mia, monday_afternoon)
       expect becomes_true(3s, () => tab.count(css(".displaced li")) == 1)
       tab.click("Save")
     } else {
       tab.set_network(:late_request(5s))
       tab.click("Save")
-      confirm_session(mia, first_session)
+      confirm_session(mia, monday_afternoon)
       tab.set_network(:ok)
     }
 

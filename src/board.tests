@@ -1,17 +1,12 @@
 import calls { Edit }
-import test_tabs { BrowserTab, css }
+import test_tabs { css }
 import server/scenarios { becomes_true, day, move_clock, wait }
 import ./jobs
 import ./lab {
-  anechoic, booth, confirm_session, details, first_session, joined, list_job, open_lab, reverb,
-  signed_in,
+  anechoic, booth, confirm_session, details, first_session, joined, list_job, monday_afternoon,
+  open_lab, reverb, shown_in, signed_in,
 }
 import ./main { play }
-
-// The session's state, and then its jobs.
-pub fn shown_in(tab: BrowserTab, session: Str) -> List<Text> {
-  tab.texts(css("[aria-label='{session}'] :is(.state, .job-link)"))
-}
 
 test "the plan shows each job in its session, and a manager confirms one"
     with scenarios, test_tabs {
@@ -46,7 +41,7 @@ test "an open plan keeps up with the clock, and can show other weeks" with scena
   play(() => {
     (mia, ann) = (open_lab(), joined("Ann"))
     _ = list_job(ann, "Horn", reverb, 95, 100)
-    confirm_session(mia, first_session)
+    confirm_session(mia, monday_afternoon)
     tab = ann.open_tab("/")
     move_clock(4h)
     expect becomes_true(5s, () => shown_in(tab, first_session) == ["Under way", "#1 Horn"])
@@ -84,7 +79,7 @@ test "an open form is locked when its job is confirmed, until the job is taken o
     _ = list_job(ann, "Fan", reverb, 50, 100)
     tab = ann.open_tab("/jobs/1/edit")
     tab.type("Title", "Big fan")
-    confirm_session(mia, first_session)
+    confirm_session(mia, monday_afternoon)
     expect becomes_true(3s, () => tab.is_disabled("Noise"))
     expect tab.value("Noise") == "50" and tab.is_disabled("Room") and tab.is_disabled("Tolerance")
     wait(1s)

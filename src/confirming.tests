@@ -3,14 +3,14 @@ import time
 import server/scenarios { TestClient, move_clock }
 import ./jobs { Details }
 import ./lab {
-  anechoic, booth, confirm_session, details, first_session, joined, list_job, open_lab, proposed,
-  reverb, seen_job, session,
+  anechoic, booth, confirm_session, details, joined, list_job, monday_afternoon, open_lab, proposed,
+  reverb, seen_job, session, tuesday_morning,
 }
 import ./main { play }
 import ./rooms
 
 fn stages(person: TestClient) -> List<Text> {
-  session(person, first_session).cards.map(card => "{card.title} {card.stage.name}")
+  session(person, monday_afternoon).cards.map(card => "{card.title} {card.stage.name}")
 }
 
 test "only a manager confirms a session, and a later job that fits is proposed for it"
@@ -18,14 +18,15 @@ test "only a manager confirms a session, and a later job that fits is proposed f
   play(() => {
     (mia, ann) = (open_lab(), joined("Ann"))
     _ = (list_job(ann, "Horn", reverb, 95, 100), list_job(ann, "Mic", anechoic, 0, 10))
-    expect confirm_session(ann, first_session) fails e and e.kind is :forbidden
-    confirm_session(mia, first_session)
+    expect confirm_session(ann, monday_afternoon) fails e and e.kind is :forbidden
+    confirm_session(mia, monday_afternoon)
     expect proposed(ann) == ["Mic: Tue 2 Mar, morning"]
-    expect confirm_session(mia, first_session) fails e and e.message.contains("No jobs are waiting")
+    expect confirm_session(mia, monday_afternoon) fails e
+      and e.message.contains("No jobs are waiting")
 
     _ = list_job(ann, "Fan", anechoic, 60, 55)
     expect stages(ann) == ["Horn confirmed", "Fan waiting"]
-    confirm_session(mia, first_session)
+    confirm_session(mia, monday_afternoon)
     expect stages(ann) == ["Horn confirmed", "Fan confirmed"]
   })
 }
@@ -34,7 +35,7 @@ test "a confirmed job's room, scores and date are locked until it's taken out" w
   play(() => {
     (mia, ann) = (open_lab(), joined("Ann"))
     (id, was) = (list_job(ann, "Horn", reverb, 95, 100), details("Horn", reverb, 95, 100))
-    confirm_session(mia, first_session)
+    confirm_session(mia, monday_afternoon)
     changes = [
       Details { ..was, room: booth },
       Details { ..was, noise: 94 },
@@ -62,7 +63,7 @@ test "a manager confirms only the jobs and scores that they saw" with scenarios 
     (mia, ann) = (open_lab(), joined("Ann"))
     (id, was) = (list_job(ann, "Fan", reverb, 50, 100), details("Fan", reverb, 50, 100))
     for step in ["rescore", "add"] {
-      seen = Seen.of(session(mia, first_session).proposed)
+      seen = Seen.of(session(mia, monday_afternoon).proposed)
       if step == "add" {
         _ = list_job(ann, "Mic", anechoic, 0, 100)
       } else {
@@ -81,8 +82,8 @@ test "a made-up lineup confirms nothing" with scenarios {
   play(() => {
     (mia, ann) = (open_lab(), joined("Ann"))
     _ = (list_job(ann, "Horn", reverb, 95, 100), list_job(ann, "Mic", anechoic, 0, 10))
-    var forged = copy session(mia, first_session).proposed
-    mic = session(mia, "Tue 2 Mar, morning").proposed.places[0]
+    var forged = copy session(mia, monday_afternoon).proposed
+    mic = session(mia, tuesday_morning).proposed.places[0]
     forged.places.push(Place { ..mic, slot: forged.slot })
     expect mia.send(Server.confirming.confirm(Seen.of(forged))) fails _
     expect stages(ann) == ["Horn waiting"]
@@ -93,9 +94,9 @@ test "a session that has begun can't be confirmed, reopened or left" with scenar
   play(() => {
     (mia, ann) = (open_lab(), joined("Ann"))
     id = list_job(ann, "Fan", reverb, 50, 100)
-    confirm_session(mia, first_session)
+    confirm_session(mia, monday_afternoon)
     _ = list_job(ann, "Mic", anechoic, 0, 100)
-    seen = session(mia, first_session)
+    seen = session(mia, monday_afternoon)
     move_clock(4h)
     expect mia.send(Server.confirming.confirm(Seen.of(seen.proposed))) fails e
       and e.message == "Mon 1 Mar, afternoon has begun, so its jobs have moved to later sessions."
@@ -112,14 +113,14 @@ test "a loss that confirmed jobs rely on can't be lowered until the session is r
   play(() => {
     (mia, ann) = (open_lab(), joined("Ann"))
     _ = (list_job(ann, "Horn", reverb, 95, 100), list_job(ann, "Fan", anechoic, 0, 60))
-    confirm_session(mia, first_session)
+    confirm_session(mia, monday_afternoon)
     _ = mia.send(Server.rooms.set_loss(anechoic, reverb, Edit.of(40, 35)))
     for too_low in [some(34), none] {
       expect mia.send(Server.rooms.set_loss(anechoic, reverb, Edit.of(35, too_low))) fails e
         and e.message.contains("#1 and #2 would clash, and both are confirmed for Mon 1 Mar")
     }
 
-    reopening = Server.confirming.reopen(Seen.of(session(mia, first_session).confirmed))
+    reopening = Server.confirming.reopen(Seen.of(session(mia, monday_afternoon).confirmed))
     expect ann.send(reopening) fails e and e.kind is :forbidden
     mia.send(reopening)
     _ = mia.send(Server.rooms.set_loss(anechoic, reverb, Edit.of(35, 34)))
@@ -131,10 +132,10 @@ test "Reopen is refused if another job has been confirmed since the manager look
   play(() => {
     mia = open_lab()
     _ = list_job(mia, "Horn", reverb, 0, 100)
-    confirm_session(mia, first_session)
-    seen = Seen.of(session(mia, first_session).confirmed)
+    confirm_session(mia, monday_afternoon)
+    seen = Seen.of(session(mia, monday_afternoon).confirmed)
     _ = list_job(mia, "Fan", anechoic, 0, 100)
-    confirm_session(mia, first_session)
+    confirm_session(mia, monday_afternoon)
     expect mia.send(Server.confirming.reopen(seen)) fails e and e.message.contains("have changed")
     expect stages(mia) == ["Horn confirmed", "Fan confirmed"]
   })

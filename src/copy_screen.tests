@@ -1,4 +1,4 @@
-// Copying a job, through the page. Scenes begin just after 09:00 on Monday 1 March.
+// Copying a job, through the page.
 import calls { Edit }
 import test_tabs { BrowserTab, css }
 import time { Date }
@@ -8,7 +8,7 @@ import ./job_file { JobFile }
 import ./job_limit { list_jobs }
 import ./jobs { Details }
 import ./lab {
-  booth, confirm_session, details, first_session, joined, list_attended, open_lab, proposed,
+  booth, confirm_session, details, joined, list_attended, monday_afternoon, open_lab, proposed,
   report_on, restart, reverb, seen_job,
 }
 import ./main { play }
@@ -77,7 +77,7 @@ test "a confirmed job and a finished one can be copied, and stay as they are"
   play(() => {
     (mia, ann) = (open_lab(), joined("Ann"))
     id = list_attended(ann, "Fan", reverb)
-    confirm_session(mia, first_session)
+    confirm_session(mia, monday_afternoon)
     confirmed = file_of(ann, 1)
     tab = press_copy(ann, 1)
     expect tab.count(css("form :disabled")) == 0 and tab.is_checked(tick)

@@ -7,13 +7,13 @@ import server/scenarios { Reply, TestClient, move_clock }
 import ../share/noise { Points, RoomId, Sound }
 import ../share/slots { date_of, half_of }
 import ./access { JobAction, Stage }
-import ./away { Leave, period }
+import ./away { Leave }
 import ./calendar { Hours }
 import ./confirming { Lineup }
 import ./copying
 import ./job_file
 import ./jobs { Details, Standing }
-import ./lab { id_of, joined, open_lab, restart, signed_in }
+import ./lab { id_of, joined, open_lab, period, restart, signed_in }
 import ./ledger { Call, Ledger, Person, Timetable }
 import ./main { play }
 import ./model { Scores, Trip, indexes, reasons_in, sitting_in }
@@ -317,10 +317,10 @@ fn hours_of(timetable: Timetable) -> Hours {
   }
 
   delay = if timetable.is_late { 2 } else { 0 }
-  Hours { zone, morning: at(9 + delay), afternoon: at(13 + delay), closing: at(17) }
+  Hours { zone, morning: o_clock(9 + delay), afternoon: o_clock(13 + delay), closing: o_clock(17) }
 }
 
-fn at(hour: Int) -> TimeOfDay { TimeOfDay { hour, minute: 0, second: 0, ms: 0 } }
+fn o_clock(hour: Int) -> TimeOfDay { TimeOfDay { hour, minute: 0, second: 0, ms: 0 } }
 
 fn compare_queue(client: TestClient, ledger: Ledger) {
   expected = indexes(ledger.pages.size)

@@ -8,8 +8,8 @@ import ./drawn_calls { one_of }
 import ./job_file
 import ./jobs { Details }
 import ./lab {
-  confirm_session, details, first_session, joined, list_attended, list_job, open_lab, proposed,
-  reverb, seen_job,
+  confirm_session, details, joined, list_attended, list_job, monday_afternoon, open_lab, reverb,
+  seen_job, wait_of,
 }
 import ./main { play }
 import ./planner { JobId }
@@ -22,7 +22,7 @@ const tick = "I have to be in the room"
 fn saved(person: TestClient) -> Details { person.send(Server.job_file.get(JobId(1))).details }
 
 fn confirm_under(tab: BrowserTab, manager: TestClient) {
-  confirm_session(manager, first_session)
+  confirm_session(manager, monday_afternoon)
   expect becomes_true(3s, () => tab.is_disabled("Noise"))
   wait(1s)
 }
@@ -150,7 +150,7 @@ test "Save either saves all that was typed, or is refused and keeps it in the fo
           if is_confirmed {
             mia.send(Server.jobs.take_out(seen_job(mia, id)))
           } else {
-            confirm_session(mia, proposed(mia)[0].cut_text(": ").1 else panic("it has a session"))
+            confirm_session(mia, wait_of(mia, id).slot)
           }
 
           is_confirmed = not is_confirmed

@@ -4,8 +4,8 @@ import test_tabs { css }
 import server/scenarios { day, move_clock }
 import ./jobs
 import ./lab {
-  confirm_session, details, first_session, joined, list_job, open_lab, proposed, report_on, reverb,
-  seen_job,
+  confirm_session, details, joined, list_job, monday_afternoon, open_lab, proposed, report_on,
+  reverb, seen_job, tuesday_morning,
 }
 import ./main { play }
 
@@ -16,7 +16,7 @@ test "a job is reported on once, by its researcher or a manager, after its sessi
     id = list_job(ann, "Fan", reverb, 50, 100)
     expect report_on(ann, id, :finished) fails e
       and e.message == "That job is waiting, and isn't in a confirmed session."
-    confirm_session(mia, first_session)
+    confirm_session(mia, monday_afternoon)
     expect report_on(ann, id, :finished) fails e
       and e.message == "That job's session hasn't begun yet."
 
@@ -35,13 +35,13 @@ test "another try goes ahead of newer jobs, and an old screen can't report on it
   play(() => {
     (mia, ann) = (open_lab(), joined("Ann"))
     (id, _) = (list_job(ann, "Fan", reverb, 50, 100), list_job(ann, "Horn", reverb, 50, 100))
-    confirm_session(mia, first_session)
+    confirm_session(mia, monday_afternoon)
     move_clock(4h)
     first_try = seen_job(ann, id)
     report_on(ann, id, :another_try)
     expect proposed(ann) == ["Fan: Tue 2 Mar, morning", "Horn: Tue 2 Mar, afternoon"]
 
-    confirm_session(mia, "Tue 2 Mar, morning")
+    confirm_session(mia, tuesday_morning)
     move_clock(day)
     expect ann.send(Server.jobs.report(first_try, :finished, "")) fails e
       and e.message.contains("changed since")
@@ -53,7 +53,7 @@ test "the history tells a job's story, and the plan keeps the scores that it ran
   play(() => {
     (mia, ann) = (open_lab(), joined("Ann"))
     _ = list_job(ann, "Fan", reverb, 50, 100)
-    confirm_session(mia, first_session)
+    confirm_session(mia, monday_afternoon)
     move_clock(4h)
     tab = ann.open_tab("/jobs/1")
     tab.click("Ask for another try at Fan")
@@ -62,7 +62,7 @@ test "the history tells a job's story, and the plan keeps the scores that it ran
     tab.click("Edit")
     tab.type("Tolerance", "20")
     tab.click("Save")
-    confirm_session(mia, "Tue 2 Mar, morning")
+    confirm_session(mia, tuesday_morning)
     move_clock(21h)
     tab.reload()
     tab.click("Mark Fan finished")

@@ -2,10 +2,10 @@
 import calls { Edit }
 import test_tabs
 import server/scenarios { TestClient, move_clock, wait }
-import ./away { at, go_away, own_period, wednesday_morning }
 import ./lab {
-  anechoic, booth, confirm_session, first_session, joined, list_job, open_lab, report_on, reverb,
-  signed_in,
+  anechoic, booth, confirm_session, go_away, joined, list_job, monday_afternoon, open_lab,
+  own_period, report_on, reverb, signed_in, slot_on, tuesday_afternoon, tuesday_morning,
+  wednesday_morning,
 }
 import ./main { play }
 import ./opening
@@ -40,8 +40,8 @@ test "each form keeps its typing and its button while the lab changes around it"
     (mia, ann, admin) = (open_lab(), joined("Ann"), signed_in("admin"))
     _ = (list_job(mia, "Fan", booth, 0, 0), list_job(mia, "Bell", anechoic, 0, 0))
     _ = (list_job(ann, "Mic", booth, 0, 0), list_job(mia, "Horn", booth, 0, 0))
-    for name in [first_session, "Tue 2 Mar, morning"] { confirm_session(mia, name) }
-    mia.send(Server.opening.close(at("03-08", :morning), "Rewiring", none))
+    for slot in [monday_afternoon, tuesday_morning] { confirm_session(mia, slot) }
+    mia.send(Server.opening.close(slot_on("03-08", :morning), "Rewiring", none))
     move_clock(4h)
 
     tab = mia.open_tab(form.address)
@@ -75,7 +75,7 @@ fn make(change: Change, researcher: TestClient, manager: TestClient) {
     :midnight => move_clock(12h)
     :session_begins => move_clock(8h)
     :report => report_on(manager, JobId(2), :another_try)
-    :confirmation => confirm_session(manager, "Tue 2 Mar, afternoon")
+    :confirmation => confirm_session(manager, tuesday_afternoon)
     :absence =>
       _ = go_away(researcher, own_period(researcher, wednesday_morning, wednesday_morning))
   }

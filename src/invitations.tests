@@ -2,9 +2,10 @@
 import tasks
 import test_tabs { css }
 import server/scenarios
-import ./away { go_away, monday_afternoon, period, tuesday_morning }
+import ./away
 import ./lab {
-  accept, everyone, id_of, invite, joined, open_lab, own_name, rename, restart, signed_in,
+  accept, everyone, go_away, id_of, invite, joined, monday_afternoon, open_lab, own_name, period,
+  rename, restart, signed_in, tuesday_morning,
 }
 import ./main { play }
 import ./people

@@ -6,8 +6,8 @@ import server/scenarios { TestClient, day, move_clock, stored_rows, wait }
 import ./confirming
 import ./jobs
 import ./lab {
-  booth, confirm_session, details, first_session, joined, list_job, open_lab, proposed, report_on,
-  seen_job, session, signed_in,
+  booth, confirm_session, details, joined, list_job, monday_afternoon, open_lab, proposed,
+  report_on, seen_job, session, signed_in, tuesday_morning,
 }
 import ./main { play }
 import ./planner { JobId }
@@ -56,7 +56,7 @@ test "a job that needs another try keeps its place, and a finished one frees it"
   play(() => {
     (mia, ann) = (open_lab(), joined("Ann"))
     list_jobs(ann, 200)
-    for name in [first_session, "Tue 2 Mar, morning"] { confirm_session(mia, name) }
+    for slot in [monday_afternoon, tuesday_morning] { confirm_session(mia, slot) }
     move_clock(day)
     expect proposed(ann).size == 198
     expect_no_more(ann)
@@ -73,11 +73,11 @@ test "a job that needs another try keeps its place, and a finished one frees it"
 pub fn keep_jobs_open(manager: TestClient, researcher: TestClient) {
   (id, change) = (JobId(1), Edit.of(details("Fan", booth, 0, 100), details("Hum", booth, 5, 90)))
   _ = researcher.send(Server.jobs.update(id, change))
-  confirm_session(manager, first_session)
+  confirm_session(manager, monday_afternoon)
   researcher.send(Server.jobs.take_out(seen_job(researcher, id)))
-  confirm_session(manager, first_session)
-  manager.send(Server.confirming.reopen(Seen.of(session(manager, first_session).confirmed)))
-  confirm_session(manager, first_session)
+  confirm_session(manager, monday_afternoon)
+  manager.send(Server.confirming.reopen(Seen.of(session(manager, monday_afternoon).confirmed)))
+  confirm_session(manager, monday_afternoon)
   move_clock(4h)
   report_on(researcher, id, :another_try)
 }

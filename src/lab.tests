@@ -4,14 +4,15 @@
 // `Server.FILE.NAME(…)` makes the call that the page would. A client's `send` sends it and returns
 // the result, or fails as it would on the page. `post_call` returns the whole reply.
 import calls { Edit, Seen }
-import test_tabs { BrowserTab }
+import test_tabs { BrowserTab, css }
 import time { Date }
 import server/scenarios {
   Checkpoint, TestClient, anonymous, as_user, becomes_true, checkpoint, kill, last_as_reply, start,
 }
 import ../share/noise { Points, RoomId }
-import ../share/slots { slot_name }
+import ../share/slots { Half, Slot, date_of, half_of, slot_at, slot_name }
 import ./account
+import ./away { Leave, Period }
 import ./board { Session }
 import ./confirming
 import ./job_file
@@ -21,7 +22,8 @@ import ./planner { JobId }
 import ./reset
 import ./roles { Role }
 import ./rooms
-import ./state { Outcome, Remark }
+import ./session_file
+import ./state { ExcuseText, Outcome, Remark }
 import ./waits { Wait }
 
 // ## The lab
@@ -163,20 +165,61 @@ pub fn proposed(person: TestClient) -> List<Text> {
     .map(it => "{it.card.title}: {slot_name(it.wait.slot, opening_day)}")
 }
 
-// One of the next seven days' sessions, by a name such as "Mon 1 Mar, afternoon".
-pub fn session(person: TestClient, name: Str) -> Session {
-  days = person.send(Server.board.week(none)).days
-  sessions = days.map(day => copy day.morning) + days.map(day => copy day.afternoon)
-  copy (sessions.first_where(it => slot_name(it.slot, opening_day) == name)
-    else panic("not in this week"))
-}
-
-pub fn confirm_session(manager: TestClient, name: Str) {
-  manager.send(Server.confirming.confirm(Seen.of(session(manager, name).proposed)))
-}
-
-pub const first_session = "Mon 1 Mar, afternoon"
-
 pub fn report_on(person: TestClient, id: JobId, outcome: Outcome, remark: Remark = "") {
   person.send(Server.jobs.report(seen_job(person, id), outcome, remark))
+}
+
+// ## Sessions
+
+// Takes a day in 2027, as in `slot_on("03-01", :afternoon)`.
+pub fn slot_on(date: Str, half: Half, year: Int = 2027) -> Slot {
+  slot_at(Date.parse("{year}-{date}") else panic("not a date"), half) else panic("in range")
+}
+
+pub const monday_afternoon = slot_on("03-01", :afternoon)
+pub const tuesday_morning = slot_on("03-02", :morning)
+pub const tuesday_afternoon = slot_on("03-02", :afternoon)
+pub const wednesday_morning = slot_on("03-03", :morning)
+
+// The first session that a scene can plan, as the screens name it.
+pub const first_session = "Mon 1 Mar, afternoon"
+
+// The session as the plan has it, which has to be what its own screen has.
+pub fn session(person: TestClient, slot: Slot) -> Session {
+  (date, half) = (date_of(slot), half_of(slot))
+  day = copy person.send(Server.board.week(date)).days[0]
+  in_plan = if half is :morning { day.morning } else { day.afternoon }
+  expect person.send(Server.session_file.get(date, half)).session == in_plan
+  in_plan
+}
+
+pub fn confirm_session(manager: TestClient, slot: Slot) {
+  manager.send(Server.confirming.confirm(Seen.of(session(manager, slot).proposed)))
+}
+
+// What the plan's screen shows for the session with this name: its state, and then its jobs.
+pub fn shown_in(tab: BrowserTab, name: Str) -> List<Text> {
+  tab.texts(css("[aria-label='{name}'] :is(.state, .job-link)"))
+}
+
+// ## Time away
+
+pub fn period(person_id: Text, first: Slot, last: Slot) -> Period {
+  Period {
+    person_id,
+    first_day: date_of(first),
+    first_half: half_of(first),
+    last_day: date_of(last),
+    last_half: half_of(last),
+  }
+}
+
+pub fn own_period(client: TestClient, first: Slot, last: Slot) -> Period {
+  period(client.send(Server.away.people())[0].id, first, last)
+}
+
+// Saves it from a form that's up to date.
+pub fn go_away(client: TestClient, period: Period, reason: ExcuseText = "") -> Text {
+  named = client.send(Server.away.displaced(period)).map(job => job.id)
+  client.send(Server.away.enter(Seen.of(named), Leave { period, reason }))
 }

@@ -10,13 +10,12 @@ import server/saved_state
 import server/scenarios { TestClient, main_host, start }
 import server/store
 import ../share/noise { Losses, Points, RoomId }
-import ../share/slots { slot_at }
 import ./calendar { Calendar }
 import ./job_file
 import ./job_limit { expect_no_more, keep_jobs_open, list_jobs }
 import ./jobs
 import ./lab {
-  anechoic, booth, everyone, first_session, id_of, invite, joined, list_job, proposed, rename,
+  anechoic, booth, everyone, id_of, invite, joined, list_job, monday_afternoon, proposed, rename,
   reverb, seen_job, session, set_attended, signed_in, unordinary,
 }
 import ./main { play }
@@ -166,10 +165,9 @@ test "two people who were saved with one name keep it, until one of them changes
 test "older jobs are unattended, so their plan stays as it was until they're ticked"
     with scenarios {
   play(() => {
-    slot = slot_at(Date { year: 2027, month: 3, day: 1 }, :afternoon) else panic("in range")
     start_on_older_data([
-      (reverb, :confirmed(slot)),
-      (anechoic, :confirmed(slot)),
+      (reverb, :confirmed(monday_afternoon)),
+      (anechoic, :confirmed(monday_afternoon)),
       (reverb, :waiting),
       (anechoic, :waiting),
     ])
@@ -180,7 +178,7 @@ test "older jobs are unattended, so their plan stays as it was until they're tic
       expect not file.card.is_attended and not file.details.is_attended
     }
 
-    expect session(ann, first_session).cards.map(card => card.stage) == [:confirmed, :confirmed]
+    expect session(ann, monday_afternoon).cards.map(card => card.stage) == [:confirmed, :confirmed]
     together = List.filled(2, Text("Fan: Tue 2 Mar, morning"))
     expect proposed(ann) == together
     set_attended(ann, JobId(3), true)

@@ -3,19 +3,16 @@ import calls { Seen }
 import test_tabs { css }
 import time { Date }
 import server/scenarios { TestClient, move_clock, wait }
-import ../share/slots { Slot, date_of, half_of }
-import ./away { at, monday_afternoon }
+import ../share/slots { Slot }
 import ./calendar { Opening }
-import ./lab { booth, confirm_session, joined, list_job, open_lab, proposed, session, signed_in }
+import ./lab {
+  booth, confirm_session, joined, list_job, monday_afternoon, open_lab, proposed, session,
+  signed_in, slot_on, tuesday_morning,
+}
 import ./main { play }
 import ./opening
-import ./session_file
 
 const last_day = "Last day to open"
-
-fn opening_of(person: TestClient, slot: Slot) -> Opening {
-  person.send(Server.session_file.get(date_of(slot), half_of(slot))).session.opening
-}
 
 fn open_through(person: TestClient, first: Slot, reason: Text, day: Str) {
   through = Date.parse(day) else panic("not a date")
@@ -26,13 +23,13 @@ test "a closure that was mistyped is opened through a day, and other closures st
     with scenarios, test_tabs {
   play(() => {
     (mia, ann) = (open_lab(), joined("Ann"))
-    mia.send(Server.opening.close(at("04-02", :morning), "Floors", Date.parse("2027-04-02")))
-    mia.send(Server.opening.open(at("03-13", :morning)))
+    mia.send(Server.opening.close(slot_on("04-02", :morning), "Floors", Date.parse("2027-04-02")))
+    mia.send(Server.opening.open(slot_on("03-13", :morning)))
     mia.send(Server.opening.close(monday_afternoon, "Rewiring", Date.parse("2027-12-03")))
     _ = list_job(ann, "Fan", booth, 0, 0)
     expect proposed(ann) == ["Fan: Mon 6 Dec, morning"]
     expect not ann.open_tab("/sessions/2027-03-04/morning").is_visible("Open through…")
-    expect open_through(ann, at("03-04", :morning), "Rewiring", "2027-03-04") fails e
+    expect open_through(ann, slot_on("03-04", :morning), "Rewiring", "2027-03-04") fails e
       and e.kind is :forbidden
 
     tab = mia.open_tab("/sessions/2027-03-04/morning")
@@ -50,34 +47,36 @@ test "a closure that was mistyped is opened through a day, and other closures st
     tab.click("Open them")
     expect proposed(ann) == ["Fan: Thu 4 Mar, morning"] and tab.count(css("dialog")) == 0
     afterwards: [(Slot, Opening)] = [
-      (at("03-03", :afternoon), :closed("Rewiring")),
-      (at("03-06", :morning), :closed("Weekend")),
-      (at("03-13", :morning), :open),
-      (at("03-13", :afternoon), :closed("Weekend")),
-      (at("04-02", :morning), :closed("Floors")),
-      (at("04-02", :afternoon), :closed("Floors")),
-      (at("12-02", :afternoon), :open),
-      (at("12-03", :morning), :closed("Rewiring")),
-      (at("12-03", :afternoon), :closed("Rewiring")),
+      (slot_on("03-03", :afternoon), :closed("Rewiring")),
+      (slot_on("03-06", :morning), :closed("Weekend")),
+      (slot_on("03-13", :morning), :open),
+      (slot_on("03-13", :afternoon), :closed("Weekend")),
+      (slot_on("04-02", :morning), :closed("Floors")),
+      (slot_on("04-02", :afternoon), :closed("Floors")),
+      (slot_on("12-02", :afternoon), :open),
+      (slot_on("12-03", :morning), :closed("Rewiring")),
+      (slot_on("12-03", :afternoon), :closed("Rewiring")),
     ]
 
-    for (slot, opening) in afterwards { expect (slot, opening_of(ann, slot)) == (slot, opening) }
+    for (slot, opening) in afterwards {
+      expect (slot, session(ann, slot).opening) == (slot, opening)
+    }
   })
 }
 
 test "an ordinary weekend isn't opened with a closure, even one whose reason is Weekend"
     with scenarios, test_tabs {
   play(() => {
-    (mia, saturday) = (open_lab(), at("03-06", :morning))
-    mia.send(Server.opening.close(at("03-05", :morning), "Weekend", Date.parse("2027-03-08")))
+    (mia, saturday) = (open_lab(), slot_on("03-06", :morning))
+    mia.send(Server.opening.close(slot_on("03-05", :morning), "Weekend", Date.parse("2027-03-08")))
     tab = mia.open_tab("/sessions/2027-03-06/morning")
     expect tab.is_visible("Open this session") and not tab.is_visible("Open through…")
     expect open_through(mia, saturday, "Weekend", "2027-03-08") fails e
       and e.message == "This session isn't one that a manager has closed."
 
-    open_through(mia, at("03-05", :morning), "Weekend", "2027-03-08")
-    expect opening_of(mia, saturday) == :closed("Weekend")
-    expect opening_of(mia, at("03-08", :afternoon)) == :open
+    open_through(mia, slot_on("03-05", :morning), "Weekend", "2027-03-08")
+    expect session(mia, saturday).opening == :closed("Weekend")
+    expect session(mia, slot_on("03-08", :afternoon)).opening == :open
   })
 }
 
@@ -87,21 +86,21 @@ test "opening a closure moves no confirmed job, and is refused from a session th
     mia = open_lab()
     mia.send(Server.opening.close(monday_afternoon, "Rewiring", Date.parse("2027-03-03")))
     _ = (list_job(mia, "Fan", booth, 0, 0), list_job(mia, "Mic", booth, 0, 0))
-    confirm_session(mia, "Thu 4 Mar, morning")
+    confirm_session(mia, slot_on("03-04", :morning))
     move_clock(4h)
     expect open_through(mia, monday_afternoon, "Rewiring", "2027-03-05") fails e
       and e.message == "Mon 1 Mar, afternoon has already begun."
 
-    open_through(mia, at("03-02", :morning), "Rewiring", "2027-03-05")
+    open_through(mia, tuesday_morning, "Rewiring", "2027-03-05")
     expect proposed(mia) == ["Mic: Tue 2 Mar, morning"]
-    expect session(mia, "Thu 4 Mar, morning").cards.map(card => card.stage) == [:confirmed]
+    expect session(mia, slot_on("03-04", :morning)).cards.map(card => card.stage) == [:confirmed]
   })
 }
 
 test "a screen that's out of date doesn't open a closure that has another reason"
     with scenarios, test_tabs {
   play(() => {
-    (mia, admin, tuesday) = (open_lab(), signed_in("admin"), at("03-02", :morning))
+    (mia, admin, tuesday) = (open_lab(), signed_in("admin"), tuesday_morning)
     mia.send(Server.opening.close(tuesday, "Rewiring", none))
     tab = mia.open_tab("/sessions/2027-03-02/morning")
     tab.click("Open through…")
@@ -115,6 +114,7 @@ test "a screen that's out of date doesn't open a closure that has another reason
     tab.show()
     wait(1s)
     tab.click("Open them")
-    expect tab.has_text(css("dialog"), "changed") and opening_of(mia, tuesday) == :closed("Floors")
+    expect tab.has_text(css("dialog"), "changed")
+      and session(mia, tuesday).opening == :closed("Floors")
   })
 }

@@ -1,10 +1,9 @@
 import calls { Seen }
 import test_tabs { css }
 import server/scenarios { move_clock, wait }
-import ./away { at }
 import ./lab {
-  anechoic, booth, confirm_session, first_session, joined, list_job, open_lab, proposed, report_on,
-  seen_job, session,
+  anechoic, booth, confirm_session, joined, list_job, monday_afternoon, open_lab, proposed,
+  report_on, seen_job, session, slot_on, tuesday_morning,
 }
 import ./main { play }
 import ./confirming
@@ -37,7 +36,7 @@ test "a job's wait names each closure by its own reason" with scenarios, test_ta
   play(() => {
     mia = open_lab()
     _ = list_job(mia, "Fan", booth, 0, 0)
-    first = session(mia, first_session).slot
+    first = monday_afternoon
     mia.send(Server.opening.close(first, "Drill", none))
     mia.send(Server.opening.close(first + 1, "Visit", none))
     expect mia.open_tab("/jobs/1").texts(css(".reason")) == [
@@ -51,8 +50,8 @@ test "a session isn't closed by a researcher, or once it's confirmed or begun" w
   play(() => {
     (mia, ann) = (open_lab(), joined("Ann"))
     _ = (list_job(ann, "Fan", booth, 0, 0), list_job(ann, "Mic", booth, 0, 0))
-    confirm_session(mia, "Tue 2 Mar, morning")
-    first = session(mia, first_session).slot
+    confirm_session(mia, tuesday_morning)
+    first = monday_afternoon
     refusals: [(Slot, Str, Str)] = [
       (first - 1, "", "Mon 1 Mar, morning has already begun."),
       (
@@ -77,7 +76,7 @@ test "a session isn't closed by a researcher, or once it's confirmed or begun" w
 test "a session can be closed or opened up to a year ahead, and no further"
     with scenarios, test_tabs {
   play(() => {
-    (mia, first) = (open_lab(), at("03-01", :morning, 2028))
+    (mia, first) = (open_lab(), slot_on("03-01", :morning, 2028))
     too_far = "Choose a date within the next year."
     expect mia.send(Server.opening.close(first, "Floors", Date.parse("2028-03-02"))) fails e
       and e.message == too_far
@@ -86,7 +85,7 @@ test "a session can be closed or opened up to a year ahead, and no further"
     tab = mia.open_tab("/sessions/2028-03-01/afternoon")
     expect tab.texts(css("hgroup > *")) == ["Wed 1 Mar 2028, afternoon", "Closed: Floors"]
     expect tab.texts(css("main button")) == ["Open this session", "Open through…"]
-    expect mia.send(Server.opening.open(at("03-04", :morning, 2028))) fails e
+    expect mia.send(Server.opening.open(slot_on("03-04", :morning, 2028))) fails e
       and e.message == too_far
   })
 }
@@ -121,7 +120,7 @@ test "new hours don't bring back a session that has been reported on" with scena
   play(() => {
     (mia, ann) = (open_lab(), joined("Ann"))
     (fan, bell) = (list_job(ann, "Fan", booth, 0, 0), list_job(ann, "Bell", anechoic, 0, 0))
-    confirm_session(mia, first_session)
+    confirm_session(mia, monday_afternoon)
     move_clock(4h)
     report_on(ann, fan, outcome)
 
@@ -136,10 +135,10 @@ test "new hours don't bring back a session that has been reported on" with scena
     _ = mia.send(Server.opening.set_hours(Edit.of(was, hours)))
     _ = list_job(ann, "Mic", booth, 0, 0)
     expect proposed(ann).all(line => not line.contains("Mon 1 Mar"))
-    expect confirm_session(mia, first_session) fails e and e.message.contains("has begun")
+    expect confirm_session(mia, monday_afternoon) fails e and e.message.contains("has begun")
 
     // The rest of that session has begun too.
-    held = session(mia, first_session)
+    held = session(mia, monday_afternoon)
     expect mia.send(Server.confirming.reopen(Seen.of(held.confirmed))) fails e
       and e.message.contains("has begun")
     expect ann.send(Server.jobs.take_out(seen_job(ann, bell))) fails e
@@ -156,7 +155,7 @@ test "new hours that would bring back a running session are refused, until it ha
   play(() => {
     (mia, ann) = (open_lab(), joined("Ann"))
     fan = list_job(ann, "Fan", booth, 0, 0)
-    confirm_session(mia, first_session)
+    confirm_session(mia, monday_afternoon)
     move_clock(5h)
 
     // It's 14:00, and with either of these the afternoon begins an hour from now.
@@ -184,14 +183,14 @@ test "the plan shows the right session as under way after its start is moved pas
   play(() => {
     mia = open_lab()
     (fan, _) = (list_job(mia, "Fan", booth, 0, 0), list_job(mia, "Bell", anechoic, 0, 0))
-    confirm_session(mia, first_session)
+    confirm_session(mia, monday_afternoon)
     move_clock(5h)
     report_on(mia, fan, :finished)
     was = mia.send(Server.opening.hours())
     hours = Hours { ..was, afternoon: time.TimeOfDay { ..was.afternoon, hour: 15 } }
     _ = mia.send(Server.opening.set_hours(Edit.of(was, hours)))
-    expect session(mia, "Mon 1 Mar, morning").phase is :over
-    expect session(mia, first_session).phase is :under_way
+    expect session(mia, slot_on("03-01", :morning)).phase is :over
+    expect session(mia, monday_afternoon).phase is :under_way
   })
 }
 

@@ -3,7 +3,7 @@ import unicode
 import server/scenarios
 import ./jobs
 import ./lab {
-  anechoic, booth, confirm_session, first_session, joined, list_job, open_lab, reverb, seen_job,
+  anechoic, booth, confirm_session, joined, list_job, monday_afternoon, open_lab, reverb, seen_job,
   signed_in,
 }
 import ./main { play }
@@ -65,7 +65,7 @@ test "a room is retired once its jobs have gone, and keeps its name" with scenar
   play(() => {
     (mia, ann) = (open_lab(), joined("Ann"))
     (fan, mic) = (list_job(ann, "Fan", booth, 0, 100), list_job(ann, "Mic", booth, 0, 100))
-    confirm_session(mia, first_session)
+    confirm_session(mia, monday_afternoon)
     expect mia.send(Server.rooms.set_retired(booth, true)) fails e
       and e.message == "Booth still has 2 jobs to run."
 

@@ -1,7 +1,8 @@
 import test_tabs { css }
 import server/scenarios { move_clock }
 import ./lab {
-  anechoic, booth, confirm_session, first_session, joined, list_job, open_lab, report_on, reverb,
+  anechoic, booth, confirm_session, first_session, joined, list_job, monday_afternoon, open_lab,
+  report_on, reverb,
 }
 import ./main { play }
 
@@ -73,7 +74,7 @@ test "a session that's under way lists its reports last, and no longer says what
     (mia, ann, bo) = (open_lab(), joined("Ann"), joined("Bo"))
     fan = list_job(ann, "Fan", reverb, 70, 60)
     _ = (list_job(bo, "Mic", anechoic, 0, 30), list_job(bo, "Horn", reverb, 0, 100))
-    confirm_session(mia, first_session)
+    confirm_session(mia, monday_afternoon)
     move_clock(5h)
     report_on(ann, fan, :another_try)
 

@@ -8,8 +8,8 @@ import ./confirming
 import ./job_file
 import ./jobs
 import ./lab {
-  anechoic, confirm_session, details, first_session, joined, list_job, open_lab, proposed, reverb,
-  seen_job, session, signed_in,
+  anechoic, confirm_session, details, joined, list_job, monday_afternoon, open_lab, proposed,
+  reverb, seen_job, session, signed_in,
 }
 import ./main { play }
 import ./rooms
@@ -19,7 +19,7 @@ test "when a score is changed as its session is confirmed, just one of the two h
   simulate(only: [], () => play(() => {
     (mia, ann) = (open_lab(), joined("Ann"))
     id = list_job(ann, "Fan", reverb, 50, 100)
-    seen = Seen.of(session(mia, first_session).proposed)
+    seen = Seen.of(session(mia, monday_afternoon).proposed)
     change = Edit.of(details("Fan", reverb, 50, 100), details("Fan", reverb, 99, 100))
     (confirmation, rescoring) = tasks.all(
       () => mia.post_call(Server.confirming.confirm(seen)),
@@ -38,7 +38,7 @@ test "when two managers confirm as a loss is lowered, the jobs are confirmed onc
   simulate(only: [], () => play(() => {
     (mia, admin) = (open_lab(), signed_in("admin"))
     (id, _) = (list_job(mia, "Horn", reverb, 95, 100), list_job(mia, "Fan", anechoic, 0, 60))
-    seen = Seen.of(session(mia, first_session).proposed)
+    seen = Seen.of(session(mia, monday_afternoon).proposed)
     (first, second, lowering) = tasks.all(
       () => mia.post_call(Server.confirming.confirm(seen)),
       () => admin.post_call(Server.confirming.confirm(seen)),
@@ -82,7 +82,7 @@ test "a report from a screen that's out of date is refused in plain words"
   play(() => {
     (mia, ann) = (open_lab(), joined("Ann"))
     id = list_job(ann, "Fan", reverb, 50, 100)
-    confirm_session(mia, first_session)
+    confirm_session(mia, monday_afternoon)
     move_clock(4h)
     tab = ann.open_tab("/jobs/1")
     tab.click("Mark Fan finished")
@@ -101,7 +101,7 @@ test "the plan is the same after a crash or a power cut" with scenarios {
     (mia, ann) = (open_lab(), joined("Ann"))
     _ = (list_job(ann, "Horn", reverb, 95, 100), list_job(ann, "Fan", anechoic, 0, 60))
     _ = list_job(ann, "Mic", anechoic, 0, 10)
-    confirm_session(mia, first_session)
+    confirm_session(mia, monday_afternoon)
     before = ann.send(Server.board.week(none))
     if is_power_cut { power_loss() } else { kill() }
     start([])

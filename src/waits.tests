@@ -1,12 +1,11 @@
-// Scenes begin just after 09:00 on Monday 1 March, so the first session to plan is that afternoon.
 import calls { Edit }
 import test_tabs { css }
 import server/scenarios { TestClient, becomes_true, move_clock }
 import ../share/slots { slot_name }
-import ./away { at, go_away, own_period }
 import ./jobs { Details }
 import ./lab {
-  anechoic, booth, details, joined, list_job, open_lab, opening_day, proposed, reverb, wait_of,
+  anechoic, booth, details, go_away, joined, list_job, open_lab, opening_day, own_period, proposed,
+  reverb, slot_on, wait_of,
 }
 import ./opening
 import ./main { play }
@@ -117,14 +116,14 @@ test "a wait gives its date, each run of a closure and its absence, in that orde
     with scenarios, test_tabs {
   play(() => {
     (mia, ann) = (open_lab(), joined("Ann"))
-    mia.send(Server.opening.close(at("03-04", :morning), "Floors", Date.parse("2027-03-09")))
+    mia.send(Server.opening.close(slot_on("03-04", :morning), "Floors", Date.parse("2027-03-09")))
     thursday = Date.parse("2027-03-04")
     _ = ann.send(Server.jobs.add(Details {
       ..details("Fan", reverb, 0, 100),
       not_before: thursday,
     }))
 
-    _ = go_away(ann, own_period(ann, at("03-10", :morning), at("03-10", :afternoon)))
+    _ = go_away(ann, own_period(ann, slot_on("03-10", :morning), slot_on("03-10", :afternoon)))
     for address in ["/queue", "/jobs/1"] {
       tab = ann.open_tab(address)
       expect tab.texts(css(".when, .stats .session-link")) == ["Thu 11 Mar, morning"]

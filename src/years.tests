@@ -2,23 +2,21 @@
 import calls { Edit, Seen }
 import test_tabs { BrowserTab, css }
 import server/scenarios { TestClient, becomes_true, day, move_clock, wait }
-import ../share/slots { Slot, date_of, half_of }
-import ./away { Leave, at, go_away, monday_afternoon, own_period }
-import ./board { Session }
+import ../share/slots { date_of }
+import ./away { Leave }
 import ./calendar { Hours }
 import ./confirming
 import ./job_file
 import ./jobs { Details }
 import ./lab {
-  anechoic, booth, confirm_session, details, first_session, joined, list_job, open_lab, report_on,
-  reverb, seen_job, signed_in,
+  anechoic, booth, confirm_session, details, first_session, go_away, joined, list_job,
+  monday_afternoon, open_lab, own_period, report_on, reverb, seen_job, session, signed_in, slot_on,
 }
 import ./main { play }
 import ./model { indexes }
 import ./opening
 import ./planner { JobId }
 import ./rooms
-import ./session_file
 import ./state { Outcome }
 
 test "next year's sessions have their year, and so do this year's once it's over"
@@ -27,7 +25,7 @@ test "next year's sessions have their year, and so do this year's once it's over
   play(() => {
     (mia, ann, bo) = (open_lab(), joined("Ann"), joined("Bo"))
     _ = list_job(ann, "Fan", reverb, 0, 100)
-    _ = go_away(ann, own_period(ann, monday_afternoon, at("03-01", :afternoon, 2028)))
+    _ = go_away(ann, own_period(ann, monday_afternoon, slot_on("03-01", :afternoon, 2028)))
     tab = ann.open_tab("/queue")
     expect tab.texts(css(".when")) == ["Thu 2 Mar 2028, morning"]
     expect tab.texts(css(".reason"))
@@ -37,7 +35,7 @@ test "next year's sessions have their year, and so do this year's once it's over
     tab.close()
 
     _ = list_job(bo, "Drill", booth, 0, 100)
-    confirm_session(mia, first_session)
+    confirm_session(mia, monday_afternoon)
     move_clock(day * 308)  // to Mon 3 Jan 2028
     wait(2s)               // since pages share the date, which may be a second old
     later = signed_in("bo").open_tab("/jobs/2")
@@ -50,7 +48,7 @@ test "next year's sessions have their year, and so do this year's once it's over
 
 // ## Every screen and refusal
 
-const monday = at("01-03", :morning, 2028)
+const monday = slot_on("01-03", :morning, 2028)
 
 // Returns the manager of a lab in Kiritimati, where it's 23:00 on 31 Dec 2027, and 09:00 in UTC.
 // Fan and Horn are confirmed for Monday morning. Mic waits for them, a closure and an absence.
@@ -68,14 +66,10 @@ fn new_years_eve() -> TestClient {
     _ = mia.send(Server.jobs.add(job))
   }
 
-  mia.send(Server.confirming.confirm(Seen.of(session_at(mia, monday).proposed)))
+  confirm_session(mia, monday)
   mia.send(Server.opening.close(monday + 1, "Rewiring", date_of(monday + 2)))
   _ = go_away(mia, own_period(mia, monday + 4, monday + 5))
   mia
-}
-
-fn session_at(person: TestClient, slot: Slot) -> Session {
-  person.send(Server.session_file.get(date_of(slot), half_of(slot))).session
 }
 
 // The text has to name a day in January, and each that it names has to have just this year.
@@ -150,7 +144,7 @@ test "every refusal gives the year of a session that's ahead, until that year be
       mia.post_call(Server.jobs.update(JobId(1), Edit.of(fan, Details { ..fan, noise: 0 }))),
       mia.post_call(Server.rooms.set_loss(anechoic, reverb, Edit.of(40, 0))),
       mia.post_call(Server.opening.close(monday, "Drill", none)),
-      mia.post_call(Server.confirming.confirm(Seen.of(session_at(mia, monday).proposed))),
+      mia.post_call(Server.confirming.confirm(Seen.of(session(mia, monday).proposed))),
       mia.post_call(Server.away.enter(Seen.of(List<JobId>()), overlapping)),
     ] {
       expect_year(reply.body, year)
@@ -164,12 +158,12 @@ test "the history and every refusal give the year of a session that has begun, o
   play(() => {
     before = new_years_eve()
     before.send(Server.jobs.take_out(seen_job(before, JobId(1))))
-    before.send(Server.confirming.confirm(Seen.of(session_at(before, monday).proposed)))
+    confirm_session(before, monday)
     move_clock(day * 366)  // to 23:00 on 31 Dec 2028
     if year is not none { move_clock(1h) }
 
     mia = signed_in("mia")
-    (held, late) = (session_at(mia, monday), own_period(mia, monday, monday))
+    (held, late) = (session(mia, monday), own_period(mia, monday, monday))
     for reply in [
       mia.post_call(Server.opening.open(monday)),
       mia.post_call(Server.confirming.confirm(Seen.of(held.proposed))),
@@ -193,7 +187,7 @@ test "hours that would bring back last year's session name it by the clock that 
     move_clock(day * 305)
     mia = open_lab()
     _ = list_job(mia, "Fan", booth, 0, 0)
-    confirm_session(mia, "Fri 31 Dec, afternoon")
+    confirm_session(mia, slot_on("12-31", :afternoon))
     move_clock(13h)
     utc = mia.send(Server.opening.hours())
     east = Hours { ..utc, zone: "Asia/Tokyo" }
