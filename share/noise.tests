@@ -1,13 +1,4 @@
-pub fn sound(room: Int, noise: Points, tolerance: Points) -> Sound {
-  Sound { room: RoomId(room), noise, tolerance }
-}
-
-// 30 points are lost between rooms 1 and 2, and the other pairs haven't been measured.
-pub fn one_wall() -> Losses {
-  var losses = Losses {}
-  losses.set(RoomId(2), RoomId(1), 30)
-  losses
-}
+import ./sounds { attended, one_wall, sound }
 
 test "even silent jobs can't share a room" {
   expect clash(sound(1, 0, 100), sound(1, 0, 100), false, one_wall()) == :same_room
@@ -28,8 +19,6 @@ test "nothing is lost between rooms that haven't been measured" {
 test "a wall that stops more than a job makes leaves silence" {
   expect one_wall().heard(sound(1, 10, 0), RoomId(2)) == 0
 }
-
-pub fn attended(scores: Sound) -> Sound { Sound { ..scores, is_attended: true } }
 
 test "two jobs only need one person if they have one owner, and both are attended" {
   (have_one_owner, one, other) = (each(false, true), each(false, true), each(false, true))

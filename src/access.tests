@@ -3,26 +3,20 @@ import time
 import server/access_test { Customer }
 import server/scenarios { TestClient, anonymous, day, move_clock }
 import server/two_worlds
-import ../share/noise { sound }
-import ../share/slots { Slot, date_of }
+import ../share/slots { date_of }
 import ./agenda
 import ./away
 import ./board
-import ./confirming
 import ./copying
-import ./job_file
 import ./jobs { Details }
 import ./lab {
   confirm_session, details, go_away, id_of, joined, list_job, monday_afternoon, own_period,
-  report_on, seen_job, session, signed_in, slot_on, tuesday_morning,
+  report_on, seen_job, signed_in, slot_on, try_wide_queries, wait_of,
 }
 import ./main { play }
 import ./opening
 import ./people
-import ./planner { JobId }
 import ./rooms
-import ./session_file
-import ./waits
 
 // This fails if a user can see or change what's another's, or use what's only for managers. It
 // finds each export by itself. What the whole lab is meant to see is listed as shared.
@@ -68,16 +62,6 @@ test "only managers can tell what a researcher's email address is" with scenario
     _ = bo.post_call(Server.opening.close(0, "Drill", none))
     _ = bo.post_call(Server.opening.open_through(0, Seen.of(Text("Drill")), date_of(0)))
   })
-}
-
-// These take too many arguments for `two_worlds` to try every combination.
-pub fn try_wide_queries(outsider: TestClient) {
-  first_day = time.Date { year: 2027, month: 3, day: 1 }
-  _ = outsider.post_call(Server.session_file.get(first_day, :afternoon))
-  _ = outsider.post_call(Server.waits.forecast(sound(2, 100, 0), none, none))
-  _ = go_away(outsider, own_period(outsider, monday_afternoon, tuesday_morning))
-  lineup = session(outsider, monday_afternoon).proposed
-  _ = outsider.post_call(Server.confirming.confirm(Seen.of(lineup)))
 }
 
 // List what a lower role may use after `except`, so that a route that's added later is refused too.
@@ -132,7 +116,7 @@ fn work_through_a_job(name: Str, user: TestClient, admin: TestClient) {
   (room, next_door) = (admin.send(Server.rooms.add(name)), admin.send(Server.rooms.add("{name} 2")))
   _ = admin.send(Server.rooms.set_loss(room, next_door, Edit.of(none, 30)))
   (job, other) = (list_job(user, name, room, 0, 100), list_job(user, name, next_door, 0, 100))
-  slot = slot_of(admin, job)
+  slot = wait_of(admin, job).slot
   _ = user.send(Server.away.displaced(own_period(user, slot, slot)))
   _ = go_away(
     user,
@@ -156,8 +140,4 @@ fn work_through_a_job(name: Str, user: TestClient, admin: TestClient) {
   later = Details { ..details(name, room, 0, 100), not_before: time.Date.parse("2027-06-01") }
   _ = user.send(Server.jobs.add(later))
   _ = user.send(Server.copying.add(job, later))
-}
-
-fn slot_of(admin: TestClient, id: JobId) -> Slot {
-  admin.send(Server.job_file.get(id)).card.slot else panic("it has no session")
 }

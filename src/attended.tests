@@ -1,32 +1,18 @@
 // A job is attended if its researcher has to be in the room.
 import calls { Edit, Seen }
 import test_tabs { css }
-import server/scenarios { TestClient, becomes_true }
+import server/scenarios { becomes_true }
 import ./confirming
 import ./jobs
 import ./lab {
-  anechoic, booth, confirm_session, first_session, joined, list_attended, monday_afternoon,
-  open_lab, proposed, reverb, seen_job, session, set_attended, shown_in, wait_of,
+  anechoic, busy_lab, confirm_session, fan, first_session, joined, list_attended, mic,
+  monday_afternoon, open_lab, proposed, reverb, seen_job, session, set_attended, shown_in, tick,
+  wait_of,
 }
 import ./main { play }
 import ./planner { JobId }
 import ./rooms
 
-const tick = "I have to be in the room"
-
-// Returns Mia, Ann and Bo, once Ann has a job in each room and Bo has listed one after those.
-pub fn busy_lab() -> (TestClient, TestClient, TestClient) {
-  (mia, ann, bo) = (open_lab(), joined("Ann"), joined("Bo"))
-  for (title, room) in [("Fan", reverb), ("Mic", anechoic), ("Panel", booth)] {
-    _ = list_attended(ann, title, room)
-  }
-
-  _ = list_attended(bo, "Hum", anechoic)
-  (mia, ann, bo)
-}
-
-pub const fan = JobId(1)
-pub const mic = JobId(2)
 const panel = JobId(3)
 
 test "one person's attended jobs take turns, and each wait says where they're needed"

@@ -2,14 +2,12 @@ import tasks
 import server/scenarios { TestClient, anonymous, day, move_clock, stored_rows }
 import server/two_worlds
 import ../share/slots { date_of }
-import ./access { try_wide_queries }
-import ./attended { busy_lab, fan, mic }
-import ./job_file
 import ./jobs { Details }
 import ./lab {
-  confirm_session, details, go_away, id_of, invite, joined, list_attended, list_job,
-  monday_afternoon, open_lab, opening_day, own_period, period, proposed, restart, reverb, session,
-  slot_on, tuesday_afternoon, tuesday_morning, wait_of, wednesday_morning,
+  booked_lab, confirm_session, details, fan, file_of, go_away, id_of, invite, joined, list_attended,
+  list_job, mic, monday_afternoon, open_lab, opening_day, own_period, period, proposed, restart,
+  reverb, session, slot_on, try_wide_queries, tuesday_afternoon, tuesday_morning, wait_of,
+  wednesday_morning,
 }
 import ./main { play }
 import ./opening
@@ -25,7 +23,7 @@ fn absences_named(client: TestClient, id: JobId) -> List<Text> {
 }
 
 fn last_entry(client: TestClient, id: JobId) -> Text {
-  entry = copy client.send(Server.job_file.get(id)).history[0]
+  entry = copy file_of(client, id).history[0]
   "{entry.by}: {entry.what}"
 }
 
@@ -51,14 +49,6 @@ test "an absence leaves its sessions to newer jobs, and cancelling it moves no c
     expect listed(bo).is_empty() and stored_rows("reasons").is_empty()
     expect ann.send(Server.away.cancel(id)) fails e and e.kind is :not_found
   })
-}
-
-// Returns Mia and Ann, once all four jobs in `busy_lab` are confirmed.
-pub fn booked_lab() -> (TestClient, TestClient) {
-  (mia, ann, _) = busy_lab()
-  for slot in [monday_afternoon, tuesday_morning, tuesday_afternoon] { confirm_session(mia, slot) }
-
-  (mia, ann)
 }
 
 test "saving takes out just that person's jobs in those sessions, and cancelling confirms none"
@@ -120,7 +110,7 @@ test "when a job is confirmed as its researcher goes away, just one of the two h
 
     statuses = [confirmation.status(), leaving.status()]
     expect statuses.count(status => status == 200) == 1 and statuses.all(status => status < 500)
-    card = ann.send(Server.job_file.get(fan)).card
+    card = file_of(ann, fan).card
     expect (card.stage, card.slot, listed(ann).size)
       == if confirmation.status() == 200 {
         (:confirmed, monday_afternoon, 0)

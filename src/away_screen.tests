@@ -1,10 +1,9 @@
 // Time away, through the page.
 import test_tabs { BrowserTab, css }
 import server/scenarios { TestClient, becomes_true, wait }
-import ./away { booked_lab }
 import ./lab {
-  confirm_session, go_away, id_of, invite, joined, list_attended, list_job, monday_afternoon,
-  open_lab, own_period, proposed, reverb, tuesday_morning, wednesday_morning,
+  booked_lab, confirm_session, go_away, id_of, invite, joined, list_attended, list_job,
+  monday_afternoon, open_lab, own_period, proposed, reverb, tuesday_morning, wednesday_morning,
 }
 import ./main { play }
 import ./opening

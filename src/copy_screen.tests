@@ -3,20 +3,17 @@ import calls { Edit }
 import test_tabs { BrowserTab, css }
 import time { Date }
 import server/scenarios { TestClient, day, move_clock, stored_rows, wait }
-import ./copying { lab_with_notes, notes_of, write_notes }
-import ./job_file { JobFile }
-import ./job_limit { list_jobs }
 import ./jobs { Details }
 import ./lab {
-  booth, confirm_session, details, joined, list_attended, monday_afternoon, open_lab, proposed,
-  report_on, restart, reverb, seen_job,
+  booth, confirm_session, details, file_of, joined, lab_with_notes, list_attended, list_jobs,
+  monday_afternoon, notes_of, open_lab, proposed, report_on, restart, reverb, seen_job, tick,
+  write_notes,
 }
 import ./main { play }
 import ./planner { JobId }
 import ./rooms
 
 const save = "Add to the queue"
-const tick = "I have to be in the room"
 const fields: [Str] = ["Title", "Room", "Noise", "Tolerance", "Not before"]
 
 fn press_copy(person: TestClient, number: Int) -> BrowserTab {
@@ -28,16 +25,12 @@ fn press_copy(person: TestClient, number: Int) -> BrowserTab {
 // A room goes by its number: 1 for Anechoic, 2 for Reverb and 3 for Booth.
 fn filled_in(tab: BrowserTab) -> List<Text> { fields.map(field => tab.value(field)) }
 
-fn file_of(person: TestClient, number: Int) -> JobFile {
-  person.send(Server.job_file.get(JobId(number)))
-}
-
 test "a copy starts as the original, and with its notes as they are when it's saved"
     with scenarios, test_tabs {
   play(() => {
     (_, ann, bo) = lab_with_notes()
     _ = list_attended(bo, "Drill", reverb)
-    fan = file_of(ann, 1)
+    before = file_of(ann, JobId(1))
     tab = press_copy(ann, 1)
     expect filled_in(tab) == ["Fan", "2", "70", "60", ""] and not tab.is_checked(tick)
     expect tab.has_text(css("hgroup"), "It starts with the original's private notes.")
@@ -49,7 +42,7 @@ test "a copy starts as the original, and with its notes as they are when it's sa
     expect tab.texts(css(".stats dd")) == ["Reverb", "70", "60", "Tue 2 Mar, afternoon"]
     expect tab.value("Private notes") == "Mic at 1 m"
     expect tab.texts(css(".history p")) == ["Listed for Reverb, noise 70, tolerance 60"]
-    expect file_of(ann, 1) == fan and fan.history.size == 1
+    expect file_of(ann, JobId(1)) == before and before.history.size == 1
     expect proposed(ann)[0] == "Fan: Mon 1 Mar, afternoon"
 
     tab.click("Copy")
@@ -66,9 +59,9 @@ test "a copy starts as the original, and with its notes as they are when it's sa
     tab.click("Save notes")
 
     restart()
-    expect [1, 3, 4].map(number => notes_of(ann, number))
+    expect [1, 3, 4].map(number => notes_of(ann, JobId(number)))
       == ["Mic at 1 m", "Mic at 2 m", "Mic at 4 m"]
-    expect file_of(ann, 3).details == details("Fan", reverb, 70, 60)
+    expect file_of(ann, JobId(3)).details == details("Fan", reverb, 70, 60)
   })
 }
 
@@ -78,7 +71,7 @@ test "a confirmed job and a finished one can be copied, and stay as they are"
     (mia, ann) = (open_lab(), joined("Ann"))
     id = list_attended(ann, "Fan", reverb)
     confirm_session(mia, monday_afternoon)
-    confirmed = file_of(ann, 1)
+    confirmed = file_of(ann, JobId(1))
     tab = press_copy(ann, 1)
     expect tab.count(css("form :disabled")) == 0 and tab.is_checked(tick)
     tab.type("Room", "Booth")
@@ -86,17 +79,17 @@ test "a confirmed job and a finished one can be copied, and stay as they are"
     expect tab.texts(css("h1")) == ["Fan Proposed"] and tab.address() == "/jobs/2"
     expect tab.texts(css(".stats dd")) == ["Booth", "0", "100", "Tue 2 Mar, morning"]
     expect tab.texts(css(".clash")) == ["Same person"]
-    expect file_of(ann, 1) == confirmed
+    expect file_of(ann, JobId(1)) == confirmed
 
     move_clock(5h)
     report_on(ann, id, :finished)
-    finished = file_of(ann, 1)
+    finished = file_of(ann, JobId(1))
     tab.visit("/jobs/1")
     tab.click("Copy")
     tab.click(save)
     expect tab.texts(css("h1")) == ["Fan Proposed"] and tab.address() == "/jobs/3"
     expect tab.texts(css(".stats dd")) == ["Reverb", "0", "100", "Tue 2 Mar, afternoon"]
-    expect file_of(ann, 1) == finished and finished.card.stage is :finished
+    expect file_of(ann, JobId(1)) == finished and finished.card.stage is :finished
   })
 }
 
@@ -104,18 +97,18 @@ test "a colleague's copy is their own job, and has none of the notes" with scena
   play(() => {
     (_, ann, bo) = (open_lab(), joined("Ann"), joined("Bo"))
     _ = list_attended(ann, "Fan", reverb)
-    write_notes(ann, 1, "For Acme.")
+    write_notes(ann, JobId(1), "For Acme.")
     tab = press_copy(bo, 1)
     expect tab.has_text(css("hgroup"), "It starts with no notes")
     tab.type("Room", "Anechoic")
     tab.click(save)
     expect tab.is_visible("Job #2, listed by Bo") and tab.value("Private notes") == ""
-    expect file_of(bo, 2).history.map(entry => "{entry.by}: {entry.what}")
+    expect file_of(bo, JobId(2)).history.map(entry => "{entry.by}: {entry.what}")
       == ["Bo: Listed for Anechoic, noise 0, tolerance 100, attended"]
     expect proposed(bo) == List.filled(2, Text("Fan: Mon 1 Mar, afternoon"))
 
     expect not ann.open_tab("/jobs/2").is_visible("Edit")
-    was = file_of(ann, 2).details
+    was = file_of(ann, JobId(2)).details
     expect ann.send(Server.jobs.update(JobId(2), Edit.of(was, Details { ..was, noise: 9 }))) fails e
       and e.kind is :forbidden
   })
@@ -149,7 +142,7 @@ test "an unsaved copy lists nothing, and a retired room and a past date are left
     tab.type("Room", "Reverb")
     tab.click(save)
     expect tab.address() == "/jobs/2" and proposed(ann) == ["Panel: Thu 4 Mar, afternoon"]
-    expect file_of(ann, 1).card.stage is :withdrawn
+    expect file_of(ann, JobId(1)).card.stage is :withdrawn
   })
 }
 
@@ -161,7 +154,7 @@ test "a copy whose reply is lost is listed once, with its notes" with scenarios,
     tab.click(save)
     wait(20s)
     expect tab.address() == "/jobs/2" and stored_rows("jobs").size == 2
-    expect (notes_of(ann, 1), notes_of(ann, 2)) == ("Mic at 1 m", "Mic at 1 m")
+    expect (notes_of(ann, JobId(1)), notes_of(ann, JobId(2))) == ("Mic at 1 m", "Mic at 1 m")
   })
 }
 

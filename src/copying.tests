@@ -5,49 +5,33 @@ import server/scenarios { TestClient, move_clock, stored_rows }
 import ../share/noise { RoomId }
 import ./board
 import ./calendar { Hours }
-import ./job_file
-import ./job_limit { list_jobs }
-import ./lab { anechoic, booth, details, id_of, joined, list_job, open_lab, reverb, signed_in }
+import ./lab {
+  anechoic, booth, details, fan, file_of, id_of, joined, lab_with_notes, list_job, list_jobs,
+  notes_of, open_lab, reverb, signed_in, write_notes,
+}
 import ./main { play }
-import ./notes { NotesText }
 import ./opening
 import ./people
 
-pub fn notes_of(person: TestClient, number: Int) -> NotesText? {
-  person.send(Server.notes.get(JobId(number)))
-}
-
-pub fn write_notes(researcher: TestClient, number: Int, text: NotesText) {
-  was = notes_of(researcher, number) else panic("it isn't theirs")
-  _ = researcher.send(Server.notes.save(JobId(number), Edit.of(was, text)))
-}
-
-// Returns Mia, Ann and Bo. Job 1 is Ann's Fan, and has notes.
-pub fn lab_with_notes() -> (TestClient, TestClient, TestClient) {
-  (mia, ann, bo) = (open_lab(), joined("Ann"), joined("Bo"))
-  _ = list_job(ann, "Fan", reverb, 70, 60)
-  write_notes(ann, 1, "Mic at 1 m")
-  (mia, ann, bo)
-}
-
-fn copy_job(person: TestClient, number: Int, room: RoomId = anechoic) -> Int {
-  Int(person.send(Server.copying.add(JobId(number), details("Copy", room, 0, 100))))
+fn copy_job(person: TestClient, id: JobId, room: RoomId = anechoic) -> JobId {
+  person.send(Server.copying.add(id, details("Copy", room, 0, 100)))
 }
 
 test "a copy has the notes if it's the researcher's or a manager's, and not if it's a colleague's"
     with scenarios {
   play(() => {
     (mia, ann, bo) = lab_with_notes()
-    before = ann.send(Server.job_file.get(JobId(1)))
-    expect [ann, mia, bo].map(person => copy_job(person, 1)) == [2, 3, 4]
-    expect (notes_of(ann, 2), notes_of(mia, 3)) == ("Mic at 1 m", "Mic at 1 m")
-    expect (notes_of(bo, 4), notes_of(mia, 4)) == ("", "")
+    before = file_of(ann, fan)
+    expect [ann, mia, bo].map(person => Int(copy_job(person, fan))) == [2, 3, 4]
+    expect (notes_of(ann, JobId(2)), notes_of(mia, JobId(3))) == ("Mic at 1 m", "Mic at 1 m")
+    expect (notes_of(bo, JobId(4)), notes_of(mia, JobId(4))) == ("", "")
 
     // Each copy's notes are its new owner's, and a copy of a copy is no way to them.
-    expect (notes_of(ann, 3), notes_of(bo, 2), notes_of(bo, 3)) == (none, none, none)
-    expect notes_of(bo, copy_job(bo, 3)) == ""
-    write_notes(mia, 3, "Mic at 3 m")
-    expect notes_of(ann, 1) == "Mic at 1 m" and ann.send(Server.job_file.get(JobId(1))) == before
+    expect (notes_of(ann, JobId(3)), notes_of(bo, JobId(2)), notes_of(bo, JobId(3)))
+      == (none, none, none)
+    expect notes_of(bo, copy_job(bo, JobId(3))) == ""
+    write_notes(mia, JobId(3), "Mic at 3 m")
+    expect notes_of(ann, fan) == "Mic at 1 m" and file_of(ann, fan) == before
   })
 }
 
@@ -56,12 +40,12 @@ test "a copy is refused as a new job is, and then saves nothing" with scenarios 
     (_, ann, _) = lab_with_notes()
 
     // This is the number that the copy itself would get.
-    expect copy_job(ann, 2) fails e and e.message == "There's no such job."
-    expect copy_job(ann, 1, RoomId(9)) fails e and e.field == "room"
+    expect copy_job(ann, JobId(2)) fails e and e.message == "There's no such job."
+    expect copy_job(ann, fan, RoomId(9)) fails e and e.field == "room"
     late = Details { ..details("Copy", booth, 0, 100), not_before: time.Date.parse("2027-02-28") }
-    expect ann.send(Server.copying.add(JobId(1), late)) fails e and e.field == "not_before"
+    expect ann.send(Server.copying.add(fan, late)) fails e and e.field == "not_before"
     list_jobs(ann, 199)
-    expect copy_job(ann, 1) fails e and e.message.starts_with("You can have at most 200 jobs")
+    expect copy_job(ann, fan) fails e and e.message.starts_with("You can have at most 200 jobs")
     expect ["jobs", "history", "notes"].map(name => stored_rows(name).size) == [200, 200, 1]
   })
 }
@@ -88,18 +72,18 @@ test "copies that are saved as the notes change each get a number, and the old n
     (mia, ann, bo) = lab_with_notes()
     simulate(only: [], () => {
       (own, managers, colleagues, _) = tasks.all(
-        () => copy_job(ann, 1),
-        () => copy_job(mia, 1),
-        () => copy_job(bo, 1),
-        () => write_notes(ann, 1, "Mic at 2 m"),
+        () => copy_job(ann, fan),
+        () => copy_job(mia, fan),
+        () => copy_job(bo, fan),
+        () => write_notes(ann, fan, "Mic at 2 m"),
       )
 
-      expect [own, managers, colleagues].sorted() == [2, 3, 4]
-      for number in [own, managers] {
-        expect notes_of(mia, number) is some("Mic at 1 m" | "Mic at 2 m")
+      expect [own, managers, colleagues].map(id => Int(id)).sorted() == [2, 3, 4]
+      for id in [own, managers] {
+        expect notes_of(mia, id) is some("Mic at 1 m" | "Mic at 2 m")
       }
 
-      expect (notes_of(bo, colleagues), notes_of(ann, 1)) == ("", "Mic at 2 m")
+      expect (notes_of(bo, colleagues), notes_of(ann, fan)) == ("", "Mic at 2 m")
     })
   })
 }
@@ -109,11 +93,12 @@ test "a manager who is demoted keeps the notes on her copy, and her next copy ha
   play(() => {
     (mia, ann, admin) = (open_lab(), joined("Ann"), signed_in("admin"))
     _ = list_job(ann, "Fan", reverb, 0, 100)
-    write_notes(ann, 1, "For Acme")
-    expect copy_job(mia, 1) == 2
+    write_notes(ann, fan, "For Acme")
+    expect copy_job(mia, fan) == JobId(2)
     admin.send(Server.people.set_role(id_of(admin, "Mia"), :researcher))
-    expect copy_job(mia, 1) == 3
-    expect (notes_of(mia, 1), notes_of(mia, 2), notes_of(mia, 3)) == (none, "For Acme", "")
-    expect notes_of(ann, 2) is none
+    expect copy_job(mia, fan) == JobId(3)
+    expect (notes_of(mia, fan), notes_of(mia, JobId(2)), notes_of(mia, JobId(3)))
+      == (none, "For Acme", "")
+    expect notes_of(ann, JobId(2)) is none
   })
 }

@@ -11,9 +11,8 @@ import ./away { Leave }
 import ./calendar { Hours }
 import ./confirming { Lineup }
 import ./copying
-import ./job_file
 import ./jobs { Details, Standing }
-import ./lab { id_of, joined, open_lab, period, restart, signed_in }
+import ./lab { file_of, id_of, joined, notes_of, one_of, open_lab, period, restart, signed_in }
 import ./ledger { Call, Ledger, Person, Timetable }
 import ./main { play }
 import ./model { Scores, Trip, indexes, reasons_in, sitting_in }
@@ -111,10 +110,6 @@ table Kind     | weight: F64 {
   set_hours    | 2.5
   go_away      | 4.0
   cancel       | 2.5
-}
-
-pub fn one_of<T: Copy>(edit rng: Rng, items: [T]) -> T {
-  rng.choice(items) else panic("none to choose")
 }
 
 fn draw_kind(edit rng: Rng) -> Kind {
@@ -227,20 +222,20 @@ fn send(
   absence_ids: [Text],
 ) -> Reply {
   match call {
-    :list(scores) => client.post_call(Server.jobs.add(details("Job", scores)))
+    :list(scores) => client.post_call(Server.jobs.add(details_with("Job", scores)))
     :repeat(job, scores) =>
-      client.post_call(Server.copying.add(JobId(job + 1), details("Job", scores)))
+      client.post_call(Server.copying.add(JobId(job + 1), details_with("Job", scores)))
     :annotate(job, text) =>
       client.post_call(Server.notes.save(JobId(job + 1), Edit.of(ledger.pages[job].notes, text)))
     :update(job, title, scores) => {
-      change = Edit.of(saved_details(ledger, job), details(title, scores))
+      change = Edit.of(saved_details(ledger, job), details_with(title, scores))
       client.post_call(Server.jobs.update(JobId(job + 1), change))
     }
-    :withdraw(job) => client.post_call(Server.jobs.withdraw(seen_job(screen, job)))
-    :take_out(job) => client.post_call(Server.jobs.take_out(seen_job(screen, job)))
+    :withdraw(job) => client.post_call(Server.jobs.withdraw(seen_standing(screen, job)))
+    :take_out(job) => client.post_call(Server.jobs.take_out(seen_standing(screen, job)))
     :report(job, is_finished) => {
       outcome: state.Outcome = if is_finished { :finished } else { :another_try }
-      client.post_call(Server.jobs.report(seen_job(screen, job), outcome, ""))
+      client.post_call(Server.jobs.report(seen_standing(screen, job), outcome, ""))
     }
     :confirm(slot) => client.post_call(
       Server.confirming.confirm(seen_lineup(screen, slot, screen.proposed_for(slot), ids))
@@ -277,7 +272,7 @@ fn send(
 
 fn points(loss: Int?) -> Points? { Points.of(try loss) }
 
-fn details(title: Text, scores: Scores) -> Details {
+fn details_with(title: Text, scores: Scores) -> Details {
   Scores { room, noise, tolerance, is_attended, day } = scores
   Details {
     title,
@@ -290,10 +285,10 @@ fn details(title: Text, scores: Scores) -> Details {
 }
 
 fn saved_details(ledger: Ledger, job: Int) -> Details {
-  details(ledger.pages[job].title, ledger.model.jobs[job].scores)
+  details_with(ledger.pages[job].title, ledger.model.jobs[job].scores)
 }
 
-fn seen_job(screen: Ledger, job: Int) -> Seen<Standing> {
+fn seen_standing(screen: Ledger, job: Int) -> Seen<Standing> {
   confirmed_for = if screen.session_of(job) is some(slot) { slots.Slot.of(slot) } else { none }
   Seen.of(Standing { id: JobId(job + 1), title: screen.pages[job].title, confirmed_for })
 }
@@ -363,7 +358,7 @@ fn compare_session(client: TestClient, ledger: Ledger, slot: Int) {
 }
 
 fn compare_job(client: TestClient, who: Person, ledger: Ledger, job: Int) {
-  file = client.send(Server.job_file.get(JobId(job + 1)))
+  file = file_of(client, JobId(job + 1))
   stage: Stage = match ledger.model.jobs[job].fate {
     :waiting => :waiting
     :confirmed(slot) => if slot < ledger.model.next { :due } else { :confirmed }
@@ -377,7 +372,7 @@ fn compare_job(client: TestClient, who: Person, ledger: Ledger, job: Int) {
   expect file.wait.map(reasons_in) == ledger.model.reasons(job)
   expect file.history.reversed().map(entry => "{entry.by} {entry.what.cut(' ').0}")
     == ledger.pages[job].story
-  expect client.send(Server.notes.get(JobId(job + 1))) == ledger.notes_for(who, job)
+  expect notes_of(client, JobId(job + 1)) == ledger.notes_for(who, job)
 
   form = client.send(Server.copying.start(JobId(job + 1)))
   Details { title, noise, tolerance, is_attended, .. } = saved_details(ledger, job)

@@ -2,8 +2,7 @@
 // a plain list of accounts says that it does.
 import random
 import server/scenarios
-import ./drawn_calls { one_of }
-import ./lab { accept, id_of, invite, joined, restart, signed_in }
+import ./lab { accept, id_of, invite, joined, one_of, restart, signed_in }
 import ./main { play }
 import ./people
 import ./roles { Role }

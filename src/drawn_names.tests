@@ -4,8 +4,7 @@ import calls { Edit }
 import random
 import server/scenarios { start }
 import ./account
-import ./drawn_calls { one_of }
-import ./lab { id_of, joined, own_name, signed_in, unordinary }
+import ./lab { id_of, joined, one_of, own_name, signed_in, unordinary }
 import ./main { play }
 import ./people
 

@@ -4,22 +4,15 @@ import test_tabs { BrowserTab, css }
 import time { Date }
 import server/scenarios { TestClient, becomes_true, wait }
 import ../share/noise { RoomId }
-import ./drawn_calls { one_of }
-import ./job_file
 import ./jobs { Details }
 import ./lab {
-  confirm_session, details, joined, list_attended, list_job, monday_afternoon, open_lab, reverb,
-  seen_job, wait_of,
+  confirm_session, details, fan, file_of, joined, list_attended, list_job, monday_afternoon, one_of,
+  open_lab, reverb, seen_job, tick, wait_of,
 }
 import ./main { play }
-import ./planner { JobId }
 
 const locked =
   "This job is confirmed for Mon 1 Mar, afternoon, so its room, scores and date are locked."
-
-const tick = "I have to be in the room"
-
-fn saved(person: TestClient) -> Details { person.send(Server.job_file.get(JobId(1))).details }
 
 fn confirm_under(tab: BrowserTab, manager: TestClient) {
   confirm_session(manager, monday_afternoon)
@@ -46,7 +39,7 @@ test "a score that was typed before its job was confirmed is kept, and refused u
     expect tab.texts(css(".form-error")) == [locked] and tab.value("Noise") == "95"
     refusal = tab.bounding_box(css(".form-error"))
     expect refusal.y + refusal.height <= tab.bounding_box(css("header nav")).y
-    expect saved(ann) == details("Fan", reverb, 70, 60)
+    expect file_of(ann, fan).details == details("Fan", reverb, 70, 60)
 
     other_tab = ann.open_tab("/jobs/1")
     other_tab.click("Take Fan out of its session")
@@ -55,7 +48,7 @@ test "a score that was typed before its job was confirmed is kept, and refused u
     wait(1s)
     tab.click("Save")
     expect tab.texts(css("h1")) == ["Big fan Proposed"]
-    expect saved(ann) == details("Big fan", reverb, 95, 60)
+    expect file_of(ann, fan).details == details("Big fan", reverb, 95, 60)
   })
 }
 
@@ -64,14 +57,14 @@ test "Cancel discards a tick that can't be saved, and a new title alone still sa
   play(() => {
     (mia, ann) = (open_lab(), joined("Ann"))
     _ = list_attended(ann, "Fan", reverb)
-    was = saved(ann)
+    was = file_of(ann, fan).details
     tab = ann.open_tab("/jobs/1")
     tab.click("Edit")
     tab.click(tick)
     confirm_under(tab, mia)
     expect not tab.is_checked(tick)
     tab.click("Save")
-    expect tab.texts(css(".form-error")) == [locked] and saved(ann) == was
+    expect tab.texts(css(".form-error")) == [locked] and file_of(ann, fan).details == was
 
     tab.click("Cancel")
     tab.click("Edit")
@@ -79,7 +72,7 @@ test "Cancel discards a tick that can't be saved, and a new title alone still sa
     tab.type("Title", "Old fan")
     tab.click("Save")
     expect tab.texts(css("h1")) == ["Old fan Confirmed"]
-    expect saved(ann) == Details { ..was, title: "Old fan" }
+    expect file_of(ann, fan).details == Details { ..was, title: "Old fan" }
   })
 }
 
@@ -101,7 +94,7 @@ test "a score or a date that's half typed when its job is confirmed is refused i
     confirm_under(tab, mia)
     tab.click("Save")
     expect tab.texts(css(".form-error")) == [locked]
-    expect saved(ann) == details("Fan", reverb, 70, 60)
+    expect file_of(ann, fan).details == details("Fan", reverb, 70, 60)
   })
 }
 
@@ -124,7 +117,7 @@ test "a reload keeps a new title, and only quotes a score that can't be saved"
     expect tab.has_text(css("#notices"), "95")
     tab.click("Save")
     expect tab.texts(css("h1")) == ["Big fan Confirmed"]
-    expect saved(ann) == details("Big fan", reverb, 70, 60)
+    expect file_of(ann, fan).details == details("Big fan", reverb, 70, 60)
     expect tab.texts(css(".history p"))
       == ["Confirmed for Mon 1 Mar, afternoon", "Listed for Reverb, noise 70, tolerance 60"]
   })
@@ -139,7 +132,10 @@ test "Save either saves all that was typed, or is refused and keeps it in the fo
     (mia, ann) = (open_lab(), joined("Ann"))
     id = list_job(ann, "Fan", reverb, 70, 60)
     tab = ann.open_tab("/jobs/1/edit")
-    var rng = random.new(seed), was = saved(ann), typed = saved(ann), is_confirmed = false
+    var rng = random.new(seed)
+    var was = file_of(ann, fan).details
+    var typed = file_of(ann, fan).details
+    var is_confirmed = false
     for _ in 0..40 {
       match one_of(edit rng, [Step.enter, :enter, :confirm_or_take_out, :save]) {
         :enter => {
@@ -169,7 +165,7 @@ test "Save either saves all that was typed, or is refused and keeps it in the fo
         }
       }
 
-      expect saved(ann) == was and in_form(tab) == typed
+      expect file_of(ann, fan).details == was and in_form(tab) == typed
     }
   })
 }

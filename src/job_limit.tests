@@ -1,26 +1,15 @@
 // One person has at most 200 jobs that are waiting or confirmed.
-import calls { Edit, Seen }
 import tasks
 import test_tabs { css }
-import server/scenarios { TestClient, day, move_clock, stored_rows, wait }
-import ./confirming
+import server/scenarios { day, move_clock, stored_rows, wait }
 import ./jobs
 import ./lab {
-  booth, confirm_session, details, joined, list_job, monday_afternoon, open_lab, proposed,
-  report_on, seen_job, session, signed_in, tuesday_morning,
+  booth, confirm_session, details, expect_no_more, joined, keep_jobs_open, list_jobs,
+  monday_afternoon, open_lab, proposed, report_on, seen_job, signed_in, too_many_jobs,
+  tuesday_morning,
 }
 import ./main { play }
 import ./planner { JobId }
-
-const refusal = "You can have at most 200 jobs waiting or confirmed. Finish or withdraw one first."
-
-pub fn list_jobs(person: TestClient, count: Int) {
-  for _ in 0..count { _ = list_job(person, "Fan", booth, 0, 100) }
-}
-
-pub fn expect_no_more(person: TestClient) {
-  expect list_job(person, "Extra", booth, 0, 100) fails e and e.message == refusal
-}
 
 test "nobody lists more than 200 jobs, whatever their role, and others' don't count"
     with scenarios {
@@ -41,7 +30,7 @@ test "when two jobs are listed at once for the last place, just one gets it" wit
       listing = Server.jobs.add(details("Last", booth, 0, 100))
       replies = tasks.map_index(2, _ => ann.post_call(listing))
       expect replies.count(reply => reply.status() == 200) == 1
-      expect replies.count(reply => reply.contains(refusal)) == 1
+      expect replies.count(reply => reply.contains(too_many_jobs)) == 1
     })
 
     expect (stored_rows("jobs").size, stored_rows("history").size) == (200, 200)
@@ -69,19 +58,6 @@ test "a job that needs another try keeps its place, and a finished one frees it"
   })
 }
 
-// Takes each step that leaves a job waiting or confirmed. Job 1 has to be this researcher's.
-pub fn keep_jobs_open(manager: TestClient, researcher: TestClient) {
-  (id, change) = (JobId(1), Edit.of(details("Fan", booth, 0, 100), details("Hum", booth, 5, 90)))
-  _ = researcher.send(Server.jobs.update(id, change))
-  confirm_session(manager, monday_afternoon)
-  researcher.send(Server.jobs.take_out(seen_job(researcher, id)))
-  confirm_session(manager, monday_afternoon)
-  manager.send(Server.confirming.reopen(Seen.of(session(manager, monday_afternoon).confirmed)))
-  confirm_session(manager, monday_afternoon)
-  move_clock(4h)
-  report_on(researcher, id, :another_try)
-}
-
 test "the limit refuses nothing but a new job" with scenarios {
   play(() => {
     (mia, ann) = (open_lab(), joined("Ann"))
@@ -103,7 +79,7 @@ test "the form keeps a job that's one too many, and can send it once there's a p
     typing = [("Title", "Mic"), ("Room", "Reverb"), ("Noise", "5"), ("Tolerance", "9")]
     for (field, text) in typing { tab.type(field, text) }
     tab.click("Add to the queue")
-    expect tab.texts(css(".form-error")) == [refusal]
+    expect tab.texts(css(".form-error")) == [too_many_jobs]
     expect typing.map(((field, _)) => tab.value(field)) == ["Mic", "2", "5", "9"]
 
     // The job takes the last place, so its repeat mustn't be refused as one too many.

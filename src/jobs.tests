@@ -1,7 +1,9 @@
 import test_tabs { css }
 import server/scenarios { anonymous, day, move_clock }
 import ./job_file
-import ./lab { anechoic, booth, details, joined, list_job, open_lab, proposed, reverb, seen_job }
+import ./lab {
+  anechoic, booth, details, file_of, joined, list_job, open_lab, proposed, reverb, seen_job,
+}
 import ./main { play }
 import ./rooms
 
@@ -11,7 +13,7 @@ test "a researcher lists a job, edits it and withdraws it" with scenarios {
     id = list_job(ann, "Fan", reverb, 70, 60)
     (was, wanted) = (details("Fan", reverb, 70, 60), details("Big fan", booth, 80, 50))
     _ = ann.send(Server.jobs.update(id, Edit.of(was, wanted)))
-    file = ann.send(Server.job_file.get(id))
+    file = file_of(ann, id)
     expect (file.details, file.card.room, file.card.researcher) == (wanted, "Booth", "Ann")
 
     ann.send(Server.jobs.withdraw(seen_job(ann, id)))
@@ -26,7 +28,7 @@ test "a colleague can only read a job, and a manager can withdraw it but not edi
   play(() => {
     (mia, ann, bo) = (open_lab(), joined("Ann"), joined("Bo"))
     id = list_job(ann, "Fan", reverb, 70, 60)
-    offered = [ann, mia, bo].map(person => person.send(Server.job_file.get(id)).allowed)
+    offered = [ann, mia, bo].map(person => file_of(person, id).allowed)
     expect offered == [[:update, :annotate, :withdraw], [:withdraw], []]
 
     change = Edit.of(details("Fan", reverb, 70, 60), details("Fan", reverb, 0, 100))

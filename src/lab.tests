@@ -4,19 +4,23 @@
 // `Server.FILE.NAME(…)` makes the call that the page would. A client's `send` sends it and returns
 // the result, or fails as it would on the page. `post_call` returns the whole reply.
 import calls { Edit, Seen }
+import random { Rng }
 import test_tabs { BrowserTab, css }
 import time { Date }
 import server/scenarios {
-  Checkpoint, TestClient, anonymous, as_user, becomes_true, checkpoint, kill, last_as_reply, start,
+  Checkpoint, TestClient, anonymous, as_user, becomes_true, checkpoint, kill, last_as_reply,
+  move_clock, start,
 }
 import ../share/noise { Points, RoomId }
 import ../share/slots { Half, Slot, date_of, half_of, slot_at, slot_name }
+import ../share/sounds { sound }
 import ./account
 import ./away { Leave, Period }
 import ./board { Session }
 import ./confirming
-import ./job_file
+import ./job_file { JobFile }
 import ./jobs { Details, Standing }
+import ./notes { NotesText }
 import ./people
 import ./planner { JobId }
 import ./reset
@@ -26,7 +30,7 @@ import ./session_file
 import ./state { ExcuseText, Outcome, Remark }
 import ./waits { Wait }
 
-// ## The lab
+// ## Labs to begin with
 
 // Each scene begins on this day.
 pub const opening_day = Date { year: 2027, month: 3, day: 1 }
@@ -43,6 +47,36 @@ pub fn open_lab() -> TestClient {
   _ = manager.send(Server.rooms.set_loss(anechoic, reverb, Edit.of(none, 40)))
   _ = manager.send(Server.rooms.set_loss(booth, anechoic, Edit.of(none, 20)))
   manager
+}
+
+// Returns Mia, Ann and Bo, once Ann has a job in each room and Bo has listed one after those.
+pub fn busy_lab() -> (TestClient, TestClient, TestClient) {
+  (mia, ann, bo) = (open_lab(), joined("Ann"), joined("Bo"))
+  for (title, room) in [("Fan", reverb), ("Mic", anechoic), ("Panel", booth)] {
+    _ = list_attended(ann, title, room)
+  }
+
+  _ = list_attended(bo, "Hum", anechoic)
+  (mia, ann, bo)
+}
+
+// The first two jobs in `busy_lab`. Most other scenes also begin with a Fan.
+pub const fan = JobId(1)
+pub const mic = JobId(2)
+
+// Returns Mia and Ann, once all four jobs in `busy_lab` are confirmed.
+pub fn booked_lab() -> (TestClient, TestClient) {
+  (mia, ann, _) = busy_lab()
+  for slot in [monday_afternoon, tuesday_morning, tuesday_afternoon] { confirm_session(mia, slot) }
+  (mia, ann)
+}
+
+// Returns Mia, Ann and Bo. Job 1 is Ann's Fan, and has notes.
+pub fn lab_with_notes() -> (TestClient, TestClient, TestClient) {
+  (mia, ann, bo) = (open_lab(), joined("Ann"), joined("Bo"))
+  _ = list_job(ann, "Fan", reverb, 70, 60)
+  write_notes(ann, fan, "Mic at 1 m")
+  (mia, ann, bo)
 }
 
 pub fn restart() {
@@ -145,18 +179,24 @@ pub fn list_attended(
   }))
 }
 
+// The label of the box that makes a job attended.
+pub const tick = "I have to be in the room"
+
 pub fn set_attended(researcher: TestClient, id: JobId, is_attended: Bool) {
-  was = researcher.send(Server.job_file.get(id)).details
+  was = file_of(researcher, id).details
   _ = researcher.send(Server.jobs.update(id, Edit.of(was, Details { ..was, is_attended })))
 }
 
+// All that the job's screen has.
+pub fn file_of(person: TestClient, id: JobId) -> JobFile { person.send(Server.job_file.get(id)) }
+
 pub fn wait_of(person: TestClient, id: JobId) -> Wait {
-  person.send(Server.job_file.get(id)).wait else panic("it isn't waiting")
+  file_of(person, id).wait else panic("it isn't waiting")
 }
 
 // The job as this person's screen would show it now.
 pub fn seen_job(person: TestClient, id: JobId) -> Seen<Standing> {
-  Seen.of(person.send(Server.job_file.get(id)).standing)
+  Seen.of(file_of(person, id).standing)
 }
 
 // Each waiting job and its session, oldest first, as in "Fan: Mon 1 Mar, afternoon".
@@ -167,6 +207,39 @@ pub fn proposed(person: TestClient) -> List<Text> {
 
 pub fn report_on(person: TestClient, id: JobId, outcome: Outcome, remark: Remark = "") {
   person.send(Server.jobs.report(seen_job(person, id), outcome, remark))
+}
+
+pub fn notes_of(person: TestClient, id: JobId) -> NotesText? { person.send(Server.notes.get(id)) }
+
+pub fn write_notes(researcher: TestClient, id: JobId, text: NotesText) {
+  was = notes_of(researcher, id) else panic("it isn't theirs")
+  _ = researcher.send(Server.notes.save(id, Edit.of(was, text)))
+}
+
+// ## The limit of 200 jobs
+
+pub const too_many_jobs =
+  "You can have at most 200 jobs waiting or confirmed. Finish or withdraw one first."
+
+pub fn list_jobs(person: TestClient, count: Int) {
+  for _ in 0..count { _ = list_job(person, "Fan", booth, 0, 100) }
+}
+
+pub fn expect_no_more(person: TestClient) {
+  expect list_job(person, "Extra", booth, 0, 100) fails e and e.message == too_many_jobs
+}
+
+// Takes each step that leaves a job waiting or confirmed. Job 1 has to be this researcher's.
+pub fn keep_jobs_open(manager: TestClient, researcher: TestClient) {
+  (id, change) = (JobId(1), Edit.of(details("Fan", booth, 0, 100), details("Hum", booth, 5, 90)))
+  _ = researcher.send(Server.jobs.update(id, change))
+  confirm_session(manager, monday_afternoon)
+  researcher.send(Server.jobs.take_out(seen_job(researcher, id)))
+  confirm_session(manager, monday_afternoon)
+  manager.send(Server.confirming.reopen(Seen.of(session(manager, monday_afternoon).confirmed)))
+  confirm_session(manager, monday_afternoon)
+  move_clock(4h)
+  report_on(researcher, id, :another_try)
 }
 
 // ## Sessions
@@ -222,4 +295,19 @@ pub fn own_period(client: TestClient, first: Slot, last: Slot) -> Period {
 pub fn go_away(client: TestClient, period: Period, reason: ExcuseText = "") -> Text {
   named = client.send(Server.away.displaced(period)).map(job => job.id)
   client.send(Server.away.enter(Seen.of(named), Leave { period, reason }))
+}
+
+// ## For tests that try many things
+
+pub fn one_of<T: Copy>(edit rng: Rng, items: [T]) -> T {
+  rng.choice(items) else panic("none to choose")
+}
+
+// These take too many arguments for `two_worlds` to try every combination.
+pub fn try_wide_queries(outsider: TestClient) {
+  _ = outsider.post_call(Server.session_file.get(opening_day, :afternoon))
+  _ = outsider.post_call(Server.waits.forecast(sound(2, 100, 0), none, none))
+  _ = go_away(outsider, own_period(outsider, monday_afternoon, tuesday_morning))
+  lineup = session(outsider, monday_afternoon).proposed
+  _ = outsider.post_call(Server.confirming.confirm(Seen.of(lineup)))
 }

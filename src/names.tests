@@ -4,10 +4,9 @@ import tasks
 import test_tabs { css }
 import server/scenarios { checkpoint, consistently, start }
 import ./account
-import ./job_file
 import ./lab {
-  accept, booth, everyone, id_of, invite, joined, list_job, open_lab, own_name, rename, reverb,
-  signed_in, unordinary,
+  accept, booth, everyone, file_of, id_of, invite, joined, list_job, open_lab, own_name, rename,
+  reverb, signed_in, unordinary,
 }
 import ./main { play }
 import ./people
@@ -21,7 +20,7 @@ test "a researcher can't pass as the manager, but can respell their own name" wi
       expect rename(ann, name) fails e and e.message == "Someone here is already called Mia."
     }
 
-    file = bo.send(Server.job_file.get(id))
+    file = file_of(bo, id)
     expect file.card.researcher == "Ann" and file.history.map(entry => copy entry.by) == ["Ann"]
     rename(ann, "ANN")
     expect own_name(ann) == "ANN"

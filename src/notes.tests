@@ -1,9 +1,8 @@
 import test_tabs { css }
 import server/scenarios { anonymous }
 import server/two_worlds
-import ./access { try_wide_queries }
 import ./copying
-import ./lab { details, joined, list_job, open_lab, reverb }
+import ./lab { details, joined, list_job, notes_of, open_lab, reverb, try_wide_queries }
 import ./main { play }
 
 test "a researcher writes notes, a manager reads them, and a colleague can do neither"
@@ -16,7 +15,7 @@ test "a researcher writes notes, a manager reads them, and a colleague can do ne
     tab.click("Save notes")
     expect mia.open_tab("/jobs/1").texts(css(".notes")) == ["For Acme."]
     expect not bo.open_tab("/jobs/1").is_visible("Private notes")
-    expect bo.send(Server.notes.get(id)) is none
+    expect notes_of(bo, id) is none
     for other in [mia, bo] {
       expect other.send(Server.notes.save(id, Edit.of("For Acme.", ""))) fails e
         and e.kind is :forbidden
@@ -41,6 +40,6 @@ test "a colleague can't tell that a job has notes" with scenarios {
 
     // His copy is his own job, so he can read whatever notes it starts with.
     own = bo.send(Server.copying.add(id, details("Fan", reverb, 50, 100)))
-    _ = bo.send(Server.notes.get(own))
+    _ = notes_of(bo, own)
   })
 }

@@ -11,12 +11,11 @@ import server/scenarios { TestClient, main_host, start }
 import server/store
 import ../share/noise { Losses, Points, RoomId }
 import ./calendar { Calendar }
-import ./job_file
-import ./job_limit { expect_no_more, keep_jobs_open, list_jobs }
 import ./jobs
 import ./lab {
-  anechoic, booth, everyone, id_of, invite, joined, list_job, monday_afternoon, proposed, rename,
-  reverb, seen_job, session, set_attended, signed_in, unordinary,
+  anechoic, booth, everyone, expect_no_more, file_of, id_of, invite, joined, keep_jobs_open,
+  list_job, list_jobs, monday_afternoon, proposed, rename, reverb, seen_job, session, set_attended,
+  signed_in, unordinary,
 }
 import ./main { play }
 import ./people
@@ -174,7 +173,7 @@ test "older jobs are unattended, so their plan stays as it was until they're tic
 
     ann = signed_in("ann")
     for id in 1..=4 {
-      file = ann.send(Server.job_file.get(JobId(id)))
+      file = file_of(ann, JobId(id))
       expect not file.card.is_attended and not file.details.is_attended
     }
 
@@ -198,7 +197,7 @@ test "older names with hidden characters stay, and can be used and changed" with
     )
 
     (mia, bo) = (signed_in("mia"), signed_in("bo"))
-    card = bo.send(Server.job_file.get(list_job(bo, "Fan", reverb, 0, 0))).card
+    card = file_of(bo, list_job(bo, "Fan", reverb, 0, 0)).card
     expect (card.researcher, card.room) == (disguise, odd_room)
 
     // Saving a name as it is doesn't make it a new one.

@@ -1,6 +1,7 @@
 import time { Date }
-import ../share/noise { Points, attended, one_wall, sound }
+import ../share/noise { Points }
 import ../share/slots { slot_at }
+import ../share/sounds { attended, one_wall, sound }
 
 const monday = slot_at(Date { year: 2027, month: 3, day: 1 }, :morning) else panic("in range")
 

@@ -1,6 +1,7 @@
 // These tests break each rule on purpose. The mutations never do, so nothing else would notice if a
 // rule were weakened or removed.
-import ../share/noise { Points, attended, one_wall, sound }
+import ../share/noise { Points }
+import ../share/sounds { attended, one_wall, sound }
 
 // The rules run at midnight before session 0, unless a test says otherwise.
 const after_session_began = Moment.epoch() + 10h

@@ -5,11 +5,10 @@ import test_tabs { css }
 import server/scenarios { anonymous, kill, move_clock, power_loss, start, wait }
 import ./board
 import ./confirming
-import ./job_file
 import ./jobs
 import ./lab {
-  anechoic, confirm_session, details, joined, list_job, monday_afternoon, open_lab, proposed,
-  reverb, seen_job, session, signed_in,
+  anechoic, confirm_session, details, file_of, joined, list_job, monday_afternoon, open_lab,
+  proposed, reverb, seen_job, session, signed_in,
 }
 import ./main { play }
 import ./rooms
@@ -26,7 +25,7 @@ test "when a score is changed as its session is confirmed, just one of the two h
       () => ann.post_call(Server.jobs.update(id, change)),
     )
 
-    card = ann.send(Server.job_file.get(id)).card
+    card = file_of(ann, id).card
     is_confirmed = confirmation.status() == 200
     expect is_confirmed != (rescoring.status() == 200)
     expect (card.stage, card.noise) == if is_confirmed { (:confirmed, 50) } else { (:waiting, 99) }
@@ -47,7 +46,7 @@ test "when two managers confirm as a loss is lowered, the jobs are confirmed onc
 
     statuses = [first.status(), second.status(), lowering.status()]
     expect statuses.count(status => status == 200) == 1 and statuses.all(status => status < 500)
-    (events, waiting) = (mia.send(Server.job_file.get(id)).history.size, proposed(mia).size)
+    (events, waiting) = (file_of(mia, id).history.size, proposed(mia).size)
     expect (events, waiting) == if lowering.status() == 200 { (1, 2) } else { (2, 0) }
   }))
 }

@@ -6,14 +6,12 @@ import ../share/slots { date_of }
 import ./away { Leave }
 import ./calendar { Hours }
 import ./confirming
-import ./job_file
 import ./jobs { Details }
 import ./lab {
-  anechoic, booth, confirm_session, details, first_session, go_away, joined, list_job,
+  anechoic, booth, confirm_session, details, file_of, first_session, go_away, joined, list_job,
   monday_afternoon, open_lab, own_period, report_on, reverb, seen_job, session, signed_in, slot_on,
 }
 import ./main { play }
-import ./model { indexes }
 import ./opening
 import ./planner { JobId }
 import ./rooms
@@ -75,7 +73,7 @@ fn new_years_eve() -> TestClient {
 // The text has to name a day in January, and each that it names has to have just this year.
 fn expect_year(text: Str, year: Int?) {
   words = text.replace(",", " ").replace(".", " ").words().list()
-  named = indexes(words.size).filter(i => words[i].starts_with("Jan"))
+  named = List.filled_by(words.size, i => i).filter(i => words[i].starts_with("Jan"))
   years = named.map(i => words.get(i + 1)?.to_int())
   expect (text, Set.of(years)) == (text, Set.of([year]))
 }
@@ -138,7 +136,7 @@ test "every refusal gives the year of a session that's ahead, until that year be
   play(() => {
     mia = new_years_eve()
     if year is none { move_clock(1h) }
-    fan = mia.send(Server.job_file.get(JobId(1))).details
+    fan = file_of(mia, JobId(1)).details
     overlapping = Leave { period: own_period(mia, monday + 4, monday + 4), reason: "" }
     for reply in [
       mia.post_call(Server.jobs.update(JobId(1), Edit.of(fan, Details { ..fan, noise: 0 }))),
@@ -175,7 +173,7 @@ test "the history and every refusal give the year of a session that has begun, o
 
     for (id, outcome) in [(JobId(1), Outcome.finished), (JobId(2), Outcome.another_try)] {
       report_on(mia, id, outcome)
-      story = mia.send(Server.job_file.get(id)).history
+      story = file_of(mia, id).history
       for entry in story[..story.size - 1] { expect_year(entry.what, year) }
     }
   })
