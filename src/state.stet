@@ -1,6 +1,13 @@
 // What the server saves. Rows are held in memory, and each change is synced to a log on disk before
 // the reply is sent. rules.stet has the rules that every change has to follow.
 part rules
+part rules/absences
+part rules/history
+part rules/invitations
+part rules/jobs
+part rules/lab
+part rules/names
+part rules/notes
 
 import time { Date }
 import server/members
@@ -279,6 +286,12 @@ pub fn State.confirmed_places(self) -> List<Place> {
   }
 
   @jobs.all_by(it => it.session).keys().filter_map(id => @place_of(id))
+}
+
+// How many jobs are waiting for this room, or confirmed in it.
+pub fn State.count_open_jobs(self, room: RoomId) -> Int {
+  @jobs.all_with_key(it => it.is_waiting, true).values().count(job => job.sound.room == room)
+    + @confirmed_places().count(place => place.sound.room == room)
 }
 
 pub fn State.place_of(self, id: JobId) -> Place? {
