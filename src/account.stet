@@ -1,9 +1,6 @@
-// Joining, signing in, and a user's own account.
+// Signing in, and a user's own account.
 import calls { Edit }
-import error
 import server/backend { Password, Session, User }
-import ../share/joining { anyone_may_join }
-import ./account_mail
 import ./looks { is_ordinary, look_of, ordinary_only }
 import ./roles { Role }
 import ./state { database, State }
@@ -44,12 +41,10 @@ export mutation rename(user: User, edit db: State, change: Edit<UserName>) -> Us
 export query is_manager(user: User) -> Bool { user.role >= Role.manager.rank() }
 export query is_admin(user: User) -> Bool { user.role >= Role.admin.rank() }
 
-// The page calls this twice: the first call mails a code, and the second brings it. Without that, a
-// stranger could take someone's address, and be given their records by staff who go by it. The
-// function that's passed last runs in the transaction that adds the user. It can refuse them or
-// save rows.
+// A lab is a closed group, so `people.invite` is the only way in. The page doesn't call this, and
+// it's only here to tell anyone who does.
 export mutation join(
-  edit session: Session,
+  edit _session: Session,
   name: UserName,
   email: Text,
   password: Password,
@@ -57,15 +52,8 @@ export mutation join(
 ) by anyone {
   safe to repeat
 
-  if not anyone_may_join { fail calls.forbidden("You need an invitation to join.") }
-  account_mail.check_can_send()
-  backend.sign_up_with_code(edit session, email, password, code, database, (draft, user) => {
-    set_name(edit draft.state, user.id, name) catch refusal {
-      // A sign-up can only fail with an Error, which this has the page show in the same way.
-      at_field = error.with_field(error.bad_request("the name is refused"), "name")
-      fail error.with_sentence(at_field, `{why}`, [("why", refusal.message)])
-    }
-  })
+  _ = (name, email, password, code)
+  fail calls.forbidden("You need an invitation to join.")
 }
 
 export mutation sign_in(edit session: Session, email: Text, password: Password) by anyone {

@@ -1,11 +1,7 @@
 import test_tabs { css, open_tab }
-import server/scenarios { Reply, anonymous, checkpoint }
-import ./lab { joined, mailed_code, own_name, sign_in_by_form }
+import server/scenarios { anonymous }
+import ./lab { joined, own_name, sign_in_by_form }
 import ./main { play }
-
-fn post_join(name: Str, code: Text?) -> Reply {
-  anonymous().post_call(Server.account.join(name, "{name}@example.com", "a-password", code))
-}
 
 test "signing in takes the right password, which its owner can change" with scenarios, test_tabs {
   play(() => {
@@ -21,17 +17,6 @@ test "signing in takes the right password, which its owner can change" with scen
   })
 }
 
-test "nobody joins without the code that was mailed to their address" with scenarios {
-  play(() => {
-    since = checkpoint()
-    _ = post_join("ann", none)
-    code = if anyone_may_join { mailed_code("ann", since) } else { "" }
-    refusal = if anyone_may_join { "That code is wrong" } else { "You need an invitation" }
-    expect post_join("bo", code).contains(refusal)
-    expect anonymous().send(Server.account.sign_in("bo@example.com", "a-password")) fails _
-  })
-}
-
 test "someone corrects their own name" with scenarios, test_tabs {
   play(() => {
     ann = joined("ann")
@@ -42,7 +27,7 @@ test "someone corrects their own name" with scenarios, test_tabs {
   })
 }
 
-test "a visitor can only sign in, and a call to join is refused" with scenarios, test_tabs {
+test "a visitor is offered no way to create an account" with scenarios, test_tabs {
   play(() => {
     tab = open_tab("/")
     expect tab.texts(css(".sign-in :is(label, button, a, p)")) == [
@@ -54,8 +39,17 @@ test "a visitor can only sign in, and a call to join is refused" with scenarios,
     ]
 
     expect (tab.count(css("input")), tab.count(css("button, a"))) == (2, 2)
-    joining = Server.account.join("Cy", "cy@example.com", "a-password", none)
-    expect anonymous().post_call(joining).status() == 403
-    expect anonymous().send(joining) fails e and e.message == "You need an invitation to join."
+  })
+}
+
+test "a call to join is refused, with or without a code, and makes no account" with scenarios {
+  play(() => {
+    for code in [none, some(Text(""))] {
+      joining = Server.account.join("Cy", "cy@example.com", "a-password", code)
+      expect anonymous().post_call(joining).status() == 403
+      expect anonymous().send(joining) fails e and e.message == "You need an invitation to join."
+    }
+
+    expect anonymous().send(Server.account.sign_in("cy@example.com", "a-password")) fails _
   })
 }
