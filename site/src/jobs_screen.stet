@@ -4,14 +4,12 @@ import time { Date }
 import extra/data_table { DataTable, FilterOption, Query }
 import widgets/tabs
 import ../../src/access { Stage }
-import ../../src/agenda { Agenda, BookedJob }
+import ../../src/agenda { Agenda }
 import ../../src/board
 import ../../src/catalog
-import ./job_buttons { ReportButtons }
-import ./job_parts { JobHeading, NewJobButton, Scores, StageBadge, stage_name }
+import ./job_parts { NewJobButton, StageBadge, stage_name }
+import ./job_rows { BookedRow, QueueRow }
 import ./layout { Shell }
-import ./queue_screen { QueueRow }
-import ./session_parts { SessionLink }
 
 type Scope = mine | everyone
 
@@ -73,23 +71,6 @@ view OwnJobs(own: Agenda, today: Date) {
       for queued in own.waiting key queued.card.id { <QueueRow queued={queued} today={today}/> }
     </ul>
   }
-}
-
-pub view BookedRow(job: BookedJob, today: Date) {
-  <li class="job-row">
-    <JobHeading card={job.card}/>
-    <Scores noise={job.card.noise} tolerance={job.card.tolerance}/>
-    <span class="when">
-      if job.card.slot is some(slot) { <SessionLink slot={slot} today={today}/> }
-    </span>
-    <div class="detail row">
-      if job.card.stage is :due {
-        <ReportButtons job={job.standing}/>
-      } else {
-        <StageBadge stage={job.card.stage}/>
-      }
-    </div>
-  </li>
 }
 
 view AllJobs(query: Query, on.query: Query) {

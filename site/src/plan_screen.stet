@@ -9,7 +9,7 @@ import ../../src/board { Day, Session }
 import ../../src/cards { Card }
 import ../../src/rooms
 import ./job_parts { JobHeading, NewJobButton, OutcomeBadge, Scores, ScoresKey, StageBadge }
-import ./jobs_screen { BookedRow }
+import ./job_rows { BookedRow }
 import ./layout { Shell }
 import ./session_parts { ConfirmButton, SessionBadge, WhoIsAway, address_of, is_unused }
 

@@ -1,11 +1,9 @@
 // Every waiting job, oldest first, with where it's going and what holds it up.
-import time { Date }
 import ../../src/board
-import ../../src/waits { QueuedJob }
-import ./job_parts { JobHeading, NewJobButton, Scores, ScoresKey }
+import ../../src/waits
+import ./job_parts { NewJobButton, ScoresKey }
+import ./job_rows { QueueRow }
 import ./layout { Shell }
-import ./session_parts { SessionLink }
-import ./wait_parts { BriefWait }
 
 view QueueScreen() at "/queue" in Shell {
   live queue = await Server.waits.queue()
@@ -25,13 +23,4 @@ view QueueScreen() at "/queue" in Shell {
       <QueueRow queued={queued} today={@today}/>
     }
   </ol>
-}
-
-pub view QueueRow(queued: QueuedJob, today: Date) {
-  <li class="job-row">
-    <JobHeading card={queued.card}/>
-    <Scores noise={queued.card.noise} tolerance={queued.card.tolerance}/>
-    <span class="when"><SessionLink slot={queued.wait.slot} today={today}/></span>
-    <div class="detail"><BriefWait wait={queued.wait} today={today}/></div>
-  </li>
 }

@@ -6,7 +6,8 @@ import ../../src/board
 import ../../src/cards { Card }
 import ../../src/opening
 import ../../src/session_file { KeptOut, Level }
-import ./job_parts { JobHeading, JobLink, OutcomeBadge, Scores, StageBadge }
+import ./job_parts { JobLink, OutcomeBadge, StageBadge }
+import ./job_rows { JobRow }
 import ./layout { Shell }
 import ./session_parts {
   CloseButton, ConfirmButton, OpenThroughButton, ReopenButton, SessionBadge, SessionLink, WhoIsAway,
@@ -51,22 +52,18 @@ view SessionScreen(date: Date, half: Half) at "/sessions/{date}/{half}" in Shell
   if is_unused(@session) { <p class="empty">"This session has no jobs."</p> }
   <ul class="job-rows inside">
     for card in @session.cards {
-      <li class="job-row">
-        <JobHeading card={card}/>
-        <Scores noise={card.noise} tolerance={card.tolerance}/>
-        <span class="when"><StageBadge stage={card.stage}/></span>
+      <JobRow card={card}>
+        view when() { <StageBadge stage={card.stage}/> }
         // The levels leave out jobs that have been reported on, so they'd then be too low.
         if @session.attempts.is_empty() {
           <Hearing card={card} level={@file.levels.first_where(it => it.listener == card.id)}/>
         }
-      </li>
+      </JobRow>
     }
     for i, attempt in @session.attempts key i {
-      <li class="job-row">
-        <JobHeading card={attempt.card}/>
-        <Scores noise={attempt.card.noise} tolerance={attempt.card.tolerance}/>
-        <span class="when"><OutcomeBadge outcome={attempt.outcome}/></span>
-      </li>
+      <JobRow card={attempt.card}>
+        view when() { <OutcomeBadge outcome={attempt.outcome}/> }
+      </JobRow>
     }
   </ul>
   if @file.kept_out_count > 0 {
@@ -98,16 +95,14 @@ view KeptOutList(jobs: List<KeptOut>, count: Int, today: Date) {
     <h2>"Kept out of this session"</h2>
     <ul class="job-rows outside">
       for job in jobs key job.card.id {
-        <li class="job-row">
-          <JobHeading card={job.card}/>
-          <Scores noise={job.card.noise} tolerance={job.card.tolerance}/>
-          <span class="when">
+        <JobRow card={job.card}>
+          view when() {
             if job.card.slot is some(slot) { <SessionLink slot={slot} today={today}/> }
-          </span>
+          }
           <div class="detail">
             for conflict in job.conflicts { <ConflictLine conflict={conflict}/> }
           </div>
-        </li>
+        </JobRow>
       }
     </ul>
     if count > jobs.size {
