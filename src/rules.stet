@@ -33,6 +33,15 @@ pub State is saved_state.Stored {
     note_rules(before, after, edit tx)
     history_rules(before, after, edit tx, next)
     absence_rules(before, after, edit tx, next)
+
+    // No mutation even tries to save a clash, or a job in a closed session or an absence, which
+    // `invariants` would refuse. These stay here, since a function only passes its helpers'
+    // `proved require` lines on to the mutations if it has one of its own.
+    if not tx.skips_proof {
+      proved require if before.is_peaceful() { after.is_peaceful() }
+      proved require if before.keeps_closures() { after.keeps_closures() }
+      proved require if before.keeps_absences() { after.keeps_absences() }
+    }
   }
 
   // A new release also tests these on the rows that it starts with.

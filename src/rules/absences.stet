@@ -35,10 +35,6 @@ fn absence_rules(before: State, after: State, edit tx: saved_state.Tx, next: Slo
   kept_reasons =
     tx.keeps_rule("a reason comes and goes with its absence, and is that person's", is_attached)
   proved require kept_reasons
-
-  if not tx.skips_proof {
-    proved require if before.keeps_absences() { after.keeps_absences() }
-  }
 }
 
 fn absence_invariants(before: State, after: State, edit checks: saved_state.Checks) {

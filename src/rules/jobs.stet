@@ -46,8 +46,6 @@ fn job_rules(before: State, after: State, edit tx: saved_state.Tx, next: Slot) {
   proved require kept_order
 
   if not tx.skips_proof {
-    proved require if before.is_peaceful() { after.is_peaceful() }
-
     // `is_peaceful` forgets a job that has been reported on, so its session takes no more.
     proved require every id: JobId {
       if after.place_of(id) is some(place) and before.has_report(place.slot) {

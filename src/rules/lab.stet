@@ -16,10 +16,6 @@ fn lab_rules(before: State, after: State, edit tx: saved_state.Tx, next: Slot) {
   stays_begun = before.confirmed_places().all(place => place.slot >= next or place.slot < new_next)
   kept_begun = tx.keeps_rule("a confirmed session that has begun stays begun", stays_begun)
   proved require kept_begun
-
-  if not tx.skips_proof {
-    proved require if before.keeps_closures() { after.keeps_closures() }
-  }
 }
 
 fn lab_invariants(before: State, after: State, edit checks: saved_state.Checks) {
