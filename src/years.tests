@@ -8,11 +8,13 @@ import ./calendar { Hours }
 import ./confirming
 import ./jobs { Details }
 import ./lab {
-  anechoic, booth, confirm_session, details, file_of, first_session, go_away, joined, list_job,
-  monday_afternoon, open_lab, own_period, report_on, reverb, seen_job, session, signed_in, slot_on,
+  anechoic, booth, confirm_session, details, file_of, first_session, go_away, id_of, joined,
+  list_job, monday_afternoon, open_lab, own_period, report_on, reverb, seen_job, session,
+  sign_in_by_form, signed_in, slot_on,
 }
 import ./main { play }
 import ./opening
+import ./people
 import ./planner { JobId }
 import ./rooms
 import ./state { Outcome }
@@ -127,6 +129,30 @@ test "a screen that's left open follows the lab into the new year" with scenario
     move_clock(1h)
     expect becomes_true(10s, () => tab.is_visible("Mon 3 Jan, morning"))
     expect_on_screen(tab, none)
+  })
+}
+
+// `lab_dates` would add the year if it ever had to do without the lab's date.
+test "this year's sessions get no year while the server is away, or after signing in again"
+    with scenarios, test_tabs {
+  play(() => {
+    (mia, ann) = (open_lab(), joined("Ann"))
+    _ = list_job(ann, "Fan", booth, 0, 0)
+    tab = ann.open_tab("/jobs?show=everyone")
+    tab.set_network(:offline)
+    wait(1m)
+    tab.click("My open jobs")
+    expect tab.texts(css(".when")) == [first_session]
+    tab.set_network(:ok)
+    wait(1m)
+
+    for is_disabled in [true, false] {
+      mia.send(Server.people.set_disabled(id_of(mia, "Ann"), is_disabled))
+    }
+
+    expect becomes_true(10s, () => tab.is_visible("Your session has ended."))
+    sign_in_by_form(tab, "ann", "a-password")
+    expect tab.texts(css(".when")) == [first_session]
   })
 }
 

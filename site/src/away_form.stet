@@ -4,12 +4,13 @@ import editing { Draft }
 import time { Date }
 import widgets/dialog { Dialog }
 import widgets/toasts
-import ../../share/slots { Half, slot_name }
+import ../../share/slots { Half }
 import ../../src/away { DisplacedJob, Leave, Person }
+import ./lab_dates { lab_dates }
 import ./layout { Field }
 
 // `people` begins with the user, and only a manager's has anyone else.
-pub view AwayDialog(people: List<Person>, today: Date, on.close) {
+pub view AwayDialog(people: List<Person>, on.close) {
   var draft = Draft<Leave>.blank().preset((edit new) => {
     new.period.person_id.set(people[0].id)
     new.period.first_half.set(:morning)
@@ -57,7 +58,7 @@ pub view AwayDialog(people: List<Person>, today: Date, on.close) {
         <small>"Only the person who's away and the managers see it."</small>
       </div>
       <div aria-live="polite">
-        if not @named.is_empty() { <Displaced jobs={@named} today={today}/> }
+        if not @named.is_empty() { <Displaced jobs={@named}/> }
       </div>
       <footer>
         <button class="primary">"Save"</button>
@@ -79,12 +80,14 @@ view SessionFields(which: Str, edit day: Draft<Date>, edit half: Draft<Half>) {
   </div>
 }
 
-view Displaced(jobs: List<DisplacedJob>, today: Date) {
+view Displaced(jobs: List<DisplacedJob>) {
+  live dates = lab_dates()
+
   <div class="alert warning displaced">
     <p>"Saving takes these confirmed jobs out of their sessions:"</p>
     <ul>
       for job in jobs {
-        <li>"#{Int(job.id)} {job.title}, on {slot_name(job.slot, today)}"</li>
+        <li>"#{Int(job.id)} {job.title}, on {@dates.slot_name(job.slot)}"</li>
       }
     </ul>
   </div>

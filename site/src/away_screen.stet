@@ -1,18 +1,14 @@
 // Everyone's absences that aren't over, soonest first.
 import icons { Icon }
-import time { Date }
 import extra/data_table { DataTable }
 import widgets/dialog
-import ../../share/slots { slot_name, span_name }
 import ../../src/away { Row }
-import ../../src/board
 import ./away_form { AwayDialog }
-import ./layout { Shell }
+import ./lab_dates { Dated, lab_dates }
 
-view AwayScreen() at "/away" in Shell {
+view AwayScreen() at "/away" in Dated {
   live absences = await Server.away.list()
   live people = await Server.away.people()
-  live today = await Server.board.today()
   var is_entering = false
 
   <title>"Away"</title>
@@ -25,13 +21,14 @@ view AwayScreen() at "/away" in Shell {
       <Icon name={icons.plus}/>"Enter time away"
     </button>
   </header>
-  <Absences absences={@absences} today={@today}/>
+  <Absences absences={@absences}/>
   if @is_entering {
-    <AwayDialog people={@people} today={@today} on.close={@is_entering = false}/>
+    <AwayDialog people={@people} on.close={@is_entering = false}/>
   }
 }
 
-view Absences(absences: List<Row>, today: Date) {
+view Absences(absences: List<Row>) {
+  live dates = lab_dates()
   live columns = [
     data_table.column("person", "Who", sortable: false, cell_class: "wrap"),
     data_table.column("from", "From", has_data: false),
@@ -44,17 +41,18 @@ view Absences(absences: List<Row>, today: Date) {
   <DataTable table={@table} label="Absences" empty="Nobody has any time away ahead.">
     view cell(row, field) {
       match field {
-        "from" => "{slot_name(row.span.first, today)}"
-        "through" => "{slot_name(row.span.last, today)}"
-        "actions" => if row.may_cancel { <CancelButton absence={row} today={today}/> }
+        "from" => "{@dates.slot_name(row.span.first)}"
+        "through" => "{@dates.slot_name(row.span.last)}"
+        "actions" => if row.may_cancel { <CancelButton absence={row}/> }
         else => "{@table.cell_text(row, field)}"
       }
     }
   </DataTable>
 }
 
-view CancelButton(absence: Row, today: Date) {
-  live name = "{absence.person}'s absence {span_name(absence.span, today)}"
+view CancelButton(absence: Row) {
+  live dates = lab_dates()
+  live name = "{absence.person}'s absence {@dates.span_name(absence.span)}"
 
   <button
     class="small"

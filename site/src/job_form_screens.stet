@@ -5,30 +5,27 @@ import editing { Draft }
 import router
 import time { Date }
 import ../../share/noise { Sound }
-import ../../share/slots { Slot, slot_name }
-import ../../src/board
 import ../../src/copying { Original }
 import ../../src/job_file
 import ../../src/jobs { Details }
 import ../../src/planner { JobId }
 import ../../src/rooms
 import ../../src/waits
-import ./layout { Field, Shell }
+import ./lab_dates { Dated, lab_dates }
+import ./layout { Field }
 import ./wait_parts { BriefWait }
 
-view NewJobScreen() at "/new" in Shell {
+view NewJobScreen() at "/new" in Dated {
   live building = await Server.rooms.list()
-  live today = await Server.board.today()
 
   <title>"List a job"</title>
   <h1>"List a job"</h1>
-  <NewJobForm building={@building} original={none} today={@today}/>
+  <NewJobForm building={@building} original={none}/>
 }
 
-view CopyJobScreen(id: Int) at "/jobs/{id}/copy" in Shell {
+view CopyJobScreen(id: Int) at "/jobs/{id}/copy" in Dated {
   live original = await Server.copying.start(JobId(id))
   live building = await Server.rooms.list()
-  live today = await Server.board.today()
 
   <title>"Copy {@original.title}"</title>
   <hgroup>
@@ -41,10 +38,10 @@ view CopyJobScreen(id: Int) at "/jobs/{id}/copy" in Shell {
       </p>
     }
   </hgroup>
-  <NewJobForm building={@building} original={@original} today={@today}/>
+  <NewJobForm building={@building} original={@original}/>
 }
 
-view NewJobForm(building: rooms.Building, original: Original?, today: Date) {
+view NewJobForm(building: rooms.Building, original: Original?) {
   live in_use = building.rooms.filter(room => not room.is_retired)
 
   // So that an edit to the original can't change scores that the person has already checked.
@@ -71,7 +68,7 @@ view NewJobForm(building: rooms.Building, original: Original?, today: Date) {
         <JobFields draft={edit @draft} in_use={@in_use} is_locked={false}/>
         <footer><button class="primary">"Add to the queue"</button></footer>
       </form>
-      <Outlook draft={@draft} id={none} today={today}/>
+      <Outlook draft={@draft} id={none}/>
     </div>
   }
 }
@@ -86,10 +83,10 @@ fn fill_in(edit draft: Draft<Details>, original: Original?) {
   draft.not_before.set(job.not_before)
 }
 
-view EditJobScreen(id: Int) at "/jobs/{id}/edit" in Shell {
+view EditJobScreen(id: Int) at "/jobs/{id}/edit" in Dated {
   live file = await Server.job_file.get(JobId(id))
   live building = await Server.rooms.list()
-  live today = await Server.board.today()
+  live dates = lab_dates()
   live is_locked = @file.standing.confirmed_for is not none
 
   // A change that was typed before the lock stays in this, so that the server refuses to save it.
@@ -101,7 +98,9 @@ view EditJobScreen(id: Int) at "/jobs/{id}/edit" in Shell {
     <p class="empty">"Only its researcher can edit a job, and only while it's still to run."</p>
   } else {
     if @file.standing.confirmed_for is some(slot) {
-      <p class="alert">"{lock_notice(slot, @today)} Other jobs were placed around them."</p>
+      <p class="alert">
+        "{lock_notice(@dates.slot_name(slot))} Other jobs were placed around them."
+      </p>
     }
     <div class="job-form">
       <form
@@ -109,7 +108,7 @@ view EditJobScreen(id: Int) at "/jobs/{id}/edit" in Shell {
         key={id}
         on.submit={
           if @file.standing.confirmed_for is some(slot) and has_unfinished_score(@draft) {
-            fail calls.invalid(lock_notice(slot, @today))
+            fail calls.invalid(lock_notice(@dates.slot_name(slot)))
           }
           await Server.jobs.update(JobId(id), form)
           router.push("/jobs/{id}")
@@ -126,14 +125,14 @@ view EditJobScreen(id: Int) at "/jobs/{id}/edit" in Shell {
         </footer>
       </form>
       if not @is_locked {
-        <Outlook draft={@draft} id={JobId(id)} today={@today}/>
+        <Outlook draft={@draft} id={JobId(id)}/>
       }
     </div>
   }
 }
 
-fn lock_notice(slot: Slot, today: Date) -> Text {
-  "This job is confirmed for {slot_name(slot, today)}, so its room, scores and date are locked."
+fn lock_notice(session: Str) -> Text {
+  "This job is confirmed for {session}, so its room, scores and date are locked."
 }
 
 // Such an entry can't be sent for the server to refuse, or mended while it's locked. A half-typed
@@ -199,7 +198,7 @@ view JobFields(edit draft: Draft<Details>, in_use: List<rooms.Room>, is_locked: 
 }
 
 // `id` is the job that's being edited, which keeps its place in the queue.
-view Outlook(draft: Draft<Details>, id: JobId?, today: Date) {
+view Outlook(draft: Draft<Details>, id: JobId?) {
   <aside class="card stack" aria-live="polite">
     <h2>"Where it would go"</h2>
     if (draft.room.value(), draft.noise.value(), draft.tolerance.value(), draft.is_attended.value())
@@ -208,7 +207,6 @@ view Outlook(draft: Draft<Details>, id: JobId?, today: Date) {
         sound={Sound { room, noise, tolerance, is_attended }}
         not_before={draft.not_before.value() else none}
         id={id}
-        today={today}
       />
     } else {
       <p class="muted">"Choose a room and enter both scores to see its session."</p>
@@ -216,11 +214,12 @@ view Outlook(draft: Draft<Details>, id: JobId?, today: Date) {
   </aside>
 }
 
-view Forecast(sound: Sound, not_before: Date?, id: JobId?, today: Date) {
+view Forecast(sound: Sound, not_before: Date?, id: JobId?) {
+  live dates = lab_dates()
   live answer = Server.waits.forecast(sound, not_before, id)
 
   if @answer is some(some(wait)) {
-    <p class="forecast">{slot_name(wait.slot, today)}</p>
-    <div class="reasons"><BriefWait wait={wait} today={today}/></div>
+    <p class="forecast">{@dates.slot_name(wait.slot)}</p>
+    <div class="reasons"><BriefWait wait={wait} dates={@dates}/></div>
   }
 }

@@ -1,10 +1,10 @@
 // A job's row in a list, for every screen that has one.
-import time { Date }
 import ../../src/agenda { BookedJob }
 import ../../src/cards { Card }
 import ../../src/waits { QueuedJob }
 import ./job_buttons { ReportButtons }
 import ./job_parts { JobHeading, Scores, StageBadge }
+import ./lab_dates { lab_dates }
 import ./session_parts { SessionLink }
 import ./wait_parts { BriefWait }
 
@@ -18,17 +18,17 @@ pub view JobRow(card: Card, when: view(), children: view()) {
   </li>
 }
 
-pub view QueueRow(queued: QueuedJob, today: Date) {
+pub view QueueRow(queued: QueuedJob, dates: lab_dates) {
   <JobRow card={queued.card}>
-    view when() { <SessionLink slot={queued.wait.slot} today={today}/> }
-    <div class="detail"><BriefWait wait={queued.wait} today={today}/></div>
+    view when() { <SessionLink slot={queued.wait.slot} dates={dates}/> }
+    <div class="detail"><BriefWait wait={queued.wait} dates={dates}/></div>
   </JobRow>
 }
 
-pub view BookedRow(job: BookedJob, today: Date) {
+pub view BookedRow(job: BookedJob, dates: lab_dates) {
   <JobRow card={job.card}>
     view when() {
-      if job.card.slot is some(slot) { <SessionLink slot={slot} today={today}/> }
+      if job.card.slot is some(slot) { <SessionLink slot={slot} dates={dates}/> }
     }
     <div class="detail row">
       if job.card.stage is :due {

@@ -1,6 +1,5 @@
 // One job: where it stands, and why.
 import widgets/relative_time { RelativeTime }
-import ../../src/board
 import ../../src/history { Entry }
 import ../../src/job_file
 import ../../src/notes
@@ -8,14 +7,14 @@ import ../../src/planner { JobId }
 import ./job_buttons { ReportButtons, TakeOutButton, WithdrawButton }
 import ./job_notes { JobNotes }
 import ./job_parts { StageBadge }
-import ./layout { Shell }
+import ./lab_dates { Dated, lab_dates }
 import ./session_parts { SessionLink }
 import ./wait_parts { FullWait }
 
-view JobScreen(id: Int) at "/jobs/{id}" in Shell {
+view JobScreen(id: Int) at "/jobs/{id}" in Dated {
   live file = await Server.job_file.get(JobId(id))
   live private_notes = await Server.notes.get(JobId(id))
-  live today = await Server.board.today()
+  live dates = lab_dates()
   live may_annotate = @file.allowed.has(:annotate)
   live card = @file.card
 
@@ -39,12 +38,12 @@ view JobScreen(id: Int) at "/jobs/{id}" in Shell {
     <div><dt>"Noise"</dt><dd class="loud">"{@card.noise}"</dd></div>
     <div><dt>"Tolerance"</dt><dd class="quiet">"{@card.tolerance}"</dd></div>
     if @card.slot is some(slot) {
-      <div><dt>"Session"</dt><dd><SessionLink slot={slot} today={@today}/></dd></div>
+      <div><dt>"Session"</dt><dd><SessionLink slot={slot} dates={@dates}/></dd></div>
     }
   </dl>
   <div class="columns">
     if @file.wait is some(wait) {
-      <section><h2>"Why this session"</h2><FullWait wait={wait} today={@today}/></section>
+      <section><h2>"Why this session"</h2><FullWait wait={wait}/></section>
     }
     <section><h2>"History"</h2><History entries={@file.history}/></section>
   </div>

@@ -1,15 +1,13 @@
 // A person's own open jobs, and a table of everyone's.
 import calls
-import time { Date }
 import extra/data_table { DataTable, FilterOption, Query }
 import widgets/tabs
 import ../../src/access { Stage }
 import ../../src/agenda { Agenda }
-import ../../src/board
 import ../../src/catalog
 import ./job_parts { NewJobButton, StageBadge, stage_name }
 import ./job_rows { BookedRow, QueueRow }
-import ./layout { Shell }
+import ./lab_dates { Dated, lab_dates }
 
 type Scope = mine | everyone
 
@@ -20,9 +18,8 @@ view JobsScreen(
   edit sort: Text = "",
   edit page: Int = 1,
   edit page_size: Int = 25,
-) at "/jobs" in Shell {
+) at "/jobs" in Dated {
   live own = await Server.agenda.mine()
-  live today = await Server.board.today()
   live query = Query {
     search: @search,
     filter: @filter,
@@ -46,7 +43,7 @@ view JobsScreen(
   </tabs.Tabs>
   <tabs.Panel id="scope">
     match @show {
-      :mine => <OwnJobs own={@own} today={@today}/>
+      :mine => <OwnJobs own={@own}/>
       :everyone => <AllJobs
         query={@query}
         on.query={(@search, @filter, @sort, @page, @page_size) = value.parts()}
@@ -55,20 +52,22 @@ view JobsScreen(
   </tabs.Panel>
 }
 
-view OwnJobs(own: Agenda, today: Date) {
+view OwnJobs(own: Agenda) {
+  live dates = lab_dates()
+
   if own.booked.is_empty() and own.waiting.is_empty() {
     <p class="empty">"You have no jobs waiting or confirmed."</p>
   }
   if not own.booked.is_empty() {
     <h2>"In confirmed sessions"</h2>
     <ul class="job-rows">
-      for job in own.booked key job.card.id { <BookedRow job={job} today={today}/> }
+      for job in own.booked key job.card.id { <BookedRow job={job} dates={@dates}/> }
     </ul>
   }
   if not own.waiting.is_empty() {
     <h2>"Waiting for a manager to confirm"</h2>
     <ul class="job-rows">
-      for queued in own.waiting key queued.card.id { <QueueRow queued={queued} today={today}/> }
+      for queued in own.waiting key queued.card.id { <QueueRow queued={queued} dates={@dates}/> }
     </ul>
   }
 }

@@ -2,7 +2,7 @@
 import icons { Icon }
 import locale
 import time { Date }
-import ../../share/slots { day_name, half_of, slot_name, week_name }
+import ../../share/slots { half_of, week_name }
 import ../../src/account
 import ../../src/agenda { BookedJob }
 import ../../src/board { Day, Session }
@@ -10,10 +10,10 @@ import ../../src/cards { Card }
 import ../../src/rooms
 import ./job_parts { JobHeading, NewJobButton, OutcomeBadge, Scores, ScoresKey, StageBadge }
 import ./job_rows { BookedRow }
-import ./layout { Shell }
+import ./lab_dates { Dated, lab_dates }
 import ./session_parts { ConfirmButton, SessionBadge, WhoIsAway, address_of, is_unused }
 
-view PlanScreen(from: Date? = none) at "/" in Shell {
+view PlanScreen(from: Date? = none) at "/" in Dated {
   live week = await Server.board.week(from)
   live is_manager = await Server.account.is_manager()
   live to_report = await Server.agenda.to_report()
@@ -39,11 +39,11 @@ view PlanScreen(from: Date? = none) at "/" in Shell {
     <NewJobButton/>
   </header>
   if @building.rooms.is_empty() { <FirstSteps is_manager={@is_manager}/> }
-  if not @to_report.is_empty() { <ReportsDue jobs={@to_report} today={@week.today}/> }
+  if not @to_report.is_empty() { <ReportsDue jobs={@to_report}/> }
   <div class="days">
     <ScoresKey/>
     for day in @week.days {
-      <DayRow day={day} is_manager={@is_manager} today={@week.today}/>
+      <DayRow day={day} is_manager={@is_manager} is_today={day.date == @week.today}/>
     }
   </div>
   <p class="muted hours">
@@ -70,31 +70,33 @@ view FirstSteps(is_manager: Bool) {
 
 // A manager's list can be long, so it begins folded if it has other people's jobs. It never folds
 // by itself, which would hide a report's dialog.
-view ReportsDue(jobs: List<BookedJob>, today: Date) {
+view ReportsDue(jobs: List<BookedJob>) {
+  live dates = lab_dates()
   var begins_open = jobs.all(job => job.card.is_mine)
 
   <details class="reports-due" open={@begins_open}>
     <summary>"How did it go? {jobs.size.with_noun("job needs", "jobs need")} a report."</summary>
     <ul class="job-rows">
-      for job in jobs key job.card.id { <BookedRow job={job} today={today}/> }
+      for job in jobs key job.card.id { <BookedRow job={job} dates={@dates}/> }
     </ul>
   </details>
 }
 
-view DayRow(day: Day, is_manager: Bool, today: Date) {
-  live is_today = day.date == today
+view DayRow(day: Day, is_manager: Bool, is_today: Bool) {
+  live dates = lab_dates()
 
-  <div class="day" class.today={@is_today}>
+  <div class="day" class.today={is_today}>
     <h2>
-      {day_name(day.date, today)}
-      if @is_today { <small>" Today"</small> }
+      {@dates.day_name(day.date)}
+      if is_today { <small>" Today"</small> }
     </h2>
-    <SessionCard session={day.morning} is_manager={is_manager} today={today}/>
-    <SessionCard session={day.afternoon} is_manager={is_manager} today={today}/>
+    <SessionCard session={day.morning} is_manager={is_manager}/>
+    <SessionCard session={day.afternoon} is_manager={is_manager}/>
   </div>
 }
 
-view SessionCard(session: Session, is_manager: Bool, today: Date) {
+view SessionCard(session: Session, is_manager: Bool) {
+  live dates = lab_dates()
   live is_confirmed = not session.confirmed.places.is_empty()
 
   <article
@@ -102,7 +104,7 @@ view SessionCard(session: Session, is_manager: Bool, today: Date) {
     class.bare={is_unused(session)}
     class.closed={session.opening is :closed(_)}
     class.confirmed={@is_confirmed}
-    aria-label={slot_name(session.slot, today)}
+    aria-label={@dates.slot_name(session.slot)}
   >
     <div class="heading">
       <h3>
@@ -112,12 +114,7 @@ view SessionCard(session: Session, is_manager: Bool, today: Date) {
       </h3>
       <SessionBadge session={session}/>
       if is_manager and not session.proposed.places.is_empty() {
-        <ConfirmButton
-          proposed={session.proposed}
-          is_addition={@is_confirmed}
-          today={today}
-          class="small"
-        />
+        <ConfirmButton proposed={session.proposed} is_addition={@is_confirmed} class="small"/>
       }
     </div>
     <WhoIsAway session={session}/>

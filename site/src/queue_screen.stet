@@ -1,13 +1,12 @@
 // Every waiting job, oldest first, with where it's going and what holds it up.
-import ../../src/board
 import ../../src/waits
 import ./job_parts { NewJobButton, ScoresKey }
 import ./job_rows { QueueRow }
-import ./layout { Shell }
+import ./lab_dates { Dated, lab_dates }
 
-view QueueScreen() at "/queue" in Shell {
+view QueueScreen() at "/queue" in Dated {
   live queue = await Server.waits.queue()
-  live today = await Server.board.today()
+  live dates = lab_dates()
 
   <title>"Queue"</title>
   <header>
@@ -20,7 +19,7 @@ view QueueScreen() at "/queue" in Shell {
   if @queue.is_empty() { <p class="empty">"No jobs are waiting."</p> } else { <ScoresKey/> }
   <ol class="job-rows">
     for queued in @queue key queued.card.id row_height 80 {
-      <QueueRow queued={queued} today={@today}/>
+      <QueueRow queued={queued} dates={@dates}/>
     }
   </ol>
 }

@@ -1,13 +1,13 @@
 // The pieces that show a session, and a manager's buttons for it.
 import calls
 import icons { Icon }
-import time { Date }
 import widgets/dialog
 import widgets/toasts
-import ../../share/slots { Slot, date_of, half_of, slot_name }
+import ../../share/slots { Slot, date_of, half_of }
 import ../../src/board { Session }
 import ../../src/confirming { Lineup }
 import ../../src/opening
+import ./lab_dates { lab_dates }
 import ./layout { Field }
 
 pub fn is_unused(session: Session) -> Bool {
@@ -16,8 +16,8 @@ pub fn is_unused(session: Session) -> Bool {
 
 pub fn address_of(slot: Slot) -> Href { "/sessions/{date_of(slot)}/{half_of(slot).name}" }
 
-pub view SessionLink(slot: Slot, today: Date) {
-  <a class="session-link" href={address_of(slot)}>{slot_name(slot, today)}</a>
+pub view SessionLink(slot: Slot, dates: lab_dates) {
+  <a class="session-link" href={address_of(slot)}>{dates.slot_name(slot)}</a>
 }
 
 pub view SessionBadge(session: Session) {
@@ -45,9 +45,10 @@ pub view WhoIsAway(session: Session) {
 }
 
 // It sends the jobs that are on the screen, and is refused if they've changed.
-pub view ConfirmButton(proposed: Lineup, is_addition: Bool, today: Date, ...button) {
+pub view ConfirmButton(proposed: Lineup, is_addition: Bool, ...button) {
+  live dates = lab_dates()
   live decision = calls.deciding_on(proposed)
-  live name = slot_name(proposed.slot, today)
+  live name = @dates.slot_name(proposed.slot)
   live count = proposed.places.size
 
   <button
@@ -63,7 +64,8 @@ pub view ConfirmButton(proposed: Lineup, is_addition: Bool, today: Date, ...butt
   </button>
 }
 
-pub view ReopenButton(confirmed: Lineup, today: Date) {
+pub view ReopenButton(confirmed: Lineup) {
+  live dates = lab_dates()
   live decision = calls.deciding_on(confirmed)
 
   <button
@@ -71,7 +73,7 @@ pub view ReopenButton(confirmed: Lineup, today: Date) {
       detail =
         "Its jobs return to their places in the queue, and their scores can be changed again."
       if await dialog.confirm(
-        "Reopen {slot_name(confirmed.slot, today)}?",
+        "Reopen {@dates.slot_name(confirmed.slot)}?",
         detail: detail,
         accept: "Reopen it",
       ) {
@@ -83,14 +85,15 @@ pub view ReopenButton(confirmed: Lineup, today: Date) {
   </button>
 }
 
-pub view CloseButton(slot: Slot, today: Date) {
+pub view CloseButton(slot: Slot) {
+  live dates = lab_dates()
   var is_asking = false
 
   <button on.click={@is_asking = true}>"Close this session"</button>
   if @is_asking {
     <dialog.Dialog aria-label="Close the lab" on.close={@is_asking = false}>
       <form on.submit={await Server.opening.close(slot, form)}>
-        <h2>"Close {slot_name(slot, today)}"</h2>
+        <h2>"Close {@dates.slot_name(slot)}"</h2>
         <p class="muted">"Jobs that were proposed for it move to later sessions."</p>
         <Field label="Reason" name="reason" required autofocus/>
         <Field label="Stay closed through this day, if longer" name="through" type="date"/>
@@ -104,7 +107,8 @@ pub view CloseButton(slot: Slot, today: Date) {
 }
 
 // It sends the reason that's on the screen, and is refused if that has changed.
-pub view OpenThroughButton(slot: Slot, reason: Text, today: Date) {
+pub view OpenThroughButton(slot: Slot, reason: Text) {
+  live dates = lab_dates()
   var is_asking = false
   live decision = calls.deciding_on(reason)
 
@@ -112,7 +116,7 @@ pub view OpenThroughButton(slot: Slot, reason: Text, today: Date) {
   if @is_asking {
     <dialog.Dialog aria-label="Open the lab" on.close={@is_asking = false}>
       <form on.submit={await Server.opening.open_through(slot, @decision.seen, form)}>
-        <h2>"Open from {slot_name(slot, today)}"</h2>
+        <h2>"Open from {@dates.slot_name(slot)}"</h2>
         <p class="muted">
           "This opens the sessions that were closed for “{reason}”. Other closures and ordinary weekends stay closed."
         </p>

@@ -1,50 +1,44 @@
 // One session: its jobs, what each of them hears, and the jobs that it had no room for.
 import time { Date }
-import ../../share/slots { Half, slot_name }
+import ../../share/slots { Half }
 import ../../src/account
-import ../../src/board
 import ../../src/cards { Card }
 import ../../src/opening
 import ../../src/session_file { KeptOut, Level }
 import ./job_parts { JobLink, OutcomeBadge, StageBadge }
 import ./job_rows { JobRow }
-import ./layout { Shell }
+import ./lab_dates { Dated, lab_dates }
 import ./session_parts {
   CloseButton, ConfirmButton, OpenThroughButton, ReopenButton, SessionBadge, SessionLink, WhoIsAway,
   is_unused,
 }
 import ./wait_parts { ConflictLine }
 
-view SessionScreen(date: Date, half: Half) at "/sessions/{date}/{half}" in Shell {
+view SessionScreen(date: Date, half: Half) at "/sessions/{date}/{half}" in Dated {
   live file = await Server.session_file.get(date, half)
   live is_manager = await Server.account.is_manager()
-  live today = await Server.board.today()
+  live dates = lab_dates()
   live session = @file.session
   live is_confirmed = not @session.confirmed.places.is_empty()
 
-  <title>{slot_name(@session.slot, @today)}</title>
+  <title>{@dates.slot_name(@session.slot)}</title>
   <header>
     <hgroup>
-      <h1>{slot_name(@session.slot, @today)}</h1><p><SessionBadge session={@session}/></p>
+      <h1>{@dates.slot_name(@session.slot)}</h1><p><SessionBadge session={@session}/></p>
     </hgroup>
     if @is_manager and @session.phase is :ahead {
       if @session.opening is :closed(_) {
         <button on.click={await Server.opening.open(@session.slot)}>"Open this session"</button>
         if @file.reason_closed is some(reason) {
-          <OpenThroughButton slot={@session.slot} reason={reason} today={@today}/>
+          <OpenThroughButton slot={@session.slot} reason={reason}/>
         }
       } else if @is_confirmed {
-        <ReopenButton confirmed={@session.confirmed} today={@today}/>
+        <ReopenButton confirmed={@session.confirmed}/>
       } else {
-        <CloseButton slot={@session.slot} today={@today}/>
+        <CloseButton slot={@session.slot}/>
       }
       if not @session.proposed.places.is_empty() {
-        <ConfirmButton
-          proposed={@session.proposed}
-          is_addition={@is_confirmed}
-          today={@today}
-          class="primary"
-        />
+        <ConfirmButton proposed={@session.proposed} is_addition={@is_confirmed} class="primary"/>
       }
     }
   </header>
@@ -67,7 +61,7 @@ view SessionScreen(date: Date, half: Half) at "/sessions/{date}/{half}" in Shell
     }
   </ul>
   if @file.kept_out_count > 0 {
-    <KeptOutList jobs={@file.kept_out} count={@file.kept_out_count} today={@today}/>
+    <KeptOutList jobs={@file.kept_out} count={@file.kept_out_count}/>
   }
 }
 
@@ -90,14 +84,16 @@ view Hearing(card: Card, level: Level?) {
   </div>
 }
 
-view KeptOutList(jobs: List<KeptOut>, count: Int, today: Date) {
+view KeptOutList(jobs: List<KeptOut>, count: Int) {
+  live dates = lab_dates()
+
   <section>
     <h2>"Kept out of this session"</h2>
     <ul class="job-rows outside">
       for job in jobs key job.card.id {
         <JobRow card={job.card}>
           view when() {
-            if job.card.slot is some(slot) { <SessionLink slot={slot} today={today}/> }
+            if job.card.slot is some(slot) { <SessionLink slot={slot} dates={@dates}/> }
           }
           <div class="detail">
             for conflict in job.conflicts { <ConflictLine conflict={conflict}/> }

@@ -1,10 +1,9 @@
 // The pieces that say why a job is waiting.
 import icons { Icon }
-import time { Date }
 import ../../share/noise { Clash }
-import ../../share/slots { day_name, slot_name, span_name }
 import ../../src/waits { Conflict, Wait }
 import ./job_parts { JobLink }
+import ./lab_dates { lab_dates }
 import ./session_parts { SessionLink }
 
 table clash_name(clash: Clash) -> Str {
@@ -25,14 +24,14 @@ pub view ConflictLine(conflict: Conflict) {
 }
 
 // What the calendar and the researcher's absences add to a wait, apart from other jobs.
-view Holds(wait: Wait, today: Date) {
+view Holds(wait: Wait, dates: lab_dates) {
   if wait.held_until is some(date) {
     <p class="reason">
-      <Icon name={icons.calendar_clock}/>" It can't run before {day_name(date, today)}."
+      <Icon name={icons.calendar_clock}/>" It can't run before {dates.day_name(date)}."
     </p>
   }
   for closure in wait.closures {
-    (first, last) = (slot_name(closure.first, today), slot_name(closure.last, today))
+    (first, last) = (dates.slot_name(closure.first), dates.slot_name(closure.last))
     when: Text = if first == last { "on {first}" } else { "from {first} to {last}" }
     <p class="reason">
       <Icon name={icons.calendar_x}/>
@@ -41,7 +40,7 @@ view Holds(wait: Wait, today: Date) {
   }
   for span in wait.absences {
     <p class="reason">
-      <Icon name={icons.plane}/>" {wait.researcher} is away {span_name(span, today)}."
+      <Icon name={icons.plane}/>" {wait.researcher} is away {dates.span_name(span)}."
     </p>
   }
   if wait.held_until is none
@@ -53,13 +52,13 @@ view Holds(wait: Wait, today: Date) {
 }
 
 // For a list, which has only the first few conflicts.
-pub view BriefWait(wait: Wait, today: Date) {
+pub view BriefWait(wait: Wait, dates: lab_dates) {
   live more = wait.conflict_count - wait.conflicts.size
 
-  <Holds wait={wait} today={today}/>
+  <Holds wait={wait} dates={dates}/>
   for i, conflict in wait.conflicts {
     if i == 0 or wait.conflicts[i - 1].slot != conflict.slot {
-      <small class="passed muted">"Not {slot_name(conflict.slot, today)}:"</small>
+      <small class="passed muted">"Not {dates.slot_name(conflict.slot)}:"</small>
     }
     <ConflictLine conflict={conflict}/>
   }
@@ -69,21 +68,22 @@ pub view BriefWait(wait: Wait, today: Date) {
 }
 
 // Each session that the job has to pass over, and then the one that it fits.
-pub view FullWait(wait: Wait, today: Date) {
+pub view FullWait(wait: Wait) {
+  live dates = lab_dates()
   live passed = Set.of(wait.conflicts.map(conflict => conflict.slot))
 
-  <Holds wait={wait} today={today}/>
+  <Holds wait={wait} dates={@dates}/>
   <ol class="timeline wait">
     for slot in @passed key slot {
       <li>
-        <h3><SessionLink slot={slot} today={today}/></h3>
+        <h3><SessionLink slot={slot} dates={@dates}/></h3>
         for conflict in wait.conflicts if conflict.slot == slot {
           <ConflictLine conflict={conflict}/>
         }
       </li>
     }
     <li class="reached">
-      <h3><SessionLink slot={wait.slot} today={today}/></h3><p>"It fits here."</p>
+      <h3><SessionLink slot={wait.slot} dates={@dates}/></h3><p>"It fits here."</p>
     </li>
   </ol>
 }
