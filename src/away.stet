@@ -160,10 +160,7 @@ fn free_span(db: State, user: User, period: Period, now: Moment) -> Span {
   too_early = calls.invalid("The last session is before the first.", field: "period.last_day")
   last = slot_at(period.last_day, period.last_half) else fail too_early
   if last < first { fail too_early }
-  if clock.is_too_far(period.last_day) {
-    fail calls.invalid("Choose a date within the next year.", field: "period.last_day")
-  }
-
+  clock.check_within_year(period.last_day, field: "period.last_day")
   if db.time_away(period.person_id).first_where(it => it.first <= last and first <= it.last)
       is some(other) {
     fail calls.invalid("{name} is already away {span_name(other, clock.today)}.")

@@ -1,4 +1,5 @@
 // When the lab is open, and which session its clock has reached.
+import calls
 import time { Date, TimeOfDay }
 import tzdata
 import zone { LocalTime, Zone }
@@ -27,7 +28,7 @@ pub fn Calendar.opening(self, slot: Slot) -> Opening {
 }
 
 // This is none for an ordinary weekend, which no manager closed.
-pub fn Calendar.reason_closed(self, slot: Slot) -> Text? {
+pub fn Calendar.reason_closed(self, slot: Slot) -> Str? {
   :closed(reason) = (try @exceptions.get(slot)) else return none
   reason
 }
@@ -48,6 +49,13 @@ pub data LabTime { today: Date, next: Slot, current: Slot? }
 
 // Nothing is arranged more than a year ahead, where a mistyped year would go unnoticed.
 pub fn LabTime.is_too_far(self, date: Date) -> Bool { time.days_between(@today, date) > 366 }
+
+// The refusal is shown at `field`, or else at the form's end.
+pub fn LabTime.check_within_year(self, date: Date, field: Str? = none) {
+  if @is_too_far(date) {
+    fail calls.invalid("Choose a date within the next year.", field: field)
+  }
+}
 
 pub fn Calendar.time_at(self, now: Moment) -> LabTime {
   lab_zone = tzdata.load(@hours.zone) else panic("a zone is checked before it's saved")

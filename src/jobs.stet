@@ -2,6 +2,7 @@
 import calls { Edit, Seen }
 import time { Date }
 import server/backend { Tx, User }
+import ../share/lock { lock_notice }
 import ../share/noise { Points, RoomId, Sound }
 import ../share/slots { Slot, slot_name }
 import ./access
@@ -67,8 +68,7 @@ export mutation update(
   details = change.over(details_of(job))
   (sound, not_before) = (details.sound(), details.not_before)
   if job.status is :confirmed(slot) and (sound != job.sound or not_before != job.not_before) {
-    name = slot_name(slot, db.clock(tx.now).today)
-    fail calls.invalid("This job is confirmed for {name}, so its room, scores and date are locked.")
+    fail calls.invalid(lock_notice(slot_name(slot, db.clock(tx.now).today)))
   }
 
   check_room(db, details.room)
@@ -127,7 +127,5 @@ fn check_date(db: State, not_before: Date?, now: Moment) {
     fail calls.invalid("That date has already passed.", field: "not_before")
   }
 
-  if clock.is_too_far(date) {
-    fail calls.invalid("Choose a date within the next year.", field: "not_before")
-  }
+  clock.check_within_year(date, field: "not_before")
 }

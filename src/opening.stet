@@ -83,7 +83,7 @@ export mutation open_through(
   }
 
   last = last_session(db, first, through, tx.now)
-  saved = db.calendar.reason_closed(first)
+  saved: Text = db.calendar.reason_closed(first)
     else fail calls.invalid("This session isn't one that a manager has closed.")
   reason.check_unchanged(saved, "This session's reason has changed. Check it, and try again.")
   for slot in first..=last {
@@ -135,5 +135,5 @@ fn check_is_ahead(db: State, slot: Slot, now: Moment) {
     fail calls.invalid("{slot_name(slot, clock.today)} has already begun.")
   }
 
-  if clock.is_too_far(date_of(slot)) { fail calls.invalid("Choose a date within the next year.") }
+  clock.check_within_year(date_of(slot))
 }

@@ -23,8 +23,7 @@ export query list(_user: User, db: State) -> Building {
 
 export mutation add(_manager: Staff, edit db: State, name: RoomName) -> RoomId {
   id = RoomId(db.rooms.size() + 1)
-  if not is_ordinary(name) { fail calls.invalid(ordinary_only) }
-  check_name_is_free(db, id, name)
+  check_name(db, id, name)
   db.rooms.insert(id, state.Room { name })
   id
 }
@@ -37,8 +36,7 @@ export mutation rename(
 ) -> RoomName {
   room = saved_room(db, id)
   name = change.over(room.name)
-  if name != room.name and not is_ordinary(name) { fail calls.invalid(ordinary_only) }
-  check_name_is_free(db, id, name)
+  check_name(db, id, name)
   db.rooms.put(id, state.Room { ..room, name })
   name
 }
@@ -78,6 +76,12 @@ export mutation set_loss(
 
 fn saved_room(db: State, id: RoomId) -> state.Room {
   db.rooms.get(id) else fail calls.not_found("There's no such room.")
+}
+
+// A room may keep the name that it has, even if only an earlier release would have allowed it.
+fn check_name(db: State, id: RoomId, name: RoomName) {
+  if db.rooms.get(id)?.name != name and not is_ordinary(name) { fail calls.invalid(ordinary_only) }
+  check_name_is_free(db, id, name)
 }
 
 fn check_name_is_free(db: State, id: RoomId, name: Str) {

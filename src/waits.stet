@@ -185,7 +185,7 @@ fn explain(
 fn closures(db: State, request: Request, until: Slot) -> List<Closure> {
   var found = List<Closure>()
   for slot in request.from..until {
-    some(:closed(reason)) = db.calendar.exceptions.get(slot) else continue
+    reason = db.calendar.reason_closed(slot) else continue
     if found.last() is some(run) and run.last + 1 == slot and run.reason == reason {
       found[found.size - 1].last = slot
     } else {

@@ -4,6 +4,7 @@ import calls
 import editing { Draft }
 import router
 import time { Date }
+import ../../share/lock { lock_notice }
 import ../../share/noise { Sound }
 import ../../src/copying { Original }
 import ../../src/job_file
@@ -129,10 +130,6 @@ view EditJobScreen(id: Int) at "/jobs/{id}/edit" in Dated {
       }
     </div>
   }
-}
-
-fn lock_notice(session: Str) -> Text {
-  "This job is confirmed for {session}, so its room, scores and date are locked."
 }
 
 // Such an entry can't be sent for the server to refuse, or mended while it's locked. A half-typed
