@@ -9,7 +9,7 @@ import ../share/slots { Half, Slot, Span, slot_at, slot_name, span_name }
 import ./access
 import ./account
 import ./calendar { LabTime }
-import ./confirming { are_moved, move_jobs }
+import ./moving { are_moved, move_jobs }
 import ./planner { JobId }
 import ./state { Absence, Excuse, ExcuseText, State }
 

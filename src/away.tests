@@ -13,6 +13,7 @@ import ./main { play }
 import ./opening
 import ./people
 import ./session_file
+import ./confirming
 
 fn listed(client: TestClient) -> List<Text> {
   client.send(Server.away.list()).map(row => "{row.person} {span_name(row.span, opening_day)}")

@@ -6,6 +6,7 @@ import ../share/lock { lock_notice }
 import ../share/noise { Points, RoomId, Sound }
 import ../share/slots { Slot, slot_name }
 import ./access
+import ./moving { move_jobs }
 import ./planner { JobId }
 import ./state { Job, Outcome, Remark, Report, State }
 
@@ -91,9 +92,7 @@ export mutation take_out(user: User, edit db: State, edit tx: Tx, seen: Seen<Sta
   id = seen.value.id
   job = access.job(db, user, id, :take_out, tx.now)
   seen.check_unchanged(standing_of(id, job))
-  :confirmed(slot) = job.status else panic("only a confirmed job can be taken out")
-  db.jobs.put(id, Job { ..job, status: :waiting })
-  db.record(tx, id, :taken_out(slot))
+  move_jobs(edit db, tx, [id], :waiting)
 }
 
 // A job that needs another try returns to the queue, where its number keeps its age.
