@@ -11,7 +11,7 @@ import ./account
 import ./calendar { LabTime }
 import ./moving { are_moved, move_jobs }
 import ./planner { JobId }
-import ./state { Absence, Excuse, ExcuseText, State }
+import ./state { Absence, AbsenceReason, AbsenceReasonText, State }
 
 // Who would be away, and when.
 pub data Period {
@@ -23,7 +23,7 @@ pub data Period {
 }
 
 // What someone fills in.
-pub data Leave { period: Period, reason: ExcuseText }
+pub data Leave { period: Period, reason: AbsenceReasonText }
 
 // `reason` is none if there isn't one, or it isn't this user's to read.
 pub data Row { key id: Text, person: Text, span: Span, reason: Text?, may_cancel: Bool }
@@ -120,7 +120,7 @@ export mutation enter(
   id = tx.new_id()
   db.absences.insert(id, Absence { person_id, span })
   if not leave.reason.is_blank() {
-    db.reasons.insert(id, Private(person_id, Excuse { text: leave.reason }))
+    db.reasons.insert(id, Private(person_id, AbsenceReason { text: leave.reason }))
   }
 
   id
@@ -180,9 +180,9 @@ fn confirmed_in(db: State, person_id: Text, span: Span) -> List<JobId> {
   }
 
   var found = List<JobId>()
-  open_jobs = db.jobs.all_with_key(it => it.open_owner, person_id).keys()
-  prove every id in open_jobs { db.jobs.row(id)?.owner_id == person_id }
-  for id in open_jobs {
+  to_run = db.jobs.all_with_key(it => it.owner_to_run, person_id).keys()
+  prove every id in to_run { db.jobs.row(id)?.owner_id == person_id }
+  for id in to_run {
     if db.job(id).status is :confirmed(slot) and span.covers(slot) { found.push(id) }
   }
 

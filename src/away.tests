@@ -177,7 +177,7 @@ test "an absence reaches as far as a closure may, and has to be someone's" with 
     expect go_away(mia, Period { ..year, person_id: "nobody" }) fails e and e.kind is :invalid
     _ = (go_away(mia, year, "é".repeat(60)), list_attended(mia, "Fan", reverb))
     expect proposed(mia) == ["Fan: Thu 2 Mar 2028, morning"]
-      and ExcuseText.of("é".repeat(61)) is none
+      and AbsenceReasonText.of("é".repeat(61)) is none
   })
 }
 

@@ -4,7 +4,7 @@ import test_tabs { css }
 import server/scenarios { day, move_clock, stored_rows, wait }
 import ./jobs
 import ./lab {
-  booth, confirm_session, details, expect_no_more, joined, keep_jobs_open, list_jobs,
+  booth, confirm_session, details, expect_no_more, joined, keep_jobs_to_run, list_jobs,
   monday_afternoon, open_lab, proposed, report_on, seen_job, signed_in, too_many_jobs,
   tuesday_morning,
 }
@@ -62,7 +62,7 @@ test "the limit refuses nothing but a new job" with scenarios {
   play(() => {
     (mia, ann) = (open_lab(), joined("Ann"))
     list_jobs(ann, 200)
-    keep_jobs_open(mia, ann)
+    keep_jobs_to_run(mia, ann)
     expect proposed(ann).size == 200
     expect_no_more(ann)
   })

@@ -11,7 +11,7 @@ import ./planner { JobId }
 import ./state { Job, Outcome, Remark, Report, State }
 
 // For each person, so that nobody can swamp the queue.
-const max_open_jobs = 200
+const max_jobs_to_run = 200
 
 pub type Title = state.Title
 
@@ -43,9 +43,9 @@ pub fn standing_of(id: JobId, job: Job) -> Standing {
 }
 
 export mutation add(user: User, edit db: State, edit tx: Tx, details: Details) -> JobId {
-  if db.jobs.count_by(it => it.open_owner, user.id) >= max_open_jobs {
+  if db.jobs.count_by(it => it.owner_to_run, user.id) >= max_jobs_to_run {
     fail calls.invalid(
-      "You can have at most {max_open_jobs} jobs waiting or confirmed. Finish or withdraw one first."
+      "You can have at most {max_jobs_to_run} jobs waiting or confirmed. Finish or withdraw one first."
     )
   }
 

@@ -27,7 +27,7 @@ import ./reset
 import ./roles { Role }
 import ./rooms
 import ./session_file
-import ./state { ExcuseText, Outcome, Remark }
+import ./state { AbsenceReasonText, Outcome, Remark }
 import ./waits { Wait }
 
 // ## Labs to begin with
@@ -230,7 +230,7 @@ pub fn expect_no_more(person: TestClient) {
 }
 
 // Takes each step that leaves a job waiting or confirmed. Job 1 has to be this researcher's.
-pub fn keep_jobs_open(manager: TestClient, researcher: TestClient) {
+pub fn keep_jobs_to_run(manager: TestClient, researcher: TestClient) {
   (id, change) = (JobId(1), Edit.of(details("Fan", booth, 0, 100), details("Hum", booth, 5, 90)))
   _ = researcher.send(Server.jobs.update(id, change))
   confirm_session(manager, monday_afternoon)
@@ -292,7 +292,7 @@ pub fn own_period(client: TestClient, first: Slot, last: Slot) -> Period {
 }
 
 // Saves it from a form that's up to date.
-pub fn go_away(client: TestClient, period: Period, reason: ExcuseText = "") -> Text {
+pub fn go_away(client: TestClient, period: Period, reason: AbsenceReasonText = "") -> Text {
   named = client.send(Server.away.displaced(period)).map(job => job.id)
   client.send(Server.away.enter(Seen.of(named), Leave { period, reason }))
 }

@@ -13,7 +13,7 @@ import ../share/noise { Losses, Points, RoomId }
 import ./calendar { Calendar }
 import ./jobs
 import ./lab {
-  anechoic, booth, everyone, expect_no_more, file_of, id_of, invite, joined, keep_jobs_open,
+  anechoic, booth, everyone, expect_no_more, file_of, id_of, invite, joined, keep_jobs_to_run,
   list_job, list_jobs, monday_afternoon, proposed, rename, reverb, seen_job, session, set_attended,
   signed_in, unordinary,
 }
@@ -134,7 +134,7 @@ test "someone who was saved with 205 jobs keeps them, and lists again once they 
     start_on_older_data(List.filled(205, (booth, Status.waiting)))
     (mia, ann) = (joined("Mia", :manager), signed_in("ann"))
     expect proposed(ann).size == 205
-    keep_jobs_open(mia, ann)
+    keep_jobs_to_run(mia, ann)
     for id in 1..=6 {
       expect_no_more(ann)
       ann.send(Server.jobs.withdraw(seen_job(ann, JobId(id))))

@@ -8,7 +8,7 @@ import ../share/slots { Slot, date_of, slot_at, slot_name }
 import ./calendar { Hours }
 import ./state { State }
 
-pub type Reason = Text
+pub type ClosureReason = Text
   where not it.is_blank() and it.char_count() <= 60, "Give a reason, in up to 60 characters."
 
 export query hours(_manager: Staff, db: State) -> Hours { db.calendar.hours }
@@ -105,7 +105,7 @@ export mutation close(
   edit db: State,
   edit tx: Tx,
   first: Slot,
-  reason: Reason,
+  reason: ClosureReason,
   through: Date?,
 ) {
   last = last_session(db, first, through, tx.now)

@@ -20,7 +20,7 @@ import ./planner { JobId }
 import ./roles { Role }
 import ./rooms
 import ./session_file
-import ./state { Excuse, ExcuseText, Notes, NotesText, State }
+import ./state { AbsenceReason, AbsenceReasonText, Notes, NotesText, State }
 import ./waits
 
 // Someone who wants to know whether a secret is `one` or `other`.
@@ -29,7 +29,7 @@ pub data Spy { user: User, now: Now, db: State, one: Guess, other: Guess, about:
 pub type Secret = notes(JobId) | reason(absence_id: Text)
 
 // With none, the job has no notes, or the absence has no reason.
-pub data Guess { notes: NotesText?, reason: ExcuseText? }
+pub data Guess { notes: NotesText?, reason: AbsenceReasonText? }
 
 // There's one of these for each query that reads the lab, and that a researcher can call. They take
 // too long to prove as one function.
@@ -184,7 +184,7 @@ fn Spy.lab_with(self, owner_id: Str, guess: Guess) -> State {
     :notes(id) if guess.notes is some(text) => lab.notes.put(id, Private(owner_id, Notes { text }))
     :notes(id) => lab.notes.remove(id)
     :reason(id) if guess.reason is some(text) =>
-      lab.reasons.put(id, Private(owner_id, Excuse { text }))
+      lab.reasons.put(id, Private(owner_id, AbsenceReason { text }))
     :reason(id) => lab.reasons.remove(id)
   }
 

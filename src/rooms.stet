@@ -43,9 +43,9 @@ export mutation rename(
 
 export mutation set_retired(_manager: Staff, edit db: State, id: RoomId, is_retired: Bool) {
   room = saved_room(db, id)
-  open_jobs = db.count_open_jobs(id)
-  if is_retired and open_jobs > 0 {
-    fail calls.invalid("{room.name} still has {open_jobs.with_noun("job", "jobs")} to run.")
+  to_run = db.count_jobs_to_run(id)
+  if is_retired and to_run > 0 {
+    fail calls.invalid("{room.name} still has {to_run.with_noun("job", "jobs")} to run.")
   }
 
   db.rooms.put(id, state.Room { ..room, is_retired })

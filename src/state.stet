@@ -35,7 +35,7 @@ pub type Remark = Text where it.char_count() <= 300, "Keep this to 300 character
 
 pub type NotesText = Text where it.char_count() <= 4_000, "Keep the notes to 4,000 characters."
 
-pub type ExcuseText = Text where it.char_count() <= 60, "Keep the reason to 60 characters."
+pub type AbsenceReasonText = Text where it.char_count() <= 60, "Keep the reason to 60 characters."
 
 // This isn't unique, since an earlier release may have saved two people with one name.
 pub data NameIndexes { look: store.Index<Text> }
@@ -58,11 +58,12 @@ pub data Job {
   status: Status = :waiting,
 }
 
-fn Job.is_open(self) -> Bool { @status is :waiting | :confirmed(_) }
+fn Job.is_still_to_run(self) -> Bool { @status is :waiting | :confirmed(_) }
 
+// `owner_to_run` has the owner of each job that's still to run.
 pub data JobIndexes {
   owner: store.Index<Text>,
-  open_owner: store.Index<Text>,
+  owner_to_run: store.Index<Text>,
   is_waiting: store.Index<Bool>,
   session: store.Index<Slot>,
 }
@@ -70,7 +71,7 @@ pub data JobIndexes {
 pub JobIndexes is store.Indexes<JobId, Job> {
   fn add_keys(edit self, _id: JobId, job: Job) {
     @owner.add(job.owner_id)
-    if job.is_open() { @open_owner.add(job.owner_id) }
+    if job.is_still_to_run() { @owner_to_run.add(job.owner_id) }
     if job.status is :waiting { @is_waiting.add(true) }
     if job.status is :confirmed(slot) { @session.add(slot) }
   }
@@ -113,8 +114,7 @@ pub AbsenceIndexes is store.Indexes<Text, Absence> {
   }
 }
 
-// Why someone is away.
-pub data Excuse { text: ExcuseText }
+pub data AbsenceReason { text: AbsenceReasonText }
 
 pub type State {
   // By user id. Show these to others, and not email addresses.
@@ -130,7 +130,7 @@ pub type State {
   pub absences: store.Table<Text, Absence, store.InMemory, AbsenceIndexes> = store.Table(),
 
   // By the absence's id, if it has a reason.
-  pub reasons: store.Table<Text, Private<Excuse>> = store.Table(),
+  pub reasons: store.Table<Text, Private<AbsenceReason>> = store.Table(),
 
   // By user id, the id of whoever last sent that person's invitation. A row means nothing once
   // they've accepted, and an earlier release's invitations have none.
@@ -289,7 +289,7 @@ pub fn State.confirmed_places(self) -> List<Place> {
 }
 
 // How many jobs are waiting for this room, or confirmed in it.
-pub fn State.count_open_jobs(self, room: RoomId) -> Int {
+pub fn State.count_jobs_to_run(self, room: RoomId) -> Int {
   @jobs.all_with_key(it => it.is_waiting, true).values().count(job => job.sound.room == room)
     + @confirmed_places().count(place => place.sound.room == room)
 }

@@ -384,7 +384,7 @@ fn broken_with_trip(
   var before = anns_lab()
   for (id, name) in [("ann", "Ann"), ("bo", "Bo")] { before.names.put(id, name) }
   before.absences.put("trip", away("ann", 2, 3))
-  before.reasons.put("trip", Private("ann", Excuse { text: "Hospital" }))
+  before.reasons.put("trip", Private("ann", AbsenceReason { text: "Hospital" }))
   broken_in(before, user_id, now, make_edit)
 }
 
@@ -412,7 +412,7 @@ test "an absence is entered before it begins, and cancelled whole before its las
 test "a reason is its absence's person's, and isn't changed or left behind" {
   rule = "a reason comes and goes with its absence, and is that person's"
   owner = each("ann", "mia")
-  reason = Private(owner, Excuse { text: "Dentist" })
+  reason = Private(owner, AbsenceReason { text: "Dentist" })
   entering = broken_with_trip("mia", (db, _) => {
     db.absences.put("new", away("ann", 4, 4))
     db.reasons.put("new", reason)

@@ -1,4 +1,4 @@
-// A person's own open jobs, and a table of everyone's.
+// A person's own jobs that are still to run, and a table of everyone's.
 import calls
 import extra/data_table { DataTable, FilterOption, Query }
 import widgets/tabs

@@ -27,11 +27,11 @@ fn job_rules(before: State, after: State, edit tx: saved_state.Tx, next: Slot) {
   kept_numbers = tx.keeps_rule("a new job takes the next number", is_numbered)
   proved require kept_numbers
 
-  // This only judges a job that becomes open, since someone who already has more keeps them.
+  // This only judges a job that's newly listed, since someone who already has more keeps them.
   is_within_limit = after.jobs.all_new_values(
     before.jobs,
-    job => if job.is_open() { some(copy job.owner_id) } else { none },
-    owner => owner is not some(id) or after.jobs.count_by(it => it.open_owner, id) <= 200,
+    job => if job.is_still_to_run() { some(copy job.owner_id) } else { none },
+    owner => owner is not some(id) or after.jobs.count_by(it => it.owner_to_run, id) <= 200,
   )
 
   kept_limit = tx.keeps_rule("nobody goes over 200 waiting and confirmed jobs", is_within_limit)
@@ -151,7 +151,7 @@ spec fn State.needs_nobody_twice(self) -> Bool {
 
 // The limit and its rule both count by this index, so neither would notice a mistake in it.
 pub proof fn the_limit_counts_the_right_jobs(db: State, owner_id: Text, id: JobId) {
-  claim if db.jobs.all_with_key(it => it.open_owner, owner_id).keys() returns counted {
+  claim if db.jobs.all_with_key(it => it.owner_to_run, owner_id).keys() returns counted {
     counted.has(id)
       == (db.jobs.row(id) is some(job)
         and job.owner_id == owner_id

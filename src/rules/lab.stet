@@ -24,7 +24,7 @@ fn lab_invariants(before: State, after: State, edit checks: saved_state.Checks) 
 
   has_room = after.jobs.all_changes(before.jobs, (_, _, job) => after.has_room_for(job))
     and after.rooms.all_changes(before.rooms, (id, _, room) => {
-      room?.is_retired == false or (room is not none and after.count_open_jobs(id) == 0)
+      room?.is_retired == false or (room is not none and after.count_jobs_to_run(id) == 0)
     })
 
   checks.guard_rule("a job that's still to run has a room that's in use", has_room)
