@@ -3,9 +3,7 @@ import calls { Edit }
 import server/backend { Password, Session, User }
 import ./looks { is_ordinary, look_of, ordinary_only }
 import ./roles { Role }
-import ./state { database, State }
-
-pub type UserName = state.UserName
+import ./state { database, State, UserName }
 
 pub fn name_of(db: State, user_id: Str) -> Text { db.names.get(user_id) else "" }
 
@@ -17,6 +15,8 @@ pub fn set_name(edit db: State, user_id: Str, name: UserName) {
   }
 
   holders = db.names.all_with_key(it => it.look, look_of(name)).keys()
+
+  // For the proof that nobody gets a name that someone else has.
   prove every id: Text {
     holders.has(id) == (db.names.row(id) is some(held) and look_of(held) == look_of(name))
   }

@@ -4,10 +4,10 @@ import server/backend { Now, Tx, User }
 import server/private_rows { Private }
 import ../share/noise { Points, RoomId }
 import ./access
-import ./jobs { Details, Title }
+import ./jobs { Details }
 import ./notes
 import ./planner { JobId }
-import ./state { Notes, State }
+import ./state { Notes, State, Title }
 
 // What a copy's form starts with. `gets_notes` doesn't say whether the original has any.
 pub data Original {

@@ -7,6 +7,7 @@ import ./account
 import ./lab { id_of, joined, one_of, own_name, signed_in, unordinary }
 import ./main { play }
 import ./people
+import ./state { UserName }
 
 // Each row has the spellings of one name, so the model needn't compare any text.
 const spellings: List<List<Text>> = [
@@ -46,7 +47,7 @@ test "an ordinary name is refused just when another account has it" (seed: u32) 
         :rename => {
           who = one_of(edit rng, [Text("admin"), "ann"])
           client = if who == "ann" { copy ann } else { copy admin }
-          change: Edit<account.UserName> = Edit.of(own_name(client), wanted.text)
+          change: Edit<UserName> = Edit.of(own_name(client), wanted.text)
           ask_for(edit accounts, who, wanted, () => {
             _ = client.send(Server.account.rename(change))
           })

@@ -8,12 +8,10 @@ import ../share/slots { Slot, slot_name }
 import ./access
 import ./moving { move_jobs }
 import ./planner { JobId }
-import ./state { Job, Outcome, Remark, Report, State }
+import ./state { Job, Outcome, Remark, Report, State, Title }
 
 // For each person, so that nobody can swamp the queue.
 const max_jobs_to_run = 200
-
-pub type Title = state.Title
 
 // What a researcher fills in.
 pub data Details {

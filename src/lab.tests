@@ -20,14 +20,14 @@ import ./board { Session }
 import ./confirming
 import ./job_file { JobFile }
 import ./jobs { Details, Standing }
-import ./notes { NotesText }
+import ./notes
 import ./people
 import ./planner { JobId }
 import ./reset
 import ./roles { Role }
 import ./rooms
 import ./session_file
-import ./state { AbsenceReasonText, Outcome, Remark }
+import ./state { AbsenceReasonText, NotesText, Outcome, Remark, Title }
 import ./waits { Wait }
 
 // ## Labs to begin with
@@ -152,13 +152,13 @@ pub const unordinary = "Use ordinary letters, digits and punctuation."
 // ## Jobs
 
 // These jobs are unattended, so one person's can share a session.
-pub fn details(title: jobs.Title, room: RoomId, noise: Points, tolerance: Points) -> Details {
+pub fn details(title: Title, room: RoomId, noise: Points, tolerance: Points) -> Details {
   Details { title, room, noise, tolerance, not_before: none }
 }
 
 pub fn list_job(
   researcher: TestClient,
-  title: jobs.Title,
+  title: Title,
   room: RoomId,
   noise: Points,
   tolerance: Points,
@@ -168,7 +168,7 @@ pub fn list_job(
 
 pub fn list_attended(
   researcher: TestClient,
-  title: jobs.Title,
+  title: Title,
   room: RoomId,
   noise: Points = 0,
   tolerance: Points = 100,

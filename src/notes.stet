@@ -5,9 +5,7 @@ import server/backend { Tx, User }
 import server/private_rows { Private }
 import ./access
 import ./planner { JobId }
-import ./state { Notes, State }
-
-pub type NotesText = state.NotesText
+import ./state { Notes, NotesText, State }
 
 // Returns none if the notes aren't this user's to read, whether or not there are any.
 export query get(user: User, db: State, id: JobId) -> NotesText? {

@@ -8,12 +8,11 @@ import server/backend { After, Staff, Tx }
 import server/members
 import server/password_reset
 import ./account
-import ./account { UserName }
 import ./account_mail
 import ./looks { is_ordinary, look_of }
 import ./roles
 import ./roles { Role }
-import ./state { database, State }
+import ./state { database, State, UserName }
 
 // If the role went to whoever joined first, a stranger could take over a new server. If no admin
 // can sign in, a new ADMIN_EMAIL adds another, who can then disable the old ones.
@@ -37,6 +36,8 @@ fn free_admin_name(db: State) -> UserName {
     name = "Admin {number}"
   }
 
+  // This can't fail. The proof that every new name is ordinary needs it, since the prover can't
+  // work that out from how this one is spelled.
   if not is_ordinary(name) { panic("it has only letters, digits and a space") }
   name
 }
@@ -112,6 +113,7 @@ fn withdraw_sent_by(staff: Staff, edit db: State, edit tx: Tx, sender_id: Text) 
 }
 
 // Some people have gone, with their absences and the reasons for those. Nothing else has changed.
+// The proofs of the saved rules need this to follow the loop above.
 spec fn only_removes_people(before: State, after: State) -> Bool {
   identical(after, State {
     ..before,

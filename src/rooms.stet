@@ -5,9 +5,7 @@ import server/backend { Staff, Tx, User }
 import ../share/noise { Losses, Points, RoomId }
 import ../share/slots { slot_name }
 import ./looks { is_ordinary, look_of, ordinary_only }
-import ./state { State }
-
-pub type RoomName = state.RoomName
+import ./state { RoomName, State }
 
 pub data Room { key id: RoomId, name: RoomName, is_retired: Bool }
 pub data Building { rooms: List<Room>, losses: Losses }

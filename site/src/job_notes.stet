@@ -2,8 +2,9 @@
 import editing { Draft }
 import icons { Icon }
 import widgets/toasts
-import ../../src/notes { NotesText }
+import ../../src/notes
 import ../../src/planner { JobId }
+import ../../src/state { NotesText }
 
 pub view JobNotes(id: JobId, text: NotesText, may_edit: Bool) {
   <section>
