@@ -45,7 +45,7 @@ Rooms and noise
 - A room can be retired once it has no waiting or confirmed jobs.
 
 Jobs
-- "I have to be in the room" starts ticked on a new job's form. The history says "attended" with an attended job's scores, and "unattended" only in the entry that unticks it.
+- A job is attended if "I have to be in the room" is ticked, as it is on a new job's form. The history says "attended" with an attended job's scores, and "unattended" only in the entry that unticks it.
 - Two attended jobs of one person's have a "Same person" conflict, as in "#1 Fan needs Ann in Reverb.", unless they also clash over room or noise. Then they have just that conflict.
 - A job keeps its age when it's edited, is taken out or needs another try, so it goes ahead of jobs that were listed after it.
 - A wait gives its date, its closures and its absences before its conflicts. It names just the absences that cover an open session on the way, and the job isn't among the "Kept out" of those sessions.
