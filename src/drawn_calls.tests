@@ -34,6 +34,12 @@ test "a long run has each kind of call, both allowed and refused" with scenarios
   expect play_drawn_calls(1, 600).size == 2 * Kind.all.size
 }
 
+test "a run in which an old screen sends Weekend, and a manager has since given that reason"
+    with scenarios {
+  set_time_limit(5m)
+  _ = play_drawn_calls(51224, 100)
+}
+
 // Returns each kind of call that was made, and whether it was allowed.
 fn play_drawn_calls(seed: Int, count: Int) -> Set<(Kind, Bool)> {
   var tried = Set<(Kind, Bool)>()
@@ -165,7 +171,8 @@ fn draw_call(edit rng: Rng, kind: Kind, screen: Ledger) -> Call {
     :open => :open(slot)
     :open_through => {
       first = one_of(edit rng, screen.model.closed.keys().filter(it => it >= near - 1) + [slot])
-      :open_through(first, draw_last_day(edit rng, first))
+      reason = screen.model.closed.get(first) else Text("Weekend")
+      :open_through(first, reason, draw_last_day(edit rng, first))
     }
     :set_hours =>
       :set_hours(Timetable { offset: one_of(edit rng, [0, 0, -11, 14]), is_late: rng.chance(0.5) })
@@ -252,10 +259,9 @@ fn send(
     :close(slot, reason, last_day) => client.post_call(
       Server.opening.close(slot, reason, last_day.map(it => Date.from_day_number(it)))
     )
-    :open_through(slot, last_day) => {
-      reason = Seen.of(screen.model.closed.get(slot) else Text("Weekend"))
-      client.post_call(Server.opening.open_through(slot, reason, Date.from_day_number(last_day)))
-    }
+    :open_through(slot, reason, last_day) => client.post_call(
+      Server.opening.open_through(slot, Seen.of(reason), Date.from_day_number(last_day))
+    )
     :open(slot) => client.post_call(Server.opening.open(slot))
     :set_hours(timetable) => {
       change = Edit.of(hours_of(ledger.timetable), hours_of(timetable))

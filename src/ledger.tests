@@ -27,7 +27,7 @@ pub type Call =
   | set_retired(room: Int, is_retired: Bool)
   | close(slot: Int, reason: Text, last_day: Int?)
   | open(slot: Int)
-  | open_through(slot: Int, last_day: Int)
+  | open_through(slot: Int, reason: Text, last_day: Int)
   | set_hours(Timetable)
   | go_away(person: Person, first: Int, last: Int)
   | cancel(absence: Int)
@@ -151,9 +151,8 @@ fn Ledger.allows_manager(self, call: Call, screen: Ledger) -> Bool {
     :close(slot, _, last_day) =>
       @is_fair_run(slot, last_day) and run(slot, last_day).all(it => @confirmed_in(it).is_empty())
     :open(slot) => slot >= next and @is_within_year(slot)
-    :open_through(slot, last_day) => @is_fair_run(slot, last_day)
-      and @model.closed.has(slot)
-      and @model.closed.get(slot) == screen.model.closed.get(slot)
+    :open_through(slot, reason, last_day) =>
+      @is_fair_run(slot, last_day) and @model.closed.get(slot) == reason
     :set_hours(timetable) => @stays_begun(timetable)
     else => true
   }
@@ -253,7 +252,7 @@ pub fn Ledger.apply(edit self, who: Person, call: Call) {
     :close(first, reason, last_day) => for slot in run(first, last_day) {
       if @model.is_open(slot) { @model.closed[slot] = reason }
     }
-    :open_through(first, last_day) => {
+    :open_through(first, _, last_day) => {
       alike = run(first, last_day).filter(it => @model.closed.get(it) == @model.closed.get(first))
       for slot in alike { @apply(who, :open(slot)) }
     }
